@@ -1,0 +1,54 @@
+// Strings of bits, kept in bytes with the lowest bit first. Each string is padded with zeros to a
+// whole number of 64-bit words, so that it can be read and written a word at a time.
+
+import masks
+
+// Returns how many bytes a string of `count` bits takes.
+pub fn byte_size(count: Size) -> Size { (count + 63) / 64 * 8 }
+
+pub fn zeros(count: Size) -> List<u8> { List.filled(byte_size(count), u8(0)) }
+
+pub fn has(bits: [u8], at: Size) -> Bool { ((bits[at / 8] >> (at % 8)) & 1) == 1 }
+
+// Returns a bit for each byte of `text`, which is set if the byte passes `is_wanted`.
+pub simd fn matching(text: [u8], is_wanted: fn(u8) -> Bool) -> List<u8> {
+  var bits = zeros(text.size)
+  whole_words = text.size / 64
+  edit whole = bits[..8 * whole_words]
+  for i in 0..whole_words {
+    whole.store_le64(8 * i, masks.bitmask_x64(k => is_wanted(text[64 * i + k])))
+  }
+
+  rest = text[64 * whole_words..]
+  if not rest.is_empty() {
+    var row = [u8(0); 64]
+    row[..rest.size].copy_from(rest)
+    bits.store_le64(8 * whole_words, masks.bitmask_x64(k => is_wanted(row[k])) & lowest(rest.size))
+  }
+
+  bits
+}
+
+// Counts the stretches of set bits.
+pub simd fn run_count(bits: [u8]) -> Int {
+  if bits.is_empty() { return 0 }
+
+  var count = run_starts(bits.load_le64(0), 0).count_ones()
+  for i in 1..bits.size / 8 {
+    count += run_starts(bits.load_le64(8 * i), bits.load_le64(8 * i - 8)).count_ones()
+  }
+
+  count
+}
+
+inline fn run_starts(word: u64, previous: u64) -> u64 { word & changes(word, previous) }
+
+// Returns the bits of `word` that differ from the bit before them.
+pub inline fn changes(word: u64, previous: u64) -> u64 { word ^ ((word <<% 1) | (previous >> 63)) }
+
+// Returns a word whose lowest `count` bits are set.
+inline fn lowest(count: Int) -> u64 {
+  require 0 <= count < 64
+
+  (u64(1) << count) - 1
+}

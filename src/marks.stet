@@ -1,0 +1,80 @@
+// Which positions of a block have some property, such as being lowercase or being an N.
+
+import masks
+import ./bits
+
+// The most letters that a block holds. It's the largest power of two that fits in a u16, as the end
+// of a run has to.
+pub const block_size = 32_768
+
+// A position in a block, or a number of its letters.
+pub type Offset = Int where 0 <= it <= block_size
+
+// Runs are a rising list of edges: where the first run starts, where it ends, where the second
+// starts, and so on. Runs are never empty and never touch, so equal marks have equal edges.
+type Form = runs(List<u16>) | bitmap(List<u8>)
+
+// The marks of `size` positions, in whichever form is smaller.
+pub type Marks { size: Offset, form: Form }
+
+const bytes_per_run = 4
+
+fn prefers_runs(run_count: Int, size: Offset) -> Bool {
+  bytes_per_run * run_count <= bits.byte_size(size)
+}
+
+pub fn Marks.from_bitmap(take bitmap: List<u8>, size: Offset) -> Marks {
+  require bitmap.size == bits.byte_size(size)
+
+  run_count = bits.run_count(bitmap)
+  if prefers_runs(run_count, size) {
+    Marks { size, form: :runs(edges_of(bitmap, run_count)) }
+  } else {
+    Marks { size, form: :bitmap(bitmap) }
+  }
+}
+
+pub fn Marks.has(self, at: Offset) -> Bool {
+  require at < @size
+
+  match @form {
+    :runs(edges) => edges.partition_point(edge => edge <= at) % 2 == 1
+    :bitmap(bitmap) => bits.has(bitmap, at)
+  }
+}
+
+// The bytes that the marks take as runs, which is 0 if they're a bitmap.
+pub fn Marks.run_bytes(self) -> Int {
+  if @form is :runs(edges) { 2 * edges.size } else { 0 }
+}
+
+// The bytes that the marks take as a bitmap, which is 0 if they're runs.
+pub fn Marks.bitmap_bytes(self) -> Int {
+  if @form is :bitmap(bitmap) { bitmap.size } else { 0 }
+}
+
+simd fn edges_of(bitmap: [u8], run_count: Int) -> List<u16> {
+  var edges = List.filled(2 * run_count, u16(0)), found: Size = 0, previous: u64 = 0
+  for i in 0..bitmap.size / 8 {
+    if found == edges.size { break }
+
+    word = bitmap.load_le64(8 * i)
+    var changes = bits.changes(word, previous)
+    previous = word
+
+    // Whether a word has an edge is hard to predict, so its first is stored without a branch. If
+    // there's none, a later edge overwrites what was stored.
+    edges[found] = u16(64 * i + changes.trailing_zeros())
+    found += Int(changes != 0)
+    changes = masks.clear_first_set_bit(changes)
+    while changes != 0 {
+      edges[found] = u16(64 * i + changes.trailing_zeros())
+      found += 1
+      changes = masks.clear_first_set_bit(changes)
+    }
+  }
+
+  // A run that reaches the last bit has no clear bit to end it.
+  if found < edges.size { edges[found] = u16(8 * bitmap.size) }
+  edges
+}
