@@ -29,6 +29,22 @@ pub simd fn matching(text: [u8], is_wanted: fn(u8) -> Bool) -> List<u8> {
   bits
 }
 
+// Returns the position of the first bit that's set.
+pub simd fn first_set(bits: [u8]) -> Size? {
+  for i, byte in bits {
+    if byte != 0 { return 8 * i + byte.trailing_zeros() }
+  }
+
+  none
+}
+
+// Clears each bit that's set in `unwanted`.
+pub simd fn remove(edit bits: [u8], unwanted: [u8]) {
+  require unwanted.size == bits.size
+
+  for i in 0..bits.size { bits[i] &= ~unwanted[i] }
+}
+
 // Counts the stretches of set bits.
 pub simd fn run_count(bits: [u8]) -> Int {
   if bits.is_empty() { return 0 }

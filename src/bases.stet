@@ -1,0 +1,23 @@
+// The two-bit codes of A, C, G and T, four to a byte, as a string of bits.
+
+import ./bits
+import ./letters
+
+// Packs every letter as if it were a base, so the codes of other letters mean nothing.
+pub simd fn pack(text: [u8]) -> List<u8> {
+  var codes = bits.zeros(2 * text.size)
+  whole_bytes = text.size / 4
+  edit whole = codes[..whole_bytes]
+  for i in 0..whole_bytes { whole[i] = pack_four(text.load_le32(4 * i)) }
+
+  rest = text[4 * whole_bytes..]
+  if not rest.is_empty() { codes[whole_bytes] = pack_four(u32(rest.load_le64_padded())) }
+  codes
+}
+
+// The multiplication moves each byte's code into the top byte, where they can't collide.
+inline fn pack_four(four: u32) -> u8 { u8((((four >> 1) & 0x0303_0303) *% 0x0104_1040) >> 24) }
+
+pub fn letter(codes: [u8], at: Size) -> u8 {
+  letters.bases[Int((codes[at / 4] >> (2 * (at % 4))) & 3)]
+}

@@ -1,0 +1,31 @@
+// Rules about single letters.
+
+// The bit that an ASCII letter gains in lowercase.
+pub const lowercase_bit: u8 = 0x20
+
+// The base that each two-bit code stands for. A base's code is bits 1 and 2 of its ASCII value, in
+// either case.
+pub const bases: [u8; 4] = ['A', 'C', 'T', 'G']
+
+// No two bases end in the same four bits. The other entries hold a lowercase letter, which
+// `is_base` can never match.
+const base_ending_in: [u8; 16] = [
+  'x', 'A', 'x', 'C', 'T', 'x', 'x', 'G', 'x', 'x', 'x', 'x', 'x', 'x', 'x', 'x',
+]
+
+// Says whether the letter is A, C, G or T, in either case. In a vector, the lookup is one shuffle.
+pub inline fn is_base(letter: u8) -> Bool {
+  claim result == (letter is 'A' | 'C' | 'G' | 'T' | 'a' | 'c' | 'g' | 't')
+
+  base_ending_in[Int(letter & 15)] == (letter & ~lowercase_bit)
+}
+
+pub inline fn is_lowercase(letter: u8) -> Bool {
+  claim result == (letter is 'a'..='z')
+
+  letter -% 'a' < 26
+}
+
+pub inline fn uppercase(letter: u8) -> u8 {
+  if is_lowercase(letter) { letter & ~lowercase_bit } else { letter }
+}
