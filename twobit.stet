@@ -1,14 +1,30 @@
 // Keeps DNA at four letters per byte, without losing unknown letters or lowercase.
 //
-// Positions count from 0.
+// Positions count from 0, and a region includes its start but not its end, as in a BED file.
 
 pub module
 
 import ./src/block { Block }
 import ./src/marks { block_size }
+import ./src/region { Region }
 
 // Packed letters. Every block but the last is full, and none is empty.
 pub type Sequence { pub readonly size: Size, blocks: List<Block> }
+
+pub Sequence is Shown {
+  // Bytes that aren't UTF-8 show as U+FFFD. `unpack` returns them exactly.
+  fn text(self) -> Text { @unpack().into_text_lossy() }
+}
+
+// The region from `start` to `end` isn't inside a sequence of `size` letters, or it ends before it
+// starts.
+pub data BadRegion { start: Int, end: Int, size: Size }
+
+pub BadRegion is Shown {
+  fn text(self) -> Text {
+    "{@start}..{@end} isn't a region of a sequence of {@size} letters"
+  }
+}
 
 // Packs a text. Every byte counts as a letter and is kept exactly, so leave out a FASTA file's
 // headers and line breaks.
@@ -20,4 +36,32 @@ pub fn pack(text: [u8]) -> Sequence {
 pub fn Sequence.letter(self, at: Int) -> u8? {
   if not (0 <= at < @size) { return none }
   @blocks[at / block_size].letter(at % block_size)
+}
+
+// Returns the text that the sequence holds.
+pub fn Sequence.unpack(self) -> List<u8> { @unpack_region(Region { start: 0, end: @size }) }
+
+// Returns the text of a region.
+pub fn Sequence.letters(self, start: Int, end: Int) -> List<u8> fails BadRegion {
+  claim fails == not (0 <= start <= end <= @size)
+
+  @unpack_region(@region(start, end))
+}
+
+fn Sequence.unpack_region(self, region: Region) -> List<u8> {
+  var text = List<u8>()
+  text.reserve_exact(region.size())
+  while text.size < region.size() {
+    done = text.size
+    span = region.next_span(done)
+    text.grow_by(span.size, 0)
+    @blocks[span.block].unpack(span.start, edit text[done..])
+  }
+
+  text
+}
+
+fn Sequence.region(self, start: Int, end: Int) -> Region fails BadRegion {
+  if not (0 <= start <= end <= @size) { fail BadRegion { start, end, size: @size } }
+  Region { start, end }
 }

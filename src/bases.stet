@@ -21,3 +21,21 @@ inline fn pack_four(four: u32) -> u8 { u8((((four >> 1) & 0x0303_0303) *% 0x0104
 pub fn letter(codes: [u8], at: Size) -> u8 {
   letters.bases[Int((codes[at / 4] >> (2 * (at % 4))) & 3)]
 }
+
+// Fills `text` with the bases from `start` on.
+pub simd fn unpack(codes: [u8], start: Size, edit text: [u8]) {
+  head = min((4 - start % 4) % 4, text.size)
+  whole_bytes = (text.size - head) / 4
+  tail = head + 4 * whole_bytes
+  for i in 0..head { text[i] = letter(codes, start + i) }
+  for i in tail..text.size { text[i] = letter(codes, start + i) }
+
+  from = codes[(start + head) / 4..][..whole_bytes]
+  edit to = text[head..tail]
+  for i, four in from {
+    to[4 * i] = letters.bases[Int(four & 3)]
+    to[4 * i + 1] = letters.bases[Int((four >> 2) & 3)]
+    to[4 * i + 2] = letters.bases[Int((four >> 4) & 3)]
+    to[4 * i + 3] = letters.bases[Int(four >> 6)]
+  }
+}

@@ -45,6 +45,21 @@ pub simd fn remove(edit bits: [u8], unwanted: [u8]) {
   for i in 0..bits.size { bits[i] &= ~unwanted[i] }
 }
 
+// Applies `change` to each byte of `text` whose bit is set. The first byte's bit is at `start`.
+pub simd fn change_where_set(bits: [u8], start: Size, edit text: [u8], change: fn(u8) -> u8) {
+  for i in 0..text.size / 64 {
+    word = load(bits, start + 64 * i, 64)
+    edit row = text[64 * i..][..64]
+    for k in 0..64 {
+      row[k] = if ((word >> k) & 1) != 0 { change(row[k]) } else { row[k] }
+    }
+  }
+
+  for i in text.size / 64 * 64..text.size {
+    text[i] = if has(bits, start + i) { change(text[i]) } else { text[i] }
+  }
+}
+
 // Counts the stretches of set bits.
 pub simd fn run_count(bits: [u8]) -> Int {
   if bits.is_empty() { return 0 }
@@ -62,9 +77,17 @@ inline fn run_starts(word: u64, previous: u64) -> u64 { word & changes(word, pre
 // Returns the bits of `word` that differ from the bit before them.
 pub inline fn changes(word: u64, previous: u64) -> u64 { word ^ ((word <<% 1) | (previous >> 63)) }
 
-// Returns a word whose lowest `count` bits are set.
-inline fn lowest(count: Int) -> u64 {
-  require 0 <= count < 64
+// How many bits of a word are in use.
+type Width = Int where 1 <= it <= 64
 
-  (u64(1) << count) - 1
+// Returns the `width` bits from `start` on.
+inline fn load(bits: [u8], start: Size, width: Width) -> u64 {
+  at = start / 64 * 8
+  shift = start % 64
+  var word = bits.load_le64(at) >> shift
+  if shift + width > 64 { word |= bits.load_le64(at + 8) <<% (64 - shift) }
+  word & lowest(width)
 }
+
+// Returns a word whose lowest `width` bits are set.
+inline fn lowest(width: Width) -> u64 { u64.max_value() >> (64 - width) }

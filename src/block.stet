@@ -49,3 +49,12 @@ pub fn Block.letter(self, at: Offset) -> u8 {
   upper = @others.first_where(other => other.places.has(at))?.letter else bases.letter(@codes, at)
   if @lowercase.has(at) { upper | letters.lowercase_bit } else { upper }
 }
+
+// Fills `text` with the block's letters from `start` on.
+pub fn Block.unpack(self, start: Offset, edit text: [u8]) {
+  require start + text.size <= @size
+
+  bases.unpack(@codes, start, edit text)
+  for other in @others { other.places.apply(start, edit text, _ => other.letter) }
+  @lowercase.apply(start, edit text, letter => letter | letters.lowercase_bit)
+}

@@ -43,6 +43,32 @@ pub fn Marks.has(self, at: Offset) -> Bool {
   }
 }
 
+// Applies `change` to each marked letter of `text`, which holds the block's letters from `start`
+// on.
+pub simd fn Marks.apply(self, start: Offset, edit text: [u8], change: fn(u8) -> u8) {
+  require start + text.size <= @size
+
+  match @form {
+    :runs(edges) => {
+      end = start + text.size
+      overlapping = runs_overlapping(edges, start, end)
+      for run in 0..overlapping.size / 2 {
+        from = max(Int(overlapping[2 * run]), start) - start
+        to = min(Int(overlapping[2 * run + 1]), end) - start
+        for edit letter in text[from..to] { letter = change(letter) }
+      }
+    }
+    :bitmap(bitmap) => bits.change_where_set(bitmap, start, edit text, change)
+  }
+}
+
+// Returns the edges of the runs that end after `start` and begin before `end`.
+fn runs_overlapping(edges: [u16], start: Offset, end: Offset) -> [u16] {
+  first = edges.partition_point(edge => edge <= start) / 2
+  later = edges[2 * first..]
+  later[..(later.partition_point(edge => edge < end) + 1) / 2 * 2]
+}
+
 // The bytes that the marks take as runs, which is 0 if they're a bitmap.
 pub fn Marks.run_bytes(self) -> Int {
   if @form is :runs(edges) { 2 * edges.size } else { 0 }

@@ -53,4 +53,27 @@ pub fn letters_in(style: Style, size: Size, edit rng: random.Rng) -> List<u8> {
   text
 }
 
+// A position in a text of any size. Most of the interesting ones are near an end or a boundary.
+pub type Cut =
+  | from_start(ShortSize)
+  | from_end(ShortSize)
+  | near_boundary(u8, Nudge)
+  | anywhere(u32)
+
+pub fn Cut.position(self, size: Size) -> Int {
+  match self {
+    :from_start(distance) => min(distance, size)
+    :from_end(distance) => max(size - distance, 0)
+    :near_boundary(block, nudge) => {
+      (Int(block) % (size / block_size + 1) * block_size + nudge).clamp(0, size)
+    }
+    :anywhere(number) => Int(number) * 7919 % (size + 1)
+  }
+}
+
+// Returns the start and the end of the region between two cuts.
+pub fn between(a: Cut, b: Cut, size: Size) -> (Int, Int) {
+  (min(a.position(size), b.position(size)), max(a.position(size), b.position(size)))
+}
+
 pub const every_byte: List<u8> = List.filled_by(256, byte => u8(byte))
