@@ -1,12 +1,18 @@
 // Keeps DNA at four letters per byte, without losing unknown letters or lowercase.
 //
 // Positions count from 0, and a region includes its start but not its end, as in a BED file.
+// They always count along the forward strand, even for a region that's read from the opposite one.
 
 pub module
 
 import ./src/block { Block }
+import ./src/letters
 import ./src/marks { block_size }
 import ./src/region { Region }
+
+// `:forward` is the text as it was packed. `:opposite` reads backward, with A exchanged for T and C
+// for G, and each ambiguity code for its complement. Letters keep their case.
+pub type Strand = letters.Strand
 
 // Packed letters. Every block but the last is full, and none is empty.
 pub type Sequence { pub readonly size: Size, blocks: List<Block> }
@@ -39,13 +45,16 @@ pub fn Sequence.letter(self, at: Int) -> u8? {
 }
 
 // Returns the text that the sequence holds.
-pub fn Sequence.unpack(self) -> List<u8> { @unpack_region(Region { start: 0, end: @size }) }
+pub fn Sequence.unpack(self) -> List<u8> {
+  @unpack_region(Region { start: 0, end: @size, strand: :forward })
+}
 
 // Returns the text of a region.
-pub fn Sequence.letters(self, start: Int, end: Int) -> List<u8> fails BadRegion {
+pub fn Sequence.letters(self, start: Int, end: Int, strand: Strand = :forward) -> List<u8>
+    fails BadRegion {
   claim fails == not (0 <= start <= end <= @size)
 
-  @unpack_region(@region(start, end))
+  @unpack_region(@region(start, end, strand))
 }
 
 fn Sequence.unpack_region(self, region: Region) -> List<u8> {
@@ -55,13 +64,13 @@ fn Sequence.unpack_region(self, region: Region) -> List<u8> {
     done = text.size
     span = region.next_span(done)
     text.grow_by(span.size, 0)
-    @blocks[span.block].unpack(span.start, edit text[done..])
+    @blocks[span.block].unpack(span.start, region.strand, edit text[done..])
   }
 
   text
 }
 
-fn Sequence.region(self, start: Int, end: Int) -> Region fails BadRegion {
+fn Sequence.region(self, start: Int, end: Int, strand: Strand) -> Region fails BadRegion {
   if not (0 <= start <= end <= @size) { fail BadRegion { start, end, size: @size } }
-  Region { start, end }
+  Region { start, end, strand }
 }

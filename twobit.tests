@@ -1,4 +1,5 @@
 import random
+import ./tests/model
 import ./tests/samples { Cut, Sample, Style, between, every_byte, letters_in }
 
 test "letters keep their case, and unknown ones are kept" {
@@ -41,9 +42,12 @@ expect "{BadRegion { start: 2, end: 9, size: 4 }}"
 test "every region of a short text matches it" {
   var rng = random.new(1)
   text = letters_in(each(Style.all), 140, edit rng)
+  strand = each(Strand.all)
   sequence = pack(text)
   for start in 0..=text.size {
-    for end in start..=text.size { expect sequence.letters(start, end) == text[start..end] }
+    for end in start..=text.size {
+      expect sequence.letters(start, end, strand) == model.region(text, start, end, strand)
+    }
   }
 }
 
@@ -53,4 +57,12 @@ test "a region's letters match the text" (sample: Sample, a: Cut, b: Cut) {
   sequence = pack(text)
   expect sequence.unpack() == text
   expect sequence.letters(start, end) == text[start..end]
+  expect sequence.letters(start, end, :opposite) == model.opposite(text[start..end])
+}
+
+test "the opposite strand reads backward, with each letter's complement in its own case" {
+  expect pack("AACgtNn-").letters(0, 8, :opposite) == "-nNacGTT"
+  expect pack("AACgtNn-").letters(1, 4, :opposite) == "cGT"
+  expect pack("RYKMBVDHSWNUr").letters(0, 13, :opposite) == "yUNWSDHBVKMRY"
+  expect pack(every_byte).letters(0, 256, :opposite) == model.opposite(every_byte)
 }

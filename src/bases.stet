@@ -1,7 +1,10 @@
 // The two-bit codes of A, C, G and T, four to a byte, as a string of bits.
 
+import arrays
 import ./bits
-import ./letters
+import ./letters { Strand }
+
+const complements: [u8; 4] = arrays.map(letters.bases, base => letters.complement(base))
 
 // Packs every letter as if it were a base, so the codes of other letters mean nothing.
 pub simd fn pack(text: [u8]) -> List<u8> {
@@ -18,24 +21,29 @@ pub simd fn pack(text: [u8]) -> List<u8> {
 // The multiplication moves each byte's code into the top byte, where they can't collide.
 inline fn pack_four(four: u32) -> u8 { u8((((four >> 1) & 0x0303_0303) *% 0x0104_1040) >> 24) }
 
-pub fn letter(codes: [u8], at: Size) -> u8 {
-  letters.bases[Int((codes[at / 4] >> (2 * (at % 4))) & 3)]
-}
+pub fn letter(codes: [u8], at: Size) -> u8 { letters.bases[code(codes, at)] }
 
-// Fills `text` with the bases from `start` on.
-pub simd fn unpack(codes: [u8], start: Size, edit text: [u8]) {
+inline fn code(codes: [u8], at: Size) -> Int { Int((codes[at / 4] >> (2 * (at % 4))) & 3) }
+
+// Fills `text` with the bases from `start` on. For the opposite strand it writes their complements,
+// and leaves reversing them to the caller.
+pub simd fn unpack(codes: [u8], start: Size, strand: Strand, edit text: [u8]) {
+  alphabet = match strand {
+    :forward => letters.bases
+    :opposite => complements
+  }
+
   head = min((4 - start % 4) % 4, text.size)
   whole_bytes = (text.size - head) / 4
   tail = head + 4 * whole_bytes
-  for i in 0..head { text[i] = letter(codes, start + i) }
-  for i in tail..text.size { text[i] = letter(codes, start + i) }
+  for i in 0..head { text[i] = alphabet[code(codes, start + i)] }
+  for i in tail..text.size { text[i] = alphabet[code(codes, start + i)] }
 
-  from = codes[(start + head) / 4..][..whole_bytes]
   edit to = text[head..tail]
-  for i, four in from {
-    to[4 * i] = letters.bases[Int(four & 3)]
-    to[4 * i + 1] = letters.bases[Int((four >> 2) & 3)]
-    to[4 * i + 2] = letters.bases[Int((four >> 4) & 3)]
-    to[4 * i + 3] = letters.bases[Int(four >> 6)]
+  for i, four in codes[(start + head) / 4..][..whole_bytes] {
+    to[4 * i] = alphabet[Int(four & 3)]
+    to[4 * i + 1] = alphabet[Int((four >> 2) & 3)]
+    to[4 * i + 2] = alphabet[Int((four >> 4) & 3)]
+    to[4 * i + 3] = alphabet[Int(four >> 6)]
   }
 }

@@ -3,7 +3,7 @@
 
 import ./bases
 import ./bits
-import ./letters
+import ./letters { Strand }
 import ./marks { Marks, Offset, block_size }
 
 // Where a block has one letter that isn't a base, in either case. `letter` is its uppercase form.
@@ -50,11 +50,16 @@ pub fn Block.letter(self, at: Offset) -> u8 {
   if @lowercase.has(at) { upper | letters.lowercase_bit } else { upper }
 }
 
-// Fills `text` with the block's letters from `start` on.
-pub fn Block.unpack(self, start: Offset, edit text: [u8]) {
+// Fills `text` with one strand of the block's `text.size` letters from `start` on.
+pub fn Block.unpack(self, start: Offset, strand: Strand, edit text: [u8]) {
   require start + text.size <= @size
 
-  bases.unpack(@codes, start, edit text)
-  for other in @others { other.places.apply(start, edit text, _ => other.letter) }
+  bases.unpack(@codes, start, strand, edit text)
+  for other in @others {
+    letter = strand.reading(other.letter)
+    other.places.apply(start, edit text, _ => letter)
+  }
+
   @lowercase.apply(start, edit text, letter => letter | letters.lowercase_bit)
+  if strand is :opposite { text.reverse() }
 }

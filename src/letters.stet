@@ -1,5 +1,8 @@
 // Rules about single letters.
 
+// The opposite strand reads backward, and has the complement of each letter.
+pub type Strand = forward | opposite
+
 // The bit that an ASCII letter gains in lowercase.
 pub const lowercase_bit: u8 = 0x20
 
@@ -28,4 +31,38 @@ pub inline fn is_lowercase(letter: u8) -> Bool {
 
 pub inline fn uppercase(letter: u8) -> u8 {
   if is_lowercase(letter) { letter & ~lowercase_bit } else { letter }
+}
+
+// The letter across from an uppercase one. An ambiguity code stands for a set of bases, so its
+// complement is the code for theirs.
+pub table complement(letter: u8) -> u8 {
+  'A'  => 'T'
+  'T'  => 'A'
+  'C'  => 'G'
+  'G'  => 'C'
+  'R'  => 'Y'
+  'Y'  => 'R'
+  'K'  => 'M'
+  'M'  => 'K'
+  'B'  => 'V'
+  'V'  => 'B'
+  'D'  => 'H'
+  'H'  => 'D'
+  else => letter
+}
+
+claim every letter: u8 { complement(complement(letter)) == letter }
+
+// A complement that changed a letter's kind would belong in another part of its block.
+claim every letter: u8 {
+  is_base(complement(letter)) == is_base(letter)
+    and is_lowercase(complement(letter)) == is_lowercase(letter)
+}
+
+// Returns what an uppercase letter of the forward strand reads as on this one.
+pub fn Strand.reading(self, letter: u8) -> u8 {
+  match self {
+    :forward => letter
+    :opposite => complement(letter)
+  }
 }

@@ -1,8 +1,10 @@
 // Regions of a sequence, and the parts of blocks that they cover.
 
+import ./letters { Strand }
 import ./marks { Offset, block_size }
 
-pub data Region { start: Size, end: Size } where start <= end
+// `start` and `end` are positions on the forward strand, whichever strand is read.
+pub data Region { start: Size, end: Size, strand: Strand } where start <= end
 
 // The `size` letters from `start` on, in the block with the index `block`.
 pub data Span { block: Size, start: Offset, size: Offset }
@@ -13,7 +15,18 @@ pub fn Region.size(self) -> Size { @end - @start }
 pub fn Region.next_span(self, done: Size) -> Span {
   require done < @size()
 
-  at = @start + done
-  start = at % block_size
-  Span { block: at / block_size, start, size: min(@end - at, block_size - start) }
+  left = @size() - done
+  match @strand {
+    :forward => {
+      first = @start + done
+      start = first % block_size
+      Span { block: first / block_size, start, size: min(left, block_size - start) }
+    }
+    :opposite => {
+      last = @end - done - 1
+      end = last % block_size + 1
+      size = min(left, end)
+      Span { block: last / block_size, start: end - size, size }
+    }
+  }
 }
