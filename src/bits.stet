@@ -60,6 +60,84 @@ pub simd fn change_where_set(bits: [u8], start: Size, edit text: [u8], change: f
   }
 }
 
+// Copies `count` bits of `from`, from `start` on, to `at` in `to`. The bits there have to be clear.
+pub simd fn transfer(from: [u8], start: Size, count: Size, edit to: [u8], at: Size) {
+  (head, words, tail) = split_at_words(at, count)
+  if head > 0 { store(edit to, at, load(from, start, head)) }
+  if tail > 0 {
+    store(edit to, at + count - tail, load(from, start + count - tail, tail))
+  }
+
+  edit middle = to[(at + head) / 64 * 8..][..8 * words]
+  each_word(from, start + head, words, (i, word) => middle.store_le64(8 * i, word))
+}
+
+// Like `transfer`, but it puts the last part first. `mirror` reverses one word, so it decides
+// whether single bits or pairs of them change places. For pairs, the positions and `count` have to
+// be even.
+pub simd fn transfer_mirrored(
+  from: [u8],
+  start: Size,
+  count: Size,
+  edit to: [u8],
+  at: Size,
+  mirror: fn(u64) -> u64,
+) {
+  (head, words, tail) = split_at_words(at, count)
+  if head > 0 {
+    store(edit to, at, mirror(load(from, start + count - head, head)) >> (64 - head))
+  }
+
+  if tail > 0 {
+    store(edit to, at + count - tail, mirror(load(from, start, tail)) >> (64 - tail))
+  }
+
+  edit middle = to[(at + head) / 64 * 8..][..8 * words]
+  each_word(
+    from,
+    start + tail,
+    words,
+    (i, word) => middle.store_le64(8 * (words - 1 - i), mirror(word)),
+  )
+}
+
+// Reverses the order of a word's 32 pairs of bits.
+pub inline fn reverse_pairs(word: u64) -> u64 {
+  claim every i in 0..32 { ((result >> (2 * i)) & 3) == ((word >> (62 - 2 * i)) & 3) }
+
+  nibbles = swap_groups(word.swap_bytes(), 4, 0x0f0f_0f0f_0f0f_0f0f)
+  swap_groups(nibbles, 2, 0x3333_3333_3333_3333)
+}
+
+// Exchanges the groups of `width` bits that `lower` covers with the groups just above them.
+inline fn swap_groups(word: u64, width: Int, lower: u64) -> u64 {
+  ((word >> width) & lower) | ((word & lower) <<% width)
+}
+
+// Splits the `count` bits from `at` on into the bits before a word starts, whole words, and the
+// bits after those.
+inline fn split_at_words(at: Size, count: Size) -> (Size, Size, Size) {
+  head = min((64 - at % 64) % 64, count)
+  (head, (count - head) / 64, (count - head) % 64)
+}
+
+// Visits `words` whole words from the bit `start` on. Each loop has one shift for all of its words,
+// so it's done a vector at a time.
+inline fn each_word(bits: [u8], start: Size, words: Size, visit: fn(Size, u64)) {
+  if words == 0 { return }
+
+  shift = start % 64
+  if shift == 0 {
+    source = bits[start / 8..][..8 * words]
+    for i in 0..words { visit(i, source.load_le64(8 * i)) }
+  } else {
+    source = bits[start / 64 * 8..][..8 * words + 8]
+    for i in 0..words {
+      visit(i, (source.load_le64(8 * i) >> shift) | (source.load_le64(8 * i + 8) <<% (64 - shift)))
+    }
+  }
+}
+
 // Counts the stretches of set bits.
 pub simd fn run_count(bits: [u8]) -> Int {
   if bits.is_empty() { return 0 }
@@ -87,6 +165,11 @@ inline fn load(bits: [u8], start: Size, width: Width) -> u64 {
   var word = bits.load_le64(at) >> shift
   if shift + width > 64 { word |= bits.load_le64(at + 8) <<% (64 - shift) }
   word & lowest(width)
+}
+
+// Sets the bits of `value` from `at` on. They have to fit in the rest of that word.
+inline fn store(edit bits: [u8], at: Size, value: u64) {
+  bits.store_le64(at / 64 * 8, bits.load_le64(at / 64 * 8) | (value << (at % 64)))
 }
 
 // Returns a word whose lowest `width` bits are set.

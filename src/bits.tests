@@ -1,3 +1,5 @@
+import random
+
 test byte_size {
   0  => 0
   1  => 8
@@ -19,3 +21,45 @@ test "a run is counted once, even if it crosses words" {
   expect run_count(matching("x".repeat(200), byte => byte == 'x')) == 1
   expect run_count(matching(".".repeat(64) + "x.x", byte => byte == 'x')) == 2
 }
+
+fn as_list(bits: [u8]) -> List<Bool> { List.filled_by(8 * bits.size, at => has(bits, at)) }
+
+// Returns the bits of a string that has `part` at `at`, with set bits before it and none after.
+fn placed(part: [Bool], at: Size) -> List<Bool> {
+  var all = List.filled(at, true) + part
+  all.grow_to(8 * byte_size(all.size), false)
+  all
+}
+
+type BitCount = Int where 0 <= it <= 700
+
+// The source ends with the last word that's copied, so reading too far would panic.
+fn check_transfers(seed: u8, start: Size, count: Size, at: Size) {
+  var rng = random.new(seed)
+  from = rng.bytes(byte_size(start + count))
+  part = as_list(from)[start..start + count].list()
+  target = matching(List.filled_by(at + count, i => u8(Int(i < at))), byte => byte == 1)
+
+  var forward = copy target
+  transfer(from, start, count, edit forward, at)
+  expect as_list(forward) == placed(part, at)
+
+  var backward = copy target
+  transfer_mirrored(from, start, count, edit backward, at, word => word.reverse_bits())
+  expect as_list(backward) == placed(part.reversed(), at)
+}
+
+test "bits are copied between any two positions" (seed: u8, start: u8, count: BitCount, at: u8) {
+  check_transfers(seed, start, count, at)
+}
+
+test "bits are copied to and from the edges of words" {
+  check_transfers(
+    1,
+    each(0, 1, 63, 64),
+    each(0, 1, 63, 64, 65, 127, 128, 129, 640),
+    each(0, 1, 63, 64),
+  )
+}
+
+expect reverse_pairs(0b11_10_01) == 0b01_10_11 << 58
