@@ -38,6 +38,23 @@ pub simd fn first_set(bits: [u8]) -> Size? {
   none
 }
 
+// Sets or clears the bits from `start` up to `end`.
+pub fn fill(edit bits: [u8], start: Size, end: Size, is_set: Bool) {
+  require start <= end
+
+  (head, words, tail) = split_at_words(start, end - start)
+  if head > 0 { fill_in_word(edit bits, start, head, is_set) }
+  if tail > 0 { fill_in_word(edit bits, end - tail, tail, is_set) }
+  bits[(start + head) / 64 * 8..][..8 * words].fill(if is_set { 0xff } else { 0 })
+}
+
+inline fn fill_in_word(edit bits: [u8], start: Size, width: Width, is_set: Bool) {
+  at = start / 64 * 8
+  mask = lowest(width) << (start % 64)
+  word = bits.load_le64(at)
+  bits.store_le64(at, if is_set { word | mask } else { word & ~mask })
+}
+
 // Clears each bit that's set in `unwanted`.
 pub simd fn remove(edit bits: [u8], unwanted: [u8]) {
   require unwanted.size == bits.size

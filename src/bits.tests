@@ -63,3 +63,10 @@ test "bits are copied to and from the edges of words" {
 }
 
 expect reverse_pairs(0b11_10_01) == 0b01_10_11 << 58
+
+test "fill changes just the bits in its range" (start: u8, count: BitCount, is_set: Bool) {
+  end = Int(start) + count
+  var bits = List.filled(byte_size(end), if is_set { u8(0) } else { 0xff })
+  fill(edit bits, start, end, is_set)
+  expect as_list(bits) == List.filled_by(8 * bits.size, at => (start <= at < end) == is_set)
+}

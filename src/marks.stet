@@ -2,6 +2,7 @@
 
 import masks
 import ./bits
+import ./letters { Strand }
 
 // The most letters that a block holds. It's the largest power of two that fits in a u16, as the end
 // of a run has to.
@@ -30,7 +31,17 @@ pub fn Marks.from_bitmap(take bitmap: List<u8>, size: Offset) -> Marks {
   if prefers_runs(run_count, size) {
     Marks { size, form: :runs(edges_of(bitmap, run_count)) }
   } else {
+    bitmap.shrink_to_fit()
     Marks { size, form: :bitmap(bitmap) }
+  }
+}
+
+fn Marks.from_edges(take edges: List<u16>, size: Offset) -> Marks {
+  if prefers_runs(edges.size / 2, size) {
+    edges.shrink_to_fit()
+    Marks { size, form: :runs(edges) }
+  } else {
+    Marks { size, form: :bitmap(bitmap_of(edges, size)) }
   }
 }
 
@@ -103,4 +114,118 @@ simd fn edges_of(bitmap: [u8], run_count: Int) -> List<u16> {
   // A run that reaches the last bit has no clear bit to end it.
   if found < edges.size { edges[found] = u16(8 * bitmap.size) }
   edges
+}
+
+// Marks that are being put together from parts of others. Which form is smaller depends on the
+// whole block, so a draft stays as runs until it's given a bitmap, and `finish` makes the choice.
+pub type Draft { size: Offset = 0, form: Form = :runs([]) }
+
+// Adds `count` positions of `source`, from `start` on. The opposite strand adds the last one first.
+pub fn Draft.add(edit self, source: Marks, start: Offset, count: Offset, strand: Strand) {
+  require count > 0, start + count <= source.size, @size + count <= block_size
+
+  at = @size
+  @grow_to(at + count)
+  match source.form {
+    :runs(edges) => @add_runs(edges, start, count, strand, at)
+    :bitmap(from) => {
+      if @form is :runs(edges) { @form = :bitmap(bitmap_of(edges, @size)) }
+      :bitmap(to) = edit @form else panic("the draft was just made a bitmap")
+      match strand {
+        :forward => bits.transfer(from, start, count, edit to, at)
+        :opposite =>
+          bits.transfer_mirrored(from, start, count, edit to, at, word => word.reverse_bits())
+      }
+    }
+  }
+}
+
+// Adds unmarked positions until there are `size`.
+pub fn Draft.grow_to(edit self, size: Offset) {
+  require size >= @size
+
+  @size = size
+  if edit @form is :bitmap(bitmap) { bitmap.grow_to(bits.byte_size(size), 0) }
+}
+
+pub fn Draft.is_unmarked(self) -> Bool {
+  match @form {
+    :runs(edges) => edges.is_empty()
+    :bitmap(bitmap) => bits.first_set(bitmap) is none
+  }
+}
+
+pub fn Draft.finish(take self) -> Marks {
+  Draft { size, form } = take self
+  match take form {
+    :runs(edges) => Marks.from_edges(edges, size)
+    :bitmap(bitmap) => Marks.from_bitmap(bitmap, size)
+  }
+}
+
+fn Draft.add_runs(
+  edit self,
+  edges: [u16],
+  start: Offset,
+  count: Offset,
+  strand: Strand,
+  at: Offset,
+) {
+  overlapping = runs_overlapping(edges, start, start + count)
+  if overlapping.is_empty() { return }
+
+  match edit @form {
+    :runs(own) => append_moved(edit own, overlapping, start, count, strand, at)
+    :bitmap(bitmap) => {
+      var moved = List<u16>()
+      append_moved(edit moved, overlapping, start, count, strand, at)
+      draw(edit bitmap, moved)
+    }
+  }
+}
+
+// Appends the runs in `edges`, cut to the `count` positions from `start` on, and moved so that
+// those positions begin at `at`.
+simd fn append_moved(
+  edit own: List<u16>,
+  edges: [u16],
+  start: Offset,
+  count: Offset,
+  strand: Strand,
+  at: Offset,
+) {
+  require edges.size >= 2
+
+  // Only the two outer edges can lie outside those positions.
+  end = start + count
+  margin_before = max(Int(edges[0]) - start, 0)
+  margin_after = max(end - Int(edges[edges.size - 1]), 0)
+  (lead, trail) = match strand {
+    :forward => (margin_before, margin_after)
+    :opposite => (margin_after, margin_before)
+  }
+
+  // A run that starts where the last one ends continues it.
+  own.reserve(edges.size)
+  if own.last() == u16(at + lead) { own.pop() } else { own.push(u16(at + lead)) }
+
+  inner = edges[1..edges.size - 1]
+  match strand {
+    :forward => for edge in inner { own.push(u16(at + Int(edge) - start)) }
+    :opposite => for edge in reverse inner { own.push(u16(at + end - Int(edge))) }
+  }
+
+  own.push(u16(at + count - trail))
+}
+
+fn bitmap_of(edges: [u16], size: Offset) -> List<u8> {
+  var bitmap = bits.zeros(size)
+  draw(edit bitmap, edges)
+  bitmap
+}
+
+fn draw(edit bitmap: [u8], edges: [u16]) {
+  for run in 0..edges.size / 2 {
+    bits.fill(edit bitmap, edges[2 * run], edges[2 * run + 1], true)
+  }
 }

@@ -1,5 +1,5 @@
 // Each x in the picture is a marked position.
-fn marks_of(picture: Str) -> Marks {
+fn marks_of(picture: [u8]) -> Marks {
   Marks.from_bitmap(bits.matching(picture, byte => byte == 'x'), picture.size)
 }
 
@@ -20,13 +20,57 @@ test "a run can reach the end of a word or of a full block" {
 }
 
 type StretchSize = Int where 0 <= it <= 150
+type Stretches = List<StretchSize> where it.size <= 30
 
-test "marks have the positions that they were given" (sizes: List<StretchSize>) {
+// The stretches are marked and unmarked by turns.
+fn picture_of(sizes: Stretches) -> Text {
   var picture = ""
-  for i, size in sizes.first_items(100) {
+  for i, size in sizes {
     picture.add((if i % 2 == 0 { "x" } else { "." }).repeat(size))
   }
 
+  picture
+}
+
+test "marks have the positions that they were given" (sizes: Stretches) {
+  picture = picture_of(sizes)
   marks = marks_of(picture)
   for at in 0..picture.size { expect marks.has(at) == (picture[at] == 'x') }
+}
+
+test "runs that meet at a seam become one" {
+  var draft = Draft {}
+  draft.add(marks_of("..xx"), 0, 4, :forward)
+  draft.add(marks_of("..xx"), 0, 4, :opposite)
+  expect draft.finish().form == :runs([2, 6])
+}
+
+test "a draft ends in the form that suits the whole, and not its parts" {
+  var crowded = Draft {}
+  for _ in 0..3 { crowded.add(marks_of("x."), 0, 2, :forward) }
+  expect crowded.finish().form is :bitmap(_)
+
+  var sparse = Draft {}
+  sparse.add(marks_of("x.x.x"), 0, 5, :forward)
+  sparse.grow_to(1000)
+  expect sparse.finish().form == :runs([0, 1, 2, 3, 4, 5])
+}
+
+data Part { sizes: Stretches, start: u16, count: u16, strand: Strand }
+type Parts = List<Part> where it.size <= 6
+
+test "a draft gives the marks of its parts' pictures, joined" (parts: Parts) {
+  var draft = Draft {}, joined = List<u8>()
+  for part in parts {
+    picture = picture_of(part.sizes) + "."
+    start = Int(part.start) % picture.size
+    count = picture.size - start - Int(part.count) % (picture.size - start)
+    draft.add(marks_of(picture), start, count, part.strand)
+
+    piece = picture.bytes[start..start + count]
+    if part.strand is :forward { joined.extend(piece) } else { joined.append(piece.reversed()) }
+  }
+
+  expect draft.is_unmarked() == not joined.has('x')
+  expect draft.finish() == marks_of(joined)
 }
