@@ -14,8 +14,13 @@ import ./src/region { Region }
 // for G, and each ambiguity code for its complement. Letters keep their case.
 pub type Strand = letters.Strand
 
-// Packed letters. Every block but the last is full, and none is empty.
-pub type Sequence { pub readonly size: Size, blocks: List<Block> }
+// Packed letters. Two sequences are equal if their texts are.
+pub type Sequence {
+  pub readonly size: Size,
+  blocks: List<Block>,  // Every block but the last is full, and none is empty.
+}
+
+pub Sequence is Equal
 
 pub Sequence is Shown {
   // Bytes that aren't UTF-8 show as U+FFFD. `unpack` returns them exactly.
@@ -45,9 +50,7 @@ pub fn Sequence.letter(self, at: Int) -> u8? {
 }
 
 // Returns the text that the sequence holds.
-pub fn Sequence.unpack(self) -> List<u8> {
-  @unpack_region(Region { start: 0, end: @size, strand: :forward })
-}
+pub fn Sequence.unpack(self) -> List<u8> { @unpack_region(@whole(:forward)) }
 
 // Returns the text of a region.
 pub fn Sequence.letters(self, start: Int, end: Int, strand: Strand = :forward) -> List<u8>
@@ -55,6 +58,75 @@ pub fn Sequence.letters(self, start: Int, end: Int, strand: Strand = :forward) -
   claim fails == not (0 <= start <= end <= @size)
 
   @unpack_region(@region(start, end, strand))
+}
+
+// Returns a region as a sequence of its own, without unpacking it.
+pub fn Sequence.extract(self, start: Int, end: Int, strand: Strand = :forward) -> Sequence
+    fails BadRegion {
+  claim fails == not (0 <= start <= end <= @size)
+
+  var builder = Builder()
+  builder.add_region(self, start, end, strand)
+  builder.finish()
+}
+
+// Returns the whole of the opposite strand, which is the reverse complement.
+pub fn Sequence.opposite(self) -> Sequence {
+  var builder = Builder()
+  builder.add(self, :opposite)
+  builder.finish()
+}
+
+// Returns the pieces, one after another.
+pub fn join(pieces: [Sequence]) -> Sequence {
+  var builder = Builder()
+  for piece in pieces { builder.add(piece) }
+  builder.finish()
+}
+
+// Makes a sequence from pieces that come one at a time, and copies each of them once.
+pub type Builder { blocks: List<Block> = [], draft: block.Draft = block.Draft() }
+
+pub fn Builder.new() -> Builder { Builder {} }
+
+// Adds one strand of a whole sequence.
+pub fn Builder.add(edit self, source: Sequence, strand: Strand = :forward) {
+  @copy_region(source, source.whole(strand))
+}
+
+// Adds one strand of a region. If the region is refused, nothing is added.
+pub fn Builder.add_region(
+  edit self,
+  source: Sequence,
+  start: Int,
+  end: Int,
+  strand: Strand = :forward,
+) fails BadRegion {
+  claim fails == not (0 <= start <= end <= source.size)
+  claim if fails { identical(self, old self) }
+
+  @copy_region(source, source.region(start, end, strand))
+}
+
+// Returns all that was added.
+pub fn Builder.finish(take self) -> Sequence {
+  Builder { blocks, draft } = take self
+  size = blocks.size * block_size + draft.size
+  var all = blocks
+  if draft.size > 0 { all.push(draft.finish()) }
+  all.shrink_to_fit()
+  Sequence { size, blocks: all }
+}
+
+fn Builder.copy_region(edit self, source: Sequence, region: Region) {
+  var done: Size = 0
+  while done < region.size() {
+    @draft.reserve(min(region.size() - done, @draft.room()))
+    span = region.next_span(done, @draft.room())
+    @draft.add(source.blocks[span.block], span.start, span.size, region.strand)
+    done += span.size
+    if @draft.room() == 0 { @blocks.push(replace(edit @draft, block.Draft()).finish()) }
+  }
 }
 
 fn Sequence.unpack_region(self, region: Region) -> List<u8> {
@@ -74,3 +146,5 @@ fn Sequence.region(self, start: Int, end: Int, strand: Strand) -> Region fails B
   if not (0 <= start <= end <= @size) { fail BadRegion { start, end, size: @size } }
   Region { start, end, strand }
 }
+
+fn Sequence.whole(self, strand: Strand) -> Region { Region { start: 0, end: @size, strand } }

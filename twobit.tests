@@ -33,7 +33,15 @@ test "a sequence prints as its text" {
 
 test "a region outside the sequence is refused" {
   (start, end) = each((-1, 2), (0, 5), (3, 2), (5, 5), (Int.min_value(), Int.max_value()))
-  expect pack("ACGT").letters(start, end) fails BadRegion { start, end, size: 4 }
+  strand = each(Strand.all)
+  sequence = pack("ACGT")
+  expect sequence.letters(start, end, strand) fails BadRegion { start, end, size: 4 }
+  expect sequence.extract(start, end, strand) fails BadRegion { start, end, size: 4 }
+
+  var builder = Builder()
+  builder.add(sequence)
+  expect builder.add_region(sequence, start, end, strand) fails BadRegion { start, end, size: 4 }
+  expect builder.finish() == sequence
 }
 
 expect "{BadRegion { start: 2, end: 9, size: 4 }}"
@@ -46,7 +54,9 @@ test "every region of a short text matches it" {
   sequence = pack(text)
   for start in 0..=text.size {
     for end in start..=text.size {
-      expect sequence.letters(start, end, strand) == model.region(text, start, end, strand)
+      expected = model.region(text, start, end, strand)
+      expect sequence.letters(start, end, strand) == expected
+      expect sequence.extract(start, end, strand) == pack(expected)
     }
   }
 }
@@ -65,4 +75,79 @@ test "the opposite strand reads backward, with each letter's complement in its o
   expect pack("AACgtNn-").letters(1, 4, :opposite) == "cGT"
   expect pack("RYKMBVDHSWNUr").letters(0, 13, :opposite) == "yUNWSDHBVKMRY"
   expect pack(every_byte).letters(0, 256, :opposite) == model.opposite(every_byte)
+}
+
+// Expects the text, and also just what packing that text gives, down to each block's choice of
+// form.
+fn expect_holds(sequence: Sequence, text: [u8]) {
+  expect sequence.unpack() == text
+  expect sequence == pack(text)
+}
+
+test "regions of both strands are joined" {
+  gene = pack("ttATGGCgtNNNagCATTAAcc")
+  expect_holds(join([gene.extract(2, 7), gene.extract(14, 20)]), "ATGGCCATTAA")
+  expect_holds(join([gene.extract(9, 14, :opposite), pack(""), gene.extract(9, 10)]), "ctNNNN")
+  expect_holds(join([]), "")
+}
+
+test "sequences with different texts aren't equal" {
+  expect pack("ACGT") != pack(each("ACGt", "ACGN", "ACG", "ACGTA", "ACGA"))
+}
+
+test "an extracted region matches the text" (sample: Sample, a: Cut, b: Cut, strand: Strand) {
+  text = sample.letters()
+  (start, end) = between(a, b, text.size)
+  expect_holds(pack(text).extract(start, end, strand), model.region(text, start, end, strand))
+}
+
+test "the opposite strand, taken twice, is the sequence again" (sample: Sample) {
+  text = sample.letters()
+  sequence = pack(text)
+  expect_holds(sequence.opposite(), model.opposite(text))
+  expect sequence.opposite().opposite() == sequence
+}
+
+test "every byte survives taking the opposite strand twice" {
+  expect_holds(pack(every_byte).opposite(), model.opposite(every_byte))
+  expect_holds(pack(every_byte).opposite().opposite(), every_byte)
+}
+
+test "two blocks of any styles are cut, reversed and joined across their boundary" {
+  var rng = random.new(2)
+  text = letters_in(each(Style.all), block_size, edit rng)
+    + letters_in(each(Style.all), block_size, edit rng)
+  sequence = pack(text)
+  for strand in Strand.all {
+    expect_holds(
+      sequence.extract(37, text.size - 5, strand),
+      model.region(text, 37, text.size - 5, strand),
+    )
+  }
+
+  expect join([sequence.extract(0, 1001), sequence.extract(1001, text.size)]) == sequence
+}
+
+type Step = whole(Strand) | region(Cut, Cut, Strand)
+type Steps = List<Step> where it.size <= 8
+
+test "a builder agrees with a plain text" (sample: Sample, steps: Steps) {
+  text = sample.letters()
+  source = pack(text)
+  var builder = Builder(), expected = List<u8>()
+  for step in steps {
+    match step {
+      :whole(strand) => {
+        builder.add(source, strand)
+        expected.append(model.region(text, 0, text.size, strand))
+      }
+      :region(a, b, strand) => {
+        (start, end) = between(a, b, text.size)
+        builder.add_region(source, start, end, strand)
+        expected.append(model.region(text, start, end, strand))
+      }
+    }
+  }
+
+  expect_holds(builder.finish(), expected)
 }

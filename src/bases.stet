@@ -47,3 +47,21 @@ pub simd fn unpack(codes: [u8], start: Size, strand: Strand, edit text: [u8]) {
     to[4 * i + 3] = alphabet[Int(four >> 6)]
   }
 }
+
+// Copies one strand of `count` codes, from `start` on, to `at` in `to`, which has to be clear
+// there.
+pub fn transfer(from: [u8], start: Size, count: Size, strand: Strand, edit to: [u8], at: Size) {
+  match strand {
+    :forward => bits.transfer(from, 2 * start, 2 * count, edit to, 2 * at)
+    :opposite => bits.transfer_mirrored(
+      from,
+      2 * start,
+      2 * count,
+      edit to,
+      2 * at,
+      word => opposite_word(word),
+    )
+  }
+}
+
+inline fn opposite_word(word: u64) -> u64 { bits.reverse_pairs(word) ^ letters.complement_bits }

@@ -62,6 +62,19 @@ pub simd fn remove(edit bits: [u8], unwanted: [u8]) {
   for i in 0..bits.size { bits[i] &= ~unwanted[i] }
 }
 
+// For each group of four bits, the byte that keeps the pairs whose bits are clear.
+const pairs_kept: [u8; 16] = [
+  0xff, 0xfc, 0xf3, 0xf0, 0xcf, 0xcc, 0xc3, 0xc0, 0x3f, 0x3c, 0x33, 0x30, 0x0f, 0x0c, 0x03, 0x00,
+]
+
+// Clears a pair of bits in `pairs` for each bit that's set in `unwanted`.
+pub simd fn remove_pairs(edit pairs: [u8], unwanted: [u8]) {
+  for i, byte in unwanted[..pairs.size / 2] {
+    pairs[2 * i] &= pairs_kept[Int(byte & 15)]
+    pairs[2 * i + 1] &= pairs_kept[Int(byte >> 4)]
+  }
+}
+
 // Applies `change` to each byte of `text` whose bit is set. The first byte's bit is at `start`.
 pub simd fn change_where_set(bits: [u8], start: Size, edit text: [u8], change: fn(u8) -> u8) {
   for i in 0..text.size / 64 {

@@ -7,23 +7,37 @@ import ./letters { Strand }
 import ./marks { Marks, Offset, block_size }
 
 // Where a block has one letter that isn't a base, in either case. `letter` is its uppercase form.
-pub data OtherLetter { letter: u8, places: Marks }
+data OtherLetter { letter: u8, places: Marks }
 
-// `others` is sorted by letter, and only has letters that the block holds.
-pub data Block { size: Offset, codes: List<u8>, lowercase: Marks, others: List<OtherLetter> }
+// Equal letters make equal blocks, however they were put together. For that, `others` is sorted by
+// letter and only has letters that the block holds, and the code under each of those is 0.
+pub type Block {
+  pub readonly size: Offset,
+  codes: List<u8>,
+  lowercase: Marks,
+  others: List<OtherLetter>,
+}
+
+pub Block is Equal
+
+fn Block.new(
+  size: Offset,
+  take codes: List<u8>,
+  take lowercase: Marks,
+  take others: List<OtherLetter>,
+) -> Block {
+  others.sort_by(other => other.letter)
+  for other in others { other.places.clear_pairs(edit codes) }
+  others.shrink_to_fit()
+  codes.shrink_to_fit()
+  Block { size, codes, lowercase, others }
+}
 
 pub fn Block.pack(text: [u8]) -> Block {
   require text.size <= block_size
 
-  Block {
-    size: text.size,
-    codes: bases.pack(text),
-    lowercase: Marks.from_bitmap(
-      bits.matching(text, byte => letters.is_lowercase(byte)),
-      text.size,
-    ),
-    others: find_others(text),
-  }
+  lowercase = bits.matching(text, byte => letters.is_lowercase(byte))
+  Block(text.size, bases.pack(text), Marks.from_bitmap(lowercase, text.size), find_others(text))
 }
 
 // Takes a pass over the text for each different letter that it finds. Most blocks have none.
@@ -39,7 +53,6 @@ fn find_others(text: [u8]) -> List<OtherLetter> {
     others.push(OtherLetter { letter, places: Marks.from_bitmap(places, text.size) })
   }
 
-  others.sort_by(other => other.letter)
   others
 }
 
@@ -62,4 +75,60 @@ pub fn Block.unpack(self, start: Offset, strand: Strand, edit text: [u8]) {
 
   @lowercase.apply(start, edit text, letter => letter | letters.lowercase_bit)
   if strand is :opposite { text.reverse() }
+}
+
+type OtherDraft { letter: u8, places: marks.Draft = marks.Draft.new() }
+
+// A block that's being put together from parts of others.
+pub type Draft {
+  pub readonly size: Offset = 0,
+  codes: List<u8> = [],
+  lowercase: marks.Draft = marks.Draft.new(),
+  others: List<OtherDraft> = [],
+}
+
+pub fn Draft.new() -> Draft { Draft {} }
+
+// How many more letters fit.
+pub fn Draft.room(self) -> Offset { block_size - @size }
+
+// Makes room for `count` more letters, so that adding them in parts doesn't move the codes.
+pub fn Draft.reserve(edit self, count: Offset) {
+  @codes.reserve(bits.byte_size(2 * (@size + count)) - @codes.size)
+}
+
+// Adds one strand of `count` letters of `source`, from `start` on.
+pub fn Draft.add(edit self, source: Block, start: Offset, count: Offset, strand: Strand) {
+  require 0 < count <= @room(), start + count <= source.size
+
+  at = @size
+  @size += count
+  @codes.grow_to(bits.byte_size(2 * @size), 0)
+  bases.transfer(source.codes, start, count, strand, edit @codes, at)
+  @lowercase.add(source.lowercase, start, count, strand)
+  for other in source.others {
+    edit places = @others[@find_or_add(strand.reading(other.letter))].places
+    places.grow_to(at)
+    places.add(other.places, start, count, strand)
+  }
+}
+
+fn Draft.find_or_add(edit self, letter: u8) -> Int {
+  if @others.find_where(other => other.letter == letter) is some(index) { return index }
+  @others.push(OtherDraft { letter })
+  @others.size - 1
+}
+
+pub fn Draft.finish(take self) -> Block {
+  Draft { size, codes, lowercase, others } = take self
+  var present = List<OtherLetter>()
+  for other in take others {
+    if other.places.is_unmarked() { continue }
+
+    var places = take other.places
+    places.grow_to(size)
+    present.push(OtherLetter { letter: other.letter, places: places.finish() })
+  }
+
+  Block(size, codes, lowercase.finish(), present)
 }

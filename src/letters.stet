@@ -10,6 +10,9 @@ pub const lowercase_bit: u8 = 0x20
 // either case.
 pub const bases: [u8; 4] = ['A', 'C', 'T', 'G']
 
+// The bits that change in a word of 32 codes when each base is exchanged for its complement.
+pub const complement_bits: u64 = 0xaaaa_aaaa_aaaa_aaaa
+
 // No two bases end in the same four bits. The other entries hold a lowercase letter, which
 // `is_base` can never match.
 const base_ending_in: [u8; 16] = [

@@ -18,6 +18,8 @@ type Form = runs(List<u16>) | bitmap(List<u8>)
 // The marks of `size` positions, in whichever form is smaller.
 pub type Marks { size: Offset, form: Form }
 
+pub Marks is Equal
+
 const bytes_per_run = 4
 
 fn prefers_runs(run_count: Int, size: Offset) -> Bool {
@@ -73,6 +75,16 @@ pub simd fn Marks.apply(self, start: Offset, edit text: [u8], change: fn(u8) -> 
   }
 }
 
+// Clears the marked positions of a string that has two bits for each.
+pub fn Marks.clear_pairs(self, edit pairs: [u8]) {
+  match @form {
+    :runs(edges) => for run in 0..edges.size / 2 {
+      bits.fill(edit pairs, 2 * Int(edges[2 * run]), 2 * Int(edges[2 * run + 1]), false)
+    }
+    :bitmap(bitmap) => bits.remove_pairs(edit pairs, bitmap)
+  }
+}
+
 // Returns the edges of the runs that end after `start` and begin before `end`.
 fn runs_overlapping(edges: [u16], start: Offset, end: Offset) -> [u16] {
   first = edges.partition_point(edge => edge <= start) / 2
@@ -119,6 +131,8 @@ simd fn edges_of(bitmap: [u8], run_count: Int) -> List<u16> {
 // Marks that are being put together from parts of others. Which form is smaller depends on the
 // whole block, so a draft stays as runs until it's given a bitmap, and `finish` makes the choice.
 pub type Draft { size: Offset = 0, form: Form = :runs([]) }
+
+pub fn Draft.new() -> Draft { Draft {} }
 
 // Adds `count` positions of `source`, from `start` on. The opposite strand adds the last one first.
 pub fn Draft.add(edit self, source: Marks, start: Offset, count: Offset, strand: Strand) {

@@ -12,20 +12,21 @@ pub data Span { block: Size, start: Offset, size: Offset }
 pub fn Region.size(self) -> Size { @end - @start }
 
 // Returns what to read next from one block, once `done` of the region's letters have been read.
-pub fn Region.next_span(self, done: Size) -> Span {
+// It's at most `limit` letters.
+pub fn Region.next_span(self, done: Size, limit: Offset = block_size) -> Span {
   require done < @size()
 
-  left = @size() - done
+  wanted = min(@size() - done, limit)
   match @strand {
     :forward => {
       first = @start + done
       start = first % block_size
-      Span { block: first / block_size, start, size: min(left, block_size - start) }
+      Span { block: first / block_size, start, size: min(wanted, block_size - start) }
     }
     :opposite => {
       last = @end - done - 1
       end = last % block_size + 1
-      size = min(left, end)
+      size = min(wanted, end)
       Span { block: last / block_size, start: end - size, size }
     }
   }
