@@ -85,9 +85,31 @@ pub fn join(pieces: [Sequence]) -> Sequence {
 }
 
 // Makes a sequence from pieces that come one at a time, and copies each of them once.
-pub type Builder { blocks: List<Block> = [], draft: block.Draft = block.Draft() }
+pub type Builder {
+  blocks: List<Block> = [],
+  draft: block.Draft = block.Draft(),
+  // Text that comes after the draft. It waits until it fills the block, since packing each short
+  // line by itself would be slow.
+  waiting: List<u8> = [],
+}
 
 pub fn Builder.new() -> Builder { Builder {} }
+
+// Adds letters, as `pack` reads them. A genome can be added a line at a time, and only one block of
+// it is ever held as text.
+pub fn Builder.add_text(edit self, text: [u8]) {
+  var rest = text
+  while not rest.is_empty() {
+    part = rest.first_items(@draft.room() - @waiting.size)
+    rest = rest[part.size..]
+    if part.size == block_size {
+      @blocks.push(Block.pack(part))
+    } else {
+      @waiting.extend(part)
+      if @waiting.size == @draft.room() { @pack_waiting() }
+    }
+  }
+}
 
 // Adds one strand of a whole sequence.
 pub fn Builder.add(edit self, source: Sequence, strand: Strand = :forward) {
@@ -110,24 +132,39 @@ pub fn Builder.add_region(
 
 // Returns all that was added.
 pub fn Builder.finish(take self) -> Sequence {
-  Builder { blocks, draft } = take self
-  size = blocks.size * block_size + draft.size
-  var all = blocks
-  if draft.size > 0 { all.push(draft.finish()) }
-  all.shrink_to_fit()
-  Sequence { size, blocks: all }
+  @pack_waiting()
+  size = @blocks.size * block_size + @draft.size
+  if @draft.size > 0 { @close_draft() }
+  @blocks.shrink_to_fit()
+  Sequence { size, blocks: take @blocks }
 }
 
 fn Builder.copy_region(edit self, source: Sequence, region: Region) {
+  @pack_waiting()
   var done: Size = 0
   while done < region.size() {
     @draft.reserve(min(region.size() - done, @draft.room()))
     span = region.next_span(done, @draft.room())
     @draft.add(source.blocks[span.block], span.start, span.size, region.strand)
     done += span.size
-    if @draft.room() == 0 { @blocks.push(replace(edit @draft, block.Draft()).finish()) }
+    if @draft.room() == 0 { @close_draft() }
   }
 }
+
+fn Builder.pack_waiting(edit self) {
+  if @waiting.is_empty() { return }
+
+  packed = Block.pack(@waiting)
+  @waiting.clear()
+  if packed.size == block_size {
+    @blocks.push(packed)
+  } else {
+    @draft.add(packed, 0, packed.size, :forward)
+    if @draft.room() == 0 { @close_draft() }
+  }
+}
+
+fn Builder.close_draft(edit self) { @blocks.push(replace(edit @draft, block.Draft()).finish()) }
 
 fn Sequence.unpack_region(self, region: Region) -> List<u8> {
   var text = List<u8>()

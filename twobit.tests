@@ -128,7 +128,29 @@ test "two blocks of any styles are cut, reversed and joined across their boundar
   expect join([sequence.extract(0, 1001), sequence.extract(1001, text.size)]) == sequence
 }
 
-type Step = whole(Strand) | region(Cut, Cut, Strand)
+test "a text can be added in lines of any width" {
+  var rng = random.new(3)
+  text = letters_in(:stretches, each(2 * block_size, 3 * block_size + 9), edit rng)
+  var builder = Builder()
+  for line in text.chunks(each(1, 60, block_size - 1, block_size, 2 * block_size + 1)) {
+    builder.add_text(line)
+  }
+
+  expect_holds(builder.finish(), text)
+}
+
+test "text and packed pieces can share a block" {
+  var rng = random.new(4)
+  text = letters_in(:stretches, block_size + each(-4, -3, -2, block_size), edit rng)
+  var builder = Builder()
+  builder.add(pack("acN"))
+  builder.add_text(text)
+  builder.add(pack("acN"), :opposite)
+  builder.add_text("y")
+  expect_holds(builder.finish(), concat(["acN", text, "Ngty"]))
+}
+
+type Step = text(Cut, Cut) | whole(Strand) | region(Cut, Cut, Strand)
 type Steps = List<Step> where it.size <= 8
 
 test "a builder agrees with a plain text" (sample: Sample, steps: Steps) {
@@ -137,6 +159,11 @@ test "a builder agrees with a plain text" (sample: Sample, steps: Steps) {
   var builder = Builder(), expected = List<u8>()
   for step in steps {
     match step {
+      :text(a, b) => {
+        (start, end) = between(a, b, text.size)
+        builder.add_text(text[start..end])
+        expected.extend(text[start..end])
+      }
       :whole(strand) => {
         builder.add(source, strand)
         expected.append(model.region(text, 0, text.size, strand))
