@@ -37,6 +37,10 @@ pub BadRegion is Shown {
   }
 }
 
+// How many bytes a sequence uses for its `bases`, its `runs` and its `bitmaps`, and their
+// `total()`.
+pub type Storage = block.Storage
+
 // Packs a text. Every byte counts as a letter and is kept exactly, so leave out a FASTA file's
 // headers and line breaks.
 pub fn pack(text: [u8]) -> Sequence {
@@ -75,6 +79,14 @@ pub fn Sequence.opposite(self) -> Sequence {
   var builder = Builder()
   builder.add(self, :opposite)
   builder.finish()
+}
+
+// Counts the bytes that hold the letters. It leaves out the headers, which are about 100 bytes a
+// block.
+pub fn Sequence.storage(self) -> Storage {
+  var storage = Storage {}
+  for stored in @blocks { stored.add_storage_to(edit storage) }
+  storage
 }
 
 // Returns the pieces, one after another.

@@ -178,3 +178,26 @@ test "a builder agrees with a plain text" (sample: Sample, steps: Steps) {
 
   expect_holds(builder.finish(), expected)
 }
+
+test "plain bases take a quarter of a byte each, and a gap takes one run in each block" {
+  expect pack("").storage() == Storage {}
+  expect pack("GATC".repeat(25_000)).storage() == Storage { bases: 25_000 }
+  expect pack("n".repeat(2 * block_size)).storage() == Storage { bases: block_size / 2, runs: 16 }
+}
+
+test "each block makes its own choice, and a region makes it again" {
+  sequence = pack("NA".repeat(block_size / 2) + "N".repeat(10).pad_end(block_size, 'A'))
+  expect sequence.storage() == Storage { bases: 16_384, runs: 4, bitmaps: 4096 }
+  expect sequence.storage().total() == 20_484
+  expect sequence.extract(block_size - 4, 2 * block_size - 4).storage()
+    == Storage { bases: 8192, runs: 12 }
+}
+
+test "each block uses the smaller form" (sample: Sample, a: Cut, b: Cut, strand: Strand) {
+  text = sample.letters()
+  (start, end) = between(a, b, text.size)
+  sequence = pack(text)
+  expect sequence.storage() == model.storage(text)
+  expect sequence.extract(start, end, strand).storage()
+    == model.storage(model.region(text, start, end, strand))
+}

@@ -63,6 +63,17 @@ pub fn Block.letter(self, at: Offset) -> u8 {
   if @lowercase.has(at) { upper | letters.lowercase_bit } else { upper }
 }
 
+// The bytes that hold letters: the two-bit codes, and the marks in each of their forms.
+pub data Storage { bases: Int = 0, runs: Int = 0, bitmaps: Int = 0 }
+
+pub fn Storage.total(self) -> Int { @bases + @runs + @bitmaps }
+
+pub fn Block.add_storage_to(self, edit storage: Storage) {
+  storage.bases += @codes.size
+  storage.runs += @lowercase.run_bytes() + @others.sum(other => other.places.run_bytes())
+  storage.bitmaps += @lowercase.bitmap_bytes() + @others.sum(other => other.places.bitmap_bytes())
+}
+
 // Fills `text` with one strand of the block's `text.size` letters from `start` on.
 pub fn Block.unpack(self, start: Offset, strand: Strand, edit text: [u8]) {
   require start + text.size <= @size
