@@ -1,0 +1,14 @@
+#!/bin/sh
+# Runs the real vector instructions, with and without AVX-512, on as many letters as the longest human
+# chromosome. The benchmark checks each of its answers.
+set -e
+
+work=$(mktemp -d)
+trap 'rm -rf "$work"' EXIT
+
+stet build bench/main.stet -o "$work/widest"
+stet build bench/main.stet --no-avx512 -o "$work/narrow"
+for kind in plain masked noisy; do
+  "$work/widest" 250 "$kind"
+  "$work/narrow" 20 "$kind"
+done
