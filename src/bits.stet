@@ -78,15 +78,24 @@ pub simd fn remove_pairs(edit pairs: [u8], unwanted: [u8]) {
 // Applies `change` to each byte of `text` whose bit is set. The first byte's bit is at `start`.
 pub simd fn change_where_set(bits: [u8], start: Size, edit text: [u8], change: fn(u8) -> u8) {
   for i in 0..text.size / 64 {
-    word = load(bits, start + 64 * i, 64)
-    edit row = text[64 * i..][..64]
-    for k in 0..64 {
-      row[k] = if ((word >> k) & 1) != 0 { change(row[k]) } else { row[k] }
-    }
+    change_row(load(bits, start + 64 * i, 64), edit text[64 * i..][..64], change)
   }
 
-  for i in text.size / 64 * 64..text.size {
-    text[i] = if has(bits, start + i) { change(text[i]) } else { text[i] }
+  done = text.size / 64 * 64
+  edit rest = text[done..]
+  if not rest.is_empty() {
+    var row = [u8(0); 64]
+    row[..rest.size].copy_from(rest)
+    change_row(load(bits, start + done, rest.size), edit row, change)
+    rest.copy_from(row[..rest.size])
+  }
+}
+
+inline fn change_row(word: u64, edit row: [u8], change: fn(u8) -> u8) {
+  require row.size == 64
+
+  for k in 0..64 {
+    row[k] = if ((word >> k) & 1) != 0 { change(row[k]) } else { row[k] }
   }
 }
 

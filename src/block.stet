@@ -56,6 +56,15 @@ fn find_others(text: [u8]) -> List<OtherLetter> {
   others
 }
 
+// A short region of a large sequence spends most of its time waiting for memory, so this asks for
+// the codes and the marks together.
+inline fn Block.prefetch(self, start: Offset, count: Offset) {
+  @codes.prefetch(start / 4)
+  @codes.prefetch((start + count) / 4)
+  @lowercase.prefetch(start)
+  for other in @others { other.places.prefetch(start) }
+}
+
 pub fn Block.letter(self, at: Offset) -> u8 {
   require at < @size
 
@@ -78,6 +87,7 @@ pub fn Block.add_storage_to(self, edit storage: Storage) {
 pub fn Block.unpack(self, start: Offset, strand: Strand, edit text: [u8]) {
   require start + text.size <= @size
 
+  @prefetch(start, text.size)
   bases.unpack(@codes, start, strand, edit text)
   for other in @others {
     letter = strand.reading(other.letter)
@@ -112,6 +122,7 @@ pub fn Draft.reserve(edit self, count: Offset) {
 pub fn Draft.add(edit self, source: Block, start: Offset, count: Offset, strand: Strand) {
   require 0 < count <= @room(), start + count <= source.size
 
+  source.prefetch(start, count)
   at = @size
   @size += count
   @codes.grow_to(bits.byte_size(2 * @size), 0)

@@ -56,6 +56,18 @@ pub fn Marks.has(self, at: Offset) -> Bool {
   }
 }
 
+// Starts to load the memory that's likely to describe the position `at`.
+pub inline fn Marks.prefetch(self, at: Offset) {
+  match @form {
+    :runs(edges) => if not edges.is_empty() {
+      // A search begins in the middle. A cache line holds 32 edges.
+      guess = edges.size * at / block_size
+      for index in [edges.size / 2, guess - 32, guess, guess + 32] { edges.prefetch(index) }
+    }
+    :bitmap(bitmap) => bitmap.prefetch(at / 8)
+  }
+}
+
 // Applies `change` to each marked letter of `text`, which holds the block's letters from `start`
 // on.
 pub simd fn Marks.apply(self, start: Offset, edit text: [u8], change: fn(u8) -> u8) {
