@@ -112,13 +112,17 @@ pub fn Builder.new() -> Builder { Builder {} }
 pub fn Builder.add_text(edit self, text: [u8]) {
   var rest = text
   while not rest.is_empty() {
-    part = rest.first_items(@draft.room() - @waiting.size)
+    decreases rest.size
+
+    room = @draft.room() - @waiting.size
+    if room <= 0 { panic("a full block is closed at once") }
+    part = rest.first_items(room)
     rest = rest[part.size..]
     if part.size == block_size {
       @blocks.push(Block.pack(part))
     } else {
       @waiting.extend(part)
-      if @waiting.size == @draft.room() { @pack_waiting() }
+      if part.size == room { @pack_waiting() }
     }
   }
 }

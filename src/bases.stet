@@ -19,7 +19,16 @@ pub simd fn pack(text: [u8]) -> List<u8> {
 }
 
 // The multiplication moves each byte's code into the top byte, where they can't collide.
-inline fn pack_four(four: u32) -> u8 { u8((((four >> 1) & 0x0303_0303) *% 0x0104_1040) >> 24) }
+inline fn pack_four(four: u32) -> u8 {
+  claim every i in 0..4 {
+    letter = u8((four >> (8 * i)) & 0xff)
+    if letters.is_base(letter) {
+      letters.bases[Int((result >> (2 * i)) & 3)] == letter.upper_ascii()
+    }
+  }
+
+  u8((((four >> 1) & 0x0303_0303) *% 0x0104_1040) >> 24)
+}
 
 pub fn letter(codes: [u8], at: Size) -> u8 { letters.bases[code(codes, at)] }
 
@@ -64,4 +73,17 @@ pub fn transfer(from: [u8], start: Size, count: Size, strand: Strand, edit to: [
   }
 }
 
-inline fn opposite_word(word: u64) -> u64 { bits.reverse_pairs(word) ^ letters.complement_bits }
+// Returns the opposite strand of 32 bases.
+inline fn opposite_word(word: u64) -> u64 {
+  claim every i in 0..32 {
+    base_in(result, i) == letters.complement(base_in(word, 31 - i))
+  }
+
+  bits.reverse_pairs(word) ^ letters.complement_bits
+}
+
+spec fn base_in(word: u64, at: Int) -> u8 { letters.bases[Int((word >> (2 * at)) & 3)] }
+
+pub proof fn opposite_twice_restores_a_word(word: u64) {
+  claim opposite_word(opposite_word(word)) == word
+}

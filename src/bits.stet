@@ -29,10 +29,16 @@ pub simd fn matching(text: [u8], is_wanted: fn(u8) -> Bool) -> List<u8> {
   bits
 }
 
-// Returns the position of the first bit that's set.
-pub simd fn first_set(bits: [u8]) -> Size? {
-  for i, byte in bits {
-    if byte != 0 { return 8 * i + byte.trailing_zeros() }
+// Returns the position of the first set bit from `start` on.
+pub simd fn next_set(bits: [u8], start: Size) -> Size? {
+  claim if result is some(at) { at >= start }
+
+  first = try bits.get(start / 8)
+  if first >> (start % 8) != 0 { return start + (first >> (start % 8)).trailing_zeros() }
+
+  next = start / 8 + 1
+  for i, byte in bits[next..] {
+    if byte != 0 { return 8 * (next + i) + byte.trailing_zeros() }
   }
 
   none

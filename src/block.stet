@@ -46,7 +46,12 @@ fn find_others(text: [u8]) -> List<OtherLetter> {
 
   var others = List<OtherLetter>()
   var unrecorded = bits.matching(text, byte => not letters.is_base(byte))
-  while bits.first_set(unrecorded) is some(at) {
+  var from: Size = 0
+  while from < text.size {
+    decreases text.size - from
+
+    at = bits.next_set(unrecorded, from) else break
+    from = at + 1
     letter = letters.uppercase(text[at])
     places = bits.matching(text, byte => letters.uppercase(byte) == letter)
     bits.remove(edit unrecorded, places)

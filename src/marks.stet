@@ -17,6 +17,11 @@ type Form = runs(List<u16>) | bitmap(List<u8>)
 
 // The marks of `size` positions, in whichever form is smaller.
 pub type Marks { size: Offset, form: Form }
+  claim match @form {
+    :runs(edges) => 2 * edges.size <= (@size + 63) / 64 * 8
+    :bitmap(bitmap) =>
+      bitmap.size == (@size + 63) / 64 * 8 and bitmap.size < 4 * bits.run_count(bitmap)
+  }
 
 pub Marks is Equal
 
@@ -39,11 +44,13 @@ pub fn Marks.from_bitmap(take bitmap: List<u8>, size: Offset) -> Marks {
 }
 
 fn Marks.from_edges(take edges: List<u16>, size: Offset) -> Marks {
+  require edges.size % 2 == 0
+
   if prefers_runs(edges.size / 2, size) {
     edges.shrink_to_fit()
     Marks { size, form: :runs(edges) }
   } else {
-    Marks { size, form: :bitmap(bitmap_of(edges, size)) }
+    Marks.from_bitmap(bitmap_of(edges, size), size)
   }
 }
 
@@ -177,7 +184,7 @@ pub fn Draft.grow_to(edit self, size: Offset) {
 pub fn Draft.is_unmarked(self) -> Bool {
   match @form {
     :runs(edges) => edges.is_empty()
-    :bitmap(bitmap) => bits.first_set(bitmap) is none
+    :bitmap(bitmap) => bits.next_set(bitmap, 0) is none
   }
 }
 

@@ -14,7 +14,13 @@ pub fn Region.size(self) -> Size { @end - @start }
 // Returns what to read next from one block, once `done` of the region's letters have been read.
 // It's at most `limit` letters.
 pub fn Region.next_span(self, done: Size, limit: Offset = block_size) -> Span {
-  require done < @size()
+  require done < @size(), limit > 0
+
+  claim 0 < result.size <= min(limit, @size() - done) and result.start + result.size <= block_size
+  claim result.block * block_size + result.start == match @strand {
+    :forward => @start + done
+    :opposite => @end - done - result.size
+  }
 
   wanted = min(@size() - done, limit)
   match @strand {
