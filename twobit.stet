@@ -17,8 +17,8 @@ pub type Strand = letters.Strand
 // Packed letters. Two sequences are equal if their texts are.
 pub type Sequence {
   pub readonly size: Size,
-  blocks: List<Block>,  // Every block but the last is full, and none is empty.
-}
+  blocks: List<Block>,  // Every block but the last is full.
+} where blocks.size == size.ceil_div(block_size)
 
 pub Sequence is Equal
 

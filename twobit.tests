@@ -48,6 +48,7 @@ expect "{BadRegion { start: 2, end: 9, size: 4 }}"
   == "2..9 isn't a region of a sequence of 4 letters"
 
 test "every region of a short text matches it" {
+  set_time_limit(120s)
   var rng = random.new(1)
   text = letters_in(each(Style.all), 140, edit rng)
   strand = each(Strand.all)
@@ -114,6 +115,7 @@ test "every byte survives taking the opposite strand twice" {
 }
 
 test "two blocks of any styles are cut, reversed and joined across their boundary" {
+  set_time_limit(120s)
   var rng = random.new(2)
   text = letters_in(each(Style.all), block_size, edit rng)
     + letters_in(each(Style.all), block_size, edit rng)

@@ -8,7 +8,11 @@ pub fn byte_size(count: Size) -> Size { (count + 63) / 64 * 8 }
 
 pub fn zeros(count: Size) -> List<u8> { List.filled(byte_size(count), u8(0)) }
 
-pub fn has(bits: [u8], at: Size) -> Bool { ((bits[at / 8] >> (at % 8)) & 1) == 1 }
+pub fn has(bits: [u8], at: Size) -> Bool {
+  require at < 8 * bits.size
+
+  ((bits[at / 8] >> (at % 8)) & 1) == 1
+}
 
 // Returns a bit for each byte of `text`, which is set if the byte passes `is_wanted`.
 pub simd fn matching(text: [u8], is_wanted: fn(u8) -> Bool) -> List<u8> {
@@ -46,7 +50,7 @@ pub simd fn next_set(bits: [u8], start: Size) -> Size? {
 
 // Sets or clears the bits from `start` up to `end`.
 pub fn fill(edit bits: [u8], start: Size, end: Size, is_set: Bool) {
-  require start <= end
+  require start <= end, byte_size(end) <= bits.size
 
   (head, words, tail) = split_at_words(start, end - start)
   if head > 0 { fill_in_word(edit bits, start, head, is_set) }
@@ -107,6 +111,8 @@ inline fn change_row(word: u64, edit row: [u8], change: fn(u8) -> u8) {
 
 // Copies `count` bits of `from`, from `start` on, to `at` in `to`. The bits there have to be clear.
 pub simd fn transfer(from: [u8], start: Size, count: Size, edit to: [u8], at: Size) {
+  require byte_size(start + count) <= from.size, byte_size(at + count) <= to.size
+
   (head, words, tail) = split_at_words(at, count)
   if head > 0 { store(edit to, at, load(from, start, head)) }
   if tail > 0 {
@@ -128,6 +134,8 @@ pub simd fn transfer_mirrored(
   at: Size,
   mirror: fn(u64) -> u64,
 ) {
+  require byte_size(start + count) <= from.size, byte_size(at + count) <= to.size
+
   (head, words, tail) = split_at_words(at, count)
   if head > 0 {
     store(edit to, at, mirror(load(from, start + count - head, head)) >> (64 - head))
@@ -185,6 +193,8 @@ inline fn each_word(bits: [u8], start: Size, words: Size, visit: fn(Size, u64)) 
 
 // Counts the stretches of set bits.
 pub simd fn run_count(bits: [u8]) -> Int {
+  require bits.size % 8 == 0
+
   if bits.is_empty() { return 0 }
 
   var count = run_starts(bits.load_le64(0), 0).count_ones()
