@@ -1,0 +1,10 @@
+#!/bin/sh
+# Runs the benchmark on more than 2^32 letters, which is more than a human genome has. It needs about
+# 14 GB of memory. Run it from the top of the package.
+set -e
+
+work=$(mktemp -d)
+trap 'rm -rf "$work"' EXIT
+
+stet build bench/main.stet -o "$work/bench"
+"$work/bench" 4400 masked
