@@ -1,10 +1,12 @@
 // The two-bit codes of A, C, G and T, four to a byte, as a string of bits.
 
-import arrays
 import ./bits
 import ./letters { Strand }
 
-const complements: [u8; 4] = arrays.map(letters.bases, base => letters.complement(base))
+// What each code reads as on the opposite strand.
+const complements: [u8; 4] = ['T', 'G', 'A', 'C']
+
+claim every i in 0..4 { complements[i] == letters.complement(letters.bases[i]) }
 
 // Packs every letter as if it were a base, so the codes of other letters mean nothing.
 pub simd fn pack(text: [u8]) -> List<u8> {
