@@ -7,8 +7,9 @@ pub module
 
 import ./src/block { Block }
 import ./src/letters
-import ./src/marks { block_size }
+import ./src/records
 import ./src/region { Region }
+import ./src/runs { block_size }
 
 // `:forward` is the text as it was packed. `:opposite` reads backward, with A exchanged for T and C
 // for G, and each ambiguity code for its complement. Letters keep their case.
@@ -39,7 +40,7 @@ pub BadRegion is Shown {
 
 // How many bytes a sequence uses for its `bases`, its `runs` and its `bitmaps`, and their
 // `total()`.
-pub type Storage = block.Storage
+pub type Storage = records.Storage
 
 // Packs a text. Every byte counts as a letter and is kept exactly, so leave out a FASTA file's
 // headers and line breaks.

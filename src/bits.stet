@@ -85,18 +85,37 @@ pub simd fn remove_pairs(edit pairs: [u8], unwanted: [u8]) {
   }
 }
 
-// Applies `change` to each byte of `text` whose bit is set. The first byte's bit is at `start`.
-pub simd fn change_where_set(bits: [u8], start: Size, edit text: [u8], change: fn(u8) -> u8) {
+// Applies `change` to each byte of `text` whose bit is set. The bits are those from `start` on, and
+// if `is_mirrored`, the first of them is for the last byte.
+pub simd fn change_where_set(
+  bits: [u8],
+  start: Size,
+  is_mirrored: Bool,
+  edit text: [u8],
+  change: fn(u8) -> u8,
+) {
   for i in 0..text.size / 64 {
-    change_row(load(bits, start + 64 * i, 64), edit text[64 * i..][..64], change)
+    word = if is_mirrored {
+      load(bits, start + text.size - 64 * (i + 1), 64).reverse_bits()
+    } else {
+      load(bits, start + 64 * i, 64)
+    }
+
+    change_row(word, edit text[64 * i..][..64], change)
   }
 
   done = text.size / 64 * 64
   edit rest = text[done..]
   if not rest.is_empty() {
+    word = if is_mirrored {
+      load(bits, start, rest.size).reverse_bits() >> (64 - rest.size)
+    } else {
+      load(bits, start + done, rest.size)
+    }
+
     var row = [u8(0); 64]
     row[..rest.size].copy_from(rest)
-    change_row(load(bits, start + done, rest.size), edit row, change)
+    change_row(word, edit row, change)
     rest.copy_from(row[..rest.size])
   }
 }

@@ -3,27 +3,10 @@
 import masks
 import ./bits
 import ./letters { Strand }
+import ./runs { Offset, Runs, block_size }
 
-// The most letters that a block holds. It's the largest power of two that fits in a u16, as the end
-// of a run has to.
-pub const block_size = 32_768
-
-// A position in a block, or a number of its letters.
-pub type Offset = Int where 0 <= it <= block_size
-
-// Runs are a rising list of edges: where the first run starts, where it ends, where the second
-// starts, and so on. Runs are never empty and never touch, so equal marks have equal edges.
-type Form = runs(List<u16>) | bitmap(List<u8>)
-
-// The marks of `size` positions, in whichever form is smaller.
-pub type Marks { size: Offset, form: Form }
-  claim match @form {
-    :runs(edges) => 2 * edges.size <= (@size + 63) / 64 * 8
-    :bitmap(bitmap) =>
-      bitmap.size == (@size + 63) / 64 * 8 and bitmap.size < 4 * bits.run_count(bitmap)
-  }
-
-pub Marks is Equal
+// Marks as they're stored, in whichever form is smaller.
+pub type Marks = runs(Runs) | bitmap([u8])
 
 const bytes_per_run = 4
 
@@ -31,71 +14,161 @@ fn prefers_runs(run_count: Int, size: Offset) -> Bool {
   bytes_per_run * run_count <= bits.byte_size(size)
 }
 
-pub fn Marks.from_bitmap(take bitmap: List<u8>, size: Offset) -> Marks {
-  require bitmap.size == bits.byte_size(size)
-
-  run_count = bits.run_count(bitmap)
-  if prefers_runs(run_count, size) {
-    Marks { size, form: :runs(edges_of(bitmap, run_count)) }
-  } else {
-    bitmap.shrink_to_fit()
-    Marks { size, form: :bitmap(bitmap) }
-  }
-}
-
-fn Marks.from_edges(take edges: List<u16>, size: Offset) -> Marks {
-  require edges.size % 2 == 0
-
-  if prefers_runs(edges.size / 2, size) {
-    edges.shrink_to_fit()
-    Marks { size, form: :runs(edges) }
-  } else {
-    Marks.from_bitmap(bitmap_of(edges, size), size)
-  }
-}
-
 pub fn Marks.has(self, at: Offset) -> Bool {
-  require at < @size
-
-  match @form {
-    :runs(edges) => edges.partition_point(edge => edge <= at) % 2 == 1
+  match self {
+    :runs(own) => own.edges_up_to(at) % 2 == 1
     :bitmap(bitmap) => bits.has(bitmap, at)
   }
 }
 
-// Starts to load the memory that's likely to describe the position `at`.
-pub inline fn Marks.prefetch(self, at: Offset) {
-  match @form {
-    :runs(edges) => if not edges.is_empty() {
-      // A search begins in the middle. A cache line holds 32 edges.
-      guess = edges.size * at / block_size
-      for index in [edges.size / 2, guess - 32, guess, guess + 32] { edges.prefetch(index) }
+// Applies `change` to each marked letter of `text`, which holds one strand of the block's letters
+// from `start` on.
+pub simd fn Marks.apply(
+  self,
+  start: Offset,
+  strand: Strand,
+  edit text: [u8],
+  change: fn(u8) -> u8,
+) {
+  require start + text.size <= block_size
+
+  match self {
+    :runs(own) => {
+      end = start + text.size
+      for run in own.edges_up_to(start) / 2..own.edge_count / 2 {
+        from = max(own.edge(2 * run), start)
+        if from >= end { break }
+
+        to = min(own.edge(2 * run + 1), end)
+        first = if strand is :forward { from - start } else { end - to }
+        for edit letter in text[first..][..to - from] { letter = change(letter) }
+      }
     }
-    :bitmap(bitmap) => bitmap.prefetch(at / 8)
+    :bitmap(bitmap) => bits.change_where_set(bitmap, start, strand is :opposite, edit text, change)
   }
 }
 
-// Applies `change` to each marked letter of `text`, which holds the block's letters from `start`
-// on.
-pub simd fn Marks.apply(self, start: Offset, edit text: [u8], change: fn(u8) -> u8) {
-  require start + text.size <= @size
+// While marks are being added, runs may have an odd number of edges, and then the last run goes on
+// to the draft's end.
+type Form = runs(List<u16>) | bitmap(List<u8>)
 
-  match @form {
-    :runs(edges) => {
-      end = start + text.size
-      overlapping = runs_overlapping(edges, start, end)
-      for run in 0..overlapping.size / 2 {
-        from = max(Int(overlapping[2 * run]), start) - start
-        to = min(Int(overlapping[2 * run + 1]), end) - start
-        for edit letter in text[from..to] { letter = change(letter) }
-      }
+// Marks that are being put together. Which form is smaller depends on the whole block, so a draft
+// stays as runs until it's given a crowded bitmap, and `settle` makes the choice.
+pub type Draft { size: Offset = 0, form: Form = :runs([]) }
+
+pub fn Draft.new() -> Draft { Draft {} }
+
+// Adds `count` positions of `source`, from `start` on. The opposite strand adds the last one first.
+pub simd fn Draft.add(edit self, source: Marks, start: Offset, count: Offset, strand: Strand) {
+  require count > 0, start + count <= block_size, @size + count <= block_size
+
+  if source is :runs(from) and edit @form is :runs(edges) {
+    from.append_to(edit edges, start, count, strand, @size)
+    @size += count
+  } else {
+    @add_to_bitmap(source, start, count, strand)
+  }
+}
+
+fn Draft.add_to_bitmap(edit self, source: Marks, start: Offset, count: Offset, strand: Strand) {
+  at = @size
+  if @form is :runs(edges) { @form = :bitmap(bitmap_of(edges, at)) }
+  @grow_to(at + count)
+  :bitmap(to) = edit @form else panic("the draft was just made a bitmap")
+  match source {
+    :runs(from) => {
+      var moved = List<u16>()
+      from.append_to(edit moved, start, count, strand, at)
+      draw(edit to, moved, @size)
     }
-    :bitmap(bitmap) => bits.change_where_set(bitmap, start, edit text, change)
+    :bitmap(from) => match strand {
+      :forward => bits.transfer(from, start, count, edit to, at)
+      :opposite =>
+        bits.transfer_mirrored(from, start, count, edit to, at, word => word.reverse_bits())
+    }
+  }
+}
+
+// Adds the `count` positions of a bitmap that was just made from a text.
+pub simd fn Draft.add_found(edit self, found: [u8], count: Offset) {
+  require count > 0, found.size == bits.byte_size(count), @size + count <= block_size
+
+  // A short text says little about its block, so it may have a few runs to spare.
+  run_count = bits.run_count(found)
+  if edit @form is :runs(edges) and prefers_runs(run_count - 8, count) {
+    append_edges(edit edges, found, count, run_count, @size)
+    @size += count
+  } else {
+    @add_to_bitmap(:bitmap(found), 0, count, :forward)
+  }
+}
+
+// Adds unmarked positions until there are `size`.
+pub inline fn Draft.grow_to(edit self, size: Offset) {
+  require size >= @size
+
+  if size == @size { return }
+
+  match edit @form {
+    :runs(edges) => if edges.size % 2 == 1 { edges.push(u16(@size)) }
+    :bitmap(bitmap) => bitmap.grow_to(bits.byte_size(size), 0)
+  }
+
+  @size = size
+}
+
+// Ends the last run, and puts the marks in whichever form is smaller.
+pub fn Draft.settle(edit self) {
+  tested claim match @form {
+    :runs(edges) => 2 * edges.size <= (@size + 63) / 64 * 8
+    :bitmap(bitmap) =>
+      bitmap.size == (@size + 63) / 64 * 8 and bitmap.size < 4 * bits.run_count(bitmap)
+  }
+
+  if edit @form is :runs(edges) {
+    if edges.size % 2 == 1 { edges.push(u16(@size)) }
+    if prefers_runs(edges.size / 2, @size) { return }
+  }
+
+  @form = match replace(edit @form, :runs([])) {
+    :runs(edges) => smaller_form(bitmap_of(edges, @size), @size)
+    :bitmap(bitmap) => smaller_form(bitmap, @size)
+  }
+}
+
+fn smaller_form(take bitmap: List<u8>, size: Offset) -> Form {
+  require bitmap.size == bits.byte_size(size)
+
+  run_count = bits.run_count(bitmap)
+  if not prefers_runs(run_count, size) { return :bitmap(bitmap) }
+
+  var edges = List<u16>()
+  append_edges(edit edges, bitmap, size, run_count, 0)
+  if edges.size % 2 == 1 { edges.push(u16(size)) }
+  :runs(edges)
+}
+
+// The rest of a draft's methods are for one that has been settled.
+
+pub fn Draft.is_bitmap(self) -> Bool { @form is :bitmap(_) }
+
+// The bytes that the marks take, which is 0 if no position is marked.
+pub fn Draft.byte_size(self) -> Size {
+  match @form {
+    :runs(edges) => 2 * edges.size
+    :bitmap(bitmap) => bitmap.size
+  }
+}
+
+pub inline fn Draft.write_to(self, edit bytes: List<u8>) {
+  match @form {
+    :runs(edges) => bytes.put_le16s(edges, edge => edge)
+    :bitmap(bitmap) => bytes.extend(bitmap)
   }
 }
 
 // Clears the marked positions of a string that has two bits for each.
-pub fn Marks.clear_pairs(self, edit pairs: [u8]) {
+pub fn Draft.clear_pairs(self, edit pairs: [u8]) {
   match @form {
     :runs(edges) => for run in 0..edges.size / 2 {
       bits.fill(edit pairs, 2 * Int(edges[2 * run]), 2 * Int(edges[2 * run + 1]), false)
@@ -104,161 +177,54 @@ pub fn Marks.clear_pairs(self, edit pairs: [u8]) {
   }
 }
 
-// Returns the edges of the runs that end after `start` and begin before `end`.
-fn runs_overlapping(edges: [u16], start: Offset, end: Offset) -> [u16] {
-  first = edges.partition_point(edge => edge <= start) / 2
-  later = edges[2 * first..]
-  later[..(later.partition_point(edge => edge < end) + 1) / 2 * 2]
+// Empties the draft for the next block, and keeps its room for edges.
+pub fn Draft.clear(edit self) {
+  @size = 0
+  if edit @form is :runs(edges) { edges.clear() } else { @form = :runs([]) }
 }
 
-// The bytes that the marks take as runs, which is 0 if they're a bitmap.
-pub fn Marks.run_bytes(self) -> Int {
-  if @form is :runs(edges) { 2 * edges.size } else { 0 }
-}
-
-// The bytes that the marks take as a bitmap, which is 0 if they're runs.
-pub fn Marks.bitmap_bytes(self) -> Int {
-  if @form is :bitmap(bitmap) { bitmap.size } else { 0 }
-}
-
-simd fn edges_of(bitmap: [u8], run_count: Int) -> List<u16> {
-  var edges = List.filled(2 * run_count, u16(0)), found: Size = 0, previous: u64 = 0
+// Appends the edges of a bitmap of `count` positions, which has `run_count` runs and begins at
+// `at`.
+simd fn append_edges(
+  edit edges: List<u16>,
+  bitmap: [u8],
+  count: Offset,
+  run_count: Int,
+  at: Offset,
+) {
+  var found = edges.size, previous = u64(edges.size % 2) << 63
+  edges.grow_by(2 * run_count + 2, 0)
   for i in 0..bitmap.size / 8 {
-    if found == edges.size { break }
-
     word = bitmap.load_le64(8 * i)
     var changes = bits.changes(word, previous)
     previous = word
 
     // Whether a word has an edge is hard to predict, so its first is stored without a branch. If
     // there's none, a later edge overwrites what was stored.
-    edges[found] = u16(64 * i + changes.trailing_zeros())
+    edges[found] = u16(at + 64 * i + changes.trailing_zeros())
     found += Int(changes != 0)
     changes = masks.clear_first_set_bit(changes)
     while changes != 0 {
-      edges[found] = u16(64 * i + changes.trailing_zeros())
+      edges[found] = u16(at + 64 * i + changes.trailing_zeros())
       found += 1
       changes = masks.clear_first_set_bit(changes)
     }
   }
 
-  // A run that reaches the last bit has no clear bit to end it.
-  if found < edges.size { edges[found] = u16(8 * bitmap.size) }
-  edges
-}
-
-// Marks that are being put together from parts of others. Which form is smaller depends on the
-// whole block, so a draft stays as runs until it's given a bitmap, and `finish` makes the choice.
-pub type Draft { size: Offset = 0, form: Form = :runs([]) }
-
-pub fn Draft.new() -> Draft { Draft {} }
-
-// Adds `count` positions of `source`, from `start` on. The opposite strand adds the last one first.
-pub fn Draft.add(edit self, source: Marks, start: Offset, count: Offset, strand: Strand) {
-  require count > 0, start + count <= source.size, @size + count <= block_size
-
-  at = @size
-  @grow_to(at + count)
-  match source.form {
-    :runs(edges) => @add_runs(edges, start, count, strand, at)
-    :bitmap(from) => {
-      if @form is :runs(edges) { @form = :bitmap(bitmap_of(edges, @size)) }
-      :bitmap(to) = edit @form else panic("the draft was just made a bitmap")
-      match strand {
-        :forward => bits.transfer(from, start, count, edit to, at)
-        :opposite =>
-          bits.transfer_mirrored(from, start, count, edit to, at, word => word.reverse_bits())
-      }
-    }
-  }
-}
-
-// Adds unmarked positions until there are `size`.
-pub fn Draft.grow_to(edit self, size: Offset) {
-  require size >= @size
-
-  @size = size
-  if edit @form is :bitmap(bitmap) { bitmap.grow_to(bits.byte_size(size), 0) }
-}
-
-pub fn Draft.is_unmarked(self) -> Bool {
-  match @form {
-    :runs(edges) => edges.is_empty()
-    :bitmap(bitmap) => bits.next_set(bitmap, 0) is none
-  }
-}
-
-pub fn Draft.finish(take self) -> Marks {
-  Draft { size, form } = take self
-  match take form {
-    :runs(edges) => Marks.from_edges(edges, size)
-    :bitmap(bitmap) => Marks.from_bitmap(bitmap, size)
-  }
-}
-
-fn Draft.add_runs(
-  edit self,
-  edges: [u16],
-  start: Offset,
-  count: Offset,
-  strand: Strand,
-  at: Offset,
-) {
-  overlapping = runs_overlapping(edges, start, start + count)
-  if overlapping.is_empty() { return }
-
-  match edit @form {
-    :runs(own) => append_moved(edit own, overlapping, start, count, strand, at)
-    :bitmap(bitmap) => {
-      var moved = List<u16>()
-      append_moved(edit moved, overlapping, start, count, strand, at)
-      draw(edit bitmap, moved)
-    }
-  }
-}
-
-// Appends the runs in `edges`, cut to the `count` positions from `start` on, and moved so that
-// those positions begin at `at`.
-simd fn append_moved(
-  edit own: List<u16>,
-  edges: [u16],
-  start: Offset,
-  count: Offset,
-  strand: Strand,
-  at: Offset,
-) {
-  require edges.size >= 2
-
-  // Only the two outer edges can lie outside those positions.
-  end = start + count
-  margin_before = max(Int(edges[0]) - start, 0)
-  margin_after = max(end - Int(edges[edges.size - 1]), 0)
-  (lead, trail) = match strand {
-    :forward => (margin_before, margin_after)
-    :opposite => (margin_after, margin_before)
-  }
-
-  // A run that starts where the last one ends continues it.
-  own.reserve(edges.size)
-  if own.last() == u16(at + lead) { own.pop() } else { own.push(u16(at + lead)) }
-
-  inner = edges[1..edges.size - 1]
-  match strand {
-    :forward => for edge in inner { own.push(u16(at + Int(edge) - start)) }
-    :opposite => for edge in reverse inner { own.push(u16(at + end - Int(edge))) }
-  }
-
-  own.push(u16(at + count - trail))
+  // The bitmap's padding doesn't end a run, which may go on in what's added next.
+  edges.truncate(found)
+  if edges.last() == u16(at + count) { edges.pop() }
 }
 
 fn bitmap_of(edges: [u16], size: Offset) -> List<u8> {
   var bitmap = bits.zeros(size)
-  draw(edit bitmap, edges)
+  draw(edit bitmap, edges, size)
   bitmap
 }
 
-fn draw(edit bitmap: [u8], edges: [u16]) {
-  for run in 0..edges.size / 2 {
-    bits.fill(edit bitmap, edges[2 * run], edges[2 * run + 1], true)
+// Sets the bits of some runs. If the last of them has no end, it ends at `size`.
+fn draw(edit bitmap: [u8], edges: [u16], size: Offset) {
+  for run in 0..(edges.size + 1) / 2 {
+    bits.fill(edit bitmap, edges[2 * run], edges.get(2 * run + 1) else u16(size), true)
   }
 }

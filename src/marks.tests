@@ -1,6 +1,29 @@
 // Each x in the picture is a marked position.
-fn marks_of(picture: [u8]) -> Marks {
-  Marks.from_bitmap(bits.matching(picture, byte => byte == 'x'), picture.size)
+fn marks_of(picture: [u8]) -> Draft {
+  var draft = Draft {}
+  if not picture.is_empty() {
+    draft.add_found(bits.matching(picture, byte => byte == 'x'), picture.size)
+  }
+
+  draft.finish()
+}
+
+fn Draft.finish(take self) -> Draft {
+  @settle()
+  self
+}
+
+// Shows `look` the marks as they would be stored.
+fn Draft.stored(self, look: fn(Marks)) {
+  var bytes = List<u8>()
+  @write_to(edit bytes)
+  look(
+    if @is_bitmap() { :bitmap(bytes) } else { :runs(Runs { bytes, edge_count: bytes.size / 2 }) }
+  )
+}
+
+fn Draft.add_picture(edit self, picture: [u8], start: Offset, count: Offset, strand: Strand) {
+  marks_of(picture).stored(marks => @add(marks, start, count, strand))
 }
 
 test "runs are kept up to the size of the bitmap, and no further" {
@@ -9,9 +32,9 @@ test "runs are kept up to the size of the bitmap, and no further" {
   expect marks_of("x.x.x").form == :bitmap([0b10101, 0, 0, 0, 0, 0, 0, 0])
 
   at_limit = marks_of("x.".repeat(1024).pad_end(block_size, '.'))
-  expect (at_limit.run_bytes(), at_limit.bitmap_bytes()) == (4096, 0)
+  expect (at_limit.is_bitmap(), at_limit.byte_size()) == (false, 4096)
   past_limit = marks_of("x.".repeat(1025).pad_end(block_size, '.'))
-  expect (past_limit.run_bytes(), past_limit.bitmap_bytes()) == (0, 4096)
+  expect (past_limit.is_bitmap(), past_limit.byte_size()) == (true, 4096)
 }
 
 test "a run can reach the end of a word or of a full block" {
@@ -34,24 +57,25 @@ fn picture_of(sizes: Stretches) -> Text {
 
 test "marks have the positions that they were given" (sizes: Stretches) {
   picture = picture_of(sizes)
-  marks = marks_of(picture)
-  for at in 0..picture.size { expect marks.has(at) == (picture[at] == 'x') }
+  marks_of(picture).stored(marks => {
+    for at in 0..picture.size { expect marks.has(at) == (picture[at] == 'x') }
+  })
 }
 
 test "runs that meet at a seam become one" {
   var draft = Draft {}
-  draft.add(marks_of("..xx"), 0, 4, :forward)
-  draft.add(marks_of("..xx"), 0, 4, :opposite)
+  draft.add_picture("..xx", 0, 4, :forward)
+  draft.add_picture("..xx", 0, 4, :opposite)
   expect draft.finish().form == :runs([2, 6])
 }
 
 test "a draft ends in the form that suits the whole, and not its parts" {
   var crowded = Draft {}
-  for _ in 0..3 { crowded.add(marks_of("x."), 0, 2, :forward) }
+  for _ in 0..3 { crowded.add_picture("x.", 0, 2, :forward) }
   expect crowded.finish().form is :bitmap(_)
 
   var sparse = Draft {}
-  sparse.add(marks_of("x.x.x"), 0, 5, :forward)
+  sparse.add_picture("x.x.x", 0, 5, :forward)
   sparse.grow_to(1000)
   expect sparse.finish().form == :runs([0, 1, 2, 3, 4, 5])
 }
@@ -65,12 +89,13 @@ test "a draft gives the marks of its parts' pictures, joined" (parts: Parts) {
     picture = picture_of(part.sizes) + "."
     start = Int(part.start) % picture.size
     count = picture.size - start - Int(part.count) % (picture.size - start)
-    draft.add(marks_of(picture), start, count, part.strand)
+    draft.add_picture(picture, start, count, part.strand)
 
     piece = picture.bytes[start..start + count]
     if part.strand is :forward { joined.extend(piece) } else { joined.append(piece.reversed()) }
   }
 
-  expect draft.is_unmarked() == not joined.has('x')
-  expect draft.finish() == marks_of(joined)
+  draft.settle()
+  expect (draft.byte_size() == 0) == not joined.has('x')
+  expect draft == marks_of(joined)
 }

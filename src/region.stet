@@ -1,7 +1,7 @@
 // Regions of a sequence, and the parts of blocks that they cover.
 
 import ./letters { Strand }
-import ./marks { Offset, block_size }
+import ./runs { Offset, block_size }
 
 // `start` and `end` are positions on the forward strand, whichever strand is read.
 pub data Region { start: Size, end: Size, strand: Strand } where start <= end

@@ -1,0 +1,169 @@
+// What a block's two-bit codes leave out: where its lowercase is, and where each other letter is.
+//
+// A block has a record for each of those that it holds, one after another. Lowercase comes first,
+// and then the other letters in order, so equal letters make equal records. A record's header is
+// its letter, a byte that's 1 for a bitmap and 0 for runs, and two bytes for the size of its marks.
+
+import ./bits
+import ./letters { Strand }
+import ./marks { Marks }
+import ./runs { Offset, Runs, block_size }
+
+pub const header_size = 4
+
+// The letter of the record of lowercase. Other letters are recorded in uppercase.
+const lowercase_key: u8 = 'a'
+
+data Record { letter: u8, marks: Marks }
+
+// The records in the first `size` of `bytes`.
+pub data Records { bytes: [u8], size: Size }
+
+Records is Iterator {
+  inline fn next(edit self) -> Record? {
+    if @size == 0 { return none }
+
+    (letter, is_bitmap, size) = (@bytes[0], @bytes[1] == 1, Int(@bytes.load_le16(2)))
+    body = @bytes[header_size..]
+    @bytes = body[size..]
+    @size -= header_size + size
+    marks: Marks = if is_bitmap {
+      :bitmap(body[..size])
+    } else {
+      :runs(Runs { bytes: body, edge_count: size / 2 })
+    }
+
+    Record { letter, marks }
+  }
+}
+
+// Returns the letter at a position whose code reads as `base`.
+pub fn Records.letter(self, at: Offset, base: u8) -> u8 {
+  var letter = base
+  for record in copy self {
+    if not record.marks.has(at) { continue }
+    if record.letter != lowercase_key { return with_case_of(letter, record.letter) }
+    letter |= letters.lowercase_bit
+  }
+
+  letter
+}
+
+inline fn with_case_of(base: u8, letter: u8) -> u8 { letter | (base & letters.lowercase_bit) }
+
+// Turns one strand of the block's bases, from `start` on, into its letters.
+pub fn Records.apply(self, start: Offset, strand: Strand, edit text: [u8]) {
+  for record in copy self {
+    if record.letter == lowercase_key {
+      record.marks.apply(start, strand, edit text, base => base | letters.lowercase_bit)
+    } else {
+      letter = strand.reading(record.letter)
+      record.marks.apply(start, strand, edit text, base => with_case_of(base, letter))
+    }
+  }
+}
+
+// The bytes that hold letters: the two-bit codes, and the marks in each of their forms.
+pub data Storage { bases: Int = 0, runs: Int = 0, bitmaps: Int = 0 }
+
+pub fn Storage.total(self) -> Int { @bases + @runs + @bitmaps }
+
+pub fn Records.add_storage_to(self, edit storage: Storage) {
+  for record in copy self {
+    match record.marks {
+      :runs(own) => storage.runs += 2 * own.edge_count
+      :bitmap(bitmap) => storage.bitmaps += bitmap.size
+    }
+  }
+}
+
+type OtherDraft { letter: u8, places: marks.Draft = marks.Draft() }
+
+// The records of a block that's being put together. Each of its parts may be shorter than `size`,
+// and is unmarked from there on.
+pub type Draft {
+  pub readonly size: Offset = 0,
+  lowercase: marks.Draft = marks.Draft(),
+  others: List<OtherDraft> = [],  // Sorted by letter.
+}
+
+pub fn Draft.new() -> Draft { Draft {} }
+
+// How many more letters fit.
+pub fn Draft.room(self) -> Offset { block_size - @size }
+
+// Adds one strand of `count` letters of another block, from `start` on.
+pub fn Draft.add(edit self, source: Records, start: Offset, count: Offset, strand: Strand) {
+  require 0 < count <= @room()
+
+  for record in copy source {
+    edit places = if record.letter == lowercase_key {
+      @lowercase
+    } else {
+      @others[@find_or_add(strand.reading(record.letter))].places
+    }
+
+    places.grow_to(@size)
+    places.add(record.marks, start, count, strand)
+  }
+
+  @size += count
+}
+
+// Takes a pass over the text for each different letter that it finds. Most texts have none.
+pub fn Draft.add_text(edit self, text: [u8]) {
+  require 0 < text.size <= @room()
+
+  @lowercase.grow_to(@size)
+  @lowercase.add_found(bits.matching(text, byte => letters.is_lowercase(byte)), text.size)
+
+  var unrecorded = bits.matching(text, byte => not letters.is_base(byte))
+  var from: Size = 0
+  while from < text.size {
+    decreases text.size - from
+
+    at = bits.next_set(unrecorded, from) else break
+    from = at + 1
+    letter = letters.uppercase(text[at])
+    found = bits.matching(text, byte => letters.uppercase(byte) == letter)
+    bits.remove(edit unrecorded, found)
+    edit places = @others[@find_or_add(letter)].places
+    places.grow_to(@size)
+    places.add_found(found, text.size)
+  }
+
+  @size += text.size
+}
+
+fn Draft.find_or_add(edit self, letter: u8) -> Int {
+  index = @others.partition_point(other => other.letter < letter)
+  if @others.get(index)?.letter != letter { @others.insert(index, OtherDraft { letter }) }
+  index
+}
+
+// Appends the block's records to `bytes`, and leaves the draft empty. The code under each other
+// letter becomes 0, so that equal letters have equal `codes`.
+pub fn Draft.close(edit self, edit codes: [u8], edit bytes: List<u8>) {
+  write_record(lowercase_key, edit @lowercase, @size, edit bytes)
+  for edit other in @others {
+    write_record(other.letter, edit other.places, @size, edit bytes)
+    other.places.clear_pairs(edit codes)
+  }
+
+  @size = 0
+  @lowercase.clear()
+  @others.clear()
+}
+
+simd fn write_record(letter: u8, edit places: marks.Draft, size: Offset, edit bytes: List<u8>) {
+  places.grow_to(size)
+  places.settle()
+  if places.byte_size() == 0 { return }
+
+  bytes.put_le32(header(letter, places.is_bitmap(), places.byte_size()))
+  places.write_to(edit bytes)
+}
+
+inline fn header(letter: u8, is_bitmap: Bool, size: Size) -> u32 {
+  u32(letter) | (u32(Int(is_bitmap)) << 8) | (u32(u16(size)) << 16)
+}
