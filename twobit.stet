@@ -5,21 +5,19 @@
 
 pub module
 
-import ./src/block { Block }
 import ./src/letters
+import ./src/packed { Packed, codes_size }
 import ./src/records
 import ./src/region { Region }
 import ./src/runs { block_size }
+import ./src/writer { Writer }
 
 // `:forward` is the text as it was packed. `:opposite` reads backward, with A exchanged for T and C
 // for G, and each ambiguity code for its complement. Letters keep their case.
 pub type Strand = letters.Strand
 
 // Packed letters. Two sequences are equal if their texts are.
-pub type Sequence {
-  pub readonly size: Size,
-  blocks: List<Block>,  // Every block but the last is full.
-} where blocks.size == size.ceil_div(block_size)
+pub type Sequence { pub readonly size: Size, bytes: List<u8> }
 
 pub Sequence is Equal
 
@@ -45,24 +43,27 @@ pub type Storage = records.Storage
 // Packs a text. Every byte counts as a letter and is kept exactly, so leave out a FASTA file's
 // headers and line breaks.
 pub fn pack(text: [u8]) -> Sequence {
-  Sequence { size: text.size, blocks: text.chunks(block_size).map(chunk => Block.pack(chunk)) }
+  var bytes = List.filled(codes_size(text.size), u8(0)), writer = Writer()
+  writer.add_text(edit bytes, text)
+  writer.finish(edit bytes)
+  Sequence { size: text.size, bytes }
 }
 
 // Returns one letter, or none if the sequence has no such position.
 pub fn Sequence.letter(self, at: Int) -> u8? {
   if not (0 <= at < @size) { return none }
-  @blocks[at / block_size].letter(at % block_size)
+  @packed().letter(at)
 }
 
 // Returns the text that the sequence holds.
-pub fn Sequence.unpack(self) -> List<u8> { @unpack_region(@whole(:forward)) }
+pub fn Sequence.unpack(self) -> List<u8> { @packed().unpack(@whole(:forward)) }
 
 // Returns the text of a region.
 pub fn Sequence.letters(self, start: Int, end: Int, strand: Strand = :forward) -> List<u8>
     fails BadRegion {
   claim fails == not (0 <= start <= end <= @size)
 
-  @unpack_region(@region(start, end, strand))
+  @packed().unpack(@region(start, end, strand))
 }
 
 // Returns a region as a sequence of its own, without unpacking it.
@@ -82,13 +83,9 @@ pub fn Sequence.opposite(self) -> Sequence {
   builder.finish()
 }
 
-// Counts the bytes that hold the letters. It leaves out the headers, which are about 100 bytes a
+// Counts the bytes that hold the letters. It leaves out the headers, which are about 12 bytes a
 // block.
-pub fn Sequence.storage(self) -> Storage {
-  var storage = Storage {}
-  for stored in @blocks { stored.add_storage_to(edit storage) }
-  storage
-}
+pub fn Sequence.storage(self) -> Storage { @packed().storage() }
 
 // Returns the pieces, one after another.
 pub fn join(pieces: [Sequence]) -> Sequence {
@@ -99,10 +96,10 @@ pub fn join(pieces: [Sequence]) -> Sequence {
 
 // Makes a sequence from pieces that come one at a time, and copies each of them once.
 pub type Builder {
-  blocks: List<Block> = [],
-  draft: block.Draft = block.Draft(),
-  // Text that comes after the draft. It waits until it fills the block, since packing each short
-  // line by itself would be slow.
+  codes: List<u8> = [],
+  writer: Writer = Writer(),
+  // Text that the writer hasn't been given yet, since packing each short line by itself would be
+  // slow.
   waiting: List<u8> = [],
 }
 
@@ -111,20 +108,12 @@ pub fn Builder.new() -> Builder { Builder {} }
 // Adds letters, as `pack` reads them. A genome can be added a line at a time, and only one block of
 // it is ever held as text.
 pub fn Builder.add_text(edit self, text: [u8]) {
-  var rest = text
-  while not rest.is_empty() {
-    decreases rest.size
-
-    room = @draft.room() - @waiting.size
-    if room <= 0 { panic("a full block is closed at once") }
-    part = rest.first_items(room)
-    rest = rest[part.size..]
-    if part.size == block_size {
-      @blocks.push(Block.pack(part))
-    } else {
-      @waiting.extend(part)
-      if part.size == room { @pack_waiting() }
-    }
+  if @waiting.size + text.size > block_size { @pack_waiting() }
+  if text.size < block_size {
+    @waiting.extend(text)
+  } else {
+    @make_room(text.size)
+    @writer.add_text(edit @codes, text)
   }
 }
 
@@ -150,51 +139,33 @@ pub fn Builder.add_region(
 // Returns all that was added.
 pub fn Builder.finish(take self) -> Sequence {
   @pack_waiting()
-  size = @blocks.size * block_size + @draft.size
-  if @draft.size > 0 { @close_draft() }
-  @blocks.shrink_to_fit()
-  Sequence { size, blocks: take @blocks }
+  size = @writer.size
+  (take @writer).finish(edit @codes)
+  if @codes.size < large_size { @codes.shrink_to_fit() }
+  Sequence { size, bytes: take @codes }
 }
+
+// A list of this many bytes has pages of its own, so its spare room takes no memory, and it isn't
+// worth copying to be rid of that.
+const large_size = 4 << 20
 
 fn Builder.copy_region(edit self, source: Sequence, region: Region) {
   @pack_waiting()
-  var done: Size = 0
-  while done < region.size() {
-    @draft.reserve(min(region.size() - done, @draft.room()))
-    span = region.next_span(done, @draft.room())
-    @draft.add(source.blocks[span.block], span.start, span.size, region.strand)
-    done += span.size
-    if @draft.room() == 0 { @close_draft() }
-  }
+  @make_room(region.size())
+  @writer.add_region(edit @codes, source.packed(), region)
 }
 
 fn Builder.pack_waiting(edit self) {
   if @waiting.is_empty() { return }
 
-  packed = Block.pack(@waiting)
+  @make_room(@waiting.size)
+  @writer.add_text(edit @codes, @waiting)
   @waiting.clear()
-  if packed.size == block_size {
-    @blocks.push(packed)
-  } else {
-    @draft.add(packed, 0, packed.size, :forward)
-    if @draft.room() == 0 { @close_draft() }
-  }
 }
 
-fn Builder.close_draft(edit self) { @blocks.push(replace(edit @draft, block.Draft()).finish()) }
+fn Builder.make_room(edit self, count: Size) { @codes.grow_to(codes_size(@writer.size + count), 0) }
 
-fn Sequence.unpack_region(self, region: Region) -> List<u8> {
-  var text = List<u8>()
-  text.reserve_exact(region.size())
-  while text.size < region.size() {
-    done = text.size
-    span = region.next_span(done)
-    text.grow_by(span.size, 0)
-    @blocks[span.block].unpack(span.start, region.strand, edit text[done..])
-  }
-
-  text
-}
+fn Sequence.packed(self) -> Packed { Packed { size: @size, bytes: @bytes } }
 
 fn Sequence.region(self, start: Int, end: Int, strand: Strand) -> Region fails BadRegion {
   if not (0 <= start <= end <= @size) { fail BadRegion { start, end, size: @size } }
