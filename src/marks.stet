@@ -2,19 +2,20 @@
 
 import masks
 import ./bits
+import ./directory
 import ./letters { Strand }
 import ./runs { Offset, Runs, block_size }
 
 // Marks as they're stored, in whichever form is smaller.
 pub type Marks = runs(Runs) | bitmap([u8])
 
-const bytes_per_run = 4
+pub const bytes_per_run = 4
 
 fn prefers_runs(run_count: Int, size: Offset) -> Bool {
   bytes_per_run * run_count <= bits.byte_size(size)
 }
 
-pub fn Marks.has(self, at: Offset) -> Bool {
+pub inline fn Marks.has(self, at: Offset) -> Bool {
   match self {
     :runs(own) => own.edges_up_to(at) % 2 == 1
     :bitmap(bitmap) => bits.has(bitmap, at)
@@ -158,6 +159,18 @@ pub fn Draft.byte_size(self) -> Size {
     :runs(edges) => 2 * edges.size
     :bitmap(bitmap) => bitmap.size
   }
+}
+
+// Returns the eighths of the block that may have a marked position.
+pub fn Draft.eighths(self) -> u8 {
+  :runs(edges) = @form else return directory.every_eighth
+  var touched: u8 = 0
+  for run in 0..edges.size / 2 {
+    start = Int(edges[2 * run])
+    touched |= directory.eighths_of(start, Int(edges[2 * run + 1]) - start)
+  }
+
+  touched
 }
 
 pub inline fn Draft.write_to(self, edit bytes: List<u8>) {

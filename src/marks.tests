@@ -17,8 +17,9 @@ fn Draft.finish(take self) -> Draft {
 fn Draft.stored(self, look: fn(Marks)) {
   var bytes = List<u8>()
   @write_to(edit bytes)
+  bytes.grow_by(runs.padding, 0)
   look(
-    if @is_bitmap() { :bitmap(bytes) } else { :runs(Runs { bytes, edge_count: bytes.size / 2 }) }
+    if @is_bitmap() { :bitmap(bytes) } else { :runs(Runs { bytes, edge_count: @byte_size() / 2 }) }
   )
 }
 

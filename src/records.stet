@@ -5,6 +5,7 @@
 // its letter, a byte that's 1 for a bitmap and 0 for runs, and two bytes for the size of its marks.
 
 import ./bits
+import ./directory { Entry }
 import ./letters { Strand }
 import ./marks { Marks }
 import ./runs { Offset, Runs, block_size }
@@ -16,7 +17,7 @@ const lowercase_key: u8 = 'a'
 
 data Record { letter: u8, marks: Marks }
 
-// The records in the first `size` of `bytes`.
+// The records in the first `size` of `bytes`, which go on for at least `runs.padding` more.
 pub data Records { bytes: [u8], size: Size }
 
 Records is Iterator {
@@ -38,7 +39,7 @@ Records is Iterator {
 }
 
 // Returns the letter at a position whose code reads as `base`.
-pub fn Records.letter(self, at: Offset, base: u8) -> u8 {
+pub simd fn Records.letter(self, at: Offset, base: u8) -> u8 {
   var letter = base
   for record in copy self {
     if not record.marks.has(at) { continue }
@@ -141,18 +142,23 @@ fn Draft.find_or_add(edit self, letter: u8) -> Int {
   index
 }
 
-// Appends the block's records to `bytes`, and leaves the draft empty. The code under each other
-// letter becomes 0, so that equal letters have equal `codes`.
-pub fn Draft.close(edit self, edit codes: [u8], edit bytes: List<u8>) {
+// Appends the block's records to `bytes`, returns its entry for the directory, and leaves the draft
+// empty. The code under each other letter becomes 0, so that equal letters have equal `codes`.
+pub fn Draft.close(edit self, edit codes: [u8], edit bytes: List<u8>) -> Entry {
+  start = bytes.size
   write_record(lowercase_key, edit @lowercase, @size, edit bytes)
+  var unusual = if @lowercase.is_bitmap() { directory.every_eighth } else { 0 }
   for edit other in @others {
     write_record(other.letter, edit other.places, @size, edit bytes)
     other.places.clear_pairs(edit codes)
+    unusual |= other.places.eighths()
   }
 
+  entry = Entry(start, @lowercase.byte_size() / marks.bytes_per_run, unusual)
   @size = 0
   @lowercase.clear()
   @others.clear()
+  entry
 }
 
 simd fn write_record(letter: u8, edit places: marks.Draft, size: Offset, edit bytes: List<u8>) {

@@ -1,7 +1,8 @@
 // Makes the bytes of a packed sequence from texts and from regions of others.
 
 import ./bases
-import ./packed { Packed, codes_size, entry_size }
+import ./directory { Entry, entry_size }
+import ./packed { Packed, codes_size, padding }
 import ./records
 import ./region { Region }
 import ./runs { block_size }
@@ -11,7 +12,7 @@ import ./runs { block_size }
 pub type Writer {
   pub readonly size: Size = 0,
   draft: records.Draft = records.Draft(),
-  entries: List<u64> = [],
+  entries: List<Entry> = [],
   records: List<u8> = [],
 }
 
@@ -44,15 +45,15 @@ pub fn Writer.add_region(edit self, edit codes: [u8], source: Packed, region: Re
 
 fn Writer.close_block(edit self, edit codes: [u8]) {
   start = @size - @draft.size
-  @entries.push(u64(@records.size))
-  @draft.close(edit codes[start / 4..codes_size(@size)], edit @records)
+  @entries.push(@draft.close(edit codes[start / 4..codes_size(@size)], edit @records))
 }
 
 // Turns the codes into the bytes of the whole sequence.
 pub fn Writer.finish(take self, edit codes: List<u8>) {
   if @draft.size > 0 { @close_block(edit codes) }
   codes.truncate(codes_size(@size))
-  codes.reserve_exact(entry_size * @entries.size + @records.size)
-  codes.put_le64s(@entries, entry => entry)
+  codes.reserve_exact(entry_size * @entries.size + @records.size + padding)
+  codes.put_le64s(@entries, entry => entry.word)
   codes.extend(@records)
+  codes.extend([u8(0); padding])
 }
