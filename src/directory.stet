@@ -49,3 +49,9 @@ pub inline fn Entry.lowercase_runs(self) -> Offset { Int(@word >> 8) & most_runs
 pub inline fn Entry.is_usual(self, start: Offset, count: Offset) -> Bool {
   (u8.wrap(@word) & eighths_of(start, count)) == 0
 }
+
+pub inline fn Entry.is_usual_at(self, at: Offset) -> Bool {
+  require at < block_size
+
+  ((@word >> (at / eighth_size)) & 1) == 0
+}

@@ -5,6 +5,7 @@ test "an entry keeps what it was given, even far into a huge sequence" {
   expect (entry.records_start(), entry.lowercase_runs()) == (start + 4, run_count)
   expect entry.is_usual(4096, 5 * 4096) and entry.is_usual(7 * 4096, 4096)
   expect not entry.is_usual(4095, 1) and not entry.is_usual(4096, 5 * 4096 + 1)
+  expect entry.is_usual_at(4096) and not entry.is_usual_at(4095)
 }
 
 test "a block with more runs than an entry can count is unusual all over" {

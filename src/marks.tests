@@ -19,7 +19,11 @@ fn Draft.stored(self, look: fn(Marks)) {
   @write_to(edit bytes)
   bytes.grow_by(runs.padding, 0)
   look(
-    if @is_bitmap() { :bitmap(bytes) } else { :runs(Runs { bytes, edge_count: @byte_size() / 2 }) }
+    if @is_bitmap() {
+      :bitmap(bytes)
+    } else {
+      :runs(Runs { bytes, offset: 0, edge_count: @byte_size() / 2 })
+    }
   )
 }
 

@@ -1,8 +1,9 @@
 // A whole sequence as one string of bytes, which has four parts:
 // - The two-bit codes of all of its letters, padded with zeros to a whole number of words.
-// - A directory, with an entry for each block that says where its records start.
 // - The records of each block in turn.
 // - Some zeros, so that a vector can be loaded from any of those.
+// - A directory, with an entry for each block that says where its records start. The first block's
+//   is last, so that finding one takes no sums but its own.
 //
 // In a large sequence, reading any of it means a wait for memory. Here the place of a letter's code
 // is known at once, and the directory is small enough to stay in the cache, so the code and the
@@ -17,7 +18,8 @@ import ./records { Records, Storage }
 import ./region { Region }
 import ./runs { Runs, block_size }
 
-pub const padding = runs.padding
+// The directory has at least one entry, which makes up the rest of what runs need.
+pub const padding = runs.padding - entry_size
 
 pub data Packed { size: Size, bytes: [u8] }
 
@@ -27,26 +29,27 @@ pub inline fn codes_size(size: Size) -> Size { (size + 31) / 32 * 8 }
 inline fn block_count(size: Size) -> Size { (size + block_size - 1) / block_size }
 
 pub inline fn Packed.entry(self, block: Size) -> Entry {
-  Entry { word: @bytes.load_le64(codes_size(@size) + entry_size * block) }
+  Entry { word: @bytes.load_le64(@bytes.size - entry_size * (block + 1)) }
 }
 
-inline fn Packed.records_start(self) -> Size { codes_size(@size) + entry_size * block_count(@size) }
-
 pub inline fn Packed.records(self, block: Size) -> Records {
-  all = @bytes[@records_start()..]
   start = @entry(block).records_start()
-  is_last = block + 1 == block_count(@size)
-  end = if is_last { all.size - padding } else { @entry(block + 1).records_start() }
-  Records { bytes: all[start..], size: end - start }
+  end = if block + 1 < block_count(@size) {
+    @entry(block + 1).records_start()
+  } else {
+    @bytes.size - entry_size * block_count(@size) - padding
+  }
+
+  Records { bytes: @bytes[start..], size: end - start }
 }
 
 // Returns the lowercase of a block whose entry says that some of it is usual.
 pub inline fn Packed.lowercase(self, entry: Entry) -> Runs {
-  run_count = entry.lowercase_runs()
+  edge_count = 2 * entry.lowercase_runs()
 
   // With no runs there's no header either, and nothing but the padding is sure to follow.
-  start = @records_start() + entry.records_start() + records.header_size * Int(run_count > 0)
-  Runs { bytes: @bytes[start..], edge_count: 2 * run_count }
+  offset = entry.records_start() + min(2 * edge_count, records.header_size)
+  Runs { bytes: @bytes, offset, edge_count }
 }
 
 pub simd fn Packed.letter(self, at: Size) -> u8 {
@@ -54,7 +57,7 @@ pub simd fn Packed.letter(self, at: Size) -> u8 {
   base = bases.letter(@bytes, at)
   entry = @entry(at / block_size)
   offset = at % block_size
-  if not entry.is_usual(offset, 1) {
+  if not entry.is_usual_at(offset) {
     hint.cold_path()
     return @records(at / block_size).letter(offset, base)
   }

@@ -31,7 +31,7 @@ Records is Iterator {
     marks: Marks = if is_bitmap {
       :bitmap(body[..size])
     } else {
-      :runs(Runs { bytes: body, edge_count: size / 2 })
+      :runs(Runs { bytes: body, offset: 0, edge_count: size / 2 })
     }
 
     Record { letter, marks }

@@ -15,10 +15,11 @@ pub const padding = 32
 
 // A rising list of edges, of two bytes each: where the first run starts, where it ends, where the
 // second starts, and so on. Runs are never empty and never touch, so equal marks have equal edges.
-// At least `padding` bytes follow the last edge, so that it can be read as part of a vector.
-pub data Runs { bytes: [u8], edge_count: Offset }
+// They begin at `offset` in `bytes`. At least `padding` bytes follow the last, so that it can be
+// read as part of a vector.
+pub data Runs { bytes: [u8], offset: Size, edge_count: Offset }
 
-pub inline fn Runs.edge(self, index: Size) -> Int { Int(@bytes.load_le16(2 * index)) }
+pub inline fn Runs.edge(self, index: Size) -> Int { Int(@bytes.load_le16(@offset + 2 * index)) }
 
 // Counts the edges at or before `at`. The count is odd if that position is marked.
 //
@@ -26,17 +27,16 @@ pub inline fn Runs.edge(self, index: Size) -> Int { Int(@bytes.load_le16(2 * ind
 // always settles it with one wait for memory, and no branch that depends on what was loaded.
 pub inline fn Runs.edges_up_to(self, at: Offset) -> Offset {
   if @edge_count <= 16 {
-    few = @bytes[..32]
+    few = @bytes[@offset..@offset + 32]
     passed = masks.bitmask_x16(k => few.load_le16(2 * k) <= u16(at))
     return (Int(passed) & ((1 << @edge_count) - 1)).count_ones()
   }
 
-  last_first = max(@edge_count - 32, 0)
-  first = min(max(@edge_count * at / block_size - 16, 0), last_first)
-  near = @bytes[2 * first..][..64]
+  first = max(@edge_count * at / block_size - 16, 0)
+  near = @bytes[@offset + 2 * first..@offset + 2 * first + 64]
   passed = masks.bitmask_x32(k => near.load_le16(2 * k) <= u16(at))
-  count = (Int(passed) & ((1 << min(@edge_count, 32)) - 1)).count_ones()
-  if (count >= Int(first > 0)) & (count <= 32 - Int(first < last_first)) { return first + count }
+  count = (Int(passed) & ((1 << min(@edge_count - first, 32)) - 1)).count_ones()
+  if count < 32 and count >= Int(first > 0) { return first + count }
 
   hint.cold_path()
   if count == 0 { @search(at, 0, first) } else { @search(at, first + 32, @edge_count) }

@@ -12,7 +12,7 @@ test "edges are counted wherever in the block they crowd" {
   first = each(0, (block_size - step * count) / 2, block_size - step * (count - 1))
   edges = List.filled_by(count, index => first + step * index)
   bytes = stored(edges)
-  runs = Runs { bytes, edge_count: count }
+  runs = Runs { bytes, offset: 0, edge_count: count }
   for index, edge in edges {
     expect runs.edges_up_to(edge) == index + 1
     if edge > 0 { expect runs.edges_up_to(edge - 1) == index }

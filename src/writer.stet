@@ -51,9 +51,11 @@ fn Writer.close_block(edit self, edit codes: [u8]) {
 // Turns the codes into the bytes of the whole sequence.
 pub fn Writer.finish(take self, edit codes: List<u8>) {
   if @draft.size > 0 { @close_block(edit codes) }
+  if @size == 0 { return }
+
   codes.truncate(codes_size(@size))
   codes.reserve_exact(entry_size * @entries.size + @records.size + padding)
-  codes.put_le64s(@entries, entry => entry.word)
   codes.extend(@records)
   codes.extend([u8(0); padding])
+  for entry in reverse @entries { codes.put_le64(entry.moved_by(codes_size(@size)).word) }
 }
