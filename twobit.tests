@@ -1,6 +1,6 @@
 import random
 import ./tests/model
-import ./tests/samples { Cut, Sample, Style, between, every_byte, letters_in }
+import ./tests/samples { Cut, Sample, Style, between, every_byte, genome_like, letters_in }
 
 test "letters keep their case, and unknown ones are kept" {
   sequence = pack("ACgtNnR")
@@ -83,6 +83,25 @@ test "the opposite strand reads backward, with each letter's complement in its o
 fn expect_holds(sequence: Sequence, text: [u8]) {
   expect sequence.unpack() == text
   expect sequence == pack(text)
+}
+
+// Such regions have paths of their own, which depend on how many runs they and their block have.
+test "short regions of a genome match its text" {
+  set_time_limit(120s)
+  var rng = random.new(5)
+  text = genome_like(2 * block_size + 700, each(12, 40, 300, 3000, 40_000), 300, edit rng)
+  sequence = pack(text)
+  for size in 0..=520 {
+    near = [0, 64, block_size - size, block_size, text.size - size, rng.below(text.size)]
+    for place in near {
+      start = (place + rng.between(-2, 2)).clamp(0, text.size - size)
+      strand = Strand.all[rng.below(2)]
+      expected = model.region(text, start, start + size, strand)
+      expect sequence.letters(start, start + size, strand) == expected
+      expect_holds(sequence.extract(start, start + size, strand), expected)
+      expect sequence.letter(start) == text.get(start)
+    }
+  }
 }
 
 test "regions of both strands are joined" {

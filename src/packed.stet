@@ -1,7 +1,7 @@
 // A whole sequence as one string of bytes, which has four parts:
 // - The two-bit codes of all of its letters, padded with zeros to a whole number of words.
 // - The records of each block in turn.
-// - Some zeros, so that a vector can be loaded from any of those.
+// - Some padding, so that a vector can be loaded from any of those.
 // - A directory, with an entry for each block that says where its records start. The first block's
 //   is last, so that finding one takes no sums but its own.
 //
@@ -11,12 +11,13 @@
 
 import hint
 import cpu/simd512
-import ./bases
+import ./bases { row_size }
 import ./directory { Entry, entry_size }
 import ./letters { Strand }
+import ./marks { Marks }
 import ./records { Records, Storage }
 import ./region { Region }
-import ./runs { Runs, block_size }
+import ./runs { Runs, block_size, shade_size }
 
 // The directory has at least one entry, which makes up the rest of what runs need.
 pub const padding = runs.padding - entry_size
@@ -54,15 +55,17 @@ pub inline fn Packed.lowercase(self, entry: Entry) -> Runs {
 
 pub simd fn Packed.letter(self, at: Size) -> u8 {
   simd512.enable()
-  base = bases.letter(@bytes, at)
   entry = @entry(at / block_size)
   offset = at % block_size
+  @bytes.prefetch(at / 4)
+  @lowercase(entry).prefetch(offset)
   if not entry.is_usual_at(offset) {
     hint.cold_path()
-    return @records(at / block_size).letter(offset, base)
+    return @records(at / block_size).letter(offset, bases.letter(@bytes, at))
   }
 
-  base | (letters.lowercase_bit * u8(@lowercase(entry).edges_up_to(offset) % 2))
+  case = letters.lowercase_bit * u8(@lowercase(entry).edges_up_to(offset) % 2)
+  bases.letter(@bytes, at) | case
 }
 
 pub fn Packed.storage(self) -> Storage {
@@ -71,13 +74,92 @@ pub fn Packed.storage(self) -> Storage {
   storage
 }
 
-pub fn Packed.unpack(self, region: Region) -> List<u8> {
+// Starts to load what a region begins with, and returns its block's entry if the region lies in one
+// block and is usual there.
+pub inline fn Packed.usual_entry(self, start: Size, size: Size) -> Entry? {
+  offset = start % block_size
+  if size == 0 or offset + size > block_size { return none }
+
+  entry = @entry(start / block_size)
+  @bytes.prefetch(start / 4)
+  @bytes.prefetch((start + size) / 4)
+  @lowercase(entry).prefetch(offset)
+  if entry.is_usual(offset, size) { entry } else { none }
+}
+
+// A short region mostly waits for memory. The fewer instructions there are from its first load on,
+// the sooner the processor reaches the caller's next region, and waits for both at once.
+pub simd fn Packed.unpack(self, region: Region) -> List<u8> {
+  simd512.enable()
+  (start, size, strand) = (region.start, region.size(), region.strand)
+
+  // The last row of the opposite strand begins before the region does.
+  if size > shade_size or start < row_size { return @unpack_any(region) }
+  entry = @usual_entry(start, size) else return @unpack_any(region)
+
+  var text = List<u8>()
+  text.reserve_exact((size + row_size - 1) / row_size * row_size)
+  match strand {
+    :forward => @add_usual(entry, start, size, :forward, edit text)
+    :opposite => @add_usual(entry, start, size, :opposite, edit text)
+  }
+
+  text
+}
+
+inline fn Packed.add_usual(
+  self,
+  entry: Entry,
+  start: Size,
+  size: Size,
+  strand: Strand,
+  edit text: List<u8>,
+) {
+  require size <= shade_size
+
+  lowercase = @lowercase(entry)
+  if lowercase.edge_count == 0 {
+    return @add_rows(start, size, strand, edit text, (_, edit _) => {})
+  }
+
+  shade = lowercase.shade(start % block_size, size, strand)
+  @add_rows(start, size, strand, edit text, (at, edit row) => shade.lower(at, edit row))
+  if not shade.is_complete {
+    hint.cold_path()
+    @records(start / block_size).apply(start % block_size, strand, edit text)
+  }
+}
+
+// Adds one strand of the bases of a region. `finish` can change each row, given its position.
+inline fn Packed.add_rows(
+  self,
+  start: Size,
+  size: Size,
+  strand: Strand,
+  edit text: List<u8>,
+  finish: fn(Size, edit bases.Row),
+) {
+  first = if strand is :forward { start } else { start + size - row_size }
+  reader = bases.reader_at(first, strand)
+  for i in 0..shade_size / row_size {
+    moved = row_size / 4 * i
+    var row =
+      reader.row(@bytes, if strand is :forward { first / 4 + moved } else { first / 4 - moved })
+    finish(row_size * i, edit row)
+    text.extend(row)
+    if size <= row_size * (i + 1) { break }
+  }
+
+  text.truncate(size)
+}
+
+fn Packed.unpack_any(self, region: Region) -> List<u8> {
+  hint.no_inline()
   var text = List.filled(region.size(), u8(0)), done: Size = 0
   while done < text.size {
     span = region.next_span(done)
     edit part = text[done..][..span.size]
     bases.unpack(@bytes, span.block * block_size + span.start, region.strand, edit part)
-    if region.strand is :opposite { part.reverse() }
     @records(span.block).apply(span.start, region.strand, edit part)
     done += span.size
   }

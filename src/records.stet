@@ -3,6 +3,7 @@
 // A block has a record for each of those that it holds, one after another. Lowercase comes first,
 // and then the other letters in order, so equal letters make equal records. A record's header is
 // its letter, a byte that's 1 for a bitmap and 0 for runs, and two bytes for the size of its marks.
+// Each half of it also has the bit that `Runs` needs in whatever follows them.
 
 import ./bits
 import ./directory { Entry }
@@ -24,7 +25,7 @@ Records is Iterator {
   inline fn next(edit self) -> Record? {
     if @size == 0 { return none }
 
-    (letter, is_bitmap, size) = (@bytes[0], @bytes[1] == 1, Int(@bytes.load_le16(2)))
+    (letter, is_bitmap, size) = (@bytes[0], (@bytes[1] & 1) == 1, Int(@bytes.load_le16(2) & 0x7fff))
     body = @bytes[header_size..]
     @bytes = body[size..]
     @size -= header_size + size
@@ -171,5 +172,8 @@ simd fn write_record(letter: u8, edit places: marks.Draft, size: Offset, edit by
 }
 
 inline fn header(letter: u8, is_bitmap: Bool, size: Size) -> u32 {
-  u32(letter) | (u32(Int(is_bitmap)) << 8) | (u32(u16(size)) << 16)
+  u32(letter)
+    | (u32(Int(is_bitmap)) << 8)
+    | (u32(u16(size)) << 16)
+    | (u32(runs.past_the_end) * 0x0100_0100)
 }

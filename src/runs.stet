@@ -13,13 +13,25 @@ pub type Offset = Int where 0 <= it <= block_size
 
 pub const padding = 32
 
+// With this as its high byte, two bytes read as an edge that's past the end of any block.
+pub const past_the_end: u8 = 0x80
+
 // A rising list of edges, of two bytes each: where the first run starts, where it ends, where the
 // second starts, and so on. Runs are never empty and never touch, so equal marks have equal edges.
 // They begin at `offset` in `bytes`. At least `padding` bytes follow the last, so that it can be
-// read as part of a vector.
+// read as part of a vector. The first four of those read as two edges past the end of any block.
 pub data Runs { bytes: [u8], offset: Size, edge_count: Offset }
 
 pub inline fn Runs.edge(self, index: Size) -> Int { Int(@bytes.load_le16(@offset + 2 * index)) }
+
+// The first of the 32 edges around where `at` would be if they were spread evenly.
+inline fn Runs.first_near(self, at: Offset) -> Size { max(@edge_count * at / block_size - 16, 0) }
+
+// Starts to load the edges that are likely to be near `at`.
+pub inline fn Runs.prefetch(self, at: Offset) {
+  @bytes.prefetch(@offset + 2 * @first_near(at))
+  @bytes.prefetch(@offset + 2 * @first_near(at) + 63)
+}
 
 // Counts the edges at or before `at`. The count is odd if that position is marked.
 //
@@ -32,7 +44,7 @@ pub inline fn Runs.edges_up_to(self, at: Offset) -> Offset {
     return (Int(passed) & ((1 << @edge_count) - 1)).count_ones()
   }
 
-  first = max(@edge_count * at / block_size - 16, 0)
+  first = @first_near(at)
   near = @bytes[@offset + 2 * first..@offset + 2 * first + 64]
   passed = masks.bitmask_x32(k => near.load_le16(2 * k) <= u16(at))
   count = (Int(passed) & ((1 << min(@edge_count - first, 32)) - 1)).count_ones()
@@ -53,6 +65,49 @@ inline fn Runs.search(self, at: Offset, least: Offset, most: Offset) -> Offset {
   }
 
   low
+}
+
+// The most positions that a `Shade` covers.
+pub const shade_size = 512
+
+// For each edge, this has the lowercase bit of each position from that edge on, if it's read from
+// `shade_size - edge`.
+const step: [u8; 2 * shade_size] =
+  copy (List.filled(shade_size, u8(0)) + List.filled(shade_size, letters.lowercase_bit))[..]
+
+// The first two runs that a short region may meet, as the places to read `step` from for each of
+// their edges. `is_complete` says that the region meets no others.
+pub data Shade { steps: [u16; 8], is_complete: Bool }
+
+// Returns the shade of one strand of the `count` positions from `start` on.
+pub inline fn Runs.shade(self, start: Offset, count: Offset, strand: Strand) -> Shade {
+  require @edge_count >= 2, start + count <= block_size
+
+  // It never starts later than the last two runs, so that what it reads past them does no harm.
+  end = start + count
+  first = Runs { ..self, edge_count: max(@edge_count - 3, 0) }.edges_up_to(start) & ~1
+  near = @bytes[@offset + 2 * first..@offset + 2 * first + 16]
+  var steps = [u16(0); 8]
+  for k in 0..8 {
+    edge = near.load_le16(2 * k)
+    steps[k] = min(shade_size, match strand {
+      :forward => u16(start + shade_size).saturating_sub(edge)
+      :opposite => (edge +% shade_size).saturating_sub(u16(end))
+    })
+  }
+
+  Shade { steps, is_complete: near.load_le16(8) >= end }
+}
+
+// Puts the shaded letters of the row at `at` in lowercase.
+pub inline fn Shade.lower(self, at: Size, edit row: [u8; 64]) {
+  require at <= shade_size - 64
+
+  for run in 0..2 {
+    from = step[Int(@steps[2 * run]) + at..][..64]
+    to = step[Int(@steps[2 * run + 1]) + at..][..64]
+    for k in 0..64 { row[k] |= from[k] ^ to[k] }
+  }
 }
 
 // Appends one strand of the `count` positions from `start` on to `edges`, which cover the `at`

@@ -56,6 +56,6 @@ pub fn Writer.finish(take self, edit codes: List<u8>) {
   codes.truncate(codes_size(@size))
   codes.reserve_exact(entry_size * @entries.size + @records.size + padding)
   codes.extend(@records)
-  codes.extend([u8(0); padding])
+  codes.extend([runs.past_the_end; padding])
   for entry in reverse @entries { codes.put_le64(entry.moved_by(codes_size(@size)).word) }
 }

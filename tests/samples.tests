@@ -53,6 +53,20 @@ pub fn letters_in(style: Style, size: Size, edit rng: random.Rng) -> List<u8> {
   text
 }
 
+// Random bases, in stretches of each case that have up to `longest` letters. About one stretch in
+// `rarity` is another letter.
+pub fn genome_like(size: Size, longest: Int, rarity: Int, edit rng: random.Rng) -> List<u8> {
+  var text = List<u8>()
+  while text.size < size {
+    style = if rng.below(2) == 0 { Style.upper } else { Style.lower }
+    text.append(letters_in(style, 1 + rng.below(longest), edit rng))
+    if rng.below(rarity) == 0 { text.grow_by(1 + rng.below(longest), "NnRy"[rng.below(4)]) }
+  }
+
+  text.truncate(size)
+  text
+}
+
 // A position in a text of any size. Most of the interesting ones are near an end or a boundary.
 pub type Cut =
   | from_start(ShortSize)
