@@ -5,12 +5,12 @@
 
 pub module
 
+import hint
 import ./src/letters
 import ./src/packed { Packed, codes_size }
 import ./src/records
 import ./src/region { Region }
-import ./src/runs { block_size }
-import ./src/writer { Writer }
+import ./src/writer { Writer, batch_size }
 
 // `:forward` is the text as it was packed. `:opposite` reads backward, with A exchanged for T and C
 // for G, and each ambiguity code for its complement. Letters keep their case.
@@ -105,16 +105,27 @@ pub type Builder {
 
 pub fn Builder.new() -> Builder { Builder {} }
 
-// Adds letters, as `pack` reads them. A genome can be added a line at a time, and only one block of
-// it is ever held as text.
+// Adds letters, as `pack` reads them. A genome can be added a line at a time, and only a few
+// thousand letters of it are ever held as text.
 pub fn Builder.add_text(edit self, text: [u8]) {
-  if @waiting.size + text.size > block_size { @pack_waiting() }
-  if text.size < block_size {
-    @waiting.extend(text)
-  } else {
-    @make_room(text.size)
-    @writer.add_text(edit @codes, text)
+  // The next lines probably lie after this one.
+  text.prefetch(2 * batch_size)
+  if text.size < batch_size - @waiting.size { @waiting.extend(text) } else { @add_batches(text) }
+}
+
+fn Builder.add_batches(edit self, text: [u8]) {
+  hint.no_inline()
+  var rest = text
+  if not @waiting.is_empty() {
+    rest = text[batch_size - @waiting.size..]
+    @waiting.extend(text[..batch_size - @waiting.size])
+    @pack_waiting()
   }
+
+  whole = rest[..rest.size / batch_size * batch_size]
+  @make_room(whole.size)
+  @writer.add_text(edit @codes, whole)
+  @waiting.extend(rest[whole.size..])
 }
 
 // Adds one strand of a whole sequence.
@@ -163,7 +174,11 @@ fn Builder.pack_waiting(edit self) {
   @waiting.clear()
 }
 
-fn Builder.make_room(edit self, count: Size) { @codes.grow_to(codes_size(@writer.size + count), 0) }
+// The codes grow in steps, and with a margin that lets them be written a vector at a time.
+inline fn Builder.make_room(edit self, count: Size) {
+  needed = codes_size(@writer.size + count) + 32
+  if @codes.size < needed { @codes.grow_to(max(needed + min(needed, 4096), 512), 0) }
+}
 
 fn Sequence.packed(self) -> Packed { Packed { size: @size, bytes: @bytes } }
 

@@ -1,6 +1,8 @@
 import random
 import ./tests/model
-import ./tests/samples { Cut, Sample, Style, between, every_byte, genome_like, letters_in }
+import ./tests/samples {
+  Cut, Sample, Style, between, block_size, every_byte, genome_like, letters_in,
+}
 
 test "letters keep their case, and unknown ones are kept" {
   sequence = pack("ACgtNnR")

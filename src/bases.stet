@@ -9,15 +9,18 @@ const complements: [u8; 4] = ['T', 'G', 'A', 'C']
 
 claim every i in 0..4 { complements[i] == letters.complement(letters.bases[i]) }
 
-// Packs every letter as if it were a base, so the codes of other letters mean nothing.
-pub simd fn pack(text: [u8]) -> List<u8> {
-  var codes = bits.zeros(2 * text.size)
-  whole_bytes = text.size / 4
-  edit whole = codes[..whole_bytes]
-  for i in 0..whole_bytes { whole[i] = pack_four(text.load_le32(4 * i)) }
+// Text is made and read this many letters at a time.
+pub const row_size = 64
 
-  rest = text[4 * whole_bytes..]
-  if not rest.is_empty() { codes[whole_bytes] = pack_four(u32(rest.load_le64_padded())) }
+pub type Row = [u8; row_size]
+
+// Returns the codes of a row of letters. It packs every letter as if it were a base, so the codes
+// of other letters mean nothing.
+pub inline fn pack_row(text: [u8]) -> [u8; row_size / 4] {
+  require text.size == row_size
+
+  var codes = [u8(0); row_size / 4]
+  for k in 0..row_size / 4 { codes[k] = pack_four(text.load_le32(4 * k)) }
   codes
 }
 
@@ -36,11 +39,6 @@ inline fn pack_four(four: u32) -> u8 {
 pub fn letter(codes: [u8], at: Size) -> u8 { letters.bases[code(codes, at)] }
 
 inline fn code(codes: [u8], at: Size) -> Int { Int((codes[at / 4] >> (2 * (at % 4))) & 3) }
-
-// Text is made and read this many letters at a time.
-pub const row_size = 64
-
-pub type Row = [u8; row_size]
 
 // How to turn codes into a row of bases. Each letter takes the byte `byte_of` of the codes, and
 // keeps two bits of either its `low` half or its `high` half. `alphabet` names the base for those.
@@ -120,20 +118,100 @@ inline fn put_row(edit text: [u8], at: Size, row: Row) {
   for k in 0..row_size { place[k] = row[k] }
 }
 
-// Copies one strand of `count` codes, from `start` on, to `at` in `to`, which has to be clear
-// there.
-pub fn transfer(from: [u8], start: Size, count: Size, strand: Strand, edit to: [u8], at: Size) {
+// Codes are copied in groups of this many words, of 32 letters each.
+const group_size = 4
+
+// Copies one strand of `count` codes, from `start` on, to `at` in `to`. It keeps what's before
+// `at`, but may write over what comes after the copy. At least 32 bytes have to follow the last
+// word of `from` that it needs.
+pub inline fn transfer(
+  from: [u8],
+  start: Size,
+  count: Size,
+  strand: Strand,
+  edit to: [u8],
+  at: Size,
+) {
+  require count > 0
+
   match strand {
-    :forward => bits.transfer(from, 2 * start, 2 * count, edit to, 2 * at)
-    :opposite => bits.transfer_mirrored(
-      from,
-      2 * start,
-      2 * count,
-      edit to,
-      2 * at,
-      word => opposite_word(word),
-    )
+    :forward => transfer_strand(from, start, count, :forward, edit to, at)
+    :opposite => transfer_strand(from, start, count, :opposite, edit to, at)
   }
+}
+
+inline fn transfer_strand(
+  from: [u8],
+  start: Size,
+  count: Size,
+  strand: Strand,
+  edit to: [u8],
+  at: Size,
+) {
+  end = start + count
+  used = 2 * (at % 32)
+  var place = at / 32 * 8, done = 32 - at % 32
+  first = if strand is :forward { word_at(from, start) } else { opposite_before(from, end) }
+  to.store_le64(place, (to.load_le64(place) & ((u64(1) << used) - 1)) | (first <<% used))
+  place += 8
+
+  while done < count and place + 8 * group_size <= to.size {
+    source = if strand is :forward { start + done } else { end - done - 32 * group_size }
+    if source < 0 { break }
+
+    words = words_at<group_size>(from, source, strand)
+    edit group = to[place..place + 8 * group_size]
+    for k in 0..group_size { group.store_le64(8 * k, words[k]) }
+    place += 8 * group_size
+    done += 32 * group_size
+  }
+
+  // This is only reached near the start of `from` or the end of `to`.
+  while done < count {
+    to.store_le64(
+      place,
+      if strand is :forward {
+        word_at(from, start + done)
+      } else {
+        opposite_before(from, end - done)
+      },
+    )
+    place += 8
+    done += 32
+  }
+}
+
+// Returns one strand of `n` words of codes, from `start` on.
+pub inline fn words_at<n>(codes: [u8], start: Size, strand: Strand) -> [u64; n] {
+  near = codes[start / 32 * 8..start / 32 * 8 + 8 * n + 8]
+  shift = 2 * (start % 32)
+  var words = [u64(0); n], ordered = [u64(0); n]
+  for k in 0..n {
+    words[k] =
+      (near.load_le64(8 * k) >> shift) | ((near.load_le64(8 * k + 8) <<% 1) <<% (63 - shift))
+  }
+
+  if strand is :forward { return words }
+  for k in 0..n { ordered[k] = opposite_word(words[n - 1 - k]) }
+  ordered
+}
+
+inline fn word_at(codes: [u8], start: Size) -> u64 { words_at<1>(codes, start, :forward)[0] }
+
+// Returns the opposite strand of the 32 codes before `end`, or of as many as there are.
+inline fn opposite_before(codes: [u8], end: Size) -> u64 {
+  require end > 0
+
+  start = max(end - 32, 0)
+  opposite_word(word_at(codes, start)) >> (2 * (start + 32 - end))
+}
+
+// Clears the rest of the word that has the last of `size` codes.
+pub inline fn clear_after(edit codes: [u8], size: Size) {
+  require size > 0
+
+  last = (size - 1) / 32 * 8
+  codes.store_le64(last, codes.load_le64(last) & (u64.max_value() >> (62 - 2 * ((size - 1) % 32))))
 }
 
 // Returns the opposite strand of 32 bases.

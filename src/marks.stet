@@ -60,7 +60,7 @@ pub type Draft { size: Offset = 0, form: Form = :runs([]) }
 pub fn Draft.new() -> Draft { Draft {} }
 
 // Adds `count` positions of `source`, from `start` on. The opposite strand adds the last one first.
-pub simd fn Draft.add(edit self, source: Marks, start: Offset, count: Offset, strand: Strand) {
+pub inline fn Draft.add(edit self, source: Marks, start: Offset, count: Offset, strand: Strand) {
   require count > 0, start + count <= block_size, @size + count <= block_size
 
   if source is :runs(from) and edit @form is :runs(edges) {
@@ -71,7 +71,13 @@ pub simd fn Draft.add(edit self, source: Marks, start: Offset, count: Offset, st
   }
 }
 
-fn Draft.add_to_bitmap(edit self, source: Marks, start: Offset, count: Offset, strand: Strand) {
+simd fn Draft.add_to_bitmap(
+  edit self,
+  source: Marks,
+  start: Offset,
+  count: Offset,
+  strand: Strand,
+) {
   at = @size
   if @form is :runs(edges) { @form = :bitmap(bitmap_of(edges, at)) }
   @grow_to(at + count)

@@ -17,7 +17,7 @@ fn Draft.finish(take self) -> Draft {
 fn Draft.stored(self, look: fn(Marks)) {
   var bytes = List<u8>()
   @write_to(edit bytes)
-  bytes.grow_by(runs.padding, 0)
+  bytes.grow_by(runs.padding, runs.past_the_end)
   look(
     if @is_bitmap() {
       :bitmap(bytes)
@@ -103,4 +103,14 @@ test "a draft gives the marks of its parts' pictures, joined" (parts: Parts) {
   draft.settle()
   expect (draft.byte_size() == 0) == not joined.has('x')
   expect draft == marks_of(joined)
+}
+
+test "a text's marks are the same however it's cut into batches" (sizes: Stretches, batch: u8) {
+  picture = picture_of(sizes)
+  var draft = Draft {}
+  for part in picture.bytes.chunks(1 + Int(batch)) {
+    draft.add_found(bits.matching(part, byte => byte == 'x'), part.size)
+  }
+
+  expect draft.finish() == marks_of(picture)
 }

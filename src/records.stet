@@ -5,6 +5,7 @@
 // its letter, a byte that's 1 for a bitmap and 0 for runs, and two bytes for the size of its marks.
 // Each half of it also has the bit that `Runs` needs in whatever follows them.
 
+import cpu/simd512
 import ./bits
 import ./directory { Entry }
 import ./letters { Strand }
@@ -95,9 +96,10 @@ pub fn Draft.new() -> Draft { Draft {} }
 pub fn Draft.room(self) -> Offset { block_size - @size }
 
 // Adds one strand of `count` letters of another block, from `start` on.
-pub fn Draft.add(edit self, source: Records, start: Offset, count: Offset, strand: Strand) {
+pub simd fn Draft.add(edit self, source: Records, start: Offset, count: Offset, strand: Strand) {
   require 0 < count <= @room()
 
+  simd512.enable()
   for record in copy source {
     edit places = if record.letter == lowercase_key {
       @lowercase
@@ -112,13 +114,39 @@ pub fn Draft.add(edit self, source: Records, start: Offset, count: Offset, stran
   @size += count
 }
 
-// Takes a pass over the text for each different letter that it finds. Most texts have none.
-pub fn Draft.add_text(edit self, text: [u8]) {
+// Like `add`, for letters that are known to be bases.
+pub inline fn Draft.add_usual(
+  edit self,
+  lowercase: Runs,
+  start: Offset,
+  count: Offset,
+  strand: Strand,
+) {
+  require 0 < count <= @room()
+
+  if lowercase.edge_count > 0 {
+    @lowercase.grow_to(@size)
+    @lowercase.add(:runs(lowercase), start, count, strand)
+  }
+
+  @size += count
+}
+
+// Adds a text. `lowercase` is the bitmap of its lowercase, which can be left out if there's none.
+pub inline fn Draft.add_text(edit self, text: [u8], lowercase: [u8]?, has_others: Bool) {
   require 0 < text.size <= @room()
 
-  @lowercase.grow_to(@size)
-  @lowercase.add_found(bits.matching(text, byte => letters.is_lowercase(byte)), text.size)
+  if lowercase is some(found) {
+    @lowercase.grow_to(@size)
+    @lowercase.add_found(found, text.size)
+  }
 
+  if has_others { @add_others(text) }
+  @size += text.size
+}
+
+// Takes a pass over the text for each different letter that it finds.
+fn Draft.add_others(edit self, text: [u8]) {
   var unrecorded = bits.matching(text, byte => not letters.is_base(byte))
   var from: Size = 0
   while from < text.size {
@@ -133,8 +161,6 @@ pub fn Draft.add_text(edit self, text: [u8]) {
     places.grow_to(@size)
     places.add_found(found, text.size)
   }
-
-  @size += text.size
 }
 
 fn Draft.find_or_add(edit self, letter: u8) -> Int {

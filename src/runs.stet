@@ -120,17 +120,46 @@ pub inline fn Runs.append_to(
   strand: Strand,
   at: Offset,
 ) {
-  end = start + count
-  first = @edges_up_to(start)
-  last = @edges_up_to(end - 1)
   match strand {
     :forward => {
-      if first % 2 != edges.size % 2 { edges.push(u16(at)) }
-      for index in first..last { edges.push(u16(at + @edge(index) - start)) }
+      first = @edges_up_to(start)
+      begin(edit edges, at, first % 2 == 1)
+      @append_from(first, start + count, u16.wrap(at - start), edit edges)
     }
     :opposite => {
-      if last % 2 != edges.size % 2 { edges.push(u16(at)) }
+      end = start + count
+      last = @edges_up_to(end - 1)
+      begin(edit edges, at, last % 2 == 1)
+      first = @edges_up_to(start)
+      edges.reserve(last - first)
       for index in reverse first..last { edges.push(u16(at + end - @edge(index))) }
     }
+  }
+}
+
+// Adds an edge at `at` if one is needed there. That's hard to predict, so it takes no branch.
+inline fn begin(edit edges: List<u16>, at: Offset, is_marked: Bool) {
+  size = edges.size + (edges.size + Int(is_marked)) % 2
+  edges.push(u16(at))
+  edges.truncate(size)
+}
+
+// Appends the edges from the index `first` on that come before `end`, each moved by `distance`.
+// That wraps, so that it can move them either way.
+inline fn Runs.append_from(self, first: Size, end: Offset, distance: u16, edit edges: List<u16>) {
+  var next = first
+  loop {
+    decreases @edge_count - next
+
+    near = @bytes[@offset + 2 * next..@offset + 2 * next + 32]
+    var moved = [u16(0); 16]
+    for k in 0..16 { moved[k] = near.load_le16(2 * k) +% distance }
+
+    // What follows the last edge reads as past the end, so the count stops there at the latest.
+    count = masks.bitmask_x16(k => near.load_le16(2 * k) >= u16(end)).trailing_zeros()
+    edges.extend(moved)
+    edges.truncate(edges.size - 16 + count)
+    if count < 16 { return }
+    next += 16
   }
 }

@@ -1,7 +1,7 @@
 fn stored(edges: [Int]) -> List<u8> {
   var bytes = List<u8>()
   bytes.put_le16s(edges, edge => u16(edge))
-  bytes.grow_by(padding, 0)
+  bytes.grow_by(padding, past_the_end)
   bytes
 }
 

@@ -1,6 +1,10 @@
 // Makes the bytes of a packed sequence from texts and from regions of others.
 
-import ./bases
+import masks
+import cpu/simd512
+import ./bases { row_size }
+import ./bits
+import ./letters
 import ./directory { Entry, entry_size }
 import ./packed { Packed, codes_size, padding }
 import ./records
@@ -18,25 +22,73 @@ pub type Writer {
 
 pub fn Writer.new() -> Writer { Writer {} }
 
+// A text is packed this many rows at a time, or `few_rows` if that's enough, since the scratch
+// space has to be cleared first.
+const many_rows = 64
+const few_rows = 3
+
+pub const batch_size = many_rows * row_size
+
 pub fn Writer.add_text(edit self, edit codes: [u8], text: [u8]) {
   var rest = text
   while not rest.is_empty() {
-    part = rest.first_items(@draft.room())
+    decreases rest.size
+
+    part = rest.first_items(min(@draft.room(), batch_size))
     rest = rest[part.size..]
-    bases.transfer(bases.pack(part), 0, part.size, :forward, edit codes, @size)
-    @draft.add_text(part)
-    @size += part.size
+    if part.size <= few_rows * row_size {
+      @add_batch<few_rows>(edit codes, part)
+    } else {
+      @add_batch<many_rows>(edit codes, part)
+    }
+
     if @draft.room() == 0 { @close_block(edit codes) }
   }
 }
 
-pub fn Writer.add_region(edit self, edit codes: [u8], source: Packed, region: Region) {
+simd fn Writer.add_batch<rows>(edit self, edit codes: [u8], text: [u8]) {
+  require 0 < text.size <= rows * row_size
+
+  simd512.enable()
+  var packed = [u8(0); rows * row_size / 4 + 32], lowercase = [u8(0); rows * 8]
+  var any_lowercase: u64 = 0, any_others: u64 = 0, last = [u8('A'); row_size]
+  whole_rows = text.size / row_size
+  if text.size % row_size > 0 {
+    last[..text.size % row_size].copy_from(text[row_size * whole_rows..])
+  }
+
+  for i in 0..(text.size + row_size - 1) / row_size {
+    row = if i < whole_rows { text[row_size * i..][..row_size] } else { last[..] }
+    for k, four in bases.pack_row(row) { packed[row_size / 4 * i + k] = four }
+    found = masks.bitmask_x64(k => letters.is_lowercase(row[k]))
+    lowercase.store_le64(8 * i, found)
+    any_lowercase |= found
+    any_others |= masks.bitmask_x64(k => not letters.is_base(row[k]))
+  }
+
+  bases.transfer(packed, 0, text.size, :forward, edit codes, @size)
+  @draft.add_text(
+    text,
+    if any_lowercase != 0 { lowercase[..bits.byte_size(text.size)] } else { none },
+    any_others != 0,
+  )
+  @size += text.size
+}
+
+pub simd fn Writer.add_region(edit self, edit codes: [u8], source: Packed, region: Region) {
+  simd512.enable()
   var done: Size = 0
   while done < region.size() {
     span = region.next_span(done, @draft.room())
     start = span.block * block_size + span.start
     bases.transfer(source.bytes, start, span.size, region.strand, edit codes, @size)
-    @draft.add(source.records(span.block), span.start, span.size, region.strand)
+    entry = source.entry(span.block)
+    if entry.is_usual(span.start, span.size) {
+      @draft.add_usual(source.lowercase(entry), span.start, span.size, region.strand)
+    } else {
+      @draft.add(source.records(span.block), span.start, span.size, region.strand)
+    }
+
     @size += span.size
     done += span.size
     if @draft.room() == 0 { @close_block(edit codes) }
@@ -51,8 +103,9 @@ fn Writer.close_block(edit self, edit codes: [u8]) {
 // Turns the codes into the bytes of the whole sequence.
 pub fn Writer.finish(take self, edit codes: List<u8>) {
   if @draft.size > 0 { @close_block(edit codes) }
-  if @size == 0 { return }
+  if @size == 0 { return codes.clear() }
 
+  bases.clear_after(edit codes, @size)
   codes.truncate(codes_size(@size))
   codes.reserve_exact(entry_size * @entries.size + @records.size + padding)
   codes.extend(@records)
