@@ -10,7 +10,7 @@ import ./src/letters
 import ./src/packed { Packed, codes_size }
 import ./src/records
 import ./src/region { Region }
-import ./src/writer { Writer, batch_size }
+import ./src/writer { Writer, assemble, batch_size }
 
 // `:forward` is the text as it was packed. `:opposite` reads backward, with A exchanged for T and C
 // for G, and each ambiguity code for its complement. Letters keep their case.
@@ -43,9 +43,10 @@ pub type Storage = records.Storage
 // Packs a text. Every byte counts as a letter and is kept exactly, so leave out a FASTA file's
 // headers and line breaks.
 pub fn pack(text: [u8]) -> Sequence {
-  var bytes = List.filled(codes_size(text.size), u8(0)), writer = Writer()
-  writer.add_text(edit bytes, text)
-  writer.finish(edit bytes)
+  bytes = assemble(text.size, (from, to, edit writer, edit codes) => {
+    writer.add_text(edit codes, text[from..to])
+  })
+
   Sequence { size: text.size, bytes }
 }
 
@@ -71,17 +72,11 @@ pub fn Sequence.extract(self, start: Int, end: Int, strand: Strand = :forward) -
     fails BadRegion {
   claim fails == not (0 <= start <= end <= @size)
 
-  var builder = Builder()
-  builder.add_region(self, start, end, strand)
-  builder.finish()
+  @copy_of(@region(start, end, strand))
 }
 
 // Returns the whole of the opposite strand, which is the reverse complement.
-pub fn Sequence.opposite(self) -> Sequence {
-  var builder = Builder()
-  builder.add(self, :opposite)
-  builder.finish()
-}
+pub fn Sequence.opposite(self) -> Sequence { @copy_of(@whole(:opposite)) }
 
 // Counts the bytes that hold the letters. It leaves out the headers, which are about 12 bytes a
 // block.
@@ -89,9 +84,20 @@ pub fn Sequence.storage(self) -> Storage { @packed().storage() }
 
 // Returns the pieces, one after another.
 pub fn join(pieces: [Sequence]) -> Sequence {
-  var builder = Builder()
-  for piece in pieces { builder.add(piece) }
-  builder.finish()
+  var size: Size = 0
+  starts = pieces.map(piece => replace(edit size, size + piece.size))
+  bytes = assemble(size, (from, to, edit writer, edit codes) => {
+    for index in max(starts.partition_point(start => start <= from) - 1, 0)..pieces.size {
+      piece = pieces[index]
+      start = starts[index]
+      if start >= to { break }
+
+      part = piece.whole(:forward).part(max(from - start, 0), min(to - start, piece.size))
+      writer.add_region(edit codes, piece.packed(), part)
+    }
+  })
+
+  Sequence { size, bytes }
 }
 
 // Makes a sequence from pieces that come one at a time, and copies each of them once.
@@ -178,6 +184,14 @@ fn Builder.pack_waiting(edit self) {
 inline fn Builder.make_room(edit self, count: Size) {
   needed = codes_size(@writer.size + count) + 32
   if @codes.size < needed { @codes.grow_to(max(needed + min(needed, 4096), 512), 0) }
+}
+
+fn Sequence.copy_of(self, region: Region) -> Sequence {
+  bytes = assemble(region.size(), (from, to, edit writer, edit codes) => {
+    writer.add_region(edit codes, @packed(), region.part(from, to))
+  })
+
+  Sequence { size: region.size(), bytes }
 }
 
 fn Sequence.packed(self) -> Packed { Packed { size: @size, bytes: @bytes } }

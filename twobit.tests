@@ -151,6 +151,26 @@ test "two blocks of any styles are cut, reversed and joined across their boundar
   expect join([sequence.extract(0, 1001), sequence.extract(1001, text.size)]) == sequence
 }
 
+// The builder works on one core, so it checks the seams between the cores' sections.
+test "a sequence that's long enough for several cores is packed, cut, reversed and joined" {
+  set_time_limit(120s)
+  var rng = random.new(6)
+  text = genome_like(each(8 * block_size, 12 * block_size + 77), 600, 40, edit rng)
+  sequence = pack(text)
+  var builder = Builder()
+  builder.add_text(text)
+  expect builder.finish() == sequence
+  for strand in Strand.all {
+    start = text.size % 7
+    expected = model.region(text, start, text.size, strand)
+    expect sequence.letters(start, text.size, strand) == expected
+    expect_holds(sequence.extract(start, text.size, strand), expected)
+  }
+
+  cuts = [0, 0, 5, 4 * block_size, 4 * block_size, 8 * block_size - 1, text.size, text.size]
+  expect join(List.filled_by(7, i => sequence.extract(cuts[i], cuts[i + 1]))) == sequence
+}
+
 test "a text can be added in lines of any width" {
   var rng = random.new(3)
   text = letters_in(:stretches, each(2 * block_size, 3 * block_size + 9), edit rng)

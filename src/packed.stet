@@ -18,6 +18,7 @@ import ./marks { Marks }
 import ./records { Records, Storage }
 import ./region { Region }
 import ./runs { Runs, block_size, shade_size }
+import ./sections
 
 // The directory has at least one entry, which makes up the rest of what runs need.
 pub const padding = runs.padding - entry_size
@@ -155,7 +156,22 @@ inline fn Packed.add_rows(
 
 fn Packed.unpack_any(self, region: Region) -> List<u8> {
   hint.no_inline()
-  var text = List.filled(region.size(), u8(0)), done: Size = 0
+  var text = List.filled(region.size(), u8(0))
+  if sections.is_worth_sharing(text.size) {
+    text.parallel_chunks(sections.section_size(text.size), (from, edit section) => {
+      @fill(region.part(from, from + section.size), edit section)
+    })
+  } else {
+    @fill(region, edit text)
+  }
+
+  text
+}
+
+fn Packed.fill(self, region: Region, edit text: [u8]) {
+  require text.size == region.size()
+
+  var done: Size = 0
   while done < text.size {
     span = region.next_span(done)
     edit part = text[done..][..span.size]
@@ -163,6 +179,4 @@ fn Packed.unpack_any(self, region: Region) -> List<u8> {
     @records(span.block).apply(span.start, region.strand, edit part)
     done += span.size
   }
-
-  text
 }

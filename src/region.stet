@@ -11,6 +11,17 @@ pub data Span { block: Size, start: Offset, size: Offset }
 
 pub fn Region.size(self) -> Size { @end - @start }
 
+// Returns the part of the region that its strand reads from its letter `from` up to its letter
+// `to`.
+pub fn Region.part(self, from: Size, to: Size) -> Region {
+  require from <= to <= @size()
+
+  match @strand {
+    :forward => Region { ..self, start: @start + from, end: @start + to }
+    :opposite => Region { ..self, start: @end - to, end: @end - from }
+  }
+}
+
 // Returns what to read next from one block, once `done` of the region's letters have been read.
 // It's at most `limit` letters.
 pub fn Region.next_span(self, done: Size, limit: Offset = block_size) -> Span {

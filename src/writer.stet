@@ -1,6 +1,7 @@
 // Makes the bytes of a packed sequence from texts and from regions of others.
 
 import masks
+import parallel
 import cpu/simd512
 import ./bases { row_size }
 import ./bits
@@ -10,6 +11,7 @@ import ./packed { Packed, codes_size, padding }
 import ./records
 import ./region { Region }
 import ./runs { block_size }
+import ./sections
 
 // Writes codes straight to the place that each call gives it, which has to have room for them. It
 // keeps the directory and the records until `finish`, since they come after the last code.
@@ -100,15 +102,58 @@ fn Writer.close_block(edit self, edit codes: [u8]) {
   @entries.push(@draft.close(edit codes[start / 4..codes_size(@size)], edit @records))
 }
 
-// Turns the codes into the bytes of the whole sequence.
-pub fn Writer.finish(take self, edit codes: List<u8>) {
-  if @draft.size > 0 { @close_block(edit codes) }
-  if @size == 0 { return codes.clear() }
+fn Writer.close(edit self, edit codes: [u8]) {
+  if @draft.size == 0 { return }
 
   bases.clear_after(edit codes, @size)
-  codes.truncate(codes_size(@size))
-  codes.reserve_exact(entry_size * @entries.size + @records.size + padding)
-  codes.extend(@records)
-  codes.extend([runs.past_the_end; padding])
-  for entry in reverse @entries { codes.put_le64(entry.moved_by(codes_size(@size)).word) }
+  @close_block(edit codes)
+}
+
+// Turns the codes into the bytes of the whole sequence.
+pub fn Writer.finish(take self, edit codes: List<u8>) {
+  @close(edit codes)
+  complete(edit codes, @size, [self])
+}
+
+// Returns the bytes of a sequence of `size` letters. `write` adds the letters from its first
+// argument up to its second, and is called on several cores if there are many.
+pub inline fn assemble(size: Size, write: pure fn(Size, Size, edit Writer, edit [u8])) -> List<u8> {
+  // The spare room is enough for a genome's records, which then don't have to move the codes.
+  var bytes = List.filled(codes_size(size) + codes_size(size) / 24 + 64, u8(0))
+  if not sections.is_worth_sharing(size) {
+    var writer = Writer()
+    write(0, size, edit writer, edit bytes)
+    writer.finish(edit bytes)
+    return bytes
+  }
+
+  section_size = sections.section_size(size)
+  var writers = List.filled(size.ceil_div(section_size), Writer())
+  parallel.each_index(writers.size, k => {
+    edit codes = bytes.chunk_up_to(k, section_size / 4)
+    var writer = Writer()
+    write(k * section_size, min((k + 1) * section_size, size), edit writer, edit codes)
+    writer.close(edit codes)
+    writers[k] = writer
+  })
+
+  complete(edit bytes, size, writers)
+  bytes
+}
+
+// Puts the records and the directory of each section's writer after the codes.
+fn complete(edit bytes: List<u8>, size: Size, writers: [Writer]) {
+  bytes.truncate(codes_size(size))
+  if size == 0 { return }
+
+  bytes.reserve_exact(
+    writers.sum(writer => writer.records.size + entry_size * writer.entries.size) + padding
+  )
+  for writer in writers { bytes.extend(writer.records) }
+  var records_start = bytes.size
+  bytes.extend([runs.past_the_end; padding])
+  for writer in reverse writers {
+    records_start -= writer.records.size
+    for entry in reverse writer.entries { bytes.put_le64(entry.moved_by(records_start).word) }
+  }
 }
