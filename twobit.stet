@@ -6,10 +6,13 @@
 pub module
 
 import hint
+import cpu/simd512
+import ./src/bases
 import ./src/letters
 import ./src/packed { Packed, codes_size }
 import ./src/records
 import ./src/region { Region }
+import ./src/short
 import ./src/writer { Writer, assemble, batch_size }
 
 // `:forward` is the text as it was packed. `:opposite` reads backward, with A exchanged for T and C
@@ -17,7 +20,10 @@ import ./src/writer { Writer, assemble, batch_size }
 pub type Strand = letters.Strand
 
 // Packed letters. Two sequences are equal if their texts are.
-pub type Sequence { pub readonly size: Size, bytes: List<u8> }
+pub type Sequence { pub readonly size: Size, form: Form }
+
+// A sequence is short whenever it can be, so that equal texts have equal forms.
+type Form = short(short.Codes) | packed(List<u8>)
 
 pub Sequence is Equal
 
@@ -42,29 +48,48 @@ pub type Storage = records.Storage
 
 // Packs a text. Every byte counts as a letter and is kept exactly, so leave out a FASTA file's
 // headers and line breaks.
-pub fn pack(text: [u8]) -> Sequence {
+pub simd fn pack(text: [u8]) -> Sequence {
+  simd512.enable()
+  if text.size <= short.most_letters and short.pack(text) is some(codes) {
+    return Sequence { size: text.size, form: :short(codes) }
+  }
+
+  pack_any(text)
+}
+
+fn pack_any(text: [u8]) -> Sequence {
+  hint.no_inline()
   bytes = assemble(text.size, (from, to, edit writer, edit codes) => {
     writer.add_text(edit codes, text[from..to])
   })
 
-  Sequence { size: text.size, bytes }
+  sequence_of(text.size, bytes)
 }
 
 // Returns one letter, or none if the sequence has no such position.
 pub fn Sequence.letter(self, at: Int) -> u8? {
   if not (0 <= at < @size) { return none }
-  @packed().letter(at)
+  match @form {
+    :short(codes) => bases.letter(codes, at)
+    :packed(bytes) => Packed { size: @size, bytes }.letter(at)
+  }
 }
 
 // Returns the text that the sequence holds.
-pub fn Sequence.unpack(self) -> List<u8> { @packed().unpack(@whole(:forward)) }
+pub fn Sequence.unpack(self) -> List<u8> {
+  match @form {
+    :short(codes) => short.unpack(codes, @size)
+    :packed(bytes) => Packed { size: @size, bytes }.unpack(@whole(:forward))
+  }
+}
 
 // Returns the text of a region.
 pub fn Sequence.letters(self, start: Int, end: Int, strand: Strand = :forward) -> List<u8>
     fails BadRegion {
   claim fails == not (0 <= start <= end <= @size)
 
-  @packed().unpack(@region(start, end, strand))
+  region = @region(start, end, strand)
+  @with_packed(source => source.unpack(region))
 }
 
 // Returns a region as a sequence of its own, without unpacking it.
@@ -76,11 +101,17 @@ pub fn Sequence.extract(self, start: Int, end: Int, strand: Strand = :forward) -
 }
 
 // Returns the whole of the opposite strand, which is the reverse complement.
-pub fn Sequence.opposite(self) -> Sequence { @copy_of(@whole(:opposite)) }
+pub simd fn Sequence.opposite(self) -> Sequence {
+  simd512.enable()
+  match @form {
+    :short(codes) => Sequence { size: @size, form: :short(short.opposite(codes, @size)) }
+    :packed(_) => @copy_of(@whole(:opposite))
+  }
+}
 
 // Counts the bytes that hold the letters. It leaves out the headers, which are about 12 bytes a
 // block.
-pub fn Sequence.storage(self) -> Storage { @packed().storage() }
+pub fn Sequence.storage(self) -> Storage { @with_packed(source => source.storage()) }
 
 // Returns the pieces, one after another.
 pub fn join(pieces: [Sequence]) -> Sequence {
@@ -93,11 +124,11 @@ pub fn join(pieces: [Sequence]) -> Sequence {
       if start >= to { break }
 
       part = piece.whole(:forward).part(max(from - start, 0), min(to - start, piece.size))
-      writer.add_region(edit codes, piece.packed(), part)
+      piece.with_packed(source => writer.add_region(edit codes, source, part))
     }
   })
 
-  Sequence { size, bytes }
+  sequence_of(size, bytes)
 }
 
 // Makes a sequence from pieces that come one at a time, and copies each of them once.
@@ -159,7 +190,7 @@ pub fn Builder.finish(take self) -> Sequence {
   size = @writer.size
   (take @writer).finish(edit @codes)
   if @codes.size < large_size { @codes.shrink_to_fit() }
-  Sequence { size, bytes: take @codes }
+  sequence_of(size, take @codes)
 }
 
 // A list of this many bytes has pages of its own, so its spare room takes no memory, and it isn't
@@ -169,7 +200,7 @@ const large_size = 4 << 20
 fn Builder.copy_region(edit self, source: Sequence, region: Region) {
   @pack_waiting()
   @make_room(region.size())
-  @writer.add_region(edit @codes, source.packed(), region)
+  source.with_packed(from => @writer.add_region(edit @codes, from, region))
 }
 
 fn Builder.pack_waiting(edit self) {
@@ -187,14 +218,29 @@ inline fn Builder.make_room(edit self, count: Size) {
 }
 
 fn Sequence.copy_of(self, region: Region) -> Sequence {
+  hint.no_inline()
   bytes = assemble(region.size(), (from, to, edit writer, edit codes) => {
-    writer.add_region(edit codes, @packed(), region.part(from, to))
+    @with_packed(source => writer.add_region(edit codes, source, region.part(from, to)))
   })
 
-  Sequence { size: region.size(), bytes }
+  sequence_of(region.size(), bytes)
 }
 
-fn Sequence.packed(self) -> Packed { Packed { size: @size, bytes: @bytes } }
+inline fn sequence_of(size: Size, take bytes: List<u8>) -> Sequence {
+  if short.narrowed(Packed { size, bytes }) is some(codes) {
+    return Sequence { size, form: :short(codes) }
+  }
+
+  Sequence { size, form: :packed(bytes) }
+}
+
+// Lets `use` read a sequence of either form.
+inline fn Sequence.with_packed<T: Owned>(self, use: fn(Packed) -> T) -> T {
+  match @form {
+    :short(codes) => use(Packed { size: @size, bytes: short.widened(codes) })
+    :packed(bytes) => use(Packed { size: @size, bytes })
+  }
+}
 
 fn Sequence.region(self, start: Int, end: Int, strand: Strand) -> Region fails BadRegion {
   if not (0 <= start <= end <= @size) { fail BadRegion { start, end, size: @size } }

@@ -151,6 +151,22 @@ test "two blocks of any styles are cut, reversed and joined across their boundar
   expect join([sequence.extract(0, 1001), sequence.extract(1001, text.size)]) == sequence
 }
 
+// The shortest of these are kept in another form, unless they have a letter that it can't hold.
+test "reads of every size are packed and reversed, with or without an odd letter" {
+  var rng = random.new(7)
+  size = each(0..=165)
+  plain = letters_in(:upper, size, edit rng)
+  for at in -1..size {
+    var text = copy plain
+    if at >= 0 { text[at] = "Naxy\0"[rng.below(5)] }
+    sequence = pack(text)
+    expect sequence.unpack() == text
+    expect sequence.storage() == model.storage(text)
+    expect_holds(sequence.opposite(), model.opposite(text))
+    expect_holds(join([sequence.extract(0, size / 3), sequence.extract(size / 3, size)]), text)
+  }
+}
+
 // The builder works on one core, so it checks the seams between the cores' sections.
 test "a sequence that's long enough for several cores is packed, cut, reversed and joined" {
   set_time_limit(120s)

@@ -25,7 +25,7 @@ pub inline fn pack_row(text: [u8]) -> [u8; row_size / 4] {
 }
 
 // The multiplication moves each byte's code into the top byte, where they can't collide.
-inline fn pack_four(four: u32) -> u8 {
+pub inline fn pack_four(four: u32) -> u8 {
   claim every i in 0..4 {
     letter = u8((four >> (8 * i)) & 0xff)
     if letters.is_base(letter) {

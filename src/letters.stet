@@ -13,10 +13,10 @@ pub const bases: [u8; 4] = ['A', 'C', 'T', 'G']
 // The bits that change in a word of 32 codes when each base is exchanged for its complement.
 pub const complement_bits: u64 = 0xaaaa_aaaa_aaaa_aaaa
 
-// No two bases end in the same four bits. The other entries hold a lowercase letter, which
-// `is_base` can never match.
+// No two bases end in the same four bits. The other entries hold a byte that ends in other bits,
+// so no letter can match them.
 const base_ending_in: [u8; 16] = [
-  'x', 'A', 'x', 'C', 'T', 'x', 'x', 'G', 'x', 'x', 'x', 'x', 'x', 'x', 'x', 'x',
+  'x', 'A', 'x', 'C', 'T', 'x', 'x', 'G', 'y', 'x', 'x', 'x', 'x', 'x', 'x', 'x',
 ]
 
 // Says whether the letter is A, C, G or T, in either case. In a vector, the lookup is one shuffle.
@@ -24,6 +24,12 @@ pub inline fn is_base(letter: u8) -> Bool {
   claim result == (letter is 'A' | 'C' | 'G' | 'T' | 'a' | 'c' | 'g' | 't')
 
   base_ending_in[Int(letter & 15)] == (letter & ~lowercase_bit)
+}
+
+pub inline fn is_uppercase_base(letter: u8) -> Bool {
+  claim result == (letter is 'A' | 'C' | 'G' | 'T')
+
+  base_ending_in[Int(letter & 15)] == letter
 }
 
 pub inline fn is_lowercase(letter: u8) -> Bool {

@@ -45,6 +45,10 @@ pub inline fn Packed.records(self, block: Size) -> Records {
   Records { bytes: @bytes[start..], size: end - start }
 }
 
+pub inline fn Packed.has_records(self) -> Bool {
+  @bytes.size > codes_size(@size) + padding + entry_size * block_count(@size)
+}
+
 // Returns the lowercase of a block whose entry says that some of it is usual.
 pub inline fn Packed.lowercase(self, entry: Entry) -> Runs {
   edge_count = 2 * entry.lowercase_runs()
