@@ -13,6 +13,7 @@ import ./src/packed { Packed, codes_size }
 import ./src/records
 import ./src/region { Region }
 import ./src/short
+import ./src/snippet
 import ./src/writer { Writer, assemble, batch_size }
 
 // `:forward` is the text as it was packed. `:opposite` reads backward, with A exchanged for T and C
@@ -97,7 +98,7 @@ pub fn Sequence.extract(self, start: Int, end: Int, strand: Strand = :forward) -
     fails BadRegion {
   claim fails == not (0 <= start <= end <= @size)
 
-  @copy_of(@region(start, end, strand))
+  @extract_region(@region(start, end, strand))
 }
 
 // Returns the whole of the opposite strand, which is the reverse complement.
@@ -215,6 +216,16 @@ fn Builder.pack_waiting(edit self) {
 inline fn Builder.make_room(edit self, count: Size) {
   needed = codes_size(@writer.size + count) + 32
   if @codes.size < needed { @codes.grow_to(max(needed + min(needed, 4096), 512), 0) }
+}
+
+simd fn Sequence.extract_region(self, region: Region) -> Sequence {
+  simd512.enable()
+  if @form is :packed(bytes)
+      and snippet.copy_of(Packed { size: @size, bytes }, region) is some(copied) {
+    return sequence_of(region.size(), copied)
+  }
+
+  @copy_of(region)
 }
 
 fn Sequence.copy_of(self, region: Region) -> Sequence {

@@ -119,7 +119,7 @@ inline fn put_row(edit text: [u8], at: Size, row: Row) {
 }
 
 // Codes are copied in groups of this many words, of 32 letters each.
-const group_size = 4
+pub const group_size = 4
 
 // Copies one strand of `count` codes, from `start` on, to `at` in `to`. It keeps what's before
 // `at`, but may write over what comes after the copy. At least 32 bytes have to follow the last

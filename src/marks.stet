@@ -11,7 +11,7 @@ pub type Marks = runs(Runs) | bitmap([u8])
 
 pub const bytes_per_run = 4
 
-fn prefers_runs(run_count: Int, size: Offset) -> Bool {
+pub fn prefers_runs(run_count: Int, size: Offset) -> Bool {
   bytes_per_run * run_count <= bits.byte_size(size)
 }
 

@@ -203,3 +203,8 @@ inline fn header(letter: u8, is_bitmap: Bool, size: Size) -> u32 {
     | (u32(u16(size)) << 16)
     | (u32(runs.past_the_end) * 0x0100_0100)
 }
+
+// The header of a record of lowercase runs.
+pub inline fn lowercase_header(edge_count: Size) -> u32 {
+  header(lowercase_key, false, 2 * edge_count)
+}

@@ -110,6 +110,39 @@ pub inline fn Shade.lower(self, at: Size, edit row: [u8; 64]) {
   }
 }
 
+pub const few_edges = 8
+
+// The runs of a region, in the first `edge_count` of `edges`.
+pub data FewRuns { edges: [u16; few_edges], edge_count: Size }
+
+// Returns the runs of one strand of the `count` positions from `start` on, or none if it may have
+// more than a few.
+pub inline fn Runs.few_in(self, start: Offset, count: Offset, strand: Strand) -> FewRuns? {
+  require start + count <= block_size
+
+  if @edge_count == 0 { return FewRuns { edges: [0; few_edges], edge_count: 0 } }
+
+  first = @offset + 2 * (@edges_up_to(start) & ~1)
+  near = @bytes[first..first + 32]
+  before_end = masks.bitmask_x16(k => near.load_le16(2 * k) >= u16(start + count)).trailing_zeros()
+  if before_end > few_edges { return none }
+
+  edge_count = (before_end + 1) & ~1
+  var cut = [u16(0); few_edges], mirrored = [u16(0); few_edges]
+  for k in 0..few_edges {
+    cut[k] = min(max(near.load_le16(2 * k), u16(start)) - u16(start), u16(count))
+  }
+
+  if strand is :forward { return FewRuns { edges: cut, edge_count } }
+
+  last = u16.wrap(edge_count - 1)
+  for k in 0..few_edges {
+    mirrored[k] = u16(count) -% cut[Int((last -% u16(k)) % few_edges)]
+  }
+
+  FewRuns { edges: mirrored, edge_count }
+}
+
 // Appends one strand of the `count` positions from `start` on to `edges`, which cover the `at`
 // positions before them. If `edges` has an odd size, before or after, its last run reaches its end.
 pub inline fn Runs.append_to(
