@@ -8,6 +8,7 @@ pub module
 import hint
 import cpu/simd512
 import ./src/bases
+import ./src/form { Form }
 import ./src/letters
 import ./src/packed { Packed, codes_size }
 import ./src/records
@@ -22,9 +23,6 @@ pub type Strand = letters.Strand
 
 // Packed letters. Two sequences are equal if their texts are.
 pub type Sequence { pub readonly size: Size, form: Form }
-
-// A sequence is short whenever it can be, so that equal texts have equal forms.
-type Form = short(short.Codes) | packed(List<u8>)
 
 pub Sequence is Equal
 
@@ -49,10 +47,9 @@ pub type Storage = records.Storage
 
 // Packs a text. Every byte counts as a letter and is kept exactly, so leave out a FASTA file's
 // headers and line breaks.
-pub simd fn pack(text: [u8]) -> Sequence {
-  simd512.enable()
+pub inline fn pack(text: [u8]) -> Sequence {
   if text.size <= short.most_letters and short.pack(text) is some(codes) {
-    return Sequence { size: text.size, form: :short(codes) }
+    return Sequence { size: text.size, form: Form.of_short(codes) }
   }
 
   pack_any(text)
@@ -70,17 +67,17 @@ fn pack_any(text: [u8]) -> Sequence {
 // Returns one letter, or none if the sequence has no such position.
 pub fn Sequence.letter(self, at: Int) -> u8? {
   if not (0 <= at < @size) { return none }
-  match @form {
-    :short(codes) => bases.letter(codes, at)
-    :packed(bytes) => Packed { size: @size, bytes }.letter(at)
+  match @form.view(@size) {
+    :short(codes) => short.letter(codes, at)
+    :packed(source) => source.letter(at)
   }
 }
 
 // Returns the text that the sequence holds.
-pub fn Sequence.unpack(self) -> List<u8> {
-  match @form {
+pub inline fn Sequence.unpack(self) -> List<u8> {
+  match @form.view(@size) {
     :short(codes) => short.unpack(codes, @size)
-    :packed(bytes) => Packed { size: @size, bytes }.unpack(@whole(:forward))
+    :packed(source) => source.unpack(@whole(:forward))
   }
 }
 
@@ -102,10 +99,9 @@ pub fn Sequence.extract(self, start: Int, end: Int, strand: Strand = :forward) -
 }
 
 // Returns the whole of the opposite strand, which is the reverse complement.
-pub simd fn Sequence.opposite(self) -> Sequence {
-  simd512.enable()
-  match @form {
-    :short(codes) => Sequence { size: @size, form: :short(short.opposite(codes, @size)) }
+pub inline fn Sequence.opposite(self) -> Sequence {
+  match @form.view(@size) {
+    :short(codes) => Sequence { size: @size, form: Form.of_short(short.opposite(codes, @size)) }
     :packed(_) => @copy_of(@whole(:opposite))
   }
 }
@@ -220,8 +216,7 @@ inline fn Builder.make_room(edit self, count: Size) {
 
 simd fn Sequence.extract_region(self, region: Region) -> Sequence {
   simd512.enable()
-  if @form is :packed(bytes)
-      and snippet.copy_of(Packed { size: @size, bytes }, region) is some(copied) {
+  if @form.view(@size) is :packed(source) and snippet.copy_of(source, region) is some(copied) {
     return sequence_of(region.size(), copied)
   }
 
@@ -238,18 +233,14 @@ fn Sequence.copy_of(self, region: Region) -> Sequence {
 }
 
 inline fn sequence_of(size: Size, take bytes: List<u8>) -> Sequence {
-  if short.narrowed(Packed { size, bytes }) is some(codes) {
-    return Sequence { size, form: :short(codes) }
-  }
-
-  Sequence { size, form: :packed(bytes) }
+  Sequence { size, form: Form.of_packed(size, bytes) }
 }
 
 // Lets `use` read a sequence of either form.
 inline fn Sequence.with_packed<T: Owned>(self, use: fn(Packed) -> T) -> T {
-  match @form {
+  match @form.view(@size) {
     :short(codes) => use(Packed { size: @size, bytes: short.widened(codes) })
-    :packed(bytes) => use(Packed { size: @size, bytes })
+    :packed(source) => use(source)
   }
 }
 

@@ -25,7 +25,7 @@ pub inline fn pack_row(text: [u8]) -> [u8; row_size / 4] {
 }
 
 // The multiplication moves each byte's code into the top byte, where they can't collide.
-pub inline fn pack_four(four: u32) -> u8 {
+inline fn pack_four(four: u32) -> u8 {
   claim every i in 0..4 {
     letter = u8((four >> (8 * i)) & 0xff)
     if letters.is_base(letter) {
@@ -83,10 +83,21 @@ pub inline fn Reader.row(self, codes: [u8], byte: Size) -> Row {
   var loaded = [u8(0); 32], row = [u8(0); row_size]
   for k in 0..32 { loaded[k] = near[k] }
   for k in 0..row_size { row[k] = loaded[Int(@byte_of[k] & 31)] }
-  for k in 0..row_size {
-    row[k] = @alphabet[Int((row[k] & (@low[k] & 15)) | ((row[k] >> 4) & @high[k]))]
-  }
+  for k in 0..row_size { row[k] = @base(k, row[k]) }
+  row
+}
 
+inline fn Reader.base(self, k: Size, four: u8) -> u8 {
+  @alphabet[Int((four & (@low[k] & 15)) | ((four >> 4) & @high[k]))]
+}
+
+// Returns the 32 bases of a word of codes.
+pub inline fn unpack_word(word: u64) -> [u8; 32] {
+  reader = reader_at(0, :forward)
+  codes = word.le_bytes()
+  var row = [u8(0); 32]
+  for k in 0..32 { row[k] = codes[k / 4] }
+  for k in 0..32 { row[k] = reader.base(k, row[k]) }
   row
 }
 
@@ -215,7 +226,7 @@ pub inline fn clear_after(edit codes: [u8], size: Size) {
 }
 
 // Returns the opposite strand of 32 bases.
-inline fn opposite_word(word: u64) -> u64 {
+pub inline fn opposite_word(word: u64) -> u64 {
   claim every i in 0..32 {
     base_in(result, i) == letters.complement(base_in(word, 31 - i))
   }

@@ -9,81 +9,92 @@ import ./letters
 import ./packed
 import ./runs
 
-// With a sequence's size and the tag of its form, these fill six words.
-const codes_size = 39
-
-pub const most_letters = 4 * codes_size
+// This many fit beside the tag of a form.
+pub const most_letters = 152
 
 pub type ShortSize = Int where 0 <= it <= most_letters
 
+const word_count = 5
+
 // The codes past the last letter are 0.
-pub type Codes = [u8; codes_size]
+pub type Codes = [u64; word_count]
 
 // Returns none if the text has anything but uppercase bases.
 pub inline fn pack(text: [u8]) -> Codes? {
   require text.size <= most_letters
 
-  if text.size >= row_size { return pack_rows(text) }
-
-  var row = [u8('A'); row_size]
-  row[..text.size].copy_from(text)
-  pack_rows(row)
+  var codes = [u8(0); 48]
+  if not pack_rows(text, edit codes) { return none }
+  var words = [u64(0); word_count]
+  for k in 0..word_count { words[k] = codes.load_le64(8 * k) }
+  words
 }
 
-// Rows overlap where they'd pass the end. They have to start at a byte of codes, so that may leave
-// up to three letters for the last byte.
-inline fn pack_rows(text: [u8]) -> Codes? {
-  require row_size <= text.size <= most_letters
+simd fn pack_rows(text: [u8], edit codes: [u8; 48]) -> Bool {
+  require text.size <= most_letters
 
-  last = text.size - row_size
+  simd512.enable()
   var others: u64 = 0
-  for at in [0, min(row_size, last), last] {
-    row = text[at..at + row_size]
+  for i in 0..3 {
+    rest = text[row_size * i..]
+    var row = [u8('A'); row_size]
+    if rest.size >= row_size {
+      row.copy_from(rest[..row_size])
+    } else {
+      row[..rest.size].copy_from(rest)
+    }
+
     others |= masks.bitmask_x64(k => not letters.is_uppercase_base(row[k]))
+    for k, four in bases.pack_row(row) { codes[row_size / 4 * i + k] = four }
+    if rest.size <= row_size { break }
   }
 
-  if others != 0 { return none }
+  others == 0
+}
 
-  var codes = [u8(0); codes_size + 1]
-  for byte in [0, min(row_size, last) / 4, last / 4] {
-    for k, four in bases.pack_row(text[4 * byte..4 * byte + row_size]) { codes[byte + k] = four }
-  }
-
-  codes[text.size / 4] =
-    u8(Int(bases.pack_four(text.load_le32(text.size - 4))) >> (8 - 2 * (text.size % 4)))
-  copy codes[..codes_size]
+pub fn letter(codes: Codes, at: ShortSize) -> u8 {
+  letters.bases[Int((codes[at / 32] >> (2 * (at % 32))) & 3)]
 }
 
 pub inline fn opposite(codes: Codes, size: ShortSize) -> Codes {
-  // What's before the codes comes out after them, as zeros.
-  var padded = [u8.wrap(letters.complement_bits); 128], flipped = [u8(0); 64]
-  padded[64..64 + codes_size].copy_from(codes)
-  for k, word in bases.words_at<8>(padded, size, :opposite) { flipped.store_le64(8 * k, word) }
-  copy flipped[..codes_size]
+  // The words are reversed whole, which puts the unused codes first, and then those are dropped.
+  var flipped = [u64(0); 2 * word_count + 1], words = [u64(0); word_count]
+  for k, word in codes { flipped[word_count - 1 - k] = bases.opposite_word(word) }
+  unused = 32 * word_count - size
+  shift = 2 * (unused % 32)
+  for k in 0..word_count {
+    (low, high) = (flipped[unused / 32 + k], flipped[unused / 32 + k + 1])
+    words[k] = (low >> shift) | ((high <<% 1) <<% (63 - shift))
+  }
+
+  words
 }
 
-pub simd fn unpack(codes: Codes, size: ShortSize) -> List<u8> {
+pub inline fn unpack(codes: Codes, size: ShortSize) -> List<u8> {
+  [a, b, c, d, e] = codes
+  unpack_words(a, b, c, d, e, size)
+}
+
+simd fn unpack_words(a: u64, b: u64, c: u64, d: u64, e: u64, size: ShortSize) -> List<u8> {
   simd512.enable()
-  var text = List<u8>(), padded = [u8(0); 64]
-  text.reserve_exact(size.round_up(row_size))
-  padded[..codes_size].copy_from(codes)
-  reader = bases.reader_at(0, :forward)
-  for i in 0..most_letters.ceil_div(row_size) {
-    if size <= row_size * i { break }
-    text.extend(reader.row(padded, row_size / 4 * i))
+  var text = List<u8>()
+  text.reserve_exact((size + 31) / 32 * 32)
+  for i, word in [a, b, c, d, e] {
+    if size <= 32 * i { break }
+    text.extend(bases.unpack_word(word))
   }
 
   text.truncate(size)
   text
 }
 
-const records_start = codes_size + 1
+const records_start = 8 * word_count
 const widened_size = records_start + packed.padding + entry_size
 
 // Returns the codes as the bytes of a packed sequence, with no records.
 pub inline fn widened(codes: Codes) -> [u8; widened_size] {
   var bytes = [runs.past_the_end; widened_size]
-  bytes[..codes_size].copy_from(codes)
+  for k, word in codes { bytes.store_le64(8 * k, word) }
   bytes.store_le64(widened_size - entry_size, Entry(records_start, 0, 0).word)
   bytes
 }
@@ -92,8 +103,10 @@ pub inline fn widened(codes: Codes) -> [u8; widened_size] {
 pub inline fn narrowed(source: packed.Packed) -> Codes? {
   if source.size > most_letters or source.has_records() { return none }
 
-  var codes = [u8(0); codes_size]
-  used = source.size.ceil_div(4)
-  codes[..used].copy_from(source.bytes[..used])
-  codes
+  var words = [u64(0); word_count]
+  for k in 0..word_count {
+    if 32 * k < source.size { words[k] = source.bytes.load_le64(8 * k) }
+  }
+
+  words
 }
