@@ -33,7 +33,7 @@ inline fn pack_four(four: u32) -> u8 {
     }
   }
 
-  u8((((four >> 1) & 0x0303_0303) *% 0x0104_1040) >> 24)
+  u8(((four & 0x0606_0606) *% 0x0082_0820) >> 24)
 }
 
 pub fn letter(codes: [u8], at: Size) -> u8 { letters.bases[code(codes, at)] }

@@ -2,6 +2,7 @@
 // whole number of 64-bit words, so that it can be read and written a word at a time.
 
 import masks
+import cpu/simd512
 
 // Returns how many bytes a string of `count` bits takes.
 pub fn byte_size(count: Size) -> Size { (count + 63) / 64 * 8 }
@@ -214,6 +215,7 @@ inline fn each_word(bits: [u8], start: Size, words: Size, visit: fn(Size, u64)) 
 pub simd fn run_count(bits: [u8]) -> Int {
   require bits.size % 8 == 0
 
+  simd512.enable()
   if bits.is_empty() { return 0 }
 
   var count = run_starts(bits.load_le64(0), 0).count_ones()

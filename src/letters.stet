@@ -19,18 +19,18 @@ const base_ending_in: [u8; 16] = [
   'x', 'A', 'x', 'C', 'T', 'x', 'x', 'G', 'y', 'x', 'x', 'x', 'x', 'x', 'x', 'x',
 ]
 
-// Says whether the letter is A, C, G or T, in either case. In a vector, the lookup is one shuffle.
+// Returns the bits in which a letter differs from the uppercase base that ends as it does. In a
+// vector, the lookup is one shuffle.
+pub inline fn oddness(letter: u8) -> u8 { base_ending_in[Int(letter & 15)] ^ letter }
+
+// Says whether the letter is A, C, G or T, in either case.
 pub inline fn is_base(letter: u8) -> Bool {
   claim result == (letter is 'A' | 'C' | 'G' | 'T' | 'a' | 'c' | 'g' | 't')
 
-  base_ending_in[Int(letter & 15)] == (letter & ~lowercase_bit)
+  (oddness(letter) & ~lowercase_bit) == 0
 }
 
-pub inline fn is_uppercase_base(letter: u8) -> Bool {
-  claim result == (letter is 'A' | 'C' | 'G' | 'T')
-
-  base_ending_in[Int(letter & 15)] == letter
-}
+claim every letter: u8 { (oddness(letter) == 0) == (letter is 'A' | 'C' | 'G' | 'T') }
 
 pub inline fn is_lowercase(letter: u8) -> Bool {
   claim result == (letter is 'a'..='z')

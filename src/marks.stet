@@ -1,6 +1,7 @@
 // Which positions of a block have some property, such as being lowercase or being an N.
 
 import masks
+import cpu/simd512
 import ./bits
 import ./directory
 import ./letters { Strand }
@@ -211,28 +212,44 @@ simd fn append_edges(
   run_count: Int,
   at: Offset,
 ) {
-  var found = edges.size, previous = u64(edges.size % 2) << 63
+  simd512.enable()
+  var found = edges.size
+  before = u64(edges.size % 2) << 63
   edges.grow_by(2 * run_count + 2, 0)
-  for i in 0..bitmap.size / 8 {
-    word = bitmap.load_le64(8 * i)
-    var changes = bits.changes(word, previous)
-    previous = word
+  for first in 0..bitmap.size / 8 by 64 {
+    var words = words_to_look_at(bitmap[8 * first..])
+    while words != 0 {
+      i = first + masks.first_set_bit(words)
+      words = masks.clear_first_set_bit(words)
+      previous = if i == 0 { before } else { bitmap.load_le64(8 * i - 8) }
+      var changes = bits.changes(bitmap.load_le64(8 * i), previous)
 
-    // Whether a word has an edge is hard to predict, so its first is stored without a branch. If
-    // there's none, a later edge overwrites what was stored.
-    edges[found] = u16(at + 64 * i + changes.trailing_zeros())
-    found += Int(changes != 0)
-    changes = masks.clear_first_set_bit(changes)
-    while changes != 0 {
-      edges[found] = u16(at + 64 * i + changes.trailing_zeros())
-      found += 1
-      changes = masks.clear_first_set_bit(changes)
+      // How many edges a word has is hard to predict, so its first two are stored without a branch.
+      // If it has fewer, a later edge overwrites what was stored.
+      loop {
+        for _ in 0..2 {
+          edges[found] = u16(at + 64 * i + changes.trailing_zeros())
+          found += Int(changes != 0)
+          changes = masks.clear_first_set_bit(changes)
+        }
+
+        if changes == 0 { break }
+      }
     }
   }
 
   // The bitmap's padding doesn't end a run, which may go on in what's added next.
   edges.truncate(found)
   if edges.last() == u16(at + count) { edges.pop() }
+}
+
+// Returns a bit for each of a bitmap's first 64 words, which is set if the word may have an edge.
+inline fn words_to_look_at(bitmap: [u8]) -> u64 {
+  if bitmap.size < 8 * 64 { return (u64(1) << (bitmap.size / 8)) - 1 }
+
+  var words = [u64(0); 64]
+  for k in 0..64 { words[k] = bitmap.load_le64(8 * k) }
+  1 | masks.bitmask_x64(k => bits.changes(words[k], words[max(k - 1, 0)]) != 0)
 }
 
 fn bitmap_of(edges: [u16], size: Offset) -> List<u8> {

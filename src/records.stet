@@ -132,21 +132,26 @@ pub inline fn Draft.add_usual(
   @size += count
 }
 
-// Adds a text. `lowercase` is the bitmap of its lowercase, which can be left out if there's none.
-pub inline fn Draft.add_text(edit self, text: [u8], lowercase: [u8]?, has_others: Bool) {
-  require 0 < text.size <= @room()
+// Adds `count` uppercase bases.
+pub inline fn Draft.add_uppercase(edit self, count: Offset) {
+  require count <= @room()
 
-  if lowercase is some(found) {
-    @lowercase.grow_to(@size)
-    @lowercase.add_found(found, text.size)
-  }
-
-  if has_others { @add_others(text) }
-  @size += text.size
+  @size += count
 }
 
-// Takes a pass over the text for each different letter that it finds.
-fn Draft.add_others(edit self, text: [u8]) {
+// Adds `count` bases, given the bitmap of their lowercase.
+pub inline fn Draft.add_bases(edit self, count: Offset, lowercase: [u8]) {
+  require 0 < count <= @room()
+
+  @lowercase.grow_to(@size)
+  @lowercase.add_found(lowercase, count)
+  @size += count
+}
+
+// Adds any text. It takes a pass over it for each different letter that it finds.
+pub fn Draft.add_text(edit self, text: [u8]) {
+  require 0 < text.size <= @room()
+
   var unrecorded = bits.matching(text, byte => not letters.is_base(byte))
   var from: Size = 0
   while from < text.size {
@@ -161,6 +166,8 @@ fn Draft.add_others(edit self, text: [u8]) {
     places.grow_to(@size)
     places.add_found(found, text.size)
   }
+
+  @add_bases(text.size, bits.matching(text, byte => letters.is_lowercase(byte)))
 }
 
 fn Draft.find_or_add(edit self, letter: u8) -> Int {

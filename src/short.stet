@@ -44,7 +44,7 @@ simd fn pack_rows(text: [u8], edit codes: [u8; 48]) -> Bool {
       row[..rest.size].copy_from(rest)
     }
 
-    others |= masks.bitmask_x64(k => not letters.is_uppercase_base(row[k]))
+    others |= masks.bitmask_x64(k => letters.oddness(row[k]) != 0)
     for k, four in bases.pack_row(row) { codes[row_size / 4 * i + k] = four }
     if rest.size <= row_size { break }
   }

@@ -5,7 +5,7 @@ import parallel
 import cpu/simd512
 import ./bases { row_size }
 import ./bits
-import ./letters
+import ./letters { lowercase_bit }
 import ./directory { Entry, entry_size }
 import ./packed { Packed, codes_size, padding }
 import ./records
@@ -53,27 +53,25 @@ simd fn Writer.add_batch<rows>(edit self, edit codes: [u8], text: [u8]) {
 
   simd512.enable()
   var packed = [u8(0); rows * row_size / 4 + 32], lowercase = [u8(0); rows * 8]
-  var any_lowercase: u64 = 0, any_others: u64 = 0, last = [u8('A'); row_size]
+  var oddness = [u8(0); row_size], last = [u8('A'); row_size]
   whole_rows = text.size / row_size
-  if text.size % row_size > 0 {
-    last[..text.size % row_size].copy_from(text[row_size * whole_rows..])
-  }
-
+  last[..text.size % row_size].copy_from(text[row_size * whole_rows..])
   for i in 0..(text.size + row_size - 1) / row_size {
     row = if i < whole_rows { text[row_size * i..][..row_size] } else { last[..] }
     for k, four in bases.pack_row(row) { packed[row_size / 4 * i + k] = four }
-    found = masks.bitmask_x64(k => letters.is_lowercase(row[k]))
-    lowercase.store_le64(8 * i, found)
-    any_lowercase |= found
-    any_others |= masks.bitmask_x64(k => not letters.is_base(row[k]))
+    lowercase.store_le64(8 * i, masks.bitmask_x64(k => (row[k] & lowercase_bit) != 0))
+    for k in 0..row_size { oddness[k] |= letters.oddness(row[k]) }
   }
 
   bases.transfer(packed, 0, text.size, :forward, edit codes, @size)
-  @draft.add_text(
-    text,
-    if any_lowercase != 0 { lowercase[..bits.byte_size(text.size)] } else { none },
-    any_others != 0,
-  )
+  if masks.bitmask_x64(k => (oddness[k] & ~lowercase_bit) != 0) != 0 {
+    @draft.add_text(text)
+  } else if masks.bitmask_x64(k => oddness[k] != 0) != 0 {
+    @draft.add_bases(text.size, lowercase[..bits.byte_size(text.size)])
+  } else {
+    @draft.add_uppercase(text.size)
+  }
+
   @size += text.size
 }
 
