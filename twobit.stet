@@ -15,6 +15,7 @@ import ./src/records
 import ./src/region { Region }
 import ./src/short
 import ./src/snippet
+import ./src/waiting { Waiting }
 import ./src/writer { Writer, assemble, batch_size }
 
 // `:forward` is the text as it was packed. `:opposite` reads backward, with A exchanged for T and C
@@ -132,34 +133,32 @@ pub fn join(pieces: [Sequence]) -> Sequence {
 pub type Builder {
   codes: List<u8> = [],
   writer: Writer = Writer(),
-  // Text that the writer hasn't been given yet, since packing each short line by itself would be
-  // slow.
-  waiting: List<u8> = [],
+  waiting: Waiting = Waiting(),  // It comes after what the writer has been given.
 }
 
 pub fn Builder.new() -> Builder { Builder {} }
 
 // Adds letters, as `pack` reads them. A genome can be added a line at a time, and only a few
 // thousand letters of it are ever held as text.
-pub fn Builder.add_text(edit self, text: [u8]) {
+pub inline fn Builder.add_text(edit self, text: [u8]) {
   // The next lines probably lie after this one.
   text.prefetch(2 * batch_size)
-  if text.size < batch_size - @waiting.size { @waiting.extend(text) } else { @add_batches(text) }
+  if not @waiting.try_add(text) { @add_batches(text) }
 }
 
 fn Builder.add_batches(edit self, text: [u8]) {
   hint.no_inline()
   var rest = text
-  if not @waiting.is_empty() {
-    rest = text[batch_size - @waiting.size..]
-    @waiting.extend(text[..batch_size - @waiting.size])
+  if @waiting.size > 0 {
+    rest = text[@waiting.fill_from(text)..]
+    if rest.is_empty() { return }
     @pack_waiting()
   }
 
   whole = rest[..rest.size / batch_size * batch_size]
   @make_room(whole.size)
   @writer.add_text(edit @codes, whole)
-  @waiting.extend(rest[whole.size..])
+  _ = @waiting.fill_from(rest[whole.size..])
 }
 
 // Adds one strand of a whole sequence.
@@ -201,10 +200,10 @@ fn Builder.copy_region(edit self, source: Sequence, region: Region) {
 }
 
 fn Builder.pack_waiting(edit self) {
-  if @waiting.is_empty() { return }
+  if @waiting.size == 0 { return }
 
   @make_room(@waiting.size)
-  @writer.add_text(edit @codes, @waiting)
+  @writer.add_text(edit @codes, @waiting.text())
   @waiting.clear()
 }
 

@@ -191,7 +191,9 @@ test "a text can be added in lines of any width" {
   var rng = random.new(3)
   text = letters_in(:stretches, each(2 * block_size, 3 * block_size + 9), edit rng)
   var builder = Builder()
-  for line in text.chunks(each(1, 60, block_size - 1, block_size, 2 * block_size + 1)) {
+  for line in text.chunks(
+    each(1, 31, 32, 60, 64, 65, 128, 129, 4096, block_size - 1, block_size, 2 * block_size + 1)
+  ) {
     builder.add_text(line)
   }
 
