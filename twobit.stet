@@ -143,7 +143,7 @@ pub fn Builder.new() -> Builder { Builder {} }
 pub inline fn Builder.add_text(edit self, text: [u8]) {
   // The next lines probably lie after this one.
   text.prefetch(2 * batch_size)
-  if not @waiting.try_add(text) { @add_batches(text) }
+  if @waiting.size == 0 or not @waiting.try_add(text) { @add_batches(text) }
 }
 
 fn Builder.add_batches(edit self, text: [u8]) {
@@ -153,6 +153,9 @@ fn Builder.add_batches(edit self, text: [u8]) {
     rest = text[@waiting.fill_from(text)..]
     if rest.is_empty() { return }
     @pack_waiting()
+  } else {
+    @make_room(0)
+    if @writer.try_add_word(edit @codes, text) { return }
   }
 
   whole = rest[..rest.size / batch_size * batch_size]
@@ -194,7 +197,7 @@ pub fn Builder.finish(take self) -> Sequence {
 const large_size = 4 << 20
 
 fn Builder.copy_region(edit self, source: Sequence, region: Region) {
-  @pack_waiting()
+  if @waiting.size > 0 { @pack_waiting() }
   @make_room(region.size())
   source.with_packed(from => @writer.add_region(edit @codes, from, region))
 }
@@ -209,7 +212,7 @@ fn Builder.pack_waiting(edit self) {
 
 // The codes grow in steps, and with a margin that lets them be written a vector at a time.
 inline fn Builder.make_room(edit self, count: Size) {
-  needed = codes_size(@writer.size + count) + 32
+  needed = codes_size(@writer.size + count) + 64
   if @codes.size < needed { @codes.grow_to(max(needed + min(needed, 4096), 512), 0) }
 }
 

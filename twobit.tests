@@ -211,6 +211,26 @@ test "text and packed pieces can share a block" {
   expect_holds(builder.finish(), concat(["acN", text, "Ngty"]))
 }
 
+test "short changes can go between regions, anywhere in a word or a block" {
+  set_time_limit(120s)
+  var rng = random.new(8)
+  text = genome_like(3 * block_size, 600, 40, edit rng)
+  source = pack(text)
+  var builder = Builder(), expected = List<u8>(), at = 0
+  longest = each(3, 200)
+  while at < text.size {
+    end = min(at + rng.below(longest), text.size)
+    builder.add_region(source, at, end)
+    change =
+      letters_in(if rng.below(8) == 0 { :stretches } else { :upper }, rng.below(35), edit rng)
+    builder.add_text(change)
+    expected.extend(text[at..end] + change)
+    at = end + rng.below(10)
+  }
+
+  expect_holds(builder.finish(), expected)
+}
+
 type Step = text(Cut, Cut) | whole(Strand) | region(Cut, Cut, Strand)
 type Steps = List<Step> where it.size <= 8
 

@@ -160,36 +160,58 @@ inline fn transfer_strand(
   at: Size,
 ) {
   end = start + count
-  used = 2 * (at % 32)
-  var place = at / 32 * 8, done = 32 - at % 32
   first = if strand is :forward { word_at(from, start) } else { opposite_before(from, end) }
-  to.store_le64(place, (to.load_le64(place) & ((u64(1) << used) - 1)) | (first <<% used))
-  place += 8
+  put_word(edit to, at, first)
 
-  while done < count and place + 8 * group_size <= to.size {
-    source = if strand is :forward { start + done } else { end - done - 32 * group_size }
-    if source < 0 { break }
+  // The smaller steps are only taken near either end of `from`, or the end of `to`.
+  var done = 32 - at % 32
+  done = transfer_groups<2 * group_size>(from, start, end, strand, edit to, at, done)
+  if done >= count { return }
 
-    words = words_at<group_size>(from, source, strand)
-    edit group = to[place..place + 8 * group_size]
-    for k in 0..group_size { group.store_le64(8 * k, words[k]) }
-    place += 8 * group_size
-    done += 32 * group_size
-  }
-
-  // This is only reached near the start of `from` or the end of `to`.
+  done = transfer_groups<group_size>(from, start, end, strand, edit to, at, done)
   while done < count {
-    to.store_le64(
-      place,
-      if strand is :forward {
-        word_at(from, start + done)
-      } else {
-        opposite_before(from, end - done)
-      },
-    )
-    place += 8
+    word = if strand is :forward {
+      word_at(from, start + done)
+    } else {
+      opposite_before(from, end - done)
+    }
+
+    to.store_le64((at + done) / 4, word)
     done += 32
   }
+}
+
+// Goes on with a transfer that has `done` codes, `n` words at a time, as far as both strings have
+// room. Returns how many it has then.
+inline fn transfer_groups<n>(
+  from: [u8],
+  start: Size,
+  end: Size,
+  strand: Strand,
+  edit to: [u8],
+  at: Size,
+  done: Size,
+) -> Size {
+  var moved = done, place = (at + done) / 4
+  while moved < end - start and place + 8 * n <= to.size {
+    source = if strand is :forward { start + moved } else { end - moved - 32 * n }
+    if source < 0 or source / 32 * 8 + 8 * n + 8 > from.size { break }
+
+    words = words_at<n>(from, source, strand)
+    edit group = to[place..place + 8 * n]
+    for k in 0..n { group.store_le64(8 * k, words[k]) }
+    place += 8 * n
+    moved += 32 * n
+  }
+
+  moved
+}
+
+// Puts as many of a word's codes at `at` as fit in the word that's there.
+pub inline fn put_word(edit codes: [u8], at: Size, word: u64) {
+  used = 2 * (at % 32)
+  kept = codes.load_le64(at / 32 * 8) & ((u64(1) << used) - 1)
+  codes.store_le64(at / 32 * 8, kept | (word <<% used))
 }
 
 // Returns one strand of `n` words of codes, from `start` on.

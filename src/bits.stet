@@ -121,6 +121,17 @@ pub simd fn change_where_set(
   }
 }
 
+// Applies `change` to the bytes from `start` up to `end`, a whole row at a time where there's room.
+pub inline fn change_range(edit text: [u8], start: Size, end: Size, change: fn(u8) -> u8) {
+  var at = start
+  while at < end and at + 64 <= text.size {
+    change_row(lowest(min(end - at, 64)), edit text[at..at + 64], change)
+    at += 64
+  }
+
+  for i in at..end { text[i] = change(text[i]) }
+}
+
 inline fn change_row(word: u64, edit row: [u8], change: fn(u8) -> u8) {
   require row.size == 64
 

@@ -34,6 +34,7 @@ pub simd fn Marks.apply(
 ) {
   require start + text.size <= block_size
 
+  simd512.enable()
   match self {
     :runs(own) => {
       end = start + text.size
@@ -43,7 +44,7 @@ pub simd fn Marks.apply(
 
         to = min(own.edge(2 * run + 1), end)
         first = if strand is :forward { from - start } else { end - to }
-        for edit letter in text[first..][..to - from] { letter = change(letter) }
+        bits.change_range(edit text, first, first + to - from, change)
       }
     }
     :bitmap(bitmap) => bits.change_where_set(bitmap, start, strand is :opposite, edit text, change)

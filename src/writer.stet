@@ -48,6 +48,24 @@ pub fn Writer.add_text(edit self, edit codes: [u8], text: [u8]) {
   }
 }
 
+// Adds a text if it's up to 32 uppercase bases that leave room in the block, as a change to a
+// genome usually is. `codes` needs a word to spare.
+pub simd fn Writer.try_add_word(edit self, edit codes: [u8], text: [u8]) -> Bool {
+  simd512.enable()
+  if text.size > 32 or text.size >= @draft.room() { return false }
+
+  var row = [u8('A'); row_size]
+  row[..text.size].copy_from(text)
+  if masks.bitmask_x64(k => letters.oddness(row[k]) != 0) != 0 { return false }
+
+  word = bases.pack_row(row).load_le64(0)
+  bases.put_word(edit codes, @size, word)
+  codes.store_le64(@size / 32 * 8 + 8, (word >> 1) >> (63 - 2 * (@size % 32)))
+  @draft.add_uppercase(text.size)
+  @size += text.size
+  true
+}
+
 simd fn Writer.add_batch<rows>(edit self, edit codes: [u8], text: [u8]) {
   require 0 < text.size <= rows * row_size
 
@@ -81,8 +99,9 @@ pub simd fn Writer.add_region(edit self, edit codes: [u8], source: Packed, regio
   while done < region.size() {
     span = region.next_span(done, @draft.room())
     start = span.block * block_size + span.start
-    bases.transfer(source.bytes, start, span.size, region.strand, edit codes, @size)
     entry = source.entry(span.block)
+    source.lowercase(entry).prefetch(span.start)
+    bases.transfer(source.bytes, start, span.size, region.strand, edit codes, @size)
     if entry.is_usual(span.start, span.size) {
       @draft.add_usual(source.lowercase(entry), span.start, span.size, region.strand)
     } else {
