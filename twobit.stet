@@ -14,6 +14,7 @@ import ./src/packed { Packed, codes_size }
 import ./src/records
 import ./src/region { Region }
 import ./src/short
+import ./src/small
 import ./src/snippet
 import ./src/waiting { Waiting }
 import ./src/writer { Writer, assemble, batch_size }
@@ -58,6 +59,10 @@ pub inline fn pack(text: [u8]) -> Sequence {
 
 fn pack_any(text: [u8]) -> Sequence {
   hint.no_inline()
+  if 0 < text.size <= small.most_letters and small.pack(text) is some(bytes) {
+    return sequence_of(text.size, bytes)
+  }
+
   bytes = assemble(text.size, (from, to, edit writer, edit codes) => {
     writer.add_text(edit codes, text[from..to])
   })
@@ -227,6 +232,13 @@ simd fn Sequence.extract_region(self, region: Region) -> Sequence {
 
 fn Sequence.copy_of(self, region: Region) -> Sequence {
   hint.no_inline()
+  if region.size() <= small.most_letters {
+    // So few letters are quicker to unpack and pack again than to set a writer up for.
+    var text = [u8(0); small.most_letters]
+    @with_packed(source => source.fill(region, edit text[..region.size()]))
+    return pack(text[..region.size()])
+  }
+
   bytes = assemble(region.size(), (from, to, edit writer, edit codes) => {
     @with_packed(source => writer.add_region(edit codes, source, region.part(from, to)))
   })

@@ -85,6 +85,11 @@ test "the opposite strand reads backward, with each letter's complement in its o
 fn expect_holds(sequence: Sequence, text: [u8]) {
   expect sequence.unpack() == text
   expect sequence == pack(text)
+
+  // A builder takes none of the shortcuts that `pack` has for a short text.
+  var builder = Builder()
+  builder.add_text(text)
+  expect sequence == builder.finish()
 }
 
 // Such regions have paths of their own, which depend on how many runs they and their block have.
@@ -164,6 +169,23 @@ test "reads of every size are packed and reversed, with or without an odd letter
     expect sequence.storage() == model.storage(text)
     expect_holds(sequence.opposite(), model.opposite(text))
     expect_holds(join([sequence.extract(0, size / 3), sequence.extract(size / 3, size)]), text)
+  }
+}
+
+test "a text of a few rows is packed the same by every path, in either form" {
+  set_time_limit(120s)
+  var rng = random.new(9)
+  odd = each("N", "Nn", "NR", "\0", "\u{7f}")
+  longest = each(1, 8, 100)
+  for size in 1..=325 {
+    var text = genome_like(size, longest * rng.between(1, 4), 1_000_000, edit rng)
+    for _ in 0..rng.below(12) {
+      text[rng.below(size)..].first_items(rng.between(1, longest)).fill(odd[rng.below(odd.size)])
+    }
+
+    expect_holds(pack(text), text)
+    expect_holds(pack(text).opposite(), model.opposite(text))
+    expect pack(text).storage() == model.storage(text)
   }
 }
 

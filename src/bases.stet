@@ -14,6 +14,19 @@ pub const row_size = 64
 
 pub type Row = [u8; row_size]
 
+// Returns the row of a text that starts at `at`. Past the text's end it has A, whose code is 0.
+pub inline fn row_at(text: [u8], at: Size) -> Row {
+  rest = text[at..]
+  var row = [u8('A'); row_size]
+  if rest.size >= row_size {
+    row.copy_from(rest[..row_size])
+  } else {
+    row[..rest.size].copy_from(rest)
+  }
+
+  row
+}
+
 // Returns the codes of a row of letters. It packs every letter as if it were a base, so the codes
 // of other letters mean nothing.
 pub inline fn pack_row(text: [u8]) -> [u8; row_size / 4] {

@@ -121,10 +121,11 @@ pub simd fn change_where_set(
   }
 }
 
-// Applies `change` to the bytes from `start` up to `end`, a whole row at a time where there's room.
+// Applies `change` to the bytes from `start` up to `end`, a whole row at a time unless only a
+// few are left or there's no room.
 pub inline fn change_range(edit text: [u8], start: Size, end: Size, change: fn(u8) -> u8) {
   var at = start
-  while at < end and at + 64 <= text.size {
+  while at + 4 < end and at + 64 <= text.size {
     change_row(lowest(min(end - at, 64)), edit text[at..at + 64], change)
     at += 64
   }

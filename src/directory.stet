@@ -7,7 +7,7 @@ pub const entry_size = 8
 
 // An entry is one word. From its lowest bits up, it has:
 // - 8 bits, one for each eighth of the block, which is set if that needs more than lowercase runs.
-// - 10 bits for the number of those runs. It means nothing if every eighth is set.
+// - 10 bits for the number of those runs. If every eighth is set, it's 0.
 // - Where the block's records start, in units of 4 bytes. That reaches as far as any list can.
 pub data Entry { word: u64 }
 
@@ -25,7 +25,8 @@ pub inline fn eighths_of(start: Offset, count: Offset) -> u8 {
 }
 
 pub inline fn Entry.new(records_start: Size, lowercase_runs: Size, unusual_eighths: u8) -> Entry {
-  summary = if lowercase_runs > most_runs {
+  is_unusual = lowercase_runs > most_runs or unusual_eighths == every_eighth
+  summary = if is_unusual {
     u64(every_eighth)
   } else {
     (u64(lowercase_runs) << 8) | u64(unusual_eighths)

@@ -172,7 +172,8 @@ fn Packed.unpack_any(self, region: Region) -> List<u8> {
   text
 }
 
-fn Packed.fill(self, region: Region, edit text: [u8]) {
+// Fills `text` with the letters of a region.
+pub fn Packed.fill(self, region: Region, edit text: [u8]) {
   require text.size == region.size()
 
   var done: Size = 0

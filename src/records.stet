@@ -15,7 +15,7 @@ import ./runs { Offset, Runs, block_size }
 pub const header_size = 4
 
 // The letter of the record of lowercase. Other letters are recorded in uppercase.
-const lowercase_key: u8 = 'a'
+pub const lowercase_key: u8 = 'a'
 
 data Record { letter: u8, marks: Marks }
 
@@ -204,14 +204,9 @@ simd fn write_record(letter: u8, edit places: marks.Draft, size: Offset, edit by
   places.write_to(edit bytes)
 }
 
-inline fn header(letter: u8, is_bitmap: Bool, size: Size) -> u32 {
+pub inline fn header(letter: u8, is_bitmap: Bool, size: Size) -> u32 {
   u32(letter)
     | (u32(Int(is_bitmap)) << 8)
     | (u32(u16(size)) << 16)
     | (u32(runs.past_the_end) * 0x0100_0100)
-}
-
-// The header of a record of lowercase runs.
-pub inline fn lowercase_header(edge_count: Size) -> u32 {
-  header(lowercase_key, false, 2 * edge_count)
 }

@@ -36,17 +36,10 @@ simd fn pack_rows(text: [u8], edit codes: [u8; 48]) -> Bool {
   simd512.enable()
   var others: u64 = 0
   for i in 0..3 {
-    rest = text[row_size * i..]
-    var row = [u8('A'); row_size]
-    if rest.size >= row_size {
-      row.copy_from(rest[..row_size])
-    } else {
-      row[..rest.size].copy_from(rest)
-    }
-
+    row = bases.row_at(text, row_size * i)
     others |= masks.bitmask_x64(k => letters.oddness(row[k]) != 0)
     for k, four in bases.pack_row(row) { codes[row_size / 4 * i + k] = four }
-    if rest.size <= row_size { break }
+    if text.size <= row_size * (i + 1) { break }
   }
 
   others == 0

@@ -35,7 +35,7 @@ pub inline fn copy_of(source: Packed, region: Region) -> List<u8>? {
   if not marks.prefers_runs(run_count, size) { return none }
 
   // With no runs there's no record. That's hard to predict, so it's written and then dropped.
-  bytes.put_le32(records.lowercase_header(lowercase.edge_count))
+  bytes.put_le32(records.header(records.lowercase_key, false, 2 * lowercase.edge_count))
   bytes.put_le16s(lowercase.edges, edge => edge)
   bytes.truncate(codes_size(size) + header_size * min(run_count, 1) + 2 * lowercase.edge_count)
   bytes.extend([runs.past_the_end; padding])

@@ -54,8 +54,7 @@ pub simd fn Writer.try_add_word(edit self, edit codes: [u8], text: [u8]) -> Bool
   simd512.enable()
   if text.size > 32 or text.size >= @draft.room() { return false }
 
-  var row = [u8('A'); row_size]
-  row[..text.size].copy_from(text)
+  row = bases.row_at(text, 0)
   if masks.bitmask_x64(k => letters.oddness(row[k]) != 0) != 0 { return false }
 
   word = bases.pack_row(row).load_le64(0)
@@ -71,9 +70,9 @@ simd fn Writer.add_batch<rows>(edit self, edit codes: [u8], text: [u8]) {
 
   simd512.enable()
   var packed = [u8(0); rows * row_size / 4 + 32], lowercase = [u8(0); rows * 8]
-  var oddness = [u8(0); row_size], last = [u8('A'); row_size]
+  var oddness = [u8(0); row_size]
   whole_rows = text.size / row_size
-  last[..text.size % row_size].copy_from(text[row_size * whole_rows..])
+  last = bases.row_at(text, row_size * whole_rows)
   for i in 0..(text.size + row_size - 1) / row_size {
     row = if i < whole_rows { text[row_size * i..][..row_size] } else { last[..] }
     for k, four in bases.pack_row(row) { packed[row_size / 4 * i + k] = four }
