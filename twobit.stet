@@ -118,8 +118,13 @@ pub fn Sequence.storage(self) -> Storage { @with_packed(source => source.storage
 
 // Returns the pieces, one after another.
 pub fn join(pieces: [Sequence]) -> Sequence {
-  var size: Size = 0
-  starts = pieces.map(piece => replace(edit size, size + piece.size))
+  var size: Size = 0, starts = List<Size>()
+  starts.reserve_exact(pieces.size)
+  for piece in pieces {
+    starts.push(size)
+    size += piece.size
+  }
+
   bytes = assemble(size, (from, to, edit writer, edit codes) => {
     for index in max(starts.partition_point(start => start <= from) - 1, 0)..pieces.size {
       piece = pieces[index]

@@ -99,7 +99,16 @@ test "short regions of a genome match its text" {
   text = genome_like(2 * block_size + 700, each(12, 40, 300, 3000, 40_000), 300, edit rng)
   sequence = pack(text)
   for size in List.filled_by(520, size => size) + [1023, 1024, 1025] {
-    near = [0, 64, 128, block_size - size, block_size, text.size - size, rng.below(text.size)]
+    near = [
+      0,
+      64,
+      256,
+      text.size - 256,
+      block_size - size,
+      block_size,
+      text.size - size,
+      rng.below(text.size),
+    ]
     for place in near {
       start = (place + rng.between(-2, 2)).clamp(0, text.size - size)
       strand = Strand.all[rng.below(2)]

@@ -11,9 +11,11 @@ pub const entry_size = 8
 // - Where the block's records start, in units of 4 bytes. That reaches as far as any list can.
 pub data Entry { word: u64 }
 
-const eighth_size = block_size / 8
+const eighth_shift = 12
 const most_runs = 1023
 const start_shift = 16
+
+claim 8 << eighth_shift == block_size
 
 pub const every_eighth: u8 = 0xff
 
@@ -21,7 +23,7 @@ pub const every_eighth: u8 = 0xff
 pub inline fn eighths_of(start: Offset, count: Offset) -> u8 {
   require count > 0, start + count <= block_size
 
-  u8((2 << ((start + count - 1) / eighth_size)) - (1 << (start / eighth_size)))
+  u8((2 << ((start + count - 1) >> eighth_shift)) - (1 << (start >> eighth_shift)))
 }
 
 pub inline fn Entry.new(records_start: Size, lowercase_runs: Size, unusual_eighths: u8) -> Entry {
@@ -54,5 +56,5 @@ pub inline fn Entry.is_usual(self, start: Offset, count: Offset) -> Bool {
 pub inline fn Entry.is_usual_at(self, at: Offset) -> Bool {
   require at < block_size
 
-  ((@word >> (at / eighth_size)) & 1) == 0
+  ((@word >> (at >> eighth_shift)) & 1) == 0
 }

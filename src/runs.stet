@@ -113,7 +113,7 @@ pub inline fn Shade.lower(self, at: Size, edit row: [u8; 64]) {
 pub const few_edges = 8
 
 // The runs of a region, in the first `edge_count` of `edges`.
-pub data FewRuns { edges: [u16; few_edges], edge_count: Size }
+pub data FewRuns { edges: [u16; few_edges], edge_count: Int where 0 <= it <= few_edges }
 
 // Returns the runs of one strand of the `count` positions from `start` on, or none if it may have
 // more than a few.

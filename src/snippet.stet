@@ -12,48 +12,65 @@ import ./runs { block_size, few_edges }
 
 const most_letters = 1024
 
-// The letters in a group of words.
-const group_letters = 32 * bases.group_size
+// Codes are copied in a wide group first, which is enough for most regions, and then narrower ones.
+const wide_group = 2 * bases.group_size
+
+// The most that can follow the codes.
+const tail_size = header_size + 2 * few_edges + padding + entry_size
 
 // Returns none if the region needs a writer.
 pub inline fn copy_of(source: Packed, region: Region) -> List<u8>? {
   (start, size, strand) = (region.start, region.size(), region.strand)
 
-  // The last group of the opposite strand begins before the region does.
-  if size > most_letters or start < group_letters { return none }
+  // A group may reach past either end of the region.
+  margin = 32 * wide_group
+  if size > most_letters or start < margin or start > source.size - margin { return none }
   entry = try source.usual_entry(start, size)
 
   var bytes = List<u8>()
-  bytes.reserve_exact(codes_size(size) + header_size + 2 * few_edges + padding + entry_size)
+  bytes.reserve_exact(max(codes_size(size) + tail_size, 8 * wide_group))
+  lowercase = try source.lowercase(entry).few_in(start % block_size, size, strand)
+  run_count = lowercase.edge_count / 2
+  if not marks.prefers_runs(run_count, size) { return none }
+
   match strand {
     :forward => add_codes(source, start, size, :forward, edit bytes)
     :opposite => add_codes(source, start, size, :opposite, edit bytes)
   }
 
-  lowercase = try source.lowercase(entry).few_in(start % block_size, size, strand)
-  run_count = lowercase.edge_count / 2
-  if not marks.prefers_runs(run_count, size) { return none }
-
-  // With no runs there's no record. That's hard to predict, so it's written and then dropped.
-  bytes.put_le32(records.header(records.lowercase_key, false, 2 * lowercase.edge_count))
-  bytes.put_le16s(lowercase.edges, edge => edge)
-  bytes.truncate(codes_size(size) + header_size * min(run_count, 1) + 2 * lowercase.edge_count)
-  bytes.extend([runs.past_the_end; padding])
-  bytes.put_le64(Entry(codes_size(size), run_count, 0).word)
+  // With no runs there's no record. That's hard to predict, so it's written and then covered.
+  bytes.extend([runs.past_the_end; tail_size])
+  edit tail = bytes[codes_size(size)..codes_size(size) + tail_size]
+  tail.store_le32(0, records.header(records.lowercase_key, false, 2 * lowercase.edge_count))
+  for k, edge in lowercase.edges { tail.store_le16(header_size + 2 * k, edge) }
+  records_size = header_size * min(run_count, 1) + 2 * lowercase.edge_count
+  for k in 0..padding { tail[records_size + k] = runs.past_the_end }
+  tail.store_le64(records_size + padding, Entry(codes_size(size), run_count, 0).word)
+  bytes.truncate(codes_size(size) + records_size + padding + entry_size)
   bytes
 }
 
 inline fn add_codes(source: Packed, start: Size, size: Size, strand: Strand, edit bytes: List<u8>) {
-  for done in 0..size by group_letters {
-    from = if strand is :forward { start + done } else { start + size - done - group_letters }
-    var group = [u8(0); 8 * bases.group_size]
-    for k, word in bases.words_at<bases.group_size>(source.bytes, from, strand) {
-      group.store_le64(8 * k, word)
-    }
-
-    bytes.extend(group)
+  add_group<wide_group>(source, start, size, strand, 0, edit bytes)
+  for done in 32 * wide_group..size by 32 * bases.group_size {
+    add_group<bases.group_size>(source, start, size, strand, done, edit bytes)
   }
 
   bytes.truncate(codes_size(size))
   bases.clear_after(edit bytes, size)
+}
+
+// Copies the `n` words of codes that come after the first `done`.
+inline fn add_group<n>(
+  source: Packed,
+  start: Size,
+  size: Size,
+  strand: Strand,
+  done: Size,
+  edit bytes: List<u8>,
+) {
+  from = if strand is :forward { start + done } else { start + size - done - 32 * n }
+  var group = [u8(0); 8 * n]
+  for k, word in bases.words_at<n>(source.bytes, from, strand) { group.store_le64(8 * k, word) }
+  bytes.extend(group)
 }
