@@ -218,6 +218,17 @@ test "a sequence that's long enough for several cores is packed, cut, reversed a
   expect join(List.filled_by(7, i => sequence.extract(cuts[i], cuts[i + 1]))) == sequence
 }
 
+test "a block of nothing but N is read as a gap, and one that's nearly so isn't" {
+  var text = List.filled(2 * block_size + 9, u8('N'))
+  text[each(0, block_size - 1, block_size + 77, 2 * block_size)] = each('N', 'n', 'A', 'R')
+  sequence = pack(text)
+  expect_holds(sequence.opposite(), model.opposite(text))
+  for at in [0, block_size - 1, block_size + 77, 2 * block_size] {
+    expect sequence.letter(at) == text[at]
+    expect sequence.letters(at, at + 9) == text[at..at + 9]
+  }
+}
+
 test "a text can be added in lines of any width" {
   var rng = random.new(3)
   text = letters_in(:stretches, each(2 * block_size, 3 * block_size + 9), edit rng)

@@ -7,7 +7,8 @@ pub const entry_size = 8
 
 // An entry is one word. From its lowest bits up, it has:
 // - 8 bits, one for each eighth of the block, which is set if that needs more than lowercase runs.
-// - 10 bits for the number of those runs. If every eighth is set, it's 0.
+// - 10 bits for the number of those runs. If every eighth is set, it's 1 for a gap, and
+//   otherwise 0.
 // - Where the block's records start, in units of 4 bytes. That reaches as far as any list can.
 pub data Entry { word: u64 }
 
@@ -36,6 +37,17 @@ pub inline fn Entry.new(records_start: Size, lowercase_runs: Size, unusual_eight
 
   Entry { word: summary }.moved_by(records_start)
 }
+
+// A gap is a full block of this letter, as most of a genome's unusual blocks are.
+pub const gap_letter: u8 = 'N'
+
+const gap_summary: u64 = 0x1ff
+
+pub fn Entry.of_gap(records_start: Size) -> Entry {
+  Entry { word: gap_summary }.moved_by(records_start)
+}
+
+pub inline fn Entry.is_gap(self) -> Bool { (@word & ((4 << start_shift) - 1)) == gap_summary }
 
 // Returns the entry for when `size` more bytes of records come before the block's.
 pub inline fn Entry.moved_by(self, size: Size) -> Entry {

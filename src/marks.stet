@@ -161,6 +161,9 @@ fn smaller_form(take bitmap: List<u8>, size: Offset) -> Form {
 
 pub fn Draft.is_bitmap(self) -> Bool { @form is :bitmap(_) }
 
+// Says whether every position of a full block is marked.
+pub fn Draft.is_full(self) -> Bool { @form is :runs(edges) and edges == [0, block_size] }
+
 // The bytes that the marks take, which is 0 if no position is marked.
 pub fn Draft.byte_size(self) -> Size {
   match @form {

@@ -12,7 +12,7 @@
 import hint
 import cpu/simd512
 import ./bases { row_size }
-import ./directory { Entry, entry_size }
+import ./directory { Entry, entry_size, gap_letter }
 import ./letters { Strand }
 import ./marks { Marks }
 import ./records { Records, Storage }
@@ -66,6 +66,7 @@ pub simd fn Packed.letter(self, at: Size) -> u8 {
   @lowercase(entry).prefetch(offset)
   if not entry.is_usual_at(offset) {
     hint.cold_path()
+    if entry.is_gap() { return gap_letter }
     return @records(at / block_size).letter(offset, bases.letter(@bytes, at))
   }
 
@@ -180,8 +181,13 @@ pub fn Packed.fill(self, region: Region, edit text: [u8]) {
   while done < text.size {
     span = region.next_span(done)
     edit part = text[done..][..span.size]
-    bases.unpack(@bytes, span.block * block_size + span.start, region.strand, edit part)
-    @records(span.block).apply(span.start, region.strand, edit part)
+    if @entry(span.block).is_gap() {
+      part.fill(region.strand.reading(gap_letter))
+    } else {
+      bases.unpack(@bytes, span.block * block_size + span.start, region.strand, edit part)
+      @records(span.block).apply(span.start, region.strand, edit part)
+    }
+
     done += span.size
   }
 }

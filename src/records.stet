@@ -188,7 +188,14 @@ pub fn Draft.close(edit self, edit codes: [u8], edit bytes: List<u8>) -> Entry {
     unusual |= other.places.eighths()
   }
 
-  entry = Entry(start, @lowercase.byte_size() / marks.bytes_per_run, unusual)
+  is_gap = @lowercase.byte_size() == 0
+    and @others.any(other => other.letter == directory.gap_letter and other.places.is_full())
+  entry = if is_gap {
+    Entry.of_gap(start)
+  } else {
+    Entry(start, @lowercase.byte_size() / marks.bytes_per_run, unusual)
+  }
+
   @size = 0
   @lowercase.clear()
   @others.clear()
