@@ -49,20 +49,20 @@ pub type Storage = records.Storage
 
 // Packs a text. Every byte counts as a letter and is kept exactly, so leave out a FASTA file's
 // headers and line breaks.
-pub inline fn pack(text: [u8]) -> Sequence {
+pub inline fn pack(text: [u8]) -> Sequence { pack_few(text) else pack_any(text) }
+
+// Packs a text without a writer, if it's short and simple enough.
+inline fn pack_few(text: [u8]) -> Sequence? {
   if text.size <= short.most_letters and short.pack(text) is some(codes) {
     return Sequence { size: text.size, form: Form.of_short(codes) }
   }
 
-  pack_any(text)
+  if not (0 < text.size <= small.most_letters) { return none }
+  sequence_of(text.size, try small.pack(text))
 }
 
 fn pack_any(text: [u8]) -> Sequence {
   hint.no_inline()
-  if 0 < text.size <= small.most_letters and small.pack(text) is some(bytes) {
-    return sequence_of(text.size, bytes)
-  }
-
   bytes = assemble(text.size, (from, to, edit writer, edit codes) => {
     writer.add_text(edit codes, text[from..to])
   })
@@ -249,7 +249,7 @@ fn Sequence.copy_of(self, region: Region) -> Sequence {
     // So few letters are quicker to unpack and pack again than to set a writer up for.
     var text = [u8(0); small.most_letters]
     @with_packed(source => source.fill(region, edit text[..region.size()]))
-    return pack(text[..region.size()])
+    if pack_few(text[..region.size()]) is some(copied) { return copied }
   }
 
   bytes = assemble(region.size(), (from, to, edit writer, edit codes) => {

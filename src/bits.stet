@@ -15,9 +15,10 @@ pub fn has(bits: [u8], at: Size) -> Bool {
   ((bits[at / 8] >> (at % 8)) & 1) == 1
 }
 
-// Returns a bit for each byte of `text`, which is set if the byte passes `is_wanted`.
-pub simd fn matching(text: [u8], is_wanted: fn(u8) -> Bool) -> List<u8> {
-  var bits = zeros(text.size)
+// Makes a bit for each byte of `text`, which is set if the byte passes `is_wanted`.
+pub inline fn find(text: [u8], edit bits: [u8], is_wanted: fn(u8) -> Bool) {
+  require bits.size == byte_size(text.size)
+
   whole_words = text.size / 64
   edit whole = bits[..8 * whole_words]
   for i in 0..whole_words {
@@ -30,8 +31,6 @@ pub simd fn matching(text: [u8], is_wanted: fn(u8) -> Bool) -> List<u8> {
     row[..rest.size].copy_from(rest)
     bits.store_le64(8 * whole_words, masks.bitmask_x64(k => is_wanted(row[k])) & lowest(rest.size))
   }
-
-  bits
 }
 
 // Returns the position of the first set bit from `start` on.

@@ -7,6 +7,13 @@ test byte_size {
   65 => 16
 }
 
+// The bits start out set, since `find` mustn't depend on what was there.
+pub fn matching(text: [u8], is_wanted: fn(u8) -> Bool) -> List<u8> {
+  var found = List.filled(byte_size(text.size), u8(0xff))
+  find(text, edit found, is_wanted)
+  found
+}
+
 test "matching sets the bits of the bytes that pass, and leaves the padding clear" {
   size = each(0..200)
   text = List.filled_by(size, at => u8(at * at % 7))

@@ -82,6 +82,12 @@ simd fn Draft.add_to_bitmap(
 ) {
   at = @size
   if @form is :runs(edges) { @form = :bitmap(bitmap_of(edges, at)) }
+
+  // A draft that's this long will probably fill its block.
+  if at + count >= block_size / 8 and edit @form is :bitmap(bitmap) {
+    bitmap.reserve_exact(block_size / 8 - bitmap.size)
+  }
+
   @grow_to(at + count)
   :bitmap(to) = edit @form else panic("the draft was just made a bitmap")
   match source {
@@ -230,7 +236,7 @@ simd fn append_edges(
 
       // How many edges a word has is hard to predict, so its first two are stored without a branch.
       // If it has fewer, a later edge overwrites what was stored.
-      loop {
+      for _ in 0..32 {
         for _ in 0..2 {
           edges[found] = u16(at + 64 * i + changes.trailing_zeros())
           found += Int(changes != 0)

@@ -40,13 +40,28 @@ Records is Iterator {
   }
 }
 
+// Finding each record means waiting for the header before it. But a full block's bitmaps all have
+// one size, so if it starts with some of those, this loads their headers and the bits at `at`
+// together.
+pub inline fn Records.prefetch(self, at: Offset) {
+  stride = header_size + block_size / 8
+  for index in 0..min(@size / stride, 4) {
+    @bytes.prefetch(stride * index + header_size + at / 8)
+    @bytes.prefetch(stride * (index + 1))
+  }
+}
+
 // Returns the letter at a position whose code reads as `base`.
 pub simd fn Records.letter(self, at: Offset, base: u8) -> u8 {
+  @prefetch(at)
   var letter = base
   for record in copy self {
-    if not record.marks.has(at) { continue }
-    if record.letter != lowercase_key { return with_case_of(letter, record.letter) }
-    letter |= letters.lowercase_bit
+    is_marked = record.marks.has(at)
+    if record.letter == lowercase_key {
+      letter |= letters.lowercase_bit * u8(Int(is_marked))
+    } else if is_marked {
+      return with_case_of(letter, record.letter)
+    }
   }
 
   letter
@@ -56,6 +71,7 @@ inline fn with_case_of(base: u8, letter: u8) -> u8 { letter | (base & letters.lo
 
 // Turns one strand of the block's bases, from `start` on, into its letters.
 pub fn Records.apply(self, start: Offset, strand: Strand, edit text: [u8]) {
+  @prefetch(start)
   for record in copy self {
     if record.letter == lowercase_key {
       record.marks.apply(start, strand, edit text, base => base | letters.lowercase_bit)
@@ -100,6 +116,7 @@ pub simd fn Draft.add(edit self, source: Records, start: Offset, count: Offset, 
   require 0 < count <= @room()
 
   simd512.enable()
+  source.prefetch(start)
   for record in copy source {
     edit places = if record.letter == lowercase_key {
       @lowercase
@@ -148,11 +165,16 @@ pub inline fn Draft.add_bases(edit self, count: Offset, lowercase: [u8]) {
   @size += count
 }
 
-// Adds any text. It takes a pass over it for each different letter that it finds.
-pub fn Draft.add_text(edit self, text: [u8]) {
-  require 0 < text.size <= @room()
+// Adds any text of up to `rows` rows. It takes a pass over it for each different letter that it
+// finds.
+pub simd fn Draft.add_text<rows>(edit self, text: [u8]) {
+  require 0 < text.size <= min(@room(), 64 * rows)
 
-  var unrecorded = bits.matching(text, byte => not letters.is_base(byte))
+  simd512.enable()
+  var scratch = [u8(0); 8 * rows], more_scratch = [u8(0); 8 * rows]
+  edit found = scratch[..bits.byte_size(text.size)]
+  edit unrecorded = more_scratch[..found.size]
+  bits.find(text, edit unrecorded, byte => not letters.is_base(byte))
   var from: Size = 0
   while from < text.size {
     decreases text.size - from
@@ -160,14 +182,15 @@ pub fn Draft.add_text(edit self, text: [u8]) {
     at = bits.next_set(unrecorded, from) else break
     from = at + 1
     letter = letters.uppercase(text[at])
-    found = bits.matching(text, byte => letters.uppercase(byte) == letter)
+    bits.find(text, edit found, byte => letters.uppercase(byte) == letter)
     bits.remove(edit unrecorded, found)
     edit places = @others[@find_or_add(letter)].places
     places.grow_to(@size)
     places.add_found(found, text.size)
   }
 
-  @add_bases(text.size, bits.matching(text, byte => letters.is_lowercase(byte)))
+  bits.find(text, edit found, byte => letters.is_lowercase(byte))
+  @add_bases(text.size, found)
 }
 
 fn Draft.find_or_add(edit self, letter: u8) -> Int {

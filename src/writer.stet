@@ -82,7 +82,7 @@ simd fn Writer.add_batch<rows>(edit self, edit codes: [u8], text: [u8]) {
 
   bases.transfer(packed, 0, text.size, :forward, edit codes, @size)
   if masks.bitmask_x64(k => (oddness[k] & ~lowercase_bit) != 0) != 0 {
-    @draft.add_text(text)
+    @draft.add_text<rows>(text)
   } else if masks.bitmask_x64(k => oddness[k] != 0) != 0 {
     @draft.add_bases(text.size, lowercase[..bits.byte_size(text.size)])
   } else {
