@@ -132,13 +132,17 @@ pub inline fn Draft.grow_to(edit self, size: Offset) {
   @size = size
 }
 
+spec fn is_smaller(form: Form, size: Offset) -> Bool {
+  match form {
+    :runs(edges) => 2 * edges.size <= (size + 63) / 64 * 8
+    :bitmap(bitmap) =>
+      bitmap.size == (size + 63) / 64 * 8 and bitmap.size < 4 * bits.run_count(bitmap)
+  }
+}
+
 // Ends the last run, and puts the marks in whichever form is smaller.
 pub fn Draft.settle(edit self) {
-  tested claim match @form {
-    :runs(edges) => 2 * edges.size <= (@size + 63) / 64 * 8
-    :bitmap(bitmap) =>
-      bitmap.size == (@size + 63) / 64 * 8 and bitmap.size < 4 * bits.run_count(bitmap)
-  }
+  claim is_smaller(@form, @size)
 
   if edit @form is :runs(edges) {
     if edges.size % 2 == 1 { edges.push(u16(@size)) }
@@ -154,12 +158,15 @@ pub fn Draft.settle(edit self) {
 fn smaller_form(take bitmap: List<u8>, size: Offset) -> Form {
   require bitmap.size == bits.byte_size(size)
 
+  claim is_smaller(result, size)
+
   run_count = bits.run_count(bitmap)
   if not prefers_runs(run_count, size) { return :bitmap(bitmap) }
 
   var edges = List<u16>()
   append_edges(edit edges, bitmap, size, run_count, 0)
   if edges.size % 2 == 1 { edges.push(u16(size)) }
+  if edges.size != 2 * run_count { panic("each run that was counted has two edges") }
   :runs(edges)
 }
 
