@@ -103,6 +103,27 @@ fn time_regions(sequence: Sequence, strand: Strand) {
   check(extracted == texts.size and joined.unpack() == texts, "short regions")
 }
 
+// Short regions and short texts have paths of their own. A builder takes none of them.
+fn check_regions(text: [u8], sequence: Sequence) {
+  var rng = random.new(3)
+  for _ in 0..200_000 {
+    size = rng.below(if rng.below(4) == 0 { 1100 } else { 330 })
+    start = rng.below(text.size - size)
+    expected = text[start..start + size]
+    var builder = Builder()
+    builder.add_text(expected)
+    built = builder.finish()
+    check(twobit.pack(expected) == built and built.unpack() == expected, "a short text")
+    check(sequence.letters(start, start + size) == expected, "a short region's letters")
+    check(sequence.extract(start, start + size) == built, "a short region")
+    check(sequence.letter(start) == text[start], "a letter")
+
+    opposite = sequence.extract(start, start + size, :opposite)
+    check(opposite == built.opposite() and opposite.opposite() == built, "a short opposite strand")
+    check(sequence.letters(start, start + size, :opposite) == opposite.unpack(), "its letters")
+  }
+}
+
 fn main() -> u8 {
   [millions_text, kind_name] = Env.args() else return usage()
   millions = millions_text.to_int() else return usage()
@@ -113,6 +134,7 @@ fn main() -> u8 {
   sequence = timed("pack", text.size, "letter", () => twobit.pack(text))
   time_whole(text, sequence)
   for strand in Strand.all { time_regions(sequence, strand) }
+  check_regions(text, sequence)
   Console.print("{sequence.storage()}")
   0
 }
