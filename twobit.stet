@@ -202,9 +202,9 @@ pub fn Builder.finish(take self) -> Sequence {
   sequence_of(size, take @codes)
 }
 
-// A list of this many bytes has pages of its own, so its spare room takes no memory, and it isn't
-// worth copying to be rid of that.
-const large_size = 4 << 20
+// A list of this many bytes gets fresh pages, so its spare room takes no memory, and it isn't worth
+// copying to be rid of that. A smaller one may have been given pages that were in use before.
+const large_size = 32 << 20
 
 fn Builder.copy_region(edit self, source: Sequence, region: Region) {
   if @waiting.size > 0 { @pack_waiting() }
@@ -223,15 +223,7 @@ fn Builder.pack_waiting(edit self) {
 // The codes grow in steps, and with a margin that lets them be written a vector at a time.
 inline fn Builder.make_room(edit self, count: Size) {
   needed = codes_size(@writer.size + count) + 64
-  if @codes.size < needed { @grow_codes(needed) }
-}
-
-fn Builder.grow_codes(edit self, needed: Size) {
-  hint.no_inline()
-
-  // A list that grows by doubling only gets huge pages after its first several megabytes.
-  if @codes.size < large_size / 4 <= needed + 4096 { @codes.reserve_exact(4 * large_size) }
-  @codes.grow_to(max(needed + min(needed, 4096), 512), 0)
+  if @codes.size < needed { @codes.grow_to(max(needed + min(needed, 4096), 512), 0) }
 }
 
 simd fn Sequence.extract_region(self, region: Region) -> Sequence {
