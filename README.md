@@ -35,27 +35,39 @@ demo/main.stet goes on to pack a FASTA record a line at a time and splice a gene
 ## How it's stored
 Each block of 32,768 letters has two bits for each letter, a record of where its lowercase is, and one for each other letter that it holds, such as N. Each record is runs, at 4 bytes a run, or a bitmap, at a bit a letter, whichever is smaller. Cutting and joining make that choice again. Text that isn't mostly A, C, G and T is still kept exactly, but may take more room than it did.
 
+A `Sequence` is 48 bytes. A read of up to 152 uppercase bases fits inside those, and anything else takes one allocation.
+
 ## Speed
-These are for one core of a Xeon server with AVX-512, on 4.4 billion made-up letters that are masked like a human genome. They packed into 1.13 GB.
+These are for a day's work on a made-up genome of 3.1 billion letters that's masked like a human's, on a shared Xeon server with four cores and AVX-512. Times there vary by a fifth from one hour to the next.
 
 | Job | Time |
 |-|-|
-| Copying the plain text, to compare | 1.8 s |
-| `pack`, or by lines of 60 | 2.0 s, or 2.7 s |
-| `unpack` | 2.1 s |
-| `opposite` | 0.8 s |
-| `extract` or `join` of nearly all of it, shifted | 0.5 s |
-| A region of 150 letters, chosen at random | 0.5 to 0.7 µs |
+| Pack 24 chromosomes from lines of 60 | 0.9 s |
+| Read 10 million random regions of 100 to 300 letters | 2.2 s |
+| Extract 2 million more | 0.5 s |
+| Look up 10 million random letters | 1.0 s |
+| Join 250,000 transcripts from 10 exons each, and unpack them | 0.7 s |
+| Take each chromosome's opposite strand | 0.15 s |
+| Cut each into pieces of a million letters, and join those | 0.5 s |
+| Rebuild each with a change every 700 letters | 0.8 s |
+| Unpack each | 0.35 s |
+| Pack and keep 10 million reads of 150 letters | 0.35 s |
+| Take each read's opposite strand, and unpack it | 0.4 s |
+| In all | 8.0 s |
 
-To time your own machine on 500 million letters, run `stet build bench/main.stet -o tmp/bench && tmp/bench 500 masked`.
+That's 9.4 s on one core, or about 10 s without AVX-512. It peaks at 1.3 GB, of which the genome is 0.8 GB. Random regions and letters mostly wait for memory.
+
+Packing, unpacking, extracting, reversing or joining 262,144 letters or more is shared among the cores, and `STET_CORES=1` turns that off. A `Builder` uses one core.
+
+To time your own machine, run `stet build bench/day.stet -o tmp/day && tmp/day 100`. bench/main.stet times one long sequence, which can also be plain or noisy.
 
 ## What's proved, and what's tested
 **Proved,** for calls that return:
 - A region is refused exactly when it isn't inside the sequence or ends before it starts, and a refused region leaves a builder as it was.
-- A record that's kept as runs is never larger than its bitmap would be, and one that's kept as a bitmap is smaller than the runs that were counted in it. Counting them is only tested.
+- When a block is finished, a record that's left as runs is never larger than its bitmap would be, and one that's left as a bitmap is smaller than the runs that were counted in it. Where a bitmap turns into runs, their number is checked on every call. Counting the runs and storing the record are only tested. So is the choice in the shortcuts that pack up to 320 letters and extract up to 1,024.
 - Four bases that are packed into a byte each keep their own code. Reversing a word of 32 bases gives their complements in reverse order, and doing it twice restores the word.
 - Taking any letter's complement twice restores it. Which letters are exchanged is only tested.
 
-**Only tested,** against a plain version that works on text (tests/model.tests): that regions of either strand and joins match the original text exactly, that taking the opposite strand of a whole sequence twice restores it, that equal texts give equal sequences, and the bytes that a sequence takes. test/genome.sh runs the real vector instructions on 250 million letters, and slow/large_genome.sh on 4.4 billion.
+**Only tested,** against a plain version that works on text (tests/model.tests): that regions of either strand and joins match the original text exactly, that taking the opposite strand of a whole sequence twice restores it, that equal texts give equal sequences, and the bytes that a sequence takes. test/genome.sh and test/day.sh run the real vector instructions and several cores on hundreds of millions of letters, and slow/large_genome.sh on 4.4 billion.
 
 **Checked at run time:** the indexes and sums that the compiler couldn't prove safe. A bug there panics.

@@ -96,7 +96,7 @@ pub fn Sequence.letters(self, start: Int, end: Int, strand: Strand = :forward) -
   @with_packed(source => source.unpack(region))
 }
 
-// Returns a region as a sequence of its own, without unpacking it.
+// Returns a region as a sequence of its own, still packed.
 pub fn Sequence.extract(self, start: Int, end: Int, strand: Strand = :forward) -> Sequence
     fails BadRegion {
   claim fails == not (0 <= start <= end <= @size)
@@ -113,7 +113,7 @@ pub inline fn Sequence.opposite(self) -> Sequence {
 }
 
 // Counts the bytes that hold the letters. It leaves out the headers, which are about 12 bytes a
-// block.
+// block and up to 72 a sequence.
 pub fn Sequence.storage(self) -> Storage { @with_packed(source => source.storage()) }
 
 // Returns the pieces, one after another.
