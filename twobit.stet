@@ -5,7 +5,6 @@
 
 pub module
 
-import hint
 import cpu/simd512
 import ./src/bases
 import ./src/form { Form }
@@ -62,7 +61,6 @@ inline fn pack_few(text: [u8]) -> Sequence? {
 }
 
 fn pack_any(text: [u8]) -> Sequence {
-  hint.no_inline()
   bytes = assemble(text.size, (from, to, edit writer, edit codes) => {
     writer.add_text(edit codes, text[from..to])
   })
@@ -157,7 +155,6 @@ pub inline fn Builder.add_text(edit self, text: [u8]) {
 }
 
 fn Builder.add_batches(edit self, text: [u8]) {
-  hint.no_inline()
   var rest = text
   if @waiting.size > 0 {
     rest = text[@waiting.fill_from(text)..]
@@ -236,7 +233,6 @@ simd fn Sequence.extract_region(self, region: Region) -> Sequence {
 }
 
 fn Sequence.copy_of(self, region: Region) -> Sequence {
-  hint.no_inline()
   if region.size() <= small.most_letters {
     // So few letters are quicker to unpack and pack again than to set a writer up for.
     var text = [u8(0); small.most_letters]

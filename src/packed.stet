@@ -9,7 +9,6 @@
 // is known at once, and the directory is small enough to stay in the cache, so the code and the
 // marks are waited for together.
 
-import hint
 import cpu/simd512
 import ./bases { row_size }
 import ./directory { Entry, entry_size, gap_letter }
@@ -65,7 +64,6 @@ pub simd fn Packed.letter(self, at: Size) -> u8 {
   @bytes.prefetch(at / 4)
   @lowercase(entry).prefetch(offset)
   if not entry.is_usual_at(offset) {
-    hint.cold_path()
     if entry.is_gap() { return gap_letter }
     return @records(at / block_size).letter(offset, bases.letter(@bytes, at))
   }
@@ -131,7 +129,6 @@ inline fn Packed.add_usual(
   shade = lowercase.shade(start % block_size, size, strand)
   @add_rows(start, size, strand, edit text, (at, edit row) => shade.lower(at, edit row))
   if not shade.is_complete {
-    hint.cold_path()
     @records(start / block_size).apply(start % block_size, strand, edit text)
   }
 }
@@ -160,7 +157,6 @@ inline fn Packed.add_rows(
 }
 
 fn Packed.unpack_any(self, region: Region) -> List<u8> {
-  hint.no_inline()
   var text = List.filled(region.size(), u8(0))
   if sections.is_worth_sharing(text.size) {
     text.parallel_chunks(sections.section_size(text.size), (from, edit section) => {

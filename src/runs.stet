@@ -1,6 +1,5 @@
 // Marked positions of a block, kept as runs.
 
-import hint
 import masks
 import ./letters { Strand }
 
@@ -50,7 +49,6 @@ pub inline fn Runs.edges_up_to(self, at: Offset) -> Offset {
   count = (Int(passed) & ((1 << min(@edge_count - first, 32)) - 1)).count_ones()
   if count < 32 and count >= Int(first > 0) { return first + count }
 
-  hint.cold_path()
   if count == 0 { @search(at, 0, first) } else { @search(at, first + 32, @edge_count) }
 }
 
