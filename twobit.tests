@@ -324,3 +324,82 @@ test "each block uses the smaller form" (sample: Sample, a: Cut, b: Cut, strand:
   expect sequence.extract(start, end, strand).storage()
     == model.storage(model.region(text, start, end, strand))
 }
+
+// Reads a region in each way that has a path of its own.
+fn expect_region(sequence: Sequence, text: [u8], start: Int, end: Int) {
+  for at in [start, end - 1] { expect sequence.letter(at) == text[at] }
+  for strand in Strand.all {
+    expected = model.region(text, start, end, strand)
+    expect sequence.letters(start, end, strand) == expected
+    expect_holds(sequence.extract(start, end, strand), expected)
+
+    var builder = Builder()
+    builder.add_region(sequence, start, end, strand)
+    expect builder.finish().unpack() == expected
+  }
+}
+
+test "a full block of any one letter reads back as that letter" {
+  text = List.filled(block_size, each(every_byte))
+  sequence = pack(text)
+  expect sequence.unpack() == text
+  expect sequence.opposite().letter(0) == model.opposite(text[..1])[0]
+  expect_region(sequence, text, 300, 400)
+}
+
+// The directory notes which eighths of a block have another letter, and reading skips the rest.
+test "a lone run is seen by each region that touches it, on either side of an eighth's edge" {
+  set_time_limit(120s)
+  edge = each(1, 4, 7, 8) * block_size / 8
+  (from, to) = each((-1, 0), (0, 1), (-1, 1), (-9, 1), (-1, 9), (-4097, 1), (-1, 4097))
+  var rng = random.new(10)
+  var text = genome_like(block_size + 5000, each(40, 40_000), 1_000_000_000, edit rng)
+  (first, end) = (max(edge + from, 200), edge + to)
+  text[first..end].fill(each('N', 'r'))
+  sequence = pack(text)
+  for at in [first, first + 1, end - 1, end] {
+    for size in [1, 2, 150] {
+      expect_region(sequence, text, at - size, at)
+      expect_region(sequence, text, at, at + size)
+    }
+  }
+}
+
+test "a short region takes the smaller form with any number of runs, on either side of a tie" {
+  size = each(20, 64, 65, 128, 129, 192, 193, 320, 321)
+  run_count = each(0..=min(size / 2, 14))
+  var text = List.filled(2000, u8('C'))
+  letter: u8 = each('c', 'N')
+  first = each(700, 700 + size + 1 - 2 * run_count)
+  for run in 0..run_count { text[first + 2 * run] = letter }
+  strand = each(Strand.all)
+  expected = model.region(text, 700, 700 + size, strand)
+  region = pack(text).extract(700, 700 + size, strand)
+  expect region.storage() == model.storage(expected)
+  expect_holds(region, expected)
+}
+
+// A directory's entry can count up to 1,023 runs, and a block can hold one more.
+test "a block takes the smaller form on either side of a tie, and can be read" {
+  run_count = each(1022..=1025)
+  var text = List.filled(block_size + 100, u8('G'))
+  letter: u8 = each('g', 'N')
+  for run in 0..run_count { text[31 * run + 9..][..3].fill(letter) }
+  sequence = pack(text)
+  expect sequence.storage() == model.storage(text)
+  expect_holds(sequence.opposite().opposite(), text)
+  for start in [0, 15_000, 31_600] { expect_region(sequence, text, start, start + 200) }
+}
+
+// With no records, only the padding follows the codes, so a read that goes too far panics.
+test "regions near either end of a sequence with no records can be read" {
+  set_time_limit(120s)
+  var rng = random.new(11)
+  text = letters_in(:upper, each(1408, 1409, 1439), edit rng)
+  sequence = pack(text)
+  size = each(1, 63, 64, 65, 256, 257, 385, 512, 513, 1024)
+  for distance in 0..=300 {
+    expect_region(sequence, text, distance, distance + size)
+    expect_region(sequence, text, text.size - distance - size, text.size - distance)
+  }
+}
