@@ -1,4 +1,5 @@
 import random
+import sim
 import ./tests/model
 import ./tests/samples {
   Cut, Sample, Style, between, block_size, every_byte, genome_like, letters_in,
@@ -402,4 +403,48 @@ test "regions near either end of a sequence with no records can be read" {
     expect_region(sequence, text, distance, distance + size)
     expect_region(sequence, text, text.size - distance - size, text.size - distance)
   }
+}
+
+// Returns the bytes that a sequence's list has room for. No call says that, so this pushes onto it
+// until it has to be moved.
+fn room_held(take sequence: Sequence) -> Int {
+  :packed(list) = take sequence.form else return 0
+  var bytes = take list
+  while sim.bytes_allocated(() => bytes.push(0)) == 0 {}
+  bytes.size - 1
+}
+
+// The headers are 8 bytes for each block and 4 for each of its records, of which these texts have
+// at most 4. Beyond those, a sequence may hold 5% to spare, and a little for its padding.
+fn expect_little_to_spare(take sequence: Sequence) {
+  text = sequence.unpack()
+  needed = model.storage(text).total() + 24 * text.size.ceil_div(block_size)
+  expect room_held(sequence) <= needed + needed / 20 + 64
+}
+
+test "a sequence holds little more memory than its letters need, however it was made" {
+  set_time_limit(120s)
+  var rng = random.new(12)
+  size = each(1, 152, 153, 200, 320, 321, 1024, 1025, 5000, block_size + 1, 9 * block_size)
+  text = genome_like(size + 600, each(2, 600, 1_000_000), each(20, 1_000_000), edit rng)
+  source = pack(text)
+  part = text[300..300 + size]
+  expect_little_to_spare(pack(part))
+  expect_little_to_spare(pack(part).opposite())
+  expect_little_to_spare(source.extract(300, 300 + size, each(Strand.all)))
+  expect_little_to_spare(join([source.extract(0, size / 2), source.extract(size / 2, size)]))
+
+  var from_lines = Builder(), from_region = Builder()
+  for line in part.chunks(60) { from_lines.add_text(line) }
+  expect_little_to_spare(from_lines.finish())
+  from_region.add_region(source, 300, 300 + size)
+  expect_little_to_spare(from_region.finish())
+}
+
+test "a read of up to 152 uppercase bases needs no allocation" {
+  text = "GATC".repeat(38).bytes[..each(0..=152)].list()
+  var opposite = pack("")
+  expect sim.bytes_allocated(() => { opposite = pack(text).opposite() }) == 0
+  expect opposite.unpack() == model.opposite(text)
+  expect room_held(join([pack(text)])) == 0
 }

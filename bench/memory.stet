@@ -1,0 +1,51 @@
+// Makes many sequences in one way and keeps them, and prints how much memory the process gained
+// for each hundred bytes that `storage()` reports. It needs Linux's /proc.
+
+import io
+import twobit { Builder, Sequence }
+
+type Way = pack | lines | extract | join
+
+// Each run keeps about this many letters.
+const kept_size = 600_000_000
+
+fn resident_bytes() -> Int {
+  status = io.read_text("/proc/self/status")
+  line = status.lines().first_where(line => line.starts_with("VmRSS:")) else panic("no VmRSS")
+  1024 * (line.words().get(1)?.to_int() else panic("VmRSS isn't a number"))
+}
+
+fn make(way: Way, text: [u8], source: Sequence) -> Sequence {
+  match way {
+    :pack => twobit.pack(text)
+    :lines => {
+      var builder = Builder()
+      for line in text.chunks(60) { builder.add_text(line) }
+      builder.finish()
+    }
+    :extract => source.extract(0, source.size, :opposite)
+    :join => twobit.join([source.extract(0, 7), source.extract(7, source.size)])
+  }
+}
+
+fn main() -> u8 {
+  [way_name, size_text] = Env.args() else return usage()
+  way = Way.all.first_where(way => way_name == way.name) else return usage()
+  size = size_text.to_int() else return usage()
+  if not (1000 <= size <= kept_size) { return usage() }
+
+  text = ("ACGT".repeat(150) + "acgt".repeat(100)).repeat(size / 1000).into_bytes()
+  source = twobit.pack(text)
+  before = resident_bytes()
+  kept = List.filled_by(kept_size / size, _ => make(way, text, source))
+  gained = resident_bytes() - before
+  Console.print("{100 * gained / kept.sum(sequence => sequence.storage().total())}")
+
+  // These are named here so that they aren't freed before the second reading.
+  if source.size == text.size { 0 } else { 1 }
+}
+
+fn usage() -> u8 {
+  Log.line("usage: memory pack|lines|extract|join LETTERS")
+  2
+}

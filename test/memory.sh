@@ -1,0 +1,27 @@
+#!/bin/sh
+# Checks the memory that kept sequences really take, as a percentage of what `storage()` says. The
+# allocator rounds small lists up the most. A builder keeps its spare room at the last size, where
+# that should be pages that were never touched.
+set -e
+
+if [ ! -r /proc/self/status ]; then
+  echo "it needs Linux's /proc" > "$SKIP_FILE"
+  exit 0
+fi
+
+work=$(mktemp -d)
+trap 'rm -rf "$work"' EXIT
+
+stet build bench/memory.stet -o "$work/memory"
+check() {
+  for way in pack lines extract join; do
+    percent=$("$work/memory" "$way" "$1")
+    echo "$way, $1 letters: $percent%"
+    [ "$percent" -le "$2" ]
+  done
+}
+
+check 2000 150
+check 100000 125
+check 18000000 125
+check 140000000 125
