@@ -52,7 +52,7 @@ fn check_transfers(seed: u8, start: Size, count: Size, at: Size) {
   expect as_list(forward) == placed(part, at)
 
   var backward = copy target
-  transfer_mirrored(from, start, count, edit backward, at, word => word.reverse_bits())
+  transfer_mirrored(from, start, count, edit backward, at)
   expect as_list(backward) == placed(part.reversed(), at)
 }
 

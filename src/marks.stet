@@ -98,8 +98,7 @@ simd fn Draft.add_to_bitmap(
     }
     :bitmap(from) => match strand {
       :forward => bits.transfer(from, start, count, edit to, at)
-      :opposite =>
-        bits.transfer_mirrored(from, start, count, edit to, at, word => word.reverse_bits())
+      :opposite => bits.transfer_mirrored(from, start, count, edit to, at)
     }
   }
 }

@@ -1,0 +1,63 @@
+part of bits
+
+pub proof fn loaded_bits(bits: [u8], at: Int) {
+  require 0 <= at, at + 8 <= bits.size
+
+  claim every k in 0..64 { has_bit(bits.load_le64(at), k) == bit(bits, 8 * at + k) }
+}
+
+pub spec fn ones_before(word: u64, end: Int) -> Int {
+  if end <= 0 { 0 } else { ones_before(word, end - 1) + Int(has_bit(word, end - 1)) }
+}
+
+pub proof fn counts_ones(word: u64) {
+  claim word.count_ones() == ones_before(word, 64)
+
+  prove word.count_ones() == range_list(0, 64).count(k => has_bit(word, k))
+  prove every end in 0..=64 {
+    ones_before(word, end) == range_list(0, end).count(k => has_bit(word, k))
+  }
+}
+
+proof fn runs_in_word(bits: [u8], index: Int) {
+  require 0 <= index, 8 * index + 8 <= bits.size
+
+  spec previous = if index == 0 { 0 } else { bits.load_le64(8 * index - 8) }
+  spec starts = run_starts(bits.load_le64(8 * index), previous)
+  claim runs_before(bits, 64 * index + 64) == runs_before(bits, 64 * index) + starts.count_ones()
+
+  counts_ones(starts)
+  loaded_bits(bits, 8 * index)
+  if index > 0 { loaded_bits(bits, 8 * index - 8) }
+  prove every k in 0..64 {
+    has_bit(starts, k) == (bit(bits, 64 * index + k) and not bit(bits, 64 * index + k - 1))
+  }
+
+  prove every k in 0..=64 {
+    runs_before(bits, 64 * index + k) == runs_before(bits, 64 * index) + ones_before(starts, k)
+  }
+}
+
+pub proof fn bit_in_byte(bits: [u8], at: Int) {
+  require 0 <= at < 8 * bits.size
+
+  claim bit(bits, at) == has_bit(bits[at / 8], at % 8)
+}
+
+pub proof fn bits_of_part(whole: [u8], part: [u8], byte: Int) {
+  require appears_at(whole, part, byte)
+
+  claim every i in 0..8 * part.size { bit(part, i) == bit(whole, 8 * byte + i) }
+  claim every i in 8 * byte..8 * (byte + part.size) { bit(whole, i) == bit(part, i - 8 * byte) }
+}
+
+spec fn without_pairs(pairs: u8, unwanted: u8, half: Int) -> u8 {
+  pairs & pairs_kept[Int(if half == 0 { unwanted & 15 } else { unwanted >> 4 })]
+}
+
+proof fn pair_is_cleared(pairs: u8, unwanted: u8, half: Int, k: Int) {
+  require 0 <= half < 2, 0 <= k < 8
+
+  claim has_bit(without_pairs(pairs, unwanted, half), k)
+    == (has_bit(pairs, k) and not has_bit(unwanted, 4 * half + k / 2))
+}
