@@ -1,5 +1,7 @@
 // Rules about single letters.
 
+import ./plain
+
 // The opposite strand reads backward, and has the complement of each letter.
 pub type Strand = forward | opposite
 
@@ -39,6 +41,8 @@ pub inline fn is_lowercase(letter: u8) -> Bool {
 }
 
 pub inline fn uppercase(letter: u8) -> u8 {
+  claim result == if letter is 'a'..='z' { letter - 32 } else { letter }
+
   if is_lowercase(letter) { letter & ~lowercase_bit } else { letter }
 }
 
@@ -70,6 +74,8 @@ claim every letter: u8 {
 
 // Returns what an uppercase letter of the forward strand reads as on this one.
 pub fn Strand.reading(self, letter: u8) -> u8 {
+  claim if not is_lowercase(letter) { result == plain.read_as(letter, self) }
+
   match self {
     :forward => letter
     :opposite => complement(letter)

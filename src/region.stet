@@ -15,6 +15,8 @@ pub fn Region.size(self) -> Size { @end - @start }
 // `to`.
 pub fn Region.part(self, from: Size, to: Size) -> Region {
   require from <= to <= @size()
+  claim result.strand == @strand and result.size() == to - from
+  claim result.start == if @strand is :forward { @start + from } else { @end - to }
 
   match @strand {
     :forward => Region { ..self, start: @start + from, end: @start + to }
