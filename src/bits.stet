@@ -17,6 +17,40 @@ pub spec fn bit(bits: [u8], at: Int) -> Bool {
   0 <= at < 8 * bits.size and ((bits[at / 8] >> (at % 8)) & 1) == 1
 }
 
+// The bytes that `count` bits take, in whole words.
+pub spec fn room_for(count: Int) -> Int { (count + 63) / 64 * 8 }
+
+// Says that the string is just large enough for `count` bits, and has none past those.
+pub spec fn is_padded(bits: [u8], count: Int) -> Bool {
+  bits.size == room_for(count) and every i in count..8 * bits.size { not bit(bits, i) }
+}
+
+// The string that has a bit for each flag.
+pub spec fn string_of(flags: [Bool]) -> [u8] {
+  opaque
+
+  claim result.size == room_for(flags.size)
+  claim every i in 0..8 * result.size { bit(result, i) == is_set(flags, i) } by {
+    bit_in_byte(result, i)
+    bit_of_flags(flags, i / 8, i % 8)
+  }
+
+  range_list(0, room_for(flags.size)).map(byte => byte_of_flags(flags, byte))
+}
+
+spec fn is_set(flags: [Bool], at: Int) -> Bool { 0 <= at < flags.size and flags[at] }
+
+spec fn byte_of_flags(flags: [Bool], byte: Int) -> u8 {
+  opaque
+
+  var all: u8 = 0
+  for k in 0..8 {
+    all |= if is_set(flags, 8 * byte + k) { u8(1) << k } else { 0 }
+  }
+
+  all
+}
+
 // Returns how many bytes a string of `count` bits takes.
 pub fn byte_size(count: Size) -> Size { (count + 63) / 64 * 8 }
 
@@ -25,6 +59,14 @@ pub fn zeros(count: Size) -> List<u8> {
   claim every i in 0..8 * result.size { not bit(result, i) }
 
   List.filled(byte_size(count), u8(0))
+}
+
+// Adds clear bits until there's room for `count`.
+pub inline fn grow_to(edit bits: List<u8>, count: Size) {
+  claim bits.size == max(room_for(count), old bits.size)
+  claim every i in 0..8 * bits.size { bit(bits, i) == bit(old bits, i) }
+
+  bits.grow_to(byte_size(count), 0)
 }
 
 pub fn has(bits: [u8], at: Size) -> Bool {

@@ -78,7 +78,9 @@ spec fn Runs.is_searchable(self) -> Bool {
 // Says that the two bytes at `at` read as an edge that's past the end, and not so far past that
 // moving it would wrap.
 pub spec fn is_past_the_end(bytes: [u8], at: Int) -> Bool {
-  block_size <= u16_at(bytes, at) <= block_size + 4096
+  claim if result { block_size <= u16_at(bytes, at) < 0x9100 }
+
+  0 <= at <= bytes.size - 2 and 0x80 <= bytes[at + 1] <= 0x90
 }
 
 pub spec fn Runs.is_valid(self) -> Bool {

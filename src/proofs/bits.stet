@@ -61,3 +61,39 @@ proof fn pair_is_cleared(pairs: u8, unwanted: u8, half: Int, k: Int) {
   claim has_bit(without_pairs(pairs, unwanted, half), k)
     == (has_bit(pairs, k) and not has_bit(unwanted, 4 * half + k / 2))
 }
+
+proof fn bit_of_flags(flags: [Bool], byte: Int, k: Int) {
+  require 0 <= k < 8
+
+  claim has_bit(byte_of_flags(flags, byte), k) == is_set(flags, 8 * byte + k) by { cases k }
+}
+
+pub proof fn strings_are_equal(a: [u8], b: [u8]) {
+  require a.size == b.size, every i in 0..8 * a.size { bit(a, i) == bit(b, i) }
+
+  claim a == b
+
+  prove every byte in 0..a.size { a[byte] == b[byte] } by {
+    prove every k in 0..8 { has_bit(a[byte], k) == has_bit(b[byte], k) } by {
+      bit_in_byte(a, 8 * byte + k)
+      bit_in_byte(b, 8 * byte + k)
+    }
+
+    bytes_are_equal(a[byte], b[byte])
+  }
+}
+
+proof fn bytes_are_equal(a: u8, b: u8) {
+  require every k in 0..8 { has_bit(a, k) == has_bit(b, k) }
+
+  claim a == b
+}
+
+pub proof fn runs_grow(bits: [u8], from: Int, to: Int) {
+  require from <= to
+
+  claim runs_before(bits, from) <= runs_before(bits, to)
+  claim if every i in from..to { not bit(bits, i) } {
+    runs_before(bits, from) == runs_before(bits, to)
+  }
+}
