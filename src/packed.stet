@@ -41,7 +41,7 @@ pub inline fn Packed.records(self, block: Size) -> Records {
     @bytes.size - entry_size * block_count(@size) - padding
   }
 
-  Records { bytes: @bytes[start..], size: end - start }
+  Records { bytes: @bytes[start..], size: end - start, text: proof_only([]), key: proof_only(-1) }
 }
 
 pub inline fn Packed.has_records(self) -> Bool {

@@ -3,6 +3,14 @@
 
 import ./letters { Strand }
 
+pub spec fn is_base(letter: u8) -> Bool { letter is 'A' | 'C' | 'G' | 'T' | 'a' | 'c' | 'g' | 't' }
+
+pub spec fn is_lowercase(letter: u8) -> Bool { letter is 'a'..='z' }
+
+pub spec fn uppercase(letter: u8) -> u8 {
+  if is_lowercase(letter) { u8(letter - 32) } else { letter }
+}
+
 // The letter across from this one, in the same case.
 pub spec fn across(letter: u8) -> u8 {
   opaque
@@ -36,6 +44,13 @@ pub spec fn across(letter: u8) -> u8 {
   }
 }
 
+pub proof fn keeps_kinds(letter: u8) {
+  claim across(across(letter)) == letter
+  claim is_base(across(letter)) == is_base(letter)
+    and is_lowercase(across(letter)) == is_lowercase(letter)
+  claim uppercase(across(letter)) == across(uppercase(letter))
+}
+
 pub spec fn read_as(letter: u8, strand: Strand) -> u8 {
   if strand is :forward { letter } else { across(letter) }
 }
@@ -58,4 +73,42 @@ pub spec fn region(text: [u8], start: Int, end: Int, strand: Strand) -> [u8] {
   }
 
   if strand is :forward { text[start..end] } else { opposite(text[start..end]) }
+}
+
+// A key names one of a block's records. It's -1 for lowercase, and otherwise an uppercase letter.
+pub const key_limit = 256
+
+// The key of the record that has a letter. A base needs none, and gets `key_limit`.
+pub spec fn key_of(letter: u8) -> Int {
+  if is_base(letter) { key_limit } else { uppercase(letter) }
+}
+
+pub spec fn is_marked(letter: u8, key: Int) -> Bool {
+  if key < 0 { is_lowercase(letter) } else { key < key_limit and key_of(letter) == key }
+}
+
+// The two forms that a record's marks can take.
+pub spec type Form = runs | bitmap
+
+pub spec fn starts_run(block: [u8], key: Int, at: Int) -> Bool {
+  0 <= at < block.size
+    and is_marked(block[at], key)
+    and (at == 0 or not is_marked(block[at - 1], key))
+}
+
+// The bytes that one record of a block takes in a form. It's 0 unless that's the smaller form, and
+// runs win a tie.
+pub spec fn record_size(block: [u8], key: Int, form: Form) -> Int {
+  opaque
+
+  as_runs = 4 * range_list(0, block.size).count(at => starts_run(block, key, at))
+  as_bitmap = (block.size + 63) / 64 * 8
+  match form {
+    :runs => if as_runs <= as_bitmap { as_runs } else { 0 }
+    :bitmap => if as_runs <= as_bitmap { 0 } else { as_bitmap }
+  }
+}
+
+pub spec fn records_size(block: [u8], limit: Int, form: Form) -> Int {
+  range_list(-1, limit).sum(key => record_size(block, key, form))
 }

@@ -5,11 +5,18 @@
 // its letter, a byte that's 1 for a bitmap and 0 for runs, and two bytes for the size of its marks.
 // Each half of it also has the bit that `Runs` needs in whatever follows them.
 
+must only panic explicitly
+
+part proofs/records
+
 import cpu/simd512
+import ./bases { code_at }
 import ./bits
 import ./directory { Entry }
+import ./format { has_none, letter_for, records_from }
 import ./letters { Strand }
 import ./marks { Marks }
+import ./plain { is_marked, key_limit, key_of }
 import ./runs { Offset, Runs, block_size }
 
 pub const header_size = 4
@@ -20,24 +27,72 @@ pub const lowercase_key: u8 = 'a'
 data Record { letter: u8, marks: Marks }
 
 // The records in the first `size` of `bytes`, which go on for at least `runs.padding` more.
-pub data Records { bytes: [u8], size: Size }
+// They're those of a block's `text`, from `key` on.
+pub data Records { bytes: [u8], size: Size, text: ProofOnly<List<u8>>, key: ProofOnly<Int> }
 
-Records is Iterator {
-  inline fn next(edit self) -> Record? {
-    if @size == 0 { return none }
+pub spec fn Records.is_valid(self) -> Bool {
+  format.has_records(@bytes, 0, @text, @key) and @size == records_from(@text, @key).size
+}
 
-    (letter, is_bitmap, size) = (@bytes[0], (@bytes[1] & 1) == 1, Int(@bytes.load_le16(2) & 0x7fff))
-    body = @bytes[header_size..]
-    @bytes = body[size..]
-    @size -= header_size + size
-    marks: Marks = if is_bitmap {
-      :bitmap(body[..size])
-    } else {
-      :runs(Runs { bytes: body, offset: 0, edge_count: size / 2 })
-    }
+// Says that these are all of a block's records, and that it has at least `size` letters.
+pub spec fn Records.is_whole(self, size: Int) -> Bool {
+  @is_valid() and @key == -1 and size <= @text.size
+}
 
-    Record { letter, marks }
+inline fn Records.next(edit self) -> Record? {
+  proved require @is_valid()
+
+  claim @is_valid() and @text == old @text
+  claim if result is none { has_none(@text, old @key, key_limit) } else { @size < old @size }
+  claim if result is some(record) {
+    key = @key - 1
+    old @key <= key < key_limit
+      and has_none(@text, old @key, key)
+      and record.letter == letter_for(key)
+      and not (key >= 0 and plain.is_lowercase(record.letter))
+      and record.marks.reaches(@text.size)
   }
+
+  claim if result is some(record) {
+    every i in 0..@text.size { record.marks.is_marked(i) == is_marked(@text[i], @key - 1) }
+  }
+
+  claim if result is some(record) {
+    runs_size = plain.record_size(@text, @key - 1, :runs)
+    bitmap_size = plain.record_size(@text, @key - 1, :bitmap)
+    @size + runs_size + bitmap_size < old @size and match record.marks {
+      :runs(own) => runs_size == 2 * own.edge_count and bitmap_size == 0
+      :bitmap(bitmap) => runs_size == 0 and bitmap_size == bitmap.size
+    }
+  }
+
+  proof format.records_start_well(@text, @key)
+  if @size == 0 { return none }
+
+  spec key = format.next_key(@text, @key)
+  spec picture = format.picture(@text, key)
+  spec whole = @bytes
+  proof format.skips_records(@text, @key, key)
+  proof format.first_record(@bytes, 0, @text, key)
+  proof format.record_takes(@text, key)
+  (letter, is_bitmap, size) = (@bytes[0], (@bytes[1] & 1) == 1, Int(@bytes.load_le16(2) & 0x7fff))
+  prove size == marks.stored(picture, @text.size).size
+    and is_bitmap != marks.suits_runs(picture, @text.size)
+  body = @bytes[header_size..]
+  proof format.records_of_part(whole, body, header_size, header_size + size, @text, key + 1)
+  prove appears_at(body, marks.stored(picture, @text.size), 0)
+  @bytes = body[size..]
+  proof format.records_of_part(body, @bytes, size, size, @text, key + 1)
+  @size -= header_size + size
+  @key = proof_only(key + 1)
+  if is_bitmap {
+    prove body[..size] == picture
+    return Record { letter, marks: :bitmap(body[..size]) }
+  }
+
+  own = Runs { bytes: body, offset: 0, edge_count: size / 2 }
+  proof format.runs_read_back(own, @text, key)
+  Record { letter, marks: :runs(own) }
 }
 
 // Finding each record means waiting for the header before it. But a full block's bitmaps all have
@@ -53,42 +108,119 @@ pub inline fn Records.prefetch(self, at: Offset) {
 
 // Returns the letter at a position whose code reads as `base`.
 pub simd fn Records.letter(self, at: Offset, base: u8) -> u8 {
+  proved require @is_whole(at + 1), is_applied(base, @text[at], :forward, -1)
+
+  claim result == @text[at]
+
   @prefetch(at)
-  var letter = base
-  for record in copy self {
-    is_marked = record.marks.has(at)
+  var letter = base, rest = self
+  loop {
+    invariant rest.is_valid()
+      and rest.text == @text
+      and is_applied(letter, @text[at], :forward, rest.key)
+    invariant key_of(@text[at]) >= rest.key
+    decreases rest.size
+
+    spec from = rest.key
+    record = rest.next() else {
+      proof is_finished(letter, @text[at], :forward, from)
+      return letter
+    }
+
+    proof applies_a_record(letter, @text[at], :forward, from, rest.key - 1)
+    is_set = record.marks.has(at)
     if record.letter == lowercase_key {
-      letter |= letters.lowercase_bit * u8(Int(is_marked))
-    } else if is_marked {
+      letter |= letters.lowercase_bit * u8(Int(is_set))
+    } else if is_set {
+      proof is_finished(with_case_of(letter, record.letter), @text[at], :forward, rest.key)
       return with_case_of(letter, record.letter)
     }
   }
-
-  letter
 }
 
 inline fn with_case_of(base: u8, letter: u8) -> u8 { letter | (base & letters.lowercase_bit) }
 
+pub spec fn Records.are_applied(self, text: [u8], start: Int, strand: Strand, key: Int) -> Bool {
+  0 <= start <= @text.size - text.size and every k in 0..text.size {
+    is_applied(text[k], @text[plain.place(start, text.size, strand, k)], strand, key)
+  }
+}
+
 // Turns one strand of the block's bases, from `start` on, into its letters.
 pub fn Records.apply(self, start: Offset, strand: Strand, edit text: [u8]) {
+  proved require @is_whole(start + text.size), @are_applied(text, start, strand, -1)
+
+  claim text == plain.region(@text, start, start + text.size, strand)
+
   @prefetch(start)
-  for record in copy self {
+  var rest = self
+  loop {
+    invariant rest.is_valid() and rest.text == @text and @are_applied(text, start, strand, rest.key)
+    decreases rest.size
+
+    spec (from, before) = (rest.key, text)
+    record = rest.next() else {
+      prove every k in 0..text.size {
+        text[k] == plain.read_as(@text[plain.place(start, text.size, strand, k)], strand)
+      } by {
+        is_finished(text[k], @text[plain.place(start, text.size, strand, k)], strand, from)
+      }
+
+      return
+    }
+
     if record.letter == lowercase_key {
       record.marks.apply(start, strand, edit text, base => base | letters.lowercase_bit)
     } else {
       letter = strand.reading(record.letter)
       record.marks.apply(start, strand, edit text, base => with_case_of(base, letter))
     }
+
+    prove every k in 0..text.size {
+      is_applied(text[k], @text[plain.place(start, text.size, strand, k)], strand, rest.key)
+    } by {
+      spec own = @text[plain.place(start, text.size, strand, k)]
+      prove text[k]
+        == if is_marked(own, rest.key - 1) {
+          applied(before[k], strand, rest.key - 1)
+        } else {
+          before[k]
+        }
+
+      applies_a_record(before[k], own, strand, from, rest.key - 1)
+    }
   }
 }
 
 // The bytes that hold letters: the two-bit codes, and the marks in each of their forms.
-pub data Storage { bases: Int = 0, runs: Int = 0, bitmaps: Int = 0 }
+pub data Storage { bases: Size = 0, runs: Size = 0, bitmaps: Size = 0 }
 
 pub fn Storage.total(self) -> Int { @bases + @runs + @bitmaps }
 
 pub fn Records.add_storage_to(self, edit storage: Storage) {
-  for record in copy self {
+  proved require @is_whole(0), storage.runs + storage.bitmaps + @size <= 1 << 56
+
+  claim storage.runs == old storage.runs + plain.records_size(@text, key_limit, :runs)
+  claim storage.bitmaps == old storage.bitmaps + plain.records_size(@text, key_limit, :bitmap)
+  claim storage.bases == old storage.bases
+  claim storage.runs + storage.bitmaps <= old storage.runs + old storage.bitmaps + @size
+
+  var rest = self
+  loop {
+    invariant rest.is_valid() and rest.text == @text and storage.bases == old storage.bases
+    invariant storage.runs == old storage.runs + plain.records_size(@text, rest.key, :runs)
+    invariant storage.bitmaps == old storage.bitmaps + plain.records_size(@text, rest.key, :bitmap)
+    invariant storage.runs + storage.bitmaps + rest.size
+      <= old storage.runs + old storage.bitmaps + @size
+    decreases rest.size
+
+    spec from = rest.key
+    record = rest.next() else {
+      proof format.skips_sizes(@text, from, key_limit)
+      return
+    }
+
+    proof format.skips_sizes(@text, from, rest.key - 1)
     match record.marks {
       :runs(own) => storage.runs += 2 * own.edge_count
       :bitmap(bitmap) => storage.bitmaps += bitmap.size
@@ -104,9 +236,22 @@ pub type Draft {
   pub readonly size: Offset = 0,
   lowercase: marks.Draft = marks.Draft(),
   others: List<OtherDraft> = [],  // Sorted by letter.
+  pub readonly text: ProofOnly<List<u8>> = proof_only([]),
 }
 
-pub fn Draft.new() -> Draft { Draft {} }
+pub spec fn Draft.is_valid(self) -> Bool {
+  opaque
+
+  claim if result { @text.size == @size }
+
+  @text.size == @size and holds(@lowercase, @text, -1) and others_hold(@others, @text)
+}
+
+pub fn Draft.new() -> Draft {
+  claim result.is_valid() and result.size == 0
+
+  Draft {}
+}
 
 // How many more letters fit.
 pub fn Draft.room(self) -> Offset { block_size - @size }
@@ -114,21 +259,74 @@ pub fn Draft.room(self) -> Offset { block_size - @size }
 // Adds one strand of `count` letters of another block, from `start` on.
 pub simd fn Draft.add(edit self, source: Records, start: Offset, count: Offset, strand: Strand) {
   require 0 < count <= @room()
+  proved require @is_valid(), source.is_whole(start + count)
+
+  claim @is_valid() and @text == old @text + plain.region(source.text, start, start + count, strand)
 
   simd512.enable()
   source.prefetch(start)
-  for record in copy source {
-    edit places = if record.letter == lowercase_key {
-      @lowercase
-    } else {
-      @others[@find_or_add(strand.reading(record.letter))].places
+  spec more = plain.region(source.text, start, start + count, strand)
+  var rest = source
+  loop {
+    invariant rest.is_valid()
+      and rest.text == source.text
+      and @text == old @text
+      and @size == old @size
+    invariant @is_partly_added(more, strand, rest.key)
+    decreases rest.size
+
+    spec from = rest.key
+    record = rest.next() else {
+      proof passes_over(self, source.text, start, start + count, strand, from, key_limit)
+      break
     }
 
+    proof passes_over(self, source.text, start, start + count, strand, from, rest.key - 1)
+    spec (key, before) = (read_key(rest.key - 1, strand), self)
+    proof reads_keys(rest.key - 1, strand)
+    proof reads_keys(key, strand)
+    prove every i in 0..count {
+      record.marks.is_marked(plain.place(start, count, strand, i)) == is_marked(more[i], key)
+    }
+
+    prove holds(@places(key), @text, key)
+    index = if record.letter == lowercase_key {
+      -1
+    } else {
+      @find_or_add(strand.reading(record.letter))
+    }
+
+    spec found = @others
+    proof if index >= 0 { is_found(@others, index) }
+    edit places = if index < 0 { @lowercase } else { @others[index].places }
+    spec was = places
+    proof can_grow(was, @text, key)
     places.grow_to(@size)
     places.add(record.marks, start, count, strand)
+    proof holds_added(was, places, @text, more, key)
+    proof if index >= 0 { changes_one_other(found, @others, index) }
+    prove holds(@places(key), @text + more, key)
+    prove every other in -1..key_limit {
+      other == key
+        or (identical(@places(other), before.places(other))
+          and read_key(other, strand) != rest.key - 1)
+    } by {
+      reads_keys(other, strand)
+    }
   }
 
+  prove every key in -1..key_limit { holds(@places(key), @text + more, key) } by {
+    reads_keys(key, strand)
+  }
+
+  prove holds(@places(-1), @text + more, -1)
+  prove every key in 0..key_limit { identical(places_of(@others, key), @places(key)) }
   @size += count
+  @text = proof_only(@text + more)
+}
+
+pub spec fn Draft.can_add_bases(self, more: [u8], count: Int) -> Bool {
+  @is_valid() and more.size == count and every i in 0..count { plain.is_base(more[i]) }
 }
 
 // Like `add`, for letters that are known to be bases.
@@ -138,37 +336,100 @@ pub inline fn Draft.add_usual(
   start: Offset,
   count: Offset,
   strand: Strand,
+  more: ProofOnly<List<u8>>,
 ) {
   require 0 < count <= @room()
+  proved require @can_add_bases(more, count), lowercase.is_valid(), start + count <= block_size
+  proved require every i in 0..count {
+    runs.covers(lowercase.edges(), plain.place(start, count, strand, i))
+      == plain.is_lowercase(more[i])
+  }
 
+  claim @is_valid() and @text == old @text + more
+
+  proof others_hold_bases(@others, @text, more)
+  proof can_grow(@lowercase, @text, -1)
   if lowercase.edge_count > 0 {
     @lowercase.grow_to(@size)
     @lowercase.add(:runs(lowercase), start, count, strand)
+    proof holds_added(old @lowercase, @lowercase, @text, more, -1)
+  } else {
+    proof holds_unmarked(@lowercase, @text, more, -1)
   }
 
   @size += count
+  @text = proof_only(@text + more)
 }
 
-// Adds `count` uppercase bases.
-pub inline fn Draft.add_uppercase(edit self, count: Offset) {
-  require count <= @room()
+// Adds uppercase bases.
+pub inline fn Draft.add_uppercase(edit self, text: [u8]) {
+  require text.size <= @room()
+  proved require @can_add_bases(text, text.size),
+    every i in 0..text.size { not plain.is_lowercase(text[i]) }
 
-  @size += count
+  claim @is_valid() and @text == old @text + text
+
+  proof others_hold_bases(@others, @text, text)
+  proof holds_unmarked(@lowercase, @text, text, -1)
+  @size += text.size
+  @text = proof_only(@text + text)
 }
 
-// Adds `count` bases, given the bitmap of their lowercase.
-pub inline fn Draft.add_bases(edit self, count: Offset, lowercase: [u8]) {
-  require 0 < count <= @room()
+// Adds bases, given the bitmap of their lowercase.
+pub inline fn Draft.add_bases(edit self, text: [u8], lowercase: [u8]) {
+  require 0 < text.size <= @room()
+  proved require @can_add_bases(text, text.size), lowercase == format.picture(text, -1)
 
-  @lowercase.grow_to(@size)
-  @lowercase.add_found(lowercase, count)
-  @size += count
+  claim @is_valid() and @text == old @text + text
+
+  proof others_hold_bases(@others, @text, text)
+  @add_lowercase(text, lowercase)
+}
+
+// Finishes adding a text whose other letters have been recorded.
+inline fn Draft.add_lowercase(edit self, text: [u8], lowercase: [u8]) {
+  require 0 < text.size <= @room()
+  proved require @text.size == @size,
+    holds(@lowercase, @text, -1),
+    others_hold(@others, @text + text)
+  proved require lowercase == format.picture(text, -1)
+
+  claim @is_valid() and @text == old @text + text
+
+  add_found(edit @lowercase, @size, text, lowercase, @text, proof_only(-1))
+  @size += text.size
+  @text = proof_only(@text + text)
+}
+
+// Adds the marks that were `found` in a text that comes after the `size` letters of `earlier`.
+inline fn add_found(
+  edit places: marks.Draft,
+  size: Offset,
+  text: [u8],
+  found: [u8],
+  earlier: ProofOnly<List<u8>>,
+  key: ProofOnly<Int>,
+) {
+  proved require holds(places, earlier, key),
+    earlier.size == size,
+    0 < text.size <= block_size - size
+  proved require found == format.picture(text, key)
+
+  claim holds(places, earlier + text, key)
+
+  proof can_grow(places, earlier, key)
+  places.grow_to(size)
+  places.add_found(found, text.size)
+  proof holds_added(old places, places, earlier, text, key)
 }
 
 // Adds any text of up to `rows` rows. It takes a pass over it for each different letter that it
 // finds.
 pub simd fn Draft.add_text<rows>(edit self, text: [u8]) {
   require 0 < text.size <= min(@room(), 64 * rows)
+  proved require @is_valid()
+
+  claim @is_valid() and @text == old @text + text
 
   simd512.enable()
   var scratch = [u8(0); 8 * rows], more_scratch = [u8(0); 8 * rows]
@@ -176,65 +437,288 @@ pub simd fn Draft.add_text<rows>(edit self, text: [u8]) {
   edit unrecorded = more_scratch[..found.size]
   bits.find(text, edit unrecorded, byte => not letters.is_base(byte))
   var from: Size = 0
+  spec var done = List<Int>()
   while from < text.size {
+    invariant @text == old @text
+      and @size == old @size
+      and identical(@lowercase, old @lowercase)
+      and is_sorted(@others)
+    invariant every i in 0..8 * unrecorded.size {
+      bits.bit(unrecorded, i)
+        == (i < text.size and key_of(text[i]) < key_limit and not done.has(key_of(text[i])))
+    }
+
+    invariant every i in 0..from { not bits.bit(unrecorded, i) }
+    invariant every key in 0..key_limit {
+      holds(places_of(@others, key), if done.has(key) { @text + text } else { @text }, key)
+    }
+
     decreases text.size - from
 
     at = bits.next_set(unrecorded, from) else break
     from = at + 1
     letter = letters.uppercase(text[at])
+    prove key_of(text[at]) == letter and not done.has(letter)
     bits.find(text, edit found, byte => letters.uppercase(byte) == letter)
+    prove every i in 0..text.size { bits.bit(found, i) == (key_of(text[i]) == letter) }
+    proof bits.strings_are_equal(found, format.picture(text, letter))
     bits.remove(edit unrecorded, found)
-    edit places = @others[@find_or_add(letter)].places
-    places.grow_to(@size)
-    places.add_found(found, text.size)
+    index = @find_or_add(letter)
+    spec before = @others
+    proof is_found(@others, index)
+    add_found(edit @others[index].places, @size, text, found, @text, proof_only(letter))
+    proof changes_one_other(before, @others, index)
+    spec done = done + [Int(letter)]
+  }
+
+  prove every i in 0..text.size { key_of(text[i]) == key_limit or done.has(key_of(text[i])) } by {
+    prove not bits.bit(unrecorded, i)
+  }
+
+  prove every key in 0..key_limit { holds(places_of(@others, key), @text + text, key) } by {
+    if not done.has(key) { holds_unmarked(places_of(@others, key), @text, text, key) }
   }
 
   bits.find(text, edit found, byte => letters.is_lowercase(byte))
-  @add_bases(text.size, found)
+  proof bits.strings_are_equal(found, format.picture(text, -1))
+  @add_lowercase(text, found)
 }
 
-fn Draft.find_or_add(edit self, letter: u8) -> Int {
+fn Draft.find_or_add(edit self, letter: u8) -> Size {
+  proved require is_sorted(@others)
+
+  claim is_sorted(@others) and result < @others.size and @others[result].letter == letter
+  claim every key in 0..key_limit {
+    identical(places_of(@others, key), places_of(old @others, key))
+  }
+
+  claim identical(self, Draft { ..old self, others: @others })
+
   index = @others.partition_point(other => other.letter < letter)
-  if @others.get(index)?.letter != letter { @others.insert(index, OtherDraft { letter }) }
+  if @others.get(index)?.letter != letter {
+    @others.insert(index, OtherDraft { letter })
+    proof adds_one_other(old @others, @others, index)
+  }
+
   index
 }
 
 // Appends the block's records to `bytes`, returns its entry for the directory, and leaves the draft
 // empty. The code under each other letter becomes 0, so that equal letters have equal `codes`.
 pub fn Draft.close(edit self, edit codes: [u8], edit bytes: List<u8>) -> Entry {
+  spec text = old @text
+  proved require @is_valid(), codes.size == bases.room_for(@size), bytes.size % 4 == 0
+
+  claim @is_valid() and @size == 0
+  claim bytes == old bytes + records_from(text, -1)
+  claim result.records_start() == old bytes.size and format.describes(result, text)
+  claim are_cleared(old codes, codes, text, key_limit)
+
   start = bytes.size
-  write_record(lowercase_key, edit @lowercase, @size, edit bytes)
+  if start >= directory.start_limit { panic("a sequence's records take less than 256 TiB") }
+
+  write_record(lowercase_key, edit @lowercase, @size, edit bytes, @text, proof_only(-1))
+  prove records_from(text, -1) == format.record(text, -1) + records_from(text, 0) by {
+    unfold records_from(text, -1)
+  }
+
   var unusual = if @lowercase.is_bitmap() { directory.every_eighth } else { 0 }
-  for edit other in @others {
-    write_record(other.letter, edit other.places, @size, edit bytes)
-    other.places.clear_pairs(edit codes)
-    unusual |= other.places.eighths()
+  prove every eighth in 0..8 { has_bit(unusual, eighth) == format.spoils(text, -1, eighth) }
+  for index in 0..@others.size {
+    spec done = key_after(old @others, index)
+
+    invariant @others.size == old @others.size and every i in 0..@others.size {
+      @others[i].letter == (old @others)[i].letter
+        and if i < index {
+          is_written(@others[i].places, text, @others[i].letter)
+        } else {
+          identical(@others[i], (old @others)[i])
+        }
+    }
+
+    invariant bytes + records_from(text, done) == old bytes + records_from(text, -1)
+    invariant are_cleared(old codes, codes, text, done)
+    invariant every eighth in 0..8 {
+      has_bit(unusual, eighth) == format.is_spoiled(text, done, eighth)
+    }
+
+    edit other = @others[index]
+    proof none_between(old @others, text, index)
+    proof is_found(old @others, index)
+    unusual = close_other(
+      edit other,
+      @size,
+      unusual,
+      edit codes,
+      edit bytes,
+      @text,
+      proof_only(key_after(old @others, index)),
+    )
   }
 
-  is_gap = @lowercase.byte_size() == 0
-    and @others.any(other => other.letter == directory.gap_letter and other.places.is_full())
-  entry = if is_gap {
-    Entry.of_gap(start)
-  } else {
-    Entry(start, @lowercase.byte_size() / marks.bytes_per_run, unusual)
-  }
-
+  proof none_between(old @others, text, @others.size)
+  proof format.skips_records(text, key_after(old @others, @others.size), key_limit)
+  proof format.skips_spoilers(text, key_after(old @others, @others.size), key_limit)
+  prove records_from(text, key_limit) == [] by { unfold records_from(text, key_limit) }
+  entry = @entry(start, unusual, proof_only(old @others))
   @size = 0
+  @text = proof_only([])
   @lowercase.clear()
   @others.clear()
   entry
 }
 
-simd fn write_record(letter: u8, edit places: marks.Draft, size: Offset, edit bytes: List<u8>) {
+// Says that the codes under the letters of the records before `limit` are 0, and no other changed.
+pub spec fn are_cleared(before: [u8], codes: [u8], text: [u8], limit: Int) -> Bool {
+  every i in 0..4 * codes.size {
+    code_at(codes, i)
+      == if i < text.size and key_of(text[i]) < limit { 0 } else { code_at(before, i) }
+  }
+}
+
+// Writes the next record after those before the key `done`, and adds the eighths that it spoils to
+// the `unusual` ones.
+inline fn close_other(
+  edit other: OtherDraft,
+  size: Offset,
+  unusual: u8,
+  edit codes: [u8],
+  edit bytes: List<u8>,
+  text: ProofOnly<List<u8>>,
+  done: ProofOnly<Int>,
+) -> u8 {
+  spec key = Int(old other.letter)
+  proved require holds(other.places, text, key),
+    text.size == size,
+    codes.size == bases.room_for(size)
+  proved require 0 <= done <= key, has_none(text, done, key)
+  proved require every eighth in 0..8 {
+    has_bit(unusual, eighth) == format.is_spoiled(text, done, eighth)
+  }
+
+  claim other.letter == key and is_written(other.places, text, key)
+  claim bytes + records_from(text, key + 1) == old bytes + records_from(text, done)
+  claim every eighth in 0..8 {
+    has_bit(result, eighth) == format.is_spoiled(text, key + 1, eighth)
+  }
+
+  claim every i in 0..4 * codes.size {
+    code_at(codes, i)
+      == if i < size and done <= key_of(text[i]) <= key { 0 } else { code_at(old codes, i) }
+  }
+
+  write_record(other.letter, edit other.places, size, edit bytes, text, proof_only(key))
+  proof format.skips_records(text, done, key)
+  proof format.skips_spoilers(text, done, key)
+  prove records_from(text, key) == format.record(text, key) + records_from(text, key + 1) by {
+    unfold records_from(text, key)
+  }
+
+  other.places.clear_pairs(edit codes)
+  spoiled = other.places.eighths()
+  prove every eighth in 0..8 { has_bit(spoiled, eighth) == format.spoils(text, key, eighth) }
+  prove every eighth in 0..8 {
+    has_bit(unusual | spoiled, eighth) == (has_bit(unusual, eighth) or has_bit(spoiled, eighth))
+  }
+
+  unusual | spoiled
+}
+
+// Returns the entry of a block whose records have been written.
+inline fn Draft.entry(
+  self,
+  start: Size,
+  unusual: u8,
+  unwritten: ProofOnly<List<OtherDraft>>,
+) -> Entry {
+  proved require start % 4 == 0, start < directory.start_limit, @text.size == @size
+  proved require is_written(@lowercase, @text, -1),
+    others_hold(unwritten, @text),
+    @others.size == unwritten.size
+  proved require every i in 0..@others.size {
+    @others[i].letter == unwritten[i].letter
+      and is_written(@others[i].places, @text, @others[i].letter)
+  }
+
+  proved require every eighth in 0..8 {
+    has_bit(unusual, eighth) == format.is_spoiled(@text, key_limit, eighth)
+  }
+
+  claim result.records_start() == start and format.describes(result, @text) by {
+    unfold format.describes(result, @text)
+  }
+
+  proof format.record_is(@text, -1)
+  proof finds_a_gap(unwritten, @others, @text)
+  is_gap = @lowercase.byte_size() == 0 and @is_all_n()
+  prove is_gap == format.is_gap(@text)
+  if is_gap {
+    proof format.gap_is_unusual(@text)
+    return Entry.of_gap(start)
+  }
+
+  proof marks.edges_are_right(format.picture(@text, -1), @size)
+  prove marks.suits_runs(format.picture(@text, -1), @size)
+    or every eighth in 0..8 { format.spoils(@text, -1, eighth) }
+  Entry(start, @lowercase.byte_size() / marks.bytes_per_run, unusual)
+}
+
+inline fn Draft.is_all_n(self) -> Bool {
+  proved require every i in 0..@others.size {
+    is_written(@others[i].places, @text, @others[i].letter)
+  }
+
+  claim result
+    == ((any i in 0..@others.size { @others[i].letter == 'N' })
+      and every i in 0..block_size { bits.bit(format.picture(@text, 'N'), i) })
+
+  for index, other in @others {
+    invariant every i in 0..index { @others[i].letter != 'N' }
+
+    if other.letter == directory.gap_letter { return other.places.is_full() }
+  }
+
+  false
+}
+
+simd fn write_record(
+  letter: u8,
+  edit places: marks.Draft,
+  size: Offset,
+  edit bytes: List<u8>,
+  text: ProofOnly<List<u8>>,
+  key: ProofOnly<Int>,
+) {
+  proved require holds(places, text, key),
+    text.size == size,
+    -1 <= key < key_limit,
+    letter == letter_for(key)
+
+  claim is_written(places, text, key) and bytes == old bytes + format.record(text, key)
+
+  proof can_grow(places, text, key)
   places.grow_to(size)
+  proof bits.strings_are_equal(places.picture(), format.picture(text, key))
   places.settle()
+  proof format.record_is(text, key)
   if places.byte_size() == 0 { return }
 
-  bytes.put_le32(header(letter, places.is_bitmap(), places.byte_size()))
+  put_header(letter, places.is_bitmap(), places.byte_size(), edit bytes)
   places.write_to(edit bytes)
 }
 
+pub inline fn put_header(letter: u8, is_bitmap: Bool, size: Size, edit bytes: List<u8>) {
+  proved require size <= 4096
+
+  claim bytes == old bytes + format.header(letter, is_bitmap, size)
+
+  proof header_has_bytes(letter, is_bitmap, size)
+  bytes.put_le32(header(letter, is_bitmap, size))
+}
+
 pub inline fn header(letter: u8, is_bitmap: Bool, size: Size) -> u32 {
+  require size <= 4096
+
   u32(letter)
     | (u32(Int(is_bitmap)) << 8)
     | (u32(u16(size)) << 16)

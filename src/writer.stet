@@ -60,7 +60,7 @@ pub simd fn Writer.try_add_word(edit self, edit codes: [u8], text: [u8]) -> Bool
   word = bases.pack_row(row).load_le64(0)
   bases.put_word(edit codes, @size, word)
   codes.store_le64(@size / 32 * 8 + 8, (word >> 1) >> (63 - 2 * (@size % 32)))
-  @draft.add_uppercase(text.size)
+  @draft.add_uppercase(text)
   @size += text.size
   true
 }
@@ -84,9 +84,9 @@ simd fn Writer.add_batch<rows>(edit self, edit codes: [u8], text: [u8]) {
   if masks.bitmask_x64(k => (oddness[k] & ~lowercase_bit) != 0) != 0 {
     @draft.add_text<rows>(text)
   } else if masks.bitmask_x64(k => oddness[k] != 0) != 0 {
-    @draft.add_bases(text.size, lowercase[..bits.byte_size(text.size)])
+    @draft.add_bases(text, lowercase[..bits.byte_size(text.size)])
   } else {
-    @draft.add_uppercase(text.size)
+    @draft.add_uppercase(text)
   }
 
   @size += text.size
@@ -102,7 +102,13 @@ pub simd fn Writer.add_region(edit self, edit codes: [u8], source: Packed, regio
     source.lowercase(entry).prefetch(span.start)
     bases.transfer(source.bytes, start, span.size, region.strand, edit codes, @size)
     if entry.is_usual(span.start, span.size) {
-      @draft.add_usual(source.lowercase(entry), span.start, span.size, region.strand)
+      @draft.add_usual(
+        source.lowercase(entry),
+        span.start,
+        span.size,
+        region.strand,
+        proof_only([]),
+      )
     } else {
       @draft.add(source.records(span.block), span.start, span.size, region.strand)
     }

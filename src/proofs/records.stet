@@ -1,0 +1,315 @@
+part of records
+
+// Says that `got` is what a letter reads as once the records before `key` have been applied. At
+// first, a base may have its case already.
+pub spec fn is_applied(got: u8, letter: u8, strand: Strand, key: Int) -> Bool {
+  opaque
+
+  wanted = plain.read_as(letter, strand)
+  if plain.is_base(letter) {
+    got == wanted or (key < 0 and got == plain.uppercase(wanted))
+  } else if key_of(letter) < key {
+    got == wanted
+  } else {
+    ((got & 0x20) != 0) == (key >= 0 and plain.is_lowercase(letter))
+  }
+}
+
+spec fn applied(got: u8, strand: Strand, key: Int) -> u8 {
+  if key < 0 { got | 0x20 } else { plain.read_as(letter_for(key), strand) | (got & 0x20) }
+}
+
+proof fn applies_a_record(got: u8, letter: u8, strand: Strand, from: Int, key: Int) {
+  require is_applied(got, letter, strand, from), -1 <= from <= key < key_limit
+  require not (from <= key_of(letter) < key), not (from < 0 <= key and plain.is_lowercase(letter))
+
+  claim is_applied(
+    if is_marked(letter, key) { applied(got, strand, key) } else { got },
+    letter,
+    strand,
+    key + 1,
+  )
+
+  plain.keeps_kinds(letter)
+  unfold is_applied(got, letter, strand, from)
+  unfold is_applied(
+    if is_marked(letter, key) { applied(got, strand, key) } else { got },
+    letter,
+    strand,
+    key + 1,
+  )
+  cases key < 0, plain.is_base(letter), strand
+}
+
+proof fn is_finished(got: u8, letter: u8, strand: Strand, from: Int) {
+  require is_applied(got, letter, strand, from), not (from <= key_of(letter) < key_limit)
+  require not (from < 0 and plain.is_lowercase(letter))
+
+  claim got == plain.read_as(letter, strand)
+
+  plain.keeps_kinds(letter)
+  unfold is_applied(got, letter, strand, from)
+}
+
+// What a stored code unpacks to is a fit start for the records, with or without a base's case.
+pub proof fn unpacks_to(letter: u8, strand: Strand) {
+  spec base = bases.base_for(if plain.is_base(letter) { bases.code_of(letter) } else { 0 }, strand)
+  spec cased = if plain.is_lowercase(letter) { base | 0x20 } else { base }
+  claim is_applied(base, letter, strand, -1)
+  claim if plain.is_base(letter) {
+    cased == plain.read_as(letter, strand) and is_applied(cased, letter, strand, -1)
+  }
+
+  cases strand
+}
+
+// Says that `places` has the text's marks for one key, though it may stop short of the text's end.
+spec fn holds(places: marks.Draft, text: [u8], key: Int) -> Bool {
+  opaque
+
+  places.is_open()
+    and places.extent() <= text.size
+    and every i in 0..text.size { places.has(i) == is_marked(text[i], key) }
+}
+
+proof fn holds_unmarked(places: marks.Draft, text: [u8], more: [u8], key: Int) {
+  require holds(places, text, key), every i in 0..more.size { not is_marked(more[i], key) }
+
+  claim holds(places, text + more, key)
+
+  unfold holds(places, text, key)
+  unfold holds(places, text + more, key)
+}
+
+proof fn holds_added(before: marks.Draft, places: marks.Draft, text: [u8], more: [u8], key: Int) {
+  require holds(before, text, key), places.is_open(), places.extent() == text.size + more.size
+  require every i in 0..text.size { places.has(i) == before.has(i) }
+  require every i in text.size..text.size + more.size {
+    places.has(i) == is_marked(more[i - text.size], key)
+  }
+
+  claim holds(places, text + more, key)
+
+  unfold holds(before, text, key)
+  unfold holds(places, text + more, key)
+}
+
+proof fn can_grow(places: marks.Draft, text: [u8], key: Int) {
+  require holds(places, text, key)
+
+  claim places.is_open() and places.extent() <= text.size
+  claim every i in 0..text.size { places.has(i) == is_marked(text[i], key) }
+
+  unfold holds(places, text, key)
+}
+
+spec fn is_sorted(others: [OtherDraft]) -> Bool {
+  every j in 0..others.size {
+    every i in 0..j { others[i].letter < others[j].letter }
+  }
+}
+
+// Where the draft for a key is, or the list's size if it has none.
+spec fn index_of(others: [OtherDraft], key: Int) -> Int {
+  opaque
+
+  claim 0 <= result <= others.size and (result == others.size or others[result].letter == key)
+  claim every i in 0..result { others[i].letter != key }
+
+  others.find_where(other => other.letter == key) else others.size
+}
+
+spec fn places_of(others: [OtherDraft], key: Int) -> marks.Draft {
+  opaque
+
+  claim identical(
+    result,
+    if index_of(others, key) < others.size {
+      others[index_of(others, key)].places
+    } else {
+      marks.Draft()
+    },
+  )
+
+  if index_of(others, key) < others.size {
+    others[index_of(others, key)].places
+  } else {
+    marks.Draft()
+  }
+}
+
+spec fn others_hold(others: [OtherDraft], text: [u8]) -> Bool {
+  is_sorted(others) and every key in 0..key_limit { holds(places_of(others, key), text, key) }
+}
+
+proof fn others_hold_bases(others: [OtherDraft], text: [u8], more: [u8]) {
+  require others_hold(others, text), every i in 0..more.size { plain.is_base(more[i]) }
+
+  claim others_hold(others, text + more)
+
+  prove every key in 0..key_limit { holds(places_of(others, key), text + more, key) } by {
+    holds_unmarked(places_of(others, key), text, more, key)
+  }
+}
+
+proof fn is_found(others: [OtherDraft], index: Int) {
+  require is_sorted(others), 0 <= index < others.size
+
+  claim identical(places_of(others, others[index].letter), others[index].places)
+}
+
+proof fn changes_one_other(before: [OtherDraft], others: [OtherDraft], index: Int) {
+  require is_sorted(before), others.size == before.size, 0 <= index < others.size
+  require others[index].letter == before[index].letter
+  require every i in 0..others.size { i == index or identical(others[i], before[i]) }
+
+  claim is_sorted(others)
+  claim every key in 0..key_limit {
+    identical(
+      places_of(others, key),
+      if key == others[index].letter { others[index].places } else { places_of(before, key) },
+    )
+  } by {
+    prove index_of(others, key) == index_of(before, key)
+  }
+
+  prove every i in 0..others.size { others[i].letter == before[i].letter }
+}
+
+proof fn adds_one_other(before: [OtherDraft], others: [OtherDraft], index: Int) {
+  require is_sorted(before),
+    is_sorted(others),
+    others.size == before.size + 1,
+    0 <= index < others.size
+  require identical(others[index].places, marks.Draft())
+  require every i in 0..others.size {
+    i == index or identical(others[i], before[if i < index { i } else { i - 1 }])
+  }
+
+  claim every key in 0..key_limit { identical(places_of(others, key), places_of(before, key)) } by {
+    spec (was, now) = (index_of(before, key), index_of(others, key))
+    if was < before.size {
+      is_found(others, if was < index { was } else { was + 1 })
+    } else {
+      prove now == others.size or now == index
+    }
+  }
+}
+
+// The key that a strand's records give to the letters that have this one.
+spec fn read_key(key: Int, strand: Strand) -> Int {
+  if 0 <= key < key_limit { plain.read_as(u8(key), strand) } else { key }
+}
+
+proof fn reads_keys(key: Int, strand: Strand) {
+  require -1 <= key < key_limit
+
+  claim read_key(read_key(key, strand), strand) == key and -1 <= read_key(key, strand) < key_limit
+  claim every letter: u8 {
+    is_marked(plain.read_as(letter, strand), key) == is_marked(letter, read_key(key, strand))
+  } by {
+    plain.keeps_kinds(letter)
+    plain.keeps_kinds(plain.uppercase(letter))
+    plain.keeps_kinds(letter_for(key))
+  }
+
+  plain.keeps_kinds(letter_for(key))
+}
+
+spec fn Draft.places(self, key: Int) -> marks.Draft {
+  if key < 0 { @lowercase } else { places_of(@others, key) }
+}
+
+// Says that the source's records before `limit` have been added, and no others.
+spec fn Draft.is_partly_added(self, more: [u8], strand: Strand, limit: Int) -> Bool {
+  is_sorted(@others) and every key in -1..key_limit {
+    holds(@places(key), if read_key(key, strand) < limit { @text + more } else { @text }, key)
+  }
+}
+
+proof fn passes_over(
+  draft: Draft,
+  source: [u8],
+  start: Int,
+  end: Int,
+  strand: Strand,
+  from: Int,
+  to: Int,
+) {
+  require 0 <= start <= end <= source.size, from <= to, has_none(source, from, to)
+
+  spec more = plain.region(source, start, end, strand)
+
+  require draft.is_partly_added(more, strand, from)
+
+  claim draft.is_partly_added(more, strand, to)
+
+  prove every key in -1..key_limit {
+    if from <= read_key(key, strand) < to { holds(draft.places(key), draft.text + more, key) }
+  } by {
+    reads_keys(key, strand)
+    prove every i in 0..more.size { not is_marked(more[i], key) } by {
+      prove not is_marked(source[plain.place(start, end - start, strand, i)], read_key(key, strand))
+    }
+
+    holds_unmarked(draft.places(key), draft.text, more, key)
+  }
+}
+
+// The keys between two neighbors in the list have no marks.
+proof fn none_between(others: [OtherDraft], text: [u8], index: Int) {
+  require others_hold(others, text), 0 <= index <= others.size
+
+  claim has_none(
+    text,
+    key_after(others, index),
+    if index < others.size { others[index].letter } else { key_limit },
+  )
+
+  prove every i in 0..text.size {
+    key_of(text[i]) == key_limit or index_of(others, key_of(text[i])) < others.size
+  } by {
+    if key_of(text[i]) < key_limit {
+      can_grow(places_of(others, key_of(text[i])), text, key_of(text[i]))
+    }
+  }
+}
+
+// The key that follows the first `count` drafts'.
+spec fn key_after(others: [OtherDraft], count: Int) -> Int {
+  if 0 < count <= others.size { others[count - 1].letter + 1 } else { 0 }
+}
+
+spec fn is_written(places: marks.Draft, text: [u8], key: Int) -> Bool {
+  places.is_settled()
+    and places.extent() == text.size
+    and places.picture() == format.picture(text, key)
+}
+
+proof fn finds_a_gap(before: [OtherDraft], others: [OtherDraft], text: [u8]) {
+  require others_hold(before, text), others.size == before.size, text.size <= block_size
+  require every i in 0..others.size { others[i].letter == before[i].letter }
+
+  spec is_all_n = every i in 0..block_size { bits.bit(format.picture(text, 'N'), i) }
+  claim format.is_gap(text) == (has_none(text, -1, 0) and is_all_n)
+  claim if is_all_n { index_of(before, 'N') < others.size }
+
+  can_grow(places_of(before, 'N'), text, 'N')
+  if is_all_n {
+    prove bits.bit(format.picture(text, 'N'), block_size - 1)
+      and bits.bit(format.picture(text, 'N'), 0)
+    prove every i in 0..block_size { is_marked(text[i], 'N') } by {
+      prove bits.bit(format.picture(text, 'N'), i)
+    }
+
+    prove places_of(before, 'N').has(0)
+  }
+}
+
+pub proof fn header_has_bytes(letter: u8, is_bitmap: Bool, size: Size) {
+  require size <= 4096
+
+  spec word = header(letter, is_bitmap, size)
+  claim format.header(letter, is_bitmap, size)
+    == [u8.wrap(word), u8.wrap(word >> 8), u8.wrap(word >> 16), u8.wrap(word >> 24)]
+}
