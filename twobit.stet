@@ -254,7 +254,7 @@ inline fn sequence_of(size: Size, take bytes: List<u8>) -> Sequence {
 // Lets `use` read a sequence of either form.
 inline fn Sequence.with_packed<T: Owned>(self, use: fn(Packed) -> T) -> T {
   match @form.view(@size) {
-    :short(codes) => use(Packed { size: @size, bytes: short.widened(codes) })
+    :short(codes) => use(Packed { size: @size, bytes: short.widened(codes), text: proof_only([]) })
     :packed(source) => use(source)
   }
 }

@@ -20,13 +20,16 @@ pub inline fn Form.of_short(codes: short.Codes) -> Form {
 
 // Takes the bytes of a packed sequence of `size` letters.
 pub inline fn Form.of_packed(size: Size, take bytes: List<u8>) -> Form {
-  if short.narrowed(Packed { size, bytes }) is some(codes) { return Form.of_short(codes) }
+  if short.narrowed(Packed { size, bytes, text: proof_only([]) }) is some(codes) {
+    return Form.of_short(codes)
+  }
+
   :packed(bytes)
 }
 
 pub inline fn Form.view(self, size: Size) -> View {
   match self {
     :short(high, low, a, b, c, d) => :short([a, b, c, d, (u64(high) << 32) | u64(low)])
-    :packed(bytes) => :packed(Packed { size, bytes })
+    :packed(bytes) => :packed(Packed { size, bytes, text: proof_only([]) })
   }
 }

@@ -1,13 +1,13 @@
 // The bytes that a text has to be stored as, for proofs. src/packed.stet and src/records.stet
 // describe them in words.
 
-part proofs/format
+part proofs/format, proofs/layout
 
 import ./bases { code_at, code_of }
 import ./bits { bit, is_padded, runs_before }
 import ./directory { Entry }
 import ./marks { suits_runs }
-import ./plain { is_base, is_lowercase, is_marked, key_limit, key_of }
+import ./plain { block, block_count, is_base, is_lowercase, is_marked, key_limit, key_of }
 import ./runs { Runs, block_size, covers, is_past_the_end }
 
 // Says that the text needs no record with a key in `from..to`.
@@ -92,4 +92,83 @@ pub spec fn describes(entry: Entry, text: [u8]) -> Bool {
 // The code that's stored at a position, which is 0 unless a base is there.
 pub spec fn stored_code(text: [u8], at: Int) -> Int {
   if 0 <= at < text.size and is_base(text[at]) { code_of(text[at]) } else { 0 }
+}
+
+pub spec fn codes_of(text: [u8]) -> [u8] {
+  opaque
+
+  claim result.size == bases.room_for(text.size)
+  claim every i in 0..4 * result.size { code_at(result, i) == stored_code(text, i) } by {
+    bases.code_in_byte(result, i)
+    code_of_byte(text, i / 4, i % 4)
+  }
+
+  range_list(0, bases.room_for(text.size)).map(byte => code_byte(text, byte))
+}
+
+spec fn code_byte(text: [u8], byte: Int) -> u8 {
+  opaque
+
+  at = 4 * byte
+  as_byte(
+    stored_code(text, at)
+      + 4 * stored_code(text, at + 1)
+      + 16 * stored_code(text, at + 2)
+      + 64 * stored_code(text, at + 3)
+  )
+}
+
+// The records of the first `count` blocks.
+pub spec fn records_before(text: [u8], count: Int) -> [u8] {
+  opaque
+
+  if count <= 0 {
+    []
+  } else {
+    records_before(text, count - 1) + records_from(block(text, count - 1), -1)
+  }
+}
+
+pub spec fn entry_at(bytes: [u8], at: Int) -> Entry {
+  opaque
+
+  Entry { word: bytes.le64(at) else 0 }
+}
+
+// Says that an entry is the one for a block, in a sequence whose records start at `first`.
+pub spec fn is_entry(entry: Entry, text: [u8], index: Int, first: Int) -> Bool {
+  describes(entry, block(text, index))
+    and entry.records_start() == first + records_before(text, index).size
+}
+
+// Says that the bytes hold a text, with its records from `first` on.
+pub spec fn is_laid_out(bytes: [u8], text: [u8], first: Int) -> Bool {
+  opaque
+
+  count = block_count(text.size)
+  end = first + records_before(text, count).size
+  bytes.size == end + 24 + 8 * count
+    and bases.room_for(text.size) <= first
+    and appears_at(bytes, codes_of(text), 0)
+    and appears_at(bytes, records_before(text, count), first)
+    and (every i in end..end + 24 { bytes[i] == 0x80 })
+    and every index in 0..count {
+      is_entry(entry_at(bytes, bytes.size - 8 * (index + 1)), text, index, first)
+    }
+}
+
+// Says that these are the one string of bytes that a text is stored as.
+pub spec fn is_stored(bytes: [u8], text: [u8]) -> Bool {
+  if text.size == 0 { bytes.size == 0 } else { is_laid_out(bytes, text, bases.room_for(text.size)) }
+}
+
+// Like `is_stored`, but there may be unused bytes after the codes.
+pub spec fn is_readable(bytes: [u8], text: [u8]) -> Bool {
+  count = block_count(text.size)
+  text.size == 0
+    or is_laid_out(bytes, text, bytes.size - 8 * count - 24 - records_before(text, count).size)
+}
+
+pub spec fn is_uppercase_bases(text: [u8]) -> Bool {
+  every i in 0..text.size { is_base(text[i]) and not is_lowercase(text[i]) }
 }

@@ -112,3 +112,29 @@ pub spec fn record_size(block: [u8], key: Int, form: Form) -> Int {
 pub spec fn records_size(block: [u8], limit: Int, form: Form) -> Int {
   range_list(-1, limit).sum(key => record_size(block, key, form))
 }
+
+pub spec fn block_count(size: Int) -> Int { (size + 32_767) / 32_768 }
+
+pub spec fn block(text: [u8], index: Int) -> [u8] {
+  opaque
+
+  claim result.size == if index < 0 { 0 } else { max(min(text.size - 32_768 * index, 32_768), 0) }
+  claim every i in 0..result.size { result[i] == text[32_768 * index + i] }
+
+  if not (0 <= 32_768 * index < text.size) { return [] }
+  text[32_768 * index..min(32_768 * index + 32_768, text.size)]
+}
+
+// The bytes that the records of the first `count` blocks take in a form.
+pub spec fn marks_size(text: [u8], count: Int, form: Form) -> Int {
+  range_list(0, count).sum(index => records_size(block(text, index), key_limit, form))
+}
+
+pub proof fn region_of_block(text: [u8], index: Int, start: Int, size: Int, strand: Strand) {
+  spec first = 32_768 * index + start
+
+  require index >= 0, start >= 0, size >= 0, start + size <= 32_768, first + size <= text.size
+
+  claim region(block(text, index), start, start + size, strand)
+    == region(text, first, first + size, strand)
+}

@@ -1,6 +1,9 @@
 // Regions of a sequence, and the parts of blocks that they cover.
 
+must only panic explicitly
+
 import ./letters { Strand }
+import ./plain
 import ./runs { Offset, block_size }
 
 // `start` and `end` are positions on the forward strand, whichever strand is read.
@@ -22,6 +25,14 @@ pub fn Region.part(self, from: Size, to: Size) -> Region {
     :forward => Region { ..self, start: @start + from, end: @start + to }
     :opposite => Region { ..self, start: @end - to, end: @end - from }
   }
+}
+
+pub proof fn Region.part_has_text(self, text: [u8], from: Int, to: Int) {
+  require @end <= text.size, 0 <= from <= to <= @end - @start
+
+  spec first = if @strand is :forward { @start + from } else { @end - to }
+  claim plain.region(text, first, first + to - from, @strand)
+    == plain.region(text, @start, @end, @strand)[from..to]
 }
 
 // Returns what to read next from one block, once `done` of the region's letters have been read.

@@ -11,6 +11,8 @@ const largest_section = 256 * block_size
 
 // Returns how many of `size` letters each section has, apart from the last.
 pub fn section_size(size: Size) -> Size {
+  claim result > 0 and result % block_size == 0
+
   (size / 16 / block_size * block_size).clamp(smallest_section, largest_section)
 }
 

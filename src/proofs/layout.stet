@@ -1,0 +1,267 @@
+part of format
+
+proof fn code_of_byte(text: [u8], byte: Int, k: Int) {
+  require 0 <= k < 4
+
+  claim bases.code_in(code_byte(text, byte), k) == stored_code(text, 4 * byte + k)
+
+  four_codes(
+    stored_code(text, 4 * byte),
+    stored_code(text, 4 * byte + 1),
+    stored_code(text, 4 * byte + 2),
+    stored_code(text, 4 * byte + 3),
+  )
+  unfold code_byte(text, byte)
+  cases k
+}
+
+proof fn four_codes(a: Int, b: Int, c: Int, d: Int) {
+  require 0 <= a < 4, 0 <= b < 4, 0 <= c < 4, 0 <= d < 4
+
+  spec byte = as_byte(a + 4 * b + 16 * c + 64 * d)
+  claim bases.code_in(byte, 0) == a and bases.code_in(byte, 1) == b
+  claim bases.code_in(byte, 2) == c and bases.code_in(byte, 3) == d
+}
+
+pub proof fn are_codes_of(codes: [u8], text: [u8]) {
+  require bases.room_for(text.size) <= codes.size
+  require every i in 0..4 * bases.room_for(text.size) { code_at(codes, i) == stored_code(text, i) }
+
+  claim appears_at(codes, codes_of(text), 0)
+
+  prove every byte in 0..bases.room_for(text.size) { codes[byte] == codes_of(text)[byte] } by {
+    prove every k in 0..4 {
+      bases.code_in(codes[byte], k) == bases.code_in(codes_of(text)[byte], k)
+    } by {
+      bases.code_in_byte(codes, 4 * byte + k)
+      bases.code_in_byte(codes_of(text), 4 * byte + k)
+    }
+
+    bytes_are_equal(codes[byte], codes_of(text)[byte])
+  }
+}
+
+proof fn bytes_are_equal(a: u8, b: u8) {
+  require every k in 0..4 { bases.code_in(a, k) == bases.code_in(b, k) }
+
+  claim a == b
+
+  prove bases.code_in(a, 0) == bases.code_in(b, 0) and bases.code_in(a, 1) == bases.code_in(b, 1)
+  prove bases.code_in(a, 2) == bases.code_in(b, 2) and bases.code_in(a, 3) == bases.code_in(b, 3)
+}
+
+pub proof fn adds_a_block(text: [u8], count: Int) {
+  require count >= 0
+
+  claim records_before(text, count + 1)
+    == records_before(text, count) + records_from(block(text, count), -1)
+  claim records_before(text, 0) == []
+
+  unfold records_before(text, count + 1)
+  unfold records_before(text, 0)
+}
+
+// What follows the records of the blocks before `from`, up to those of `to`.
+spec fn records_between(text: [u8], from: Int, to: Int) -> [u8] {
+  decreases to - from
+
+  if to <= from {
+    []
+  } else {
+    records_between(text, from, to - 1) + records_from(block(text, to - 1), -1)
+  }
+}
+
+proof fn splits_records(text: [u8], from: Int, to: Int) {
+  require 0 <= from <= to
+  decreases to - from
+
+  claim records_before(text, to) == records_before(text, from) + records_between(text, from, to)
+  claim starts_well(records_between(text, from, to))
+
+  if from < to {
+    splits_records(text, from, to - 1)
+    adds_a_block(text, to - 1)
+    records_start_well(block(text, to - 1), -1)
+  }
+}
+
+pub proof fn records_grow(text: [u8], from: Int, to: Int) {
+  require 0 <= from <= to
+
+  claim records_before(text, from).size <= records_before(text, to).size
+  claim records_before(text, from).size % 4 == 0 and records_before(text, to).size % 4 == 0
+
+  adds_a_block(text, 0)
+  splits_records(text, 0, from)
+  splits_records(text, from, to)
+}
+
+pub proof fn reads_codes(bytes: [u8], text: [u8]) {
+  require is_readable(bytes, text), text.size > 0
+
+  claim bases.room_for(text.size) + 24 + 8 * block_count(text.size) <= bytes.size
+  claim every i in 0..4 * bases.room_for(text.size) { code_at(bytes, i) == stored_code(text, i) }
+
+  spec count = block_count(text.size)
+  unfold is_laid_out(bytes, text, bytes.size - 8 * count - 24 - records_before(text, count).size)
+  bases.codes_of_part(bytes, codes_of(text), 0)
+}
+
+pub proof fn reads_block(bytes: [u8], text: [u8], index: Int) {
+  require is_readable(bytes, text), 0 <= index < block_count(text.size)
+
+  spec count = block_count(text.size)
+  spec entry = entry_at(bytes, bytes.size - 8 * (index + 1))
+  claim describes(entry, block(text, index))
+    and has_records(bytes, entry.records_start(), block(text, index), -1)
+  claim entry.records_start() + records_from(block(text, index), -1).size
+    == if index + 1 < count {
+      entry_at(bytes, bytes.size - 8 * (index + 2)).records_start()
+    } else {
+      bytes.size - 8 * count - 24
+    }
+
+  spec first = bytes.size - 8 * count - 24 - records_before(text, count).size
+  spec later = records_between(text, index + 1, count)
+  spec end = first + records_before(text, index + 1).size
+  unfold is_laid_out(bytes, text, first)
+  prove is_entry(entry, text, index, first)
+  if index + 1 < count {
+    prove is_entry(entry_at(bytes, bytes.size - 8 * (index + 1 + 1)), text, index + 1, first)
+  }
+
+  adds_a_block(text, index)
+  splits_records(text, index + 1, count)
+  parts_appear(bytes, records_before(text, index + 1), later, first)
+  parts_appear(bytes, records_before(text, index), records_from(block(text, index), -1), first)
+  if later.size > 0 {
+    prove bytes[end + 1] == later[1] and bytes[end + 3] == later[3]
+  }
+
+  prove is_past_the_end(bytes, end) and is_past_the_end(bytes, end + 2)
+}
+
+pub proof fn reads_gap(entry: Entry, text: [u8]) {
+  require describes(entry, text), entry.is_gap()
+
+  claim is_gap(text)
+}
+
+// `own` is where an entry says that the lowercase runs of a block are, which is usual somewhere.
+pub proof fn reads_lowercase(own: Runs, at: Int, text: [u8]) {
+  require has_records(own.bytes, at, text, -1), suits_runs(picture(text, -1), text.size)
+  require own.edge_count == 2 * lowercase_runs(text), own.offset == at + min(2 * own.edge_count, 4)
+
+  claim own.is_valid()
+  claim every i in 0..text.size { covers(own.edges(), i) == is_lowercase(text[i]) }
+
+  record_is(text, -1)
+  marks.edges_are_right(picture(text, -1), text.size)
+  if own.edge_count == 0 {
+    skips_records(text, -1, 0)
+  } else {
+    first_record(own.bytes, at, text, -1)
+  }
+
+  runs_read_back(own, text, -1)
+}
+
+// Only uppercase bases need no records.
+pub proof fn needs_records(bytes: [u8], text: [u8]) {
+  require is_stored(bytes, text), 0 < text.size <= block_size
+
+  claim (bytes.size > bases.room_for(text.size) + 32) == not is_uppercase_bases(text)
+
+  unfold is_laid_out(bytes, text, bases.room_for(text.size))
+  prove block(text, 0) == text
+  adds_a_block(text, 0)
+  records_start_well(text, -1)
+  prove has_none(text, -1, key_limit) == is_uppercase_bases(text)
+}
+
+pub proof fn stored_is_readable(bytes: [u8], text: [u8], first: Int) {
+  require is_laid_out(bytes, text, first)
+
+  claim is_readable(bytes, text)
+
+  unfold is_laid_out(bytes, text, first)
+}
+
+pub proof fn lays_out_one_block(bytes: [u8], text: [u8], first: Int, entry: Entry) {
+  spec end = first + records_from(text, -1).size
+
+  require 0 < text.size <= block_size, bases.room_for(text.size) <= first, bytes.size == end + 32
+  require appears_at(bytes, codes_of(text), 0), appears_at(bytes, records_from(text, -1), first)
+  require every i in end..end + 24 { bytes[i] == 0x80 }
+  require bytes.load_le64(end + 24) == entry.word,
+    entry.records_start() == first,
+    describes(entry, text)
+
+  claim is_laid_out(bytes, text, first)
+
+  prove block(text, 0) == text
+  adds_a_block(text, 0)
+  prove entry_at(bytes, bytes.size - 8) == entry
+  prove is_entry(entry, text, 0, first)
+  unfold is_laid_out(bytes, text, first)
+}
+
+// A block of nothing but bases has at most one record.
+pub proof fn only_lowercase(text: [u8]) {
+  require text.size <= block_size, every i in 0..text.size { is_base(text[i]) }
+
+  claim records_from(text, -1) == record(text, -1) and not is_gap(text)
+  claim every eighth in 0..8 {
+    is_spoiled(text, key_limit, eighth) == not suits_runs(picture(text, -1), text.size)
+  }
+
+  unfold records_from(text, -1)
+  unfold records_from(text, key_limit)
+  skips_records(text, 0, key_limit)
+  skips_spoilers(text, 0, key_limit)
+  prove every eighth in 0..8 {
+    spoils(text, -1, eighth) == not suits_runs(picture(text, -1), text.size)
+  }
+
+  prove text.size == 0 or is_base(text[0])
+}
+
+// Equal texts are stored as equal bytes.
+pub proof fn has_one_layout(a: [u8], b: [u8], text: [u8]) {
+  require is_stored(a, text), is_stored(b, text)
+
+  claim a == b
+
+  if text.size > 0 {
+    spec (first, count) = (bases.room_for(text.size), block_count(text.size))
+    spec end = first + records_before(text, count).size
+    unfold is_laid_out(a, text, first)
+    unfold is_laid_out(b, text, first)
+    prove every i in 0..first { a[i] == b[i] }
+    prove every i in first..end { a[i] == b[i] } by {
+      prove a[i] == records_before(text, count)[i - first] == b[i]
+    }
+
+    prove every i in end + 24..a.size { a[i] == b[i] } by {
+      spec index = (a.size - 1 - i) / 8
+      spec at = a.size - 8 * (index + 1)
+      prove is_entry(entry_at(a, at), text, index, first)
+        and is_entry(entry_at(b, at), text, index, first)
+      has_one_entry(entry_at(a, at), entry_at(b, at), block(text, index))
+      prove a.load_le64(at) == b.load_le64(at)
+      loads_same(a, at, b, at)
+    }
+  }
+}
+
+proof fn has_one_entry(a: Entry, b: Entry, text: [u8]) {
+  require describes(a, text), describes(b, text), a.records_start() == b.records_start()
+
+  claim a == b
+
+  unfold describes(a, text)
+  unfold describes(b, text)
+  prove a.is_all_unusual() == b.is_all_unusual()
+  directory.entries_are_equal(a, b)
+}
