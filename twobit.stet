@@ -16,7 +16,7 @@ import ./src/short
 import ./src/small
 import ./src/snippet
 import ./src/waiting { Waiting }
-import ./src/writer { Writer, assemble, batch_size }
+import ./src/writer { RegionSource, Source, TextSource, Writer, assemble, batch_size }
 
 // `:forward` is the text as it was packed. `:opposite` reads backward, with A exchanged for T and C
 // for G, and each ambiguity code for its complement. Letters keep their case.
@@ -61,11 +61,7 @@ inline fn pack_few(text: [u8]) -> Sequence? {
 }
 
 fn pack_any(text: [u8]) -> Sequence {
-  bytes = assemble(text.size, (from, to, edit writer, edit codes) => {
-    writer.add_text(edit codes, text[from..to])
-  })
-
-  sequence_of(text.size, bytes)
+  sequence_of(text.size, assemble(text.size, TextSource { letters: text }))
 }
 
 // Returns one letter, or none if the sequence has no such position.
@@ -123,18 +119,27 @@ pub fn join(pieces: [Sequence]) -> Sequence {
     size += piece.size
   }
 
-  bytes = assemble(size, (from, to, edit writer, edit codes) => {
-    for index in max(starts.partition_point(start => start <= from) - 1, 0)..pieces.size {
-      piece = pieces[index]
-      start = starts[index]
+  sequence_of(size, assemble(size, Pieces { pieces, starts }))
+}
+
+// Each of `starts` is where a piece starts in the whole.
+data Pieces { pieces: [Sequence], starts: [Size] }
+
+Pieces is Source {
+  spec fn is_valid(self) -> Bool { true }
+
+  spec fn text(self) -> [u8] { [] }
+
+  inline fn write(self, from: Size, to: Size, edit writer: Writer, edit codes: [u8]) {
+    for index in max(@starts.partition_point(start => start <= from) - 1, 0)..@pieces.size {
+      piece = @pieces[index]
+      start = @starts[index]
       if start >= to { break }
 
       part = piece.whole(:forward).part(max(from - start, 0), min(to - start, piece.size))
       piece.with_packed(source => writer.add_region(edit codes, source, part))
     }
-  })
-
-  sequence_of(size, bytes)
+  }
 }
 
 // Makes a sequence from pieces that come one at a time, and copies each of them once.
@@ -240,9 +245,7 @@ fn Sequence.copy_of(self, region: Region) -> Sequence {
     if pack_few(text[..region.size()]) is some(copied) { return copied }
   }
 
-  bytes = assemble(region.size(), (from, to, edit writer, edit codes) => {
-    @with_packed(source => writer.add_region(edit codes, source, region.part(from, to)))
-  })
+  bytes = @with_packed(whole => assemble(region.size(), RegionSource { whole, region }))
 
   sequence_of(region.size(), bytes)
 }

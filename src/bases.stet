@@ -111,6 +111,24 @@ pub inline fn pack_row(text: [u8]) -> [u8; row_size / 4] {
   codes
 }
 
+// Packs a row of letters into the codes from `byte` on.
+pub inline fn store_row(edit codes: [u8], byte: Size, text: [u8]) {
+  require text.size == row_size, byte + row_size / 4 <= codes.size
+
+  claim every i in 0..4 * codes.size {
+    code_at(codes, i)
+      == if 0 <= i - 4 * byte < row_size {
+        code_of(text[i - 4 * byte])
+      } else {
+        code_at(old codes, i)
+      }
+  }
+
+  packed = pack_row(text)
+  for k, four in packed { codes[byte + k] = four }
+  proof replaces_codes(old codes, codes, packed, byte)
+}
+
 // The multiplication moves each byte's code into the top byte, where they can't collide.
 inline fn pack_four(four: u32) -> u8 {
   claim every i in 0..4 {
@@ -486,6 +504,15 @@ pub inline fn put_word(edit codes: [u8], at: Size, word: u64) {
   }
 
   store_word(edit codes, at / 32 * 8, merged)
+}
+
+// Returns the codes that `put_word` has no room for, after `used` others.
+pub inline fn overflow_of(word: u64, used: Int) -> u64 {
+  require 0 <= used < 32
+
+  claim every k in 0..used { code_in(result, k) == code_in(word, k + 32 - used) }
+
+  (word >> 1) >> (63 - 2 * used)
 }
 
 // Returns the 32 codes of two words that start `skipped` codes into the first.

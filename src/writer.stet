@@ -1,15 +1,21 @@
 // Makes the bytes of a packed sequence from texts and from regions of others.
 
+must only panic explicitly
+
+part proofs/writer
+
 import masks
 import parallel
 import cpu/simd512
-import ./bases { row_size }
+import ./bases { code_at, room_for, row_size }
 import ./bits
-import ./letters { lowercase_bit }
+import ./letters { Strand, lowercase_bit }
 import ./directory { Entry, entry_size }
+import ./format { codes_of, records_before, stored_code }
 import ./packed { Packed, codes_size, padding }
+import ./plain { block_count }
 import ./records
-import ./region { Region }
+import ./region { Region, Span }
 import ./runs { block_size }
 import ./sections
 
@@ -20,9 +26,56 @@ pub type Writer {
   draft: records.Draft = records.Draft(),
   entries: List<Entry> = [],
   records: List<u8> = [],
+  closed: ProofOnly<List<u8>> = proof_only([]),  // The text of the blocks before the draft's.
 }
 
-pub fn Writer.new() -> Writer { Writer {} }
+pub spec fn Writer.text(self) -> [u8] { @closed + @draft.text }
+
+// Says that the writer and its codes hold its text, and that it can take more.
+pub spec fn Writer.is_open(self, codes: [u8]) -> Bool {
+  @is_sound(codes) and @draft.size < block_size
+}
+
+// Like `is_open`, but its block may be full.
+spec fn Writer.is_sound(self, codes: [u8]) -> Bool {
+  @draft.is_valid()
+    and @closed.size % block_size == 0
+    and @size == @closed.size + @draft.size
+    and has_blocks(@entries, @records, @closed)
+    and has_codes(codes, @text(), @closed.size)
+}
+
+// Says that the entries and the records are those of all of a text's blocks.
+spec fn has_blocks(entries: [Entry], stored: [u8], text: [u8]) -> Bool {
+  opaque
+
+  entries.size == block_count(text.size)
+    and stored == records_before(text, entries.size)
+    and every index in 0..entries.size { format.is_entry(entries[index], text, index, 0) }
+}
+
+// Says that these are the text's codes. From `cleared` on, only those of bases have to be right.
+spec fn has_codes(codes: [u8], text: [u8], cleared: Int) -> Bool {
+  opaque
+
+  claim if result { room_for(text.size) <= codes.size }
+
+  room_for(text.size) <= codes.size and every i in 0..text.size {
+    code_at(codes, i) == stored_code(text, i) or (i >= cleared and not plain.is_base(text[i]))
+  }
+}
+
+spec fn Writer.is_closed(self, text: [u8]) -> Bool {
+  @closed == text and has_blocks(@entries, @records, text)
+}
+
+pub fn Writer.new() -> Writer {
+  claim result.size == 0 and result.text() == []
+  claim every codes: List<u8> { result.is_open(codes) }
+
+  proof format.adds_a_block([], 0)
+  Writer {}
+}
 
 // A text is packed this many rows at a time, or `few_rows` if that's enough, since the scratch
 // space has to be cleared first.
@@ -32,8 +85,14 @@ const few_rows = 3
 pub const batch_size = many_rows * row_size
 
 pub fn Writer.add_text(edit self, edit codes: [u8], text: [u8]) {
+  proved require @is_open(codes), room_for(@size + text.size) <= codes.size
+
+  claim @is_open(codes) and @text() == (old self).text() + text
+
   var rest = text
   while not rest.is_empty() {
+    invariant rest.size <= text.size and rest == text[text.size - rest.size..]
+    invariant @is_open(codes) and @text() == (old self).text() + text[..text.size - rest.size]
     decreases rest.size
 
     part = rest.first_items(min(@draft.room(), batch_size))
@@ -51,15 +110,27 @@ pub fn Writer.add_text(edit self, edit codes: [u8], text: [u8]) {
 // Adds a text if it's up to 32 uppercase bases that leave room in the block, as a change to a
 // genome usually is. `codes` needs a word to spare.
 pub simd fn Writer.try_add_word(edit self, edit codes: [u8], text: [u8]) -> Bool {
+  proved require @is_open(codes), @size / 32 * 8 + 16 <= codes.size
+
+  claim @is_open(codes)
+    and @text() == if result { (old self).text() + text } else { (old self).text() }
+
   simd512.enable()
   if text.size > 32 or text.size >= @draft.room() { return false }
 
   row = bases.row_at(text, 0)
-  if masks.bitmask_x64(k => letters.oddness(row[k]) != 0) != 0 { return false }
+  odd = masks.bitmask_x64(k => letters.oddness(row[k]) != 0)
+  if odd != 0 { return false }
 
-  word = bases.pack_row(row).load_le64(0)
+  prove every k in 0..text.size { plain.is_base(text[k]) and not plain.is_lowercase(text[k]) } by {
+    prove not has_bit(odd, k)
+    letters.oddness_tells(text[k])
+  }
+
+  word = bases.load_word(bases.pack_row(row), 0)
   bases.put_word(edit codes, @size, word)
-  codes.store_le64(@size / 32 * 8 + 8, (word >> 1) >> (63 - 2 * (@size % 32)))
+  bases.store_word(edit codes, @size / 32 * 8 + 8, bases.overflow_of(word, @size % 32))
+  proof adds_codes(old codes, codes, @text(), text, @closed.size)
   @draft.add_uppercase(text)
   @size += text.size
   true
@@ -67,6 +138,11 @@ pub simd fn Writer.try_add_word(edit self, edit codes: [u8], text: [u8]) -> Bool
 
 simd fn Writer.add_batch<rows>(edit self, edit codes: [u8], text: [u8]) {
   require 0 < text.size <= rows * row_size
+  proved require @is_open(codes),
+    text.size <= @draft.room(),
+    room_for(@size + text.size) <= codes.size
+
+  claim @is_sound(codes) and @text() == (old self).text() + text
 
   simd512.enable()
   var packed = [u8(0); rows * row_size / 4 + 32], lowercase = [u8(0); rows * 8]
@@ -74,108 +150,320 @@ simd fn Writer.add_batch<rows>(edit self, edit codes: [u8], text: [u8]) {
   whole_rows = text.size / row_size
   last = bases.row_at(text, row_size * whole_rows)
   for i in 0..(text.size + row_size - 1) / row_size {
+    invariant every at in 0..min(row_size * i, text.size) {
+      code_at(packed, at) == bases.code_of(text[at])
+    }
+
+    invariant every at in 0..row_size * i {
+      bits.bit(lowercase, at) == (at < text.size and (text[at] & lowercase_bit) != 0)
+    }
+
+    invariant every at in 0..min(row_size * i, text.size) {
+      allows(oddness[at % row_size], text[at])
+    }
+
     row = if i < whole_rows { text[row_size * i..][..row_size] } else { last[..] }
-    for k, four in bases.pack_row(row) { packed[row_size / 4 * i + k] = four }
-    lowercase.store_le64(8 * i, masks.bitmask_x64(k => (row[k] & lowercase_bit) != 0))
+    prove every k in 0..row_size {
+      row[k] == if row_size * i + k < text.size { text[row_size * i + k] } else { 'A' }
+    }
+
+    bases.store_row(edit packed, row_size / 4 * i, row)
+    bits.set_word(edit lowercase, 8 * i, masks.bitmask_x64(k => (row[k] & lowercase_bit) != 0))
+    spec before = oddness
     for k in 0..row_size { oddness[k] |= letters.oddness(row[k]) }
+    prove every k in 0..row_size { oddness[k] == before[k] | letters.oddness(row[k]) }
+    prove every at in 0..min(row_size * (i + 1), text.size) {
+      allows(oddness[at % row_size], text[at])
+    } by {
+      allows_both(before[at % row_size], row[at % row_size], text[at])
+    }
   }
 
   bases.transfer(packed, 0, text.size, :forward, edit codes, @size)
-  if masks.bitmask_x64(k => (oddness[k] & ~lowercase_bit) != 0) != 0 {
+  proof adds_codes(old codes, codes, @text(), text, @closed.size)
+  others = masks.bitmask_x64(k => (oddness[k] & ~lowercase_bit) != 0)
+  if others != 0 {
     @draft.add_text<rows>(text)
-  } else if masks.bitmask_x64(k => oddness[k] != 0) != 0 {
-    @draft.add_bases(text, lowercase[..bits.byte_size(text.size)])
   } else {
-    @draft.add_uppercase(text)
+    prove every at in 0..text.size {
+      plain.is_base(text[at]) and plain.is_lowercase(text[at]) == ((text[at] & lowercase_bit) != 0)
+    } by {
+      prove not has_bit(others, at % row_size)
+      unfold allows(oddness[at % row_size], text[at])
+    }
+
+    cased = masks.bitmask_x64(k => oddness[k] != 0)
+    if cased != 0 {
+      found = lowercase[..bits.byte_size(text.size)]
+      proof bits.bits_of_part(lowercase, found, 0)
+      proof bits.strings_are_equal(found, format.picture(text, -1))
+      @draft.add_bases(text, found)
+    } else {
+      prove every at in 0..text.size { not plain.is_lowercase(text[at]) } by {
+        prove not has_bit(cased, at % row_size)
+        unfold allows(oddness[at % row_size], text[at])
+      }
+
+      @draft.add_uppercase(text)
+    }
   }
 
   @size += text.size
 }
 
 pub simd fn Writer.add_region(edit self, edit codes: [u8], source: Packed, region: Region) {
+  proved require @is_open(codes), source.has(region), room_for(@size + region.size()) <= codes.size
+
+  claim @is_open(codes) and @text() == (old self).text() + source.text_of(region)
+
   simd512.enable()
   var done: Size = 0
   while done < region.size() {
-    span = region.next_span(done, @draft.room())
-    start = span.block * block_size + span.start
-    entry = source.entry(span.block)
-    source.lowercase(entry).prefetch(span.start)
-    bases.transfer(source.bytes, start, span.size, region.strand, edit codes, @size)
-    if entry.is_usual(span.start, span.size) {
-      @draft.add_usual(
-        source.lowercase(entry),
-        span.start,
-        span.size,
-        region.strand,
-        proof_only([]),
-      )
-    } else {
-      @draft.add(source.records(span.block), span.start, span.size, region.strand)
-    }
+    invariant done <= region.size() and @is_open(codes)
+    invariant @text() == (old self).text() + source.text_of(region)[..done]
 
-    @size += span.size
+    span = region.next_span(done, @draft.room())
+    proof region.part_has_text(source.text, done, done + span.size)
+    @add_span(edit codes, source, span, region.strand)
     done += span.size
     if @draft.room() == 0 { @close_block(edit codes) }
   }
 }
 
+inline fn Writer.add_span(edit self, edit codes: [u8], source: Packed, span: Span, strand: Strand) {
+  spec first = span.block * block_size + span.start
+  proved require @is_open(codes),
+    room_for(@size + span.size) <= codes.size,
+    0 < span.size <= @draft.room()
+  proved require source.is_valid(),
+    span.start + span.size <= block_size,
+    first + span.size <= source.size
+
+  claim @is_sound(codes)
+    and @text() == (old self).text() + plain.region(source.text, first, first + span.size, strand)
+
+  spec more = plain.region(source.text, first, first + span.size, strand)
+  proof format.reads_codes(source.bytes, source.text)
+  start = span.block * block_size + span.start
+  entry = source.entry(span.block)
+  source.lowercase(entry).prefetch(span.start)
+  bases.transfer(source.bytes, start, span.size, strand, edit codes, @size)
+  prove every i in 0..span.size {
+    letter = source.text[plain.place(first, span.size, strand, i)]
+    plain.is_base(more[i]) == plain.is_base(letter)
+      and plain.is_lowercase(more[i]) == plain.is_lowercase(letter)
+      and (code_at(codes, @size + i) == bases.code_of(more[i]) or not plain.is_base(letter))
+  } by {
+    reads_a_code(source.text[plain.place(first, span.size, strand, i)], strand)
+  }
+
+  proof adds_codes(old codes, codes, @text(), more, @closed.size)
+  if entry.is_usual(span.start, span.size) {
+    proof source.trusts_entry(span.block, span.start, span.size)
+    @draft.add_usual(source.lowercase(entry), span.start, span.size, strand, proof_only(more))
+  } else {
+    proof plain.region_of_block(source.text, span.block, span.start, span.size, strand)
+    @draft.add(source.records(span.block), span.start, span.size, strand)
+  }
+
+  @size += span.size
+}
+
 fn Writer.close_block(edit self, edit codes: [u8]) {
+  spec text = (old self).text()
+  proved require @is_sound(codes), @draft.size > 0
+  proved require every i in @size..4 * room_for(@size) { code_at(codes, i) == 0 }
+
+  claim @is_closed(text) and @size == old @size and @draft.is_valid() and @draft.size == 0
+  claim has_codes(codes, text, text.size)
+  claim every i in @size..4 * room_for(@size) { code_at(codes, i) == 0 }
+
+  proof has_whole_records(@entries, @records, @closed)
   start = @size - @draft.size
-  @entries.push(@draft.close(edit codes[start / 4..codes_size(@size)], edit @records))
+  edit own = codes[start / 4..codes_size(@size)]
+  entry = @draft.close(edit own, edit @records)
+  spec cleared = own
+  proof clears_a_block(old codes, codes, cleared, @closed, old @draft.text)
+  proof closes_a_block(@entries, old @records, @closed, entry, old @draft.text)
+  @entries.push(entry)
+  @closed = proof_only(text)
 }
 
 fn Writer.close(edit self, edit codes: [u8]) {
-  if @draft.size == 0 { return }
+  spec text = (old self).text()
+  proved require @is_open(codes)
 
-  bases.clear_after(edit codes, @size)
-  @close_block(edit codes)
+  claim @is_closed(text) and @size == text.size and appears_at(codes, codes_of(text), 0)
+
+  if @draft.size > 0 {
+    bases.clear_after(edit codes, @size)
+    proof adds_codes(old codes, codes, text, [], @closed.size)
+    @close_block(edit codes)
+  }
+
+  proof has_every_code(codes, text)
 }
 
 // Turns the codes into the bytes of the whole sequence.
 pub fn Writer.finish(take self, edit codes: List<u8>) {
+  spec text = (old self).text()
+  proved require @is_open(codes)
+
+  claim format.is_stored(codes, text)
+
   @close(edit codes)
-  complete(edit codes, @size, [self])
+  proof is_whole_section(self, text)
+  complete(edit codes, @size, [self], proof_only(text), proof_only([0, block_count(text.size)]))
 }
 
-// Returns the bytes of a sequence of `size` letters. `write` adds the letters from its first
-// argument up to its second, and is called on several cores if there are many.
-pub inline fn assemble(size: Size, write: pure fn(Size, Size, edit Writer, edit [u8])) -> List<u8> {
+// Letters that can be written a part at a time.
+pub trait Source {
+  spec is_valid(self) -> Bool
+  spec text(self) -> [u8]
+
+  // Gives a new writer the letters from `from` up to `to`.
+  write(self, from: Size, to: Size, edit writer: Writer, edit codes: [u8]) uses nothing
+    proved require @is_valid(), from <= to <= @text().size
+    proved require writer.is_open(codes), writer.size == 0, room_for(to - from) <= codes.size
+    claim writer.is_open(codes) and writer.text() == @text()[from..to]
+}
+
+pub data TextSource { letters: [u8] }
+
+pub TextSource is Source {
+  spec fn is_valid(self) -> Bool { true }
+
+  spec fn text(self) -> [u8] { @letters }
+
+  inline fn write(self, from: Size, to: Size, edit writer: Writer, edit codes: [u8]) {
+    writer.add_text(edit codes, @letters[from..to])
+  }
+}
+
+pub data RegionSource { whole: Packed, region: Region }
+
+pub RegionSource is Source {
+  spec fn is_valid(self) -> Bool { @whole.has(@region) }
+
+  spec fn text(self) -> [u8] {
+    if @whole.has(@region) { @whole.text_of(@region) } else { [] }
+  }
+
+  inline fn write(self, from: Size, to: Size, edit writer: Writer, edit codes: [u8]) {
+    proof @region.part_has_text(@whole.text, from, to)
+    writer.add_region(edit codes, @whole, @region.part(from, to))
+  }
+}
+
+// Returns the bytes of a sequence of the source's `size` letters. If there are many, they're
+// written on several cores.
+pub inline fn assemble<S: Source>(size: Size, source: S) -> List<u8> {
+  spec text = source.text()
+  proved require source.is_valid(), size == text.size
+
+  claim format.is_stored(result, text)
+
   // The spare room is enough for a genome's records, which then don't have to move the codes.
   var bytes = List.filled(codes_size(size) + codes_size(size) / 24 + 64, u8(0))
   if not sections.is_worth_sharing(size) {
     var writer = Writer()
-    write(0, size, edit writer, edit bytes)
+    source.write(0, size, edit writer, edit bytes)
     writer.finish(edit bytes)
     return bytes
   }
 
   section_size = sections.section_size(size)
   var writers = List.filled(size.ceil_div(section_size), Writer())
+  spec firsts = first_blocks(size, section_size, writers.size)
   parallel.each_index(writers.size, k => {
+    invariant every j in 0..k { is_section(writers[j], text, firsts[j], firsts[j + 1]) }
+    invariant every i in 0..min(firsts[k] * block_size / 4, room_for(size)) {
+      bytes[i] == codes_of(text)[i]
+    }
+
+    proof section_starts(size, section_size, writers.size, k)
     edit codes = bytes.chunk_up_to(k, section_size / 4)
-    var writer = Writer()
-    write(k * section_size, min((k + 1) * section_size, size), edit writer, edit codes)
-    writer.close(edit codes)
-    writers[k] = writer
+    (from, to) = (k * section_size, min((k + 1) * section_size, size))
+    writers[k] = write_section(source, from, to, edit codes)
   })
 
-  complete(edit bytes, size, writers)
+  complete(edit bytes, size, writers, proof_only(text), proof_only(firsts))
   bytes
 }
 
-// Puts the records and the directory of each section's writer after the codes.
-fn complete(edit bytes: List<u8>, size: Size, writers: [Writer]) {
+inline fn write_section<S: Source>(source: S, from: Size, to: Size, edit codes: [u8]) -> Writer {
+  spec text = source.text()
+  proved require source.is_valid(), from < to <= text.size, room_for(to - from) <= codes.size
+  proved require from % block_size == 0, to % block_size == 0 or to == text.size
+
+  claim is_section(result, text, from / block_size, block_count(to))
+  claim every i in from / 4..room_for(to) { codes[i - from / 4] == codes_of(text)[i] }
+
+  var writer = Writer()
+  source.write(from, to, edit writer, edit codes)
+  writer.close(edit codes)
+  proof is_a_section(writer, text, from, to)
+  proof section_has_codes(codes, text, from, to)
+  writer
+}
+
+// Puts the records and the directory of each section's writer after the codes. `firsts` has the
+// first block of each, and then the number of blocks.
+fn complete(
+  edit bytes: List<u8>,
+  size: Size,
+  writers: [Writer],
+  text: ProofOnly<List<u8>>,
+  firsts: ProofOnly<List<Int>>,
+) {
+  proved require size == text.size,
+    appears_at(bytes, codes_of(text), 0),
+    are_sections(writers, text, firsts)
+
+  claim format.is_stored(bytes, text)
+
   bytes.truncate(codes_size(size))
   if size == 0 { return }
 
-  bytes.reserve_exact(
-    writers.sum(writer => writer.records.size + entry_size * writer.entries.size) + padding
-  )
-  for writer in writers { bytes.extend(writer.records) }
+  proof format.adds_a_block(text, 0)
+  var needed = padding
+  for k, writer in writers {
+    invariant needed == padding + records_before(text, firsts[k]).size + entry_size * firsts[k]
+
+    proof reads_section(writer, text, firsts[k], firsts[k + 1])
+    proof format.records_are_limited(text, firsts[k + 1])
+    needed += writer.records.size + entry_size * writer.entries.size
+  }
+
+  bytes.reserve_exact(needed)
+  for k, writer in writers {
+    invariant bytes == codes_of(text) + records_before(text, firsts[k])
+
+    proof reads_section(writer, text, firsts[k], firsts[k + 1])
+    bytes.extend(writer.records)
+  }
+
   var records_start = bytes.size
   bytes.extend([runs.past_the_end; padding])
-  for writer in reverse writers {
+  spec front = bytes
+  for k, writer in reverse writers {
+    invariant records_start == room_for(size) + records_before(text, firsts[k]).size
+    invariant has_entries(bytes, front, text, firsts[k])
+
+    proof reads_section(writer, text, firsts[k], firsts[k + 1])
     records_start -= writer.records.size
-    for entry in reverse writer.entries { bytes.put_le64(entry.moved_by(records_start).word) }
+    for index, entry in reverse writer.entries {
+      invariant has_entries(bytes, front, text, firsts[k] + index)
+
+      spec (block, before) = (firsts[k] + index, bytes)
+      proof format.records_grow(text, block, block_count(size))
+      prove format.is_entry(entry, text, block, room_for(size) - records_start)
+      moved = entry.moved_by(records_start)
+      proof format.describes_alike(entry, moved, plain.block(text, block))
+      bytes.put_le64(moved.word)
+      proof adds_an_entry(before, bytes, front, text, block, moved)
+    }
   }
+
+  proof is_complete(bytes, front, text)
 }

@@ -143,3 +143,19 @@ proof fn row_is_unpacked(
     code_in_byte(codes, 4 * byte + at)
   }
 }
+
+pub proof fn replaces_codes(before: [u8], codes: [u8], part: [u8], byte: Int) {
+  require codes.size == before.size, 0 <= byte <= codes.size - part.size
+  require every k in 0..codes.size {
+    codes[k] == if 0 <= k - byte < part.size { part[k - byte] } else { before[k] }
+  }
+
+  claim every i in 0..4 * codes.size {
+    code_at(codes, i)
+      == if 0 <= i - 4 * byte < 4 * part.size {
+        code_at(part, i - 4 * byte)
+      } else {
+        code_at(before, i)
+      }
+  }
+}

@@ -265,3 +265,56 @@ proof fn has_one_entry(a: Entry, b: Entry, text: [u8]) {
   prove a.is_all_unusual() == b.is_all_unusual()
   directory.entries_are_equal(a, b)
 }
+
+pub proof fn describes_alike(entry: Entry, other: Entry, text: [u8]) {
+  require describes(entry, text), other.is_like(entry)
+
+  claim describes(other, text)
+
+  unfold describes(entry, text)
+  unfold describes(other, text)
+  prove entry.is_all_unusual() == other.is_all_unusual()
+}
+
+// The first `count` blocks of `part` are the text's from `first` on.
+pub proof fn shares_records(text: [u8], part: [u8], first: Int, count: Int) {
+  require first >= 0,
+    count >= 0,
+    every index in 0..count { block(part, index) == block(text, first + index) }
+  decreases count
+
+  claim records_before(text, first + count)
+    == records_before(text, first) + records_before(part, count)
+
+  adds_a_block(part, 0)
+  if count > 0 {
+    shares_records(text, part, first, count - 1)
+    adds_a_block(text, first + count - 1)
+    adds_a_block(part, count - 1)
+  }
+}
+
+pub proof fn records_are_limited(text: [u8], count: Int) {
+  require count >= 0
+
+  claim records_before(text, count).size <= 257 * 4100 * count
+
+  adds_a_block(text, max(count - 1, 0))
+  if count > 0 {
+    records_are_limited(text, count - 1)
+    block_is_limited(block(text, count - 1), -1)
+  }
+}
+
+proof fn block_is_limited(text: [u8], key: Int) {
+  require text.size <= block_size, -1 <= key <= key_limit
+  decreases key_limit - key
+
+  claim records_from(text, key).size <= 4100 * (key_limit - key)
+
+  unfold records_from(text, key)
+  if key < key_limit {
+    record_is(text, key)
+    block_is_limited(text, key + 1)
+  }
+}

@@ -1,0 +1,312 @@
+part of writer
+
+// Says that a letter could be among those whose oddness was gathered.
+spec fn allows(gathered: u8, letter: u8) -> Bool {
+  opaque
+
+  ((gathered & ~lowercase_bit) != 0 or plain.is_base(letter))
+    and (gathered != 0 or not plain.is_lowercase(letter))
+}
+
+proof fn allows_both(gathered: u8, added: u8, letter: u8) {
+  require allows(gathered, letter) or letter == added
+
+  claim allows(gathered | letters.oddness(added), letter)
+
+  prove letters.is_base(added) == plain.is_base(added)
+
+  letters.oddness_tells(added)
+  unfold allows(gathered, letter)
+  unfold allows(gathered | letters.oddness(added), letter)
+}
+
+proof fn reads_a_code(letter: u8, strand: Strand) {
+  spec seen = plain.read_as(letter, strand)
+  claim plain.is_base(seen) == plain.is_base(letter)
+    and plain.is_lowercase(seen) == plain.is_lowercase(letter)
+  claim if plain.is_base(letter) {
+    bases.code_of(seen) == bases.read_code(bases.code_of(letter), strand)
+  }
+
+  plain.keeps_kinds(letter)
+}
+
+proof fn adds_codes(before: [u8], codes: [u8], text: [u8], more: [u8], cleared: Int) {
+  require has_codes(before, text, cleared),
+    cleared <= text.size,
+    room_for(text.size + more.size) <= codes.size
+  require every i in 0..text.size { code_at(codes, i) == code_at(before, i) }
+  require every i in 0..more.size {
+    code_at(codes, text.size + i) == bases.code_of(more[i]) or not plain.is_base(more[i])
+  }
+
+  claim has_codes(codes, text + more, cleared)
+
+  unfold has_codes(before, text, cleared)
+  unfold has_codes(codes, text + more, cleared)
+  prove every i in text.size..text.size + more.size {
+    code_at(codes, i) == stored_code(text + more, i) or not plain.is_base((text + more)[i])
+  } by {
+    prove (text + more)[i] == more[i - text.size]
+  }
+}
+
+// A writer's codes can be moved to a longer list.
+pub proof fn Writer.stays_open(self, before: [u8], codes: [u8]) {
+  require @is_open(before), appears_at(codes, before, 0)
+
+  claim @is_open(codes)
+
+  bases.codes_of_part(codes, before, 0)
+  adds_codes(before, codes, @text(), [], @closed.size)
+  prove @text() + [] == @text()
+}
+
+proof fn has_every_code(codes: [u8], text: [u8]) {
+  require has_codes(codes, text, text.size),
+    every i in text.size..4 * room_for(text.size) { code_at(codes, i) == 0 }
+
+  claim appears_at(codes, codes_of(text), 0)
+
+  unfold has_codes(codes, text, text.size)
+  format.are_codes_of(codes, text)
+}
+
+proof fn has_whole_records(entries: [Entry], stored: [u8], text: [u8]) {
+  require has_blocks(entries, stored, text)
+
+  claim stored.size % 4 == 0
+
+  unfold has_blocks(entries, stored, text)
+  format.records_grow(text, 0, entries.size)
+}
+
+proof fn clears_a_block(before: [u8], codes: [u8], own: [u8], closed: [u8], last: [u8]) {
+  spec (text, first) = (closed + last, closed.size / 4)
+
+  require closed.size % block_size == 0,
+    has_codes(before, text, closed.size),
+    codes.size == before.size
+  require own.size == room_for(last.size),
+    records.are_cleared(before[first..first + own.size], own, last, plain.key_limit)
+  require every k in 0..codes.size {
+    codes[k] == if 0 <= k - first < own.size { own[k - first] } else { before[k] }
+  }
+
+  claim has_codes(codes, text, text.size)
+  claim every i in text.size..4 * room_for(text.size) { code_at(codes, i) == code_at(before, i) }
+
+  bases.replaces_codes(before, codes, own, first)
+  bases.codes_of_part(before, before[first..first + own.size], first)
+  unfold has_codes(before, text, closed.size)
+  prove every i in 0..text.size { code_at(codes, i) == stored_code(text, i) } by {
+    if i >= closed.size { prove text[i] == last[i - closed.size] }
+  }
+
+  unfold has_codes(codes, text, text.size)
+}
+
+proof fn closes_a_block(entries: [Entry], stored: [u8], closed: [u8], entry: Entry, last: [u8]) {
+  require has_blocks(entries, stored, closed),
+    closed.size % block_size == 0,
+    0 < last.size <= block_size
+  require entry.records_start() == stored.size, format.describes(entry, last)
+
+  claim has_blocks(entries + [entry], stored + format.records_from(last, -1), closed + last)
+
+  spec (text, count) = (closed + last, entries.size)
+  unfold has_blocks(entries, stored, closed)
+  prove every index in 0..count { plain.block(closed, index) == plain.block(text, 0 + index) }
+  prove plain.block(text, count) == last
+  format.adds_a_block(text, count)
+  prove every index in 0..count + 1 {
+    records_before(text, index) == records_before(closed, index)
+  } by {
+    format.shares_records(text, closed, 0, index)
+  }
+
+  prove every index in 0..count + 1 {
+    format.is_entry((entries + [entry])[index], text, index, 0)
+  } by {
+    if index < count { prove format.is_entry(entries[index], closed, index, 0) }
+  }
+
+  unfold has_blocks(entries + [entry], stored + format.records_from(last, -1), text)
+}
+
+// Says that a writer has the records and the entries of the text's blocks from `first` up to `end`.
+spec fn is_section(writer: Writer, text: [u8], first: Int, end: Int) -> Bool {
+  opaque
+
+  0 <= first <= end <= block_count(text.size)
+    and writer.entries.size == end - first
+    and records_before(text, end) == records_before(text, first) + writer.records
+    and every index in 0..end - first {
+      format.is_entry(writer.entries[index], text, first + index, -records_before(text, first).size)
+    }
+}
+
+spec fn are_sections(writers: [Writer], text: [u8], firsts: [Int]) -> Bool {
+  firsts.size == writers.size + 1
+    and firsts[0] == 0
+    and firsts[writers.size] == block_count(text.size)
+    and every k in 0..writers.size { is_section(writers[k], text, firsts[k], firsts[k + 1]) }
+}
+
+proof fn reads_section(writer: Writer, text: [u8], first: Int, end: Int) {
+  require is_section(writer, text, first, end)
+
+  claim 0 <= first <= end <= block_count(text.size) and writer.entries.size == end - first
+  claim records_before(text, end) == records_before(text, first) + writer.records
+  claim records_before(text, first).size % 4 == 0
+  claim every index in 0..end - first {
+    format.is_entry(writer.entries[index], text, first + index, -records_before(text, first).size)
+  }
+
+  unfold is_section(writer, text, first, end)
+  format.records_grow(text, first, end)
+}
+
+proof fn is_whole_section(writer: Writer, text: [u8]) {
+  require writer.is_closed(text)
+
+  claim is_section(writer, text, 0, block_count(text.size))
+
+  prove text[0..text.size] == text
+
+  is_a_section(writer, text, 0, text.size)
+}
+
+proof fn is_a_section(writer: Writer, text: [u8], from: Int, to: Int) {
+  require 0 <= from <= to <= text.size,
+    from % block_size == 0,
+    to % block_size == 0 or to == text.size
+  require writer.is_closed(text[from..to])
+
+  claim is_section(writer, text, from / block_size, block_count(to))
+
+  spec (part, first, count) = (text[from..to], from / block_size, writer.entries.size)
+  unfold has_blocks(writer.entries, writer.records, part)
+  prove count == block_count(to) - first
+  prove every index in 0..count { plain.block(part, index) == plain.block(text, first + index) }
+  format.shares_records(text, part, first, count)
+  prove every index in 0..count {
+    format.is_entry(writer.entries[index], text, first + index, -records_before(text, first).size)
+  } by {
+    format.shares_records(text, part, first, index)
+    prove format.is_entry(writer.entries[index], part, index, 0)
+  }
+
+  unfold is_section(writer, text, first, block_count(to))
+}
+
+proof fn section_has_codes(codes: [u8], text: [u8], from: Int, to: Int) {
+  require 0 <= from <= to <= text.size,
+    from % block_size == 0,
+    to % block_size == 0 or to == text.size
+  require appears_at(codes, codes_of(text[from..to]), 0)
+
+  claim every i in from / 4..room_for(to) { codes[i - from / 4] == codes_of(text)[i] }
+
+  spec own = codes_of(text)[from / 4..room_for(to)]
+  bases.codes_of_part(codes_of(text), own, from / 4)
+  format.are_codes_of(own, text[from..to])
+  prove every i in from / 4..room_for(to) { codes[i - from / 4] == codes_of(text)[i] } by {
+    prove own[i - from / 4] == codes_of(text[from..to])[i - from / 4]
+  }
+}
+
+// The first block of each of `count` sections, and then the number of blocks.
+spec fn first_blocks(size: Int, section_size: Int, count: Int) -> [Int] {
+  opaque
+
+  require count >= 0
+
+  claim result.size == count + 1
+  claim every k in 0..count + 1 {
+    result[k] == if k == count { block_count(size) } else { k * section_size / block_size }
+  }
+
+  range_list(0, count + 1)
+    .map(k => if k == count { block_count(size) } else { k * section_size / block_size })
+}
+
+proof fn section_starts(size: Int, section_size: Int, count: Int, k: Int) {
+  require section_size > 0, section_size % block_size == 0, 0 <= k < count
+  require (count - 1) * section_size < size <= count * section_size
+
+  spec (firsts, from) = (first_blocks(size, section_size, count), k * section_size)
+  claim k <= from / 4
+    and from < size
+    and from % block_size == 0
+    and k * (section_size / 4) == from / 4
+  claim (k + 1) * section_size == from + section_size
+    and (k + 1) * (section_size / 4) == from / 4 + section_size / 4
+  claim firsts[k] == from / block_size
+    and firsts[k + 1] == block_count(min(from + section_size, size))
+
+  spec blocks = section_size / block_size
+  prove from == block_size * (k * blocks)
+  prove k * (section_size / 4) == 8192 * (k * blocks)
+  prove k <= k * blocks
+  prove from <= (count - 1) * section_size
+  prove k + 1 == count or from + section_size <= (count - 1) * section_size
+}
+
+// Says that the bytes are `front`, and then the entries of the blocks from the last down to
+// `first`.
+spec fn has_entries(bytes: [u8], front: [u8], text: [u8], first: Int) -> Bool {
+  count = block_count(text.size)
+  bytes.size == front.size + 8 * (count - first)
+    and first <= count
+    and bytes[..front.size] == front
+    and every index in first..count {
+      format.is_entry(
+        format.entry_at(bytes, front.size + 8 * (count - 1 - index)),
+        text,
+        index,
+        room_for(text.size),
+      )
+    }
+}
+
+proof fn adds_an_entry(
+  before: [u8],
+  bytes: [u8],
+  front: [u8],
+  text: [u8],
+  index: Int,
+  entry: Entry,
+) {
+  require has_entries(before, front, text, index + 1),
+    format.is_entry(entry, text, index, room_for(text.size))
+  require bytes.size == before.size + 8,
+    bytes[..before.size] == before,
+    bytes.load_le64(before.size) == entry.word
+
+  claim has_entries(bytes, front, text, index)
+
+  prove every at in 0..before.size - 7 {
+    format.entry_at(bytes, at) == format.entry_at(before, at)
+  } by {
+    loads_same(bytes, at, before, at)
+  }
+
+  prove format.entry_at(bytes, before.size) == entry
+}
+
+proof fn is_complete(bytes: [u8], front: [u8], text: [u8]) {
+  spec stored = records_before(text, block_count(text.size))
+
+  require has_entries(bytes, front, text, 0),
+    front == codes_of(text) + stored + [runs.past_the_end; padding]
+
+  claim format.is_laid_out(bytes, text, room_for(text.size))
+
+  spec end = room_for(text.size) + stored.size
+  prove appears_at(bytes, front, 0)
+  format.parts_appear(bytes, codes_of(text) + stored, [runs.past_the_end; padding], 0)
+  format.parts_appear(bytes, codes_of(text), stored, 0)
+  prove every i in end..end + 24 { bytes[i] == 0x80 } by { prove bytes[i] == front[i] }
+  unfold format.is_laid_out(bytes, text, room_for(text.size))
+}
