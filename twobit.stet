@@ -4,12 +4,17 @@
 // They always count along the forward strand, even for a region that's read from the opposite one.
 
 pub module
+must only panic explicitly
+
+part src/proofs/twobit
 
 import cpu/simd512
 import ./src/bases
 import ./src/form { Form }
+import ./src/format
 import ./src/letters
 import ./src/packed { Packed, codes_size }
+import ./src/plain
 import ./src/records
 import ./src/region { Region }
 import ./src/short
@@ -23,9 +28,27 @@ import ./src/writer { RegionSource, Source, TextSource, Writer, assemble, batch_
 pub type Strand = letters.Strand
 
 // Packed letters. Two sequences are equal if their texts are.
-pub type Sequence { pub readonly size: Size, form: Form }
+// `contents` is the text, which only claims can read, and which takes no memory.
+pub type Sequence {
+  pub readonly size: Size,
+  form: Form,
+  pub readonly contents: ProofOnly<List<u8>>,
+}
+  // It's kept in the one form that its text has, down to each record's choice of runs or a bitmap.
+  claim @size == @contents.size and @form.holds(@contents)
 
-pub Sequence is Equal
+pub Sequence is Equal {
+  fn equals(self, other: Sequence) -> Bool {
+    claim result == (@contents == other.contents)
+
+    proof if @contents == other.contents { form.has_one_form(@form, other.form, @contents) }
+    proof if @size == other.size and @form == other.form {
+      form.has_one_text(@form, @contents, other.contents)
+    }
+
+    @size == other.size and @form == other.form
+  }
+}
 
 pub Sequence is Shown {
   // Bytes that aren't UTF-8 show as U+FFFD. `unpack` returns them exactly.
@@ -48,35 +71,47 @@ pub type Storage = records.Storage
 
 // Packs a text. Every byte counts as a letter and is kept exactly, so leave out a FASTA file's
 // headers and line breaks.
-pub inline fn pack(text: [u8]) -> Sequence { pack_few(text) else pack_any(text) }
+pub inline fn pack(text: [u8]) -> Sequence {
+  claim result.contents == text
+
+  pack_few(text) else pack_any(text)
+}
 
 // Packs a text without a writer, if it's short and simple enough.
 inline fn pack_few(text: [u8]) -> Sequence? {
+  claim if result is some(packed) { packed.contents == text }
+
   if text.size <= short.most_letters and short.pack(text) is some(codes) {
-    return Sequence { size: text.size, form: Form.of_short(codes) }
+    return short_sequence(text.size, codes, proof_only(text))
   }
 
   if not (0 < text.size <= small.most_letters) { return none }
-  sequence_of(text.size, try small.pack(text))
+  sequence_of(text.size, try small.pack(text), proof_only(text))
 }
 
 fn pack_any(text: [u8]) -> Sequence {
-  sequence_of(text.size, assemble(text.size, TextSource { letters: text }))
+  claim result.contents == text
+
+  sequence_of(text.size, assemble(text.size, TextSource { letters: text }), proof_only(text))
 }
 
 // Returns one letter, or none if the sequence has no such position.
 pub fn Sequence.letter(self, at: Int) -> u8? {
+  claim result == if 0 <= at < @size { some(@contents[at]) } else { none }
+
   if not (0 <= at < @size) { return none }
-  match @form.view(@size) {
-    :short(codes) => short.letter(codes, at)
+  match @form.view(@size, @contents) {
+    :short(codes) => short.letter(codes, at, @contents)
     :packed(source) => source.letter(at)
   }
 }
 
 // Returns the text that the sequence holds.
 pub inline fn Sequence.unpack(self) -> List<u8> {
-  match @form.view(@size) {
-    :short(codes) => short.unpack(codes, @size)
+  claim result == @contents
+
+  match @form.view(@size, @contents) {
+    :short(codes) => short.unpack(codes, @size, @contents)
     :packed(source) => source.unpack(@whole(:forward))
   }
 }
@@ -85,6 +120,7 @@ pub inline fn Sequence.unpack(self) -> List<u8> {
 pub fn Sequence.letters(self, start: Int, end: Int, strand: Strand = :forward) -> List<u8>
     fails BadRegion {
   claim fails == not (0 <= start <= end <= @size)
+  claim if succeeds { result == plain.region(@contents, start, end, strand) }
 
   region = @region(start, end, strand)
   @with_packed(source => source.unpack(region))
@@ -94,50 +130,89 @@ pub fn Sequence.letters(self, start: Int, end: Int, strand: Strand = :forward) -
 pub fn Sequence.extract(self, start: Int, end: Int, strand: Strand = :forward) -> Sequence
     fails BadRegion {
   claim fails == not (0 <= start <= end <= @size)
+  claim if succeeds {
+    result.contents == plain.region(@contents, start, end, strand)
+  }
 
   @extract_region(@region(start, end, strand))
 }
 
 // Returns the whole of the opposite strand, which is the reverse complement.
 pub inline fn Sequence.opposite(self) -> Sequence {
-  match @form.view(@size) {
-    :short(codes) => Sequence { size: @size, form: Form.of_short(short.opposite(codes, @size)) }
+  claim result.contents == plain.opposite(@contents)
+
+  spec wanted = plain.region(@contents, 0, @size, :opposite)
+  prove wanted == plain.opposite(@contents)
+  match @form.view(@size, @contents) {
+    :short(codes) =>
+      short_sequence(@size, short.opposite(codes, @size, @contents), proof_only(wanted))
     :packed(_) => @copy_of(@whole(:opposite))
   }
 }
 
 // Counts the bytes that hold the letters. It leaves out the headers, which are about 12 bytes a
 // block and up to 72 a sequence.
-pub fn Sequence.storage(self) -> Storage { @with_packed(source => source.storage()) }
+pub fn Sequence.storage(self) -> Storage {
+  claim result.bases == (@size + 31) / 32 * 8
+  claim result.runs == plain.marks_size(@contents, plain.block_count(@size), :runs)
+  claim result.bitmaps == plain.marks_size(@contents, plain.block_count(@size), :bitmap)
+
+  @with_packed(source => source.storage())
+}
 
 // Returns the pieces, one after another.
 pub fn join(pieces: [Sequence]) -> Sequence {
+  claim result.contents == pieces.flat_map(piece => piece.contents)
+
   var size: Size = 0, starts = List<Size>()
   starts.reserve_exact(pieces.size)
-  for piece in pieces {
+  for index, piece in pieces {
+    invariant size == joined(pieces, index).size and starts.size == index
+    invariant every k in 0..index { starts[k] == joined(pieces, k).size }
+
     starts.push(size)
-    size += piece.size
+    size = Size.of(size + piece.size) else panic("the pieces have fewer than 2^56 letters in all")
   }
 
-  sequence_of(size, assemble(size, Pieces { pieces, starts }))
+  proof joins_all(pieces)
+  sequence_of(
+    size,
+    assemble(size, Pieces { pieces, starts }),
+    proof_only(joined(pieces, pieces.size)),
+  )
 }
 
 // Each of `starts` is where a piece starts in the whole.
 data Pieces { pieces: [Sequence], starts: [Size] }
 
 Pieces is Source {
-  spec fn is_valid(self) -> Bool { true }
+  spec fn is_valid(self) -> Bool {
+    @starts.size == @pieces.size
+      and every k in 0..@starts.size { @starts[k] == joined(@pieces, k).size }
+  }
 
-  spec fn text(self) -> [u8] { [] }
+  spec fn text(self) -> [u8] { joined(@pieces, @pieces.size) }
 
   inline fn write(self, from: Size, to: Size, edit writer: Writer, edit codes: [u8]) {
-    for index in max(@starts.partition_point(start => start <= from) - 1, 0)..@pieces.size {
+    first = max(@starts.partition_point(start => start <= from) - 1, 0)
+    prove joined(@pieces, first).size <= from
+    prove first == @pieces.size or from <= joined(@pieces, first + 1).size
+    for index in first..@pieces.size {
+      spec done = min(max(joined(@pieces, index).size, from), to)
+
+      invariant writer.is_open(codes) and writer.text() == @text()[from..done]
+      invariant index == first or from <= joined(@pieces, index).size
+
       piece = @pieces[index]
       start = @starts[index]
       if start >= to { break }
 
+      proof has_piece(@pieces, index, @pieces.size)
+
       part = piece.whole(:forward).part(max(from - start, 0), min(to - start, piece.size))
       piece.with_packed(source => writer.add_region(edit codes, source, part))
+      prove plain.region(piece.contents, part.start, part.end, :forward)
+        == @text()[start + part.start..start + part.end]
     }
   }
 }
@@ -148,18 +223,30 @@ pub type Builder {
   writer: Writer = Writer(),
   waiting: Waiting = Waiting(),  // It comes after what the writer has been given.
 }
+  claim @writer.is_open(@codes)
 
-pub fn Builder.new() -> Builder { Builder {} }
+// All that has been added.
+pub spec fn Builder.contents(self) -> [u8] { @writer.text() + @waiting.text() }
+
+pub fn Builder.new() -> Builder {
+  claim result.contents() == []
+
+  Builder {}
+}
 
 // Adds letters, as `pack` reads them. A genome can be added a line at a time, and only a few
 // thousand letters of it are ever held as text.
 pub inline fn Builder.add_text(edit self, text: [u8]) {
+  claim @contents() == (old self).contents() + text
+
   // The next lines probably lie after this one.
   text.prefetch(2 * batch_size)
   if @waiting.size == 0 or not @waiting.try_add(text) { @add_batches(text) }
 }
 
 fn Builder.add_batches(edit self, text: [u8]) {
+  claim @contents() == (old self).contents() + text
+
   var rest = text
   if @waiting.size > 0 {
     rest = text[@waiting.fill_from(text)..]
@@ -178,6 +265,8 @@ fn Builder.add_batches(edit self, text: [u8]) {
 
 // Adds one strand of a whole sequence.
 pub fn Builder.add(edit self, source: Sequence, strand: Strand = :forward) {
+  claim @contents() == (old self).contents() + plain.region(source.contents, 0, source.size, strand)
+
   @copy_region(source, source.whole(strand))
 }
 
@@ -191,17 +280,23 @@ pub fn Builder.add_region(
 ) fails BadRegion {
   claim fails == not (0 <= start <= end <= source.size)
   claim if fails { identical(self, old self) }
+  claim if succeeds {
+    @contents() == (old self).contents() + plain.region(source.contents, start, end, strand)
+  }
 
   @copy_region(source, source.region(start, end, strand))
 }
 
 // Returns all that was added.
 pub fn Builder.finish(take self) -> Sequence {
+  claim result.contents == (old self).contents()
+
   @pack_waiting()
+  spec text = @writer.text()
   size = @writer.size
   (take @writer).finish(edit @codes)
   if @codes.size < large_size { @codes.shrink_to_fit() }
-  sequence_of(size, take @codes)
+  sequence_of(size, take @codes, proof_only(text))
 }
 
 // A list of this many bytes gets fresh pages, so its spare room takes no memory, and it isn't worth
@@ -209,12 +304,19 @@ pub fn Builder.finish(take self) -> Sequence {
 const large_size = 32 << 20
 
 fn Builder.copy_region(edit self, source: Sequence, region: Region) {
+  proved require region.end <= source.size
+
+  claim @contents() == (old self).contents() + source.text_of(region)
+
   if @waiting.size > 0 { @pack_waiting() }
+  proof form.has_a_limit(source.form, source.contents)
   @make_room(region.size())
   source.with_packed(from => @writer.add_region(edit @codes, from, region))
 }
 
 fn Builder.pack_waiting(edit self) {
+  claim @contents() == (old self).contents() and @waiting.size == 0
+
   if @waiting.size == 0 { return }
 
   @make_room(@waiting.size)
@@ -224,20 +326,35 @@ fn Builder.pack_waiting(edit self) {
 
 // The codes grow in steps, and with a margin that lets them be written a vector at a time.
 inline fn Builder.make_room(edit self, count: Size) {
+  proved require count <= 1 << 50
+
+  claim bases.room_for(@writer.size + count) + 64 <= @codes.size
+  claim identical(@writer, old @writer) and identical(@waiting, old @waiting)
+
   needed = codes_size(@writer.size + count) + 64
   if @codes.size < needed { @codes.grow_to(max(needed + min(needed, 4096), 512), 0) }
+  proof @writer.stays_open(old @codes, @codes)
 }
 
 simd fn Sequence.extract_region(self, region: Region) -> Sequence {
+  proved require region.end <= @size
+
+  claim result.contents == @text_of(region)
+
   simd512.enable()
-  if @form.view(@size) is :packed(source) and snippet.copy_of(source, region) is some(copied) {
-    return sequence_of(region.size(), copied)
+  if @form.view(@size, @contents) is :packed(source)
+      and snippet.copy_of(source, region) is some(copied) {
+    return sequence_of(region.size(), copied, proof_only(@text_of(region)))
   }
 
   @copy_of(region)
 }
 
 fn Sequence.copy_of(self, region: Region) -> Sequence {
+  proved require region.end <= @size
+
+  claim result.contents == @text_of(region)
+
   if region.size() <= small.most_letters {
     // So few letters are quicker to unpack and pack again than to set a writer up for.
     var text = [u8(0); small.most_letters]
@@ -247,17 +364,40 @@ fn Sequence.copy_of(self, region: Region) -> Sequence {
 
   bytes = @with_packed(whole => assemble(region.size(), RegionSource { whole, region }))
 
-  sequence_of(region.size(), bytes)
+  sequence_of(region.size(), bytes, proof_only(@text_of(region)))
 }
 
-inline fn sequence_of(size: Size, take bytes: List<u8>) -> Sequence {
-  Sequence { size, form: Form.of_packed(size, bytes) }
+inline fn sequence_of(size: Size, take bytes: List<u8>, contents: ProofOnly<List<u8>>) -> Sequence {
+  proved require size == contents.size, format.is_stored(bytes, contents)
+
+  claim result.contents == contents
+
+  Sequence { size, form: Form.of_packed(size, bytes, contents), contents }
+}
+
+inline fn short_sequence(
+  size: Size,
+  codes: short.Codes,
+  contents: ProofOnly<List<u8>>,
+) -> Sequence {
+  proved require size == contents.size, short.holds(codes, contents)
+
+  claim result.contents == contents
+
+  Sequence { size, form: Form.of_short(codes, contents), contents }
+}
+
+spec fn Sequence.text_of(self, region: Region) -> [u8] {
+  require region.end <= @size
+
+  plain.region(@contents, region.start, region.end, region.strand)
 }
 
 // Lets `use` read a sequence of either form.
 inline fn Sequence.with_packed<T: Owned>(self, use: fn(Packed) -> T) -> T {
-  match @form.view(@size) {
-    :short(codes) => use(Packed { size: @size, bytes: short.widened(codes), text: proof_only([]) })
+  match @form.view(@size, @contents) {
+    :short(codes) =>
+      use(Packed { size: @size, bytes: short.widened(codes, @contents), text: @contents })
     :packed(source) => use(source)
   }
 }

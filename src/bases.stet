@@ -4,6 +4,7 @@ must only panic explicitly
 
 part proofs/bases
 
+import masks
 import cpu/simd512
 import ./bits
 import ./letters { Strand }
@@ -90,6 +91,16 @@ pub inline fn row_at(text: [u8], at: Size) -> Row {
   row
 }
 
+// Returns a bit for each letter of a row that isn't an uppercase base.
+pub inline fn odd_letters(row: Row) -> u64 {
+  claim (result == 0) == every k in 0..row_size { letters.oddness(row[k]) == 0 }
+
+  odd = masks.bitmask_x64(k => letters.oddness(row[k]) != 0)
+  prove every k in 0..row_size { has_bit(odd, k) == (letters.oddness(row[k]) != 0) }
+  prove odd == 0 or has_bit(odd, masks.first_set_bit(odd))
+  odd
+}
+
 // Returns the codes of a row of letters. It packs every letter as if it were a base, so the codes
 // of other letters mean nothing.
 pub inline fn pack_row(text: [u8]) -> [u8; row_size / 4] {
@@ -127,6 +138,20 @@ pub inline fn store_row(edit codes: [u8], byte: Size, text: [u8]) {
   packed = pack_row(text)
   for k, four in packed { codes[byte + k] = four }
   proof replaces_codes(old codes, codes, packed, byte)
+}
+
+// Packs a row of letters onto the end of the codes.
+pub inline fn add_row(edit codes: List<u8>, text: Row) {
+  spec size = 4 * old codes.size
+  claim 4 * codes.size == size + row_size
+  claim every i in 0..size + row_size {
+    code_at(codes, i) == if i < size { code_at(old codes, i) } else { code_of(text[i - size]) }
+  }
+
+  packed = pack_row(text)
+  codes.extend(packed)
+  proof codes_of_part(codes, old codes, 0)
+  proof codes_of_part(codes, packed, old codes.size)
 }
 
 // The multiplication moves each byte's code into the top byte, where they can't collide.
@@ -454,6 +479,7 @@ pub inline fn load_word(codes: [u8], byte: Size) -> u64 {
 pub inline fn store_word(edit codes: [u8], byte: Size, word: u64) {
   require byte + 8 <= codes.size
 
+  claim every i in byte + 8..codes.size { codes[i] == (old codes)[i] }
   claim every i in 0..4 * codes.size {
     code_at(codes, i)
       == if 0 <= i - 4 * byte < 32 { code_in(word, i - 4 * byte) } else { code_at(old codes, i) }
@@ -474,7 +500,10 @@ pub inline fn store_words<n>(edit codes: [u8], byte: Size, words: [u64; n]) {
       }
   }
 
+  claim every i in byte + 8 * n..codes.size { codes[i] == (old codes)[i] }
+
   for k in 0..n {
+    invariant every i in byte + 8 * n..codes.size { codes[i] == (old codes)[i] }
     invariant every i in 0..4 * codes.size {
       code_at(codes, i)
         == if 0 <= i - 4 * byte < 32 * k {

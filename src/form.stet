@@ -1,5 +1,9 @@
 // Where a sequence keeps its letters.
 
+must only panic explicitly
+
+import ./bases
+import ./format
 import ./packed { Packed }
 import ./short
 
@@ -13,23 +17,101 @@ pub type Form = short(u16, u32, u64, u64, u64, u64) | packed(List<u8>)
 // A form as it's read.
 pub type View = short(short.Codes) | packed(Packed)
 
-pub inline fn Form.of_short(codes: short.Codes) -> Form {
+spec fn codes_in(high: u16, low: u32, a: u64, b: u64, c: u64, d: u64) -> short.Codes {
+  [a, b, c, d, (u64(high) << 32) | u64(low)]
+}
+
+// Says that this is the form that a text is kept in.
+pub spec fn Form.holds(self, text: [u8]) -> Bool {
+  opaque
+
+  match self {
+    :short(high, low, a, b, c, d) => short.holds(codes_in(high, low, a, b, c, d), text)
+    :packed(bytes) => not short.fits(text) and format.is_stored(bytes, text)
+  }
+}
+
+pub proof fn has_one_form(a: Form, b: Form, text: [u8]) {
+  require a.holds(text), b.holds(text)
+
+  claim a == b
+
+  unfold a.holds(text)
+  unfold b.holds(text)
+  if a is :packed(first) and b is :packed(second) { format.has_one_layout(first, second, text) }
+  if a is :short(high, low, w, x, y, z) and b is :short(high2, low2, w2, x2, y2, z2) {
+    short.has_one_form(codes_in(high, low, w, x, y, z), codes_in(high2, low2, w2, x2, y2, z2), text)
+    prove (u64(high) << 32) | u64(low) == (u64(high2) << 32) | u64(low2)
+    prove high == high2 and low == low2
+  }
+}
+
+pub proof fn has_a_limit(form: Form, text: [u8]) {
+  require form.holds(text)
+
+  claim text.size <= 1 << 50
+
+  unfold form.holds(text)
+  if form is :packed(bytes) {
+    unfold format.is_laid_out(bytes, text, bases.room_for(text.size))
+  }
+}
+
+// A form can't hold two texts of one size.
+pub proof fn has_one_text(form: Form, a: [u8], b: [u8]) {
+  require form.holds(a), form.holds(b), a.size == b.size
+
+  claim a == b
+
+  unfold form.holds(a)
+  unfold form.holds(b)
+  if form is :packed(bytes) { format.has_one_text(bytes, a, b) }
+  if form is :short(high, low, w, x, y, z) {
+    prove every at in 0..a.size { a[at] == b[at] } by {
+      short.reads_letter(codes_in(high, low, w, x, y, z), a, at)
+      short.reads_letter(codes_in(high, low, w, x, y, z), b, at)
+    }
+  }
+}
+
+pub inline fn Form.of_short(codes: short.Codes, text: ProofOnly<List<u8>>) -> Form {
+  proved require short.holds(codes, text)
+
+  claim result.holds(text)
+
+  proof short.has_one_form(codes, codes, text)
   [a, b, c, d, last] = codes
+  prove codes_in(u16(last >> 32), u32.wrap(last), a, b, c, d) == codes
   :short(u16(last >> 32), u32.wrap(last), a, b, c, d)
 }
 
 // Takes the bytes of a packed sequence of `size` letters.
-pub inline fn Form.of_packed(size: Size, take bytes: List<u8>) -> Form {
-  if short.narrowed(Packed { size, bytes, text: proof_only([]) }) is some(codes) {
-    return Form.of_short(codes)
+pub inline fn Form.of_packed(size: Size, take bytes: List<u8>, text: ProofOnly<List<u8>>) -> Form {
+  proved require size == text.size, format.is_stored(bytes, text)
+
+  claim result.holds(text)
+
+  if short.narrowed(Packed { size, bytes, text }) is some(codes) {
+    return Form.of_short(codes, text)
   }
 
   :packed(bytes)
 }
 
-pub inline fn Form.view(self, size: Size) -> View {
+pub inline fn Form.view(self, size: Size, text: ProofOnly<List<u8>>) -> View {
+  proved require size == text.size, @holds(text)
+
+  claim match result {
+    :short(codes) => short.holds(codes, text)
+    :packed(source) => source.is_valid() and source.text == text
+  }
+
+  proof unfold @holds(text)
   match self {
     :short(high, low, a, b, c, d) => :short([a, b, c, d, (u64(high) << 32) | u64(low)])
-    :packed(bytes) => :packed(Packed { size, bytes, text: proof_only([]) })
+    :packed(bytes) => {
+      proof format.stored_is_readable(bytes, text, bases.room_for(size))
+      :packed(Packed { size, bytes, text })
+    }
   }
 }

@@ -104,21 +104,20 @@ pub inline fn Marks.has(self, at: Offset) -> Bool {
   }
 }
 
+// What becomes of a marked letter: it keeps the bits of `kept`, and gains those of `gained`.
+pub data Change { kept: u8, gained: u8 }
+
+pub inline fn Change.made_to(self, letter: u8) -> u8 { (letter & @kept) | @gained }
+
 // Applies `change` to each marked letter of `text`, which holds one strand of the block's letters
 // from `start` on.
-pub simd fn Marks.apply(
-  self,
-  start: Offset,
-  strand: Strand,
-  edit text: [u8],
-  change: fn(u8) -> u8,
-) {
+pub simd fn Marks.apply(self, start: Offset, strand: Strand, edit text: [u8], change: Change) {
   require start + text.size <= block_size
   proved require @reaches(start + text.size)
 
   claim every k in 0..text.size {
     is_marked = @is_marked(plain.place(start, text.size, strand, k))
-    text[k] == if is_marked { change((old text)[k]) } else { (old text)[k] }
+    text[k] == if is_marked { change.made_to((old text)[k]) } else { (old text)[k] }
   }
 
   simd512.enable()
@@ -130,7 +129,7 @@ pub simd fn Marks.apply(
           passed = rank(own.edges(), plain.place(start, text.size, strand, k))
           text[k]
             == if passed % 2 == 1 and passed < 2 * run {
-              change((old text)[k])
+              change.made_to((old text)[k])
             } else {
               (old text)[k]
             }
@@ -142,10 +141,16 @@ pub simd fn Marks.apply(
         to = min(own.edge(2 * run + 1), end)
         prove every at in start..end { (rank(own.edges(), at) == 2 * run + 1) == (from <= at < to) }
         first = if strand is :forward { from - start } else { end - to }
-        bits.change_range(edit text, first, first + to - from, change)
+        bits.change_range(edit text, first, first + to - from, letter => change.made_to(letter))
       }
     }
-    :bitmap(bitmap) => bits.change_where_set(bitmap, start, strand is :opposite, edit text, change)
+    :bitmap(bitmap) => bits.change_where_set(
+      bitmap,
+      start,
+      strand is :opposite,
+      edit text,
+      letter => change.made_to(letter),
+    )
   }
 }
 

@@ -169,12 +169,13 @@ pub fn Records.apply(self, start: Offset, strand: Strand, edit text: [u8]) {
       return
     }
 
-    if record.letter == lowercase_key {
-      record.marks.apply(start, strand, edit text, base => base | letters.lowercase_bit)
+    change = if record.letter == lowercase_key {
+      marks.Change { kept: 0xff, gained: letters.lowercase_bit }
     } else {
-      letter = strand.reading(record.letter)
-      record.marks.apply(start, strand, edit text, base => with_case_of(base, letter))
+      marks.Change { kept: letters.lowercase_bit, gained: strand.reading(record.letter) }
     }
+
+    record.marks.apply(start, strand, edit text, change)
 
     prove every k in 0..text.size {
       is_applied(text[k], @text[plain.place(start, text.size, strand, k)], strand, rest.key)
@@ -433,8 +434,17 @@ pub simd fn Draft.add_text<rows>(edit self, text: [u8]) {
 
   simd512.enable()
   var scratch = [u8(0); 8 * rows], more_scratch = [u8(0); 8 * rows]
-  edit found = scratch[..bits.byte_size(text.size)]
-  edit unrecorded = more_scratch[..found.size]
+  size = bits.byte_size(text.size)
+  @add_letters(text, edit scratch[..size], edit more_scratch[..size])
+}
+
+// `found` and `unrecorded` are scratch space.
+inline fn Draft.add_letters(edit self, text: [u8], edit found: [u8], edit unrecorded: [u8]) {
+  proved require @is_valid(), 0 < text.size <= @room()
+  proved require found.size == bits.room_for(text.size), unrecorded.size == found.size
+
+  claim @is_valid() and @text == old @text + text
+
   bits.find(text, edit unrecorded, byte => not letters.is_base(byte))
   var from: Size = 0
   spec var done = List<Int>()

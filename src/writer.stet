@@ -119,11 +119,10 @@ pub simd fn Writer.try_add_word(edit self, edit codes: [u8], text: [u8]) -> Bool
   if text.size > 32 or text.size >= @draft.room() { return false }
 
   row = bases.row_at(text, 0)
-  odd = masks.bitmask_x64(k => letters.oddness(row[k]) != 0)
-  if odd != 0 { return false }
+  if bases.odd_letters(row) != 0 { return false }
 
   prove every k in 0..text.size { plain.is_base(text[k]) and not plain.is_lowercase(text[k]) } by {
-    prove not has_bit(odd, k)
+    prove text[k] == row[k]
     letters.oddness_tells(text[k])
   }
 
@@ -254,7 +253,7 @@ inline fn Writer.add_span(edit self, edit codes: [u8], source: Packed, span: Spa
       and plain.is_lowercase(more[i]) == plain.is_lowercase(letter)
       and (code_at(codes, @size + i) == bases.code_of(more[i]) or not plain.is_base(letter))
   } by {
-    reads_a_code(source.text[plain.place(first, span.size, strand, i)], strand)
+    bases.reads_a_code(source.text[plain.place(first, span.size, strand, i)], strand)
   }
 
   proof adds_codes(old codes, codes, @text(), more, @closed.size)

@@ -159,3 +159,30 @@ pub proof fn replaces_codes(before: [u8], codes: [u8], part: [u8], byte: Int) {
       }
   }
 }
+
+pub proof fn reads_a_code(letter: u8, strand: Strand) {
+  spec seen = plain.read_as(letter, strand)
+  claim plain.is_base(seen) == plain.is_base(letter)
+    and plain.is_lowercase(seen) == plain.is_lowercase(letter)
+  claim if plain.is_base(letter) { code_of(seen) == read_code(code_of(letter), strand) }
+
+  plain.keeps_kinds(letter)
+}
+
+pub proof fn words_are_equal(a: u64, b: u64) {
+  require every k in 0..32 { code_in(a, k) == code_in(b, k) }
+
+  claim a == b
+
+  prove every k in 0..32 { (a >> (2 * k)) & 3 == (b >> (2 * k)) & 3 } by {
+    prove code_in(a, k) == code_in(b, k)
+  }
+}
+
+pub proof fn top_is_clear(word: u64) {
+  require every k in 24..32 { code_in(word, k) == 0 }
+
+  claim word < 1 << 48
+
+  prove every k in 24..32 { (word >> (2 * k)) & 3 == 0 } by { prove code_in(word, k) == 0 }
+}

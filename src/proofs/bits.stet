@@ -97,3 +97,13 @@ pub proof fn runs_grow(bits: [u8], from: Int, to: Int) {
     runs_before(bits, from) == runs_before(bits, to)
   }
 }
+
+pub proof fn stored_bits(bits: [u8], at: Int, word: u64) {
+  require has_le64(bits, at, word)
+
+  claim every k in 0..64 { bit(bits, 8 * at + k) == has_bit(word, k) }
+
+  prove bits.load_le64(at) == word
+
+  loaded_bits(bits, at)
+}

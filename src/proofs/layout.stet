@@ -207,24 +207,58 @@ pub proof fn lays_out_one_block(bytes: [u8], text: [u8], first: Int, entry: Entr
   unfold is_laid_out(bytes, text, first)
 }
 
-// A block of nothing but bases has at most one record.
-pub proof fn only_lowercase(text: [u8]) {
+// A block of nothing but bases, with its lowercase as a few runs, is usual all over.
+pub proof fn only_bases(entry: Entry, text: [u8]) {
   require text.size <= block_size, every i in 0..text.size { is_base(text[i]) }
+  require not entry.is_gap(), every eighth in 0..8 { not entry.is_unusual(eighth) }
+  require suits_runs(picture(text, -1), text.size), entry.lowercase_runs() == lowercase_runs(text)
 
-  claim records_from(text, -1) == record(text, -1) and not is_gap(text)
-  claim every eighth in 0..8 {
-    is_spoiled(text, key_limit, eighth) == not suits_runs(picture(text, -1), text.size)
-  }
+  claim records_from(text, -1) == record(text, -1) and describes(entry, text)
 
-  unfold records_from(text, -1)
-  unfold records_from(text, key_limit)
-  skips_records(text, 0, key_limit)
-  skips_spoilers(text, 0, key_limit)
-  prove every eighth in 0..8 {
-    spoils(text, -1, eighth) == not suits_runs(picture(text, -1), text.size)
+  has_two_records(text, 0)
+  skips_spoilers(text, 0, 1)
+  record_is(text, 0)
+  prove every eighth in 0..8 { not is_spoiled(text, key_limit, eighth) } by {
+    prove not spoils(text, -1, eighth)
+    prove not is_spoiled(text, 1, eighth)
   }
 
   prove text.size == 0 or is_base(text[0])
+  prove not entry.is_unusual(0)
+  unfold describes(entry, text)
+}
+
+pub proof fn has_no_lowercase(text: [u8]) {
+  require is_uppercase_bases(text)
+
+  claim lowercase_runs(text) == 0
+
+  bits.runs_grow(picture(text, -1), 0, text.size)
+}
+
+// The only letters besides the bases are those of one key.
+pub proof fn has_two_records(text: [u8], key: Int) {
+  require text.size <= block_size,
+    0 <= key < key_limit,
+    has_none(text, 0, key),
+    has_none(text, key + 1, key_limit)
+
+  claim records_from(text, -1) == record(text, -1) + record(text, key)
+  claim every eighth in 0..8 {
+    is_spoiled(text, key_limit, eighth) == (spoils(text, -1, eighth) or spoils(text, key, eighth))
+  } by {
+    prove is_spoiled(text, 0, eighth) == spoils(text, -1, eighth)
+    prove is_spoiled(text, key + 1, eighth)
+      == (is_spoiled(text, key, eighth) or spoils(text, key, eighth))
+  }
+
+  unfold records_from(text, -1)
+  unfold records_from(text, key)
+  unfold records_from(text, key_limit)
+  skips_records(text, 0, key)
+  skips_records(text, key + 1, key_limit)
+  skips_spoilers(text, 0, key)
+  skips_spoilers(text, key + 1, key_limit)
 }
 
 // Equal texts are stored as equal bytes.
@@ -317,4 +351,95 @@ proof fn block_is_limited(text: [u8], key: Int) {
     record_is(text, key)
     block_is_limited(text, key + 1)
   }
+}
+
+// Different texts of one size are stored as different bytes.
+pub proof fn has_one_text(bytes: [u8], a: [u8], b: [u8]) {
+  require is_stored(bytes, a), is_stored(bytes, b), a.size == b.size
+
+  claim a == b
+
+  prove every at in 0..a.size { a[at] == b[at] } by {
+    spec (index, offset) = (at / block_size, at % block_size)
+    spec start = entry_at(bytes, bytes.size - 8 * (index + 1)).records_start()
+    stored_is_readable(bytes, a, bases.room_for(a.size))
+    stored_is_readable(bytes, b, bases.room_for(b.size))
+    reads_codes(bytes, a)
+    reads_codes(bytes, b)
+    reads_block(bytes, a, index)
+    reads_block(bytes, b, index)
+    have_same_marks(bytes, start, block(a, index), block(b, index), -1, offset)
+    prove block(a, index)[offset] == a[at] and block(b, index)[offset] == b[at]
+    prove stored_code(a, at) == code_at(bytes, at) == stored_code(b, at)
+    letters_are_equal(a[at], b[at])
+  }
+}
+
+proof fn letters_are_equal(a: u8, b: u8) {
+  require every key in -1..key_limit { is_marked(a, key) == is_marked(b, key) }
+  require not is_base(a) or not is_base(b) or code_of(a) == code_of(b)
+
+  claim a == b
+
+  prove is_marked(a, -1) == is_marked(b, -1)
+  prove is_base(a) or is_marked(b, key_of(a))
+  prove is_base(b) or is_marked(a, key_of(b))
+}
+
+proof fn have_same_marks(bytes: [u8], start: Int, a: [u8], b: [u8], from: Int, at: Int) {
+  require has_records(bytes, start, a, from),
+    has_records(bytes, start, b, from),
+    a.size == b.size,
+    0 <= at < a.size
+  require records_from(a, from).size == records_from(b, from).size
+  decreases key_limit - from
+
+  claim every key in from..key_limit { is_marked(a[at], key) == is_marked(b[at], key) }
+
+  records_start_well(a, from)
+  records_start_well(b, from)
+  if not has_none(a, from, key_limit) {
+    spec (key, other) = (next_key(a, from), next_key(b, from))
+    skips_records(a, from, key)
+    skips_records(b, from, other)
+    first_record(bytes, start, a, key)
+    first_record(bytes, start, b, other)
+    prove not (key >= 0 and is_lowercase(letter_for(key)))
+      and not (other >= 0 and is_lowercase(letter_for(other)))
+    prove key == other
+
+    spec (first, second) = (picture(a, key), picture(b, key))
+    spec size = marks.stored(first, a.size).size
+    prove marks.stored(second, b.size).size == size
+    prove marks.stored(first, a.size) == marks.stored(second, b.size) by {
+      prove every i in 0..size {
+        marks.stored(first, a.size)[i] == bytes[start + 4 + i] == marks.stored(second, b.size)[i]
+      }
+    }
+
+    marks.stores_one_picture(first, second, a.size, at)
+    have_same_marks(bytes, start + 4 + size, a, b, key + 1, at)
+  }
+}
+
+// The bytes are `front`, which is all of a block up to its entry, and then that.
+pub proof fn ends_one_block(bytes: [u8], front: [u8], text: [u8], entry: Entry) {
+  spec (first, own) = (bases.room_for(text.size), records_from(text, -1))
+
+  require 0 < text.size <= block_size, front == codes_of(text) + own + [runs.past_the_end; 24]
+  require bytes.size == front.size + 8,
+    bytes[..front.size] == front,
+    bytes.load_le64(front.size) == entry.word
+  require entry.records_start() == first, describes(entry, text)
+
+  claim is_stored(bytes, text)
+
+  prove appears_at(bytes, front, 0)
+  parts_appear(bytes, codes_of(text) + own, [runs.past_the_end; 24], 0)
+  parts_appear(bytes, codes_of(text), own, 0)
+  prove every i in front.size - 24..front.size { bytes[i] == 0x80 } by {
+    prove bytes[i] == front[i]
+  }
+
+  lays_out_one_block(bytes, text, first, entry)
 }

@@ -216,3 +216,48 @@ pub proof fn edges_read_back(bytes: [u8], at: Int, edges: [u16]) {
     prove bytes[at + 2 * i + 1] == bytes_of(edges)[2 * i + 1] == u8.wrap(edges[i] >> 8)
   }
 }
+
+pub proof fn stores_one_picture(a: [u8], b: [u8], size: Int, at: Int) {
+  require 0 <= at < size <= block_size, is_padded(a, size), is_padded(b, size)
+  require suits_runs(a, size) == suits_runs(b, size), stored(a, size) == stored(b, size)
+
+  claim bit(a, at) == bit(b, at)
+
+  if suits_runs(a, size) {
+    edges_are_right(a, size)
+    edges_are_right(b, size)
+    edges_read_back(stored(a, size), 0, edges_of(a, size))
+    edges_read_back(stored(a, size), 0, edges_of(b, size))
+    prove edges_of(a, size) == edges_of(b, size)
+  }
+}
+
+pub proof fn adds_edge_bytes(edges: [u16], edge: u16) {
+  claim bytes_of(edges + [edge]) == bytes_of(edges) + [u8.wrap(edge), u8.wrap(edge >> 8)]
+
+  unfold bytes_of(edges)
+  unfold bytes_of(edges + [edge])
+}
+
+// `word` has the edges from `position` on.
+pub proof fn counts_edges(picture: [u8], position: Int, word: u64) {
+  require position >= 0,
+    every k in 0..64 { has_bit(word, k) == is_edge(picture, false, position + k) }
+
+  claim edges_before(picture, false, 0, position + 64).size
+    == edges_before(picture, false, 0, position).size + word.count_ones()
+
+  bits.counts_ones(word)
+  prove every k in 0..=64 {
+    edges_before(picture, false, 0, position + k).size
+      == edges_before(picture, false, 0, position).size + bits.ones_before(word, k)
+  }
+}
+
+pub proof fn has_all_edges(picture: [u8], size: Int, end: Int) {
+  require is_padded(picture, size), 0 <= size < end
+
+  claim edges_before(picture, false, 0, end) == edges_of(picture, size)
+
+  no_edges_between(picture, false, 0, size + 1, end)
+}

@@ -20,17 +20,6 @@ proof fn allows_both(gathered: u8, added: u8, letter: u8) {
   unfold allows(gathered | letters.oddness(added), letter)
 }
 
-proof fn reads_a_code(letter: u8, strand: Strand) {
-  spec seen = plain.read_as(letter, strand)
-  claim plain.is_base(seen) == plain.is_base(letter)
-    and plain.is_lowercase(seen) == plain.is_lowercase(letter)
-  claim if plain.is_base(letter) {
-    bases.code_of(seen) == bases.read_code(bases.code_of(letter), strand)
-  }
-
-  plain.keeps_kinds(letter)
-}
-
 proof fn adds_codes(before: [u8], codes: [u8], text: [u8], more: [u8], cleared: Int) {
   require has_codes(before, text, cleared),
     cleared <= text.size,
