@@ -72,6 +72,8 @@ pub type Storage = records.Storage
 // Packs a text. Every byte counts as a letter and is kept exactly, so leave out a FASTA file's
 // headers and line breaks.
 pub inline fn pack(text: [u8]) -> Sequence {
+  claim never panics
+  claim terminates
   claim result.contents == text
 
   pack_few(text) else pack_any(text)
@@ -97,6 +99,8 @@ fn pack_any(text: [u8]) -> Sequence {
 
 // Returns one letter, or none if the sequence has no such position.
 pub fn Sequence.letter(self, at: Int) -> u8? {
+  claim never panics
+  claim terminates
   claim result == if 0 <= at < @size { some(@contents[at]) } else { none }
 
   if not (0 <= at < @size) { return none }
@@ -108,6 +112,8 @@ pub fn Sequence.letter(self, at: Int) -> u8? {
 
 // Returns the text that the sequence holds.
 pub inline fn Sequence.unpack(self) -> List<u8> {
+  claim never panics
+  claim terminates
   claim result == @contents
 
   match @form.view(@size, @contents) {
@@ -119,6 +125,8 @@ pub inline fn Sequence.unpack(self) -> List<u8> {
 // Returns the text of a region.
 pub fn Sequence.letters(self, start: Int, end: Int, strand: Strand = :forward) -> List<u8>
     fails BadRegion {
+  claim never panics
+  claim terminates
   claim fails == not (0 <= start <= end <= @size)
   claim if succeeds { result == plain.region(@contents, start, end, strand) }
 
@@ -129,6 +137,8 @@ pub fn Sequence.letters(self, start: Int, end: Int, strand: Strand = :forward) -
 // Returns a region as a sequence of its own, still packed.
 pub fn Sequence.extract(self, start: Int, end: Int, strand: Strand = :forward) -> Sequence
     fails BadRegion {
+  claim never panics
+  claim terminates
   claim fails == not (0 <= start <= end <= @size)
   claim if succeeds {
     result.contents == plain.region(@contents, start, end, strand)
@@ -139,6 +149,8 @@ pub fn Sequence.extract(self, start: Int, end: Int, strand: Strand = :forward) -
 
 // Returns the whole of the opposite strand, which is the reverse complement.
 pub inline fn Sequence.opposite(self) -> Sequence {
+  claim never panics
+  claim terminates
   claim result.contents == plain.opposite(@contents)
 
   spec wanted = plain.region(@contents, 0, @size, :opposite)
@@ -153,6 +165,8 @@ pub inline fn Sequence.opposite(self) -> Sequence {
 // Counts the bytes that hold the letters. It leaves out the headers, which are about 12 bytes a
 // block and up to 72 a sequence.
 pub fn Sequence.storage(self) -> Storage {
+  claim never panics
+  claim terminates
   claim result.bases == (@size + 31) / 32 * 8
   claim result.runs == plain.marks_size(@contents, plain.block_count(@size), :runs)
   claim result.bitmaps == plain.marks_size(@contents, plain.block_count(@size), :bitmap)
@@ -162,6 +176,8 @@ pub fn Sequence.storage(self) -> Storage {
 
 // Returns the pieces, one after another.
 pub fn join(pieces: [Sequence]) -> Sequence {
+  claim never panics except [has_too_many_letters]
+  claim terminates
   claim result.contents == pieces.flat_map(piece => piece.contents)
 
   var size: Size = 0, starts = List<Size>()
@@ -171,25 +187,35 @@ pub fn join(pieces: [Sequence]) -> Sequence {
     invariant every k in 0..index { starts[k] == joined(pieces, k).size }
 
     starts.push(size)
-    size = Size.of(size + piece.size) else panic("the pieces have fewer than 2^56 letters in all")
+    size = Size.of(size + piece.size) else has_too_many_letters()
   }
 
   proof joins_all(pieces)
-  sequence_of(
-    size,
-    assemble(size, Pieces { pieces, starts }),
-    proof_only(joined(pieces, pieces.size)),
-  )
+  join_pieces(size, Pieces { pieces, starts })
+}
+
+fn has_too_many_letters() -> never { panic("the pieces have more than 2^56 letters in all") }
+
+// A claim can't allow a panic in a function that has a parallel loop, so this is apart from `join`.
+fn join_pieces(size: Size, pieces: Pieces) -> Sequence {
+  spec text = joined(pieces.pieces, pieces.pieces.size)
+  proved require pieces.has_starts(), size == text.size
+
+  claim result.contents == text
+
+  sequence_of(size, assemble(size, pieces), proof_only(text))
 }
 
 // Each of `starts` is where a piece starts in the whole.
 data Pieces { pieces: [Sequence], starts: [Size] }
 
+spec fn Pieces.has_starts(self) -> Bool {
+  @starts.size == @pieces.size
+    and every k in 0..@starts.size { @starts[k] == joined(@pieces, k).size }
+}
+
 Pieces is Source {
-  spec fn is_valid(self) -> Bool {
-    @starts.size == @pieces.size
-      and every k in 0..@starts.size { @starts[k] == joined(@pieces, k).size }
-  }
+  spec fn is_valid(self) -> Bool { @has_starts() }
 
   spec fn text(self) -> [u8] { joined(@pieces, @pieces.size) }
 
@@ -237,6 +263,8 @@ pub fn Builder.new() -> Builder {
 // Adds letters, as `pack` reads them. A genome can be added a line at a time, and only a few
 // thousand letters of it are ever held as text.
 pub inline fn Builder.add_text(edit self, text: [u8]) {
+  claim never panics
+  claim terminates
   claim @contents() == (old self).contents() + text
 
   // The next lines probably lie after this one.
@@ -265,6 +293,8 @@ fn Builder.add_batches(edit self, text: [u8]) {
 
 // Adds one strand of a whole sequence.
 pub fn Builder.add(edit self, source: Sequence, strand: Strand = :forward) {
+  claim never panics
+  claim terminates
   claim @contents() == (old self).contents() + plain.region(source.contents, 0, source.size, strand)
 
   @copy_region(source, source.whole(strand))
@@ -278,6 +308,8 @@ pub fn Builder.add_region(
   end: Int,
   strand: Strand = :forward,
 ) fails BadRegion {
+  claim never panics
+  claim terminates
   claim fails == not (0 <= start <= end <= source.size)
   claim if fails { identical(self, old self) }
   claim if succeeds {
@@ -289,6 +321,8 @@ pub fn Builder.add_region(
 
 // Returns all that was added.
 pub fn Builder.finish(take self) -> Sequence {
+  claim never panics
+  claim terminates
   claim result.contents == (old self).contents()
 
   @pack_waiting()

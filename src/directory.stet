@@ -15,7 +15,7 @@ pub const entry_size = 8
 pub data Entry { word: u64 }
 
 // An entry can say that records start anywhere before this.
-pub const start_limit = 1 << 48
+const start_limit = 1 << 48
 
 pub spec fn Entry.is_unusual(self, eighth: Int) -> Bool { has_bit(@word, eighth) }
 
@@ -79,13 +79,11 @@ pub const gap_letter: u8 = 'N'
 
 const gap_summary: u64 = 0x1ff
 
-pub fn Entry.of_gap(records_start: Size) -> Entry {
-  require records_start % 4 == 0, records_start < start_limit
-
-  claim result.records_start() == records_start and result.is_gap()
+pub fn Entry.of_gap() -> Entry {
+  claim result.records_start() == 0 and result.is_gap()
   claim result.is_all_unusual() and result.lowercase_runs() == 1
 
-  Entry { word: gap_summary }.moved_by(records_start)
+  Entry { word: gap_summary }
 }
 
 pub inline fn Entry.is_gap(self) -> Bool { (@word & ((4 << start_shift) - 1)) == gap_summary }

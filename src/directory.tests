@@ -15,7 +15,7 @@ test "a block with more runs than an entry can count is unusual all over" {
 }
 
 test "only a gap's entry says that it's one" {
-  gap = Entry.of_gap(8).moved_by(4)
+  gap = Entry.of_gap().moved_by(8).moved_by(4)
   expect gap.is_gap() and gap.records_start() == 12 and not gap.is_usual_at(each(0..8) * 4096)
   expect not Entry(12, each(0, 1, 257, 1024), each(0, 1, 0xff)).is_gap()
 }

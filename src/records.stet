@@ -513,19 +513,17 @@ fn Draft.find_or_add(edit self, letter: u8) -> Size {
   index
 }
 
-// Appends the block's records to `bytes`, returns its entry for the directory, and leaves the draft
-// empty. The code under each other letter becomes 0, so that equal letters have equal `codes`.
+// Appends the block's records to `bytes`, and leaves the draft empty. The code under each other
+// letter becomes 0, so that equal letters have equal `codes`. Returns the block's entry for the
+// directory, which has yet to be moved to where the records start.
 pub fn Draft.close(edit self, edit codes: [u8], edit bytes: List<u8>) -> Entry {
   spec text = old @text
-  proved require @is_valid(), codes.size == bases.room_for(@size), bytes.size % 4 == 0
+  proved require @is_valid(), codes.size == bases.room_for(@size)
 
   claim @is_valid() and @size == 0
   claim bytes == old bytes + records_from(text, -1)
-  claim result.records_start() == old bytes.size and format.describes(result, text)
+  claim result.records_start() == 0 and format.describes(result, text)
   claim are_cleared(old codes, codes, text, key_limit)
-
-  start = bytes.size
-  if start >= directory.start_limit { panic("a sequence's records take less than 256 TiB") }
 
   write_record(lowercase_key, edit @lowercase, @size, edit bytes, @text, proof_only(-1))
   prove records_from(text, -1) == format.record(text, -1) + records_from(text, 0) by {
@@ -570,7 +568,7 @@ pub fn Draft.close(edit self, edit codes: [u8], edit bytes: List<u8>) -> Entry {
   proof format.skips_records(text, key_after(old @others, @others.size), key_limit)
   proof format.skips_spoilers(text, key_after(old @others, @others.size), key_limit)
   prove records_from(text, key_limit) == [] by { unfold records_from(text, key_limit) }
-  entry = @entry(start, unusual, proof_only(old @others))
+  entry = @entry(unusual, proof_only(old @others))
   @size = 0
   @text = proof_only([])
   @lowercase.clear()
@@ -635,13 +633,8 @@ inline fn close_other(
 }
 
 // Returns the entry of a block whose records have been written.
-inline fn Draft.entry(
-  self,
-  start: Size,
-  unusual: u8,
-  unwritten: ProofOnly<List<OtherDraft>>,
-) -> Entry {
-  proved require start % 4 == 0, start < directory.start_limit, @text.size == @size
+inline fn Draft.entry(self, unusual: u8, unwritten: ProofOnly<List<OtherDraft>>) -> Entry {
+  proved require @text.size == @size
   proved require is_written(@lowercase, @text, -1),
     others_hold(unwritten, @text),
     @others.size == unwritten.size
@@ -654,7 +647,7 @@ inline fn Draft.entry(
     has_bit(unusual, eighth) == format.is_spoiled(@text, key_limit, eighth)
   }
 
-  claim result.records_start() == start and format.describes(result, @text) by {
+  claim result.records_start() == 0 and format.describes(result, @text) by {
     unfold format.describes(result, @text)
   }
 
@@ -664,13 +657,13 @@ inline fn Draft.entry(
   prove is_gap == format.is_gap(@text)
   if is_gap {
     proof format.gap_is_unusual(@text)
-    return Entry.of_gap(start)
+    return Entry.of_gap()
   }
 
   proof marks.edges_are_right(format.picture(@text, -1), @size)
   prove marks.suits_runs(format.picture(@text, -1), @size)
     or every eighth in 0..8 { format.spoils(@text, -1, eighth) }
-  Entry(start, @lowercase.byte_size() / marks.bytes_per_run, unusual)
+  Entry(0, @lowercase.byte_size() / marks.bytes_per_run, unusual)
 }
 
 inline fn Draft.is_all_n(self) -> Bool {

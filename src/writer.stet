@@ -19,12 +19,22 @@ import ./region { Region, Span }
 import ./runs { block_size }
 import ./sections
 
+// A closed block, and where its records start among its writer's.
+data Block { entry: Entry, start: Size }
+
+// Says that this is a text's block `index`, in a writer whose records begin at the text's `first`.
+spec fn Block.is_of(self, text: [u8], index: Int, first: Int) -> Bool {
+  format.describes(@entry, plain.block(text, index))
+    and @entry.records_start() == 0
+    and first + @start == records_before(text, index).size
+}
+
 // Writes codes straight to the place that each call gives it, which has to have room for them. It
 // keeps the directory and the records until `finish`, since they come after the last code.
 pub type Writer {
   pub readonly size: Size = 0,
   draft: records.Draft = records.Draft(),
-  entries: List<Entry> = [],
+  blocks: List<Block> = [],
   records: List<u8> = [],
   closed: ProofOnly<List<u8>> = proof_only([]),  // The text of the blocks before the draft's.
 }
@@ -41,17 +51,17 @@ spec fn Writer.is_sound(self, codes: [u8]) -> Bool {
   @draft.is_valid()
     and @closed.size % block_size == 0
     and @size == @closed.size + @draft.size
-    and has_blocks(@entries, @records, @closed)
+    and has_blocks(@blocks, @records, @closed)
     and has_codes(codes, @text(), @closed.size)
 }
 
-// Says that the entries and the records are those of all of a text's blocks.
-spec fn has_blocks(entries: [Entry], stored: [u8], text: [u8]) -> Bool {
+// Says that these are all of a text's blocks, and their records.
+spec fn has_blocks(blocks: [Block], stored: [u8], text: [u8]) -> Bool {
   opaque
 
-  entries.size == block_count(text.size)
-    and stored == records_before(text, entries.size)
-    and every index in 0..entries.size { format.is_entry(entries[index], text, index, 0) }
+  blocks.size == block_count(text.size)
+    and stored == records_before(text, blocks.size)
+    and every index in 0..blocks.size { blocks[index].is_of(text, index, 0) }
 }
 
 // Says that these are the text's codes. From `cleared` on, only those of bases have to be right.
@@ -66,7 +76,7 @@ spec fn has_codes(codes: [u8], text: [u8], cleared: Int) -> Bool {
 }
 
 spec fn Writer.is_closed(self, text: [u8]) -> Bool {
-  @closed == text and has_blocks(@entries, @records, text)
+  @closed == text and has_blocks(@blocks, @records, text)
 }
 
 pub fn Writer.new() -> Writer {
@@ -277,14 +287,14 @@ fn Writer.close_block(edit self, edit codes: [u8]) {
   claim has_codes(codes, text, text.size)
   claim every i in @size..4 * room_for(@size) { code_at(codes, i) == 0 }
 
-  proof has_whole_records(@entries, @records, @closed)
   start = @size - @draft.size
   edit own = codes[start / 4..codes_size(@size)]
-  entry = @draft.close(edit own, edit @records)
+  records_start = @records.size
+  block = Block { entry: @draft.close(edit own, edit @records), start: records_start }
   spec cleared = own
   proof clears_a_block(old codes, codes, cleared, @closed, old @draft.text)
-  proof closes_a_block(@entries, old @records, @closed, entry, old @draft.text)
-  @entries.push(entry)
+  proof closes_a_block(@blocks, old @records, @closed, block, old @draft.text)
+  @blocks.push(block)
   @closed = proof_only(text)
 }
 
@@ -431,7 +441,7 @@ fn complete(
 
     proof reads_section(writer, text, firsts[k], firsts[k + 1])
     proof format.records_are_limited(text, firsts[k + 1])
-    needed += writer.records.size + entry_size * writer.entries.size
+    needed += writer.records.size + entry_size * writer.blocks.size
   }
 
   bytes.reserve_exact(needed)
@@ -451,16 +461,16 @@ fn complete(
 
     proof reads_section(writer, text, firsts[k], firsts[k + 1])
     records_start -= writer.records.size
-    for index, entry in reverse writer.entries {
+    for index, block in reverse writer.blocks {
       invariant has_entries(bytes, front, text, firsts[k] + index)
 
-      spec (block, before) = (firsts[k] + index, bytes)
-      proof format.records_grow(text, block, block_count(size))
-      prove format.is_entry(entry, text, block, room_for(size) - records_start)
-      moved = entry.moved_by(records_start)
-      proof format.describes_alike(entry, moved, plain.block(text, block))
+      spec (number, before) = (firsts[k] + index, bytes)
+      proof format.records_grow(text, number, block_count(size))
+      prove block.is_of(text, number, records_start - room_for(size))
+      moved = block.entry.moved_by(records_start + block.start)
+      proof format.describes_alike(block.entry, moved, plain.block(text, number))
       bytes.put_le64(moved.word)
-      proof adds_an_entry(before, bytes, front, text, block, moved)
+      proof adds_an_entry(before, bytes, front, text, number, moved)
     }
   }
 

@@ -61,15 +61,6 @@ proof fn has_every_code(codes: [u8], text: [u8]) {
   format.are_codes_of(codes, text)
 }
 
-proof fn has_whole_records(entries: [Entry], stored: [u8], text: [u8]) {
-  require has_blocks(entries, stored, text)
-
-  claim stored.size % 4 == 0
-
-  unfold has_blocks(entries, stored, text)
-  format.records_grow(text, 0, entries.size)
-}
-
 proof fn clears_a_block(before: [u8], codes: [u8], own: [u8], closed: [u8], last: [u8]) {
   spec (text, first) = (closed + last, closed.size / 4)
 
@@ -95,16 +86,18 @@ proof fn clears_a_block(before: [u8], codes: [u8], own: [u8], closed: [u8], last
   unfold has_codes(codes, text, text.size)
 }
 
-proof fn closes_a_block(entries: [Entry], stored: [u8], closed: [u8], entry: Entry, last: [u8]) {
-  require has_blocks(entries, stored, closed),
+proof fn closes_a_block(blocks: [Block], stored: [u8], closed: [u8], block: Block, last: [u8]) {
+  require has_blocks(blocks, stored, closed),
     closed.size % block_size == 0,
     0 < last.size <= block_size
-  require entry.records_start() == stored.size, format.describes(entry, last)
+  require block.start == stored.size,
+    block.entry.records_start() == 0,
+    format.describes(block.entry, last)
 
-  claim has_blocks(entries + [entry], stored + format.records_from(last, -1), closed + last)
+  claim has_blocks(blocks + [block], stored + format.records_from(last, -1), closed + last)
 
-  spec (text, count) = (closed + last, entries.size)
-  unfold has_blocks(entries, stored, closed)
+  spec (text, count) = (closed + last, blocks.size)
+  unfold has_blocks(blocks, stored, closed)
   prove every index in 0..count { plain.block(closed, index) == plain.block(text, 0 + index) }
   prove plain.block(text, count) == last
   format.adds_a_block(text, count)
@@ -114,13 +107,11 @@ proof fn closes_a_block(entries: [Entry], stored: [u8], closed: [u8], entry: Ent
     format.shares_records(text, closed, 0, index)
   }
 
-  prove every index in 0..count + 1 {
-    format.is_entry((entries + [entry])[index], text, index, 0)
-  } by {
-    if index < count { prove format.is_entry(entries[index], closed, index, 0) }
+  prove every index in 0..count + 1 { (blocks + [block])[index].is_of(text, index, 0) } by {
+    if index < count { prove blocks[index].is_of(closed, index, 0) }
   }
 
-  unfold has_blocks(entries + [entry], stored + format.records_from(last, -1), text)
+  unfold has_blocks(blocks + [block], stored + format.records_from(last, -1), text)
 }
 
 // Says that a writer has the records and the entries of the text's blocks from `first` up to `end`.
@@ -128,10 +119,10 @@ spec fn is_section(writer: Writer, text: [u8], first: Int, end: Int) -> Bool {
   opaque
 
   0 <= first <= end <= block_count(text.size)
-    and writer.entries.size == end - first
+    and writer.blocks.size == end - first
     and records_before(text, end) == records_before(text, first) + writer.records
     and every index in 0..end - first {
-      format.is_entry(writer.entries[index], text, first + index, -records_before(text, first).size)
+      writer.blocks[index].is_of(text, first + index, records_before(text, first).size)
     }
 }
 
@@ -145,11 +136,11 @@ spec fn are_sections(writers: [Writer], text: [u8], firsts: [Int]) -> Bool {
 proof fn reads_section(writer: Writer, text: [u8], first: Int, end: Int) {
   require is_section(writer, text, first, end)
 
-  claim 0 <= first <= end <= block_count(text.size) and writer.entries.size == end - first
+  claim 0 <= first <= end <= block_count(text.size) and writer.blocks.size == end - first
   claim records_before(text, end) == records_before(text, first) + writer.records
   claim records_before(text, first).size % 4 == 0
   claim every index in 0..end - first {
-    format.is_entry(writer.entries[index], text, first + index, -records_before(text, first).size)
+    writer.blocks[index].is_of(text, first + index, records_before(text, first).size)
   }
 
   unfold is_section(writer, text, first, end)
@@ -174,16 +165,16 @@ proof fn is_a_section(writer: Writer, text: [u8], from: Int, to: Int) {
 
   claim is_section(writer, text, from / block_size, block_count(to))
 
-  spec (part, first, count) = (text[from..to], from / block_size, writer.entries.size)
-  unfold has_blocks(writer.entries, writer.records, part)
+  spec (part, first, count) = (text[from..to], from / block_size, writer.blocks.size)
+  unfold has_blocks(writer.blocks, writer.records, part)
   prove count == block_count(to) - first
   prove every index in 0..count { plain.block(part, index) == plain.block(text, first + index) }
   format.shares_records(text, part, first, count)
   prove every index in 0..count {
-    format.is_entry(writer.entries[index], text, first + index, -records_before(text, first).size)
+    writer.blocks[index].is_of(text, first + index, records_before(text, first).size)
   } by {
     format.shares_records(text, part, first, index)
-    prove format.is_entry(writer.entries[index], part, index, 0)
+    prove writer.blocks[index].is_of(part, index, 0)
   }
 
   unfold is_section(writer, text, first, block_count(to))

@@ -1,0 +1,54 @@
+// The rules that take several calls to state. They use only what any importer can.
+
+import ./twobit { Builder, Sequence, Strand }
+
+pub proof fn unpacking_gives_the_text_back(text: [u8]) {
+  claim twobit.pack(text).unpack() == text and twobit.pack(text).size == text.size
+}
+
+pub proof fn a_region_matches_the_text(text: [u8], start: Int, end: Int) {
+  require 0 <= start <= end <= text.size
+
+  claim twobit.pack(text).letters(start, end) == text[start..end]
+  claim twobit.pack(text).extract(start, end).unpack() == text[start..end]
+}
+
+// This names the letters again, in case the table in src/plain.stet is wrong.
+pub proof fn the_opposite_strand_pairs_bases(text: [u8], at: Int) {
+  require 0 <= at < text.size
+
+  spec own = text[at]
+  spec across = twobit.pack(text).opposite().unpack()[text.size - 1 - at]
+  claim every k in 0..9 { own != "ACGTNacgt"[k] or across == "TGCANtgca"[k] }
+  claim (across is 'a'..='z') == (own is 'a'..='z')
+}
+
+pub proof fn the_opposite_strand_twice_is_the_sequence(sequence: Sequence) {
+  claim sequence.opposite().opposite() == sequence
+}
+
+pub fn cutting_and_joining_loses_nothing(sequence: Sequence, at: Int) -> Sequence {
+  claim if 0 <= at <= sequence.size { succeeds and result == sequence }
+
+  twobit.join([sequence.extract(0, at), sequence.extract(at, sequence.size)])
+}
+
+pub proof fn only_equal_texts_are_equal(a: [u8], b: [u8]) {
+  claim (twobit.pack(a) == twobit.pack(b)) == (a == b)
+}
+
+pub fn a_builder_joins_in_order(
+  text: [u8],
+  source: Sequence,
+  start: Int,
+  end: Int,
+  strand: Strand,
+) -> List<u8> {
+  claim if succeeds { result == text + source.letters(start, end, strand) + text }
+
+  var builder = Builder()
+  builder.add_text(text)
+  builder.add_region(source, start, end, strand)
+  builder.add_text(text)
+  builder.finish().unpack()
+}
