@@ -32,9 +32,10 @@ fn main() -> u8 {
   [way_name, size_text] = Env.args() else return usage()
   way = Way.all.first_where(way => way_name == way.name) else return usage()
   size = size_text.to_int() else return usage()
-  if not (1000 <= size <= kept_size) { return usage() }
+  if not (100 <= size <= kept_size) { return usage() }
 
-  text = ("ACGT".repeat(150) + "acgt".repeat(100)).repeat(size / 1000).into_bytes()
+  masked = ("ACGT".repeat(150) + "acgt".repeat(100)).repeat(size.ceil_div(1000))
+  text = masked.bytes[..size]
   source = twobit.pack(text)
   before = resident_bytes()
   kept = List.filled_by(kept_size / size, _ => make(way, text, source))

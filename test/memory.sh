@@ -21,6 +21,8 @@ check() {
   done
 }
 
+# A read of 150 bases has 40 bytes of codes, inside a Sequence of 48.
+check 150 125
 check 2000 150
 check 100000 125
 check 18000000 125
