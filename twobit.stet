@@ -154,7 +154,6 @@ pub inline fn Sequence.opposite(self) -> Sequence {
   claim result.contents == plain.opposite(@contents)
 
   spec wanted = plain.region(@contents, 0, @size, :opposite)
-  prove wanted == plain.opposite(@contents)
   match @form.view(@size, @contents) {
     :short(codes) =>
       short_sequence(@size, short.opposite(codes, @size, @contents), proof_only(wanted))
@@ -184,7 +183,6 @@ pub fn join(pieces: [Sequence]) -> Sequence {
   starts.reserve_exact(pieces.size)
   for index, piece in pieces {
     invariant size == joined(pieces, index).size and starts.size == index
-    invariant every k in 0..index { starts[k] == joined(pieces, k).size }
 
     starts.push(size)
     size = Size.of(size + piece.size) else has_too_many_letters()
@@ -221,8 +219,6 @@ Pieces is Source {
 
   inline fn write(self, from: Size, to: Size, edit writer: Writer, edit codes: [u8]) {
     first = max(@starts.partition_point(start => start <= from) - 1, 0)
-    prove joined(@pieces, first).size <= from
-    prove first == @pieces.size or from <= joined(@pieces, first + 1).size
     for index in first..@pieces.size {
       spec done = min(max(joined(@pieces, index).size, from), to)
 
@@ -237,8 +233,6 @@ Pieces is Source {
 
       part = piece.whole(:forward).part(max(from - start, 0), min(to - start, piece.size))
       piece.with_packed(source => writer.add_region(edit codes, source, part))
-      prove plain.region(piece.contents, part.start, part.end, :forward)
-        == @text()[start + part.start..start + part.end]
     }
   }
 }
@@ -343,7 +337,6 @@ fn Builder.copy_region(edit self, source: Sequence, region: Region) {
   claim @contents() == (old self).contents() + source.text_of(region)
 
   if @waiting.size > 0 { @pack_waiting() }
-  proof form.has_a_limit(source.form, source.contents)
   @make_room(region.size())
   source.with_packed(from => @writer.add_region(edit @codes, from, region))
 }
@@ -367,7 +360,6 @@ inline fn Builder.make_room(edit self, count: Size) {
 
   needed = codes_size(@writer.size + count) + 64
   if @codes.size < needed { @codes.grow_to(max(needed + min(needed, 4096), 512), 0) }
-  proof @writer.stays_open(old @codes, @codes)
 }
 
 simd fn Sequence.extract_region(self, region: Region) -> Sequence {
@@ -397,7 +389,6 @@ fn Sequence.copy_of(self, region: Region) -> Sequence {
   }
 
   bytes = @with_packed(whole => assemble(region.size(), RegionSource { whole, region }))
-
   sequence_of(region.size(), bytes, proof_only(@text_of(region)))
 }
 

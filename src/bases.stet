@@ -96,8 +96,6 @@ pub inline fn odd_letters(row: Row) -> u64 {
   claim (result == 0) == every k in 0..row_size { letters.oddness(row[k]) == 0 }
 
   odd = masks.bitmask_x64(k => letters.oddness(row[k]) != 0)
-  prove every k in 0..row_size { has_bit(odd, k) == (letters.oddness(row[k]) != 0) }
-  prove odd == 0 or has_bit(odd, masks.first_set_bit(odd))
   odd
 }
 
@@ -113,10 +111,6 @@ pub inline fn pack_row(text: [u8]) -> [u8; row_size / 4] {
 
     codes[k] = pack_four(text.load_le32(4 * k))
     prove packs_four(codes[k], text, 4 * k) by { four_are_packed(text, 4 * k) }
-  }
-
-  prove every k in 0..row_size { code_at(codes, k) == code_of(text[k]) } by {
-    packed_code(codes, text, k)
   }
 
   codes
@@ -137,7 +131,6 @@ pub inline fn store_row(edit codes: [u8], byte: Size, text: [u8]) {
 
   packed = pack_row(text)
   for k, four in packed { codes[byte + k] = four }
-  proof replaces_codes(old codes, codes, packed, byte)
 }
 
 // Packs a row of letters onto the end of the codes.
@@ -150,8 +143,6 @@ pub inline fn add_row(edit codes: List<u8>, text: Row) {
 
   packed = pack_row(text)
   codes.extend(packed)
-  proof codes_of_part(codes, old codes, 0)
-  proof codes_of_part(codes, packed, old codes.size)
 }
 
 // The multiplication moves each byte's code into the top byte, where they can't collide.
@@ -247,7 +238,6 @@ pub inline fn Reader.row(self, codes: [u8], byte: Size) -> Row {
   for k in 0..32 { loaded[k] = near[k] }
   for k in 0..row_size { row[k] = loaded[Int(@byte_of[k] & 31)] }
   for k in 0..row_size { row[k] = @base(k, row[k]) }
-  prove every k in 0..row_size { row[k] == @base(k, codes[byte + Int(@byte_of[k] & 31)]) }
   prove every strand: Strand {
     every skipped in 0..4 {
       if @is_for(skipped, strand) { is_unpacked(row, codes, 4 * byte + skipped, strand) }
@@ -445,18 +435,6 @@ inline fn transfer_groups<n>(
 
   var moved = done, place = (at + done) / 4
   while moved < end - start and place + 8 * n <= to.size {
-    invariant done <= moved <= end - start + 256
-      and (at + moved) % 32 == 0
-      and 4 * place == at + moved
-    invariant every i in 0..at + moved {
-      code_at(to, i)
-        == if i < at + done {
-          code_at(old to, i)
-        } else {
-          read_code(code_at(from, plain.place(start, end - start, strand, i - at)), strand)
-        }
-    }
-
     source = if strand is :forward { start + moved } else { end - moved - 32 * n }
     if source < 0 or source / 32 * 8 + 8 * n + 8 > from.size { break }
 
@@ -504,14 +482,6 @@ pub inline fn store_words<n>(edit codes: [u8], byte: Size, words: [u64; n]) {
 
   for k in 0..n {
     invariant every i in byte + 8 * n..codes.size { codes[i] == (old codes)[i] }
-    invariant every i in 0..4 * codes.size {
-      code_at(codes, i)
-        == if 0 <= i - 4 * byte < 32 * k {
-          code_among(words, i - 4 * byte)
-        } else {
-          code_at(old codes, i)
-        }
-    }
 
     store_word(edit codes, byte + 8 * k, words[k])
   }
@@ -569,25 +539,12 @@ pub inline fn words_at<n>(codes: [u8], start: Size, strand: Strand) -> [u64; n] 
   proof codes_of_part(codes, near, start / 32 * 8)
   var words = [u64(0); n], ordered = [u64(0); n]
   for k in 0..n {
-    invariant every i in 0..32 * k { code_among(words, i) == code_at(codes, start + i) }
-
     word = joined(load_word(near, 8 * k), load_word(near, 8 * k + 8), start % 32)
-    prove every i in 0..32 { code_in(word, i) == code_at(codes, start + 32 * k + i) }
     words[k] = word
   }
 
   if strand is :forward { return words }
-  for k in 0..n {
-    invariant every i in 0..32 * k {
-      code_among(ordered, i) == read_code(code_at(codes, start + 32 * n - 1 - i), :opposite)
-    }
-
-    prove every i in 0..32 {
-      code_in(words[n - 1 - k], i) == code_among(words, 32 * (n - 1 - k) + i)
-    }
-
-    ordered[k] = opposite_word(words[n - 1 - k])
-  }
+  for k in 0..n { ordered[k] = opposite_word(words[n - 1 - k]) }
 
   ordered
 }
@@ -598,7 +555,6 @@ inline fn word_at(codes: [u8], start: Size) -> u64 {
   claim every k in 0..32 { code_in(result, k) == code_at(codes, start + k) }
 
   words = words_at<1>(codes, start, :forward)
-  prove every k in 0..32 { code_in(words[0], k) == code_among(words, k) }
   words[0]
 }
 

@@ -131,8 +131,6 @@ pub simd fn next_set(bits: [u8], start: Size) -> Size? {
 
   next = start / 8 + 1
   for i, byte in bits[next..] {
-    invariant every k in start..8 * (next + i) { not bit(bits, k) }
-
     if byte != 0 { return 8 * (next + i) + byte.trailing_zeros() }
   }
 
@@ -160,12 +158,8 @@ inline fn fill_in_word(edit bits: [u8], start: Size, width: Width, is_set: Bool)
 
   at = start / 64 * 8
   mask = lowest(width) << (start % 64)
-  prove every k in 0..64 { has_bit(mask, k) == (start % 64 <= k < start % 64 + width) }
   word = word_at(bits, at)
   filled = if is_set { word | mask } else { word & ~mask }
-  prove every k in 0..64 {
-    has_bit(filled, k) == if has_bit(mask, k) { is_set } else { has_bit(word, k) }
-  }
 
   set_word(edit bits, at, filled)
 }
@@ -208,8 +202,6 @@ pub simd fn remove_pairs(edit pairs: [u8], unwanted: [u8]) {
     bit(pairs, i) == (bit(old pairs, i) and not bit(unwanted, i / 2))
   } by {
     bit_in_byte(pairs, i)
-    bit_in_byte(old pairs, i)
-    bit_in_byte(unwanted, i / 2)
     pair_is_cleared((old pairs)[i / 8], unwanted[i / 16], i / 8 % 2, i % 8)
   }
 }
@@ -270,7 +262,6 @@ pub inline fn change_range(edit text: [u8], start: Size, end: Size, change: fn(u
 
   var at = start
   while at + 4 < end and at + 64 <= text.size {
-    invariant start <= at
     invariant every k in 0..text.size {
       text[k] == if start <= k < min(at, end) { change((old text)[k]) } else { (old text)[k] }
     }
@@ -368,20 +359,14 @@ inline fn copy_words(from: [u8], start: Size, is_mirrored: Bool, edit to: [u8]) 
     source = from[start / 8..][..8 * words]
     proof bits_of_part(from, source, start / 8)
     for i in 0..words {
-      invariant has_words(to, from, start, is_mirrored, i)
-
       word = word_at(source, 8 * i)
-      prove every k in 0..64 { has_bit(word, k) == bit(from, start + 64 * i + k) }
       put_word(edit to, i, word, is_mirrored)
     }
   } else {
     source = from[start / 64 * 8..][..8 * words + 8]
     proof bits_of_part(from, source, start / 64 * 8)
     for i in 0..words {
-      invariant has_words(to, from, start, is_mirrored, i)
-
       word = joined(word_at(source, 8 * i), word_at(source, 8 * i + 8), shift)
-      prove every k in 0..64 { has_bit(word, k) == bit(from, start + 64 * i + k) }
       put_word(edit to, i, word, is_mirrored)
     }
   }
@@ -485,9 +470,6 @@ inline fn store(edit bits: [u8], at: Size, value: u64) {
 
   (word, shift) = (word_at(bits, at / 64 * 8), at % 64)
   merged = word | (value <<% shift)
-  prove every k in 0..64 {
-    has_bit(merged, k) == (has_bit(word, k) or has_bit(value, k - shift))
-  }
 
   set_word(edit bits, at / 64 * 8, merged)
 }

@@ -36,24 +36,9 @@ pub proof fn has_one_form(a: Form, b: Form, text: [u8]) {
 
   claim a == b
 
-  unfold a.holds(text)
-  unfold b.holds(text)
   if a is :packed(first) and b is :packed(second) { format.has_one_layout(first, second, text) }
   if a is :short(high, low, w, x, y, z) and b is :short(high2, low2, w2, x2, y2, z2) {
     short.has_one_form(codes_in(high, low, w, x, y, z), codes_in(high2, low2, w2, x2, y2, z2), text)
-    prove (u64(high) << 32) | u64(low) == (u64(high2) << 32) | u64(low2)
-    prove high == high2 and low == low2
-  }
-}
-
-pub proof fn has_a_limit(form: Form, text: [u8]) {
-  require form.holds(text)
-
-  claim text.size <= 1 << 50
-
-  unfold form.holds(text)
-  if form is :packed(bytes) {
-    unfold format.is_laid_out(bytes, text, bases.room_for(text.size))
   }
 }
 
@@ -63,15 +48,7 @@ pub proof fn has_one_text(form: Form, a: [u8], b: [u8]) {
 
   claim a == b
 
-  unfold form.holds(a)
-  unfold form.holds(b)
   if form is :packed(bytes) { format.has_one_text(bytes, a, b) }
-  if form is :short(high, low, w, x, y, z) {
-    prove every at in 0..a.size { a[at] == b[at] } by {
-      short.reads_letter(codes_in(high, low, w, x, y, z), a, at)
-      short.reads_letter(codes_in(high, low, w, x, y, z), b, at)
-    }
-  }
 }
 
 pub inline fn Form.of_short(codes: short.Codes, text: ProofOnly<List<u8>>) -> Form {
@@ -81,7 +58,6 @@ pub inline fn Form.of_short(codes: short.Codes, text: ProofOnly<List<u8>>) -> Fo
 
   proof short.has_one_form(codes, codes, text)
   [a, b, c, d, last] = codes
-  prove codes_in(u16(last >> 32), u32.wrap(last), a, b, c, d) == codes
   :short(u16(last >> 32), u32.wrap(last), a, b, c, d)
 }
 
@@ -106,12 +82,8 @@ pub inline fn Form.view(self, size: Size, text: ProofOnly<List<u8>>) -> View {
     :packed(source) => source.is_valid() and source.text == text
   }
 
-  proof unfold @holds(text)
   match self {
     :short(high, low, a, b, c, d) => :short([a, b, c, d, (u64(high) << 32) | u64(low)])
-    :packed(bytes) => {
-      proof format.stored_is_readable(bytes, text, bases.room_for(size))
-      :packed(Packed { size, bytes, text })
-    }
+    :packed(bytes) => :packed(Packed { size, bytes, text })
   }
 }

@@ -139,7 +139,6 @@ pub simd fn Marks.apply(self, start: Offset, strand: Strand, edit text: [u8], ch
         if from >= end { break }
 
         to = min(own.edge(2 * run + 1), end)
-        prove every at in start..end { (rank(own.edges(), at) == 2 * run + 1) == (from <= at < to) }
         first = if strand is :forward { from - start } else { end - to }
         bits.change_range(edit text, first, first + to - from, letter => change.made_to(letter))
       }
@@ -233,7 +232,6 @@ simd fn Draft.add_to_bitmap(
 
   at = @size
   if @form is :runs(edges) { @form = :bitmap(bitmap_of(edges, at)) }
-  prove @extends(old self, 0)
 
   // A draft that's this long will probably fill its block.
   if at + count >= block_size / 8 and edit @form is :bitmap(bitmap) {
@@ -242,8 +240,6 @@ simd fn Draft.add_to_bitmap(
 
   @grow_to(at + count)
   :bitmap(to) = edit @form else never
-  prove is_padded(to, at + count)
-  prove every i in 0..at + count { bit(to, i) == (old self).has(i) }
   match source {
     :runs(from) => {
       var moved = List<u16>()
@@ -300,7 +296,6 @@ inline fn end_last_run(edit edges: List<u16>, size: Offset) {
   claim every i in size..block_size { not covers(edges, i) }
 
   if edges.size % 2 == 1 { edges.push(u16(size)) }
-  proof runs.longer_runs(old edges, edges, size)
 }
 
 // Says that the form is the smaller one for the picture's marks, and holds just those.
@@ -322,10 +317,7 @@ pub fn Draft.settle(edit self) {
   if edit @form is :runs(edges) {
     end_last_run(edit edges, @size)
     proof runs.runs_are_equal(edges, edges_of(picture, @size), @size)
-    if prefers_runs(edges.size / 2, @size) {
-      proof bits.strings_are_equal(@picture(), picture)
-      return
-    }
+    if prefers_runs(edges.size / 2, @size) { return }
   }
 
   bitmap = match replace(edit @form, :runs([])) {
@@ -380,7 +372,6 @@ pub fn Draft.byte_size(self) -> Size {
 
   claim result == stored(@picture(), @size).size
 
-  proof edges_are_right(@picture(), @size)
   match @form {
     :runs(edges) => 2 * edges.size
     :bitmap(bitmap) => bitmap.size
@@ -403,9 +394,6 @@ pub fn Draft.eighths(self) -> u8 {
 
     start = Int(edges[2 * run])
     more = directory.eighths_of(start, Int(edges[2 * run + 1]) - start)
-    prove every eighth in 0..8 {
-      has_bit(touched | more, eighth) == (has_bit(touched, eighth) or has_bit(more, eighth))
-    }
 
     touched |= more
   }
@@ -425,10 +413,7 @@ pub inline fn Draft.write_to(self, edit bytes: List<u8>) {
   claim bytes == old bytes + stored(@picture(), @size)
 
   match @form {
-    :runs(edges) => {
-      bytes.put_le16s(edges, edge => edge)
-      proof are_bytes_of(bytes[old bytes.size..], edges)
-    }
+    :runs(edges) => { bytes.put_le16s(edges, edge => edge) }
     :bitmap(bitmap) => bytes.extend(bitmap)
   }
 }
@@ -449,24 +434,15 @@ pub fn Draft.clear_pairs(self, edit pairs: [u8]) {
           == (bit(old pairs, i) and not (covers(edges, i / 2) and rank(edges, i / 2) < 2 * run))
       }
 
-      prove every at in 0..4 * pairs.size {
-        (rank(edges, at) == 2 * run + 1) == (edges[2 * run] <= at < edges[2 * run + 1])
-      }
-
       bits.fill(edit pairs, 2 * Int(edges[2 * run]), 2 * Int(edges[2 * run + 1]), false)
     }
     :bitmap(bitmap) => bits.remove_pairs(edit pairs, bitmap)
-  }
-
-  prove every i in 0..8 * pairs.size {
-    bit(pairs, i) == (bit(old pairs, i) and not bit(@picture(), i / 2))
   }
 
   prove every i in 0..4 * pairs.size {
     code_at(pairs, i) == if bit(@picture(), i) { 0 } else { code_at(old pairs, i) }
   } by {
     bases.code_is_two_bits(pairs, i)
-    bases.code_is_two_bits(old pairs, i)
   }
 }
 
@@ -515,28 +491,17 @@ simd fn append_edges(
         }
       }
 
-      spec left = words
       i = first + masks.first_set_bit(words)
       words = masks.clear_first_set_bit(words)
-      prove every index in done..i { is_level(bitmap, index) } by {
-        prove not has_bit(left, index - first)
-      }
 
       proof level_words_add_nothing(bitmap, was_marked, at, done, i)
       previous = if i == 0 { before } else { bits.word_at(bitmap, 8 * i - 8) }
       changes = bits.changes(bits.word_at(bitmap, 8 * i), previous)
       prove has_bit(previous, 63) == if i == 0 { was_marked } else { bit(bitmap, 64 * i - 1) }
-      prove every k in 0..64 {
-        has_bit(changes, k) == is_edge(bitmap, was_marked, 64 * i + k)
-      }
 
       found =
         put_edges(edit edges, found, changes, at, 64 * i, proof_only(old edges), proof_only(bitmap))
       spec done = i + 1
-    }
-
-    prove every index in done..end { is_level(bitmap, index) } by {
-      prove not has_bit(words, index - first)
     }
 
     proof level_words_add_nothing(bitmap, was_marked, at, done, end)
@@ -547,7 +512,6 @@ simd fn append_edges(
   edges.truncate(found)
   proof padding_ends_a_run(old edges, bitmap, at, count)
   if edges.last() == u16(at + count) { edges.pop() }
-  prove edges == old edges + edges_before(bitmap, was_marked, at, count)
   proof edges_go_on(old edges, bitmap, at, count)
 }
 
@@ -637,7 +601,6 @@ inline fn words_to_look_at(bitmap: [u8], first: Size) -> u64 {
     word_is_level(bitmap, first + k)
   }
 
-  prove every k in 0..64 { has_bit(1 | uneven, k) == (k == 0 or has_bit(uneven, k)) }
   1 | uneven
 }
 
@@ -661,13 +624,7 @@ fn draw(edit bitmap: [u8], edges: [u16], size: Offset) {
   }
 
   for run in 0..(edges.size + 1) / 2 {
-    invariant every i in 0..8 * bitmap.size {
-      bit(bitmap, i)
-        == (bit(old bitmap, i) or (i < size and covers(edges, i) and rank(edges, i) < 2 * run))
-    }
-
     (from, to) = (edges[2 * run], edges.get(2 * run + 1) else u16(size))
-    prove every i in 0..size { (rank(edges, i) == 2 * run + 1) == (from <= i < to) }
     bits.fill(edit bitmap, from, to, true)
   }
 }

@@ -74,7 +74,6 @@ pub proof fn Packed.trusts_entry(self, block: Size, start: Int, size: Int) {
         == plain.is_lowercase(@text[at])
   } by {
     format.usual_eighth(entry, text, (at - block * block_size) / 4096)
-    prove text[at - block * block_size] == @text[at]
   }
 }
 
@@ -88,7 +87,6 @@ pub inline fn Packed.entry(self, block: Size) -> Entry {
 
   claim result == format.entry_at(@bytes, @bytes.size - 8 * (block + 1))
 
-  proof format.reads_codes(@bytes, @text)
   Entry { word: @bytes.load_le64(@bytes.size - entry_size * (block + 1)) }
 }
 
@@ -105,7 +103,6 @@ pub inline fn Packed.records(self, block: Size) -> Records {
     @bytes.size - entry_size * block_count(@size) - padding
   }
 
-  proof format.records_of_part(@bytes, @bytes[start..], start, start, plain.block(@text, block), -1)
   Records {
     bytes: @bytes[start..],
     size: end - start,
@@ -145,10 +142,7 @@ pub simd fn Packed.letter(self, at: Size) -> u8 {
   @bytes.prefetch(at / 4)
   @lowercase(entry).prefetch(offset)
   if not entry.is_usual_at(offset) {
-    if entry.is_gap() {
-      proof format.reads_gap(entry, plain.block(@text, at / block_size))
-      return gap_letter
-    }
+    if entry.is_gap() { return gap_letter }
 
     return @records(at / block_size).letter(offset, bases.letter(@bytes, at))
   }
@@ -168,9 +162,7 @@ pub fn Packed.storage(self) -> Storage {
 
   var storage = Storage { bases: codes_size(@size) }
   for block in 0..block_count(@size) {
-    invariant storage.bases == codes_size(@size)
     invariant storage.runs == plain.marks_size(@text, block, :runs)
-    invariant storage.bitmaps == plain.marks_size(@text, block, :bitmap)
     invariant storage.runs + storage.bitmaps <= format.records_before(@text, block).size
 
     proof {
@@ -253,9 +245,6 @@ inline fn Packed.add_usual(
   lowercase = @lowercase(entry)
   if lowercase.edge_count == 0 {
     @add_rows(start, size, strand, none, edit text)
-    prove every k in 0..size { text[k] == wanted[k] } by {
-      records.unpacks_to(@text[plain.place(start, size, strand, k)], strand)
-    }
 
     return
   }
@@ -292,7 +281,6 @@ inline fn Packed.apply_records(self, span: Span, strand: Strand, edit text: [u8]
 
   claim text == plain.region(@text, start, start + span.size, strand)
 
-  proof plain.region_of_block(@text, span.block, span.start, span.size, strand)
   @records(span.block).apply(span.start, strand, edit text)
 }
 
@@ -323,15 +311,8 @@ inline fn Packed.add_rows(
     moved = row_size / 4 * i
     var row =
       reader.row(@bytes, if strand is :forward { first / 4 + moved } else { first / 4 - moved })
-    prove bases.is_unpacked(
-      row,
-      @bytes,
-      if strand is :forward { first + 4 * moved } else { first - 4 * moved },
-      strand,
-    )
     if shade is some(own) { own.lower(row_size * i, edit row) }
     text.extend(row)
-    prove @has_rows(start, size, strand, shade, text)
     if size <= row_size * (i + 1) { break }
   }
 
@@ -361,9 +342,6 @@ fn Packed.unpack_any(self, region: Region) -> List<u8> {
   var text = List.filled(region.size(), u8(0))
   if sections.is_worth_sharing(text.size) {
     text.parallel_chunks(sections.section_size(text.size), (from, edit section) => {
-      invariant every i in 0..min(from, text.size) { text[i] == @text_of(region)[i] }
-
-      proof region.part_has_text(@text, from, from + section.size)
       @fill(region.part(from, from + section.size), edit section)
     })
   } else {
@@ -382,10 +360,7 @@ pub fn Packed.fill(self, region: Region, edit text: [u8]) {
 
   var done: Size = 0
   while done < text.size {
-    invariant done <= text.size and every i in 0..done { text[i] == @text_of(region)[i] }
-
     span = region.next_span(done)
-    proof region.part_has_text(@text, done, done + span.size)
     @fill_span(span, region.strand, edit text[done..][..span.size])
     done += span.size
   }
@@ -400,17 +375,8 @@ inline fn Packed.fill_span(self, span: Span, strand: Strand, edit text: [u8]) {
 
   claim text == plain.region(@text, first, first + span.size, strand)
 
-  proof format.reads_codes(@bytes, @text)
   entry = @entry(span.block)
-  if entry.is_gap() {
-    proof {
-      format.reads_block(@bytes, @text, span.block)
-      format.reads_gap(entry, plain.block(@text, span.block))
-      plain.region_of_block(@text, span.block, span.start, span.size, strand)
-    }
-
-    return text.fill(strand.reading(gap_letter))
-  }
+  if entry.is_gap() { return text.fill(strand.reading(gap_letter)) }
 
   bases.unpack(@bytes, span.block * block_size + span.start, strand, edit text)
   prove every k in 0..text.size {

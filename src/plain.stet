@@ -129,12 +129,3 @@ pub spec fn block(text: [u8], index: Int) -> [u8] {
 pub spec fn marks_size(text: [u8], count: Int, form: Form) -> Int {
   range_list(0, count).sum(index => records_size(block(text, index), key_limit, form))
 }
-
-pub proof fn region_of_block(text: [u8], index: Int, start: Int, size: Int, strand: Strand) {
-  spec first = 32_768 * index + start
-
-  require index >= 0, start >= 0, size >= 0, start + size <= 32_768, first + size <= text.size
-
-  claim region(block(text, index), start, start + size, strand)
-    == region(text, first, first + size, strand)
-}

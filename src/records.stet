@@ -71,7 +71,6 @@ inline fn Records.next(edit self) -> Record? {
 
   spec key = format.next_key(@text, @key)
   spec picture = format.picture(@text, key)
-  spec whole = @bytes
   proof format.skips_records(@text, @key, key)
   proof format.first_record(@bytes, 0, @text, key)
   proof format.record_takes(@text, key)
@@ -79,16 +78,10 @@ inline fn Records.next(edit self) -> Record? {
   prove size == marks.stored(picture, @text.size).size
     and is_bitmap != marks.suits_runs(picture, @text.size)
   body = @bytes[header_size..]
-  proof format.records_of_part(whole, body, header_size, header_size + size, @text, key + 1)
-  prove appears_at(body, marks.stored(picture, @text.size), 0)
   @bytes = body[size..]
-  proof format.records_of_part(body, @bytes, size, size, @text, key + 1)
   @size -= header_size + size
   @key = proof_only(key + 1)
-  if is_bitmap {
-    prove body[..size] == picture
-    return Record { letter, marks: :bitmap(body[..size]) }
-  }
+  if is_bitmap { return Record { letter, marks: :bitmap(body[..size]) } }
 
   own = Runs { bytes: body, offset: 0, edge_count: size / 2 }
   proof format.runs_read_back(own, @text, key)
@@ -118,21 +111,16 @@ pub simd fn Records.letter(self, at: Offset, base: u8) -> u8 {
     invariant rest.is_valid()
       and rest.text == @text
       and is_applied(letter, @text[at], :forward, rest.key)
-    invariant key_of(@text[at]) >= rest.key
     decreases rest.size
 
     spec from = rest.key
-    record = rest.next() else {
-      proof is_finished(letter, @text[at], :forward, from)
-      return letter
-    }
+    record = rest.next() else return letter
 
     proof applies_a_record(letter, @text[at], :forward, from, rest.key - 1)
     is_set = record.marks.has(at)
     if record.letter == lowercase_key {
       letter |= letters.lowercase_bit * u8(Int(is_set))
     } else if is_set {
-      proof is_finished(with_case_of(letter, record.letter), @text[at], :forward, rest.key)
       return with_case_of(letter, record.letter)
     }
   }
@@ -162,8 +150,6 @@ pub fn Records.apply(self, start: Offset, strand: Strand, edit text: [u8]) {
     record = rest.next() else {
       prove every k in 0..text.size {
         text[k] == plain.read_as(@text[plain.place(start, text.size, strand, k)], strand)
-      } by {
-        is_finished(text[k], @text[plain.place(start, text.size, strand, k)], strand, from)
       }
 
       return
@@ -208,7 +194,6 @@ pub fn Records.add_storage_to(self, edit storage: Storage) {
 
   var rest = self
   loop {
-    invariant rest.is_valid() and rest.text == @text and storage.bases == old storage.bases
     invariant storage.runs == old storage.runs + plain.records_size(@text, rest.key, :runs)
     invariant storage.bitmaps == old storage.bitmaps + plain.records_size(@text, rest.key, :bitmap)
     invariant storage.runs + storage.bitmaps + rest.size
@@ -269,6 +254,7 @@ pub simd fn Draft.add(edit self, source: Records, start: Offset, count: Offset, 
   spec more = plain.region(source.text, start, start + count, strand)
   var rest = source
   loop {
+    // The drafts for the records that have been read hold the new letters too, and no others do.
     invariant rest.is_valid()
       and rest.text == source.text
       and @text == old @text
@@ -298,7 +284,6 @@ pub simd fn Draft.add(edit self, source: Records, start: Offset, count: Offset, 
     }
 
     spec found = @others
-    proof if index >= 0 { is_found(@others, index) }
     edit places = if index < 0 { @lowercase } else { @others[index].places }
     spec was = places
     proof can_grow(was, @text, key)
@@ -306,7 +291,6 @@ pub simd fn Draft.add(edit self, source: Records, start: Offset, count: Offset, 
     places.add(record.marks, start, count, strand)
     proof holds_added(was, places, @text, more, key)
     proof if index >= 0 { changes_one_other(found, @others, index) }
-    prove holds(@places(key), @text + more, key)
     prove every other in -1..key_limit {
       other == key
         or (identical(@places(other), before.places(other))
@@ -316,12 +300,6 @@ pub simd fn Draft.add(edit self, source: Records, start: Offset, count: Offset, 
     }
   }
 
-  prove every key in -1..key_limit { holds(@places(key), @text + more, key) } by {
-    reads_keys(key, strand)
-  }
-
-  prove holds(@places(-1), @text + more, -1)
-  prove every key in 0..key_limit { identical(places_of(@others, key), @places(key)) }
   @size += count
   @text = proof_only(@text + more)
 }
@@ -348,14 +326,9 @@ pub inline fn Draft.add_usual(
 
   claim @is_valid() and @text == old @text + more
 
-  proof others_hold_bases(@others, @text, more)
-  proof can_grow(@lowercase, @text, -1)
   if lowercase.edge_count > 0 {
     @lowercase.grow_to(@size)
     @lowercase.add(:runs(lowercase), start, count, strand)
-    proof holds_added(old @lowercase, @lowercase, @text, more, -1)
-  } else {
-    proof holds_unmarked(@lowercase, @text, more, -1)
   }
 
   @size += count
@@ -370,8 +343,6 @@ pub inline fn Draft.add_uppercase(edit self, text: [u8]) {
 
   claim @is_valid() and @text == old @text + text
 
-  proof others_hold_bases(@others, @text, text)
-  proof holds_unmarked(@lowercase, @text, text, -1)
   @size += text.size
   @text = proof_only(@text + text)
 }
@@ -383,7 +354,6 @@ pub inline fn Draft.add_bases(edit self, text: [u8], lowercase: [u8]) {
 
   claim @is_valid() and @text == old @text + text
 
-  proof others_hold_bases(@others, @text, text)
   @add_lowercase(text, lowercase)
 }
 
@@ -418,10 +388,8 @@ inline fn add_found(
 
   claim holds(places, earlier + text, key)
 
-  proof can_grow(places, earlier, key)
   places.grow_to(size)
   places.add_found(found, text.size)
-  proof holds_added(old places, places, earlier, text, key)
 }
 
 // Adds any text of up to `rows` rows. It takes a pass over it for each different letter that it
@@ -468,26 +436,15 @@ inline fn Draft.add_letters(edit self, text: [u8], edit found: [u8], edit unreco
     at = bits.next_set(unrecorded, from) else break
     from = at + 1
     letter = letters.uppercase(text[at])
-    prove key_of(text[at]) == letter and not done.has(letter)
     bits.find(text, edit found, byte => letters.uppercase(byte) == letter)
-    prove every i in 0..text.size { bits.bit(found, i) == (key_of(text[i]) == letter) }
     proof bits.strings_are_equal(found, format.picture(text, letter))
     bits.remove(edit unrecorded, found)
     index = @find_or_add(letter)
-    spec before = @others
-    proof is_found(@others, index)
     add_found(edit @others[index].places, @size, text, found, @text, proof_only(letter))
-    proof changes_one_other(before, @others, index)
     spec done = done + [Int(letter)]
   }
 
-  prove every i in 0..text.size { key_of(text[i]) == key_limit or done.has(key_of(text[i])) } by {
-    prove not bits.bit(unrecorded, i)
-  }
-
-  prove every key in 0..key_limit { holds(places_of(@others, key), @text + text, key) } by {
-    if not done.has(key) { holds_unmarked(places_of(@others, key), @text, text, key) }
-  }
+  prove every i in 0..text.size { key_of(text[i]) == key_limit or done.has(key_of(text[i])) }
 
   bits.find(text, edit found, byte => letters.is_lowercase(byte))
   proof bits.strings_are_equal(found, format.picture(text, -1))
@@ -505,10 +462,7 @@ fn Draft.find_or_add(edit self, letter: u8) -> Size {
   claim identical(self, Draft { ..old self, others: @others })
 
   index = @others.partition_point(other => other.letter < letter)
-  if @others.get(index)?.letter != letter {
-    @others.insert(index, OtherDraft { letter })
-    proof adds_one_other(old @others, @others, index)
-  }
+  if @others.get(index)?.letter != letter { @others.insert(index, OtherDraft { letter }) }
 
   index
 }
@@ -526,33 +480,17 @@ pub fn Draft.close(edit self, edit codes: [u8], edit bytes: List<u8>) -> Entry {
   claim are_cleared(old codes, codes, text, key_limit)
 
   write_record(lowercase_key, edit @lowercase, @size, edit bytes, @text, proof_only(-1))
-  prove records_from(text, -1) == format.record(text, -1) + records_from(text, 0) by {
-    unfold records_from(text, -1)
-  }
 
   var unusual = if @lowercase.is_bitmap() { directory.every_eighth } else { 0 }
   prove every eighth in 0..8 { has_bit(unusual, eighth) == format.spoils(text, -1, eighth) }
   for index in 0..@others.size {
     spec done = key_after(old @others, index)
 
-    invariant @others.size == old @others.size and every i in 0..@others.size {
-      @others[i].letter == (old @others)[i].letter
-        and if i < index {
-          is_written(@others[i].places, text, @others[i].letter)
-        } else {
-          identical(@others[i], (old @others)[i])
-        }
-    }
-
     invariant bytes + records_from(text, done) == old bytes + records_from(text, -1)
     invariant are_cleared(old codes, codes, text, done)
-    invariant every eighth in 0..8 {
-      has_bit(unusual, eighth) == format.is_spoiled(text, done, eighth)
-    }
 
     edit other = @others[index]
     proof none_between(old @others, text, index)
-    proof is_found(old @others, index)
     unusual = close_other(
       edit other,
       @size,
@@ -564,10 +502,8 @@ pub fn Draft.close(edit self, edit codes: [u8], edit bytes: List<u8>) -> Entry {
     )
   }
 
-  proof none_between(old @others, text, @others.size)
   proof format.skips_records(text, key_after(old @others, @others.size), key_limit)
   proof format.skips_spoilers(text, key_after(old @others, @others.size), key_limit)
-  prove records_from(text, key_limit) == [] by { unfold records_from(text, key_limit) }
   entry = @entry(unusual, proof_only(old @others))
   @size = 0
   @text = proof_only([])
@@ -618,18 +554,9 @@ inline fn close_other(
   write_record(other.letter, edit other.places, size, edit bytes, text, proof_only(key))
   proof format.skips_records(text, done, key)
   proof format.skips_spoilers(text, done, key)
-  prove records_from(text, key) == format.record(text, key) + records_from(text, key + 1) by {
-    unfold records_from(text, key)
-  }
 
   other.places.clear_pairs(edit codes)
-  spoiled = other.places.eighths()
-  prove every eighth in 0..8 { has_bit(spoiled, eighth) == format.spoils(text, key, eighth) }
-  prove every eighth in 0..8 {
-    has_bit(unusual | spoiled, eighth) == (has_bit(unusual, eighth) or has_bit(spoiled, eighth))
-  }
-
-  unusual | spoiled
+  unusual | other.places.eighths()
 }
 
 // Returns the entry of a block whose records have been written.
@@ -647,9 +574,7 @@ inline fn Draft.entry(self, unusual: u8, unwritten: ProofOnly<List<OtherDraft>>)
     has_bit(unusual, eighth) == format.is_spoiled(@text, key_limit, eighth)
   }
 
-  claim result.records_start() == 0 and format.describes(result, @text) by {
-    unfold format.describes(result, @text)
-  }
+  claim result.records_start() == 0 and format.describes(result, @text)
 
   proof format.record_is(@text, -1)
   proof finds_a_gap(unwritten, @others, @text)
@@ -675,9 +600,7 @@ inline fn Draft.is_all_n(self) -> Bool {
     == ((any i in 0..@others.size { @others[i].letter == 'N' })
       and every i in 0..block_size { bits.bit(format.picture(@text, 'N'), i) })
 
-  for index, other in @others {
-    invariant every i in 0..index { @others[i].letter != 'N' }
-
+  for other in @others {
     if other.letter == directory.gap_letter { return other.places.is_full() }
   }
 
@@ -699,7 +622,6 @@ simd fn write_record(
 
   claim is_written(places, text, key) and bytes == old bytes + format.record(text, key)
 
-  proof can_grow(places, text, key)
   places.grow_to(size)
   proof bits.strings_are_equal(places.picture(), format.picture(text, key))
   places.settle()
@@ -715,7 +637,6 @@ pub inline fn put_header(letter: u8, is_bitmap: Bool, size: Size, edit bytes: Li
 
   claim bytes == old bytes + format.header(letter, is_bitmap, size)
 
-  proof header_has_bytes(letter, is_bitmap, size)
   bytes.put_le32(header(letter, is_bitmap, size))
 }
 

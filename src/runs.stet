@@ -162,7 +162,6 @@ inline fn Runs.search(self, at: Offset, least: Offset, most: Offset) -> Offset {
 
   var low = least, high = most
   while low < high {
-    invariant least <= low <= rank(@edges(), at) <= high <= most
     decreases high - low
 
     middle = (low + high) / 2
@@ -232,12 +231,8 @@ pub inline fn Runs.shade(self, start: Offset, count: Offset, strand: Strand) -> 
         == ((first + k < rank(@edges(), plain.place(start, count, strand, i)))
           == (strand is :forward))
     }
-  } by {
-    cases k
   }
 
-  prove near.load_le16(2 * 4) < end or every at in 0..end { rank(@edges(), at) <= first + 4 }
-  prove every at in start..end { rank(@edges(), at) >= first }
   Shade { steps, is_complete: near.load_le16(8) >= end }
 }
 
@@ -269,14 +264,8 @@ inline fn lower_between(first: Size, second: Size, edit row: [u8; 64]) {
   }
 
   (from, to) = (step[first..][..64], step[second..][..64])
-  prove every i in 0..step.size {
-    step[i] == if i < shade_size { 0 } else { letters.lowercase_bit }
-  }
 
   for k in 0..64 { row[k] |= from[k] ^ to[k] }
-  prove every k in 0..64 {
-    row[k] == (old row)[k] | (step[first + k] ^ step[second + k])
-  }
 }
 
 pub const few_edges = 8
@@ -325,10 +314,6 @@ pub inline fn Runs.few_in(self, start: Offset, count: Offset, strand: Strand) ->
     mirrored[k] = u16(count) -% cut[Int((last -% u16(k)) % few_edges)]
   }
 
-  prove every k in 0..edge_count { mirrored[k] == count - forward[edge_count - 1 - k] } by {
-    cases k
-  }
-
   proof mirrored_runs(forward, count, mirrored[..edge_count])
   FewRuns { edges: mirrored, edge_count }
 }
@@ -343,9 +328,7 @@ inline fn Runs.count_before(self, first: Size, end: Offset) -> Int {
   near = @window(first, 16)
   past = masks.bitmask_x16(k => near.load_le16(2 * k) >= u16(end))
   spec answer = min(rank(@edges(), end - 1) - first, 16)
-  prove every k in 0..answer { not has_bit(past, k) } by { prove @edges()[first + k] < end }
   prove answer == 16 or has_bit(past, answer)
-  proof counts_trailing_zeros(past, answer)
   past.trailing_zeros()
 }
 
@@ -372,14 +355,11 @@ pub inline fn Runs.append_to(
     covers(edges, i) == covers(@edges(), plain.place(start, count, strand, i - at))
   }
 
-  prove rank(@edges(), start) <= rank(@edges(), start + count - 1)
   match strand {
     :forward => {
       first = @edges_up_to(start)
       begin(edit edges, at, first % 2 == 1)
-      spec begun = edges
       @append_from(first, start + count, at - start, edit edges)
-      proof appended_runs(@edges(), start, count, strand, begun, edges, at)
     }
     :opposite => {
       end = start + count
@@ -388,14 +368,7 @@ pub inline fn Runs.append_to(
       spec begun = edges
       first = @edges_up_to(start)
       edges.reserve(last - first)
-      for index in reverse first..last {
-        invariant edges.size == begun.size + last - index and edges[..begun.size] == begun
-        invariant every k in begun.size..edges.size {
-          edges[k] == at + end - @edges()[last - 1 - (k - begun.size)]
-        }
-
-        edges.push(u16(at + end - @edge(index)))
-      }
+      for index in reverse first..last { edges.push(u16(at + end - @edge(index))) }
 
       proof appended_runs(@edges(), start, count, strand, begun, edges, at)
     }
@@ -411,7 +384,6 @@ inline fn begin(edit edges: List<u16>, at: Offset, is_marked: Bool) {
   size = edges.size + (edges.size + Int(is_marked)) % 2
   edges.push(u16(at))
   edges.truncate(size)
-  proof longer_runs(old edges, edges, at)
 }
 
 // Appends the edges from the index `first` on that come before `end`, each moved by `distance`.
@@ -436,7 +408,6 @@ inline fn Runs.append_from(self, first: Size, end: Offset, distance: Int, edit e
     var moved = [u16(0); 16]
     for k in 0..16 { moved[k] = near.load_le16(2 * k) +% u16.wrap(distance) }
     count = @count_before(next, end)
-    prove every k in 0..count { moved[k] == @edges()[next + k] + distance }
     edges.extend(moved)
     edges.truncate(edges.size - 16 + count)
     if count < 16 { return }

@@ -41,8 +41,6 @@ pub proof fn has_one_form(a: Codes, b: Codes, text: [u8]) {
 
   claim a == b and a[4] < 1 << 48
 
-  unfold holds(a, text)
-  unfold holds(b, text)
   prove every k in 0..word_count { a[k] == b[k] } by {
     prove every i in 0..32 { code_in(a[k], i) == code_in(b[k], i) } by {
       prove code_among(a, 32 * k + i) == code_among(b, 32 * k + i)
@@ -52,16 +50,6 @@ pub proof fn has_one_form(a: Codes, b: Codes, text: [u8]) {
   }
 
   prove every i in 24..32 { code_in(a[4], i) == 0 } by { prove code_among(a, 128 + i) == 0 }
-  bases.top_is_clear(a[4])
-}
-
-pub proof fn reads_letter(codes: Codes, text: [u8], at: Int) {
-  require holds(codes, text), 0 <= at < text.size
-
-  claim bases.base_for(code_among(codes, at), :forward) == text[at]
-
-  unfold holds(codes, text)
-  records.unpacks_to(text[at], :forward)
 }
 
 // Returns none if the text has anything but uppercase bases.
@@ -88,10 +76,7 @@ inline fn words_of(codes: [u8], size: Size, text: ProofOnly<List<u8>>) -> Codes 
 
   var words = [u64(0); word_count]
   for k in 0..word_count {
-    invariant every i in 0..32 * k { code_among(words, i) == stored_code(text, i) }
-
     words[k] = if 32 * k < size { bases.load_word(codes, 8 * k) } else { 0 }
-    prove every i in 0..32 { code_in(words[k], i) == stored_code(text, 32 * k + i) }
   }
 
   words
@@ -110,7 +95,6 @@ simd fn pack_rows(text: [u8], edit codes: [u8; 48]) -> Bool {
   var others: u64 = 0
   prove bases.code_of('A') == 0
   for i in 0..3 {
-    invariant row_size * i <= text.size
     invariant every at in 0..192 {
       code_at(codes, at)
         == if at < min(row_size * i, text.size) { bases.code_of(text[at]) } else { 0 }
@@ -120,22 +104,9 @@ simd fn pack_rows(text: [u8], edit codes: [u8; 48]) -> Bool {
 
     row = bases.row_at(text, row_size * i)
     others |= bases.odd_letters(row)
-    prove (others == 0)
-        == every at in 0..min(row_size * (i + 1), text.size) { letters.oddness(text[at]) == 0 } by {
-      prove every at in row_size * i..min(row_size * (i + 1), text.size) {
-        text[at] == row[at - row_size * i]
-      }
-    }
 
     bases.store_row(edit codes, row_size / 4 * i, row)
     if text.size <= row_size * (i + 1) { break }
-  }
-
-  prove every at in 0..text.size {
-    (letters.oddness(text[at]) == 0)
-      == (plain.is_base(text[at]) and not plain.is_lowercase(text[at]))
-  } by {
-    letters.oddness_tells(text[at])
   }
 
   others == 0
@@ -146,8 +117,6 @@ pub fn letter(codes: Codes, at: ShortSize, text: ProofOnly<List<u8>>) -> u8 {
 
   claim result == text[at]
 
-  proof reads_letter(codes, text, at)
-  prove code_among(codes, at) == Int((codes[at / 32] >> (2 * (at % 32))) & 3)
   letters.bases[Int((codes[at / 32] >> (2 * (at % 32))) & 3)]
 }
 
@@ -159,9 +128,6 @@ pub inline fn opposite(codes: Codes, size: ShortSize, text: ProofOnly<List<u8>>)
   // The words are reversed whole, which puts the unused codes first, and then those are dropped.
   var flipped = [u64(0); 2 * word_count + 1], words = [u64(0); word_count]
   for k, word in codes { flipped[word_count - 1 - k] = bases.opposite_word(word) }
-  prove every k in 0..flipped.size {
-    flipped[k] == if k < word_count { bases.opposite_word(codes[word_count - 1 - k]) } else { 0 }
-  }
 
   prove every i in 0..32 * flipped.size {
     code_among(flipped, i)
@@ -175,9 +141,6 @@ pub inline fn opposite(codes: Codes, size: ShortSize, text: ProofOnly<List<u8>>)
     invariant every i in 0..32 * k { code_among(words, i) == code_among(flipped, unused + i) }
 
     words[k] = bases.joined(flipped[unused / 32 + k], flipped[unused / 32 + k + 1], unused % 32)
-    prove every i in 0..32 {
-      code_in(words[k], i) == code_among(flipped, unused + 32 * k + i)
-    }
   }
 
   spec wanted = plain.region(text, 0, size, :opposite)
@@ -190,7 +153,6 @@ pub inline fn opposite(codes: Codes, size: ShortSize, text: ProofOnly<List<u8>>)
   }
 
   prove every i in 0..160 { code_among(words, i) == stored_code(wanted, i) } by {
-    unfold holds(codes, text)
     if i < size { bases.reads_a_code(text[size - 1 - i], :opposite) }
   }
 
@@ -202,12 +164,7 @@ pub inline fn unpack(codes: Codes, size: ShortSize, text: ProofOnly<List<u8>>) -
 
   claim result == text
 
-  prove every at in 0..size { bases.base_for(code_among(codes, at), :forward) == text[at] } by {
-    reads_letter(codes, text, at)
-  }
-
   [a, b, c, d, e] = codes
-  prove [a, b, c, d, e] == codes
   unpack_words(a, b, c, d, e, size)
 }
 
@@ -221,11 +178,6 @@ simd fn unpack_words(a: u64, b: u64, c: u64, d: u64, e: u64, size: ShortSize) ->
   var text = List<u8>()
   text.reserve_exact((size + 31) / 32 * 32)
   for i, word in [a, b, c, d, e] {
-    invariant text.size == 32 * i
-    invariant every at in 0..text.size {
-      text[at] == bases.base_for(code_among([a, b, c, d, e], at), :forward)
-    }
-
     if size <= 32 * i { break }
     text.extend(bases.unpack_word(word))
   }
@@ -245,9 +197,7 @@ pub inline fn widened(codes: Codes, text: ProofOnly<List<u8>>) -> [u8; widened_s
 
   var bytes = [runs.past_the_end; widened_size]
   bases.store_words<word_count>(edit bytes, 0, codes)
-  proof unfold holds(codes, text)
   proof format.are_codes_of(bytes, text)
-  prove every i in records_start..widened_size { bytes[i] == 0x80 }
   entry = Entry(records_start, 0, 0)
   bytes.store_le64(widened_size - entry_size, entry.word)
   proof if text.size > 0 {
@@ -255,7 +205,6 @@ pub inline fn widened(codes: Codes, text: ProofOnly<List<u8>>) -> [u8; widened_s
     format.only_bases(entry, text)
     format.records_start_well(text, -1)
     format.lays_out_one_block(bytes, text, records_start, entry)
-    format.stored_is_readable(bytes, text, records_start)
   }
 
   bytes
@@ -267,11 +216,7 @@ pub inline fn narrowed(source: packed.Packed) -> Codes? {
 
   claim if result is some(codes) { holds(codes, source.text) } else { not fits(source.text) }
 
-  proof if 0 < source.size <= most_letters {
-    format.needs_records(source.bytes, source.text)
-    format.stored_is_readable(source.bytes, source.text, bases.room_for(source.size))
-    format.reads_codes(source.bytes, source.text)
-  }
+  proof if 0 < source.size <= most_letters { format.needs_records(source.bytes, source.text) }
 
   if source.size > most_letters or source.has_records() { return none }
   words_of(source.bytes, source.size, source.text)

@@ -62,13 +62,9 @@ pub simd fn pack(text: [u8]) -> List<u8>? {
     }
 
     row = bases.row_at(text, row_size * i)
-    prove every at in done..min(done + row_size, text.size) { text[at] == row[at - done] }
     lowercase[i] = masks.bitmask_x64(k => letters.is_lowercase(row[k]))
     others[i] = masks.bitmask_x64(k => not letters.is_base(row[k]))
-    prove every k in 0..row_size { has_bit(lowercase[i], k) == plain.is_lowercase(row[k]) }
-    prove every k in 0..row_size { has_bit(others[i], k) == not plain.is_base(row[k]) }
     bases.add_row(edit bytes, without_others(row, edit least, edit greatest))
-    prove bases.code_of('A') == 0
   }
 
   if least < greatest { return none }
@@ -76,7 +72,6 @@ pub simd fn pack(text: [u8]) -> List<u8>? {
   proof format.are_codes_of(bytes, text)
   proof format.has_two_records(text, greatest)
   bytes.truncate(codes_size(text.size))
-  prove bytes == format.codes_of(text)
   lowercase_runs = add_record(records.lowercase_key, lowercase, text, edit bytes, proof_only(-1))
   other_runs = add_record(greatest, others, text, edit bytes, proof_only(greatest))
   entry = entry_for(text, lowercase_runs, other_runs, proof_only(greatest))
@@ -102,15 +97,6 @@ inline fn without_others(row: bases.Row, edit least: u8, edit greatest: u8) -> b
 
   var kept = [u8(0); row_size]
   for k in 0..row_size {
-    invariant least <= old least and greatest >= old greatest
-    invariant every j in 0..k {
-      if plain.is_base(row[j]) {
-        kept[j] == row[j]
-      } else {
-        kept[j] == 'A' and least <= plain.uppercase(row[j]) <= greatest
-      }
-    }
-
     is_base = letters.is_base(row[k])
     kept[k] = if is_base { row[k] } else { 'A' }
     least = min(least, if is_base { 0xff } else { letters.uppercase(row[k]) })
@@ -147,27 +133,13 @@ inline fn entry_for(
 
   proof marks.edges_are_right(picture(text, key), text.size)
   if lowercase_runs is some(run_count) and other_runs is some(other_count) {
-    prove every eighth in 0..8 {
-      format.is_spoiled(text, plain.key_limit, eighth) == (eighth == 0 and other_count > 0)
-    } by {
-      unfold format.spoils(text, -1, eighth)
-      unfold format.spoils(text, key, eighth)
-    }
-
     unusual = if other_count > 0 { directory.eighths_of(0, text.size) } else { 0 }
-    prove every eighth in 0..8 {
-      has_bit(unusual, eighth) == (eighth == 0 and other_count > 0)
-    }
 
     entry = Entry(codes_size(text.size), run_count, unusual)
-    prove not entry.is_unusual(1)
     return entry
   }
 
-  prove every eighth in 0..8 { format.is_spoiled(text, plain.key_limit, eighth) } by {
-    unfold format.spoils(text, -1, eighth)
-    unfold format.spoils(text, key, eighth)
-  }
+  prove every eighth in 0..8 { format.is_spoiled(text, plain.key_limit, eighth) }
 
   Entry(codes_size(text.size), 0, directory.every_eighth)
 }
@@ -212,7 +184,6 @@ inline fn add_record(
   proof {
     marks.has_all_edges(marked, size, 64 * found.size)
     marks.edges_are_right(marked, size)
-    format.record_is(text, key)
   }
 
   if edge_count == 0 { return 0 }
@@ -223,9 +194,7 @@ inline fn add_record(
     prove every at in 0..8 * marked.size {
       bits.bit(bytes[start..], at) == bits.bit(marked, at)
     } by {
-      prove has_le64(bytes[start..], 8 * (at / 64), found[at / 64])
       bits.stored_bits(bytes[start..], 8 * (at / 64), found[at / 64])
-      prove is_found(found, at) == bits.bit(marked, at)
     }
 
     proof bits.strings_are_equal(bytes[start..], marked)
@@ -239,7 +208,6 @@ inline fn add_record(
 
     var left = changes[i]
     spec var done = 0
-    proof unfold has_edges(changes[i], marked, i)
     while left != 0 {
       invariant 0 <= done <= 64
         and bytes == front + marks.bytes_of(edges_before(marked, false, 0, 64 * i + done))

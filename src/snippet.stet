@@ -81,8 +81,6 @@ inline fn add_tail(
 
   proof marks.edges_are_right(marked, size)
   entry = Entry(codes_size(size), lowercase.edge_count / 2, 0)
-  prove every eighth in 0..8 { not entry.is_unusual(eighth) }
-  prove not entry.is_unusual(0)
   proof format.only_bases(entry, text)
   proof format.record_is(text, -1)
   bytes.extend([runs.past_the_end; tail_size])
@@ -97,11 +95,7 @@ inline fn add_tail(
   spec written = tail
   bytes.truncate(codes_size(size) + records_size + padding + entry_size)
   prove appears_at(bytes, format.codes_of(text), 0)
-  prove every k in 0..records_size + padding + entry_size {
-    bytes[codes_size(size) + k] == written[k]
-  }
 
-  prove every k in codes_size(size)..bytes.size { bytes[k] == written[k - codes_size(size)] }
   proof loads_same(bytes, bytes.size - 8, written, records_size + padding)
   proof format.lays_out_one_block(bytes, text, codes_size(size), entry)
 }
@@ -116,19 +110,9 @@ inline fn write_record(lowercase: FewRuns, edit tail: [u8]) -> Size {
   claim result == if body.size == 0 { 0 } else { header_size + body.size }
   claim tail[..header_size + body.size] == format.header('a', false, body.size) + body
 
-  proof records.header_has_bytes('a', false, body.size)
   tail.store_le32(0, records.header(records.lowercase_key, false, 2 * lowercase.edge_count))
-  for k, edge in lowercase.edges {
-    invariant tail[..header_size] == format.header('a', false, body.size)
-    invariant every j in 0..k { has_le16(tail, header_size + 2 * j, lowercase.edges[j]) }
+  for k, edge in lowercase.edges { tail.store_le16(header_size + 2 * k, edge) }
 
-    tail.store_le16(header_size + 2 * k, edge)
-  }
-
-  proof marks.are_bytes_of(
-    tail[header_size..header_size + body.size],
-    lowercase.edges[..lowercase.edge_count],
-  )
   header_size * min(lowercase.edge_count / 2, 1) + 2 * lowercase.edge_count
 }
 
@@ -152,17 +136,12 @@ inline fn add_codes(source: Packed, start: Size, size: Size, strand: Strand, edi
   add_group<wide_group>(source, start, size, strand, 0, edit bytes)
   var done = 32 * wide_group
   while done < size {
-    invariant 4 * bytes.size == done
-      and done % 32 == 0
-      and are_copied(source, start, size, strand, bytes)
-
     add_group<bases.group_size>(source, start, size, strand, done, edit bytes)
     done += 32 * bases.group_size
   }
 
   spec (text, copied) = (plain.region(source.text, start, start + size, strand), bytes)
   bytes.truncate(codes_size(size))
-  proof bases.codes_of_part(copied, bytes, 0)
   bases.clear_after(edit bytes, size)
   prove every i in 0..size { code_at(bytes, i) == format.stored_code(text, i) } by {
     bases.reads_a_code(source.text[plain.place(start, size, strand, i)], strand)
@@ -192,6 +171,5 @@ inline fn add_group<n>(
   var group = [u8(0); 8 * n]
   bases.store_words<n>(edit group, 0, bases.words_at<n>(source.bytes, from, strand))
   bytes.extend(group)
-  proof bases.codes_of_part(bytes, old bytes, 0)
   proof bases.codes_of_part(bytes, group, old bytes.size)
 }

@@ -83,7 +83,6 @@ pub fn Writer.new() -> Writer {
   claim result.size == 0 and result.text() == []
   claim every codes: List<u8> { result.is_open(codes) }
 
-  proof format.adds_a_block([], 0)
   Writer {}
 }
 
@@ -131,11 +130,6 @@ pub simd fn Writer.try_add_word(edit self, edit codes: [u8], text: [u8]) -> Bool
   row = bases.row_at(text, 0)
   if bases.odd_letters(row) != 0 { return false }
 
-  prove every k in 0..text.size { plain.is_base(text[k]) and not plain.is_lowercase(text[k]) } by {
-    prove text[k] == row[k]
-    letters.oddness_tells(text[k])
-  }
-
   word = bases.load_word(bases.pack_row(row), 0)
   bases.put_word(edit codes, @size, word)
   bases.store_word(edit codes, @size / 32 * 8 + 8, bases.overflow_of(word, @size % 32))
@@ -180,7 +174,6 @@ simd fn Writer.add_batch<rows>(edit self, edit codes: [u8], text: [u8]) {
     bits.set_word(edit lowercase, 8 * i, masks.bitmask_x64(k => (row[k] & lowercase_bit) != 0))
     spec before = oddness
     for k in 0..row_size { oddness[k] |= letters.oddness(row[k]) }
-    prove every k in 0..row_size { oddness[k] == before[k] | letters.oddness(row[k]) }
     prove every at in 0..min(row_size * (i + 1), text.size) {
       allows(oddness[at % row_size], text[at])
     } by {
@@ -189,16 +182,12 @@ simd fn Writer.add_batch<rows>(edit self, edit codes: [u8], text: [u8]) {
   }
 
   bases.transfer(packed, 0, text.size, :forward, edit codes, @size)
-  proof adds_codes(old codes, codes, @text(), text, @closed.size)
   others = masks.bitmask_x64(k => (oddness[k] & ~lowercase_bit) != 0)
   if others != 0 {
     @draft.add_text<rows>(text)
   } else {
     prove every at in 0..text.size {
       plain.is_base(text[at]) and plain.is_lowercase(text[at]) == ((text[at] & lowercase_bit) != 0)
-    } by {
-      prove not has_bit(others, at % row_size)
-      unfold allows(oddness[at % row_size], text[at])
     }
 
     cased = masks.bitmask_x64(k => oddness[k] != 0)
@@ -208,11 +197,6 @@ simd fn Writer.add_batch<rows>(edit self, edit codes: [u8], text: [u8]) {
       proof bits.strings_are_equal(found, format.picture(text, -1))
       @draft.add_bases(text, found)
     } else {
-      prove every at in 0..text.size { not plain.is_lowercase(text[at]) } by {
-        prove not has_bit(cased, at % row_size)
-        unfold allows(oddness[at % row_size], text[at])
-      }
-
       @draft.add_uppercase(text)
     }
   }
@@ -271,7 +255,6 @@ inline fn Writer.add_span(edit self, edit codes: [u8], source: Packed, span: Spa
     proof source.trusts_entry(span.block, span.start, span.size)
     @draft.add_usual(source.lowercase(entry), span.start, span.size, strand, proof_only(more))
   } else {
-    proof plain.region_of_block(source.text, span.block, span.start, span.size, strand)
     @draft.add(source.records(span.block), span.start, span.size, strand)
   }
 
@@ -306,7 +289,6 @@ fn Writer.close(edit self, edit codes: [u8]) {
 
   if @draft.size > 0 {
     bases.clear_after(edit codes, @size)
-    proof adds_codes(old codes, codes, text, [], @closed.size)
     @close_block(edit codes)
   }
 
@@ -321,7 +303,6 @@ pub fn Writer.finish(take self, edit codes: List<u8>) {
   claim format.is_stored(codes, text)
 
   @close(edit codes)
-  proof is_whole_section(self, text)
   complete(edit codes, @size, [self], proof_only(text), proof_only([0, block_count(text.size)]))
 }
 
@@ -359,7 +340,6 @@ pub RegionSource is Source {
   }
 
   inline fn write(self, from: Size, to: Size, edit writer: Writer, edit codes: [u8]) {
-    proof @region.part_has_text(@whole.text, from, to)
     writer.add_region(edit codes, @whole, @region.part(from, to))
   }
 }
@@ -385,12 +365,13 @@ pub inline fn assemble<S: Source>(size: Size, source: S) -> List<u8> {
   var writers = List.filled(size.ceil_div(section_size), Writer())
   spec firsts = first_blocks(size, section_size, writers.size)
   parallel.each_index(writers.size, k => {
+    // Each section so far has the records and the codes that one writer would have given its
+    // blocks.
     invariant every j in 0..k { is_section(writers[j], text, firsts[j], firsts[j + 1]) }
     invariant every i in 0..min(firsts[k] * block_size / 4, room_for(size)) {
       bytes[i] == codes_of(text)[i]
     }
 
-    proof section_starts(size, section_size, writers.size, k)
     edit codes = bytes.chunk_up_to(k, section_size / 4)
     (from, to) = (k * section_size, min((k + 1) * section_size, size))
     writers[k] = write_section(source, from, to, edit codes)
@@ -434,12 +415,10 @@ fn complete(
   bytes.truncate(codes_size(size))
   if size == 0 { return }
 
-  proof format.adds_a_block(text, 0)
   var needed = padding
   for k, writer in writers {
     invariant needed == padding + records_before(text, firsts[k]).size + entry_size * firsts[k]
 
-    proof reads_section(writer, text, firsts[k], firsts[k + 1])
     proof format.records_are_limited(text, firsts[k + 1])
     needed += writer.records.size + entry_size * writer.blocks.size
   }
@@ -462,8 +441,6 @@ fn complete(
     proof reads_section(writer, text, firsts[k], firsts[k + 1])
     records_start -= writer.records.size
     for index, block in reverse writer.blocks {
-      invariant has_entries(bytes, front, text, firsts[k] + index)
-
       spec (number, before) = (firsts[k] + index, bytes)
       proof format.records_grow(text, number, block_count(size))
       prove block.is_of(text, number, records_start - room_for(size))
@@ -473,6 +450,4 @@ fn complete(
       proof adds_an_entry(before, bytes, front, text, number, moved)
     }
   }
-
-  proof is_complete(bytes, front, text)
 }

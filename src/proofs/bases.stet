@@ -25,9 +25,6 @@ pub proof fn code_is_two_bits(codes: [u8], at: Int) {
   require 0 <= at < 4 * codes.size
 
   claim code_at(codes, at) == Int(bits.bit(codes, 2 * at)) + 2 * Int(bits.bit(codes, 2 * at + 1))
-
-  bits.bit_in_byte(codes, 2 * at)
-  bits.bit_in_byte(codes, 2 * at + 1)
 }
 
 spec fn packs_four(four: u8, text: [u8], at: Int) -> Bool {
@@ -40,20 +37,6 @@ proof fn four_are_packed(text: [u8], at: Int) {
   require 0 <= at, at + 4 <= text.size
 
   claim packs_four(pack_four(text.load_le32(at)), text, at)
-
-  spec four = text.load_le32(at)
-  prove every k in 0..4 { u8.wrap(four >> (8 * k)) == text[at + k] }
-  prove every k in 0..4 {
-    code_in(pack_four(four), k) == code_of(u8.wrap(four >> (8 * k)))
-  }
-}
-
-proof fn packed_code(codes: [u8], text: [u8], at: Int) {
-  require 0 <= at < 4 * codes.size, at < text.size, packs_four(codes[at / 4], text, 4 * (at / 4))
-
-  claim code_at(codes, at) == code_of(text[at])
-
-  code_in_byte(codes, at)
 }
 
 proof fn readers_are_right(skipped: Int, strand: Strand) {
@@ -67,24 +50,11 @@ proof fn readers_are_right(skipped: Int, strand: Strand) {
     reader.byte_of[k] == at / 4
       and reader.low[k] == low_half(at % 4)
       and reader.high[k] == high_half(at % 4)
-  } by {
-    cases skipped, strand
   }
 
   prove every code in 0..4 {
     reader.alphabet[code] == base_for(code, strand)
       and reader.alphabet[4 * code] == base_for(code, strand)
-  } by {
-    cases skipped, strand
-  }
-
-  prove every k in 0..row_size {
-    every four: u8 {
-      reader.base(k, four)
-        == base_for(code_in(four, plain.place(skipped, row_size, strand, k) % 4), strand)
-    }
-  } by {
-    halves_pick_a_code(four, plain.place(skipped, row_size, strand, k) % 4)
   }
 }
 
@@ -102,13 +72,6 @@ spec fn high_half(at: Int) -> u8 {
     3 => 12
     else => 0
   }
-}
-
-proof fn halves_pick_a_code(four: u8, at: Int) {
-  require 0 <= at < 4
-
-  claim Int((four & (low_half(at) & 15)) | ((four >> 4) & high_half(at)))
-    == if at % 2 == 0 { code_in(four, at) } else { 4 * code_in(four, at) }
 }
 
 proof fn reader_reads(reader: Reader, skipped: Int, strand: Strand, k: Int, four: u8) {
@@ -133,15 +96,6 @@ proof fn row_is_unpacked(
   }
 
   claim is_unpacked(row, codes, 4 * byte + skipped, strand)
-
-  prove every k in 0..row_size {
-    row[k] == base_for(code_at(codes, plain.place(4 * byte + skipped, row_size, strand, k)), strand)
-  } by {
-    spec at = plain.place(skipped, row_size, strand, k)
-    reader_reads(reader, skipped, strand, k, codes[byte + at / 4])
-    prove Int(reader.byte_of[k] & 31) == at / 4
-    code_in_byte(codes, 4 * byte + at)
-  }
 }
 
 pub proof fn replaces_codes(before: [u8], codes: [u8], part: [u8], byte: Int) {
@@ -165,8 +119,6 @@ pub proof fn reads_a_code(letter: u8, strand: Strand) {
   claim plain.is_base(seen) == plain.is_base(letter)
     and plain.is_lowercase(seen) == plain.is_lowercase(letter)
   claim if plain.is_base(letter) { code_of(seen) == read_code(code_of(letter), strand) }
-
-  plain.keeps_kinds(letter)
 }
 
 pub proof fn words_are_equal(a: u64, b: u64) {
@@ -174,15 +126,5 @@ pub proof fn words_are_equal(a: u64, b: u64) {
 
   claim a == b
 
-  prove every k in 0..32 { (a >> (2 * k)) & 3 == (b >> (2 * k)) & 3 } by {
-    prove code_in(a, k) == code_in(b, k)
-  }
-}
-
-pub proof fn top_is_clear(word: u64) {
-  require every k in 24..32 { code_in(word, k) == 0 }
-
-  claim word < 1 << 48
-
-  prove every k in 24..32 { (word >> (2 * k)) & 3 == 0 } by { prove code_in(word, k) == 0 }
+  prove every k in 0..32 { (a >> (2 * k)) & 3 == (b >> (2 * k)) & 3 }
 }

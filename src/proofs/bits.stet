@@ -10,15 +10,6 @@ pub spec fn ones_before(word: u64, end: Int) -> Int {
   if end <= 0 { 0 } else { ones_before(word, end - 1) + Int(has_bit(word, end - 1)) }
 }
 
-pub proof fn counts_ones(word: u64) {
-  claim word.count_ones() == ones_before(word, 64)
-
-  prove word.count_ones() == range_list(0, 64).count(k => has_bit(word, k))
-  prove every end in 0..=64 {
-    ones_before(word, end) == range_list(0, end).count(k => has_bit(word, k))
-  }
-}
-
 proof fn runs_in_word(bits: [u8], index: Int) {
   require 0 <= index, 8 * index + 8 <= bits.size
 
@@ -26,7 +17,6 @@ proof fn runs_in_word(bits: [u8], index: Int) {
   spec starts = run_starts(bits.load_le64(8 * index), previous)
   claim runs_before(bits, 64 * index + 64) == runs_before(bits, 64 * index) + starts.count_ones()
 
-  counts_ones(starts)
   loaded_bits(bits, 8 * index)
   if index > 0 { loaded_bits(bits, 8 * index - 8) }
   prove every k in 0..64 {
@@ -76,17 +66,8 @@ pub proof fn strings_are_equal(a: [u8], b: [u8]) {
   prove every byte in 0..a.size { a[byte] == b[byte] } by {
     prove every k in 0..8 { has_bit(a[byte], k) == has_bit(b[byte], k) } by {
       bit_in_byte(a, 8 * byte + k)
-      bit_in_byte(b, 8 * byte + k)
     }
-
-    bytes_are_equal(a[byte], b[byte])
   }
-}
-
-proof fn bytes_are_equal(a: u8, b: u8) {
-  require every k in 0..8 { has_bit(a, k) == has_bit(b, k) }
-
-  claim a == b
 }
 
 pub proof fn runs_grow(bits: [u8], from: Int, to: Int) {
@@ -102,8 +83,4 @@ pub proof fn stored_bits(bits: [u8], at: Int, word: u64) {
   require has_le64(bits, at, word)
 
   claim every k in 0..64 { bit(bits, 8 * at + k) == has_bit(word, k) }
-
-  prove bits.load_le64(at) == word
-
-  loaded_bits(bits, at)
 }

@@ -16,8 +16,6 @@ pub proof fn record_is(text: [u8], key: Int) {
     }
 
   marks.edges_are_right(marked, text.size)
-  prove has_none(text, key, key + 1) == every i in 0..text.size { not bit(marked, i) }
-  unfold record(text, key)
 }
 
 // Records that would have no marks can be passed over.
@@ -29,7 +27,6 @@ pub proof fn skips_records(text: [u8], from: Int, to: Int) {
 
   if from < to {
     record_is(text, from)
-    unfold records_from(text, from)
     skips_records(text, from + 1, to)
   }
 }
@@ -45,9 +42,7 @@ pub proof fn skips_spoilers(text: [u8], from: Int, to: Int) {
     every eighth in 0..8 { not spoils(text, key, eighth) }
   } by {
     record_is(text, key)
-    prove has_none(text, key, key + 1)
     prove every i in 0..text.size { not bit(picture(text, key), i) }
-    unfold spoils(text, key, eighth)
   }
 }
 
@@ -77,12 +72,9 @@ pub proof fn records_start_well(text: [u8], key: Int) {
   claim starts_well(records_from(text, key))
   claim (records_from(text, key).size == 0) == has_none(text, key, key_limit)
 
-  unfold records_from(text, key)
   if key < key_limit {
     record_is(text, key)
     records_start_well(text, key + 1)
-    prove has_none(text, key, key_limit)
-      == (has_none(text, key, key + 1) and has_none(text, key + 1, key_limit))
   }
 }
 
@@ -103,10 +95,6 @@ pub proof fn records_are_past_the_end(bytes: [u8], at: Int, text: [u8], key: Int
   claim is_past_the_end(bytes, at) and is_past_the_end(bytes, at + 2)
 
   records_start_well(text, key)
-  if records_from(text, key).size > 0 {
-    prove bytes[at + 1] == records_from(text, key)[1]
-      and bytes[at + 3] == records_from(text, key)[3]
-  }
 }
 
 pub proof fn first_record(bytes: [u8], at: Int, text: [u8], key: Int) {
@@ -122,31 +110,12 @@ pub proof fn first_record(bytes: [u8], at: Int, text: [u8], key: Int) {
   claim appears_at(bytes, body, at + 4) and has_records(bytes, at + 4 + body.size, text, key + 1)
 
   record_is(text, key)
-  spec head = header(letter_for(key), not suits_runs(marked, text.size), body.size)
-  prove records_from(text, key) == record(text, key) + records_from(text, key + 1) by {
-    unfold records_from(text, key)
-  }
-
-  parts_appear(bytes, record(text, key), records_from(text, key + 1), at)
-  parts_appear(bytes, head, body, at)
-  prove bytes[at] == head[0]
-    and bytes[at + 1] == head[1]
-    and bytes[at + 2] == head[2]
-    and bytes[at + 3] == head[3]
 }
 
 pub proof fn parts_appear(bytes: [u8], first: [u8], second: [u8], at: Int) {
   require appears_at(bytes, first + second, at)
 
   claim appears_at(bytes, first, at) and appears_at(bytes, second, at + first.size)
-
-  prove every k in 0..first.size { bytes[at + k] == first[k] } by {
-    prove (first + second)[k] == first[k]
-  }
-
-  prove every k in 0..second.size { bytes[at + first.size + k] == second[k] } by {
-    prove (first + second)[first.size + k] == second[k]
-  }
 }
 
 // `own` is where a record's runs are, and the later records follow it.
@@ -164,16 +133,7 @@ pub proof fn runs_read_back(own: Runs, text: [u8], key: Int) {
 
   marks.edges_are_right(marked, text.size)
   marks.edges_read_back(own.bytes, own.offset, marks.edges_of(marked, text.size))
-  prove own.edges() == marks.edges_of(marked, text.size)
   records_are_past_the_end(own.bytes, own.offset + 2 * own.edge_count, text, key + 1)
-}
-
-pub proof fn records_of_part(whole: [u8], part: [u8], from: Int, at: Int, text: [u8], key: Int) {
-  require has_records(whole, at, text, key), 0 <= from <= at, part == whole[from..]
-
-  claim has_records(part, at - from, text, key)
-
-  prove every k in 0..records_from(text, key).size { part[at - from + k] == whole[at + k] }
 }
 
 pub proof fn gap_is_unusual(text: [u8]) {
@@ -196,14 +156,9 @@ pub proof fn usual_eighth(entry: Entry, text: [u8], eighth: Int) {
     and entry.lowercase_runs() == lowercase_runs(text)
   claim every i in 4096 * eighth..min(4096 * eighth + 4096, text.size) { is_base(text[i]) } by {
     unfold describes(entry, text)
-    if not is_base(text[i]) {
-      prove bit(picture(text, key_of(text[i])), i)
-      prove spoils(text, key_of(text[i]), eighth)
-    }
+    if not is_base(text[i]) { prove spoils(text, key_of(text[i]), eighth) }
   }
 
-  unfold describes(entry, text)
-  if is_gap(text) { gap_is_unusual(text) }
   prove not spoils(text, -1, eighth)
 }
 

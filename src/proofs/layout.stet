@@ -4,23 +4,6 @@ proof fn code_of_byte(text: [u8], byte: Int, k: Int) {
   require 0 <= k < 4
 
   claim bases.code_in(code_byte(text, byte), k) == stored_code(text, 4 * byte + k)
-
-  four_codes(
-    stored_code(text, 4 * byte),
-    stored_code(text, 4 * byte + 1),
-    stored_code(text, 4 * byte + 2),
-    stored_code(text, 4 * byte + 3),
-  )
-  unfold code_byte(text, byte)
-  cases k
-}
-
-proof fn four_codes(a: Int, b: Int, c: Int, d: Int) {
-  require 0 <= a < 4, 0 <= b < 4, 0 <= c < 4, 0 <= d < 4
-
-  spec byte = as_byte(a + 4 * b + 16 * c + 64 * d)
-  claim bases.code_in(byte, 0) == a and bases.code_in(byte, 1) == b
-  claim bases.code_in(byte, 2) == c and bases.code_in(byte, 3) == d
 }
 
 pub proof fn are_codes_of(codes: [u8], text: [u8]) {
@@ -28,26 +11,6 @@ pub proof fn are_codes_of(codes: [u8], text: [u8]) {
   require every i in 0..4 * bases.room_for(text.size) { code_at(codes, i) == stored_code(text, i) }
 
   claim appears_at(codes, codes_of(text), 0)
-
-  prove every byte in 0..bases.room_for(text.size) { codes[byte] == codes_of(text)[byte] } by {
-    prove every k in 0..4 {
-      bases.code_in(codes[byte], k) == bases.code_in(codes_of(text)[byte], k)
-    } by {
-      bases.code_in_byte(codes, 4 * byte + k)
-      bases.code_in_byte(codes_of(text), 4 * byte + k)
-    }
-
-    bytes_are_equal(codes[byte], codes_of(text)[byte])
-  }
-}
-
-proof fn bytes_are_equal(a: u8, b: u8) {
-  require every k in 0..4 { bases.code_in(a, k) == bases.code_in(b, k) }
-
-  claim a == b
-
-  prove bases.code_in(a, 0) == bases.code_in(b, 0) and bases.code_in(a, 1) == bases.code_in(b, 1)
-  prove bases.code_in(a, 2) == bases.code_in(b, 2) and bases.code_in(a, 3) == bases.code_in(b, 3)
 }
 
 pub proof fn adds_a_block(text: [u8], count: Int) {
@@ -56,9 +19,6 @@ pub proof fn adds_a_block(text: [u8], count: Int) {
   claim records_before(text, count + 1)
     == records_before(text, count) + records_from(block(text, count), -1)
   claim records_before(text, 0) == []
-
-  unfold records_before(text, count + 1)
-  unfold records_before(text, 0)
 }
 
 // What follows the records of the blocks before `from`, up to those of `to`.
@@ -81,7 +41,6 @@ proof fn splits_records(text: [u8], from: Int, to: Int) {
 
   if from < to {
     splits_records(text, from, to - 1)
-    adds_a_block(text, to - 1)
     records_start_well(block(text, to - 1), -1)
   }
 }
@@ -92,8 +51,6 @@ pub proof fn records_grow(text: [u8], from: Int, to: Int) {
   claim records_before(text, from).size <= records_before(text, to).size
   claim records_before(text, from).size % 4 == 0 and records_before(text, to).size % 4 == 0
 
-  adds_a_block(text, 0)
-  splits_records(text, 0, from)
   splits_records(text, from, to)
 }
 
@@ -102,10 +59,6 @@ pub proof fn reads_codes(bytes: [u8], text: [u8]) {
 
   claim bases.room_for(text.size) + 24 + 8 * block_count(text.size) <= bytes.size
   claim every i in 0..4 * bases.room_for(text.size) { code_at(bytes, i) == stored_code(text, i) }
-
-  spec count = block_count(text.size)
-  unfold is_laid_out(bytes, text, bytes.size - 8 * count - 24 - records_before(text, count).size)
-  bases.codes_of_part(bytes, codes_of(text), 0)
 }
 
 pub proof fn reads_block(bytes: [u8], text: [u8], index: Int) {
@@ -122,30 +75,7 @@ pub proof fn reads_block(bytes: [u8], text: [u8], index: Int) {
       bytes.size - 8 * count - 24
     }
 
-  spec first = bytes.size - 8 * count - 24 - records_before(text, count).size
-  spec later = records_between(text, index + 1, count)
-  spec end = first + records_before(text, index + 1).size
-  unfold is_laid_out(bytes, text, first)
-  prove is_entry(entry, text, index, first)
-  if index + 1 < count {
-    prove is_entry(entry_at(bytes, bytes.size - 8 * (index + 1 + 1)), text, index + 1, first)
-  }
-
-  adds_a_block(text, index)
   splits_records(text, index + 1, count)
-  parts_appear(bytes, records_before(text, index + 1), later, first)
-  parts_appear(bytes, records_before(text, index), records_from(block(text, index), -1), first)
-  if later.size > 0 {
-    prove bytes[end + 1] == later[1] and bytes[end + 3] == later[3]
-  }
-
-  prove is_past_the_end(bytes, end) and is_past_the_end(bytes, end + 2)
-}
-
-pub proof fn reads_gap(entry: Entry, text: [u8]) {
-  require describes(entry, text), entry.is_gap()
-
-  claim is_gap(text)
 }
 
 // `own` is where an entry says that the lowercase runs of a block are, which is usual somewhere.
@@ -158,11 +88,6 @@ pub proof fn reads_lowercase(own: Runs, at: Int, text: [u8]) {
 
   record_is(text, -1)
   marks.edges_are_right(picture(text, -1), text.size)
-  if own.edge_count == 0 {
-    skips_records(text, -1, 0)
-  } else {
-    first_record(own.bytes, at, text, -1)
-  }
 
   runs_read_back(own, text, -1)
 }
@@ -173,19 +98,7 @@ pub proof fn needs_records(bytes: [u8], text: [u8]) {
 
   claim (bytes.size > bases.room_for(text.size) + 32) == not is_uppercase_bases(text)
 
-  unfold is_laid_out(bytes, text, bases.room_for(text.size))
-  prove block(text, 0) == text
-  adds_a_block(text, 0)
   records_start_well(text, -1)
-  prove has_none(text, -1, key_limit) == is_uppercase_bases(text)
-}
-
-pub proof fn stored_is_readable(bytes: [u8], text: [u8], first: Int) {
-  require is_laid_out(bytes, text, first)
-
-  claim is_readable(bytes, text)
-
-  unfold is_laid_out(bytes, text, first)
 }
 
 pub proof fn lays_out_one_block(bytes: [u8], text: [u8], first: Int, entry: Entry) {
@@ -199,12 +112,6 @@ pub proof fn lays_out_one_block(bytes: [u8], text: [u8], first: Int, entry: Entr
     describes(entry, text)
 
   claim is_laid_out(bytes, text, first)
-
-  prove block(text, 0) == text
-  adds_a_block(text, 0)
-  prove entry_at(bytes, bytes.size - 8) == entry
-  prove is_entry(entry, text, 0, first)
-  unfold is_laid_out(bytes, text, first)
 }
 
 // A block of nothing but bases, with its lowercase as a few runs, is usual all over.
@@ -217,23 +124,15 @@ pub proof fn only_bases(entry: Entry, text: [u8]) {
 
   has_two_records(text, 0)
   skips_spoilers(text, 0, 1)
-  record_is(text, 0)
-  prove every eighth in 0..8 { not is_spoiled(text, key_limit, eighth) } by {
-    prove not spoils(text, -1, eighth)
-    prove not is_spoiled(text, 1, eighth)
-  }
 
   prove text.size == 0 or is_base(text[0])
   prove not entry.is_unusual(0)
-  unfold describes(entry, text)
 }
 
 pub proof fn has_no_lowercase(text: [u8]) {
   require is_uppercase_bases(text)
 
   claim lowercase_runs(text) == 0
-
-  bits.runs_grow(picture(text, -1), 0, text.size)
 }
 
 // The only letters besides the bases are those of one key.
@@ -246,16 +145,9 @@ pub proof fn has_two_records(text: [u8], key: Int) {
   claim records_from(text, -1) == record(text, -1) + record(text, key)
   claim every eighth in 0..8 {
     is_spoiled(text, key_limit, eighth) == (spoils(text, -1, eighth) or spoils(text, key, eighth))
-  } by {
-    prove is_spoiled(text, 0, eighth) == spoils(text, -1, eighth)
-    prove is_spoiled(text, key + 1, eighth)
-      == (is_spoiled(text, key, eighth) or spoils(text, key, eighth))
   }
 
-  unfold records_from(text, -1)
   unfold records_from(text, key)
-  unfold records_from(text, key_limit)
-  skips_records(text, 0, key)
   skips_records(text, key + 1, key_limit)
   skips_spoilers(text, 0, key)
   skips_spoilers(text, key + 1, key_limit)
@@ -270,21 +162,12 @@ pub proof fn has_one_layout(a: [u8], b: [u8], text: [u8]) {
   if text.size > 0 {
     spec (first, count) = (bases.room_for(text.size), block_count(text.size))
     spec end = first + records_before(text, count).size
-    unfold is_laid_out(a, text, first)
-    unfold is_laid_out(b, text, first)
-    prove every i in 0..first { a[i] == b[i] }
-    prove every i in first..end { a[i] == b[i] } by {
-      prove a[i] == records_before(text, count)[i - first] == b[i]
-    }
 
     prove every i in end + 24..a.size { a[i] == b[i] } by {
       spec index = (a.size - 1 - i) / 8
       spec at = a.size - 8 * (index + 1)
-      prove is_entry(entry_at(a, at), text, index, first)
-        and is_entry(entry_at(b, at), text, index, first)
       has_one_entry(entry_at(a, at), entry_at(b, at), block(text, index))
       prove a.load_le64(at) == b.load_le64(at)
-      loads_same(a, at, b, at)
     }
   }
 }
@@ -296,7 +179,6 @@ proof fn has_one_entry(a: Entry, b: Entry, text: [u8]) {
 
   unfold describes(a, text)
   unfold describes(b, text)
-  prove a.is_all_unusual() == b.is_all_unusual()
   directory.entries_are_equal(a, b)
 }
 
@@ -304,10 +186,6 @@ pub proof fn describes_alike(entry: Entry, other: Entry, text: [u8]) {
   require describes(entry, text), other.is_like(entry)
 
   claim describes(other, text)
-
-  unfold describes(entry, text)
-  unfold describes(other, text)
-  prove entry.is_all_unusual() == other.is_all_unusual()
 }
 
 // The first `count` blocks of `part` are the text's from `first` on.
@@ -320,12 +198,7 @@ pub proof fn shares_records(text: [u8], part: [u8], first: Int, count: Int) {
   claim records_before(text, first + count)
     == records_before(text, first) + records_before(part, count)
 
-  adds_a_block(part, 0)
-  if count > 0 {
-    shares_records(text, part, first, count - 1)
-    adds_a_block(text, first + count - 1)
-    adds_a_block(part, count - 1)
-  }
+  if count > 0 { shares_records(text, part, first, count - 1) }
 }
 
 pub proof fn records_are_limited(text: [u8], count: Int) {
@@ -333,7 +206,6 @@ pub proof fn records_are_limited(text: [u8], count: Int) {
 
   claim records_before(text, count).size <= 257 * 4100 * count
 
-  adds_a_block(text, max(count - 1, 0))
   if count > 0 {
     records_are_limited(text, count - 1)
     block_is_limited(block(text, count - 1), -1)
@@ -346,7 +218,6 @@ proof fn block_is_limited(text: [u8], key: Int) {
 
   claim records_from(text, key).size <= 4100 * (key_limit - key)
 
-  unfold records_from(text, key)
   if key < key_limit {
     record_is(text, key)
     block_is_limited(text, key + 1)
@@ -362,15 +233,11 @@ pub proof fn has_one_text(bytes: [u8], a: [u8], b: [u8]) {
   prove every at in 0..a.size { a[at] == b[at] } by {
     spec (index, offset) = (at / block_size, at % block_size)
     spec start = entry_at(bytes, bytes.size - 8 * (index + 1)).records_start()
-    stored_is_readable(bytes, a, bases.room_for(a.size))
-    stored_is_readable(bytes, b, bases.room_for(b.size))
     reads_codes(bytes, a)
     reads_codes(bytes, b)
     reads_block(bytes, a, index)
     reads_block(bytes, b, index)
     have_same_marks(bytes, start, block(a, index), block(b, index), -1, offset)
-    prove block(a, index)[offset] == a[at] and block(b, index)[offset] == b[at]
-    prove stored_code(a, at) == code_at(bytes, at) == stored_code(b, at)
     letters_are_equal(a[at], b[at])
   }
 }
@@ -381,7 +248,6 @@ proof fn letters_are_equal(a: u8, b: u8) {
 
   claim a == b
 
-  prove is_marked(a, -1) == is_marked(b, -1)
   prove is_base(a) or is_marked(b, key_of(a))
   prove is_base(b) or is_marked(a, key_of(b))
 }
@@ -406,16 +272,9 @@ proof fn have_same_marks(bytes: [u8], start: Int, a: [u8], b: [u8], from: Int, a
     first_record(bytes, start, b, other)
     prove not (key >= 0 and is_lowercase(letter_for(key)))
       and not (other >= 0 and is_lowercase(letter_for(other)))
-    prove key == other
 
     spec (first, second) = (picture(a, key), picture(b, key))
     spec size = marks.stored(first, a.size).size
-    prove marks.stored(second, b.size).size == size
-    prove marks.stored(first, a.size) == marks.stored(second, b.size) by {
-      prove every i in 0..size {
-        marks.stored(first, a.size)[i] == bytes[start + 4 + i] == marks.stored(second, b.size)[i]
-      }
-    }
 
     marks.stores_one_picture(first, second, a.size, at)
     have_same_marks(bytes, start + 4 + size, a, b, key + 1, at)
@@ -437,9 +296,5 @@ pub proof fn ends_one_block(bytes: [u8], front: [u8], text: [u8], entry: Entry) 
   prove appears_at(bytes, front, 0)
   parts_appear(bytes, codes_of(text) + own, [runs.past_the_end; 24], 0)
   parts_appear(bytes, codes_of(text), own, 0)
-  prove every i in front.size - 24..front.size { bytes[i] == 0x80 } by {
-    prove bytes[i] == front[i]
-  }
-
-  lays_out_one_block(bytes, text, first, entry)
+  prove every i in front.size - 24..front.size { bytes[i] == 0x80 }
 }

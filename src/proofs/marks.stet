@@ -15,9 +15,6 @@ proof fn word_is_level(bitmap: [u8], word: Int) {
 
   bits.loaded_bits(bitmap, 8 * word)
   bits.loaded_bits(bitmap, 8 * word - 8)
-  prove every i in 64 * word..64 * word + 64 {
-    has_bit(bits.changes(own, previous), i - 64 * word) == (bit(bitmap, i) != bit(bitmap, i - 1))
-  }
 }
 
 pub proof fn no_edges_between(picture: [u8], was_marked: Bool, at: Int, from: Int, to: Int) {
@@ -60,11 +57,7 @@ pub proof fn next_edge(
   claim edges_before(picture, was_marked, at, position + min(next + 1, 64))
     == if next == 64 { earlier } else { earlier + [u16(at + position + next)] }
 
-  prove every i in position + done..position + next { not is_edge(picture, was_marked, i) } by {
-    prove not has_bit(word, i - position)
-  }
-
-  no_edges_between(picture, was_marked, at, position + done, position + next)
+  prove every i in position + done..position + next { not is_edge(picture, was_marked, i) }
 }
 
 pub proof fn runs_have_two_edges(picture: [u8], was_marked: Bool, at: Int, end: Int) {
@@ -85,7 +78,6 @@ proof fn edges_fit(picture: [u8], was_marked: Bool, at: Int, end: Int) {
     <= 2 * runs_before(picture, 8 * picture.size) + 1
 
   runs_have_two_edges(picture, was_marked, at, end)
-  bits.runs_grow(picture, end, 8 * picture.size)
 }
 
 proof fn edges_go_on(earlier: [u16], picture: [u8], at: Int, end: Int) {
@@ -98,20 +90,7 @@ proof fn edges_go_on(earlier: [u16], picture: [u8], at: Int, end: Int) {
     == if end == 0 { earlier.size % 2 == 1 } else { bit(picture, end - 1) }
   claim every i in at..at + end { covers(edges, i) == bit(picture, i - at) }
 
-  if end > 0 {
-    spec fewer = earlier + edges_before(picture, earlier.size % 2 == 1, at, end - 1)
-    edges_go_on(earlier, picture, at, end - 1)
-    prove edges
-      == if is_edge(picture, earlier.size % 2 == 1, end - 1) {
-        fewer + [u16(at + end - 1)]
-      } else {
-        fewer
-      }
-
-    prove rises_below(edges, at + end)
-    runs.longer_runs(fewer, edges, at + end - 1)
-    runs.rank_is(edges, at + end - 1, edges.size)
-  }
+  if end > 0 { edges_go_on(earlier, picture, at, end - 1) }
 }
 
 proof fn padding_ends_a_run(earlier: [u16], bitmap: [u8], at: Int, count: Int) {
@@ -126,7 +105,6 @@ proof fn padding_ends_a_run(earlier: [u16], bitmap: [u8], at: Int, count: Int) {
   claim all == edges or all == edges + [u16(at + count)]
   claim edges.size == 0 or edges[edges.size - 1] < at + count
 
-  edges_go_on(earlier, bitmap, at, count)
   if count < 8 * bitmap.size {
     no_edges_between(bitmap, earlier.size % 2 == 1, at, count + 1, 8 * bitmap.size)
   }
@@ -141,12 +119,9 @@ pub proof fn edges_are_right(picture: [u8], size: Int) {
   claim runs_before(picture, size) == runs_before(picture, 8 * picture.size)
   claim (edges.size == 0) == every i in 0..size { not bit(picture, i) }
 
-  prove edges == [] + edges_before(picture, false, 0, size + 1)
   edges_go_on([], picture, 0, size + 1)
   runs_have_two_edges(picture, false, 0, size + 1)
-  bits.runs_grow(picture, size, 8 * picture.size)
   bits.runs_grow(picture, 0, size)
-  prove every i in size..block_size { rank(edges, i) == edges.size }
 }
 
 proof fn full_block_has_one_run(picture: [u8], size: Int) {
@@ -157,9 +132,7 @@ proof fn full_block_has_one_run(picture: [u8], size: Int) {
 
   spec whole: [u16] = [0, block_size]
   edges_are_right(picture, size)
-  prove every i in 0..block_size { rank(whole, i) == 1 }
   if every i in 0..block_size { bit(picture, i) } {
-    prove bit(picture, block_size - 1)
     runs.runs_are_equal(edges_of(picture, size), whole, size)
   }
 }
@@ -186,35 +159,13 @@ proof fn meeting_is_touching(edges: [u16], picture: [u8], size: Int, eighth: Int
   } by {
     spec at = max(Int(edges[2 * run]), 4096 * eighth)
     runs.rank_is(edges, at, 2 * run + 1)
-    prove bit(picture, at)
-  }
-
-  prove every i in 4096 * eighth..4096 * eighth + 4096 {
-    if bit(picture, i) { is_met(edges, edges.size / 2, eighth) }
-  } by {
-    spec run = rank(edges, i) / 2
-    prove edges[2 * run] <= i < edges[2 * run + 1]
-  }
-}
-
-pub proof fn are_bytes_of(bytes: [u8], edges: [u16]) {
-  require bytes.size == 2 * edges.size,
-    every i in 0..edges.size { has_le16(bytes, 2 * i, edges[i]) }
-
-  claim bytes == bytes_of(edges)
-
-  prove every i in 0..bytes.size { bytes[i] == bytes_of(edges)[i] } by {
-    prove has_le16(bytes, 2 * (i / 2), edges[i / 2])
   }
 }
 
 pub proof fn edges_read_back(bytes: [u8], at: Int, edges: [u16]) {
   require appears_at(bytes, bytes_of(edges), at)
 
-  claim every i in 0..edges.size { runs.u16_at(bytes, at + 2 * i) == edges[i] } by {
-    prove bytes[at + 2 * i] == bytes_of(edges)[2 * i] == u8.wrap(edges[i])
-    prove bytes[at + 2 * i + 1] == bytes_of(edges)[2 * i + 1] == u8.wrap(edges[i] >> 8)
-  }
+  claim every i in 0..edges.size { runs.u16_at(bytes, at + 2 * i) == edges[i] }
 }
 
 pub proof fn stores_one_picture(a: [u8], b: [u8], size: Int, at: Int) {
@@ -228,15 +179,11 @@ pub proof fn stores_one_picture(a: [u8], b: [u8], size: Int, at: Int) {
     edges_are_right(b, size)
     edges_read_back(stored(a, size), 0, edges_of(a, size))
     edges_read_back(stored(a, size), 0, edges_of(b, size))
-    prove edges_of(a, size) == edges_of(b, size)
   }
 }
 
 pub proof fn adds_edge_bytes(edges: [u16], edge: u16) {
   claim bytes_of(edges + [edge]) == bytes_of(edges) + [u8.wrap(edge), u8.wrap(edge >> 8)]
-
-  unfold bytes_of(edges)
-  unfold bytes_of(edges + [edge])
 }
 
 // `word` has the edges from `position` on.
@@ -247,7 +194,6 @@ pub proof fn counts_edges(picture: [u8], position: Int, word: u64) {
   claim edges_before(picture, false, 0, position + 64).size
     == edges_before(picture, false, 0, position).size + word.count_ones()
 
-  bits.counts_ones(word)
   prove every k in 0..=64 {
     edges_before(picture, false, 0, position + k).size
       == edges_before(picture, false, 0, position).size + bits.ones_before(word, k)
@@ -258,6 +204,4 @@ pub proof fn has_all_edges(picture: [u8], size: Int, end: Int) {
   require is_padded(picture, size), 0 <= size < end
 
   claim edges_before(picture, false, 0, end) == edges_of(picture, size)
-
-  no_edges_between(picture, false, 0, size + 1, end)
 }

@@ -31,24 +31,6 @@ proof fn applies_a_record(got: u8, letter: u8, strand: Strand, from: Int, key: I
   )
 
   plain.keeps_kinds(letter)
-  unfold is_applied(got, letter, strand, from)
-  unfold is_applied(
-    if is_marked(letter, key) { applied(got, strand, key) } else { got },
-    letter,
-    strand,
-    key + 1,
-  )
-  cases key < 0, plain.is_base(letter), strand
-}
-
-proof fn is_finished(got: u8, letter: u8, strand: Strand, from: Int) {
-  require is_applied(got, letter, strand, from), not (from <= key_of(letter) < key_limit)
-  require not (from < 0 and plain.is_lowercase(letter))
-
-  claim got == plain.read_as(letter, strand)
-
-  plain.keeps_kinds(letter)
-  unfold is_applied(got, letter, strand, from)
 }
 
 // What a stored code unpacks to is a fit start for the records, with or without a base's case.
@@ -59,8 +41,6 @@ pub proof fn unpacks_to(letter: u8, strand: Strand) {
   claim if plain.is_base(letter) {
     cased == plain.read_as(letter, strand) and is_applied(cased, letter, strand, -1)
   }
-
-  cases strand
 }
 
 // Says that `places` has the text's marks for one key, though it may stop short of the text's end.
@@ -72,15 +52,6 @@ spec fn holds(places: marks.Draft, text: [u8], key: Int) -> Bool {
     and every i in 0..text.size { places.has(i) == is_marked(text[i], key) }
 }
 
-proof fn holds_unmarked(places: marks.Draft, text: [u8], more: [u8], key: Int) {
-  require holds(places, text, key), every i in 0..more.size { not is_marked(more[i], key) }
-
-  claim holds(places, text + more, key)
-
-  unfold holds(places, text, key)
-  unfold holds(places, text + more, key)
-}
-
 proof fn holds_added(before: marks.Draft, places: marks.Draft, text: [u8], more: [u8], key: Int) {
   require holds(before, text, key), places.is_open(), places.extent() == text.size + more.size
   require every i in 0..text.size { places.has(i) == before.has(i) }
@@ -89,9 +60,6 @@ proof fn holds_added(before: marks.Draft, places: marks.Draft, text: [u8], more:
   }
 
   claim holds(places, text + more, key)
-
-  unfold holds(before, text, key)
-  unfold holds(places, text + more, key)
 }
 
 proof fn can_grow(places: marks.Draft, text: [u8], key: Int) {
@@ -99,8 +67,6 @@ proof fn can_grow(places: marks.Draft, text: [u8], key: Int) {
 
   claim places.is_open() and places.extent() <= text.size
   claim every i in 0..text.size { places.has(i) == is_marked(text[i], key) }
-
-  unfold holds(places, text, key)
 }
 
 spec fn is_sorted(others: [OtherDraft]) -> Bool {
@@ -142,22 +108,6 @@ spec fn others_hold(others: [OtherDraft], text: [u8]) -> Bool {
   is_sorted(others) and every key in 0..key_limit { holds(places_of(others, key), text, key) }
 }
 
-proof fn others_hold_bases(others: [OtherDraft], text: [u8], more: [u8]) {
-  require others_hold(others, text), every i in 0..more.size { plain.is_base(more[i]) }
-
-  claim others_hold(others, text + more)
-
-  prove every key in 0..key_limit { holds(places_of(others, key), text + more, key) } by {
-    holds_unmarked(places_of(others, key), text, more, key)
-  }
-}
-
-proof fn is_found(others: [OtherDraft], index: Int) {
-  require is_sorted(others), 0 <= index < others.size
-
-  claim identical(places_of(others, others[index].letter), others[index].places)
-}
-
 proof fn changes_one_other(before: [OtherDraft], others: [OtherDraft], index: Int) {
   require is_sorted(before), others.size == before.size, 0 <= index < others.size
   require others[index].letter == before[index].letter
@@ -169,30 +119,6 @@ proof fn changes_one_other(before: [OtherDraft], others: [OtherDraft], index: In
       places_of(others, key),
       if key == others[index].letter { others[index].places } else { places_of(before, key) },
     )
-  } by {
-    prove index_of(others, key) == index_of(before, key)
-  }
-
-  prove every i in 0..others.size { others[i].letter == before[i].letter }
-}
-
-proof fn adds_one_other(before: [OtherDraft], others: [OtherDraft], index: Int) {
-  require is_sorted(before),
-    is_sorted(others),
-    others.size == before.size + 1,
-    0 <= index < others.size
-  require identical(others[index].places, marks.Draft())
-  require every i in 0..others.size {
-    i == index or identical(others[i], before[if i < index { i } else { i - 1 }])
-  }
-
-  claim every key in 0..key_limit { identical(places_of(others, key), places_of(before, key)) } by {
-    spec (was, now) = (index_of(before, key), index_of(others, key))
-    if was < before.size {
-      is_found(others, if was < index { was } else { was + 1 })
-    } else {
-      prove now == others.size or now == index
-    }
   }
 }
 
@@ -209,8 +135,6 @@ proof fn reads_keys(key: Int, strand: Strand) {
     is_marked(plain.read_as(letter, strand), key) == is_marked(letter, read_key(key, strand))
   } by {
     plain.keeps_kinds(letter)
-    plain.keeps_kinds(plain.uppercase(letter))
-    plain.keeps_kinds(letter_for(key))
   }
 
   plain.keeps_kinds(letter_for(key))
@@ -246,13 +170,6 @@ proof fn passes_over(
 
   prove every key in -1..key_limit {
     if from <= read_key(key, strand) < to { holds(draft.places(key), draft.text + more, key) }
-  } by {
-    reads_keys(key, strand)
-    prove every i in 0..more.size { not is_marked(more[i], key) } by {
-      prove not is_marked(source[plain.place(start, end - start, strand, i)], read_key(key, strand))
-    }
-
-    holds_unmarked(draft.places(key), draft.text, more, key)
   }
 }
 
@@ -268,10 +185,6 @@ proof fn none_between(others: [OtherDraft], text: [u8], index: Int) {
 
   prove every i in 0..text.size {
     key_of(text[i]) == key_limit or index_of(others, key_of(text[i])) < others.size
-  } by {
-    if key_of(text[i]) < key_limit {
-      can_grow(places_of(others, key_of(text[i])), text, key_of(text[i]))
-    }
   }
 }
 
@@ -293,23 +206,4 @@ proof fn finds_a_gap(before: [OtherDraft], others: [OtherDraft], text: [u8]) {
   spec is_all_n = every i in 0..block_size { bits.bit(format.picture(text, 'N'), i) }
   claim format.is_gap(text) == (has_none(text, -1, 0) and is_all_n)
   claim if is_all_n { index_of(before, 'N') < others.size }
-
-  can_grow(places_of(before, 'N'), text, 'N')
-  if is_all_n {
-    prove bits.bit(format.picture(text, 'N'), block_size - 1)
-      and bits.bit(format.picture(text, 'N'), 0)
-    prove every i in 0..block_size { is_marked(text[i], 'N') } by {
-      prove bits.bit(format.picture(text, 'N'), i)
-    }
-
-    prove places_of(before, 'N').has(0)
-  }
-}
-
-pub proof fn header_has_bytes(letter: u8, is_bitmap: Bool, size: Size) {
-  require size <= 4096
-
-  spec word = header(letter, is_bitmap, size)
-  claim format.header(letter, is_bitmap, size)
-    == [u8.wrap(word), u8.wrap(word >> 8), u8.wrap(word >> 16), u8.wrap(word >> 24)]
 }

@@ -4,15 +4,6 @@ proof fn counts_first_bits(mask: u32, width: Int, count: Int) {
   require 0 <= count <= width <= 32, every k in 0..width { has_bit(mask, k) == (k < count) }
 
   claim (Int(mask) & ((1 << width) - 1)).count_ones() == count
-
-  prove Int(mask) & ((1 << width) - 1) == (1 << count) - 1
-}
-
-proof fn counts_trailing_zeros(mask: u16, count: Int) {
-  require 0 <= count <= 16, count == 16 or has_bit(mask, count)
-  require every k in 0..count { not has_bit(mask, k) }
-
-  claim mask.trailing_zeros() == count
 }
 
 pub proof fn rank_is(edges: [u16], at: Int, count: Int) {
@@ -22,14 +13,6 @@ pub proof fn rank_is(edges: [u16], at: Int, count: Int) {
   claim rank(edges, at) == count
 }
 
-// More edges change nothing before the first of them.
-pub proof fn longer_runs(before: [u16], edges: [u16], at: Int) {
-  require before.size <= edges.size, edges[..before.size] == before
-  require before.size == edges.size or edges[before.size] >= at
-
-  claim every i in 0..at { rank(edges, i) == rank(before, i) }
-}
-
 proof fn cut_runs(edges: [u16], start: Int, count: Int, first: Int, cut: [u16]) {
   require are_whole(edges, block_size), count > 0, first == rank(edges, start) / 2 * 2
   require first + cut.size == (rank(edges, start + count - 1) + 1) / 2 * 2
@@ -37,14 +20,6 @@ proof fn cut_runs(edges: [u16], start: Int, count: Int, first: Int, cut: [u16]) 
 
   claim are_whole(cut, count)
   claim every i in 0..count { covers(cut, i) == covers(edges, start + i) }
-
-  prove every k in 1..cut.size { edges[first + k] > start }
-  prove every k in 0..cut.size - 1 { edges[first + k] < start + count }
-  prove is_rising(cut)
-  prove every i in 0..count { rank(cut, i) == rank(edges, start + i) - first } by {
-    prove rank(edges, start) <= rank(edges, start + i) <= rank(edges, start + count - 1)
-    rank_is(cut, i, rank(edges, start + i) - first)
-  }
 }
 
 proof fn mirrored_runs(edges: [u16], count: Int, mirrored: [u16]) {
@@ -53,11 +28,6 @@ proof fn mirrored_runs(edges: [u16], count: Int, mirrored: [u16]) {
 
   claim are_whole(mirrored, count)
   claim every i in 0..count { covers(mirrored, i) == covers(edges, count - 1 - i) }
-
-  prove is_rising(mirrored)
-  prove every i in 0..count { rank(mirrored, i) == edges.size - rank(edges, count - 1 - i) } by {
-    rank_is(mirrored, i, edges.size - rank(edges, count - 1 - i))
-  }
 }
 
 // `edges` is `begun`, and then one strand of the edges of `source` that are inside the region.
@@ -89,22 +59,6 @@ proof fn appended_runs(
   claim every i in at..at + count {
     covers(edges, i) == covers(source, plain.place(start, count, strand, i - at))
   }
-
-  prove every k in first..last { start < source[k] < start + count }
-  prove every k in begun.size..edges.size { at < edges[k] < at + count }
-  prove is_rising(edges) by { cases strand }
-  longer_runs(begun, edges, at)
-  prove every i in at..at + count {
-    covers(edges, i) == covers(source, plain.place(start, count, strand, i - at))
-  } by {
-    spec own = rank(source, plain.place(start, count, strand, i - at))
-    prove first <= own <= last
-    if strand is :forward {
-      rank_is(edges, i, begun.size + own - first)
-    } else {
-      rank_is(edges, i, begun.size + last - own)
-    }
-  }
 }
 
 // Equal marks have equal edges.
@@ -130,16 +84,8 @@ proof fn runs_start_alike(a: [u16], b: [u16], size: Int, count: Int) {
   if count > 0 {
     spec k = count - 1
     runs_start_alike(a, b, size, k)
-    rank_is(a, size, a.size)
-    rank_is(b, size, b.size)
-    if k < a.size and (k == b.size or a[k] < b[k]) {
-      rank_is(a, a[k], k + 1)
-      rank_is(b, a[k], k)
-    }
+    if k < a.size and (k == b.size or a[k] < b[k]) { rank_is(a, a[k], k + 1) }
 
-    if k < b.size and (k == a.size or b[k] < a[k]) {
-      rank_is(b, b[k], k + 1)
-      rank_is(a, b[k], k)
-    }
+    if k < b.size and (k == a.size or b[k] < a[k]) { rank_is(b, b[k], k + 1) }
   }
 }

@@ -7,10 +7,6 @@ spec fn joined(pieces: [Sequence], count: Int) -> [u8] {
 
 proof fn joins_all(pieces: [Sequence]) {
   claim joined(pieces, pieces.size) == pieces.flat_map(piece => piece.contents)
-
-  prove every count in 0..=pieces.size {
-    joined(pieces, count) == pieces[..count].flat_map(piece => piece.contents)
-  }
 }
 
 proof fn has_piece(pieces: [Sequence], index: Int, count: Int) {

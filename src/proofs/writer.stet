@@ -12,12 +12,6 @@ proof fn allows_both(gathered: u8, added: u8, letter: u8) {
   require allows(gathered, letter) or letter == added
 
   claim allows(gathered | letters.oddness(added), letter)
-
-  prove letters.is_base(added) == plain.is_base(added)
-
-  letters.oddness_tells(added)
-  unfold allows(gathered, letter)
-  unfold allows(gathered | letters.oddness(added), letter)
 }
 
 proof fn adds_codes(before: [u8], codes: [u8], text: [u8], more: [u8], cleared: Int) {
@@ -30,25 +24,6 @@ proof fn adds_codes(before: [u8], codes: [u8], text: [u8], more: [u8], cleared: 
   }
 
   claim has_codes(codes, text + more, cleared)
-
-  unfold has_codes(before, text, cleared)
-  unfold has_codes(codes, text + more, cleared)
-  prove every i in text.size..text.size + more.size {
-    code_at(codes, i) == stored_code(text + more, i) or not plain.is_base((text + more)[i])
-  } by {
-    prove (text + more)[i] == more[i - text.size]
-  }
-}
-
-// A writer's codes can be moved to a longer list.
-pub proof fn Writer.stays_open(self, before: [u8], codes: [u8]) {
-  require @is_open(before), appears_at(codes, before, 0)
-
-  claim @is_open(codes)
-
-  bases.codes_of_part(codes, before, 0)
-  adds_codes(before, codes, @text(), [], @closed.size)
-  prove @text() + [] == @text()
 }
 
 proof fn has_every_code(codes: [u8], text: [u8]) {
@@ -56,9 +31,6 @@ proof fn has_every_code(codes: [u8], text: [u8]) {
     every i in text.size..4 * room_for(text.size) { code_at(codes, i) == 0 }
 
   claim appears_at(codes, codes_of(text), 0)
-
-  unfold has_codes(codes, text, text.size)
-  format.are_codes_of(codes, text)
 }
 
 proof fn clears_a_block(before: [u8], codes: [u8], own: [u8], closed: [u8], last: [u8]) {
@@ -77,13 +49,6 @@ proof fn clears_a_block(before: [u8], codes: [u8], own: [u8], closed: [u8], last
   claim every i in text.size..4 * room_for(text.size) { code_at(codes, i) == code_at(before, i) }
 
   bases.replaces_codes(before, codes, own, first)
-  bases.codes_of_part(before, before[first..first + own.size], first)
-  unfold has_codes(before, text, closed.size)
-  prove every i in 0..text.size { code_at(codes, i) == stored_code(text, i) } by {
-    if i >= closed.size { prove text[i] == last[i - closed.size] }
-  }
-
-  unfold has_codes(codes, text, text.size)
 }
 
 proof fn closes_a_block(blocks: [Block], stored: [u8], closed: [u8], block: Block, last: [u8]) {
@@ -97,21 +62,7 @@ proof fn closes_a_block(blocks: [Block], stored: [u8], closed: [u8], block: Bloc
   claim has_blocks(blocks + [block], stored + format.records_from(last, -1), closed + last)
 
   spec (text, count) = (closed + last, blocks.size)
-  unfold has_blocks(blocks, stored, closed)
   prove every index in 0..count { plain.block(closed, index) == plain.block(text, 0 + index) }
-  prove plain.block(text, count) == last
-  format.adds_a_block(text, count)
-  prove every index in 0..count + 1 {
-    records_before(text, index) == records_before(closed, index)
-  } by {
-    format.shares_records(text, closed, 0, index)
-  }
-
-  prove every index in 0..count + 1 { (blocks + [block])[index].is_of(text, index, 0) } by {
-    if index < count { prove blocks[index].is_of(closed, index, 0) }
-  }
-
-  unfold has_blocks(blocks + [block], stored + format.records_from(last, -1), text)
 }
 
 // Says that a writer has the records and the entries of the text's blocks from `first` up to `end`.
@@ -143,18 +94,7 @@ proof fn reads_section(writer: Writer, text: [u8], first: Int, end: Int) {
     writer.blocks[index].is_of(text, first + index, records_before(text, first).size)
   }
 
-  unfold is_section(writer, text, first, end)
   format.records_grow(text, first, end)
-}
-
-proof fn is_whole_section(writer: Writer, text: [u8]) {
-  require writer.is_closed(text)
-
-  claim is_section(writer, text, 0, block_count(text.size))
-
-  prove text[0..text.size] == text
-
-  is_a_section(writer, text, 0, text.size)
 }
 
 proof fn is_a_section(writer: Writer, text: [u8], from: Int, to: Int) {
@@ -167,17 +107,7 @@ proof fn is_a_section(writer: Writer, text: [u8], from: Int, to: Int) {
 
   spec (part, first, count) = (text[from..to], from / block_size, writer.blocks.size)
   unfold has_blocks(writer.blocks, writer.records, part)
-  prove count == block_count(to) - first
-  prove every index in 0..count { plain.block(part, index) == plain.block(text, first + index) }
   format.shares_records(text, part, first, count)
-  prove every index in 0..count {
-    writer.blocks[index].is_of(text, first + index, records_before(text, first).size)
-  } by {
-    format.shares_records(text, part, first, index)
-    prove writer.blocks[index].is_of(part, index, 0)
-  }
-
-  unfold is_section(writer, text, first, block_count(to))
 }
 
 proof fn section_has_codes(codes: [u8], text: [u8], from: Int, to: Int) {
@@ -187,13 +117,6 @@ proof fn section_has_codes(codes: [u8], text: [u8], from: Int, to: Int) {
   require appears_at(codes, codes_of(text[from..to]), 0)
 
   claim every i in from / 4..room_for(to) { codes[i - from / 4] == codes_of(text)[i] }
-
-  spec own = codes_of(text)[from / 4..room_for(to)]
-  bases.codes_of_part(codes_of(text), own, from / 4)
-  format.are_codes_of(own, text[from..to])
-  prove every i in from / 4..room_for(to) { codes[i - from / 4] == codes_of(text)[i] } by {
-    prove own[i - from / 4] == codes_of(text[from..to])[i - from / 4]
-  }
 }
 
 // The first block of each of `count` sections, and then the number of blocks.
@@ -209,28 +132,6 @@ spec fn first_blocks(size: Int, section_size: Int, count: Int) -> [Int] {
 
   range_list(0, count + 1)
     .map(k => if k == count { block_count(size) } else { k * section_size / block_size })
-}
-
-proof fn section_starts(size: Int, section_size: Int, count: Int, k: Int) {
-  require section_size > 0, section_size % block_size == 0, 0 <= k < count
-  require (count - 1) * section_size < size <= count * section_size
-
-  spec (firsts, from) = (first_blocks(size, section_size, count), k * section_size)
-  claim k <= from / 4
-    and from < size
-    and from % block_size == 0
-    and k * (section_size / 4) == from / 4
-  claim (k + 1) * section_size == from + section_size
-    and (k + 1) * (section_size / 4) == from / 4 + section_size / 4
-  claim firsts[k] == from / block_size
-    and firsts[k + 1] == block_count(min(from + section_size, size))
-
-  spec blocks = section_size / block_size
-  prove from == block_size * (k * blocks)
-  prove k * (section_size / 4) == 8192 * (k * blocks)
-  prove k <= k * blocks
-  prove from <= (count - 1) * section_size
-  prove k + 1 == count or from + section_size <= (count - 1) * section_size
 }
 
 // Says that the bytes are `front`, and then the entries of the blocks from the last down to
@@ -266,27 +167,5 @@ proof fn adds_an_entry(
 
   claim has_entries(bytes, front, text, index)
 
-  prove every at in 0..before.size - 7 {
-    format.entry_at(bytes, at) == format.entry_at(before, at)
-  } by {
-    loads_same(bytes, at, before, at)
-  }
-
-  prove format.entry_at(bytes, before.size) == entry
-}
-
-proof fn is_complete(bytes: [u8], front: [u8], text: [u8]) {
-  spec stored = records_before(text, block_count(text.size))
-
-  require has_entries(bytes, front, text, 0),
-    front == codes_of(text) + stored + [runs.past_the_end; padding]
-
-  claim format.is_laid_out(bytes, text, room_for(text.size))
-
-  spec end = room_for(text.size) + stored.size
-  prove appears_at(bytes, front, 0)
-  format.parts_appear(bytes, codes_of(text) + stored, [runs.past_the_end; padding], 0)
-  format.parts_appear(bytes, codes_of(text), stored, 0)
-  prove every i in end..end + 24 { bytes[i] == 0x80 } by { prove bytes[i] == front[i] }
-  unfold format.is_laid_out(bytes, text, room_for(text.size))
+  prove every at in 0..before.size - 7 { format.entry_at(bytes, at) == format.entry_at(before, at) }
 }
