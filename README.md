@@ -62,12 +62,22 @@ Packing, unpacking, extracting, reversing or joining 262,144 letters or more is 
 To time your own machine, run `stet build bench/day.stet -o tmp/day && tmp/day 100`. bench/main.stet times one long sequence, which can also be plain or noisy.
 
 ## What's proved, and what's tested
-**Proved,** for calls that return:
+**Proved,** for every text and every way of making a sequence, including the shortcuts for short ones and the work that's shared among cores. The claims are on the calls in twobit.stet and in proved.stet, and src/plain.stet has the definitions that they use.
+- `unpack`, `letter`, `letters` and `extract` give exactly the letters that were packed, including case and unknown letters, and `size` is their number.
+- The opposite strand reads backward, with A exchanged for T, C for G and the ambiguity codes as above, and each letter keeps its case. Taking it twice gives an equal sequence.
+- `join` and a `Builder` give their pieces' letters in order, with nothing lost or added.
 - A region is refused exactly when it isn't inside the sequence or ends before it starts, and a refused region leaves a builder as it was.
-- When a block is finished, a record that's left as runs is never larger than its bitmap would be, and one that's left as a bitmap is smaller than the runs that were counted in it. Where a bitmap turns into runs, their number is checked on every call. Counting the runs and storing the record are only tested. So is the choice in the shortcuts that pack up to 320 letters and extract up to 1,024.
-- Four bases that are packed into a byte each keep their own code. Reversing a word of 32 bases gives their complements in reverse order, and doing it twice restores the word.
-- Taking any letter's complement twice restores it. Which letters are exchanged is only tested.
+- Two sequences are `==` exactly when their texts are.
+- A sequence's bytes and directory are just those that src/format.stet gives for its text. So each stored record is runs if that's no larger than a bitmap, and otherwise a bitmap. `storage()` gives a quarter of a byte for each letter, rounded up to 8 bytes, and the smaller size of each record, with its runs counted from the text.
+- Each of the calls in the table above ends, and none panics, apart from the check below.
 
-**Only tested,** against a plain version that works on text (tests/model.tests): that regions of either strand and joins match the original text exactly, that taking the opposite strand of a whole sequence twice restores it, that equal texts give equal sequences, and the bytes that a sequence takes. test/genome.sh and test/day.sh run the real vector instructions and several cores on hundreds of millions of letters, and slow/large_genome.sh on 4.4 billion.
+The proofs are about the source, and trust Stet's compiler and standard library. They don't cover running out of memory.
 
-**Checked at run time:** the indexes and sums that the compiler couldn't prove safe. A bug there panics.
+**Checked at run time:** `join` panics if its pieces have more than 2^56 letters in all.
+
+**Only tested:**
+- The memory that a sequence holds. A test finds the room in its list, which may be up to 5% and 64 bytes more than its letters and headers need. test/memory.sh measures a process that keeps many, including short reads and a builder's long results, which keep their spare room.
+- How a sequence or a `BadRegion` prints, and the numbers in a `BadRegion`.
+- The machine code. test/genome.sh and test/day.sh run the real vector instructions and several cores on hundreds of millions of letters, and slow/large_genome.sh on 4.4 billion.
+
+The tests also compare the package with a second plain version (tests/model.tests). Nothing checks its speed, or that a shortcut is taken when it could be.
