@@ -249,6 +249,8 @@ pub type Builder {
 pub spec fn Builder.contents(self) -> [u8] { @writer.text() + @waiting.text() }
 
 pub fn Builder.new() -> Builder {
+  claim never panics
+  claim terminates
   claim result.contents() == []
 
   Builder {}
