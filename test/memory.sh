@@ -13,12 +13,14 @@ work=$(mktemp -d)
 trap 'rm -rf "$work"' EXIT
 
 stet build bench/memory.stet -o "$work/memory"
+check_way() {
+  percent=$("$work/memory" "$1" "$2")
+  echo "$1, $2 letters: $percent%"
+  [ "$percent" -le "$3" ]
+}
+
 check() {
-  for way in pack lines extract join; do
-    percent=$("$work/memory" "$way" "$1")
-    echo "$way, $1 letters: $percent%"
-    [ "$percent" -le "$2" ]
-  done
+  for way in pack lines extract join; do check_way "$way" "$1" "$2"; done
 }
 
 # A read of 150 bases has 40 bytes of codes, inside a Sequence of 48.
@@ -27,3 +29,6 @@ check 2000 150
 check 100000 125
 check 18000000 125
 check 140000000 125
+
+# The caller's scratch space, which the allocator keeps, makes up 17 of these points.
+check_way reused 140000000 135
