@@ -405,21 +405,20 @@ test "regions near either end of a sequence with no records can be read" {
   }
 }
 
-// Returns the bytes that a sequence's list has room for. No call says that, so this pushes onto it
-// until it has to be moved.
-fn room_held(take sequence: Sequence) -> Int {
-  :packed(list) = take sequence.form else return 0
+// Says whether a sequence's list has room for more than `limit` bytes. No call says that, so this
+// asks for the room, and sees whether that allocates.
+fn holds_more_than(take sequence: Sequence, limit: Size) -> Bool {
+  :packed(list) = take sequence.form else return false
   var bytes = take list
-  while sim.bytes_allocated(() => bytes.push(0)) == 0 {}
-  bytes.size - 1
+  more = limit + 1 - bytes.size
+  more <= 0 or sim.bytes_allocated(() => bytes.reserve_exact(more)) == 0
 }
 
 // The headers are 8 bytes for each block and 4 for each of its records, of which these texts have
 // at most 4. Beyond those, a sequence may hold 5% to spare, and a little for its padding.
 fn expect_little_to_spare(take sequence: Sequence) {
-  text = sequence.unpack()
-  needed = model.storage(text).total() + 24 * text.size.ceil_div(block_size)
-  expect room_held(sequence) <= needed + needed / 20 + 64
+  needed = sequence.storage().total() + 24 * sequence.size.ceil_div(block_size)
+  expect not holds_more_than(sequence, needed + needed / 20 + 64)
 }
 
 test "a sequence holds little more memory than its letters need, however it was made" {
@@ -441,10 +440,29 @@ test "a sequence holds little more memory than its letters need, however it was 
   expect_little_to_spare(from_region.finish())
 }
 
+// A list that doubles has the most to spare just after a power of two, and the least just before.
+test "a sequence of any length up to a chromosome's holds little more memory than it needs" {
+  set_time_limit(120s)
+  var rng = random.new(13)
+  piece = pack(genome_like(1 << 16, 6000, 40, edit rng))
+  count = (1 << each(4..=12)) * each(15, 17) / 16
+  var builder = Builder()
+  for _ in 0..count { builder.add(piece) }
+  expect_little_to_spare(builder.finish())
+
+  joined = join(List.filled(count, piece))
+  var at_once = Builder()
+  at_once.add(joined)
+  at_once.add_text("ACGT".repeat(5000))
+  expect_little_to_spare(at_once.finish())
+  expect_little_to_spare(joined.opposite())
+  expect_little_to_spare(joined)
+}
+
 test "a read of up to 152 uppercase bases needs no allocation" {
   text = "GATC".repeat(38).bytes[..each(0..=152)].list()
   var opposite = pack("")
   expect sim.bytes_allocated(() => { opposite = pack(text).opposite() }) == 0
   expect opposite.unpack() == model.opposite(text)
-  expect room_held(join([pack(text)])) == 0
+  expect not holds_more_than(join([pack(text)]), 0)
 }
