@@ -76,7 +76,7 @@ The proofs are about the source, and trust Stet's compiler and standard library.
 **Checked at run time:** `join` panics if its pieces have more than 2^56 letters in all.
 
 **Only tested:**
-- The memory that a sequence holds. A test finds the room in its list, which may be up to 5% and 64 bytes more than its letters and headers need. test/memory.sh measures a process that keeps many, including short reads and a builder's long results, which keep their spare room.
+- The memory that a sequence holds. A test finds the room in its list, which may be up to 5% and 64 bytes more than its letters and headers need. test/memory.sh measures a process that keeps many, from short reads to chromosomes.
 - How a sequence or a `BadRegion` prints, and the numbers in a `BadRegion`.
 - The machine code. test/genome.sh and test/day.sh run the real vector instructions and several cores on hundreds of millions of letters, and slow/large_genome.sh on 4.4 billion.
 

@@ -325,13 +325,15 @@ pub fn Builder.finish(take self) -> Sequence {
   spec text = @writer.text()
   size = @writer.size
   (take @writer).finish(edit @codes)
-  if @codes.size < large_size { @codes.shrink_to_fit() }
+
+  // The last doubling may have left room for nearly twice `large_size`.
+  if @codes.size < 2 * large_size { @codes.shrink_to_fit() }
   sequence_of(size, take @codes, proof_only(text))
 }
 
-// A list of this many bytes gets fresh pages, so its spare room takes no memory, and it isn't worth
-// copying to be rid of that. A smaller one may have been given pages that were in use before.
-const large_size = 32 << 20
+// Codes of this many bytes stop doubling their room, so that a long result has little to spare
+// and `finish` needn't hold two copies of it.
+const large_size = 16 << 20
 
 fn Builder.copy_region(edit self, source: Sequence, region: Region) {
   proved require region.end <= source.size
@@ -361,7 +363,15 @@ inline fn Builder.make_room(edit self, count: Size) {
   claim identical(@writer, old @writer) and identical(@waiting, old @waiting)
 
   needed = codes_size(@writer.size + count) + 64
-  if @codes.size < needed { @codes.grow_to(max(needed + min(needed, 4096), 512), 0) }
+  if @codes.size >= needed { return }
+
+  size = max(needed + min(needed, 4096), 512)
+  if size >= large_size {
+    step = 1 << (size.bit_width() - 6)  // It's a 32nd of the size at most.
+    @codes.reserve_exact(size.round_up(step) - @codes.size)
+  }
+
+  @codes.grow_to(size, 0)
 }
 
 simd fn Sequence.extract_region(self, region: Region) -> Sequence {

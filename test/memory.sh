@@ -1,7 +1,6 @@
 #!/bin/sh
 # Checks the memory that kept sequences really take, as a percentage of what `storage()` says. The
-# allocator rounds small lists up the most. A builder keeps its spare room at the last size, where
-# that should be pages that were never touched.
+# allocator rounds small lists up the most.
 set -e
 
 if [ ! -r /proc/self/status ]; then
