@@ -13,10 +13,18 @@ stet add "$package" dna/twobit
 cat > src/main.stet <<'END'
 must terminate
 
-import dna/twobit
+import dna/twobit { Builder }
 
+// This makes every public call.
 fn main() {
-  Console.print("{twobit.pack("ttATGGCgtNNNag")}")
+  contig = twobit.pack("ttATGGCgtNNNag")
+  var builder = Builder()
+  builder.add_text(contig.unpack())
+  builder.add_text(contig.letters(7, 14))
+  builder.add(contig.opposite())
+  builder.add_region(contig, 2, 7)
+  whole = twobit.join([builder.finish(), contig.extract(7, 14, :opposite)])
+  Console.print("{whole} {whole.letter(0) else 0} {whole.storage().total()} {whole == contig}")
 }
 END
 
