@@ -121,17 +121,17 @@ pub inline fn find(text: [u8], edit bits: [u8], is_wanted: fn(u8) -> Bool) {
   }
 }
 
-// Returns the position of the first set bit from `start` on.
-pub simd fn next_set(bits: [u8], start: Size) -> Size? {
-  claim if result is some(at) { at >= start and bit(bits, at) }
-  claim every i in start..(result else (8 * bits.size)) { not bit(bits, i) }
+// Returns how far it is from `start` to the first set bit from there on.
+pub simd fn distance_to_set(bits: [u8], start: Size) -> Size? {
+  claim if result is some(distance) { bit(bits, start + distance) }
+  claim every i in start..start + (result else (8 * bits.size)) { not bit(bits, i) }
 
   first = try bits.get(start / 8)
-  if first >> (start % 8) != 0 { return start + (first >> (start % 8)).trailing_zeros() }
+  if first >> (start % 8) != 0 { return (first >> (start % 8)).trailing_zeros() }
 
   next = start / 8 + 1
   for i, byte in bits[next..] {
-    if byte != 0 { return 8 * (next + i) + byte.trailing_zeros() }
+    if byte != 0 { return 8 * (next + i) + byte.trailing_zeros() - start }
   }
 
   none

@@ -78,7 +78,7 @@ test "fill changes just the bits in its range" (start: u8, count: BitCount, is_s
   expect as_list(bits) == List.filled_by(8 * bits.size, at => (start <= at < end) == is_set)
 }
 
-test "next_set finds the first set bit from a position on" (bits: List<u8>, start: u8) {
-  expect next_set(bits, start)
+test "distance_to_set finds the first set bit from a position on" (bits: List<u8>, start: u8) {
+  expect distance_to_set(bits, start).map(distance => start + distance)
     == List.filled_by(8 * bits.size, at => at >= start and has(bits, at)).find(true)
 }

@@ -433,7 +433,8 @@ inline fn Draft.add_letters(edit self, text: [u8], edit found: [u8], edit unreco
 
     decreases text.size - from
 
-    at = bits.next_set(unrecorded, from) else break
+    distance = bits.distance_to_set(unrecorded, from) else break
+    at = from + distance
     from = at + 1
     letter = letters.uppercase(text[at])
     bits.find(text, edit found, byte => letters.uppercase(byte) == letter)
