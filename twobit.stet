@@ -176,6 +176,7 @@ pub fn Sequence.storage(self) -> Storage {
 // Returns the pieces, one after another.
 pub fn join(pieces: [Sequence]) -> Sequence {
   claim never panics except [has_too_many_letters]
+  claim before has_too_many_letters() { pieces.sum(piece => piece.size) > 1 << 56 }
   claim terminates
   claim result.contents == pieces.flat_map(piece => piece.contents)
 
@@ -183,6 +184,7 @@ pub fn join(pieces: [Sequence]) -> Sequence {
   starts.reserve_exact(pieces.size)
   for index, piece in pieces {
     invariant size == joined(pieces, index).size and starts.size == index
+    invariant size == pieces[..index].sum(earlier => earlier.size)
 
     starts.push(size)
     size = Size.of(size + piece.size) else has_too_many_letters()
