@@ -44,6 +44,7 @@ pub fn a_builder_joins_in_order(
   end: Int,
   strand: Strand,
 ) -> List<u8> {
+  claim succeeds == (0 <= start <= end <= source.size)
   claim if succeeds { result == text + source.letters(start, end, strand) + text }
 
   var builder = Builder()

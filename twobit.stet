@@ -39,6 +39,8 @@ pub type Sequence {
 
 pub Sequence is Equal {
   fn equals(self, other: Sequence) -> Bool {
+    claim never panics
+    claim terminates
     claim result == (@contents == other.contents)
 
     proof if @contents == other.contents { form.has_one_form(@form, other.form, @contents) }
@@ -52,7 +54,13 @@ pub Sequence is Equal {
 
 pub Sequence is Shown {
   // Bytes that aren't UTF-8 show as U+FFFD. `unpack` returns them exactly.
-  fn text(self) -> Text { @unpack().into_text_lossy() }
+  fn text(self) -> Text {
+    claim never panics
+    claim terminates
+    claim result == @contents.utf8_lossy()
+
+    @unpack().into_text_lossy()
+  }
 }
 
 // The region from `start` to `end` isn't inside a sequence of `size` letters, or it ends before it
@@ -128,6 +136,7 @@ pub fn Sequence.letters(self, start: Int, end: Int, strand: Strand = :forward) -
   claim never panics
   claim terminates
   claim fails == not (0 <= start <= end <= @size)
+  claim if fails BadRegion(bad) { bad == BadRegion { start, end, size: @size } }
   claim if succeeds { result == plain.region(@contents, start, end, strand) }
 
   region = @region(start, end, strand)
@@ -140,6 +149,7 @@ pub fn Sequence.extract(self, start: Int, end: Int, strand: Strand = :forward) -
   claim never panics
   claim terminates
   claim fails == not (0 <= start <= end <= @size)
+  claim if fails BadRegion(bad) { bad == BadRegion { start, end, size: @size } }
   claim if succeeds {
     result.contents == plain.region(@contents, start, end, strand)
   }
@@ -309,6 +319,7 @@ pub fn Builder.add_region(
   claim never panics
   claim terminates
   claim fails == not (0 <= start <= end <= source.size)
+  claim if fails BadRegion(bad) { bad == BadRegion { start, end, size: source.size } }
   claim if fails { identical(self, old self) }
   claim if succeeds {
     @contents() == (old self).contents() + plain.region(source.contents, start, end, strand)
