@@ -466,3 +466,21 @@ test "a read of up to 152 uppercase bases needs no allocation" {
   expect opposite.unpack() == model.opposite(text)
   expect not holds_more_than(join([pack(text)]), 0)
 }
+
+// A writer allocates as it works, so this shows that the shortcuts are taken.
+test "a short read or a short region of a genome allocates only its result" {
+  var rng = random.new(14)
+  text = genome_like(5000, 3000, 1_000_000, edit rng)
+  source = pack(text)
+  var made = pack("")
+
+  var unsure = letters_in(:upper, each(1, 153, 320), edit rng)
+  unsure[unsure.size / 2] = 'N'
+  expect sim.bytes_allocated(() => { made = pack(unsure) }) <= made.storage().total() + 64
+  expect made.unpack() == unsure
+
+  (end, strand) = (1000 + each(153, 321, 1024), each(Strand.all))
+  expect sim.bytes_allocated(() => { made = source.extract(1000, end, strand) })
+    <= made.storage().total() + 64
+  expect made.unpack() == model.region(text, 1000, end, strand)
+}
