@@ -1,7 +1,7 @@
 # Notes
 
 ## Open questions
-- **What is the opposite of an ambiguity code?** SPEC.md only names A, C, G and T. But R means "A or G", so the letter across from it is "T or C", which is Y, and leaving R alone would misstate the other strand. So R and Y, K and M, B and V, and D and H are exchanged too. Every other letter, including N, S, W and U, stays as it is. If the owner wants only A, C, G and T exchanged, change `complement` in src/letters.stet, and the two plain versions that check it: `across` in src/plain.stet and `opposite` in tests/model.tests.
+- **What is the opposite of an ambiguity code?** SPEC.md only names A, C, G and T. But R means "A or G", so the letter across from it is "T or C", which is Y, and leaving R alone would misstate the other strand. So R and Y, K and M, B and V, and D and H are exchanged too. Every other letter, including N, S, W and U, stays as it is. If the owner wants only A, C, G and T exchanged, change `complement` in src/letters.stet, and the two plain versions that check it: `across` in src/plain.stet and `opposite` in tests/model.tests. The proofs pass with that change, and the tests that expect an exchanged code need their answers changed.
 
 ## Rules that must always hold
 1. Any region that I extract matches my original text exactly, including case and unknown letters.

@@ -20,7 +20,7 @@ demo/main.stet goes on to pack a FASTA record a line at a time and splice a gene
 |-|-|
 | `pack(text)` | Packs a text or bytes into a `Sequence` |
 | `sequence.size`, `letter(at)` | The number of letters, and one of them, or none |
-| `unpack()`, `letters(start, end, strand)` | The text of the whole or of a region, as bytes. A sequence also prints as its text |
+| `unpack()`, `letters(start, end, strand)` | The text of the whole or of a region, as bytes. A sequence also prints as its text, with U+FFFD for bytes that aren't UTF-8 |
 | `extract(start, end, strand)` | A region, still packed |
 | `opposite()` | The whole opposite strand, still packed |
 | `join(pieces)` | The pieces, one after another |
@@ -33,7 +33,7 @@ demo/main.stet goes on to pack a FASTA record a line at a time and splice a gene
 - Two sequences are `==` if their texts are.
 
 ## How it's stored
-Each block of 32,768 letters has two bits for each letter, a record of where its lowercase is, and one for each other letter that it holds, such as N. Each record is runs, at 4 bytes a run, or a bitmap, at a bit a letter, whichever is smaller. Cutting and joining make that choice again. Text that isn't mostly A, C, G and T is still kept exactly, but may take more room than it did.
+Each block of 32,768 letters has two bits for each letter, a record of where its lowercase is, and one for each other letter that it holds, such as N. Each record is runs, at 4 bytes a run, or a bitmap, at a bit a letter rounded up to 8 bytes, whichever is smaller. Cutting and joining make that choice again. Text that isn't mostly A, C, G and T is still kept exactly, but may take more room than it did.
 
 A `Sequence` is 48 bytes. A read of up to 152 uppercase bases fits inside those, and anything else takes one allocation.
 
@@ -63,21 +63,24 @@ To time your own machine, run `stet build bench/day.stet -o tmp/day && tmp/day 1
 
 ## What's proved, and what's tested
 **Proved,** for every text and every way of making a sequence, including the shortcuts for short ones and the work that's shared among cores. The claims are on the calls in twobit.stet and in proved.stet, and src/plain.stet has the definitions that they use.
-- `unpack`, `letter`, `letters` and `extract` give exactly the letters that were packed, including case and unknown letters, and `size` is their number.
+- `unpack`, `letter`, `letters` and `extract` give exactly the letters that were packed, including case and unknown letters, and `size` is their number. A sequence prints as those letters.
 - The opposite strand reads backward, with A exchanged for T, C for G and the ambiguity codes as above, and each letter keeps its case. Taking it twice gives an equal sequence.
 - `join` and a `Builder` give their pieces' letters in order, with nothing lost or added.
-- A region is refused exactly when it isn't inside the sequence or ends before it starts, and a refused region leaves a builder as it was.
+- A region is refused exactly when it isn't inside the sequence or ends before it starts. The `BadRegion` has the region and the sequence's size, and a refused region leaves a builder as it was.
 - Two sequences are `==` exactly when their texts are.
 - A sequence's bytes and directory are just those that src/format.stet gives for its text. So each stored record is runs if that's no larger than a bitmap, and otherwise a bitmap. `storage()` gives a quarter of a byte for each letter, rounded up to 8 bytes, and the smaller size of each record, with its runs counted from the text.
 - Each of the calls in the table above ends, and none panics, apart from the check below.
 
 The proofs are about the source, and trust Stet's compiler and standard library. They don't cover running out of memory.
 
-**Checked at run time:** `join` panics if its pieces have more than 2^56 letters in all.
+A program that imports the package can use `must terminate`, `must only panic explicitly` and `claim never panics`, though a function that calls `join` has the check below to answer for. Stet rejects `must not panic` there, since that line doesn't use the package's claims.
+
+**Checked at run time:** `join` panics if its pieces have more than 2^56 letters in all. It's proved not to panic otherwise.
 
 **Only tested:**
 - The memory that a sequence holds. A test finds the room in its list, which may be up to 5% and 64 bytes more than its letters and headers need. test/memory.sh measures a process that keeps many, from short reads to chromosomes.
-- How a sequence or a `BadRegion` prints, and the numbers in a `BadRegion`.
+- How a `BadRegion` prints, and the sum in `storage().total()`.
+- That a program with `must terminate` can make every call (test/importer.sh).
 - The machine code. test/genome.sh and test/day.sh run the real vector instructions and several cores on hundreds of millions of letters, and slow/large_genome.sh on 4.4 billion.
 
-The tests also compare the package with a second plain version (tests/model.tests). Nothing checks its speed, or that a shortcut is taken when it could be.
+The tests also compare the package with a second plain version (tests/model.tests). A test sees that packing a short read and extracting a short region take their shortcuts. Nothing checks the other shortcuts' use, or the package's speed.
