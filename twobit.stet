@@ -194,7 +194,6 @@ pub fn join(pieces: [Sequence]) -> Sequence {
   starts.reserve_exact(pieces.size)
   for index, piece in pieces {
     invariant size == joined(pieces, index).size and starts.size == index
-    invariant size == pieces[..index].sum(earlier => earlier.size)
 
     starts.push(size)
     size = Size.of(size + piece.size) else has_too_many_letters()

@@ -480,11 +480,7 @@ pub inline fn store_words<n>(edit codes: [u8], byte: Size, words: [u64; n]) {
 
   claim every i in byte + 8 * n..codes.size { codes[i] == (old codes)[i] }
 
-  for k in 0..n {
-    invariant every i in byte + 8 * n..codes.size { codes[i] == (old codes)[i] }
-
-    store_word(edit codes, byte + 8 * k, words[k])
-  }
+  for k in 0..n { store_word(edit codes, byte + 8 * k, words[k]) }
 }
 
 // Puts as many of a word's codes at `at` as fit in the word that's there.

@@ -401,6 +401,8 @@ inline fn Runs.append_from(self, first: Size, end: Offset, distance: Int, edit e
     invariant first <= next <= last
       and edges.size == size + next - first
       and edges[..size] == old edges
+
+    // Each edge that was added is the source's, moved.
     invariant every k in size..edges.size { edges[k] == @edges()[first + k - size] + distance }
     decreases @edge_count - next
 

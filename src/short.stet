@@ -132,8 +132,6 @@ pub inline fn opposite(codes: Codes, size: ShortSize, text: ProofOnly<List<u8>>)
   prove every i in 0..32 * flipped.size {
     code_among(flipped, i)
       == if i < 160 { bases.read_code(code_among(codes, 159 - i), :opposite) } else { 0 }
-  } by {
-    prove code_in(0, i % 32) == 0
   }
 
   unused = 32 * word_count - size
@@ -147,8 +145,6 @@ pub inline fn opposite(codes: Codes, size: ShortSize, text: ProofOnly<List<u8>>)
   prove fits(wanted) by {
     prove every i in 0..size {
       plain.is_base(wanted[i]) and not plain.is_lowercase(wanted[i])
-    } by {
-      plain.keeps_kinds(text[size - 1 - i])
     }
   }
 

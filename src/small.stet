@@ -129,7 +129,7 @@ inline fn entry_for(
   }
 
   claim result.records_start() == bases.room_for(text.size)
-  claim format.describes(result, text) by { unfold format.describes(result, text) }
+  claim format.describes(result, text)
 
   proof marks.edges_are_right(picture(text, key), text.size)
   if lowercase_runs is some(run_count) and other_runs is some(other_count) {

@@ -90,13 +90,8 @@ inline fn add_tail(
     and records_size == format.record(text, -1).size
   for k in 0..padding { tail[records_size + k] = runs.past_the_end }
   tail.store_le64(records_size + padding, entry.word)
-  prove appears_at(tail, format.record(text, -1), 0)
-  prove every k in records_size..records_size + padding { tail[k] == 0x80 }
-  spec written = tail
   bytes.truncate(codes_size(size) + records_size + padding + entry_size)
-  prove appears_at(bytes, format.codes_of(text), 0)
 
-  proof loads_same(bytes, bytes.size - 8, written, records_size + padding)
   proof format.lays_out_one_block(bytes, text, codes_size(size), entry)
 }
 

@@ -42,7 +42,6 @@ pub proof fn skips_spoilers(text: [u8], from: Int, to: Int) {
     every eighth in 0..8 { not spoils(text, key, eighth) }
   } by {
     record_is(text, key)
-    prove every i in 0..text.size { not bit(picture(text, key), i) }
   }
 }
 

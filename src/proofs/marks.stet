@@ -130,11 +130,7 @@ proof fn full_block_has_one_run(picture: [u8], size: Int) {
   claim (suits_runs(picture, size) and edges_of(picture, size) == [0, block_size])
     == every i in 0..block_size { bit(picture, i) }
 
-  spec whole: [u16] = [0, block_size]
   edges_are_right(picture, size)
-  if every i in 0..block_size { bit(picture, i) } {
-    runs.runs_are_equal(edges_of(picture, size), whole, size)
-  }
 }
 
 // Says that one of the first `count` runs has a position in this eighth.
