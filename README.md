@@ -80,7 +80,7 @@ A program that imports the package can use `must terminate`, `must only panic ex
 **Only tested:**
 - The memory that a sequence holds. A test finds the room in its list, which may be up to 5% and 64 bytes more than its letters and headers need. test/memory.sh measures a process that keeps many, from short reads to chromosomes.
 - How a `BadRegion` prints, and the sum in `storage().total()`.
-- That a program with `must terminate` can make every call (test/importer.sh).
+- That a program with `must terminate` can make every call (slow/importer.sh, which the gate doesn't run).
 - The machine code. test/genome.sh and test/day.sh run the real vector instructions and several cores on hundreds of millions of letters, and slow/large_genome.sh on 4.4 billion.
 
 The tests also compare the package with a second plain version (tests/model.tests). A test sees that packing a short read and extracting a short region take their shortcuts. Nothing checks the other shortcuts' use, or the package's speed.

@@ -1,6 +1,7 @@
 #!/bin/sh
 # Adds the package to a new program, as the README says to, and proves that program. An importer's
 # checks make less use of the package's claims than its own do, so they can fail where those pass.
+# Run it from the top of the package.
 set -e
 
 package=$(pwd)
