@@ -1,0 +1,27 @@
+// The rules for a sequence's name and description, which let both fit on a FASTA header's line.
+
+must only panic explicitly
+
+// Why a sequence can't go in a genome.
+pub table BadLabel | message: Str {
+  empty_name       | "the name is empty"
+  bad_name         | "the name has a space, a tab, a CR or an LF"
+  used_name        | "the name is already used"
+  bad_description  | "the description has a CR or an LF"
+}
+
+pub BadLabel is Shown {
+  fn text(self) -> Text { @message }
+}
+
+const name_ends = ascii_set(" \t\r\n")
+const line_ends = ascii_set("\r\n")
+
+// Returns why a name or its description is refused, or none if they aren't.
+pub fn refusal(name: [u8], description: [u8], is_used: Bool) -> BadLabel? {
+  if name.is_empty() { return :empty_name }
+  if name.find_in(name_ends) is not none { return :bad_name }
+  if is_used { return :used_name }
+  if description.find_in(line_ends) is not none { return :bad_description }
+  none
+}
