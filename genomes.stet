@@ -31,12 +31,15 @@ pub fn Genome.new() -> Genome { Genome {} }
 // Adds a sequence after the others. If its name or its description is refused, nothing changes.
 pub fn Genome.add(edit self, name: [u8], take sequence: Sequence, description: [u8] = [])
     fails BadLabel {
-  if @refusal(name, description) is some(reason) { fail reason }
+  if labels.refusal(name, description, is_used: @entries.has(name)) is some(reason) { fail reason }
   @entries.put(name.list(), Entry { description: description.list(), sequence })
 }
 
-internal fn Genome.refusal(self, name: [u8], description: [u8]) -> BadLabel? {
-  labels.refusal(name, description, is_used: @entries.has(name))
+// Gives the last name another sequence.
+internal fn Genome.replace_last(edit self, take sequence: Sequence) {
+  require not @entries.is_empty()
+
+  @entries.value_at(@entries.size - 1).sequence = sequence
 }
 
 // Lists the sequences, in the order that they were added.

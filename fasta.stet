@@ -1,0 +1,147 @@
+// Reads and writes genomes as FASTA.
+
+pub module
+must only panic explicitly
+
+import io
+import ./genomes { BadLabel, Genome }
+import ./twobit { Builder }
+
+// The letters that FASTA can hold.
+const fasta_letters = ascii_set_where(byte => byte is 'A'..='Z' | 'a'..='z' | '-' | '*')
+
+const blanks = ascii_set(" \t")
+
+pub type Reason = bad_byte(u8) | letter_before_header | bad_header(BadLabel)
+
+// Why an input was refused, and its first bad line, counting from 1.
+pub data BadFasta { line: Int, reason: Reason }
+
+pub BadFasta is Shown {
+  fn text(self) -> Text {
+    reason = match @reason {
+      :bad_byte(byte) => "the byte 0x{byte.hex(2)} isn't a letter"
+      :letter_before_header => "a letter comes before the first \">\""
+      :bad_header(label) => "{label}"
+    }
+
+    "line {@line}: {reason}"
+  }
+}
+
+// Reads a whole file, which may be a pipe.
+pub fn read(file: io.File) -> Genome fails BadFasta | io.Error uses files.read {
+  var reader = Reader()
+  file.read_with(f: piece => reader.add(piece))
+  reader.finish()
+}
+
+// What the line that's being read has turned out to be. A header has its bytes after the ">".
+type Line = unknown | header(List<u8>) | letters
+
+// Reads FASTA from pieces that are cut anywhere. Letters are packed as they come.
+pub type Reader {
+  genome: Genome = Genome(),  // Its last sequence is empty until all of its letters are read.
+  letters: Builder = Builder(),
+  line_number: Int = 1,
+  line: Line = :unknown,
+  is_after_cr: Bool = false,  // The last byte was a CR, which is only allowed if an LF is next.
+  refusal: BadFasta? = none,
+}
+
+pub fn Reader.new() -> Reader { Reader {} }
+
+// Reads the next piece. After a refusal, every call gives that refusal again.
+pub fn Reader.add(edit self, piece: [u8]) fails BadFasta {
+  if @refusal is some(refusal) { fail refusal }
+
+  @add_piece(piece) catch reason {
+    refusal = BadFasta { line: @line_number, reason }
+    @refusal = refusal
+    fail refusal
+  }
+}
+
+// Ends the input, and returns its genome.
+pub fn Reader.finish(take self) -> Genome fails BadFasta {
+  if @refusal is some(refusal) { fail refusal }
+
+  @end_input() catch reason { fail BadFasta { line: @line_number, reason } }
+  take @genome
+}
+
+fn Reader.add_piece(edit self, piece: [u8]) fails Reason {
+  var at: Size = 0
+  while at < piece.size {
+    decreases piece.size - at
+
+    end = if @is_after_cr or @line is :header(_) { at } else { piece.skip(at, fasta_letters) }
+    if end > at {
+      @add_letters(piece[at..end])
+      at = end
+    } else {
+      @add_other(piece[at])
+      at += 1
+    }
+  }
+}
+
+inline fn Reader.add_letters(edit self, letters: [u8]) fails Reason {
+  if @genome.entries.is_empty() { fail :letter_before_header }
+  @letters.add_text(letters)
+  @line = :letters
+}
+
+// Reads a byte that isn't one of a sequence's letters.
+inline fn Reader.add_other(edit self, byte: u8) fails Reason {
+  if byte == '\n' {
+    @end_line()
+  } else if @is_after_cr {
+    fail @stray_cr()
+  } else if byte == '\r' {
+    @is_after_cr = true
+  } else if edit @line is :header(text) {
+    text.push(byte)
+  } else if byte == '>' and @line is :unknown {
+    @end_sequence()
+    @line = :header([])
+  } else if blanks.has(byte) {
+    @line = :letters
+  } else {
+    fail :bad_byte(byte)
+  }
+}
+
+// Says why a CR with no LF is refused. That doesn't wait for the line's end, since a file with only
+// CRs would be held as one header.
+fn Reader.stray_cr(self) -> Reason {
+  :header(text) = @line else return :bad_byte('\r')
+  if not text.any(byte => blanks.has(byte)) { return :bad_header(:bad_name) }
+  :bad_header(:bad_description)
+}
+
+inline fn Reader.end_line(edit self) fails Reason {
+  if @line is :header(text) {
+    name_end = text.find_in(blanks) else text.size
+    description = text[min(name_end + 1, text.size)..]
+    @genome.add(text[..name_end], twobit.pack(""), description) catch label {
+      fail Reason.bad_header(label)
+    }
+  }
+
+  @line_number += 1
+  @line = :unknown
+  @is_after_cr = false
+}
+
+fn Reader.end_sequence(edit self) {
+  if not @genome.entries.is_empty() {
+    @genome.replace_last(replace(edit @letters, Builder()).finish())
+  }
+}
+
+fn Reader.end_input(edit self) fails Reason {
+  if @is_after_cr { fail @stray_cr() }
+  @end_line()
+  @end_sequence()
+}

@@ -1,0 +1,142 @@
+import random
+import system { FakeDisk }
+import ./tests/fasta_model { Record }
+import ./tests/sample_genomes { genome_of, three, three_as_fasta }
+import ./tests/samples { block_size, every_byte, genome_like }
+
+with Fs, Disk, FileInfo, FileControl = FakeDisk.new()
+
+fn read_pieces(text: [u8], piece_size: Size = 1 << 30) -> Genome {
+  var reader = Reader()
+  for piece in text.chunks(piece_size) { reader.add(piece) }
+  reader.finish()
+}
+
+fn read_file(text: [u8]) -> Genome {
+  Fs.write_file("in.fa", text)
+  read(io.open("in.fa"))
+}
+
+test "FASTA gives the same genome from a file, or from pieces of any size" {
+  expect read_file(three_as_fasta) == three()
+  expect read_pieces(three_as_fasta, each(1..=three_as_fasta.size)) == three()
+}
+
+test "input with no header and no letters is a genome with no sequences" {
+  expect read_file(each("", "\n", " \t\r\n\n ")) == Genome()
+}
+
+test "a description is all that follows the first space or tab" {
+  expect read_pieces(">a \n>>b\t \t>c \n>d").list().map(one => (one.name, one.description))
+    == [("a".bytes, "".bytes), (">b".bytes, " \t>c ".bytes), ("d".bytes, "".bytes)]
+}
+
+test "bad input is refused with its first bad line, and the reason" {
+  (text, line, reason) = each(
+    ("ACGT\n>a\n", 1, Reason.letter_before_header),
+    ("> a\nAC\n", 1, Reason.bad_header(:empty_name)),
+    (">a\rACGT\r", 1, Reason.bad_header(:bad_name)),
+    (">a\nACGT>b\nAC\n", 2, Reason.bad_byte('>')),
+    (">a\nAC\n\n>a again\nG7\n", 4, Reason.bad_header(:used_name)),
+    (">a b\r\r\nAC", 1, Reason.bad_header(:bad_description)),
+    (">a\r\n >b", 2, Reason.bad_byte('>')),
+    (">a\nAC\r", 2, Reason.bad_byte('\r')),
+    (">a\n>", 2, Reason.bad_header(:empty_name)),
+    (">a\n>a", 2, Reason.bad_header(:used_name)),
+    ("\n;comment\n>a", 2, Reason.bad_byte(';')),
+  )
+
+  expect read_file(text) fails BadFasta { line, reason }
+  expect read_pieces(text, each(1, 2, 3)) fails BadFasta { line, reason }
+}
+
+expect "{BadFasta { line: 4, reason: :bad_header(:used_name) }}"
+  == "line 4: the name is already used"
+
+expect "{BadFasta { line: 2, reason: :bad_byte('7') }}" == "line 2: the byte 0x37 isn't a letter"
+
+expect "{BadFasta { line: 1, reason: :letter_before_header }}"
+  == "line 1: a letter comes before the first \">\""
+
+test "a caller who ignores a refusal doesn't get part of the genome" {
+  var reader = Reader()
+  expect reader.add(">a\nAC7") fails BadFasta { line: 2, .. }
+  expect reader.add("GT\n>b\n") fails BadFasta { line: 2, .. }
+  expect reader.finish() fails BadFasta { line: 2, reason: :bad_byte('7') }
+}
+
+test "a file that can't be read isn't called bad FASTA" {
+  io.make_folders("folder")
+  expect read(io.open("folder")) fails io.Error { reason: :is_folder, .. }
+}
+
+fn expect_as_model(text: [u8], piece_size: Size) {
+  records = fasta_model.read(text) catch bad {
+    expect read_pieces(text) fails whole
+      and whole.line == bad.number
+      and read_pieces(text, piece_size) fails cut
+      and cut == whole
+    return
+  }
+
+  expect read_pieces(text) == genome_of(records)
+  expect read_pieces(text, piece_size) == genome_of(records)
+}
+
+test "every short input is read as the model reads it" {
+  set_time_limit(120s)
+  alphabet = ">a7 \t\r\n"
+  start = each("", ">a", ">a\n")
+  size = each(0..=5)
+  for number in 0..alphabet.size.pow(size) {
+    rest = List.filled_by(size, k => alphabet[number / alphabet.size.pow(k) % alphabet.size])
+    expect_as_model(concat([start, rest]), 1)
+  }
+}
+
+test "every byte is read as the model reads it, in a name, a description or a long line" {
+  for byte in every_byte {
+    expect_as_model(concat([">a", [byte], "b\nAC"]), 1)
+    expect_as_model(concat([">a b", [byte], "c\nAC"]), 1)
+    for before in [0, 15, 40, 100] {
+      expect_as_model(concat([">a\n", "C".repeat(before), [byte], "G".repeat(70)]), 50)
+    }
+  }
+}
+
+table Token | bytes: Str {
+  first     | "\n>a"
+  second    | "\n>b"
+  third     | "\r\n>é"
+  mark      | ">"
+  bases     | "ACGTnn*-"
+  space     | " "
+  tab       | "\t"
+  lf        | "\n"
+  cr_lf     | "\r\n"
+  cr        | "\r"
+}
+
+test "any input is read as the model reads it" (tokens: List<Token>, cut: u8) {
+  expect_as_model(concat([">z", tokens.flat_map(token => token.bytes.bytes)]), 1 + Int(cut))
+}
+
+test "long sequences are read from lines of any width" {
+  var rng = random.new(1)
+  records = ["a", "b"].map(name => {
+    Record {
+      name: name.bytes,
+      description: [],
+      letters: genome_like(9 * block_size, 600, 40, edit rng),
+    }
+  })
+
+  (width, end) = (each(60, 4096, 9 * block_size), each("\n", "\r\n"))
+  var text = List<u8>()
+  for record in records {
+    text.extend(concat([">", record.name, end]))
+    for line in record.letters.chunks(width) { text.extend(concat([line, end])) }
+  }
+
+  expect read_file(text) == genome_of(records)
+}
