@@ -3,9 +3,10 @@
 pub module
 must only panic explicitly
 
+import grants
 import io
 import ./genomes { BadLabel, Genome }
-import ./twobit { Builder }
+import ./twobit { Builder, Sequence }
 
 // The letters that FASTA can hold.
 const fasta_letters = ascii_set_where(byte => byte is 'A'..='Z' | 'a'..='z' | '-' | '*')
@@ -144,4 +145,82 @@ fn Reader.end_input(edit self) fails Reason {
   if @is_after_cr { fail @stray_cr() }
   @end_line()
   @end_sequence()
+}
+
+// The sequence `name` has a letter at `position` that reading FASTA wouldn't keep.
+pub data BadLetter { name: List<u8>, position: Size }
+
+pub BadLetter is Shown {
+  fn text(self) -> Text {
+    "FASTA can't hold the letter at position {@position} of {@name.utf8_lossy()}"
+  }
+}
+
+// Writes the file `name`, which is replaced whole or not at all. A line has up to `width` letters,
+// or all of its sequence's if that's 0.
+pub fn write(genome: Genome, folder: grants.Writable, name: Str, width: Size = 60)
+    fails BadLetter | io.Error uses files {
+  check_letters(genome)
+  folder.save_with(name, add => write_checked(genome, width, piece => add(piece)))
+}
+
+// Like `write`, but passes the text to `add` a piece at a time. If a letter is refused, `add` is
+// never called.
+pub fn write_with<E>(genome: Genome, width: Size = 60, add: fn([u8]) fails E) fails BadLetter | E {
+  check_letters(genome)
+  write_checked(genome, width, piece => add(piece))
+}
+
+// A sequence is unpacked this many letters at a time, so that a long one is never held as text.
+const part_size = 1 << 16
+
+fn part_of(sequence: Sequence, start: Size) -> List<u8> {
+  require start <= sequence.size
+
+  sequence.letters(start, min(start + part_size, sequence.size)) catch _ { never }
+}
+
+fn check_letters(genome: Genome) fails BadLetter {
+  for name, entry in genome.entries {
+    for start in 0..entry.sequence.size by part_size {
+      letters = part_of(entry.sequence, start)
+      kept = letters.skip(0, fasta_letters)
+      if kept < letters.size { fail BadLetter { name, position: start + kept } }
+    }
+  }
+}
+
+fn write_checked<E>(genome: Genome, width: Size, add: fn([u8]) fails E) fails E {
+  for name, entry in genome.entries {
+    space = if entry.description.is_empty() { "" } else { " " }
+    add(concat([">", name, space, entry.description, "\n"]))
+
+    size = entry.sequence.size
+    for start in 0..size by part_size {
+      add(
+        lines_of(part_of(entry.sequence, start), start, size, if width == 0 { size } else { width })
+      )
+    }
+  }
+}
+
+// Returns the letters from `start` on of a sequence of `size`, with an LF after each that ends a
+// line.
+fn lines_of(letters: [u8], start: Size, size: Size, width: Size) -> List<u8> {
+  require width > 0
+
+  var text = List<u8>(), rest = letters, room = width - start % width
+  text.reserve_exact(letters.size + letters.size / width + 2)
+  while rest.size > room {
+    decreases rest.size
+
+    text.extend(rest[..room])
+    text.push('\n')
+    rest = rest[room..]
+    room = width
+  }
+
+  text.extend(rest)
+  if rest.size == room or start + letters.size == size { text.push('\n') }
+  text
 }

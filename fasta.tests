@@ -1,7 +1,7 @@
 import random
 import system { FakeDisk }
 import ./tests/fasta_model { Record }
-import ./tests/sample_genomes { genome_of, three, three_as_fasta }
+import ./tests/sample_genomes { SampleGenome, genome_of, three, three_as_fasta }
 import ./tests/samples { block_size, every_byte, genome_like }
 
 with Fs, Disk, FileInfo, FileControl = FakeDisk.new()
@@ -139,4 +139,79 @@ test "long sequences are read from lines of any width" {
   }
 
   expect read_file(text) == genome_of(records)
+}
+
+fn written(genome: Genome, width: Size) -> List<u8> {
+  var text = List<u8>()
+  write_with(genome, width, piece => text.extend(piece))
+  text
+}
+
+test "a genome is written at the width that's chosen" {
+  expect written(three(), 10)
+    == ">chr1 first one\nttATGGCgtN\nNNagCATTAA\ncc\n>empty\n>chrM mito\nACRY-*u\n"
+  expect written(three(), each(0, 22, 1 << 56))
+    == ">chr1 first one\nttATGGCgtNNNagCATTAAcc\n>empty\n>chrM mito\nACRY-*u\n"
+  expect written(Genome(), 60) == ""
+}
+
+test "lines have 60 letters by default" {
+  genome = genome_of([Record { name: "a".bytes, description: [], letters: "C".repeat(121).bytes }])
+  expected = ">a\n{"C".repeat(60)}\n{"C".repeat(60)}\nC\n"
+  write(genome, grants.fake_folder(), "out.fa")
+  expect io.read("out.fa") == expected
+
+  var text = List<u8>()
+  write_with(genome, add: piece => text.extend(piece))
+  expect text == expected
+}
+
+test "lines keep their width across the parts that a long sequence is unpacked in" {
+  set_time_limit(120s)
+  var rng = random.new(2)
+  letters = genome_like(2 * part_size + each(-1, 0, 1), 600, 40, edit rng)
+  records: List<Record> = [Record { name: "a".bytes, description: [], letters }]
+  width = each(0, 1, 60, 64, part_size - 1, part_size, part_size + 1)
+  expect written(genome_of(records), width) == fasta_model.write(records, width)
+}
+
+test "a letter that reading wouldn't keep is refused, and nothing is written" {
+  var genome = three()
+  genome.add("odd", twobit.pack("AC\nGT7"))
+  genome.add("later", twobit.pack(" "))
+
+  var calls = 0
+  expect write_with(genome, 60, _ => { calls += 1 }) fails bad
+    and bad == BadLetter { name: "odd".bytes, position: 2 }
+  expect calls == 0
+
+  expect write(genome, grants.fake_folder(), "out.fa") fails BadLetter { position: 2, .. }
+  expect Fs.files.is_empty() and Fs.changes_tried == 0
+}
+
+expect "{BadLetter { name: "odd".bytes, position: 2 }}"
+  == "FASTA can't hold the letter at position 2 of odd"
+
+test "just the letters that reading keeps can be written, wherever they are" {
+  set_time_limit(120s)
+  position = each(0, part_size - 1, part_size + 5)
+  for byte in every_byte {
+    var letters = List.filled(position + 1, u8('A'))
+    letters[position] = byte
+    genome = genome_of([Record { name: "a".bytes, description: [], letters }])
+    if fasta_model.is_letter(byte) {
+      expect read_pieces(written(genome, 0)) == genome
+    } else {
+      expect written(genome, 0) fails bad and bad.position == position
+    }
+  }
+}
+
+test "FASTA that's written reads back as the same genome" (sample: SampleGenome, width: u8) {
+  var records = sample.records()
+  for edit record in records { record.letters.retain(byte => fasta_model.is_letter(byte)) }
+  genome = genome_of(records)
+  write(genome, grants.fake_folder(), "out.fa", width)
+  expect io.read("out.fa") == fasta_model.write(records, width)
+  expect read(io.open("out.fa")) == genome
 }

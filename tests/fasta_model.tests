@@ -32,3 +32,18 @@ pub fn read(text: [u8]) -> List<Record> fails BadLine {
 
   records
 }
+
+pub fn write(records: [Record], width: Size) -> List<u8> {
+  var text = List<u8>()
+  for record in records {
+    text.extend(concat([">", record.name]))
+    if not record.description.is_empty() { text.extend(concat([" ", record.description])) }
+    text.push('\n')
+    for at, letter in record.letters {
+      text.push(letter)
+      if at + 1 == record.letters.size or (width > 0 and (at + 1) % width == 0) { text.push('\n') }
+    }
+  }
+
+  text
+}

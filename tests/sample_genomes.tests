@@ -1,8 +1,9 @@
-// Genomes for tests, and ways between a genome and plain text.
+// Genomes for tests.
 
 import genomes { Genome }
 import twobit
 import ./fasta_model { Record }
+import ./samples { Sample }
 
 // This is the ticket's first case.
 pub const three_as_fasta =
@@ -23,4 +24,20 @@ pub fn genome_of(records: [Record]) -> Genome {
   }
 
   genome
+}
+
+data SampleRecord { name: List<u8>, description: List<u8>, sample: Sample }
+type SampleRecords = List<SampleRecord> where it.size <= 4
+pub data SampleGenome { wanted: SampleRecords }
+
+// The names and descriptions have any bytes that are allowed.
+pub fn SampleGenome.records(self) -> List<Record> {
+  List.filled_by(@wanted.size, index => {
+    one = @wanted[index]
+    Record {
+      name: concat([one.name.filter(byte => not " \t\r\n".has(byte)), "{index}"]),
+      description: one.description.filter(byte => not "\r\n".has(byte)),
+      letters: one.sample.letters(),
+    }
+  })
 }
