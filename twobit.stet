@@ -17,6 +17,8 @@ import ./src/packed { Packed, codes_size }
 import ./src/plain
 import ./src/records
 import ./src/region { Region }
+import ./src/runs
+import ./src/saved_block
 import ./src/short
 import ./src/small
 import ./src/snippet
@@ -181,6 +183,13 @@ pub fn Sequence.storage(self) -> Storage {
   claim result.bitmaps == plain.marks_size(@contents, plain.block_count(@size), :bitmap)
 
   @with_packed(source => source.storage())
+}
+
+// Returns the bytes that one of the sequence's blocks is saved as.
+internal fn Sequence.block_to_save(self, block: Size) -> List<u8> {
+  require block * runs.block_size < @size
+
+  @with_packed(source => saved_block.bytes_of(source, block))
 }
 
 // Returns the pieces, one after another.

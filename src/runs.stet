@@ -91,6 +91,21 @@ pub spec fn Runs.is_valid(self) -> Bool {
     and is_past_the_end(@bytes, end + 2)
 }
 
+// Tests runs that came from a file.
+pub fn Runs.is_safe_to_read(self) -> Bool {
+  end = @offset + 2 * @edge_count
+  if @edge_count % 2 != 0 or end + padding > @bytes.size { return false }
+  if @bytes[end + 1] is not 0x80..=0x90 or @bytes[end + 3] is not 0x80..=0x90 { return false }
+
+  var previous = -1
+  for index in 0..@edge_count {
+    if @edge(index) <= previous { return false }
+    previous = @edge(index)
+  }
+
+  previous <= block_size
+}
+
 pub inline fn Runs.edge(self, index: Size) -> Int {
   proved require index < @edge_count, @offset + 2 * @edge_count <= @bytes.size
 
