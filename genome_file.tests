@@ -1,7 +1,8 @@
 import codec
+import crc
 import random
 import system { FakeDisk }
-import ./tests/sample_genomes { three }
+import ./tests/sample_genomes { three, three_as_fasta }
 import ./tests/samples { genome_like }
 import ./twobit { Sequence, pack }
 
@@ -82,4 +83,99 @@ test "a save to a full disk fails, and leaves just the old file" {
   Disk.free_bytes = each(0, 100, 100_000)
   expect save(larger_genome(), grants.fake_folder(), "saved") fails io.Error { reason: :full, .. }
   expect io.read("saved") == old_file and Fs.files.size == 1
+}
+
+fn opened(bytes: [u8]) -> GenomeFile {
+  Fs.write_file("opened", bytes)
+  open(io.open("opened"))
+}
+
+test "an open file lists its sequences" {
+  expect opened(three_as_file).list() == three().list()
+  expect opened(saved(Genome())).list() == []
+}
+
+test "an index can end on either side of a page's end" {
+  var genome = Genome()
+  genome.add("a", pack("ACGT"), "x".repeat(each(1, 2) * 65_536 - 33 + each(-1, 0, 1)))
+  expect opened(saved(genome)).list() == genome.list()
+}
+
+test "a file that's cut short or lengthened is refused on opening" {
+  for size in 0..three_as_file.size {
+    expect opened(three_as_file[..size]) fails Damaged(reason)
+      and reason == if size < 8 { :other_kind } else { :wrong_size }
+  }
+
+  expect opened(three_as_file + [0]) fails Damaged.wrong_size
+  expect opened(three_as_file + three_as_file) fails Damaged.wrong_size
+}
+
+test "a file of another kind is told apart from one that can't be read" {
+  expect opened(three_as_fasta) fails Damaged.other_kind
+
+  _ = saved(three())
+  file = io.open("saved")
+  Disk.read_at.answer_next(:failed(:other))
+  expect open(file) fails io.Error { reason: :other, .. }
+}
+
+expect "{Damaged.other_kind}" == "the file isn't a saved genome"
+
+// An entry of an index, for a sequence whose blocks are these bytes.
+fn forged_entry(name: [u8], description: [u8], size: u64, blocks: [List<u8>]) -> List<u8> {
+  var entry = List<u8>()
+  for text in [name, description] {
+    entry.put_le64(u64(text.size))
+    entry.extend(text)
+  }
+
+  entry.put_le64(size)
+  for block in blocks {
+    entry.put_le32(u32(block.size))
+    entry.put_le32(crc.crc32c(0, block))
+  }
+
+  entry
+}
+
+// A file whose size and checksums are right, whatever its one page of index says.
+fn forged_file(index: [u8], blocks: [u8]) -> List<u8> {
+  var bytes = copy three_as_file[..8]
+  bytes.put_le64(u64(32 + index.size + blocks.size))
+  bytes.put_le64(u64(index.size))
+  checksum = crc.crc32c(0, bytes)
+  bytes.put_le32(checksum)
+  bytes.extend(index)
+  bytes.put_le32(crc.crc32c(checksum, index))
+  bytes + blocks
+}
+
+test "a forged index is refused on opening" {
+  block = List.filled(8, u8(0))
+  good = forged_entry("a", "", 4, [block])
+  expect opened(forged_file(good, block)).list()
+    == [Listing { name: "a".bytes, description: [], size: 4 }]
+
+  for index in [
+    good + forged_entry("a", "again", 0, []),
+    forged_entry("", "", 4, [block]),
+    forged_entry("a b", "", 4, [block]),
+    forged_entry("a", "b\n>c", 4, [block]),
+    forged_entry("a", "", 33, [block]),
+    forged_entry("a", "", 1 << 56, [block]),
+    forged_entry("a", "", u64.max_value(), [block]),
+    forged_entry("a", "", 0, []),
+    forged_entry("a", "", 4, [block + block]),
+    good + [0],
+    good[..good.size - 1].list(),
+    List.filled(8, u8(0x7f)) + good[8..],
+  ] {
+    expect opened(forged_file(index, block)) fails Damaged.bad_index
+  }
+
+  too_large = List.filled(2 << 20, u8(0))
+  expect opened(
+    forged_file(forged_entry("a", "", 4, [too_large]), too_large)
+  ) fails Damaged.bad_index
 }

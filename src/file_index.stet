@@ -7,8 +7,13 @@
 must only panic explicitly
 
 import crc
+import cursor { Cursor }
+import io
 import ../genomes { Genome }
+import ./labels
+import ./packed { codes_size }
 import ./runs { block_size }
+import ./saved_block
 
 // The last byte is the layout's version.
 const signature = "twobit\0\u{1}"
@@ -56,4 +61,104 @@ fn put_text(edit index: List<u8>, text: [u8]) {
 
 fn front_size(index_size: Size) -> Int {
   header_size + index_size + checksum_size * (1 + index_size.ceil_div(page_size))
+}
+
+// Why a file is refused.
+pub table Damaged | message: Str {
+  other_kind      | "the file isn't a saved genome"
+  wrong_size      | "the genome's file has been cut short or lengthened"
+  bad_index       | "the genome's index is damaged"
+  bad_block       | "the genome's letters are damaged"
+}
+
+pub Damaged is Shown {
+  fn text(self) -> Text { @message }
+}
+
+// A block's bytes are the `size` from `start` on in the file.
+pub data Block { start: Size, size: u32, checksum: u32 }
+
+pub data Entry { description: List<u8>, size: Size, blocks: List<Block> }
+  where blocks.size == size.ceil_div(block_size)
+
+// Reads and checks the front of a file, and returns each name's entry.
+pub fn read(file: io.File) -> Map<List<u8>, Entry> fails Damaged | io.Error {
+  file_size = file.size()
+  if file_size < signature.size or read_part(file, 0, signature.size) != signature {
+    fail Damaged.other_kind
+  }
+
+  var checksum: u32 = 0
+  header = read_checked(file, 0, header_size, edit checksum)
+  if header.load_le64(8) != u64(file_size) { fail Damaged.wrong_size }
+  index_size = Size.of(header.load_le64(16)) else fail Damaged.bad_index
+
+  // The index only grows by pages that have been checked, since a file with holes can be far larger
+  // than memory and take no room on a disk.
+  var index = List<u8>()
+  for done in 0..index_size by page_size {
+    size = min(index_size - done, page_size)
+    index.extend(read_checked(file, front_size(done), size, edit checksum))
+  }
+
+  entries_of(index, front_size(index_size), file_size) catch _ { fail Damaged.bad_index }
+}
+
+pub fn read_part(file: io.File, start: Int, size: Size) -> List<u8> fails Damaged | io.Error {
+  claim if succeeds { result.size == size }
+
+  file.read_exact(start, size) else fail Damaged.wrong_size
+}
+
+fn read_checked(file: io.File, start: Int, size: Size, edit checksum: u32) -> List<u8>
+    fails Damaged | io.Error {
+  require size <= page_size
+
+  claim if succeeds { result.size == size }
+
+  var bytes = read_part(file, start, size + checksum_size)
+  checksum = crc.crc32c(checksum, bytes[..size])
+  if bytes.load_le32(size) != checksum { fail Damaged.bad_index }
+  bytes.truncate(size)
+  bytes
+}
+
+// The blocks have to fill the file from `start` to `end`. A forger can make the checksums right, so
+// this checks everything else.
+fn entries_of(index: [u8], start: Int, end: Size) -> Map<List<u8>, Entry>
+    fails Damaged | cursor.Error {
+  var entries = Map<List<u8>, Entry>(), rest = cursor.new(index), at = start
+  while not rest.is_at_end() {
+    decreases rest.remaining()
+
+    name = rest.bytes(next_size(edit rest))
+    description = rest.bytes(next_size(edit rest))
+    if labels.refusal(name, description, is_used: entries.has(name)) is not none {
+      fail Damaged.bad_index
+    }
+
+    size = next_size(edit rest)
+    pairs = rest.bytes(8 * size.ceil_div(block_size))
+    var blocks = List<Block>()
+    blocks.reserve_exact(pairs.size / 8)
+    for k in 0..pairs.size / 8 {
+      saved_size = pairs.load_le32(8 * k)
+      least_size = codes_size(min(size - k * block_size, block_size))
+      if not (least_size <= saved_size <= min(saved_block.largest_size, end - at)) {
+        fail Damaged.bad_index
+      }
+
+      blocks.push(Block { start: at, size: saved_size, checksum: pairs.load_le32(8 * k + 4) })
+      at += saved_size
+    }
+
+    entries.put(name.list(), Entry { description: description.list(), size, blocks })
+  }
+
+  if at != end { fail Damaged.bad_index }
+  entries
+}
+
+fn next_size(edit rest: Cursor) -> Size fails Damaged | cursor.Error {
+  Size.of(rest.le64()) else fail Damaged.bad_index
 }
