@@ -2,9 +2,10 @@ import codec
 import crc
 import random
 import system { FakeDisk }
-import ./tests/sample_genomes { three, three_as_fasta }
-import ./tests/samples { genome_like }
-import ./twobit { Sequence, pack }
+import ./tests/model
+import ./tests/sample_genomes { SampleGenome, genome_of, three, three_as_fasta }
+import ./tests/samples { Cut, between, every_byte, genome_like }
+import ./twobit { pack }
 
 with Fs, Disk, FileInfo, FileControl = FakeDisk.new()
 
@@ -178,4 +179,87 @@ test "a forged index is refused on opening" {
   expect opened(
     forged_file(forged_entry("a", "", 4, [too_large]), too_large)
   ) fails Damaged.bad_index
+}
+
+test "a region is fetched by name from either strand, as text or packed" {
+  (name, start, end, strand, text) = each(
+    ("chr1", 7, 14, Strand.forward, "gtNNNag"),
+    ("chr1", 7, 14, Strand.opposite, "ctNNNac"),
+    ("chrM", 0, 7, Strand.opposite, "u*-RYGT"),
+    ("chrM", 7, 7, Strand.opposite, ""),
+    ("empty", 0, 0, Strand.forward, ""),
+  )
+
+  file = opened(three_as_file)
+  expect file.letters(name, start, end, strand) == text
+  expect file.extract(name, start, end, strand) == pack(text)
+}
+
+test "a bad region and an unknown name are refused, each in its own way" {
+  file = opened(three_as_file)
+  (start, end) = each((20, 23), (-1, 2), (3, 2), (23, 23), (Int.min_value(), Int.max_value()))
+  expect file.letters("chr1", start, end) fails BadRegion { start, end, size: 22 }
+  expect file.extract("chr1", start, end, :opposite) fails BadRegion { start, end, size: 22 }
+  expect file.letters("Chr1", start, end) fails UnknownName(unknown) and unknown.name == "Chr1"
+  expect file.extract("Chr1", 0, 0) fails UnknownName { .. }
+  expect file.load_sequence("Chr1") fails UnknownName { .. }
+}
+
+expect "{UnknownName { name: "Chr1".bytes }}" == "no sequence is named Chr1"
+
+test "a genome loads as it was saved, whatever bytes its letters are" {
+  genome =
+    each(Genome(), three(), genome_with("odd", pack("AC\nGT")), genome_with("a", pack(every_byte)))
+  expect opened(saved(genome)).load() == genome
+}
+
+test "a run across two blocks is fetched whole, and loads with the same storage" {
+  sequence = pack(straddling_text())
+  file = opened(saved(genome_with("a", sequence)))
+  expect file.letters("a", 32_756, 32_784) == "ACGT{"n".repeat(20)}ACGT"
+  expect file.load_sequence("a") == sequence
+  expect file.load_sequence("a").storage() == sequence.storage()
+}
+
+test "what's fetched matches what was saved" (
+  sample: SampleGenome,
+  a: Cut,
+  b: Cut,
+  strand: Strand,
+) {
+  records = sample.records()
+  file = opened(saved(genome_of(records)))
+  expect file.load() == genome_of(records)
+  for record in records {
+    (start, end) = between(a, b, record.letters.size)
+    expected = model.region(record.letters, start, end, strand)
+    expect file.letters(record.name, start, end, strand) == expected
+    expect file.extract(record.name, start, end, strand) == pack(expected)
+    expect file.load_sequence(record.name) == pack(record.letters)
+  }
+}
+
+test "blocks are loaded across the ends of windows, even if they're larger than one" {
+  set_time_limit(120s)
+  var rng = random.new(2), genome = Genome()
+  for index in 0..1000 {
+    genome.add("{index}", pack(genome_like(rng.below(1500), 600, 4, edit rng)))
+  }
+
+  genome.add("noise", pack(rng.bytes(block_size + 9)))
+  genome.add("long", pack(genome_like(20 * block_size, 600, 40, edit rng)))
+  expect opened(saved(genome)).load() == genome
+}
+
+test "opening reads just the index, and a fetch reads just its blocks" {
+  bytes = saved(genome_with("a", pack("ACGT".repeat(25 * block_size))))
+  read_before = bytes_read()
+  file = opened(bytes)
+  expect bytes_read() - read_before < 1000
+  expect file.letters("a", 7 * block_size - 2, 7 * block_size + 2) == "GTAC"
+  expect 0 < bytes_read() - read_before - 2 * block_size / 4 < 1000
+}
+
+fn bytes_read() -> Int {
+  Disk.read_at.calls.sum(call => if call.result is :ok(size) { size } else { 0 })
 }
