@@ -2,6 +2,7 @@ import codec
 import crc
 import random
 import system { FakeDisk }
+import tasks
 import ./tests/model
 import ./tests/sample_genomes { SampleGenome, genome_of, three, three_as_fasta }
 import ./tests/samples { Cut, between, every_byte, genome_like }
@@ -262,4 +263,115 @@ test "opening reads just the index, and a fetch reads just its blocks" {
 
 fn bytes_read() -> Int {
   Disk.read_at.calls.sum(call => if call.result is :ok(size) { size } else { 0 })
+}
+
+test "with any one byte changed, loading is refused, and other calls are right or refused" {
+  set_time_limit(120s)
+  flipped: u8 = each(0x01, 0x02, 0x04, 0x08, 0x10, 0x20, 0x40, 0x80, 0xff)
+  for at in 0..three_as_file.size {
+    var bytes = copy three_as_file
+    bytes[at] ^= flipped
+    file = opened(bytes) catch Damaged(_) { continue }
+    expect file.load() fails Damaged.bad_block
+    expect file.list() == three().list()
+
+    // The last 56 bytes are chrM's block, and the only other one is chr1's.
+    if at < bytes.size - 56 {
+      expect file.letters("chr1", 7, 14) fails Damaged.bad_block
+      expect file.load_sequence("chrM") == pack("ACRY-*u")
+    } else {
+      expect file.letters("chr1", 7, 14) == "gtNNNag"
+      expect file.load_sequence("chrM") fails Damaged.bad_block
+    }
+  }
+}
+
+fn loaded(bytes: [u8]) -> Genome { opened(bytes).load() }
+
+test "a changed byte is seen in any page of a long index, and in any block" {
+  set_time_limit(120s)
+  var genome = Genome()
+  genome.add("a", pack(straddling_text()), "x".repeat(140_000))
+  whole = saved(genome)
+  for at in reverse 0..whole.size by 997 {
+    var bytes = copy whole
+    bytes[at] ^= 1
+    expect loaded(bytes) fails Damaged(_)
+  }
+}
+
+test "blocks that have changed places are refused" {
+  var bytes = saved(genome_with("a", pack("A".repeat(block_size) + "C".repeat(block_size))))
+  bytes[bytes.size - block_size / 2..].reverse()
+  expect opened(bytes).letters("a", 0, 4) fails Damaged.bad_block
+}
+
+test "an open file never gives the letters of a file that takes its place" {
+  other = saved(genome_with("a", pack("CCCC")))
+  _ = saved(genome_with("a", pack("GGGG")))
+  file = open(io.open("saved"))
+  in_place = io.open_to_write("saved")
+  _ = saved(genome_with("a", pack("TTTT")))
+  expect file.letters("a", 0, 4) == "GGGG"
+
+  in_place.write_at(0, other)
+  expect file.letters("a", 0, 4) fails Damaged.bad_block
+  in_place.resize(other.size - 1)
+  expect file.letters("a", 0, 4) fails Damaged.wrong_size
+}
+
+test "a disk that fails after opening isn't called damage" {
+  file = opened(three_as_file)
+  Disk.read_at.answer_next(:failed(:other))
+  expect file.letters("chr1", 7, 14) fails io.Error { reason: :other, .. }
+  expect file.letters("chr1", 7, 14) == "gtNNNag"
+}
+
+test "tasks that save and load at once each see one whole genome" {
+  genomes: List<Genome> = [three(), genome_with("a", pack("ACGTn".repeat(100)))]
+  _ = saved(three())
+  simulate(only: [], () => {
+    _ = tasks.map([0, 1, 1], index => {
+      file = open(io.open("saved"))
+      save(genomes[index], grants.fake_folder(), "saved")
+      expect genomes.has(file.load()) and genomes.has(open(io.open("saved")).load())
+    })
+  })
+}
+
+test "a forged block in a form that packing never makes gives an ordinary sequence" {
+  codes: List<u8> = [0b1110_0100, 0xff, 0, 0, 0, 0, 0, 0]  // ACTG, and codes past the end.
+  (records, text) = each(
+    ("", "ACTG"),
+    ("4e80048001000300", "ANNG"),  // The codes under the N aren't 0.
+    ("618108800f00000000000080", "actg"),  // It's a bitmap, though one run is smaller.
+    ("6180008043800480000002006e80048001000900", "Cnnn"),  // Records overlap.
+  )
+
+  block = codes + (codec.from_hex(records) else panic("not hex"))
+  file = opened(forged_file(forged_entry("a", "", 4, [block]), block))
+  expect file.load_sequence("a") == pack(text)
+  expect file.load_sequence("a").storage() == model.storage(text)
+  expect saved(file.load()) == saved(genome_with("a", pack(text)))
+}
+
+test "any forged file is refused, or behaves as the genome that it loads as" (seed: u32) {
+  var rng = random.new(seed)
+  for _ in 0..20 {
+    var blocks = ["ttATGGCgtNNNagCATTAAcc", "ACRY-*u"].map(text => pack(text).block_to_save(0))
+    edit block = blocks[rng.below(2)]
+    block[rng.below(block.size)] = u8(rng.below(256))
+    var index = forged_entry("a", "one", 22, blocks[..1]) + forged_entry("b", "", 7, blocks[1..])
+    if rng.below(2) == 0 { index[rng.below(index.size)] = u8(rng.below(256)) }
+
+    file = opened(forged_file(index, blocks[0] + blocks[1])) catch Damaged(_) { continue }
+    genome = file.load() catch Damaged(_) { continue }
+    expect file.list() == genome.list()
+    for one in genome.list() {
+      text = file.letters(one.name, 0, one.size)
+      expect genome.get(one.name) == pack(text)
+      half = one.size / 2
+      expect file.extract(one.name, half, one.size, :opposite) == pack(model.opposite(text[half..]))
+    }
+  }
 }
