@@ -6,12 +6,12 @@ must only panic explicitly
 import crc
 import grants
 import io
+import parallel
 import ./genomes { Genome, Listing }
-import ./src/file_index { Block, Entry }
-import ./src/region { Region, Span }
-import ./src/runs { block_size }
+import ./src/file_index { Block, Entry, Index }
+import ./src/runs { Offset, block_size }
 import ./src/saved_block
-import ./twobit { BadRegion, Builder, Sequence, Strand }
+import ./twobit { BadRegion, Sequence, Strand }
 
 // Saves a genome as the file `name`, which is replaced whole or not at all.
 pub fn save(genome: Genome, folder: grants.Writable, name: Str) fails io.Error uses files {
@@ -36,17 +36,21 @@ pub UnknownName is Shown {
 }
 
 // An open file. It's closed when it's dropped.
-pub type GenomeFile { file: io.File, entries: Map<List<u8>, Entry> }
+pub type GenomeFile { file: io.File, index: Index }
 
 // Reads and checks a file's index, but none of its letters.
 pub fn open(take file: io.File) -> GenomeFile fails Damaged | io.Error uses files.read {
-  entries = file_index.read(file)
-  GenomeFile { file, entries }
+  index = file_index.read(file)
+  GenomeFile { file, index }
 }
 
 // Lists the sequences, in the order that they were added.
 pub fn GenomeFile.list(self) -> List<Listing> {
-  @entries.map((name, entry) => Listing { name, description: entry.description, size: entry.size })
+  @index.entries.map((name, entry) => Listing {
+    name,
+    description: entry.description,
+    size: entry.size,
+  })
 }
 
 // Returns the text of a region, as `Sequence.letters` does.
@@ -69,89 +73,89 @@ pub fn GenomeFile.extract(
   end: Int,
   strand: Strand = :forward,
 ) -> Sequence fails UnknownName | BadRegion | Damaged | io.Error uses files.read {
-  entry = @entries.get(name) else fail UnknownName { name }
+  entry = @index.entries.get(name) else fail UnknownName { name }
   if not (0 <= start <= end <= entry.size) { fail BadRegion { start, end, size: entry.size } }
 
-  forward = @read_alone(entry, start, end)
+  forward = @read_region(entry, start, end)
   if strand is :forward { forward } else { forward.opposite() }
 }
 
 // Loads one whole sequence.
 pub fn GenomeFile.load_sequence(self, name: [u8]) -> Sequence fails UnknownName | Damaged | io.Error
     uses files.read {
-  entry = @entries.get(name) else fail UnknownName { name }
-  @read_alone(entry, 0, entry.size)
+  entry = @index.entries.get(name) else fail UnknownName { name }
+  @read_region(entry, 0, entry.size)
 }
 
 // Loads the whole genome, which checks every byte that opening didn't.
 pub fn GenomeFile.load(self) -> Genome fails Damaged | io.Error uses files.read {
-  var genome = Genome(), window = Window { limit: @file.size() }
-  for name, entry in @entries {
-    sequence = @read(entry, 0, entry.size, edit window)
+  var genome = Genome(), reading = Reading { rest: @index.blocks }
+  for name, entry in @index.entries {
+    sequence = reading.next(@file, entry.size.ceil_div(block_size))
     genome.add(name, sequence, entry.description) catch _ { never }
   }
 
   genome
 }
 
-// Reads no more of the file than the blocks that the region touches.
-fn GenomeFile.read_alone(self, entry: Entry, start: Size, end: Size) -> Sequence
+fn GenomeFile.read_region(self, entry: Entry, start: Size, end: Size) -> Sequence
     fails Damaged | io.Error {
   require start <= end <= entry.size
 
   if start == end { return twobit.pack("") }
 
-  last = entry.blocks[(end - 1) / block_size]
-  var window = Window { limit: last.start + last.size }
-  @read(entry, start, end, edit window)
+  blocks = @index.blocks[entry.first_block..][start / block_size..end.ceil_div(block_size)]
+  var reading = Reading { rest: blocks, start: start % block_size, end: (end - 1) % block_size + 1 }
+  reading.next(@file, blocks.size)
 }
 
-fn GenomeFile.read(self, entry: Entry, start: Size, end: Size, edit window: Window) -> Sequence
-    fails Damaged | io.Error {
-  require start <= end <= entry.size
-
-  region = Region { start, end, strand: :forward }
-  var builder = Builder(), scratch = List.filled(min(region.size(), block_size), u8(0))
-  var done: Size = 0
-  while done < region.size() {
-    decreases region.size() - done
-
-    span = region.next_span(done)
-    block = entry.blocks[span.block]
-    window.cover(@file, block)
-    edit text = scratch[..span.size]
-    unpack_checked(window.bytes_of(block), block.checksum, entry.size, span, edit text)
-    if span.size == region.size() { return twobit.pack(text) }
-
-    builder.add_text(text)
-    done += span.size
-  }
-
-  builder.finish()
+// Reads blocks that follow each other in the file, from the letter `start` of the first up to the
+// letter `end` of the last. It reads a batch at a time, and shares its blocks among the cores.
+type Reading {
+  rest: [Block],
+  start: Offset = 0,
+  end: Offset = block_size,
+  // The batch's blocks that haven't been taken, with the next one last.
+  ready: List<Sequence> = [],
 }
 
-// Fills `text` with the letters of a span, in a sequence of `size` letters.
-fn unpack_checked(saved: [u8], checksum: u32, size: Size, span: Span, edit text: [u8])
+// About how many bytes a batch has.
+const batch_size = 1 << 20
+
+// Returns the next `count` blocks as one sequence.
+fn Reading.next(edit self, file: io.File, count: Size) -> Sequence fails Damaged | io.Error {
+  if count == 1 { return @next_block(file) }
+  twobit.join(List.filled_by(count, _ => @next_block(file)))
+}
+
+fn Reading.next_block(edit self, file: io.File) -> Sequence fails Damaged | io.Error {
+  if @ready.is_empty() { @read_batch(file) }
+  @ready.pop() else never
+}
+
+fn Reading.read_batch(edit self, file: io.File) fails Damaged | io.Error {
+  from = @rest[0].start
+  count = @rest.find_where(block => block.start - from >= batch_size) else @rest.size
+  bytes = file_index.read_part(file, from, @rest[count - 1].start + @rest[count - 1].size - from)
+  @ready = parallel.filled_by(count, k => {
+    block = @rest[k]
+    start = if k == 0 { @start } else { 0 }
+    end = if k == @rest.size - 1 { min(@end, block.letter_count) } else { block.letter_count }
+    checked_letters(bytes[block.start - from..][..block.size], block, start, end)
+  })
+
+  @ready.reverse()
+  @rest = @rest[count..]
+  @start = 0
+}
+
+fn checked_letters(saved: [u8], block: Block, start: Offset, end: Offset) -> Sequence
     fails Damaged {
-  own_size = min(size - span.block * block_size, block_size)
-  if crc.crc32c(0, saved) != checksum
-      or not saved_block.unpack(saved, own_size, span.start, edit text) {
-    fail :bad_block
-  }
+  require start <= end <= block.letter_count
+
+  if crc.crc32c(0, saved) != block.checksum { fail :bad_block }
+
+  var text = List.filled(end - start, u8(0))
+  if not saved_block.unpack(saved, block.letter_count, start, edit text) { fail :bad_block }
+  twobit.pack(text)
 }
-
-// The bytes of the file from `start` on that were read last. Small blocks are read many at a time,
-// but nothing is read ahead from `limit` on.
-type Window { start: Size = 0, bytes: List<u8> = [], limit: Int }
-
-const window_size = 1 << 17
-
-fn Window.cover(edit self, file: io.File, block: Block) fails Damaged | io.Error {
-  if @start <= block.start and block.start + block.size <= @start + @bytes.size { return }
-
-  size = max(Int(block.size), min(@limit - block.start, window_size))
-  @bytes = file_index.read_part(file, block.start, size)
-  @start = block.start
-}
-
-fn Window.bytes_of(self, block: Block) -> [u8] { @bytes[block.start - @start..][..block.size] }

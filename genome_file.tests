@@ -240,16 +240,22 @@ test "what's fetched matches what was saved" (
   }
 }
 
-test "blocks are loaded across the ends of windows, even if they're larger than one" {
+test "sequences and regions are read across the ends of batches" {
   set_time_limit(120s)
   var rng = random.new(2), genome = Genome()
   for index in 0..1000 {
     genome.add("{index}", pack(genome_like(rng.below(1500), 600, 4, edit rng)))
   }
 
-  genome.add("noise", pack(rng.bytes(block_size + 9)))
-  genome.add("long", pack(genome_like(20 * block_size, 600, 40, edit rng)))
-  expect opened(saved(genome)).load() == genome
+  noise = rng.bytes(3 * block_size + 9)  // Each of its blocks is nearly a batch.
+  long = twobit.join(List.filled(50, pack(genome_like(3 * block_size + 1, 600, 40, edit rng))))
+  genome.add("noise", pack(noise))
+  genome.add("long", long)
+  file = opened(saved(genome))
+  expect file.load() == genome
+  expect file.letters("noise", 5, noise.size - 3) == noise[5..noise.size - 3]
+  expect file.extract("long", 77, long.size - 99, :opposite)
+    == long.extract(77, long.size - 99, :opposite)
 }
 
 test "opening reads just the index, and a fetch reads just its blocks" {

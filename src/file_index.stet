@@ -12,7 +12,7 @@ import io
 import ../genomes { Genome }
 import ./labels
 import ./packed { codes_size }
-import ./runs { block_size }
+import ./runs { Offset, block_size }
 import ./saved_block
 
 // The last byte is the layout's version.
@@ -75,14 +75,16 @@ pub Damaged is Shown {
   fn text(self) -> Text { @message }
 }
 
-// A block's bytes are the `size` from `start` on in the file.
-pub data Block { start: Size, size: u32, checksum: u32 }
+// A block of `letter_count` letters, whose bytes are the `size` from `start` on in the file.
+pub data Block { start: Size, size: u32, checksum: u32, letter_count: Offset }
 
-pub data Entry { description: List<u8>, size: Size, blocks: List<Block> }
-  where blocks.size == size.ceil_div(block_size)
+// A sequence's blocks are the index's from `first_block` on.
+pub data Entry { description: List<u8>, size: Size, first_block: Size }
 
-// Reads and checks the front of a file, and returns each name's entry.
-pub fn read(file: io.File) -> Map<List<u8>, Entry> fails Damaged | io.Error {
+pub data Index { entries: Map<List<u8>, Entry>, blocks: List<Block> }
+
+// Reads and checks the front of a file.
+pub fn read(file: io.File) -> Index fails Damaged | io.Error {
   file_size = file.size()
   if file_size < signature.size or read_part(file, 0, signature.size) != signature {
     fail Damaged.other_kind
@@ -101,7 +103,7 @@ pub fn read(file: io.File) -> Map<List<u8>, Entry> fails Damaged | io.Error {
     index.extend(read_checked(file, front_size(done), size, edit checksum))
   }
 
-  entries_of(index, front_size(index_size), file_size) catch _ { fail Damaged.bad_index }
+  parse(index, front_size(index_size), file_size) catch _ { fail Damaged.bad_index }
 }
 
 pub fn read_part(file: io.File, start: Int, size: Size) -> List<u8> fails Damaged | io.Error {
@@ -125,9 +127,9 @@ fn read_checked(file: io.File, start: Int, size: Size, edit checksum: u32) -> Li
 
 // The blocks have to fill the file from `start` to `end`. A forger can make the checksums right, so
 // this checks everything else.
-fn entries_of(index: [u8], start: Int, end: Size) -> Map<List<u8>, Entry>
-    fails Damaged | cursor.Error {
-  var entries = Map<List<u8>, Entry>(), rest = cursor.new(index), at = start
+fn parse(bytes: [u8], start: Int, end: Size) -> Index fails Damaged | cursor.Error {
+  var entries = Map<List<u8>, Entry>(), blocks = List<Block>()
+  var rest = cursor.new(bytes), at = start
   while not rest.is_at_end() {
     decreases rest.remaining()
 
@@ -138,25 +140,21 @@ fn entries_of(index: [u8], start: Int, end: Size) -> Map<List<u8>, Entry>
     }
 
     size = next_size(edit rest)
-    pairs = rest.bytes(8 * size.ceil_div(block_size))
-    var blocks = List<Block>()
-    blocks.reserve_exact(pairs.size / 8)
-    for k in 0..pairs.size / 8 {
-      saved_size = pairs.load_le32(8 * k)
-      least_size = codes_size(min(size - k * block_size, block_size))
-      if not (least_size <= saved_size <= min(saved_block.largest_size, end - at)) {
+    entries.put(name.list(), Entry { description, size, first_block: blocks.size })
+    for done in 0..size by block_size {
+      letter_count = min(size - done, block_size)
+      (saved_size, checksum) = (rest.le32(), rest.le32())
+      if not (codes_size(letter_count) <= saved_size <= min(saved_block.largest_size, end - at)) {
         fail Damaged.bad_index
       }
 
-      blocks.push(Block { start: at, size: saved_size, checksum: pairs.load_le32(8 * k + 4) })
+      blocks.push(Block { start: at, size: saved_size, checksum, letter_count })
       at += saved_size
     }
-
-    entries.put(name.list(), Entry { description: description.list(), size, blocks })
   }
 
   if at != end { fail Damaged.bad_index }
-  entries
+  Index { entries, blocks }
 }
 
 fn next_size(edit rest: Cursor) -> Size fails Damaged | cursor.Error {
