@@ -1,0 +1,109 @@
+// Does one job with genome.fa and genome.saved in the current folder, and prints its milliseconds
+// and the process's peak kilobytes. Each job has a process of its own, so that the peak is its own.
+// It needs Linux's /proc. `convert` also prints the genome's packed size.
+
+import fasta
+import genome_file
+import genomes { Genome }
+import grants
+import io
+import random { Rng }
+import twobit { Builder, Sequence }
+
+// `masked` is like a human's letters, `plain` is only uppercase bases, and `noisy` needs bitmaps.
+type Kind = masked | plain | noisy
+
+fn made_up_text(size: Size, kind: Kind, edit rng: Rng) -> List<u8> {
+  alphabet = if kind is :noisy { "ACGTacgtACGTacNn" } else { "ACGTACGTACGTACGT" }
+  var text = rng.bytes(size)
+  for edit letter in text { letter = alphabet[Int(letter % 16)] }
+  if kind is not :masked { return text }
+
+  var at = 0
+  while at < size {
+    edit repeat = text[at..].first_items(rng.between(1, 600))
+    for edit letter in repeat { letter = letter.lower_ascii() }
+    at += repeat.size + rng.between(1, 600)
+  }
+
+  text[rng.below(size)..].first_items(size / 20).fill('N')
+  text
+}
+
+fn made_up(size: Size, kind: Kind, edit rng: Rng) -> Sequence {
+  var builder = Builder()
+  for done in 0..size by 1_000_000 {
+    builder.add_text(made_up_text(min(size - done, 1_000_000), kind, edit rng))
+  }
+
+  builder.finish()
+}
+
+// Writes the FASTA of `count` sequences of `size` letters.
+fn make(kind: Kind, count: Size, size: Size, width: Size) {
+  var genome = Genome(), rng = random.new(1)
+  for index in 0..count {
+    genome.add("seq{index}", made_up(size, kind, edit rng), "made up")
+  }
+
+  timed(() => fasta.write(genome, grants.writable("."), "genome.fa", width))
+}
+
+fn read_fasta() -> Genome { fasta.read(io.open("genome.fa")) }
+
+fn open_saved() -> genome_file.GenomeFile { genome_file.open(io.open("genome.saved")) }
+
+// Goes from FASTA to a region of every sequence, and then checks all that was saved.
+fn convert() {
+  timed(() => {
+    genome = read_fasta()
+    genome_file.save(genome, grants.writable("."), "genome.saved")
+    file = open_saved()
+    for one in file.list() {
+      (start, end) = (one.size / 2, min(one.size / 2 + 60, one.size))
+      sequence = genome.get(one.name) else panic("wrong answer: a name")
+      if file.letters(one.name, start, end, :opposite) != sequence.letters(start, end, :opposite) {
+        panic("wrong answer: a region")
+      }
+    }
+  })
+
+  genome = read_fasta()
+  if open_saved().load() != genome { panic("wrong answer: the genome") }
+  packed_size = genome.list().sum(one => genome.get(one.name)?.storage().total() else 0)
+  Console.print("{packed_size}")
+}
+
+fn timed<T: Owned, E>(work: fn() -> T fails E) fails E | io.Error {
+  start = Clock.monotonic()
+  _answer = work()
+  spent = Clock.monotonic() - start
+  status = io.read_text("/proc/self/status")
+  line = status.lines().first_where(line => line.starts_with("VmHWM:")) else panic("no VmHWM")
+  Console.print("{spent.ms()} {line.words().get(1) else panic("VmHWM has no number")}")
+}
+
+fn main() -> u8 {
+  match Env.args() {
+    ["make", kind_name, count, size, width] => make(
+      Kind.all.first_where(kind => kind_name == kind.name) else return usage(),
+      Size.of(count.to_int() else -1) else return usage(),
+      Size.of(size.to_int() else -1) else return usage(),
+      Size.of(width.to_int() else -1) else return usage(),
+    )
+    ["convert"] => convert()
+    ["read"] => timed(() => read_fasta())
+    ["load"] => timed(() => open_saved().load())
+    ["fetch"] => timed(() => open_saved().letters("seq0", 100, 160))
+    else => return usage()
+  }
+
+  0
+}
+
+fn usage() -> u8 {
+  Log.line(
+    "usage: files make masked|plain|noisy COUNT LETTERS WIDTH, or files convert|read|load|fetch"
+  )
+  2
+}
