@@ -93,12 +93,17 @@ pub spec fn Runs.is_valid(self) -> Bool {
 
 // Tests runs that came from a file.
 pub fn Runs.is_safe_to_read(self) -> Bool {
+  claim result == @is_valid()
+
   end = @offset + 2 * @edge_count
   if @edge_count % 2 != 0 or end + padding > @bytes.size { return false }
   if @bytes[end + 1] is not 0x80..=0x90 or @bytes[end + 3] is not 0x80..=0x90 { return false }
 
   var previous = -1
   for index in 0..@edge_count {
+    invariant previous == if index == 0 { -1 } else { Int(@edges()[index - 1]) }
+    invariant rises_below(@edges()[..index], previous + 1)
+
     if @edge(index) <= previous { return false }
     previous = @edge(index)
   }

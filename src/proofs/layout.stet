@@ -212,7 +212,7 @@ pub proof fn records_are_limited(text: [u8], count: Int) {
   }
 }
 
-proof fn block_is_limited(text: [u8], key: Int) {
+pub proof fn block_is_limited(text: [u8], key: Int) {
   require text.size <= block_size, -1 <= key <= key_limit
   decreases key_limit - key
 

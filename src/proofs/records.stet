@@ -15,11 +15,11 @@ pub spec fn is_applied(got: u8, letter: u8, strand: Strand, key: Int) -> Bool {
   }
 }
 
-spec fn applied(got: u8, strand: Strand, key: Int) -> u8 {
+pub spec fn applied(got: u8, strand: Strand, key: Int) -> u8 {
   if key < 0 { got | 0x20 } else { plain.read_as(letter_for(key), strand) | (got & 0x20) }
 }
 
-proof fn applies_a_record(got: u8, letter: u8, strand: Strand, from: Int, key: Int) {
+pub proof fn applies_a_record(got: u8, letter: u8, strand: Strand, from: Int, key: Int) {
   require is_applied(got, letter, strand, from), -1 <= from <= key < key_limit
   require not (from <= key_of(letter) < key), not (from < 0 <= key and plain.is_lowercase(letter))
 
