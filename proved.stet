@@ -1,5 +1,6 @@
 // The rules that take several calls to state. They use only what any importer can.
 
+import ./genomes { Genome }
 import ./twobit { Builder, Sequence, Strand }
 
 pub proof fn unpacking_gives_the_text_back(text: [u8]) {
@@ -52,4 +53,10 @@ pub fn a_builder_joins_in_order(
   builder.add_region(source, start, end, strand)
   builder.add_text(text)
   builder.finish().unpack()
+}
+
+pub proof fn a_name_means_one_sequence(genome: Genome, first: Size, second: Size) {
+  require first < second < genome.records().size
+
+  claim genome.list()[first].name != genome.list()[second].name
 }

@@ -17,8 +17,17 @@ pub BadLabel is Shown {
 const name_ends = ascii_set(" \t\r\n")
 const line_ends = ascii_set("\r\n")
 
+// Says that a name and a description are allowed, if the name isn't already used.
+pub spec fn are_allowed(name: [u8], description: [u8]) -> Bool {
+  name.size > 0
+    and (every byte in name { byte is not ' ' | '\t' | '\r' | '\n' })
+    and every byte in description { byte is not '\r' | '\n' }
+}
+
 // Returns why a name or its description is refused, or none if they aren't.
 pub fn refusal(name: [u8], description: [u8], is_used: Bool) -> BadLabel? {
+  claim (result is none) == (are_allowed(name, description) and not is_used)
+
   if name.is_empty() { return :empty_name }
   if name.find_in(name_ends) is not none { return :bad_name }
   if is_used { return :used_name }
