@@ -189,6 +189,9 @@ pub fn Sequence.storage(self) -> Storage {
 internal fn Sequence.block_to_save(self, block: Size) -> List<u8> {
   require block * runs.block_size < @size
 
+  claim saved_block.is_saved(result, plain.block(@contents, block))
+  claim result.size <= saved_block.largest_size
+
   @with_packed(source => saved_block.bytes_of(source, block))
 }
 

@@ -36,7 +36,8 @@ pub fn front_of(genome: Genome) -> List<u8> {
       saved = entry.sequence.block_to_save(block)
       index.put_le32(u32(saved.size))
       index.put_le32(crc.crc32c(0, saved))
-      blocks_size += saved.size
+      blocks_size =
+        Size.of(blocks_size + saved.size) else panic("a genome in memory is under 2^56 bytes")
     }
   }
 
@@ -81,10 +82,46 @@ pub data Block { start: Size, size: u32, checksum: u32, letter_count: Offset }
 // A sequence's blocks are the index's from `first_block` on.
 pub data Entry { description: List<u8>, size: Size, first_block: Size }
 
-pub data Index { entries: Map<List<u8>, Entry>, blocks: List<Block> }
+pub fn Entry.block_count(self) -> Size { @size.ceil_div(block_size) }
+
+pub type Index { pub readonly entries: Map<List<u8>, Entry>, pub readonly blocks: List<Block> }
+  claim are_in_order(@blocks) and have_blocks(@entries, @blocks)
+
+pub spec fn are_in_order(blocks: [Block]) -> Bool {
+  every j in 0..blocks.size {
+    every i in 0..=j {
+      blocks[i].start <= blocks[j].start
+        and blocks[i].start + blocks[i].size <= blocks[j].start + blocks[j].size <= 1 << 56
+    }
+  }
+}
+
+// Says that each entry has an allowed name, and the blocks after those of the one before.
+pub spec fn have_blocks(entries: Map<List<u8>, Entry>, blocks: [Block]) -> Bool {
+  blocks_before(entries, entries.size) == blocks.size and every i in 0..entries.size {
+    entry = entries.value_at(i)
+    labels.are_allowed(entries.key_at(i), entry.description)
+      and entry.first_block == blocks_before(entries, i)
+      and entry.has_blocks(blocks)
+  }
+}
+
+pub spec fn Entry.has_blocks(self, blocks: [Block]) -> Bool {
+  @first_block + @block_count() <= blocks.size
+    and every k in @first_block..@first_block + @block_count() {
+      blocks[k].letter_count == min(@size - (k - @first_block) * block_size, block_size)
+    }
+}
+
+pub spec fn blocks_before(entries: Map<List<u8>, Entry>, position: Int) -> Int {
+  if not (0 < position <= entries.size) { return 0 }
+  entries.value_at(position - 1).first_block + entries.value_at(position - 1).block_count()
+}
 
 // Reads and checks the front of a file.
 pub fn read(file: io.File) -> Index fails Damaged | io.Error {
+  claim never panics
+
   file_size = file.size()
   if file_size < signature.size or read_part(file, 0, signature.size) != signature {
     fail Damaged.other_kind
@@ -128,9 +165,13 @@ fn read_checked(file: io.File, start: Int, size: Size, edit checksum: u32) -> Li
 // The blocks have to fill the file from `start` to `end`. A forger can make the checksums right, so
 // this checks everything else.
 fn parse(bytes: [u8], start: Int, end: Size) -> Index fails Damaged | cursor.Error {
+  require start >= 0
+
   var entries = Map<List<u8>, Entry>(), blocks = List<Block>()
   var rest = cursor.new(bytes), at = start
   while not rest.is_at_end() {
+    invariant are_in_order(blocks) and have_blocks(entries, blocks)
+    invariant every block in blocks { block.start + block.size <= at }
     decreases rest.remaining()
 
     name = rest.bytes(next_size(edit rest))
@@ -139,10 +180,18 @@ fn parse(bytes: [u8], start: Int, end: Size) -> Index fails Damaged | cursor.Err
       fail Damaged.bad_index
     }
 
-    size = next_size(edit rest)
-    entries.put(name.list(), Entry { description, size, first_block: blocks.size })
-    for done in 0..size by block_size {
-      letter_count = min(size - done, block_size)
+    entry = Entry { description, size: next_size(edit rest), first_block: blocks.size }
+    spec earlier = blocks
+    for k in 0..entry.block_count() {
+      invariant blocks.size == earlier.size + k
+        and earlier.is_prefix_of(blocks)
+        and are_in_order(blocks)
+      invariant every block in blocks { block.start + block.size <= at }
+      invariant every j in earlier.size..blocks.size {
+        blocks[j].letter_count == min(entry.size - (j - earlier.size) * block_size, block_size)
+      }
+
+      letter_count = min(entry.size - k * block_size, block_size)
       (saved_size, checksum) = (rest.le32(), rest.le32())
       if not (codes_size(letter_count) <= saved_size <= min(saved_block.largest_size, end - at)) {
         fail Damaged.bad_index
@@ -151,6 +200,8 @@ fn parse(bytes: [u8], start: Int, end: Size) -> Index fails Damaged | cursor.Err
       blocks.push(Block { start: at, size: saved_size, checksum, letter_count })
       at += saved_size
     }
+
+    entries.put(name.list(), entry)
   }
 
   if at != end { fail Damaged.bad_index }
