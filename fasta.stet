@@ -6,6 +6,7 @@ must only panic explicitly
 import grants
 import io
 import ./genomes { BadLabel, Genome }
+import ./src/plain_fasta { State, is_letter, refused_at }
 import ./twobit { Builder, Sequence }
 
 // The letters that FASTA can hold.
@@ -50,10 +51,49 @@ pub type Reader {
   refusal: BadFasta? = none,
 }
 
-pub fn Reader.new() -> Reader { Reader {} }
+// What the pieces so far amount to.
+internal spec fn Reader.state(self) -> State {
+  if @refusal is some(refusal) { return refused_at(refusal.line) }
+
+  records = @genome.records()
+  State {
+    records: if records.last() is some(last) {
+      records.with_item_at(records.size - 1, genomes.Record {
+        ..last,
+        letters: @letters.contents(),
+      })
+    } else {
+      []
+    },
+    line_number: @line_number,
+    line: match @line {
+      :unknown => :unknown
+      :header(text) => :header(text)
+      :letters => :letters
+    },
+    is_after_cr: @is_after_cr,
+  }
+}
+
+// Says that a step has come to the `wanted` state, or `has_failed` at the line where that's
+// refused.
+spec fn Reader.has_reached(self, wanted: State, has_failed: Bool) -> Bool {
+  @refusal is none and wanted == if has_failed { refused_at(@line_number) } else { @state() }
+}
+
+pub fn Reader.new() -> Reader {
+  claim result.state() == State {}
+
+  Reader {}
+}
 
 // Reads the next piece. After a refusal, every call gives that refusal again.
 pub fn Reader.add(edit self, piece: [u8]) fails BadFasta {
+  claim @state() == (old self).state().after(piece)
+  claim fails == @state().is_refused
+  claim if fails BadFasta(bad) { bad.line == @state().line_number }
+
+  proof if @refusal is not none { @state().stays_refused(piece) }
   if @refusal is some(refusal) { fail refusal }
 
   @add_piece(piece) catch reason {
@@ -65,6 +105,11 @@ pub fn Reader.add(edit self, piece: [u8]) fails BadFasta {
 
 // Ends the input, and returns its genome.
 pub fn Reader.finish(take self) -> Genome fails BadFasta {
+  spec end = (old self).state().at_end()
+  claim fails == end.is_refused
+  claim if fails BadFasta(bad) { bad.line == end.line_number }
+  claim if succeeds { result.records() == end.records }
+
   if @refusal is some(refusal) { fail refusal }
 
   @end_input() catch reason { fail BadFasta { line: @line_number, reason } }
@@ -72,12 +117,20 @@ pub fn Reader.finish(take self) -> Genome fails BadFasta {
 }
 
 fn Reader.add_piece(edit self, piece: [u8]) fails Reason {
+  spec first = (old self).state()
+  proved require @refusal is none
+
+  claim @has_reached(first.after(piece), fails)
+
   var at: Size = 0
   while at < piece.size {
+    invariant at <= piece.size and @has_reached(first.after(piece[..at]), false)
     decreases piece.size - at
 
     end = if @is_after_cr or @line is :header(_) { at } else { piece.skip(at, fasta_letters) }
+    proof first.takes_a_step(piece, at, max(end, at + 1))
     if end > at {
+      proof @state().reads_letters(piece[at..end])
       @add_letters(piece[at..end])
       at = end
     } else {
@@ -88,6 +141,10 @@ fn Reader.add_piece(edit self, piece: [u8]) fails Reason {
 }
 
 inline fn Reader.add_letters(edit self, letters: [u8]) fails Reason {
+  proved require @refusal is none
+
+  claim @has_reached((old self).state().after_letters(letters), fails)
+
   if @genome.entries.is_empty() { fail :letter_before_header }
   @letters.add_text(letters)
   @line = :letters
@@ -95,6 +152,10 @@ inline fn Reader.add_letters(edit self, letters: [u8]) fails Reason {
 
 // Reads a byte that isn't one of a sequence's letters.
 inline fn Reader.add_other(edit self, byte: u8) fails Reason {
+  proved require @refusal is none, @is_after_cr or @line is :header(_) or not is_letter(byte)
+
+  claim @has_reached((old self).state().after_byte(byte), fails)
+
   if byte == '\n' {
     @end_line()
   } else if @is_after_cr {
@@ -104,7 +165,6 @@ inline fn Reader.add_other(edit self, byte: u8) fails Reason {
   } else if edit @line is :header(text) {
     text.push(byte)
   } else if byte == '>' and @line is :unknown {
-    @end_sequence()
     @line = :header([])
   } else if blanks.has(byte) {
     @line = :letters
@@ -122,7 +182,12 @@ fn Reader.stray_cr(self) -> Reason {
 }
 
 inline fn Reader.end_line(edit self) fails Reason {
-  if @line is :header(text) {
+  proved require @refusal is none
+
+  claim @has_reached((old self).state().after_line(), fails)
+
+  if replace(edit @line, :unknown) is :header(text) {
+    @end_sequence()
     name_end = text.find_in(blanks) else text.size
     description = text[min(name_end + 1, text.size)..]
     @genome.add(text[..name_end], twobit.pack(""), description) catch label {
@@ -131,17 +196,22 @@ inline fn Reader.end_line(edit self) fails Reason {
   }
 
   @line_number += 1
-  @line = :unknown
   @is_after_cr = false
 }
 
 fn Reader.end_sequence(edit self) {
-  if not @genome.entries.is_empty() {
-    @genome.replace_last(replace(edit @letters, Builder()).finish())
-  }
+  proved require @refusal is none
+
+  claim @genome.records() == (old self).state().records and @letters.contents() == []
+  claim identical(self, Reader { ..old self, genome: @genome, letters: @letters })
+
+  sequence = replace(edit @letters, Builder()).finish()
+  if not @genome.entries.is_empty() { @genome.replace_last(sequence) }
 }
 
 fn Reader.end_input(edit self) fails Reason {
+  proved require @refusal is none
+
   if @is_after_cr { fail @stray_cr() }
   @end_line()
   @end_sequence()
