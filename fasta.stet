@@ -231,14 +231,14 @@ pub BadLetter is Shown {
 pub fn write(genome: Genome, folder: grants.Writable, name: Str, width: Size = 60)
     fails BadLetter | io.Error uses files {
   check_letters(genome)
-  folder.save_with(name, add => write_checked(genome, width, piece => add(piece)))
+  folder.save_with(name, add => { _ = write_checked(genome, width, piece => add(piece)) })
 }
 
 // Like `write`, but passes the text to `add` a piece at a time. If a letter is refused, `add` is
 // never called.
 pub fn write_with<E>(genome: Genome, width: Size = 60, add: fn([u8]) fails E) fails BadLetter | E {
   check_letters(genome)
-  write_checked(genome, width, piece => add(piece))
+  _ = write_checked(genome, width, piece => add(piece))
 }
 
 // A sequence is unpacked this many letters at a time, so that a long one is never held as text.
@@ -247,49 +247,113 @@ const part_size = 1 << 16
 fn part_of(sequence: Sequence, start: Size) -> List<u8> {
   require start <= sequence.size
 
+  claim result == sequence.contents[start..min(start + part_size, sequence.size)]
+
   sequence.letters(start, min(start + part_size, sequence.size)) catch _ { never }
 }
 
 fn check_letters(genome: Genome) fails BadLetter {
-  for name, entry in genome.entries {
-    for start in 0..entry.sequence.size by part_size {
-      letters = part_of(entry.sequence, start)
-      kept = letters.skip(0, fasta_letters)
-      if kept < letters.size { fail BadLetter { name, position: start + kept } }
+  claim succeeds == plain_fasta.can_be_written(genome.records())
+
+  for position in 0..genome.entries.size {
+    invariant plain_fasta.can_be_written(genome.records()[..position])
+
+    if first_bad_letter(genome.entries.value_at(position).sequence) is some(at) {
+      prove not is_letter(genome.records()[position].letters[at])
+      fail BadLetter { name: genome.entries.key_at(position), position: at }
     }
   }
 }
 
-fn write_checked<E>(genome: Genome, width: Size, add: fn([u8]) fails E) fails E {
-  for name, entry in genome.entries {
-    space = if entry.description.is_empty() { "" } else { " " }
-    add(concat([">", name, space, entry.description, "\n"]))
+fn first_bad_letter(sequence: Sequence) -> Size? {
+  claim result == sequence.contents.find_where(byte => not is_letter(byte))
 
-    size = entry.sequence.size
-    for start in 0..size by part_size {
-      add(
-        lines_of(part_of(entry.sequence, start), start, size, if width == 0 { size } else { width })
-      )
-    }
+  for start in 0..sequence.size by part_size {
+    invariant every i in 0..min(start, sequence.size) { is_letter(sequence.contents[i]) }
+
+    letters = part_of(sequence, start)
+    kept = letters.skip(0, fasta_letters)
+    if kept < letters.size { return start + kept }
   }
+
+  none
+}
+
+// Returns all that it passed to `add`, which only claims can read.
+fn write_checked<E>(genome: Genome, width: Size, add: fn([u8]) fails E) -> ProofOnly<List<u8>>
+    fails E {
+  claim if succeeds { result == plain_fasta.text_of(genome.records(), width) }
+
+  spec var added = List<u8>()
+  for position in 0..genome.entries.size {
+    invariant added == plain_fasta.text_of(genome.records()[..position], width)
+
+    (name, entry) = (genome.entries.key_at(position), genome.entries.value_at(position))
+    space = if entry.description.is_empty() { "" } else { " " }
+    header = concat([">", name, space, entry.description, "\n"])
+    add(header)
+    prove header == ['>'] + plain_fasta.header_of(genome.records()[position]) + ['\n']
+
+    sequence = entry.sequence
+    lines =
+      write_lines(sequence, if width == 0 { sequence.size } else { width }, piece => add(piece))
+    spec added = added + header + lines
+  }
+
+  proof_only(added)
+}
+
+fn write_lines<E>(sequence: Sequence, width: Size, add: fn([u8]) fails E) -> ProofOnly<List<u8>>
+    fails E {
+  spec letters = sequence.contents
+  require width > 0 or sequence.size == 0
+
+  claim if succeeds { result == plain_fasta.lines(letters, 0, letters.size, width) }
+
+  spec var added = List<u8>()
+  var start: Size = 0
+  while start < sequence.size {
+    invariant start <= letters.size
+      and added == plain_fasta.lines(letters[..start], 0, letters.size, width)
+    decreases sequence.size - start
+
+    part = part_of(sequence, start)
+    text = lines_of(part, start, sequence.size, width)
+    add(text)
+    spec added = added + text
+    proof plain_fasta.splits_lines(letters[..start + part.size], start, 0, letters.size, width)
+    start += part.size
+  }
+
+  proof_only(added)
 }
 
 // Returns the letters from `start` on of a sequence of `size`, with an LF after each that ends a
 // line.
 fn lines_of(letters: [u8], start: Size, size: Size, width: Size) -> List<u8> {
-  require width > 0
+  require width > 0, 0 < letters.size <= size - start
+
+  claim result == plain_fasta.lines(letters, start, size, width)
 
   var text = List<u8>(), rest = letters, room = width - start % width
   text.reserve_exact(letters.size + letters.size / width + 2)
   while rest.size > room {
+    spec at = start + letters.size - rest.size
+
+    invariant 0 < rest.size <= letters.size and room == width - at % width
+    invariant text + plain_fasta.lines(rest, at, size, width)
+      == plain_fasta.lines(letters, start, size, width)
     decreases rest.size
 
+    proof plain_fasta.splits_lines(rest, room, at, size, width)
+    proof plain_fasta.one_line(rest[..room], at, size, width)
     text.extend(rest[..room])
     text.push('\n')
     rest = rest[room..]
     room = width
   }
 
+  proof plain_fasta.one_line(rest, start + letters.size - rest.size, size, width)
   text.extend(rest)
   if rest.size == room or start + letters.size == size { text.push('\n') }
   text

@@ -1,6 +1,8 @@
-// The rules that take several calls to state. They use only what any importer can.
+// The rules that take several calls to state. They call only what any importer can.
 
+import ./fasta
 import ./genomes { Genome }
+import ./src/plain_fasta
 import ./twobit { Builder, Sequence, Strand }
 
 pub proof fn unpacking_gives_the_text_back(text: [u8]) {
@@ -59,4 +61,23 @@ pub proof fn a_name_means_one_sequence(genome: Genome, first: Size, second: Size
   require first < second < genome.records().size
 
   claim genome.list()[first].name != genome.list()[second].name
+}
+
+// The writer is proved to refuse a genome, or to give the text that's required here.
+pub fn written_fasta_reads_back(genome: Genome, width: Size, first: [u8], second: [u8]) -> Genome {
+  proved require plain_fasta.can_be_written(genome.records())
+  proved require first + second == plain_fasta.text_of(genome.records(), width)
+
+  claim succeeds and result == genome
+
+  var reader = fasta.Reader()
+  proof {
+    plain_fasta.reads_back(genome.records(), width)
+    reader.state().reads_in_pieces(first, second)
+    if reader.state().after(first).is_refused { reader.state().after(first).stays_refused(second) }
+  }
+
+  reader.add(first)
+  reader.add(second)
+  reader.finish()
 }

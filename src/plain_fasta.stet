@@ -1,5 +1,7 @@
-// What reading FASTA has to do, said a byte at a time of plain text. The claims in fasta.stet are
-// written in these terms, so they mustn't call its code.
+// What reading and writing FASTA have to do, said a byte at a time of plain text. The claims in
+// fasta.stet are written in these terms, so they mustn't call its code.
+
+part proofs/plain_fasta
 
 import ../genomes { Record }
 import ./labels
@@ -69,45 +71,36 @@ pub spec fn State.at_end(self) -> State {
   if @is_refused { self } else if @is_after_cr { refused_at(@line_number) } else { @after_line() }
 }
 
-// It makes no difference where the input is cut.
-pub proof fn State.reads_in_pieces(self, first: [u8], second: [u8]) {
-  decreases second.size
-
-  claim @after(first).after(second) == @after(first + second)
-
-  if second.size > 0 { @reads_in_pieces(first, second[..second.size - 1]) }
+pub spec fn can_be_written(records: [Record]) -> Bool {
+  every record in records {
+    every byte in record.letters { is_letter(byte) }
+  }
 }
 
-pub proof fn State.stays_refused(self, text: [u8]) {
-  require @is_refused
-  decreases text.size
+// What some records are written as.
+pub spec fn text_of(records: [Record], width: Int) -> [u8] {
+  opaque
 
-  claim @after(text) == self
-
-  if text.size > 0 { @stays_refused(text[..text.size - 1]) }
+  last = records.last() else return []
+  size = last.letters.size
+  text_of(records[..records.size - 1], width)
+    + (['>'] + header_of(last) + ['\n'])
+    + lines(last.letters, 0, size, if width == 0 { size } else { width })
 }
 
-pub proof fn State.reads_letters(self, letters: [u8]) {
-  require not @is_refused, not @is_after_cr, @line is not :header(_)
-  require letters.size > 0, every byte in letters { is_letter(byte) }
-  decreases letters.size
-
-  claim @after(letters) == @after_letters(letters)
-
-  unfold @after(letters) 2
-  if letters.size > 1 { @reads_letters(letters[..letters.size - 1]) }
+pub spec fn header_of(record: Record) -> [u8] {
+  if record.description.size == 0 { record.name } else { record.name + [' '] + record.description }
 }
 
-// What a reader needs to know to go on from `from` to `to`, or to stop there.
-pub proof fn State.takes_a_step(self, text: [u8], from: Int, to: Int) {
-  require 0 <= from < to <= text.size
+// What the letters from `start` on of a sequence of `size` are written as.
+pub spec fn lines(letters: [u8], start: Int, size: Int, width: Int) -> [u8] {
+  opaque
 
-  spec (before, reached) = (@after(text[..from]), @after(text[..to]))
-  claim reached == before.after(text[from..to])
-  claim if to == from + 1 { reached == before.after_byte(text[from]) }
-  claim if reached.is_refused { @after(text) == reached }
+  last = letters.last() else return []
+  earlier = lines(letters[..letters.size - 1], start, size, width)
+  earlier + if ends_line(start + letters.size, size, width) { [last, '\n'] } else { [last] }
+}
 
-  @reads_in_pieces(text[..from], text[from..to])
-  @reads_in_pieces(text[..to], text[to..])
-  if reached.is_refused { reached.stays_refused(text[to..]) }
+pub spec fn ends_line(count: Int, size: Int, width: Int) -> Bool {
+  count == size or (width > 0 and count % width == 0)
 }
