@@ -322,7 +322,7 @@ fn write_lines<E>(sequence: Sequence, width: Size, add: fn([u8]) fails E) -> Pro
     add(text)
     spec added = added + text
     proof plain_fasta.splits_lines(letters[..start + part.size], start, 0, letters.size, width)
-    start += part.size
+    start = min(start + part_size, sequence.size)
   }
 
   proof_only(added)
@@ -331,7 +331,7 @@ fn write_lines<E>(sequence: Sequence, width: Size, add: fn([u8]) fails E) -> Pro
 // Returns the letters from `start` on of a sequence of `size`, with an LF after each that ends a
 // line.
 fn lines_of(letters: [u8], start: Size, size: Size, width: Size) -> List<u8> {
-  require width > 0, 0 < letters.size <= size - start
+  proved require width > 0, 0 < letters.size <= size - start
 
   claim result == plain_fasta.lines(letters, start, size, width)
 

@@ -208,6 +208,6 @@ fn parse(bytes: [u8], start: Int, end: Size) -> Index fails Damaged | cursor.Err
   Index { entries, blocks }
 }
 
-fn next_size(edit rest: Cursor) -> Size fails Damaged | cursor.Error {
+inline fn next_size(edit rest: Cursor) -> Size fails Damaged | cursor.Error {
   Size.of(rest.le64()) else fail Damaged.bad_index
 }

@@ -50,6 +50,7 @@ proof fn starts_reading(saved: [u8], bytes: [u8], block: [u8], text: [u8], start
 
 proof fn finds_record(bytes: [u8], at: Size, block: [u8], from: Int, text: [u8], start: Int) {
   require is_read_up_to(bytes, at, block, from, text, start), at + runs.padding < bytes.size
+  require bytes.size <= Size.max_items()
 
   claim block.size <= block_size
   claim record_at(bytes, at, block.size) is some(record) and is_next(record, bytes, block, from)
