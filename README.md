@@ -1,5 +1,5 @@
 # twobit
-A Stet package that keeps DNA at four letters per byte, and cuts, joins and reverses pieces without losing unknown stretches or lowercase markings. Add it to a program with `stet add PATH/TO/twobit dna/twobit`.
+A Stet package that keeps DNA at four letters per byte, and cuts, joins and reverses pieces without losing unknown stretches or lowercase markings. It also reads and writes FASTA, and saves a genome in a file that regions can be fetched from. Add it to a program with `stet add PATH/TO/twobit dna/twobit`.
 
 ```stet
 import dna/twobit
@@ -32,6 +32,60 @@ demo/main.stet goes on to pack a FASTA record a line at a time and splice a gene
 - Every byte counts as a letter, so leave out headers and line breaks.
 - Two sequences are `==` if their texts are.
 
+## Genomes and files
+```stet
+import grants
+import io
+import dna/twobit/fasta
+import dna/twobit/genome_file
+
+fn main() {
+  genome = fasta.read(io.open("hg38.fa"))
+  genome_file.save(genome, grants.writable("."), "hg38.genome")
+
+  // A later run starts here.
+  file = genome_file.open(io.open("hg38.genome"))
+  Console.print("{file.extract("chr1", 1_000_000, 1_000_060, :opposite)}")
+}
+```
+
+A program that calls `fasta.read`, `fasta.write` or anything in `genome_file` needs `may use files` below the package's entry in its package.stet, or `may use files.read` if it only reads. Other programs need no grant. The package only reaches the open files and the folders that it's handed. A new file is private to its owner unless the folder is `grants.writable(path, new_files: :default)`.
+
+| Call | What it does |
+|-|-|
+| `genomes.Genome()`, with `add(name, sequence, description)` | Holds sequences in the order added. It fails with `BadLabel`, and changes nothing, if the name is empty, used, or has a space, tab, CR or LF, or if the description has a CR or LF |
+| `genome.list()`, `get(name)` | Each sequence's name, description and size, and the sequence with exactly that name, or none |
+| `fasta.read(file)`, or `fasta.Reader()` with `add(piece)` and `finish()` | Reads a file, or pieces that are cut anywhere. `BadFasta` has the first bad line's number and the reason |
+| `fasta.write(genome, folder, name, width)`, `write_with(genome, width, add)` | Writes a file, or passes the text to a closure. Lines have 60 letters by default, and 0 means one line. `BadLetter` has the name and position of the first letter that FASTA can't hold, and nothing is written |
+| `genome_file.save(genome, folder, name)` | Saves a genome, whatever bytes its letters are |
+| `genome_file.open(file)`, and then `list()` | Reads a saved file's index |
+| `letters(name, start, end, strand)`, `extract(name, start, end, strand)` | A region, as text or packed. It reads only the blocks that the region touches |
+| `load_sequence(name)`, `load()` | One sequence, or the whole genome |
+
+- Names and descriptions are bytes, since a FASTA file's needn't be UTF-8. A text can be passed for one, and `utf8_lossy()` makes one printable.
+- In FASTA, lines end in LF or CR LF. A line that starts with ">" has a name up to its first space or tab, and then a description. Other lines may have A to Z, a to z, "-" and "*", and their spaces and tabs are skipped.
+- Saving or writing replaces a file whole or not at all.
+- A saved genome's calls fail with `UnknownName`, `BadRegion`, `Damaged`, or `io.Error` if the file can't be read. Opening refuses a file that's cut short, lengthened or of another kind, or whose index is damaged. A damaged block is refused when it's read.
+
+### A saved file's layout
+Numbers are little-endian, and checksums are CRC-32C.
+
+| Part | Its bytes |
+|-|-|
+| Header | `twobit`, a 0 and the version, which is 1. Then the file's size and the index's size, 8 bytes each, and a checksum of those 24 bytes |
+| Index | It's cut into pages of 65,536 bytes, apart from the last. Each is followed by a checksum of the header's 24 bytes and all pages so far, which the index's size leaves out. An empty index has no pages |
+| Blocks | Each sequence's blocks of 32,768 letters, apart from its last, in order and with nothing between |
+
+For each sequence, the index has the name's size (8 bytes), the name, the description's size (8), the description and the number of letters (8), and then each block's size (4) and checksum (4).
+
+A block starts with its codes, four to a byte from the lowest bits up, and padded with zeros to a multiple of 8 bytes. A, C, T and G are 0 to 3, and any other letter is 0. Then comes a record for its lowercase, if it has any, and one for each other letter that it has, in rising order. A record has:
+- The letter in uppercase, or `a` for the record of lowercase.
+- 0x80 for runs, or 0x81 for a bitmap, whichever is smaller. Runs win a tie.
+- The size of its marks plus 0x8000, in 2 bytes.
+- The marks. Runs are each one's start and end in the block, 2 bytes each. A bitmap has a bit for each letter, from the lowest up, and is padded with zeros to a multiple of 8 bytes.
+
+Checksums catch accidents. Someone who can write the file can forge them, and so choose its letters.
+
 ## How it's stored
 Each block of 32,768 letters has two bits for each letter, a record of where its lowercase is, and one for each other letter that it holds, such as N. Each record is runs, at 4 bytes a run, or a bitmap, at a bit a letter rounded up to 8 bytes, whichever is smaller. Cutting and joining make that choice again. Text that isn't mostly A, C, G and T is still kept exactly, but may take more room than it did.
 
@@ -59,7 +113,11 @@ That's 9.4 s on one core, or about 10 s without AVX-512. It peaks at 1.3 GB, of 
 
 Packing, unpacking, extracting, reversing or joining 262,144 letters or more is shared among the cores, and `STET_CORES=1` turns that off. A `Builder` uses one core.
 
-To time your own machine, run `stet build bench/day.stet -o tmp/day && tmp/day 100`. bench/main.stet times one long sequence, which can also be plain or noisy.
+On the same kind of machine, with the files in the system's cache, a genome of 3.1 billion letters is read from FASTA in 1.7 s, and saved in a file that's 0.15% over its packed size. Opening that and fetching 60 letters takes 1 ms and under 6 MB, and loading it all takes 0.5 s.
+
+Loading is shared among the cores. On one core it's still quicker than reading such a genome in lines of 60, but may be slower than reading FASTA with no line breaks. While a sequence is loaded, it's held twice. While one is read from FASTA, its records are, so 300 million bases take 80 MB if they're masked like a human's, and 154 MB if every letter's case is random.
+
+To time your own machine, run `stet build bench/day.stet -o tmp/day && tmp/day 100`. bench/main.stet times one long sequence, which can also be plain or noisy, and slow/human_file.sh times the files.
 
 ## What's proved, and what's tested
 **Proved,** for every text and every way of making a sequence, including the shortcuts for short ones and the work that's shared among cores. The claims are on the calls in twobit.stet and in proved.stet, and src/plain.stet has the definitions that they use.
@@ -69,18 +127,29 @@ To time your own machine, run `stet build bench/day.stet -o tmp/day && tmp/day 1
 - A region is refused exactly when it isn't inside the sequence or ends before it starts. The `BadRegion` has the region and the sequence's size, and a refused region leaves a builder as it was.
 - Two sequences are `==` exactly when their texts are.
 - A sequence's bytes and directory are just those that src/format.stet gives for its text. So each stored record is runs if that's no larger than a bitmap, and otherwise a bitmap. `storage()` gives a quarter of a byte for each letter, rounded up to 8 bytes, and the smaller size of each record, with its runs counted from the text.
-- Each of the calls in the table above ends, and none panics, apart from the check below.
+- Each of the calls in the first table ends, and none panics, apart from the check below.
+
+**Proved of genomes and files,** by the claims in genomes.stet, fasta.stet, genome_file.stet, src/saved_block.stet and proved.stet:
+- In a genome, a name means just one sequence. `add` refuses exactly the names and descriptions above, and then changes nothing. `list` and `get` give what was added, and genomes are `==` exactly when they hold the same things in the same order.
+- A FASTA `Reader` gives the genome, or the first bad line's number, that the rules in src/plain_fasta.stet give, wherever the input is cut.
+- Writing FASTA refuses a genome exactly when it has a letter that reading wouldn't keep. Otherwise the text that it makes reads back as the same genome, at any width. Getting that text to and from a file is only tested.
+- Any part of a saved block reads back as exactly the letters that it was made from, and a block with any one byte changed is refused. Finding a region's blocks through the index, and putting them together, is only tested.
+- Whatever a file holds, opening it, listing it, fetching and loading don't panic. A sequence that comes from it is equal to one that's packed from the same letters, and all of the rules above hold of it.
 
 The proofs are about the source, and trust Stet's compiler and standard library. They don't cover running out of memory.
 
 A program that imports the package can use `must terminate`, `must only panic explicitly` and `claim never panics`, though a function that calls `join` has the check below to answer for. Stet rejects `must not panic` there, since that line doesn't use the package's claims.
 
-**Checked at run time:** `join` panics if its pieces have more than 2^56 letters in all. It's proved not to panic otherwise.
+**Checked at run time:** `join` panics if its pieces have more than 2^56 letters in all. It's proved not to panic otherwise. Saving would panic on a genome of more than 2^56 bytes, and reading FASTA after 2^63 lines.
 
 **Only tested:**
 - The memory that a sequence holds. A test finds the room in its list, which may be up to 5% and 64 bytes more than its letters and headers need. test/memory.sh measures a process that keeps many, from short reads to chromosomes.
 - How a `BadRegion` prints, and the sum in `storage().total()`.
-- That a program with `must terminate` can make every call (slow/importer.sh, which the gate doesn't run).
+- That a whole saved genome reads back as it was, in the layout above, and that equal genomes give identical files.
+- That a damaged header or index and a file of the wrong size are refused, and which failure each refusal gives. That includes a `BadFasta`'s reason, and a `BadLetter`'s name and position.
+- That a file is replaced whole or not at all, through power cuts and a full disk.
+- The time, memory and size of large files (test/files.sh, and slow/human_file.sh for a human's).
+- That a program with `must terminate` can make every call, and only needs a grant for those that use files (slow/importer.sh). The gate doesn't run the scripts in slow/.
 - The machine code. test/genome.sh and test/day.sh run the real vector instructions and several cores on hundreds of millions of letters, and slow/large_genome.sh on 4.4 billion.
 
-The tests also compare the package with a second plain version (tests/model.tests). A test sees that packing a short read and extracting a short region take their shortcuts. Nothing checks the other shortcuts' use, or the package's speed.
+The tests also compare the package with a second plain version (tests/model.tests and tests/fasta_model.tests). A test sees that packing a short read and extracting a short region take their shortcuts. Nothing checks the other shortcuts' use, or the speed of the calls in the first table.
