@@ -93,7 +93,6 @@ pub fn Reader.add(edit self, piece: [u8]) fails BadFasta {
   claim fails == @state().is_refused
   claim if fails BadFasta(bad) { bad.line == @state().line_number }
 
-  proof if @refusal is not none { @state().stays_refused(piece) }
   if @refusal is some(refusal) { fail refusal }
 
   @add_piece(piece) catch reason {
@@ -256,10 +255,7 @@ fn check_letters(genome: Genome) fails BadLetter {
   claim succeeds == plain_fasta.can_be_written(genome.records())
 
   for position in 0..genome.entries.size {
-    invariant plain_fasta.can_be_written(genome.records()[..position])
-
     if first_bad_letter(genome.entries.value_at(position).sequence) is some(at) {
-      prove not is_letter(genome.records()[position].letters[at])
       fail BadLetter { name: genome.entries.key_at(position), position: at }
     }
   }
@@ -269,8 +265,6 @@ fn first_bad_letter(sequence: Sequence) -> Size? {
   claim result == sequence.contents.find_where(byte => not is_letter(byte))
 
   for start in 0..sequence.size by part_size {
-    invariant every i in 0..min(start, sequence.size) { is_letter(sequence.contents[i]) }
-
     letters = part_of(sequence, start)
     kept = letters.skip(0, fasta_letters)
     if kept < letters.size { return start + kept }

@@ -165,7 +165,6 @@ fn Reading.next(edit self, file: io.File, count: Size) -> Sequence fails Damaged
 
   var pieces = List<Sequence>()
   for k in 0..count {
-    invariant @is_valid() and @left() == (old self).left() - k
     invariant pieces.sum(piece => piece.size) <= k * block_size
 
     pieces.push(@next_block(file))
@@ -242,7 +241,7 @@ fn checked_letters(saved: [u8], block: Block, start: Offset, end: Offset) -> Seq
       }
     }
   } by {
-    crc.crc32c_shows_change(0, saved, at, byte)
+    crc.crc32c_shows_change(0, saved, at, byte)  // It holds of a CRC, and not of any checksum.
   }
 
   if crc.crc32c(0, saved) != block.checksum { fail :bad_block }

@@ -25,7 +25,6 @@ pub proof fn State.reads_letters(self, letters: [u8]) {
 
   claim @after(letters) == @after_letters(letters)
 
-  unfold @after(letters) 2
   if letters.size > 1 { @reads_letters(letters[..letters.size - 1]) }
 }
 
@@ -37,10 +36,6 @@ pub proof fn State.takes_a_step(self, text: [u8], from: Int, to: Int) {
   claim reached == before.after(text[from..to])
   claim if to == from + 1 { reached == before.after_byte(text[from]) }
   claim if reached.is_refused { @after(text) == reached }
-
-  @reads_in_pieces(text[..from], text[from..to])
-  @reads_in_pieces(text[..to], text[to..])
-  if reached.is_refused { reached.stays_refused(text[to..]) }
 }
 
 pub proof fn splits_lines(letters: [u8], at: Int, start: Int, size: Int, width: Int) {
@@ -67,7 +62,6 @@ pub proof fn one_line(letters: [u8], start: Int, size: Int, width: Int) {
   claim lines(letters, start, size, width)
     == if is_full or end == size { letters + ['\n'] } else { letters }
 
-  unfold lines(letters, start, size, width) 2
   if letters.size > 1 { one_line(letters[..letters.size - 1], start, size, width) }
 }
 
@@ -92,7 +86,6 @@ pub proof fn reads_back(records: [Record], width: Int) {
     State {}.after(front).reads_header(last)
     State {}.reads_in_pieces(front, header)
     State {}.after(front + header).reads_lines(last.letters, size, own_width)
-    State {}.reads_in_pieces(front + header, lines(last.letters, 0, size, own_width))
   }
 }
 
@@ -108,8 +101,6 @@ proof fn State.reads_header(self, record: Record) {
   }
 
   @keeps_header(text)
-  prove (text.find_where(byte => is_blank(byte)) else text.size) == record.name.size
-  unfold @after(['>'] + text + ['\n'])
 }
 
 proof fn State.keeps_header(self, text: [u8]) {
@@ -119,7 +110,6 @@ proof fn State.keeps_header(self, text: [u8]) {
 
   claim @after(['>'] + text) == State { ..self, line: :header(text) }
 
-  unfold @after(['>'] + text) 2
   if text.size > 0 { @keeps_header(text[..text.size - 1]) }
 }
 

@@ -9,10 +9,6 @@ proof fn has_codes(bytes: [u8], text: [u8], index: Int) {
   claim first <= end <= bytes.size and bytes[first..end] == codes_of(plain.block(text, index))
 
   format.reads_codes(bytes, text)
-  prove every i in 0..4 * (end - first) {
-    bases.code_at(bytes[first..end], i) == bases.code_at(bytes, 4 * first + i)
-  }
-
   format.are_codes_of(bytes[first..end], plain.block(text, index))
 }
 
@@ -42,10 +38,7 @@ proof fn starts_reading(saved: [u8], bytes: [u8], block: [u8], text: [u8], start
 
   claim is_read_up_to(bytes, bases.room_for(block.size), block, -1, text, start)
 
-  prove every k in 0..text.size { records.is_applied(text[k], block[start + k], :forward, -1) } by {
-    prove bases.code_at(bytes, start + k) == bases.code_at(codes_of(block), start + k)
-    records.unpacks_to(block[start + k], :forward)
-  }
+  prove every k in 0..text.size { records.is_applied(text[k], block[start + k], :forward, -1) }
 }
 
 proof fn finds_record(bytes: [u8], at: Size, block: [u8], from: Int, text: [u8], start: Int) {
@@ -55,7 +48,6 @@ proof fn finds_record(bytes: [u8], at: Size, block: [u8], from: Int, text: [u8],
   claim block.size <= block_size
   claim record_at(bytes, at, block.size) is some(record) and is_next(record, bytes, block, from)
 
-  format.records_start_well(block, from)
   spec key = format.next_key(block, from)
   spec picture = format.picture(block, key)
   spec size = marks.stored(picture, block.size).size
@@ -95,8 +87,6 @@ proof fn applies_record(
   prove every k in 0..text.size {
     records.is_applied(text[k], block[start + k], :forward, record.key + 1)
   } by {
-    prove change_for(record.key).made_to(before[k])
-      == records.applied(before[k], :forward, record.key)
     records.applies_a_record(before[k], block[start + k], :forward, from, record.key)
   }
 }
