@@ -381,3 +381,11 @@ test "any forged file is refused, or behaves as the genome that it loads as" (se
     }
   }
 }
+
+test "a forged header's size for the index isn't trusted with memory" {
+  var bytes = three_as_file + List.filled(100_000, u8(0))
+  bytes.store_le64(8, u64(bytes.size))
+  bytes.store_le64(16, each(u64(1) << 40, u64(1) << 56, u64.max_value()))
+  bytes.store_le32(24, crc.crc32c(0, bytes[..24]))
+  expect opened(bytes) fails Damaged.bad_index
+}
