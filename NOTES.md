@@ -1,7 +1,7 @@
 # Notes
 
 ## Open questions
-None.
+- What should switching names do when two sequences would end up with the same one? That happens with chr1 and 1 in either style, M and MT in the long one, and chrM and chrMT in the short one. The ticket's renaming would break rule 9 there, so for now the switch is refused, names the two, and changes nothing. The other choice is to switch the rest and leave those two, but then a lookup could silently find the wrong one.
 
 ## Rules that must always hold
 1. Any region that I extract matches my original text exactly, including case and unknown letters.
@@ -16,6 +16,8 @@ None.
 10. No file, even a forged one, may crash or hang my program, or yield a sequence that behaves differently from one packed from the same letters.
 11. A saved file is replaced whole or not at all, and equal genomes give identical files.
 12. A program that uses no files needs no permission.
+13. Switching a genome's names changes only names. Every sequence keeps its letters, its description and its place in the order.
+14. Switching to the same style a second time changes nothing.
 
 ## Other rules
 - When runs and a bitmap would be the same size, a block uses runs.
@@ -27,3 +29,5 @@ None.
 - Only the first space or tab after a FASTA name is dropped. Any others are part of the description.
 - A FASTA reader that has refused a piece gives the same refusal from then on.
 - An open file goes on giving the genome that it was opened with, even after a save replaces it. If it's overwritten in place, the parts that differ are refused as damaged.
+- Switching to the other style and back needn't restore a name. chrMT comes back as chrM, and M as MT.
+- If switching would make several pairs of names clash, the refusal names just one pair.
