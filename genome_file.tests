@@ -3,6 +3,7 @@ import crc
 import random
 import system { FakeDisk }
 import tasks
+import ./fasta
 import ./tests/model
 import ./tests/sample_genomes { SampleGenome, genome_of, three, three_as_fasta }
 import ./tests/samples { Cut, between, every_byte, genome_like }
@@ -212,6 +213,18 @@ test "a genome loads as it was saved, whatever bytes its letters are" {
   genome =
     each(Genome(), three(), genome_with("odd", pack("AC\nGT")), genome_with("a", pack(every_byte)))
   expect opened(saved(genome)).load() == genome
+}
+
+test "a genome whose names were switched is saved under the new ones" {
+  Fs.write_file("long.fa", ">chr1 chr1 of a toy\nttATGGCgtN\n>chrX\n>chrM mito\nACRY\n")
+  Fs.write_file("short.fa", ">1 chr1 of a toy\nttATGGCgtN\n>X\n>MT mito\nACRY\n")
+  var genome = fasta.read(io.open("long.fa"))
+  genome.switch_names(:short)
+
+  file = opened(saved(genome))
+  expect file.letters("1", 2, 7) == "ATGGC" and file.letters("1", 2, 7, :opposite) == "GCCAT"
+  expect file.letters("chr1", 2, 7) fails UnknownName { .. }
+  expect saved(genome) == saved(fasta.read(io.open("short.fa")))
 }
 
 test "a run across two blocks is fetched whole, and loads with the same storage" {

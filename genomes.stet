@@ -5,11 +5,24 @@ pub module
 must only panic explicitly
 
 import ./src/labels
+import ./src/name_styles
 import ./twobit { Sequence }
 
 // `:empty_name`, `:used_name`, `:bad_name` for one with a space, a tab, a CR or an LF, or
 // `:bad_description` for one with a CR or an LF.
 pub type BadLabel = labels.BadLabel
+
+// `:short` for names such as 1, X and MT, or `:long` for chr1, chrX and chrM.
+pub type NameStyle = name_styles.NameStyle
+
+// The sequences that are named `first` and `second`, in that order, would both be named `name`.
+pub data NameClash { first: List<u8>, second: List<u8>, name: List<u8> }
+
+pub NameClash is Shown {
+  fn text(self) -> Text {
+    "{@first.utf8_lossy()} and {@second.utf8_lossy()} would both be named {@name.utf8_lossy()}"
+  }
+}
 
 // What a genome says about one of its sequences.
 pub data Listing { name: List<u8>, description: List<u8>, size: Size }
@@ -101,4 +114,43 @@ pub fn Genome.get(self, name: [u8]) -> read Sequence? {
 
   entry = try @entries.get(name)
   entry.sequence
+}
+
+// Switches the chromosomes' names to a style, and leaves other names alone. No letters are copied.
+// If two sequences would end up with one name, it's refused, and nothing changes.
+pub fn Genome.switch_names(edit self, style: NameStyle) fails NameClash {
+  for name, position in @new_names(style) { @rename(position, name) }
+}
+
+// Returns each name that a switch brings in, and the position of the sequence that gets it.
+fn Genome.new_names(self, style: NameStyle) -> Map<List<u8>, Size> fails NameClash {
+  var positions = Map<List<u8>, Size>()
+  for position in 0..@entries.size {
+    name = name_styles.replacement(@entries.key_at(position), style) else continue
+
+    // A sequence that already has the name keeps it, since that's in the chosen style.
+    if (@entries.position(name) else positions.get(name)) is some(other) {
+      fail NameClash {
+        first: @entries.key_at(min(position, other)),
+        second: @entries.key_at(max(position, other)),
+        name,
+      }
+    }
+
+    positions.put(name, position)
+  }
+
+  positions
+}
+
+// Gives a sequence a name that isn't used.
+fn Genome.rename(edit self, position: Size, name: [u8]) {
+  require position < @entries.size
+
+  // A Map can't change a key. So the entry moves to the end under its new name, and removing the
+  // old name moves it back into the gap.
+  entry =
+    replace(edit @entries.value_at(position), Entry { description: [], sequence: twobit.pack("") })
+  @entries.put(name.list(), entry)
+  @entries.swap_remove(@entries.key_at(position))
 }

@@ -1,3 +1,4 @@
+import ./fasta
 import ./twobit { pack }
 
 fn genome_of(names: [Str]) -> Genome {
@@ -53,3 +54,87 @@ test "genomes are equal only with the same names, descriptions and letters, in t
   other.add(name, pack(letters), description)
   expect other != genome_of(["a"])
 }
+
+fn switched(take genome: Genome, style: NameStyle) -> Genome {
+  genome.switch_names(style)
+  genome
+}
+
+fn from_fasta(text: Str) -> Genome {
+  var reader = fasta.Reader()
+  reader.add(text)
+  reader.finish()
+}
+
+const long_toy = ">chr1 chr1 of a toy\nttATGGCgtN\n>chrX\n>chrM mito\nACRY\n"
+const short_toy = ">1 chr1 of a toy\nttATGGCgtN\n>X\n>MT mito\nACRY\n"
+
+test "after a switch, listing, getting and writing use the new names" {
+  genome = switched(from_fasta(long_toy), :short)
+  expect genome.list().map(one => one.name.utf8_lossy()) == ["1", "X", "MT"]
+  expect genome.get("1") == pack("ttATGGCgtN")
+  expect genome.get("chr1") is none
+
+  var text = List<u8>()
+  fasta.write_with(genome, add: piece => text.extend(piece))
+  expect text == short_toy
+}
+
+test "a second switch changes nothing, and a switch back gives the first genome" {
+  genome = switched(from_fasta(long_toy), :short)
+  expect switched(genome, :short) == genome
+  expect switched(genome, :long) == from_fasta(long_toy)
+}
+
+test "a switch leaves other names alone, and keeps the order" {
+  expect switched(genome_of(["2L", "XVIII", "XVI", "chr7", "KI270302.1", "x", "MT"]), :long)
+    == genome_of(["chr2L", "XVIII", "chrXVI", "chr7", "KI270302.1", "x", "chrM"])
+
+  long = genome_of(["chr22", "chrUn_KI270302v1", "chrVIII", "Chr3", "chrx", "chr12345", "Y"])
+  expect switched(long, :short)
+    == genome_of(["22", "chrUn_KI270302v1", "VIII", "Chr3", "chrx", "chr12345", "Y"])
+}
+
+test "a genome of one sequence or of none is switched" {
+  expect switched(genome_of(["chrMT"]), :short) == genome_of(["MT"])
+  expect switched(genome_of(["chrMT"]), :long) == genome_of(["chrMT"])
+  expect switched(genome_of(["M"]), :long) == genome_of(["chrM"])
+  expect switched(genome_of(["M"]), :short) == genome_of(["M"])
+  expect switched(Genome(), each(NameStyle.all)) == Genome()
+}
+
+test "a replaced name can be added again, and a new one can't" {
+  var genome = switched(genome_of(["chr1", "chr2"]), :short)
+  expect genome.add("1", pack("ACGT")) fails BadLabel.used_name
+  genome.add("chr1", pack("ACGT"))
+  expect genome == genome_of(["1", "2", "chr1"])
+}
+
+test "a switch that would give two sequences one name is refused, and changes nothing" {
+  (a, b, style, name) = each(
+    ("1", "chr1", NameStyle.short, "1"),
+    ("1", "chr1", NameStyle.long, "chr1"),
+    ("MT", "chrM", NameStyle.short, "MT"),
+    ("MT", "chrMT", NameStyle.short, "MT"),
+    ("chrM", "chrMT", NameStyle.short, "MT"),
+    ("MT", "chrM", NameStyle.long, "chrM"),
+    ("M", "chrM", NameStyle.long, "chrM"),
+    ("M", "MT", NameStyle.long, "chrM"),
+  )
+
+  (first, second) = each((a, b), (b, a))
+  names = ["2", "chr3", first, "4", "chr5", second, "6", "chr7"]
+  var genome = genome_of(names)
+  expect genome.switch_names(style) fails clash
+    and clash == NameClash { first: first.bytes, second: second.bytes, name: name.bytes }
+  expect genome == genome_of(names)
+}
+
+test "names that only look alike don't clash" {
+  expect switched(genome_of(["M", "chrM"]), :short) == genome_of(["M", "MT"])
+  expect switched(genome_of(["MT", "chrMT"]), :long) == genome_of(["chrM", "chrMT"])
+  expect switched(genome_of(["chrchr1", "chr1"]), :short) == genome_of(["chrchr1", "1"])
+}
+
+expect "{NameClash { first: "M".bytes, second: "MT".bytes, name: "chrM".bytes }}"
+  == "M and MT would both be named chrM"
