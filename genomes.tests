@@ -1,4 +1,5 @@
 import ./fasta
+import ./tests/names_model
 import ./twobit { pack }
 
 fn genome_of(names: [Str]) -> Genome {
@@ -138,3 +139,49 @@ test "names that only look alike don't clash" {
 
 expect "{NameClash { first: "M".bytes, second: "MT".bytes, name: "chrM".bytes }}"
   == "M and MT would both be named chrM"
+
+// There are few of these, so that a genome's names often clash.
+type Prefix = Size where it < 4
+type Stem = Size where it < 8
+
+// Each sequence's letters and description say where it was added.
+fn numbered(names: [Text]) -> Genome {
+  var genome = Genome()
+  for at, name in names { genome.add(name, pack("ACgtN".repeat(at * 20)), "chr{at}") }
+  genome
+}
+
+test "any run of switches matches the model" (
+  parts: List<(Prefix, Stem)>,
+  styles: List<NameStyle>,
+) {
+  var names = List<Text>()
+  for (prefix, stem) in parts {
+    names.push_unique(
+      ["", "chr", "Chr", "chrchr"][prefix]
+        + ["1", "2L", "M", "MT", "VIII", "XVIII", "x", "1_alt"][stem]
+    )
+  }
+
+  var genome = numbered(names)
+  for style in styles {
+    wanted = names.map(name => match style {
+      :short => names_model.in_short_style(name)
+      :long => names_model.in_long_style(name)
+    })
+
+    if Set.of(wanted).size == wanted.size {
+      genome.switch_names(style)
+      names = wanted
+    } else {
+      expect genome.switch_names(style) fails clash
+        and names.find(clash.first.utf8_lossy()) is some(first)
+        and names.find(clash.second.utf8_lossy()) is some(second)
+        and first < second
+        and wanted[first] == clash.name
+        and wanted[second] == clash.name
+    }
+
+    expect genome == numbered(names)
+  }
+}
