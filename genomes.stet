@@ -6,6 +6,7 @@ must only panic explicitly
 
 import ./src/labels
 import ./src/name_styles
+import ./src/plain_names
 import ./twobit { Sequence }
 
 // `:empty_name`, `:used_name`, `:bad_name` for one with a space, a tab, a CR or an LF, or
@@ -119,13 +120,49 @@ pub fn Genome.get(self, name: [u8]) -> read Sequence? {
 // Switches the chromosomes' names to a style, and leaves other names alone. No letters are copied.
 // If two sequences would end up with one name, it's refused, and nothing changes.
 pub fn Genome.switch_names(edit self, style: NameStyle) fails NameClash {
-  for name, position in @new_names(style) { @rename(position, name) }
+  spec before = (old self).records()
+
+  claim succeeds == stay_apart(before, style)
+  claim if fails { identical(self, old self) }
+  claim if succeeds {
+    @records().size == before.size and every i, record in before {
+      @records()[i] == Record { ..record, name: plain_names.switched(record.name, style) }
+    }
+  }
+
+  positions = @new_names(style)
+  for name, position in positions {
+    invariant @records().size == before.size and every i, record in before {
+      new = plain_names.switched(record.name, style)
+      @records()[i] == if _rest.has(new) { record } else { Record { ..record, name: new } }
+    }
+
+    prove every record in before { record.name != name }
+    prove every record in @records() { record.name != name }
+    prove every i in 0..@entries.size { @entries.key_at(i) == @records()[i].name }
+    @rename(position, name)
+  }
+}
+
+// Says that no two records have the same name once they're switched.
+pub spec fn stay_apart(records: [Record], style: NameStyle) -> Bool {
+  every second in 0..records.size {
+    every first in 0..second {
+      plain_names.switched(records[first].name, style)
+        != plain_names.switched(records[second].name, style)
+    }
+  }
 }
 
 // Returns each name that a switch brings in, and the position of the sequence that gets it.
 fn Genome.new_names(self, style: NameStyle) -> Map<List<u8>, Size> fails NameClash {
+  claim succeeds == stay_apart(@records(), style)
+  claim if succeeds { @are_new_names(result, style, @entries.size) }
+
   var positions = Map<List<u8>, Size>()
   for position in 0..@entries.size {
+    invariant @are_new_names(positions, style, position)
+
     name = name_styles.replacement(@entries.key_at(position), style) else continue
 
     // A sequence that already has the name keeps it, since that's in the chosen style.
@@ -143,9 +180,33 @@ fn Genome.new_names(self, style: NameStyle) -> Map<List<u8>, Size> fails NameCla
   positions
 }
 
+// Says that `positions` has just the new names of the first `count` sequences, and none is in use.
+spec fn Genome.are_new_names(
+  self,
+  positions: Map<List<u8>, Size>,
+  style: NameStyle,
+  count: Int,
+) -> Bool {
+  count <= @entries.size
+    and (every name, position in positions {
+      position < count
+        and name == plain_names.switched(@entries.key_at(position), style)
+        and not @entries.has(name)
+    })
+    and every position in 0..count {
+      name = plain_names.switched(@entries.key_at(position), style)
+      name == @entries.key_at(position) or positions.get(name) == position
+    }
+}
+
 // Gives a sequence a name that isn't used.
 fn Genome.rename(edit self, position: Size, name: [u8]) {
   require position < @entries.size
+  proved require not @entries.has(name)
+  proved require labels.are_allowed(name, @entries.value_at(position).description)
+
+  claim @records() == (old self).records()
+    .with_item_at(position, Record { ..(old self).records()[position], name })
 
   // A Map can't change a key. So the entry moves to the end under its new name, and removing the
   // old name moves it back into the gap.

@@ -2,6 +2,8 @@
 
 must only panic explicitly
 
+import ./plain_names
+
 pub type NameStyle = short | long
 
 fn is_short(name: [u8]) -> Bool {
@@ -10,6 +12,9 @@ fn is_short(name: [u8]) -> Bool {
 
 // Returns what replaces a name in a style, or none if it stays as it is.
 pub fn replacement(name: [u8], style: NameStyle) -> List<u8>? {
+  claim (result is none) == (plain_names.switched(name, style) == name)
+  claim if result is some(new) { new == plain_names.switched(name, style) }
+
   match style {
     :long if name == "MT" => concat(["chrM"])
     :long if is_short(name) => concat(["chr", name])
