@@ -1,8 +1,9 @@
 // The rules that take several calls to state. They call only what any importer can.
 
 import ./fasta
-import ./genomes { Genome }
+import ./genomes { Genome, NameStyle }
 import ./src/plain_fasta
+import ./src/plain_names
 import ./twobit { Builder, Sequence, Strand }
 
 pub proof fn unpacking_gives_the_text_back(text: [u8]) {
@@ -61,6 +62,44 @@ pub proof fn a_name_means_one_sequence(genome: Genome, first: Size, second: Size
   require first < second < genome.records().size
 
   claim genome.list()[first].name != genome.list()[second].name
+}
+
+// These claims and the next function's don't rely on src/plain_names.stet being right.
+pub fn switching_changes_only_names(genome: Genome, style: NameStyle, at: Size) -> Genome {
+  proved require at < genome.records().size
+
+  claim if succeeds {
+    result.list().size == genome.list().size
+      and result.list()[at].description == genome.list()[at].description
+      and result.get(result.list()[at].name) == genome.get(genome.list()[at].name)
+  }
+
+  // A name never comes to mean another sequence.
+  claim if succeeds and result.list()[at].name != genome.list()[at].name {
+    result.get(genome.list()[at].name) is none and genome.get(result.list()[at].name) is none
+  }
+
+  var switched = genome
+  switched.switch_names(style)
+  switched
+}
+
+pub fn switching_again_changes_nothing(take genome: Genome, style: NameStyle) -> Bool {
+  claim succeeds and result
+
+  spec before = genome.records()
+  genome.switch_names(style) catch _ { return true }
+  once = genome
+  prove every i, record in once.records() {
+    plain_names.switched(record.name, style) == record.name
+  } by {
+    plain_names.switches_once(before[i].name, style)
+  }
+
+  prove genomes.stay_apart(once.records(), style)
+  genome.switch_names(style)
+  prove genome.records() == once.records()
+  genome == once
 }
 
 // The writer is proved to refuse a genome, or to give the text that's required here.

@@ -20,3 +20,7 @@ pub spec fn switched(name: [u8], style: NameStyle) -> [u8] {
     name
   }
 }
+
+pub proof fn switches_once(name: [u8], style: NameStyle) {
+  claim switched(switched(name, style), style) == switched(name, style)
+}
