@@ -31,6 +31,7 @@ fn main() {
 
   var genome = Genome(), reader = fasta.Reader()
   genome.add("contig", contig, "a toy")
+  genome.switch_names(:long)
   fasta.write_with(genome, 10, piece => reader.add(piece))
   Console.print("{reader.finish() == genome} {genome.list().size} {genome.get("contig") == contig}")
 }
