@@ -55,6 +55,7 @@ A program that calls `fasta.read`, `fasta.write` or anything in `genome_file` ne
 |-|-|
 | `genomes.Genome()`, with `add(name, sequence, description)` | Holds sequences in the order added. It fails with `BadLabel`, and changes nothing, if the name is empty, used, or has a space, tab, CR or LF, or if the description has a CR or LF |
 | `genome.list()`, `get(name)` | Each sequence's name, description and size, and the sequence with exactly that name, or none |
+| `genome.switch_names(style)` | Switches the chromosomes' names to `:short` (1, X, MT) or `:long` (chr1, chrX, chrM), in place. It fails with `NameClash`, and changes nothing, if two sequences would end up with one name |
 | `fasta.read(file)`, or `fasta.Reader()` with `add(piece)` and `finish()` | Reads a file, or pieces that are cut anywhere. `BadFasta` has the first bad line's number and the reason |
 | `fasta.write(genome, folder, name, width)`, `write_with(genome, width, add)` | Writes a file, or passes the text to a closure. Lines have 60 letters by default, and 0 means one line. `BadLetter` has the name and position of the first letter that FASTA can't hold, and nothing is written |
 | `genome_file.save(genome, folder, name)` | Saves a genome, whatever bytes its letters are |
@@ -66,6 +67,17 @@ A program that calls `fasta.read`, `fasta.write` or anything in `genome_file` ne
 - In FASTA, lines end in LF or CR LF. A line that starts with ">" has a name up to its first space or tab, and then a description. Other lines may have A to Z, a to z, "-" and "*", and their spaces and tabs are skipped.
 - Saving or writing replaces a file whole or not at all.
 - A saved genome's calls fail with `UnknownName`, `BadRegion`, `Damaged`, or `io.Error` if the file can't be read. Opening refuses a file that's cut short, lengthened or of another kind, or whose index is damaged. A damaged block is refused when it's read.
+
+### Switching names
+A short name is one to four digits or capitals from A to Z, and a long name is "chr" and then a short name. `:long` puts "chr" before each short name, except that MT becomes chrM. `:short` takes it off each long name, except that chrM becomes MT. Every other name, such as chrUn_KI270302v1 or Chr1, stays as it is.
+
+```stet
+var genome = genome_file.open(io.open("hg38.genome")).load()
+genome.switch_names(:short)
+genome_file.save(genome, grants.writable("."), "hg38.genome")
+```
+
+Lookups still need the exact name, so a name that was replaced is unknown. A genome that has both 1 and chr1 is refused in either style, as is one with M and MT in the long style, or chrM and chrMT in the short. The `NameClash` has the two names, as `first` and `second`, and the `name` that they would share.
 
 ### A saved file's layout
 Numbers are little-endian, and checksums are CRC-32C.
@@ -117,6 +129,8 @@ On the same kind of machine, with the files in the system's cache, a genome of 3
 
 Loading is shared among the cores. On one core it's still quicker than reading such a genome in lines of 60, but may be slower than reading FASTA with no line breaks. While a sequence is loaded, it's held twice. While one is read from FASTA, its records are, so 300 million bases take 80 MB if they're masked like a human's, and 154 MB if every letter's case is random.
 
+Switching names copies no letters. It takes under a millisecond for a human genome, and about 2 ms for 200,000 contigs. A genome that has all 1.7 million long names takes about a second, and 115 MB more while it's switched.
+
 To time your own machine, run `stet build bench/day.stet -o tmp/day && tmp/day 100`. bench/main.stet times one long sequence, which can also be plain or noisy, and slow/human_file.sh times the files.
 
 ## What's proved, and what's tested
@@ -129,8 +143,9 @@ To time your own machine, run `stet build bench/day.stet -o tmp/day && tmp/day 1
 - A sequence's bytes and directory are just those that src/format.stet gives for its text. So each stored record is runs if that's no larger than a bitmap, and otherwise a bitmap. `storage()` gives a quarter of a byte for each letter, rounded up to 8 bytes, and the smaller size of each record, with its runs counted from the text.
 - Each of the calls in the first table ends, and none panics, apart from the check below.
 
-**Proved of genomes and files,** by the claims in genomes.stet, fasta.stet, genome_file.stet, src/saved_block.stet and proved.stet:
+**Proved of genomes and files,** by the claims in genomes.stet, fasta.stet, genome_file.stet, src/name_styles.stet, src/saved_block.stet and proved.stet:
 - In a genome, a name means just one sequence. `add` refuses exactly the names and descriptions above, and then changes nothing. `list` and `get` give what was added, and genomes are `==` exactly when they hold the same things in the same order.
+- Switching gives each sequence the name that the rules in src/plain_names.stet give, and keeps its letters, its description and its place. A name that was replaced is unknown, and switching to the same style again changes nothing. A switch is refused exactly when two names would become one, and then changes nothing.
 - A FASTA `Reader` gives the genome, or the first bad line's number, that the rules in src/plain_fasta.stet give, wherever the input is cut.
 - Writing FASTA refuses a genome exactly when it has a letter that reading wouldn't keep. Otherwise the text that it makes reads back as the same genome, at any width. Getting that text to and from a file is only tested.
 - Any part of a saved block reads back as exactly the letters that it was made from, and a block with any one byte changed is refused. Finding a region's blocks through the index, and putting them together, is only tested.
@@ -148,8 +163,9 @@ A program that imports the package can use `must terminate`, `must only panic ex
 - That a whole saved genome reads back as it was, in the layout above, and that equal genomes give identical files.
 - That a damaged header or index and a file of the wrong size are refused, and which failure each refusal gives. That includes a `BadFasta`'s reason, and a `BadLetter`'s name and position.
 - That a file is replaced whole or not at all, through power cuts and a full disk.
+- Which names a `NameClash` has, and the time and memory of a switch (test/names.sh).
 - The time, memory and size of large files (test/files.sh, and slow/human_file.sh for a human's).
 - That a program with `must terminate` can make every call, and only needs a grant for those that use files (slow/importer.sh). The gate doesn't run the scripts in slow/.
 - The machine code. test/genome.sh and test/day.sh run the real vector instructions and several cores on hundreds of millions of letters, and slow/large_genome.sh on 4.4 billion.
 
-The tests also compare the package with a second plain version (tests/model.tests and tests/fasta_model.tests). A test sees that packing a short read and extracting a short region take their shortcuts. Nothing checks the other shortcuts' use, or the speed of the calls in the first table.
+The tests also compare the package with a second plain version (tests/model.tests, tests/fasta_model.tests and tests/names_model.tests). A test sees that packing a short read and extracting a short region take their shortcuts. Nothing checks the other shortcuts' use, or the speed of the calls in the first table.
