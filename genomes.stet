@@ -137,7 +137,6 @@ pub fn Genome.switch_names(edit self, style: NameStyle) fails NameClash {
       @records()[i] == if _rest.has(new) { record } else { Record { ..record, name: new } }
     }
 
-    prove every record in before { record.name != name }
     prove every record in @records() { record.name != name }
     prove every i in 0..@entries.size { @entries.key_at(i) == @records()[i].name }
     @rename(position, name)

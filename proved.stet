@@ -96,9 +96,7 @@ pub fn switching_again_changes_nothing(take genome: Genome, style: NameStyle) ->
     plain_names.switches_once(before[i].name, style)
   }
 
-  prove genomes.stay_apart(once.records(), style)
   genome.switch_names(style)
-  prove genome.records() == once.records()
   genome == once
 }
 
