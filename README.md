@@ -134,28 +134,30 @@ Switching names copies no letters. It takes under a millisecond for a human geno
 To time your own machine, run `stet build bench/day.stet -o tmp/day && tmp/day 100`. bench/main.stet times one long sequence, which can also be plain or noisy, and slow/human_file.sh times the files.
 
 ## What's proved, and what's tested
-**Proved,** for every text and every way of making a sequence, including the shortcuts for short ones and the work that's shared among cores. The claims are on the calls in twobit.stet and in proved.stet, and src/plain.stet has the definitions that they use.
+**Proved of sequences in memory,** for every text and every way of making one, including the shortcuts for short ones and the work that's shared among cores. The claims are on the calls in twobit.stet and in proved.stet, and src/plain.stet has the definitions that they use.
 - `unpack`, `letter`, `letters` and `extract` give exactly the letters that were packed, including case and unknown letters, and `size` is their number. A sequence prints as those letters.
 - The opposite strand reads backward, with A exchanged for T, C for G and the ambiguity codes as above, and each letter keeps its case. Taking it twice gives an equal sequence.
 - `join` and a `Builder` give their pieces' letters in order, with nothing lost or added.
 - A region is refused exactly when it isn't inside the sequence or ends before it starts. The `BadRegion` has the region and the sequence's size, and a refused region leaves a builder as it was.
 - Two sequences are `==` exactly when their texts are.
-- A sequence's bytes and directory are just those that src/format.stet gives for its text. So each stored record is runs if that's no larger than a bitmap, and otherwise a bitmap. `storage()` gives a quarter of a byte for each letter, rounded up to 8 bytes, and the smaller size of each record, with its runs counted from the text.
-- Each of the calls in the first table ends, and none panics, apart from the check below.
+- Each block records its lowercase and its other letters as runs if that's no larger than a bitmap, and otherwise as a bitmap. `storage()` gives those records' sizes, and a quarter of a byte for each letter, rounded up to 8 bytes.
+- Each call in the first table ends, and none panics, apart from a `join` of more than 2^56 letters.
 
 **Proved of genomes and files,** by the claims in genomes.stet, fasta.stet, genome_file.stet, src/name_styles.stet, src/saved_block.stet and proved.stet:
 - In a genome, a name means just one sequence. `add` refuses exactly the names and descriptions above, and then changes nothing. `list` and `get` give what was added, and genomes are `==` exactly when they hold the same things in the same order.
-- Switching gives each sequence the name that the rules in src/plain_names.stet give, and keeps its letters, its description and its place. A name that was replaced is unknown, and switching to the same style again changes nothing. A switch is refused exactly when two names would become one, and then changes nothing.
+- Switching gives each sequence the name that "Switching names" above gives it, and keeps its letters, its description and its place. A name that was replaced is unknown, and switching to the same style again changes nothing. A switch is refused exactly when two names would become one, and then changes nothing.
 - A FASTA `Reader` gives the genome, or the first bad line's number, that the rules in src/plain_fasta.stet give, wherever the input is cut.
-- Writing FASTA refuses a genome exactly when it has a letter that reading wouldn't keep. Otherwise the text that it makes reads back as the same genome, at any width. Getting that text to and from a file is only tested.
-- Any part of a saved block reads back as exactly the letters that it was made from, and a block with any one byte changed is refused. Finding a region's blocks through the index, and putting them together, is only tested.
-- Whatever a file holds, opening it, listing it, fetching and loading don't panic. A sequence that comes from it is equal to one that's packed from the same letters, and all of the rules above hold of it.
+- FASTA that's written reads back as the same genome, at any width, and a genome is refused exactly when it has a letter that reading wouldn't keep. Only part of that is proved: the text that's made reads back, and the check of the letters is right.
+- A fetch from a saved genome gives the letters that were saved, or a refusal. Only part of that is proved: any region of one block reads back exactly, and a block with any one byte changed is refused.
+- Whatever a file holds, opening it, listing it, fetching and loading don't panic. A sequence that comes from it behaves just like one that's packed from the same letters.
+
+The calls that put those parts together are only tested. No proof says that `fasta.read` passes on the whole file, that `fasta.write` and `write_with` make the check and deliver all of the text, or that `save` writes the right bytes. Nor does one say that fetching or loading gives the right sequence, region and strand, or refuses an unknown name or a bad region.
 
 The proofs are about the source, and trust Stet's compiler and standard library. They don't cover running out of memory.
 
-A program that imports the package can use `must terminate`, `must only panic explicitly` and `claim never panics`, though a function that calls `join` has the check below to answer for. Stet rejects `must not panic` there, since that line doesn't use the package's claims.
+**Checked at run time:** `join` panics if its pieces have more than 2^56 letters in all, saving if the genome has more than 2^56 bytes, and reading FASTA after 2^63 lines.
 
-**Checked at run time:** `join` panics if its pieces have more than 2^56 letters in all. It's proved not to panic otherwise. Saving would panic on a genome of more than 2^56 bytes, and reading FASTA after 2^63 lines.
+A program that imports the package can use `must terminate`, `must only panic explicitly` and `claim never panics`. But a function that calls `join`, saves a genome or reads FASTA has those checks to answer for. Stet rejects `must not panic` in such a program, since that line doesn't use the package's claims.
 
 **Only tested:**
 - The memory that a sequence holds. A test finds the room in its list, which may be up to 5% and 64 bytes more than its letters and headers need. test/memory.sh measures a process that keeps many, from short reads to chromosomes.
@@ -165,7 +167,7 @@ A program that imports the package can use `must terminate`, `must only panic ex
 - That a file is replaced whole or not at all, through power cuts and a full disk.
 - Which names a `NameClash` has, and the time and memory of a switch (test/names.sh).
 - The time, memory and size of large files (test/files.sh, and slow/human_file.sh for a human's).
-- That a program with `must terminate` can make every call, and only needs a grant for those that use files (slow/importer.sh). The gate doesn't run the scripts in slow/.
+- That a program with `must terminate` can make every call, and only needs a grant for those that use files (slow/importer.sh). Only that script proves that the calls on genomes and files end. The gate doesn't run the scripts in slow/.
 - The machine code. test/genome.sh and test/day.sh run the real vector instructions and several cores on hundreds of millions of letters, and slow/large_genome.sh on 4.4 billion.
 
 The tests also compare the package with a second plain version (tests/model.tests, tests/fasta_model.tests and tests/names_model.tests). A test sees that packing a short read and extracting a short region take their shortcuts. Nothing checks the other shortcuts' use, or the speed of the calls in the first table.
