@@ -1,5 +1,7 @@
+import file_details
 import random
-import system { FakeDisk }
+import system { FakeDisk, FileTime }
+import tasks
 import ./tests/fasta_model { Record }
 import ./tests/sample_genomes { SampleGenome, genome_of, three, three_as_fasta }
 import ./tests/samples { block_size, every_byte, genome_like }
@@ -68,6 +70,75 @@ test "a caller who ignores a refusal doesn't get part of the genome" {
 test "a file that can't be read isn't called bad FASTA" {
   io.make_folders("folder")
   expect read(io.open("folder")) fails io.Error { reason: :is_folder, .. }
+}
+
+// What another program may do to a file, and whether that changes its size or its time.
+table Act             | is_change: Bool {
+  append              | true
+  append_at_same_time | true
+  overwrite           | true
+  rewrite             | true
+  cut                 | true
+  cut_at_same_time    | true
+  set_time_back       | true
+  rename              | false
+  delete              | false
+  replace             | false
+  set_mode            | false
+}
+
+// Acts on in.fa, at the byte `at` if the act needs a place.
+fn Act.perform(self, at: Size) {
+  file = io.open_to_write("in.fa", durable: false)
+  before = file.stat()
+  match self {
+    :append | :append_at_same_time => file.write_at(before.size, "C")
+    :overwrite => file.write_at(at, "C")
+    :rewrite => {
+      file.resize(at)
+      file.write_at(at, "C".repeat(before.size - at))
+    }
+    :cut | :cut_at_same_time => file.resize(at)
+    :set_time_back => set_time(FileTime.from_seconds(0))
+    :rename => io.rename("in.fa", "moved.fa", durable: false)
+    :delete => io.remove("in.fa", durable: false)
+    :replace => io.rename("other.fa", "in.fa", durable: false)
+    :set_mode => file_details.chmod("in.fa", 0o400)
+  }
+
+  if self is :append_at_same_time | :cut_at_same_time { set_time(before.modified) }
+}
+
+fn set_time(time: FileTime) { file_details.set_times("in.fa", time, time) }
+
+// Reads in.fa, while another task acts on it once `chunks` of it have been read.
+fn read_during(act: Act, at: Size, chunks: Size) -> Genome {
+  file = io.open("in.fa")
+  (genome, _) = tasks.all(
+    () => read(file),
+    () => {
+      while Disk.read_at_yielding.calls.size < chunks { _ = tasks.sleep(100us) }
+      act.perform(at)
+    },
+  )
+
+  genome
+}
+
+test "a file is refused if its size or its time changes during the read, and only then" (
+  place: u32,
+) {
+  letters = "A".repeat(200_000)  // It's read in four chunks.
+  Fs.write_file("in.fa", ">a\n{letters}")
+  Fs.write_file("other.fa", ">a\nCC\n")
+  (act, chunks) = (each(Act.all), each(1..=3))
+  offset = Int(place) % letters.size
+  at = ">a\n".size + each(offset, letters.size - 1 - offset)
+  if act.is_change {
+    expect read_during(act, at, chunks) fails io.Error { reason: :busy, .. }
+  } else {
+    expect read_during(act, at, chunks) == read_pieces(">a\n{letters}")
+  }
 }
 
 fn expect_as_model(text: [u8], piece_size: Size) {
