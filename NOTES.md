@@ -18,6 +18,7 @@
 12. A program that uses no files needs no permission.
 13. Switching a genome's names changes only names. Every sequence keeps its letters, its description and its place in the order.
 14. Switching to the same style a second time changes nothing.
+15. A FASTA file whose size or modification time changes while it's read is refused, and gives no genome.
 
 ## Other rules
 - When runs and a bitmap would be the same size, a block uses runs.

@@ -65,6 +65,7 @@ A program that calls `fasta.read`, `fasta.write` or anything in `genome_file` ne
 
 - Names and descriptions are bytes, since a FASTA file's needn't be UTF-8. A text can be passed for one, and `utf8_lossy()` makes one printable.
 - In FASTA, lines end in LF or CR LF. A line that starts with ">" has a name up to its first space or tab, and then a description. Other lines may have A to Z, a to z, "-" and "*", and their spaces and tabs are skipped.
+- If a file's size or modification time changes during `fasta.read`, that fails with an `io.Error` whose reason is `:busy`, or perhaps with `BadFasta` if it also has a bad line. Renaming it, deleting it or putting another file under its name isn't a change, and pipes and a `Reader`'s pieces aren't checked. A download that has stalled can't be told from a finished file, and a change that leaves both size and time alone isn't noticed.
 - Saving or writing replaces a file whole or not at all.
 - A saved genome's calls fail with `UnknownName`, `BadRegion`, `Damaged`, or `io.Error` if the file can't be read. Opening refuses a file that's cut short, lengthened or of another kind, or whose index is damaged. A damaged block is refused when it's read.
 
@@ -164,6 +165,7 @@ A program that imports the package can use `must terminate`, `must only panic ex
 - How a `BadRegion` prints, and the sum in `storage().total()`.
 - That a whole saved genome reads back as it was, in the layout above, and that equal genomes give identical files.
 - That a damaged header or index and a file of the wrong size are refused, and which failure each refusal gives. That includes a `BadFasta`'s reason, and a `BadLetter`'s name and position.
+- That a FASTA file which changes while it's read is refused (fasta.tests, and test/changing_fasta.sh on a real disk).
 - That a file is replaced whole or not at all, through power cuts and a full disk.
 - Which names a `NameClash` has, and the time and memory of a switch (test/names.sh).
 - The time, memory and size of large files (test/files.sh, and slow/human_file.sh for a human's).

@@ -31,8 +31,19 @@ pub BadFasta is Shown {
   }
 }
 
-// Reads a whole file, which may be a pipe.
+// Reads a whole file or a pipe. A file whose size or modification time changes meanwhile fails with
+// an `io.Error` whose reason is `:busy`.
 pub fn read(file: io.File) -> Genome fails BadFasta | io.Error uses files.read {
+  // A pipe's time changes whenever it's written to.
+  if file.stat().kind is not :file { return read_to_end(file) }
+
+  // A file that's found to be cut short is `:busy`, so other changes get that reason too.
+  file.fail_if_changed(() => read_to_end(file)) catch io.Error { reason: :changed, .. } {
+    fail file.error(:busy)
+  }
+}
+
+fn read_to_end(file: io.File) -> Genome fails BadFasta | io.Error {
   var reader = Reader()
   file.read_with(f: piece => reader.add(piece))
   reader.finish()
