@@ -11,7 +11,8 @@ import random { Rng }
 import twobit { Builder, Sequence }
 
 // `masked` is like a human's letters, `plain` is only uppercase bases, and `noisy` needs bitmaps.
-type Kind = masked | plain | noisy
+// `reads` are plain, and are named as a sequencer's are, with no description.
+type Kind = masked | plain | noisy | reads
 
 fn made_up_text(size: Size, kind: Kind, edit rng: Rng) -> List<u8> {
   alphabet = if kind is :noisy { "ACGTacgtACGTacNn" } else { "ACGTACGTACGTACGT" }
@@ -43,7 +44,8 @@ fn made_up(size: Size, kind: Kind, edit rng: Rng) -> Sequence {
 fn make(kind: Kind, count: Size, size: Size, width: Size) {
   var genome = Genome(), rng = random.new(1)
   for index in 0..count {
-    genome.add("seq{index}", made_up(size, kind, edit rng), "made up")
+    (prefix, description) = if kind is :reads { ("read_", "") } else { ("seq", "made up") }
+    genome.add("{prefix}{index}", made_up(size, kind, edit rng), description)
   }
 
   timed(() => fasta.write(genome, grants.writable("."), "genome.fa", width))
@@ -103,7 +105,7 @@ fn main() -> u8 {
 
 fn usage() -> u8 {
   Log.line(
-    "usage: files make masked|plain|noisy COUNT LETTERS WIDTH, or files convert|read|load|fetch"
+    "usage: files make masked|plain|noisy|reads COUNT LETTERS WIDTH, or convert|read|load|fetch"
   )
   2
 }

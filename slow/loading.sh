@@ -1,0 +1,39 @@
+#!/bin/sh
+# Checks that opening and loading a saved genome takes no longer than reading its FASTA, by the
+# medians of runs side by side. It needs four cores and a quiet machine, so it can't share one with
+# the gate's scripts. Run it from the top of the package.
+set -e
+
+work=$(mktemp -d)
+trap 'rm -rf "$work"' EXIT
+
+stet build bench/files.stet -o "$work/files"
+cd "$work"
+export STET_CORES=4
+
+# Prints the median of a column of a file's nine lines.
+median() { cut -d ' ' -f "$1" "$2" | sort -n | sed -n 5p; }
+
+slower=0
+
+# Takes a kind of genome, its number of sequences, their size and a line's. Sets loading's `peak`.
+compare() {
+  ./files make "$@" > /dev/null
+  ./files convert > /dev/null  # This checks that what's loaded equals what was read.
+  rm -f reads loads
+  for _ in 1 2 3 4 5 6 7 8 9; do
+    ./files read >> reads
+    ./files load >> loads
+  done
+
+  reading=$(median 1 reads) loading=$(median 1 loads) peak=$(($(median 2 loads) * 1024))
+  echo "$*: read in $reading ms, and loaded in $loading ms and $peak bytes"
+  [ "$loading" -le "$reading" ] || slower=$((slower + 1))
+}
+
+compare reads 2000000 22 0
+compare reads 5000000 150 0
+[ "$peak" -le 1600000000 ]
+
+echo "$slower loaded more slowly"
+[ "$slower" -eq 0 ]
