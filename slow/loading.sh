@@ -35,5 +35,13 @@ compare reads 2000000 22 0
 compare reads 5000000 150 0
 [ "$peak" -le 1600000000 ]
 
+# Work that's done for each sequence shows at one end of these, and for each letter at the other.
+compare plain 1000000 0 60
+for kind in plain masked noisy; do
+  for shape in '1000000 22' '1000000 150' '1000000 300' '200000 1000' '5000 40000' '4 50000000'; do
+    compare $kind $shape 60
+  done
+done
+
 echo "$slower loaded more slowly"
 [ "$slower" -eq 0 ]
