@@ -19,6 +19,7 @@
 13. Switching a genome's names changes only names. Every sequence keeps its letters, its description and its place in the order.
 14. Switching to the same style a second time changes nothing.
 15. A FASTA file whose size or modification time changes while it's read is refused, and gives no genome.
+16. Loading a whole genome gives exactly the one that I saved, or a refusal if any byte has been damaged.
 
 ## Other rules
 - When runs and a bitmap would be the same size, a block uses runs.

@@ -307,6 +307,42 @@ test "with any one byte changed, loading is refused, and other calls are right o
 
 fn loaded(bytes: [u8]) -> Genome { opened(bytes).load() }
 
+fn short_reads(count: Size) -> Genome {
+  var rng = random.new(3), genome = Genome()
+  for index in 0..count {
+    genome.add("read_{index}", pack(List.filled_by(22, _ => "ACGT"[rng.below(4)])))
+  }
+
+  genome
+}
+
+test "short reads load as they were saved, and are refused with any one byte changed" {
+  set_time_limit(120s)
+  whole = saved(short_reads(100))
+  expect loaded(whole) == short_reads(100)
+
+  flipped: u8 = each(0x01, 0x80, 0xff)
+  for at in 0..whole.size {
+    var bytes = copy whole
+    bytes[at] ^= flipped
+    expect loaded(bytes) fails Damaged(_)
+  }
+}
+
+test "a loaded genome finds each name, and changing it leaves the open file alone" {
+  var original = short_reads(1000)
+  original.add("chr1", pack("ACgtN"), "first one")
+  file = opened(saved(original))
+  var genome = file.load()
+  expect original.list().all(one => genome.get(one.name) == original.get(one.name))
+
+  expect genome.add("read_7", pack("TT")) fails genomes.BadLabel.used_name
+  genome.add("chr2", pack("TT"))
+  genome.switch_names(:short)
+  expect genome.get("1") == pack("ACgtN") and genome.get("2") == pack("TT")
+  expect file.list() == original.list() and file.load() == original
+}
+
 test "a changed byte is seen in any page of a long index, and in any block" {
   set_time_limit(120s)
   var genome = Genome()

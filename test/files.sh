@@ -27,6 +27,10 @@ run make masked 200000 1000 60
 run convert
 [ "$milliseconds" -lt 10000 ]
 
+# Millions of short reads load as they were read. slow/loading.sh times that.
+run make reads 2000000 22 0
+run convert
+
 # A chromosome on one line is never held as text.
 run make masked 1 300000000 0
 [ "$peak" -lt 150000000 ]
