@@ -130,9 +130,11 @@ On the same kind of machine, with the files in the system's cache, a genome of 3
 
 Loading is shared among the cores. On one core it's still quicker than reading such a genome in lines of 60, but may be slower than reading FASTA with no line breaks. While a sequence is loaded, it's held twice. While one is read from FASTA, its records are, so 300 million bases take 80 MB if they're masked like a human's, and 154 MB if every letter's case is random.
 
+Short reads also load more quickly than their FASTA is read. On four cores, opening and loading 2 million of 22 letters or 5 million of 150 takes about two thirds as long. It takes more memory, since the open file's index is held beside the genome: up to 1.6 GB for the 5 million, against up to 1.0 GB for reading them.
+
 Switching names copies no letters. It takes under a millisecond for a human genome, and about 2 ms for 200,000 contigs. A genome that has all 1.7 million long names takes about a second, and 115 MB more while it's switched.
 
-To time your own machine, run `stet build bench/day.stet -o tmp/day && tmp/day 100`. bench/main.stet times one long sequence, which can also be plain or noisy, and slow/human_file.sh times the files.
+To time your own machine, run `stet build bench/day.stet -o tmp/day && tmp/day 100`. bench/main.stet times one long sequence, which can also be plain or noisy, and slow/human_file.sh and slow/loading.sh time the files.
 
 ## What's proved, and what's tested
 **Proved of sequences in memory,** for every text and every way of making one, including the shortcuts for short ones and the work that's shared among cores. The claims are on the calls in twobit.stet and in proved.stet, and src/plain.stet has the definitions that they use.
@@ -168,7 +170,7 @@ A program that imports the package can use `must terminate`, `must only panic ex
 - That a FASTA file which changes while it's read is refused (fasta.tests, and test/changing_fasta.sh on a real disk).
 - That a file is replaced whole or not at all, through power cuts and a full disk.
 - Which names a `NameClash` has, and the time and memory of a switch (test/names.sh).
-- The time, memory and size of large files (test/files.sh, and slow/human_file.sh for a human's).
+- The time, memory and size of large files (test/files.sh, and slow/human_file.sh for a human's), and that loading is no slower than reading FASTA on four cores (slow/loading.sh).
 - That a program with `must terminate` can make every call, and only needs a grant for those that use files (slow/importer.sh). Only that script proves that the calls on genomes and files end. The gate doesn't run the scripts in slow/.
 - The machine code. test/genome.sh and test/day.sh run the real vector instructions and several cores on hundreds of millions of letters, and slow/large_genome.sh on 4.4 billion.
 

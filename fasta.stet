@@ -155,7 +155,7 @@ inline fn Reader.add_letters(edit self, letters: [u8]) fails Reason {
 
   claim @has_reached((old self).state().after_letters(letters), fails)
 
-  if @genome.entries.is_empty() { fail :letter_before_header }
+  if @genome.sequences.is_empty() { fail :letter_before_header }
   @letters.add_text(letters)
   @line = :letters
 }
@@ -216,7 +216,7 @@ fn Reader.end_sequence(edit self) {
   claim identical(self, Reader { ..old self, genome: @genome, letters: @letters })
 
   sequence = replace(edit @letters, Builder()).finish()
-  if not @genome.entries.is_empty() { @genome.replace_last(sequence) }
+  if not @genome.sequences.is_empty() { @genome.replace_last(sequence) }
 }
 
 fn Reader.end_input(edit self) fails Reason {
@@ -265,9 +265,9 @@ fn part_of(sequence: Sequence, start: Size) -> List<u8> {
 fn check_letters(genome: Genome) fails BadLetter {
   claim succeeds == plain_fasta.can_be_written(genome.records())
 
-  for position in 0..genome.entries.size {
-    if first_bad_letter(genome.entries.value_at(position).sequence) is some(at) {
-      fail BadLetter { name: genome.entries.key_at(position), position: at }
+  for position, sequence in genome.sequences {
+    if first_bad_letter(sequence) is some(at) {
+      fail BadLetter { name: genome.labels.key_at(position), position: at }
     }
   }
 }
@@ -290,16 +290,15 @@ fn write_checked<E>(genome: Genome, width: Size, add: fn([u8]) fails E) -> Proof
   claim if succeeds { result == plain_fasta.text_of(genome.records(), width) }
 
   spec var added = List<u8>()
-  for position in 0..genome.entries.size {
+  for position, sequence in genome.sequences {
     invariant added == plain_fasta.text_of(genome.records()[..position], width)
 
-    (name, entry) = (genome.entries.key_at(position), genome.entries.value_at(position))
-    space = if entry.description.is_empty() { "" } else { " " }
-    header = concat([">", name, space, entry.description, "\n"])
+    (name, description) = (genome.labels.key_at(position), genome.labels.value_at(position))
+    space = if description.is_empty() { "" } else { " " }
+    header = concat([">", name, space, description, "\n"])
     add(header)
     prove header == ['>'] + plain_fasta.header_of(genome.records()[position]) + ['\n']
 
-    sequence = entry.sequence
     lines =
       write_lines(sequence, if width == 0 { sequence.size } else { width }, piece => add(piece))
     spec added = added + header + lines

@@ -17,10 +17,8 @@ import ./twobit { BadRegion, Sequence, Strand }
 pub fn save(genome: Genome, folder: grants.Writable, name: Str) fails io.Error uses files {
   folder.save_with(name, add => {
     add(file_index.front_of(genome))
-    for _, entry in genome.entries {
-      for block in 0..entry.sequence.size.ceil_div(block_size) {
-        add(entry.sequence.block_to_save(block))
-      }
+    for sequence in genome.sequences {
+      for block in 0..sequence.size.ceil_div(block_size) { add(sequence.block_to_save(block)) }
     }
   })
 }
@@ -50,10 +48,10 @@ pub fn open(take file: io.File) -> GenomeFile fails Damaged | io.Error uses file
 pub fn GenomeFile.list(self) -> List<Listing> {
   claim never panics
 
-  @index.entries.map((name, entry) => Listing {
-    name,
-    description: entry.description,
-    size: entry.size,
+  List.filled_by(@index.labels.size, i => Listing {
+    name: @index.labels.key_at(i),
+    description: @index.labels.value_at(i),
+    size: @index.entries[i].size,
   })
 }
 
@@ -81,7 +79,7 @@ pub fn GenomeFile.extract(
 ) -> Sequence fails UnknownName | BadRegion | Damaged | io.Error uses files.read {
   claim never panics
 
-  entry = @index.entries.get(name) else fail UnknownName { name }
+  entry = @entry(name)
   if not (0 <= start <= end <= entry.size) { fail BadRegion { start, end, size: entry.size } }
 
   forward = @read_region(entry, start, end)
@@ -93,7 +91,7 @@ pub fn GenomeFile.load_sequence(self, name: [u8]) -> Sequence fails UnknownName 
     uses files.read {
   claim never panics
 
-  entry = @index.entries.get(name) else fail UnknownName { name }
+  entry = @entry(name)
   @read_region(entry, 0, entry.size)
 }
 
@@ -101,21 +99,22 @@ pub fn GenomeFile.load_sequence(self, name: [u8]) -> Sequence fails UnknownName 
 pub fn GenomeFile.load(self) -> Genome fails Damaged | io.Error uses files.read {
   claim never panics
 
-  var genome = Genome(), reading = Reading { rest: @index.blocks }
-  for position in 0..@index.entries.size {
+  var sequences = List<Sequence>(), reading = Reading { rest: @index.blocks }
+  sequences.reserve_exact(@index.entries.size)
+  for position, entry in @index.entries {
     invariant reading.is_valid()
       and reading.left() == @index.blocks.size - file_index.blocks_before(@index.entries, position)
-    invariant genome.records().size == position
-      and every i in 0..position { genome.records()[i].name == @index.entries.key_at(i) }
+    invariant sequences.size == position
 
-    (name, entry) = (@index.entries.key_at(position), @index.entries.value_at(position))
-    sequence = reading.next(@file, entry.block_count())
-    prove every i in 0..position { @index.entries.key_at(i) != name }
-    prove every record in genome.records() { record.name != name }
-    genome.add(name, sequence, entry.description) catch _ { never }
+    sequences.push(reading.next(@file, entry.block_count()))
   }
 
-  genome
+  Genome.of(@index.labels, sequences)
+}
+
+fn GenomeFile.entry(self, name: [u8]) -> Entry fails UnknownName {
+  position = @index.labels.position(name) else fail UnknownName { name }
+  @index.entries[position]
 }
 
 fn GenomeFile.read_region(self, entry: Entry, start: Size, end: Size) -> Sequence

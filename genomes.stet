@@ -4,7 +4,7 @@
 pub module
 must only panic explicitly
 
-import ./src/labels
+import ./src/labels { Labels, are_all_allowed }
 import ./src/name_styles
 import ./src/plain_names
 import ./twobit { Sequence }
@@ -28,26 +28,23 @@ pub NameClash is Shown {
 // What a genome says about one of its sequences.
 pub data Listing { name: List<u8>, description: List<u8>, size: Size }
 
-internal data Entry { description: List<u8>, sequence: Sequence }
-
 // Two genomes are equal if they have the same names, descriptions and sequences, in the same order.
-pub type Genome { internal readonly entries: Map<List<u8>, Entry> = Map() }
-  claim every name, entry in @entries { labels.are_allowed(name, entry.description) }
+pub type Genome {
+  internal readonly labels: Labels = Map(),
+  internal readonly sequences: List<Sequence> = [],  // Each is at its label's position.
+}
+  claim are_all_allowed(@labels) and @sequences.size == @labels.size
 
 // What claims say about one of a genome's sequences.
 pub spec data Record { name: List<u8>, description: List<u8>, letters: List<u8> }
 
 // All that a genome holds, in order.
 pub spec fn Genome.records(self) -> [Record] {
-  claim result.size == @entries.size
+  claim result.size == @labels.size
 
-  range_list(0, @entries.size).map(i => {
-    entry = @entries.value_at(i)
-    Record {
-      name: @entries.key_at(i),
-      description: entry.description,
-      letters: entry.sequence.contents,
-    }
+  range_list(0, @labels.size).map(i => {
+    sequence = @sequences[i]
+    Record { name: @labels.key_at(i), description: @labels.value_at(i), letters: sequence.contents }
   })
 }
 
@@ -56,7 +53,12 @@ pub Genome is Equal {
   fn equals(self, other: Genome) -> Bool {
     claim result == (@records() == other.records())
 
-    @entries.keys() == other.entries.keys() and @entries == other.entries
+    @labels.size == other.labels.size
+      and (every i in 0..@labels.size {
+        @labels.key_at(i) == other.labels.key_at(i)
+          and @labels.value_at(i) == other.labels.value_at(i)
+      })
+      and @sequences == other.sequences
   }
 }
 
@@ -64,6 +66,13 @@ pub fn Genome.new() -> Genome {
   claim result.records() == []
 
   Genome {}
+}
+
+// Gives each label the sequence at its position.
+internal fn Genome.of(take labels: Labels, take sequences: List<Sequence>) -> Genome {
+  proved require are_all_allowed(labels), sequences.size == labels.size
+
+  Genome { labels, sequences }
 }
 
 // Adds a sequence after the others. If its name or its description is refused, nothing changes.
@@ -76,19 +85,20 @@ pub fn Genome.add(edit self, name: [u8], take sequence: Sequence, description: [
       == (old self).records() + [Record { name, description, letters: (old sequence).contents }]
   }
 
-  if labels.refusal(name, description, is_used: @entries.has(name)) is some(reason) { fail reason }
-  @entries.put(name.list(), Entry { description: description.list(), sequence })
+  if labels.refusal(name, description, is_used: @labels.has(name)) is some(reason) { fail reason }
+  @labels.put(name.list(), description.list())
+  @sequences.push(sequence)
 }
 
 // Gives the last name another sequence.
 internal fn Genome.replace_last(edit self, take sequence: Sequence) {
   spec last = (old self).records().size - 1
-  require not @entries.is_empty()
+  require not @sequences.is_empty()
 
   claim @records() == (old self).records()
     .with_item_at(last, Record { ..(old self).records()[last], letters: (old sequence).contents })
 
-  @entries.value_at(@entries.size - 1).sequence = sequence
+  @sequences[@sequences.size - 1] = sequence
 }
 
 // Lists the sequences, in the order that they were added.
@@ -99,8 +109,8 @@ pub fn Genome.list(self) -> List<Listing> {
       and result[i].size == record.letters.size
   }
 
-  @entries.map((name, entry) => {
-    Listing { name, description: entry.description, size: entry.sequence.size }
+  List.filled_by(@labels.size, i => {
+    Listing { name: @labels.key_at(i), description: @labels.value_at(i), size: @sequences[i].size }
   })
 }
 
@@ -113,8 +123,9 @@ pub fn Genome.get(self, name: [u8]) -> read Sequence? {
     }
   }
 
-  entry = try @entries.get(name)
-  entry.sequence
+  position = try @labels.position(name)
+  prove @records()[position].name == name
+  @sequences[position]
 }
 
 // Switches the chromosomes' names to a style, and leaves other names alone. No letters are copied.
@@ -138,7 +149,7 @@ pub fn Genome.switch_names(edit self, style: NameStyle) fails NameClash {
     }
 
     prove every record in @records() { record.name != name }
-    prove every i in 0..@entries.size { @entries.key_at(i) == @records()[i].name }
+    prove every i in 0..@labels.size { @labels.key_at(i) == @records()[i].name }
     @rename(position, name)
   }
 }
@@ -156,19 +167,21 @@ pub spec fn stay_apart(records: [Record], style: NameStyle) -> Bool {
 // Returns each name that a switch brings in, and the position of the sequence that gets it.
 fn Genome.new_names(self, style: NameStyle) -> Map<List<u8>, Size> fails NameClash {
   claim succeeds == stay_apart(@records(), style)
-  claim if succeeds { @are_new_names(result, style, @entries.size) }
+  claim if succeeds { @are_new_names(result, style, @labels.size) }
 
   var positions = Map<List<u8>, Size>()
-  for position in 0..@entries.size {
+  for position in 0..@labels.size {
     invariant @are_new_names(positions, style, position)
 
-    name = name_styles.replacement(@entries.key_at(position), style) else continue
+    name = name_styles.replacement(@labels.key_at(position), style) else continue
 
     // A sequence that already has the name keeps it, since that's in the chosen style.
-    if (@entries.position(name) else positions.get(name)) is some(other) {
+    if (@labels.position(name) else positions.get(name)) is some(other) {
+      prove plain_names.switched(@records()[position].name, style) == name
+      prove plain_names.switched(@records()[other].name, style) == name
       fail NameClash {
-        first: @entries.key_at(min(position, other)),
-        second: @entries.key_at(max(position, other)),
+        first: @labels.key_at(min(position, other)),
+        second: @labels.key_at(max(position, other)),
         name,
       }
     }
@@ -186,31 +199,30 @@ spec fn Genome.are_new_names(
   style: NameStyle,
   count: Int,
 ) -> Bool {
-  count <= @entries.size
+  count <= @labels.size
     and (every name, position in positions {
       position < count
-        and name == plain_names.switched(@entries.key_at(position), style)
-        and not @entries.has(name)
+        and name == plain_names.switched(@labels.key_at(position), style)
+        and not @labels.has(name)
     })
     and every position in 0..count {
-      name = plain_names.switched(@entries.key_at(position), style)
-      name == @entries.key_at(position) or positions.get(name) == position
+      name = plain_names.switched(@labels.key_at(position), style)
+      name == @labels.key_at(position) or positions.get(name) == position
     }
 }
 
 // Gives a sequence a name that isn't used.
 fn Genome.rename(edit self, position: Size, name: [u8]) {
-  require position < @entries.size
-  proved require not @entries.has(name)
-  proved require labels.are_allowed(name, @entries.value_at(position).description)
+  require position < @labels.size
+  proved require not @labels.has(name)
+  proved require labels.are_allowed(name, @labels.value_at(position))
 
   claim @records() == (old self).records()
     .with_item_at(position, Record { ..(old self).records()[position], name })
 
-  // A Map can't change a key. So the entry moves to the end under its new name, and removing the
+  // A Map can't change a key. So the label moves to the end under its new name, and removing the
   // old name moves it back into the gap.
-  entry =
-    replace(edit @entries.value_at(position), Entry { description: [], sequence: twobit.pack("") })
-  @entries.put(name.list(), entry)
-  @entries.swap_remove(@entries.key_at(position))
+  description = replace(edit @labels.value_at(position), [])
+  @labels.put(name.list(), description)
+  @labels.swap_remove(@labels.key_at(position))
 }

@@ -10,7 +10,7 @@ import crc
 import cursor { Cursor }
 import io
 import ../genomes { Genome }
-import ./labels
+import ./labels { Labels, are_all_allowed, refusal }
 import ./packed { codes_size }
 import ./runs { Offset, block_size }
 import ./saved_block
@@ -28,12 +28,12 @@ const checksum_size = 4
 // Returns all that comes before the first block.
 pub fn front_of(genome: Genome) -> List<u8> {
   var index = List<u8>(), blocks_size: Size = 0
-  for name, entry in genome.entries {
-    put_text(edit index, name)
-    put_text(edit index, entry.description)
-    index.put_le64(u64(entry.sequence.size))
-    for block in 0..entry.sequence.size.ceil_div(block_size) {
-      saved = entry.sequence.block_to_save(block)
+  for position, sequence in genome.sequences {
+    put_text(edit index, genome.labels.key_at(position))
+    put_text(edit index, genome.labels.value_at(position))
+    index.put_le64(u64(sequence.size))
+    for block in 0..sequence.size.ceil_div(block_size) {
+      saved = sequence.block_to_save(block)
       index.put_le32(u32(saved.size))
       index.put_le32(crc.crc32c(0, saved))
       blocks_size =
@@ -80,11 +80,16 @@ pub Damaged is Shown {
 pub data Block { start: Size, size: u32, checksum: u32, letter_count: Offset }
 
 // A sequence's blocks are the index's from `first_block` on.
-pub data Entry { description: List<u8>, size: Size, first_block: Size }
+pub data Entry { size: Size, first_block: Size }
 
 pub fn Entry.block_count(self) -> Size { @size.ceil_div(block_size) }
 
-pub type Index { pub readonly entries: Map<List<u8>, Entry>, pub readonly blocks: List<Block> }
+pub type Index {
+  pub readonly labels: Labels,
+  pub readonly entries: List<Entry>,  // Each is at its label's position.
+  pub readonly blocks: List<Block>,
+}
+  claim are_all_allowed(@labels) and @entries.size == @labels.size
   claim are_in_order(@blocks) and have_blocks(@entries, @blocks)
 
 pub spec fn are_in_order(blocks: [Block]) -> Bool {
@@ -96,13 +101,10 @@ pub spec fn are_in_order(blocks: [Block]) -> Bool {
   }
 }
 
-// Says that each entry has an allowed name, and the blocks after those of the one before.
-pub spec fn have_blocks(entries: Map<List<u8>, Entry>, blocks: [Block]) -> Bool {
-  blocks_before(entries, entries.size) == blocks.size and every i in 0..entries.size {
-    entry = entries.value_at(i)
-    labels.are_allowed(entries.key_at(i), entry.description)
-      and entry.first_block == blocks_before(entries, i)
-      and entry.has_blocks(blocks)
+// Says that each entry has the blocks after those of the one before.
+pub spec fn have_blocks(entries: [Entry], blocks: [Block]) -> Bool {
+  blocks_before(entries, entries.size) == blocks.size and every i, entry in entries {
+    entry.first_block == blocks_before(entries, i) and entry.has_blocks(blocks)
   }
 }
 
@@ -113,9 +115,9 @@ pub spec fn Entry.has_blocks(self, blocks: [Block]) -> Bool {
     }
 }
 
-pub spec fn blocks_before(entries: Map<List<u8>, Entry>, position: Int) -> Int {
+pub spec fn blocks_before(entries: [Entry], position: Int) -> Int {
   if not (0 < position <= entries.size) { return 0 }
-  entries.value_at(position - 1).first_block + entries.value_at(position - 1).block_count()
+  entries[position - 1].first_block + entries[position - 1].block_count()
 }
 
 // Reads and checks the front of a file.
@@ -167,20 +169,19 @@ fn read_checked(file: io.File, start: Int, size: Size, edit checksum: u32) -> Li
 fn parse(bytes: [u8], start: Int, end: Size) -> Index fails Damaged | cursor.Error {
   require start >= 0
 
-  var entries = Map<List<u8>, Entry>(), blocks = List<Block>()
+  var labels: Labels = Map(), entries = List<Entry>(), blocks = List<Block>()
   var rest = cursor.new(bytes), at = start
   while not rest.is_at_end() {
+    invariant are_all_allowed(labels) and entries.size == labels.size
     invariant are_in_order(blocks) and have_blocks(entries, blocks)
     invariant every block in blocks { block.start + block.size <= at }
     decreases rest.remaining()
 
     name = rest.bytes(next_size(edit rest))
     description = rest.bytes(next_size(edit rest))
-    if labels.refusal(name, description, is_used: entries.has(name)) is not none {
-      fail Damaged.bad_index
-    }
+    if refusal(name, description, is_used: labels.has(name)) is not none { fail Damaged.bad_index }
 
-    entry = Entry { description, size: next_size(edit rest), first_block: blocks.size }
+    entry = Entry { size: next_size(edit rest), first_block: blocks.size }
     spec earlier = blocks
     for k in 0..entry.block_count() {
       invariant blocks.size == earlier.size + k
@@ -201,11 +202,12 @@ fn parse(bytes: [u8], start: Int, end: Size) -> Index fails Damaged | cursor.Err
       at += saved_size
     }
 
-    entries.put(name.list(), entry)
+    labels.put(name.list(), description.list())
+    entries.push(entry)
   }
 
   if at != end { fail Damaged.bad_index }
-  Index { entries, blocks }
+  Index { labels, entries, blocks }
 }
 
 inline fn next_size(edit rest: Cursor) -> Size fails Damaged | cursor.Error {

@@ -24,6 +24,14 @@ pub spec fn are_allowed(name: [u8], description: [u8]) -> Bool {
     and every byte in description { byte is not '\r' | '\n' }
 }
 
+// Each sequence's name and description, in order. They're kept apart from the letters, so that a
+// genome that's loaded can copy its file's. That's far quicker than adding the names one by one.
+pub type Labels = Map<List<u8>, List<u8>>
+
+pub spec fn are_all_allowed(labels: Labels) -> Bool {
+  every name, description in labels { are_allowed(name, description) }
+}
+
 // Returns why a name or its description is refused, or none if they aren't.
 pub fn refusal(name: [u8], description: [u8], is_used: Bool) -> BadLabel? {
   claim (result is none) == (are_allowed(name, description) and not is_used)
