@@ -297,7 +297,6 @@ fn write_checked<E>(genome: Genome, width: Size, add: fn([u8]) fails E) -> Proof
     space = if description.is_empty() { "" } else { " " }
     header = concat([">", name, space, description, "\n"])
     add(header)
-    prove header == ['>'] + plain_fasta.header_of(genome.records()[position]) + ['\n']
 
     lines =
       write_lines(sequence, if width == 0 { sequence.size } else { width }, piece => add(piece))

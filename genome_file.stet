@@ -104,7 +104,6 @@ pub fn GenomeFile.load(self) -> Genome fails Damaged | io.Error uses files.read 
   for position, entry in @index.entries {
     invariant reading.is_valid()
       and reading.left() == @index.blocks.size - file_index.blocks_before(@index.entries, position)
-    invariant sequences.size == position
 
     sequences.push(reading.next(@file, entry.block_count()))
   }

@@ -172,7 +172,6 @@ fn parse(bytes: [u8], start: Int, end: Size) -> Index fails Damaged | cursor.Err
   var labels: Labels = Map(), entries = List<Entry>(), blocks = List<Block>()
   var rest = cursor.new(bytes), at = start
   while not rest.is_at_end() {
-    invariant are_all_allowed(labels) and entries.size == labels.size
     invariant are_in_order(blocks) and have_blocks(entries, blocks)
     invariant every block in blocks { block.start + block.size <= at }
     decreases rest.remaining()

@@ -259,7 +259,7 @@ pub simd fn Draft.add(edit self, source: Records, start: Offset, count: Offset, 
       and rest.text == source.text
       and @text == old @text
       and @size == old @size
-    invariant @is_partly_added(more, strand, rest.key)
+    invariant @is_partly_added(more, strand, rest.key)  // The records before `rest` are added.
     decreases rest.size
 
     spec from = rest.key
