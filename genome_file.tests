@@ -207,6 +207,16 @@ test "a bad region and an unknown name are refused, each in its own way" {
   expect file.load_sequence("Chr1") fails UnknownName { .. }
 }
 
+test "a region may end at its sequence's end, and one that goes past that is never trimmed" {
+  file = opened(three_as_file)
+  expect file.letters("chr1", 20, 22) == "cc" and file.extract("chr1", 20, 22) == pack("cc")
+
+  (start, end) = each((20, 24), (0, 44), (5, 100_000))
+  strand = each(Strand.all)
+  expect file.letters("chr1", start, end, strand) fails BadRegion { start, end, size: 22 }
+  expect file.extract("chr1", start, end, strand) fails BadRegion { start, end, size: 22 }
+}
+
 expect "{UnknownName { name: "Chr1".bytes }}" == "no sequence is named Chr1"
 
 test "a genome loads as it was saved, whatever bytes its letters are" {

@@ -131,6 +131,21 @@ test "a switch that would give two sequences one name is refused, and changes no
   expect genome == genome_of(names)
 }
 
+test "a name before a clash isn't switched" {
+  var genome = genome_of(["chr2", "chr1", "1"])
+  expect genome.switch_names(each(NameStyle.all)) fails clash
+    and clash.first == "chr1"
+    and clash.second == "1"
+  expect genome == genome_of(["chr2", "chr1", "1"])
+}
+
+test "switching there and back may change a name, or be refused" {
+  expect switched(switched(genome_of(["chrMT"]), :short), :long) == genome_of(["chrM"])
+
+  there = switched(genome_of(["chrMT", "M"]), :short)
+  expect switched(there, :long) fails NameClash { .. }
+}
+
 test "names that only look alike don't clash" {
   expect switched(genome_of(["M", "chrM"]), :short) == genome_of(["M", "MT"])
   expect switched(genome_of(["MT", "chrMT"]), :long) == genome_of(["chrM", "chrMT"])
