@@ -1,8 +1,5 @@
 # Notes
 
-## Open questions
-- What should switching names do when two sequences would end up with the same one? That happens with chr1 and 1 in either style, M and MT in the long one, and chrM and chrMT in the short one. The ticket's renaming would break rule 9 there, so for now the switch is refused, names the two, and changes nothing. The other choice is to switch the rest and leave those two, but then a lookup could silently find the wrong one.
-
 ## Rules that must always hold
 1. Any region that I extract matches my original text exactly, including case and unknown letters.
 2. The opposite strand reads backward, with A exchanged for T and C for G, and each letter keeps its case.
@@ -10,16 +7,16 @@
 4. Joining pieces gives me their letters in order, with nothing lost or added at the seams.
 5. Letters take a quarter of a byte each, and each block records its other letters and its lowercase as runs or as a bitmap, whichever is smaller, however the sequence was made.
 6. A region that isn't inside my sequence is refused, never trimmed, and the refusal changes nothing.
-7. What I fetch from a saved genome is exactly what I saved, or a refusal, and never other letters.
+7. What I fetch from a saved genome is exactly what I saved, or a refusal, and never other letters. The limit is that someone who forges a file's checksums can choose its letters.
 8. FASTA that the package writes reads back as the same genome.
 9. In a genome, a name means just one sequence.
-10. No file, even a forged one, may crash or hang my program, or yield a sequence that behaves differently from one packed from the same letters.
+10. No file, even a forged one, may crash or hang my program, or yield a sequence that behaves differently from one packed from the same letters. The limit is that loading a genome that's too large for my memory may stop my program, whether its file is real or forged.
 11. A saved file is replaced whole or not at all, and equal genomes give identical files.
 12. A program that uses no files needs no permission.
 13. Switching a genome's names changes only names. Every sequence keeps its letters, its description and its place in the order.
 14. Switching to the same style a second time changes nothing.
 15. A FASTA file whose size or modification time changes while it's read is refused, and gives no genome.
-16. Loading a whole genome gives exactly the one that I saved, or a refusal if any byte has been damaged.
+16. Loading a whole genome gives exactly the one that I saved, or a refusal if any byte has been damaged. Rule 7's limit applies here too.
 
 ## Other rules
 - When runs and a bitmap would be the same size, a block uses runs.
@@ -31,5 +28,4 @@
 - Only the first space or tab after a FASTA name is dropped. Any others are part of the description.
 - A FASTA reader that has refused a piece gives the same refusal from then on.
 - An open file goes on giving the genome that it was opened with, even after a save replaces it. If it's overwritten in place, the parts that differ are refused as damaged.
-- Switching to the other style and back needn't restore a name. chrMT comes back as chrM, and M as MT.
 - If switching would make several pairs of names clash, the refusal names just one pair.

@@ -68,6 +68,7 @@ A program that calls `fasta.read`, `fasta.write` or anything in `genome_file` ne
 - If a file's size or modification time changes during `fasta.read`, that fails with an `io.Error` whose reason is `:busy`, or perhaps with `BadFasta` if it also has a bad line. Renaming it, deleting it or putting another file under its name isn't a change, and pipes and a `Reader`'s pieces aren't checked. A download that has stalled can't be told from a finished file, and a change that leaves both size and time alone isn't noticed.
 - Saving or writing replaces a file whole or not at all.
 - A saved genome's calls fail with `UnknownName`, `BadRegion`, `Damaged`, or `io.Error` if the file can't be read. Opening refuses a file that's cut short, lengthened or of another kind, or whose index is damaged. A damaged block is refused when it's read.
+- Loading a genome that's too large for your memory may stop your program, whether its file is real or forged. To see the sizes first, call `list()` on the open file, which reads no letters.
 
 ### Switching names
 A short name is one to four digits or capitals from A to Z, and a long name is "chr" and then a short name. `:long` puts "chr" before each short name, except that MT becomes chrM. `:short` takes it off each long name, except that chrM becomes MT. Every other name, such as chrUn_KI270302v1 or Chr1, stays as it is.
@@ -79,6 +80,8 @@ genome_file.save(genome, grants.writable("."), "hg38.genome")
 ```
 
 Lookups still need the exact name, so a name that was replaced is unknown. A genome that has both 1 and chr1 is refused in either style, as is one with M and MT in the long style, or chrM and chrMT in the short. The `NameClash` has the two names, as `first` and `second`, and the `name` that they would share.
+
+Switching there and back may change a name, as chrMT comes back as chrM, and M as MT. It may also be refused: chrMT and M become MT and M in the short style, and those clash in the long one.
 
 ### A saved file's layout
 Numbers are little-endian, and checksums are CRC-32C.
@@ -128,7 +131,7 @@ Packing, unpacking, extracting, reversing or joining 262,144 letters or more is 
 
 On the same kind of machine, with the files in the system's cache, a genome of 3.1 billion letters is read from FASTA in 1.7 s, and saved in a file that's 0.15% over its packed size. Opening that and fetching 60 letters takes 1 ms and under 6 MB, and loading it all takes 0.5 s.
 
-Loading is shared among the cores. On one core it's still quicker than reading such a genome in lines of 60, but may be slower than reading FASTA with no line breaks. While a sequence is loaded, it's held twice. While one is read from FASTA, its records are, so 300 million bases take 80 MB if they're masked like a human's, and 154 MB if every letter's case is random.
+Loading is shared among the cores. On one core it's still quicker than reading such a genome in lines of 60, but may be slower than reading FASTA with no line breaks. While a sequence is loaded, it's held twice. While one is read from FASTA, its records are, so 300 million bases take 80 MB if they're masked like a human's, and 154 MB if every letter's case is random. Reading RNA, or DNA with many scattered Ns, may take as much memory as random case does, and a mix of those may take more.
 
 Short reads also load more quickly than their FASTA is read. On four cores, opening and loading 2 million of 22 letters or 5 million of 150 takes about two thirds as long. It takes more memory, since the open file's index is held beside the genome: up to 1.6 GB for the 5 million, against up to 1.0 GB for reading them.
 
@@ -165,7 +168,7 @@ A program that imports the package can use `must terminate`, `must only panic ex
 **Only tested:**
 - The memory that a sequence holds. A test finds the room in its list, which may be up to 5% and 64 bytes more than its letters and headers need. test/memory.sh measures a process that keeps many, from short reads to chromosomes.
 - How a `BadRegion` prints, and the sum in `storage().total()`.
-- That a whole saved genome reads back as it was, in the layout above, and that equal genomes give identical files.
+- That a whole saved genome reads back as it was, in the layout above, or is refused if any one byte has changed, and that equal genomes give identical files.
 - That a damaged header or index and a file of the wrong size are refused, and which failure each refusal gives. That includes a `BadFasta`'s reason, and a `BadLetter`'s name and position.
 - That a FASTA file which changes while it's read is refused (fasta.tests, and test/changing_fasta.sh on a real disk).
 - That a file is replaced whole or not at all, through power cuts and a full disk.
