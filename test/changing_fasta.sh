@@ -10,7 +10,7 @@ fi
 work=$(mktemp -d)
 trap 'rm -rf "$work"' EXIT
 
-stet build test/programs/read_fasta.stet -o "$work/read_fasta"
+stet build bench/read_fasta.stet -o "$work/read_fasta"
 cd "$work"
 
 # Its time is long ago, so that a write changes that however coarse the disk's clock is.
