@@ -293,9 +293,7 @@ fn write_checked<E>(genome: Genome, width: Size, add: fn([u8]) fails E) -> Proof
   for position, sequence in genome.sequences {
     invariant added == plain_fasta.text_of(genome.records()[..position], width)
 
-    (name, description) = (genome.labels.key_at(position), genome.labels.value_at(position))
-    space = if description.is_empty() { "" } else { " " }
-    header = concat([">", name, space, description, "\n"])
+    header = header_line(genome, position)
     add(header)
 
     lines =
@@ -304,6 +302,18 @@ fn write_checked<E>(genome: Genome, width: Size, add: fn([u8]) fails E) -> Proof
   }
 
   proof_only(added)
+}
+
+// This is apart from `write_checked`, which is generic. An importer has to prove that one's guards
+// again, and can't use the claim that each sequence has a label.
+fn header_line(genome: Genome, position: Size) -> List<u8> {
+  require position < genome.sequences.size
+
+  claim result == ['>'] + plain_fasta.header_of(genome.records()[position]) + ['\n']
+
+  (name, description) = (genome.labels.key_at(position), genome.labels.value_at(position))
+  space = if description.is_empty() { "" } else { " " }
+  concat([">", name, space, description, "\n"])
 }
 
 fn write_lines<E>(sequence: Sequence, width: Size, add: fn([u8]) fails E) -> ProofOnly<List<u8>>
