@@ -291,6 +291,7 @@ fn write_checked<E>(genome: Genome, width: Size, add: fn([u8]) fails E) -> Proof
 
   spec var added = List<u8>()
   for position, sequence in genome.sequences {
+    // What has been added is the text of the sequences before this one.
     invariant added == plain_fasta.text_of(genome.records()[..position], width)
 
     header = header_line(genome, position)

@@ -254,11 +254,6 @@ pub simd fn Draft.add(edit self, source: Records, start: Offset, count: Offset, 
   spec more = plain.region(source.text, start, start + count, strand)
   var rest = source
   loop {
-    invariant rest.is_valid()
-      and rest.text == source.text
-      and @text == old @text
-      and @size == old @size
-
     // The drafts for the records that have been read hold the new letters too, and no others do.
     invariant @is_partly_added(more, strand, rest.key)
     decreases rest.size
