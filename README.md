@@ -66,7 +66,7 @@ A program that calls `fasta.read`, `fasta.write` or anything in `genome_file` ne
 - Names and descriptions are bytes, since a FASTA file's needn't be UTF-8. A text can be passed for one, and `utf8_lossy()` makes one printable.
 - In FASTA, lines end in LF or CR LF. A line that starts with ">" has a name up to its first space or tab, and then a description. Other lines may have A to Z, a to z, "-" and "*", and their spaces and tabs are skipped.
 - If a file's size or modification time changes during `fasta.read`, that fails with an `io.Error` whose reason is `:busy`, or perhaps with `BadFasta` if it also has a bad line. Renaming it, deleting it or putting another file under its name isn't a change, and pipes and a `Reader`'s pieces aren't checked. A download that has stalled can't be told from a finished file, and a change that leaves both size and time alone isn't noticed.
-- Saving or writing replaces a file whole or not at all.
+- Saving or writing replaces a file whole or not at all. A save that reports a failure may still have replaced the file, whole.
 - A saved genome's calls fail with `UnknownName`, `BadRegion`, `Damaged`, or `io.Error` if the file can't be read. Opening refuses a file that's cut short, lengthened or of another kind, or whose index is damaged. A damaged block is refused when it's read.
 - Loading a genome that's too large for your memory may stop your program, whether its file is real or forged. To see the sizes first, call `list()` on the open file, which reads no letters.
 
