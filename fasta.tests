@@ -3,16 +3,12 @@ import random
 import system { FakeDisk, FileTime }
 import tasks
 import ./tests/fasta_model { Record }
-import ./tests/sample_genomes { SampleGenome, genome_of, three, three_as_fasta }
+import ./tests/sample_genomes {
+  SampleGenome, from_fasta, genome_of, genome_with, three, three_as_fasta,
+}
 import ./tests/samples { block_size, every_byte, genome_like }
 
 with Fs, Disk, FileInfo, FileControl = FakeDisk.new()
-
-fn read_pieces(text: [u8], piece_size: Size = 1 << 30) -> Genome {
-  var reader = Reader()
-  for piece in text.chunks(piece_size) { reader.add(piece) }
-  reader.finish()
-}
 
 fn read_file(text: [u8]) -> Genome {
   Fs.write_file("in.fa", text)
@@ -21,7 +17,7 @@ fn read_file(text: [u8]) -> Genome {
 
 test "FASTA gives the same genome from a file, or from pieces of any size" {
   expect read_file(three_as_fasta) == three()
-  expect read_pieces(three_as_fasta, each(1..=three_as_fasta.size)) == three()
+  expect from_fasta(three_as_fasta, each(1..=three_as_fasta.size)) == three()
 }
 
 test "input with no header and no letters is a genome with no sequences" {
@@ -29,7 +25,7 @@ test "input with no header and no letters is a genome with no sequences" {
 }
 
 test "a description is all that follows the first space or tab" {
-  expect read_pieces(">a \n>>b\t \t>c \n>d").list().map(one => (one.name, one.description))
+  expect from_fasta(">a \n>>b\t \t>c \n>d").list().map(one => (one.name, one.description))
     == [("a".bytes, "".bytes), (">b".bytes, " \t>c ".bytes), ("d".bytes, "".bytes)]
 }
 
@@ -49,7 +45,7 @@ test "bad input is refused with its first bad line, and the reason" {
   )
 
   expect read_file(text) fails BadFasta { line, reason }
-  expect read_pieces(text, each(1, 2, 3)) fails BadFasta { line, reason }
+  expect from_fasta(text, each(1, 2, 3)) fails BadFasta { line, reason }
 }
 
 expect "{BadFasta { line: 4, reason: :bad_header(:used_name) }}"
@@ -137,21 +133,21 @@ test "a file is refused if its size or its time changes during the read, and onl
   if act.is_change {
     expect read_during(act, at, chunks) fails io.Error { reason: :busy, .. }
   } else {
-    expect read_during(act, at, chunks) == read_pieces(">a\n{letters}")
+    expect read_during(act, at, chunks) == from_fasta(">a\n{letters}")
   }
 }
 
 fn expect_as_model(text: [u8], piece_size: Size) {
   records = fasta_model.read(text) catch bad {
-    expect read_pieces(text) fails whole
+    expect from_fasta(text) fails whole
       and whole.line == bad.number
-      and read_pieces(text, piece_size) fails cut
+      and from_fasta(text, piece_size) fails cut
       and cut == whole
     return
   }
 
-  expect read_pieces(text) == genome_of(records)
-  expect read_pieces(text, piece_size) == genome_of(records)
+  expect from_fasta(text) == genome_of(records)
+  expect from_fasta(text, piece_size) == genome_of(records)
 }
 
 test "every short input is read as the model reads it" {
@@ -227,7 +223,7 @@ test "a genome is written at the width that's chosen" {
 }
 
 test "lines have 60 letters by default" {
-  genome = genome_of([Record { name: "a".bytes, description: [], letters: "C".repeat(121).bytes }])
+  genome = genome_with("a", twobit.pack("C".repeat(121)))
   expected = ">a\n{"C".repeat(60)}\n{"C".repeat(60)}\nC\n"
   write(genome, grants.fake_folder(), "out.fa")
   expect io.read("out.fa") == expected
@@ -269,9 +265,9 @@ test "just the letters that reading keeps can be written, wherever they are" {
   for byte in every_byte {
     var letters = List.filled(position + 1, u8('A'))
     letters[position] = byte
-    genome = genome_of([Record { name: "a".bytes, description: [], letters }])
+    genome = genome_with("a", twobit.pack(letters))
     if fasta_model.is_letter(byte) {
-      expect read_pieces(written(genome, 0)) == genome
+      expect from_fasta(written(genome, 0)) == genome
     } else {
       expect written(genome, 0) fails bad and bad.position == position
     }

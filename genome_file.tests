@@ -5,7 +5,9 @@ import system { FakeDisk }
 import tasks
 import ./fasta
 import ./tests/model
-import ./tests/sample_genomes { SampleGenome, genome_of, three, three_as_fasta }
+import ./tests/sample_genomes {
+  SampleGenome, genome_of, genome_with, long_toy, short_toy, three, three_as_fasta,
+}
 import ./tests/samples { Cut, between, every_byte, genome_like }
 import ./twobit { pack }
 
@@ -14,12 +16,6 @@ with Fs, Disk, FileInfo, FileControl = FakeDisk.new()
 fn saved(genome: Genome) -> List<u8> {
   save(genome, grants.fake_folder(), "saved")
   io.read("saved")
-}
-
-fn genome_with(name: Str, sequence: Sequence) -> Genome {
-  var genome = Genome()
-  genome.add(name, sequence)
-  genome
 }
 
 // A separate program made this from the layout alone. It has the header, the index's three
@@ -99,8 +95,7 @@ test "an open file lists its sequences" {
 }
 
 test "an index can end on either side of a page's end" {
-  var genome = Genome()
-  genome.add("a", pack("ACGT"), "x".repeat(each(1, 2) * 65_536 - 33 + each(-1, 0, 1)))
+  genome = genome_with("a", pack("ACGT"), "x".repeat(each(1, 2) * 65_536 - 33 + each(-1, 0, 1)))
   expect opened(saved(genome)).list() == genome.list()
 }
 
@@ -226,8 +221,8 @@ test "a genome loads as it was saved, whatever bytes its letters are" {
 }
 
 test "a genome whose names were switched is saved under the new ones" {
-  Fs.write_file("long.fa", ">chr1 chr1 of a toy\nttATGGCgtN\n>chrX\n>chrM mito\nACRY\n")
-  Fs.write_file("short.fa", ">1 chr1 of a toy\nttATGGCgtN\n>X\n>MT mito\nACRY\n")
+  Fs.write_file("long.fa", long_toy)
+  Fs.write_file("short.fa", short_toy)
   var genome = fasta.read(io.open("long.fa"))
   genome.switch_names(:short)
 
@@ -355,8 +350,7 @@ test "a loaded genome finds each name, and changing it leaves the open file alon
 
 test "a changed byte is seen in any page of a long index, and in any block" {
   set_time_limit(120s)
-  var genome = Genome()
-  genome.add("a", pack(straddling_text()), "x".repeat(140_000))
+  genome = genome_with("a", pack(straddling_text()), "x".repeat(140_000))
   whole = saved(genome)
   for at in reverse 0..whole.size by 997 {
     var bytes = copy whole

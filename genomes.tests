@@ -1,12 +1,7 @@
 import ./fasta
 import ./tests/names_model
+import ./tests/sample_genomes { from_fasta, genome_named, genome_with, long_toy, short_toy }
 import ./twobit { pack }
-
-fn genome_of(names: [Str]) -> Genome {
-  var genome = Genome()
-  for name in names { genome.add(name, pack("ACGT")) }
-  genome
-}
 
 test "a genome lists its sequences in the order added, and gets one by its exact name" {
   var genome = Genome()
@@ -38,37 +33,26 @@ test "a bad name or description is refused, and changes nothing" {
     ("a", "b\n", BadLabel.bad_description),
   )
 
-  var genome = genome_of(["odd"])
+  var genome = genome_named(["odd"])
   expect genome.add(name, pack("TT"), description) fails refusal and refusal == reason
-  expect genome == genome_of(["odd"])
+  expect genome == genome_named(["odd"])
 }
 
 expect "{BadLabel.used_name}" == "the name is already used"
 
 test "genomes are equal only with the same names, descriptions and letters, in the same order" {
-  expect genome_of(["a", "b"]) == genome_of(["a", "b"])
-  expect genome_of(["a", "b"]) != genome_of(["b", "a"])
-  expect genome_of(["a", "b"]) != genome_of(["a"])
+  expect genome_named(["a", "b"]) == genome_named(["a", "b"])
+  expect genome_named(["a", "b"]) != genome_named(["b", "a"])
+  expect genome_named(["a", "b"]) != genome_named(["a"])
 
   (name, letters, description) = each(("A", "ACGT", ""), ("a", "ACGt", ""), ("a", "ACGT", " "))
-  var other = Genome()
-  other.add(name, pack(letters), description)
-  expect other != genome_of(["a"])
+  expect genome_with(name, pack(letters), description) != genome_named(["a"])
 }
 
 fn switched(take genome: Genome, style: NameStyle) -> Genome {
   genome.switch_names(style)
   genome
 }
-
-fn from_fasta(text: Str) -> Genome {
-  var reader = fasta.Reader()
-  reader.add(text)
-  reader.finish()
-}
-
-const long_toy = ">chr1 chr1 of a toy\nttATGGCgtN\n>chrX\n>chrM mito\nACRY\n"
-const short_toy = ">1 chr1 of a toy\nttATGGCgtN\n>X\n>MT mito\nACRY\n"
 
 test "after a switch, listing, getting and writing use the new names" {
   genome = switched(from_fasta(long_toy), :short)
@@ -88,27 +72,27 @@ test "a second switch changes nothing, and a switch back gives the first genome"
 }
 
 test "a switch leaves other names alone, and keeps the order" {
-  expect switched(genome_of(["2L", "XVIII", "XVI", "chr7", "KI270302.1", "x", "MT"]), :long)
-    == genome_of(["chr2L", "XVIII", "chrXVI", "chr7", "KI270302.1", "x", "chrM"])
+  expect switched(genome_named(["2L", "XVIII", "XVI", "chr7", "KI270302.1", "x", "MT"]), :long)
+    == genome_named(["chr2L", "XVIII", "chrXVI", "chr7", "KI270302.1", "x", "chrM"])
 
-  long = genome_of(["chr22", "chrUn_KI270302v1", "chrVIII", "Chr3", "chrx", "chr12345", "Y"])
+  long = genome_named(["chr22", "chrUn_KI270302v1", "chrVIII", "Chr3", "chrx", "chr12345", "Y"])
   expect switched(long, :short)
-    == genome_of(["22", "chrUn_KI270302v1", "VIII", "Chr3", "chrx", "chr12345", "Y"])
+    == genome_named(["22", "chrUn_KI270302v1", "VIII", "Chr3", "chrx", "chr12345", "Y"])
 }
 
 test "a genome of one sequence or of none is switched" {
-  expect switched(genome_of(["chrMT"]), :short) == genome_of(["MT"])
-  expect switched(genome_of(["chrMT"]), :long) == genome_of(["chrMT"])
-  expect switched(genome_of(["M"]), :long) == genome_of(["chrM"])
-  expect switched(genome_of(["M"]), :short) == genome_of(["M"])
+  expect switched(genome_named(["chrMT"]), :short) == genome_named(["MT"])
+  expect switched(genome_named(["chrMT"]), :long) == genome_named(["chrMT"])
+  expect switched(genome_named(["M"]), :long) == genome_named(["chrM"])
+  expect switched(genome_named(["M"]), :short) == genome_named(["M"])
   expect switched(Genome(), each(NameStyle.all)) == Genome()
 }
 
 test "a replaced name can be added again, and a new one can't" {
-  var genome = switched(genome_of(["chr1", "chr2"]), :short)
+  var genome = switched(genome_named(["chr1", "chr2"]), :short)
   expect genome.add("1", pack("ACGT")) fails BadLabel.used_name
   genome.add("chr1", pack("ACGT"))
-  expect genome == genome_of(["1", "2", "chr1"])
+  expect genome == genome_named(["1", "2", "chr1"])
 }
 
 test "a switch that would give two sequences one name is refused, and changes nothing" {
@@ -125,31 +109,31 @@ test "a switch that would give two sequences one name is refused, and changes no
 
   (first, second) = each((a, b), (b, a))
   names = ["2", "chr3", first, "4", "chr5", second, "6", "chr7"]
-  var genome = genome_of(names)
+  var genome = genome_named(names)
   expect genome.switch_names(style) fails clash
     and clash == NameClash { first: first.bytes, second: second.bytes, name: name.bytes }
-  expect genome == genome_of(names)
+  expect genome == genome_named(names)
 }
 
 test "a name before a clash isn't switched" {
-  var genome = genome_of(["chr2", "chr1", "1"])
+  var genome = genome_named(["chr2", "chr1", "1"])
   expect genome.switch_names(each(NameStyle.all)) fails clash
     and clash.first == "chr1"
     and clash.second == "1"
-  expect genome == genome_of(["chr2", "chr1", "1"])
+  expect genome == genome_named(["chr2", "chr1", "1"])
 }
 
 test "switching there and back may change a name, or be refused" {
-  expect switched(switched(genome_of(["chrMT"]), :short), :long) == genome_of(["chrM"])
+  expect switched(switched(genome_named(["chrMT"]), :short), :long) == genome_named(["chrM"])
 
-  there = switched(genome_of(["chrMT", "M"]), :short)
+  there = switched(genome_named(["chrMT", "M"]), :short)
   expect switched(there, :long) fails NameClash { .. }
 }
 
 test "names that only look alike don't clash" {
-  expect switched(genome_of(["M", "chrM"]), :short) == genome_of(["M", "MT"])
-  expect switched(genome_of(["MT", "chrMT"]), :long) == genome_of(["chrM", "chrMT"])
-  expect switched(genome_of(["chrchr1", "chr1"]), :short) == genome_of(["chrchr1", "1"])
+  expect switched(genome_named(["M", "chrM"]), :short) == genome_named(["M", "MT"])
+  expect switched(genome_named(["MT", "chrMT"]), :long) == genome_named(["chrM", "chrMT"])
+  expect switched(genome_named(["chrchr1", "chr1"]), :short) == genome_named(["chrchr1", "1"])
 }
 
 expect "{NameClash { first: "M".bytes, second: "MT".bytes, name: "chrM".bytes }}"

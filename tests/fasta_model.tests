@@ -1,5 +1,5 @@
-// FASTA as the ticket words it, worked out on whole lines of plain text. Nothing here calls the
-// package.
+// FASTA as README.md and NOTES.md describe it, worked out on whole lines of plain text. Nothing
+// here calls the package.
 
 pub data Record { name: List<u8>, description: List<u8>, letters: List<u8> = [] }
 
