@@ -4,7 +4,7 @@ import system { FakeDisk, FileTime }
 import tasks
 import ./tests/fasta_model { Record }
 import ./tests/sample_genomes {
-  SampleGenome, from_fasta, genome_of, genome_with, three, three_as_fasta,
+  SampleGenome, from_fasta, genome_named, genome_of, genome_with, three, three_as_fasta,
 }
 import ./tests/samples { block_size, every_byte, genome_like }
 
@@ -46,6 +46,12 @@ test "bad input is refused with its first bad line, and the reason" {
 
   expect read_file(text) fails BadFasta { line, reason }
   expect from_fasta(text, each(1, 2, 3)) fails BadFasta { line, reason }
+}
+
+test "a byte order mark and FASTQ are each refused for their first byte" {
+  marked = concat([[0xef, 0xbb, 0xbf], ">a\nAC\n"])
+  expect read_file(marked) fails BadFasta { line: 1, reason: :bad_byte(0xef) }
+  expect read_file("@r1\nACGT\n+\nIIII\n") fails BadFasta { line: 1, reason: :bad_byte(0x40) }
 }
 
 expect "{BadFasta { line: 4, reason: :bad_header(:used_name) }}"
@@ -242,6 +248,18 @@ test "lines keep their width across the parts that a long sequence is unpacked i
   expect written(genome_of(records), width) == fasta_model.write(records, width)
 }
 
+data Unwanted { call: Int }
+
+test "writing stops at the closure's first failure, and the caller gets that failure" {
+  var calls = 0
+  expect write_with(genome_named(["a", "b"]), 60, _ => {
+    calls += 1
+    fail Unwanted { call: calls }
+  }) fails Unwanted { call: 1 }
+
+  expect calls == 1
+}
+
 test "a letter that reading wouldn't keep is refused, and nothing is written" {
   var genome = three()
   genome.add("odd", twobit.pack("AC\nGT7"))
@@ -254,6 +272,14 @@ test "a letter that reading wouldn't keep is refused, and nothing is written" {
 
   expect write(genome, grants.fake_folder(), "out.fa") fails BadLetter { position: 2, .. }
   expect Fs.files.is_empty() and Fs.changes_tried == 0
+}
+
+test "a genome that's refused leaves the file that it would have replaced" {
+  Fs.write_file("out.fa", ">a\nACGT\n")
+  genome = genome_with("b", twobit.pack("AC.GT"))
+  expect write(genome, grants.fake_folder(), "out.fa") fails BadLetter(bad)
+    and bad == BadLetter { name: "b".bytes, position: 2 }
+  expect io.read("out.fa") == ">a\nACGT\n"
 }
 
 expect "{BadLetter { name: "odd".bytes, position: 2 }}"

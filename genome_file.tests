@@ -118,6 +118,15 @@ test "a file of another kind is told apart from one that can't be read" {
   expect open(file) fails io.Error { reason: :other, .. }
 }
 
+test "a genome with no sequences is just a header, and a later version is another kind of file" {
+  var bytes = saved(Genome())
+  expect bytes.size == 28 and bytes[7] == 1
+  expect opened(bytes).load() == Genome()
+
+  bytes[7] = 2
+  expect opened(bytes) fails Damaged.other_kind
+}
+
 expect "{Damaged.other_kind}" == "the file isn't a saved genome"
 
 // An entry of an index, for a sequence whose blocks are these bytes.
@@ -238,6 +247,16 @@ test "a run across two blocks is fetched whole, and loads with the same storage"
   expect file.letters("a", 32_756, 32_784) == "ACGT{"n".repeat(20)}ACGT"
   expect file.load_sequence("a") == sequence
   expect file.load_sequence("a").storage() == sequence.storage()
+}
+
+test "a gap and the block after it are saved, fetched across their boundary and loaded" {
+  bytes = saved(genome_with("g", pack("N".repeat(32_768) + "nnRyACgt")))
+  expect bytes.size == 8317
+
+  file = opened(bytes)
+  expect file.letters("g", 32_766, 32_776) == "NNnnRyACgt"
+  expect file.letters("g", 32_766, 32_776, :opposite) == "acGTrYnnNN"
+  expect file.load_sequence("g").storage() == twobit.Storage { bases: 8200, runs: 16, bitmaps: 8 }
 }
 
 test "what's fetched matches what was saved" (

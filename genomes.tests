@@ -130,6 +130,15 @@ test "switching there and back may change a name, or be refused" {
   expect switched(there, :long) fails NameClash { .. }
 }
 
+test "M comes back from the long style as MT, and is then unknown" {
+  long = switched(genome_named(["M"]), :long)
+  expect long == genome_named(["chrM"])
+
+  short = switched(long, :short)
+  expect short == genome_named(["MT"])
+  expect short.get("M") is none
+}
+
 test "names that only look alike don't clash" {
   expect switched(genome_named(["M", "chrM"]), :short) == genome_named(["M", "MT"])
   expect switched(genome_named(["MT", "chrMT"]), :long) == genome_named(["chrM", "chrMT"])

@@ -34,6 +34,14 @@ test "a sequence prints as its text" {
   expect "{pack("")}" == ""
 }
 
+test "a byte that isn't UTF-8 is one letter, which prints as U+FFFD and unpacks as it was" {
+  sequence = pack(['A', 0xff, 'c'])
+  expect sequence.size == 3
+  expect "{sequence}" == "A\u{fffd}c"
+  expect sequence.unpack() == ['A', 0xff, 'c']
+  expect sequence.opposite().unpack() == ['g', 0xff, 'T']
+}
+
 test "a region outside the sequence is refused" {
   (start, end) = each((-1, 2), (0, 5), (3, 2), (5, 5), (Int.min_value(), Int.max_value()))
   strand = each(Strand.all)
@@ -252,6 +260,16 @@ test "text and packed pieces can share a block" {
   builder.add(pack("acN"), :opposite)
   builder.add_text("y")
   expect_holds(builder.finish(), concat(["acN", text, "Ngty"]))
+}
+
+test "a builder and its copy go on separately" {
+  var original = Builder()
+  original.add_text("acN")
+  var copied = copy original
+  original.add_text("GT")
+  copied.add(pack("AAr"), :opposite)
+  expect_holds(original.finish(), "acNGT")
+  expect_holds(copied.finish(), "acNyTT")
 }
 
 test "short changes can go between regions, anywhere in a word or a block" {

@@ -38,10 +38,20 @@ test "a block whose records can't be followed is refused" {
     ['N', 0x80, 4, 0x80, 3, 0, 1, 0],     // The run ends before it starts.
     ['N', 0x80, 4, 0x80, 1, 0, 1, 0x80],  // It ends past any block.
     ['N', 0x80, 2, 0x80, 1, 0],           // It has no end.
+    ['N', 0x80, 1, 0x80, 1],              // It has half an edge.
     ['N', 0x81, 4, 0x80, 1, 0, 3, 0],     // The bitmap is too short.
   ]
 
   expect unpacked(codes + each(broken), 4, 0, 4) is none
+}
+
+test "the record of lowercase has to come first, though its header has a later letter than N" {
+  codes = List.filled(8, u8(0))
+  lowercase: List<u8> = ['a', 0x80, 4, 0x80, 0, 0, 2, 0]
+  unknown: List<u8> = ['N', 0x80, 4, 0x80, 1, 0, 3, 0]
+  expect unpacked(codes + lowercase + unknown, 4, 0, 4) == "anNA".bytes.list()
+  expect unpacked(codes + unknown + lowercase, 4, 0, 4) is none
+  expect unpacked(codes + lowercase + lowercase, 4, 0, 4) is none
 }
 
 test "a forged block is refused, or gives the same letters however it's read" (seed: u32) {
