@@ -7,7 +7,9 @@ import ./bases { code_at, code_of }
 import ./bits { bit, is_padded, runs_before }
 import ./directory { Entry }
 import ./marks { suits_runs }
-import ./plain { block, block_count, is_base, is_lowercase, is_marked, key_limit, key_of }
+import ./plain {
+  block, block_count, is_base, is_lowercase, is_marked, key_limit, key_of, lowercase_key,
+}
 import ./runs { Runs, block_size, covers, is_past_the_end }
 
 // Says that the text needs no record with a key in `from..to`.
@@ -61,7 +63,9 @@ pub spec fn is_gap(text: [u8]) -> Bool {
   text.size == block_size and every i in 0..block_size { text[i] == 'N' }
 }
 
-pub spec fn lowercase_runs(text: [u8]) -> Int { runs_before(picture(text, -1), text.size) }
+pub spec fn lowercase_runs(text: [u8]) -> Int {
+  runs_before(picture(text, lowercase_key), text.size)
+}
 
 // Says that a record keeps an eighth of its block from being read by its lowercase runs alone.
 pub spec fn spoils(text: [u8], key: Int, eighth: Int) -> Bool {
@@ -72,7 +76,7 @@ pub spec fn spoils(text: [u8], key: Int, eighth: Int) -> Bool {
 }
 
 pub spec fn is_spoiled(text: [u8], limit: Int, eighth: Int) -> Bool {
-  any key in -1..limit { spoils(text, key, eighth) }
+  any key in lowercase_key..limit { spoils(text, key, eighth) }
 }
 
 // Says that this is the directory's entry for a block, wherever its records start.
@@ -125,7 +129,7 @@ pub spec fn records_before(text: [u8], count: Int) -> [u8] {
   if count <= 0 {
     []
   } else {
-    records_before(text, count - 1) + records_from(block(text, count - 1), -1)
+    records_before(text, count - 1) + records_from(block(text, count - 1), lowercase_key)
   }
 }
 

@@ -17,7 +17,7 @@ import ./directory { Entry, entry_size, gap_letter }
 import ./format
 import ./letters { Strand }
 import ./marks { Marks }
-import ./plain
+import ./plain { lowercase_key }
 import ./records { Records, Storage }
 import ./region { Region, Span }
 import ./runs { Runs, Shade, block_size, shade_size }
@@ -107,7 +107,7 @@ pub inline fn Packed.records(self, block: Size) -> Records {
     bytes: @bytes[start..],
     size: end - start,
     text: proof_only(plain.block(@text, block)),
-    key: proof_only(-1),
+    key: proof_only(lowercase_key),
   }
 }
 
@@ -253,7 +253,7 @@ inline fn Packed.add_usual(
   @add_rows(start, size, strand, shade, edit text)
   prove every k in 0..size {
     letter = @text[plain.place(start, size, strand, k)]
-    records.is_applied(text[k], letter, strand, -1)
+    records.is_applied(text[k], letter, strand, lowercase_key)
       and (text[k] == wanted[k] or not shade.is_complete)
   } by {
     records.unpacks_to(@text[plain.place(start, size, strand, k)], strand)
@@ -276,7 +276,12 @@ inline fn Packed.apply_records(self, span: Span, strand: Strand, edit text: [u8]
     0 < span.size <= block_size - span.start,
     start + span.size <= @size
   proved require every k in 0..text.size {
-    records.is_applied(text[k], @text[plain.place(start, span.size, strand, k)], strand, -1)
+    records.is_applied(
+      text[k],
+      @text[plain.place(start, span.size, strand, k)],
+      strand,
+      lowercase_key,
+    )
   }
 
   claim text == plain.region(@text, start, start + span.size, strand)
@@ -380,7 +385,12 @@ inline fn Packed.fill_span(self, span: Span, strand: Strand, edit text: [u8]) {
 
   bases.unpack(@bytes, span.block * block_size + span.start, strand, edit text)
   prove every k in 0..text.size {
-    records.is_applied(text[k], @text[plain.place(first, span.size, strand, k)], strand, -1)
+    records.is_applied(
+      text[k],
+      @text[plain.place(first, span.size, strand, k)],
+      strand,
+      lowercase_key,
+    )
   } by {
     records.unpacks_to(@text[plain.place(first, span.size, strand, k)], strand)
   }

@@ -75,7 +75,9 @@ pub spec fn region(text: [u8], start: Int, end: Int, strand: Strand) -> [u8] {
   if strand is :forward { text[start..end] } else { opposite(text[start..end]) }
 }
 
-// A key names one of a block's records. It's -1 for lowercase, and otherwise an uppercase letter.
+// A key names one of a block's records. It's `lowercase_key`, or else an uppercase letter, so
+// lowercase has the only negative key.
+pub const lowercase_key = -1
 pub const key_limit = 256
 
 // The key of the record that has a letter. A base needs none, and gets `key_limit`.
@@ -110,7 +112,7 @@ pub spec fn record_size(block: [u8], key: Int, form: Form) -> Int {
 }
 
 pub spec fn records_size(block: [u8], limit: Int, form: Form) -> Int {
-  range_list(-1, limit).sum(key => record_size(block, key, form))
+  range_list(lowercase_key, limit).sum(key => record_size(block, key, form))
 }
 
 pub spec fn block_count(size: Int) -> Int { (size + 32_767) / 32_768 }

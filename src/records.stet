@@ -21,8 +21,12 @@ import ./runs { Offset, Runs, block_size }
 
 pub const header_size = 4
 
+// Records are in the order of their keys. Lowercase has this one, and any other record's is its
+// letter. The claims have their own copy, in src/plain.stet.
+pub const lowercase_key = -1
+
 // The letter of the record of lowercase. Other letters are recorded in uppercase.
-pub const lowercase_key: u8 = 'a'
+pub const lowercase_letter: u8 = 'a'
 
 data Record { letter: u8, marks: Marks }
 
@@ -36,7 +40,7 @@ pub spec fn Records.is_valid(self) -> Bool {
 
 // Says that these are all of a block's records, and that it has at least `size` letters.
 pub spec fn Records.is_whole(self, size: Int) -> Bool {
-  @is_valid() and @key == -1 and size <= @text.size
+  @is_valid() and @key == lowercase_key and size <= @text.size
 }
 
 inline fn Records.next(edit self) -> Record? {
@@ -101,7 +105,7 @@ pub inline fn Records.prefetch(self, at: Offset) {
 
 // Returns the letter at a position whose code reads as `base`.
 pub simd fn Records.letter(self, at: Offset, base: u8) -> u8 {
-  proved require @is_whole(at + 1), is_applied(base, @text[at], :forward, -1)
+  proved require @is_whole(at + 1), is_applied(base, @text[at], :forward, lowercase_key)
 
   claim result == @text[at]
 
@@ -118,7 +122,7 @@ pub simd fn Records.letter(self, at: Offset, base: u8) -> u8 {
 
     proof applies_a_record(letter, @text[at], :forward, from, rest.key - 1)
     is_set = record.marks.has(at)
-    if record.letter == lowercase_key {
+    if record.letter == lowercase_letter {
       letter |= letters.lowercase_bit * u8(Int(is_set))
     } else if is_set {
       return with_case_of(letter, record.letter)
@@ -136,7 +140,7 @@ pub spec fn Records.are_applied(self, text: [u8], start: Int, strand: Strand, ke
 
 // Turns one strand of the block's bases, from `start` on, into its letters.
 pub fn Records.apply(self, start: Offset, strand: Strand, edit text: [u8]) {
-  proved require @is_whole(start + text.size), @are_applied(text, start, strand, -1)
+  proved require @is_whole(start + text.size), @are_applied(text, start, strand, lowercase_key)
 
   claim text == plain.region(@text, start, start + text.size, strand)
 
@@ -155,7 +159,7 @@ pub fn Records.apply(self, start: Offset, strand: Strand, edit text: [u8]) {
       return
     }
 
-    change = if record.letter == lowercase_key {
+    change = if record.letter == lowercase_letter {
       marks.Change { kept: 0xff, gained: letters.lowercase_bit }
     } else {
       marks.Change { kept: letters.lowercase_bit, gained: strand.reading(record.letter) }
@@ -230,7 +234,7 @@ pub spec fn Draft.is_valid(self) -> Bool {
 
   claim if result { @text.size == @size }
 
-  @text.size == @size and holds(@lowercase, @text, -1) and others_hold(@others, @text)
+  @text.size == @size and holds(@lowercase, @text, lowercase_key) and others_hold(@others, @text)
 }
 
 pub fn Draft.new() -> Draft {
@@ -273,7 +277,7 @@ pub simd fn Draft.add(edit self, source: Records, start: Offset, count: Offset, 
     }
 
     prove holds(@places(key), @text, key)
-    index = if record.letter == lowercase_key {
+    index = if record.letter == lowercase_letter {
       -1
     } else {
       @find_or_add(strand.reading(record.letter))
@@ -287,7 +291,7 @@ pub simd fn Draft.add(edit self, source: Records, start: Offset, count: Offset, 
     places.add(record.marks, start, count, strand)
     proof holds_added(was, places, @text, more, key)
     proof if index >= 0 { changes_one_other(found, @others, index) }
-    prove every other in -1..key_limit {
+    prove every other in lowercase_key..key_limit {
       other == key
         or (identical(@places(other), before.places(other))
           and read_key(other, strand) != rest.key - 1)
@@ -346,7 +350,7 @@ pub inline fn Draft.add_uppercase(edit self, text: [u8]) {
 // Adds bases, given the bitmap of their lowercase.
 pub inline fn Draft.add_bases(edit self, text: [u8], lowercase: [u8]) {
   require 0 < text.size <= @room()
-  proved require @can_add_bases(text, text.size), lowercase == format.picture(text, -1)
+  proved require @can_add_bases(text, text.size), lowercase == format.picture(text, lowercase_key)
 
   claim @is_valid() and @text == old @text + text
 
@@ -357,13 +361,13 @@ pub inline fn Draft.add_bases(edit self, text: [u8], lowercase: [u8]) {
 inline fn Draft.add_lowercase(edit self, text: [u8], lowercase: [u8]) {
   require 0 < text.size <= @room()
   proved require @text.size == @size,
-    holds(@lowercase, @text, -1),
+    holds(@lowercase, @text, lowercase_key),
     others_hold(@others, @text + text)
-  proved require lowercase == format.picture(text, -1)
+  proved require lowercase == format.picture(text, lowercase_key)
 
   claim @is_valid() and @text == old @text + text
 
-  add_found(edit @lowercase, @size, text, lowercase, @text, proof_only(-1))
+  add_found(edit @lowercase, @size, text, lowercase, @text, proof_only(lowercase_key))
   @size += text.size
   @text = proof_only(@text + text)
 }
@@ -444,7 +448,7 @@ inline fn Draft.add_letters(edit self, text: [u8], edit found: [u8], edit unreco
   prove every i in 0..text.size { key_of(text[i]) == key_limit or done.has(key_of(text[i])) }
 
   bits.find(text, edit found, byte => letters.is_lowercase(byte))
-  proof bits.strings_are_equal(found, format.picture(text, -1))
+  proof bits.strings_are_equal(found, format.picture(text, lowercase_key))
   @add_lowercase(text, found)
 }
 
@@ -472,18 +476,28 @@ pub fn Draft.close(edit self, edit codes: [u8], edit bytes: List<u8>) -> Entry {
   proved require @is_valid(), codes.size == bases.room_for(@size)
 
   claim @is_valid() and @size == 0
-  claim bytes == old bytes + records_from(text, -1)
+  claim bytes == old bytes + records_from(text, lowercase_key)
   claim result.records_start() == 0 and format.describes(result, text)
   claim are_cleared(old codes, codes, text, key_limit)
 
-  write_record(lowercase_key, edit @lowercase, @size, edit bytes, @text, proof_only(-1))
+  write_record(
+    lowercase_letter,
+    edit @lowercase,
+    @size,
+    edit bytes,
+    @text,
+    proof_only(lowercase_key),
+  )
 
   var unusual = if @lowercase.is_bitmap() { directory.every_eighth } else { 0 }
-  prove every eighth in 0..8 { has_bit(unusual, eighth) == format.spoils(text, -1, eighth) }
+  prove every eighth in 0..8 {
+    has_bit(unusual, eighth) == format.spoils(text, lowercase_key, eighth)
+  }
+
   for index in 0..@others.size {
     spec done = key_after(old @others, index)
 
-    invariant bytes + records_from(text, done) == old bytes + records_from(text, -1)
+    invariant bytes + records_from(text, done) == old bytes + records_from(text, lowercase_key)
     invariant are_cleared(old codes, codes, text, done)
 
     edit other = @others[index]
@@ -559,7 +573,7 @@ inline fn close_other(
 // Returns the entry of a block whose records have been written.
 inline fn Draft.entry(self, unusual: u8, unwritten: ProofOnly<List<OtherDraft>>) -> Entry {
   proved require @text.size == @size
-  proved require is_written(@lowercase, @text, -1),
+  proved require is_written(@lowercase, @text, lowercase_key),
     others_hold(unwritten, @text),
     @others.size == unwritten.size
   proved require every i in 0..@others.size {
@@ -573,7 +587,7 @@ inline fn Draft.entry(self, unusual: u8, unwritten: ProofOnly<List<OtherDraft>>)
 
   claim result.records_start() == 0 and format.describes(result, @text)
 
-  proof format.record_is(@text, -1)
+  proof format.record_is(@text, lowercase_key)
   proof finds_a_gap(unwritten, @others, @text)
   is_gap = @lowercase.byte_size() == 0 and @is_all_n()
   prove is_gap == format.is_gap(@text)
@@ -582,9 +596,9 @@ inline fn Draft.entry(self, unusual: u8, unwritten: ProofOnly<List<OtherDraft>>)
     return Entry.of_gap()
   }
 
-  proof marks.edges_are_right(format.picture(@text, -1), @size)
-  prove marks.suits_runs(format.picture(@text, -1), @size)
-    or every eighth in 0..8 { format.spoils(@text, -1, eighth) }
+  proof marks.edges_are_right(format.picture(@text, lowercase_key), @size)
+  prove marks.suits_runs(format.picture(@text, lowercase_key), @size)
+    or every eighth in 0..8 { format.spoils(@text, lowercase_key, eighth) }
   Entry(0, @lowercase.byte_size() / marks.bytes_per_run, unusual)
 }
 
@@ -614,7 +628,7 @@ simd fn write_record(
 ) {
   proved require holds(places, text, key),
     text.size == size,
-    -1 <= key < key_limit,
+    lowercase_key <= key < key_limit,
     letter == letter_for(key)
 
   claim is_written(places, text, key) and bytes == old bytes + format.record(text, key)

@@ -16,7 +16,7 @@ import ./letters
 import ./marks { Change, Marks }
 import ./packed { Packed, codes_size }
 import ./plain { is_marked, key_limit }
-import ./records { header_size, lowercase_key }
+import ./records { header_size, lowercase_key, lowercase_letter }
 import ./runs { Offset, Runs, block_size }
 
 // The codes, and a bitmap for lowercase and for each byte.
@@ -26,7 +26,7 @@ pub const largest_size = block_size / 4 + 257 * (header_size + block_size / 8)
 pub spec fn is_saved(saved: [u8], block: [u8]) -> Bool {
   opaque
 
-  block.size <= block_size and saved == codes_of(block) + records_from(block, -1)
+  block.size <= block_size and saved == codes_of(block) + records_from(block, plain.lowercase_key)
 }
 
 pub fn bytes_of(source: Packed, block: Size) -> List<u8> {
@@ -36,7 +36,7 @@ pub fn bytes_of(source: Packed, block: Size) -> List<u8> {
   claim codes_size(plain.block(source.text, block).size) <= result.size <= largest_size
 
   proof has_codes(source.bytes, source.text, block)
-  proof format.block_is_limited(plain.block(source.text, block), -1)
+  proof format.block_is_limited(plain.block(source.text, block), lowercase_key)
   end = min((block + 1) * block_size, source.size)
   own = source.records(block)
   source.bytes[block * block_size / 4..codes_size(end)] + own.bytes[..own.size]
@@ -59,14 +59,14 @@ pub fn unpack(saved: [u8], size: Offset, start: Offset, edit text: [u8]) -> Bool
   bases.unpack(bytes, start, :forward, edit text)
   prove every block: List<u8> {
     if block.size == size and is_saved(saved, block) {
-      is_read_up_to(bytes, codes_size(size), block, -1, text, start)
+      is_read_up_to(bytes, codes_size(size), block, lowercase_key, text, start)
     }
   } by {
     starts_reading(saved, bytes, block, text, start)
   }
 
   // The keys have to rise, which limits the work that a forged block can ask for.
-  var at = codes_size(size), least_key = -1
+  var at = codes_size(size), least_key = lowercase_key
   while at < saved.size {
     invariant every block: List<u8> {
       if block.size == size and is_saved(saved, block) {
@@ -109,8 +109,7 @@ pub fn unpack(saved: [u8], size: Offset, start: Offset, edit text: [u8]) -> Bool
   true
 }
 
-// The `key` is -1 for lowercase, and otherwise the letter.
-data Record { key: Int where -1 <= it < 256, marks: Marks, end: Size }
+data Record { key: Int where lowercase_key <= it < 256, marks: Marks, end: Size }
 
 // Returns the record at `at` in a block of `size` letters, if its marks are safe to read.
 fn record_at(bytes: [u8], at: Size, size: Offset) -> Record? {
@@ -120,7 +119,7 @@ fn record_at(bytes: [u8], at: Size, size: Offset) -> Record? {
     record.marks.reaches(size) and at < record.end <= bytes.size - runs.padding
   }
 
-  key = if bytes[at] == lowercase_key { -1 } else { Int(bytes[at]) }
+  key = if bytes[at] == lowercase_letter { lowercase_key } else { Int(bytes[at]) }
   (is_bitmap, marks_size) = ((bytes[at + 1] & 1) == 1, Int(bytes.load_le16(at + 2) & 0x7fff))
   end = at + header_size + marks_size
   if end > bytes.size - runs.padding { return none }
@@ -136,9 +135,9 @@ fn record_at(bytes: [u8], at: Size, size: Offset) -> Record? {
 }
 
 fn change_for(key: Int) -> Change {
-  require key < 256
+  require lowercase_key <= key < 256
 
-  if key < 0 {
+  if key == lowercase_key {
     Change { kept: 0xff, gained: letters.lowercase_bit }
   } else {
     Change { kept: letters.lowercase_bit, gained: u8(key) }

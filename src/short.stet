@@ -199,7 +199,7 @@ pub inline fn widened(codes: Codes, text: ProofOnly<List<u8>>) -> [u8; widened_s
   proof if text.size > 0 {
     format.has_no_lowercase(text)
     format.only_bases(entry, text)
-    format.records_start_well(text, -1)
+    format.records_start_well(text, plain.lowercase_key)
     format.lays_out_one_block(bytes, text, records_start, entry)
   }
 

@@ -14,7 +14,7 @@ import ./letters
 import ./marks { edges_before }
 import ./packed { codes_size, padding }
 import ./plain { is_marked }
-import ./records
+import ./records { lowercase_key }
 import ./runs
 
 const most_rows = 5
@@ -72,7 +72,8 @@ pub simd fn pack(text: [u8]) -> List<u8>? {
   proof format.are_codes_of(bytes, text)
   proof format.has_two_records(text, greatest)
   bytes.truncate(codes_size(text.size))
-  lowercase_runs = add_record(records.lowercase_key, lowercase, text, edit bytes, proof_only(-1))
+  lowercase_runs =
+    add_record(records.lowercase_letter, lowercase, text, edit bytes, proof_only(lowercase_key))
   other_runs = add_record(greatest, others, text, edit bytes, proof_only(greatest))
   entry = entry_for(text, lowercase_runs, other_runs, proof_only(greatest))
   bytes.extend([runs.past_the_end; padding])
@@ -122,10 +123,10 @@ inline fn entry_for(
   key: ProofOnly<Int>,
 ) -> Entry {
   proved require 0 < text.size <= most_letters, 0 <= key < plain.key_limit
-  proved require has_runs(lowercase_runs, text, -1), has_runs(other_runs, text, key)
+  proved require has_runs(lowercase_runs, text, lowercase_key), has_runs(other_runs, text, key)
   proved require every eighth in 0..8 {
     format.is_spoiled(text, plain.key_limit, eighth)
-      == (format.spoils(text, -1, eighth) or format.spoils(text, key, eighth))
+      == (format.spoils(text, lowercase_key, eighth) or format.spoils(text, key, eighth))
   }
 
   claim result.records_start() == bases.room_for(text.size)
@@ -153,7 +154,7 @@ inline fn add_record(
   key: ProofOnly<Int>,
 ) -> Size? {
   proved require text.size <= most_letters,
-    -1 <= key < plain.key_limit,
+    lowercase_key <= key < plain.key_limit,
     letter == format.letter_for(key)
   proved require every at in 0..64 * found.size {
     is_found(found, at) == (at < text.size and is_marked(text[at], key))

@@ -10,7 +10,7 @@ import ./letters { Strand }
 import ./marks
 import ./packed { Packed, codes_size, padding }
 import ./plain
-import ./records { header_size }
+import ./records { header_size, lowercase_key }
 import ./region { Region }
 import ./runs { FewRuns, block_size, few_edges }
 
@@ -47,10 +47,10 @@ pub inline fn copy_of(source: Packed, region: Region) -> List<u8>? {
     plain.keeps_kinds(source.text[plain.place(start, size, strand, i)])
   }
 
-  proof marks.edges_are_right(format.picture(text, -1), size)
+  proof marks.edges_are_right(format.picture(text, lowercase_key), size)
   proof runs.runs_are_equal(
     lowercase.edges[..lowercase.edge_count],
-    marks.edges_of(format.picture(text, -1), size),
+    marks.edges_of(format.picture(text, lowercase_key), size),
     size,
   )
   if not marks.prefers_runs(lowercase.edge_count / 2, size) { return none }
@@ -72,7 +72,7 @@ inline fn add_tail(
   text: ProofOnly<List<u8>>,
 ) {
   spec edges = lowercase.edges[..lowercase.edge_count]
-  spec marked = format.picture(text, -1)
+  spec marked = format.picture(text, lowercase_key)
   proved require 0 < size <= most_letters, size == text.size, bytes == format.codes_of(text)
   proved require every i in 0..size { plain.is_base(text[i]) }
   proved require edges == marks.edges_of(marked, size), marks.suits_runs(marked, size)
@@ -82,12 +82,12 @@ inline fn add_tail(
   proof marks.edges_are_right(marked, size)
   entry = Entry(codes_size(size), lowercase.edge_count / 2, 0)
   proof format.only_bases(entry, text)
-  proof format.record_is(text, -1)
+  proof format.record_is(text, lowercase_key)
   bytes.extend([runs.past_the_end; tail_size])
   edit tail = bytes[codes_size(size)..codes_size(size) + tail_size]
   records_size = write_record(lowercase, edit tail)
-  prove appears_at(tail, format.record(text, -1), 0)
-    and records_size == format.record(text, -1).size
+  prove appears_at(tail, format.record(text, lowercase_key), 0)
+    and records_size == format.record(text, lowercase_key).size
   for k in 0..padding { tail[records_size + k] = runs.past_the_end }
   tail.store_le64(records_size + padding, entry.word)
   bytes.truncate(codes_size(size) + records_size + padding + entry_size)
@@ -105,7 +105,7 @@ inline fn write_record(lowercase: FewRuns, edit tail: [u8]) -> Size {
   claim result == if body.size == 0 { 0 } else { header_size + body.size }
   claim tail[..header_size + body.size] == format.header('a', false, body.size) + body
 
-  tail.store_le32(0, records.header(records.lowercase_key, false, 2 * lowercase.edge_count))
+  tail.store_le32(0, records.header(records.lowercase_letter, false, 2 * lowercase.edge_count))
   for k, edge in lowercase.edges { tail.store_le16(header_size + 2 * k, edge) }
 
   header_size * min(lowercase.edge_count / 2, 1) + 2 * lowercase.edge_count

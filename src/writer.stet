@@ -194,7 +194,7 @@ simd fn Writer.add_batch<rows>(edit self, edit codes: [u8], text: [u8]) {
     if cased != 0 {
       found = lowercase[..bits.byte_size(text.size)]
       proof bits.bits_of_part(lowercase, found, 0)
-      proof bits.strings_are_equal(found, format.picture(text, -1))
+      proof bits.strings_are_equal(found, format.picture(text, plain.lowercase_key))
       @draft.add_bases(text, found)
     } else {
       @draft.add_uppercase(text)

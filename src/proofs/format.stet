@@ -1,7 +1,7 @@
 part of format
 
 pub proof fn record_is(text: [u8], key: Int) {
-  require text.size <= block_size, -1 <= key < key_limit
+  require text.size <= block_size, lowercase_key <= key < key_limit
 
   spec marked = picture(text, key)
   spec body = marks.stored(marked, text.size)
@@ -20,7 +20,9 @@ pub proof fn record_is(text: [u8], key: Int) {
 
 // Records that would have no marks can be passed over.
 pub proof fn skips_records(text: [u8], from: Int, to: Int) {
-  require text.size <= block_size, -1 <= from <= to <= key_limit, has_none(text, from, to)
+  require text.size <= block_size,
+    lowercase_key <= from <= to <= key_limit,
+    has_none(text, from, to)
   decreases to - from
 
   claim records_from(text, from) == records_from(text, to)
@@ -32,7 +34,9 @@ pub proof fn skips_records(text: [u8], from: Int, to: Int) {
 }
 
 pub proof fn skips_spoilers(text: [u8], from: Int, to: Int) {
-  require text.size <= block_size, -1 <= from <= to <= key_limit, has_none(text, from, to)
+  require text.size <= block_size,
+    lowercase_key <= from <= to <= key_limit,
+    has_none(text, from, to)
 
   claim every eighth in 0..8 {
     is_spoiled(text, to, eighth) == is_spoiled(text, from, eighth)
@@ -49,7 +53,7 @@ pub proof fn skips_spoilers(text: [u8], from: Int, to: Int) {
 pub spec fn next_key(text: [u8], key: Int) -> Int {
   opaque
 
-  require -1 <= key <= key_limit
+  require lowercase_key <= key <= key_limit
   decreases key_limit - key
 
   claim key <= result <= key_limit and has_none(text, key, result)
@@ -65,7 +69,7 @@ pub spec fn starts_well(bytes: [u8]) -> Bool {
 }
 
 pub proof fn records_start_well(text: [u8], key: Int) {
-  require text.size <= block_size, -1 <= key <= key_limit
+  require text.size <= block_size, lowercase_key <= key <= key_limit
   decreases key_limit - key
 
   claim starts_well(records_from(text, key))
@@ -81,7 +85,7 @@ pub proof fn records_start_well(text: [u8], key: Int) {
 pub spec fn has_records(bytes: [u8], at: Int, text: [u8], key: Int) -> Bool {
   end = at + records_from(text, key).size
   text.size <= block_size
-    and -1 <= key <= key_limit
+    and lowercase_key <= key <= key_limit
     and appears_at(bytes, records_from(text, key), at)
     and end + runs.padding <= bytes.size
     and is_past_the_end(bytes, end)
@@ -121,7 +125,7 @@ pub proof fn parts_appear(bytes: [u8], first: [u8], second: [u8], at: Int) {
 pub proof fn runs_read_back(own: Runs, text: [u8], key: Int) {
   spec marked = picture(text, key)
 
-  require key >= -1,
+  require key >= lowercase_key,
     suits_runs(marked, text.size),
     own.edge_count == marks.stored(marked, text.size).size / 2
   require appears_at(own.bytes, marks.stored(marked, text.size), own.offset)
@@ -151,19 +155,19 @@ pub proof fn usual_eighth(entry: Entry, text: [u8], eighth: Int) {
     not entry.is_unusual(eighth)
 
   claim not entry.is_gap()
-    and suits_runs(picture(text, -1), text.size)
+    and suits_runs(picture(text, lowercase_key), text.size)
     and entry.lowercase_runs() == lowercase_runs(text)
   claim every i in 4096 * eighth..min(4096 * eighth + 4096, text.size) { is_base(text[i]) } by {
     unfold describes(entry, text)
     if not is_base(text[i]) { prove spoils(text, key_of(text[i]), eighth) }
   }
 
-  prove not spoils(text, -1, eighth)
+  prove not spoils(text, lowercase_key, eighth)
 }
 
 // The form that's stored is the one that src/plain.stet calls smaller, from the letters alone.
 pub proof fn record_takes(text: [u8], key: Int) {
-  require text.size <= block_size, -1 <= key < key_limit
+  require text.size <= block_size, lowercase_key <= key < key_limit
 
   spec marked = picture(text, key)
   spec size = marks.stored(marked, text.size).size
@@ -178,7 +182,9 @@ pub proof fn record_takes(text: [u8], key: Int) {
 }
 
 pub proof fn skips_sizes(text: [u8], from: Int, to: Int) {
-  require text.size <= block_size, -1 <= from <= to <= key_limit, has_none(text, from, to)
+  require text.size <= block_size,
+    lowercase_key <= from <= to <= key_limit,
+    has_none(text, from, to)
   decreases to - from
 
   claim plain.records_size(text, to, :runs) == plain.records_size(text, from, :runs)

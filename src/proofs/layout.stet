@@ -17,7 +17,7 @@ pub proof fn adds_a_block(text: [u8], count: Int) {
   require count >= 0
 
   claim records_before(text, count + 1)
-    == records_before(text, count) + records_from(block(text, count), -1)
+    == records_before(text, count) + records_from(block(text, count), lowercase_key)
   claim records_before(text, 0) == []
 }
 
@@ -28,7 +28,7 @@ spec fn records_between(text: [u8], from: Int, to: Int) -> [u8] {
   if to <= from {
     []
   } else {
-    records_between(text, from, to - 1) + records_from(block(text, to - 1), -1)
+    records_between(text, from, to - 1) + records_from(block(text, to - 1), lowercase_key)
   }
 }
 
@@ -41,7 +41,7 @@ proof fn splits_records(text: [u8], from: Int, to: Int) {
 
   if from < to {
     splits_records(text, from, to - 1)
-    records_start_well(block(text, to - 1), -1)
+    records_start_well(block(text, to - 1), lowercase_key)
   }
 }
 
@@ -67,8 +67,8 @@ pub proof fn reads_block(bytes: [u8], text: [u8], index: Int) {
   spec count = block_count(text.size)
   spec entry = entry_at(bytes, bytes.size - 8 * (index + 1))
   claim describes(entry, block(text, index))
-    and has_records(bytes, entry.records_start(), block(text, index), -1)
-  claim entry.records_start() + records_from(block(text, index), -1).size
+    and has_records(bytes, entry.records_start(), block(text, index), lowercase_key)
+  claim entry.records_start() + records_from(block(text, index), lowercase_key).size
     == if index + 1 < count {
       entry_at(bytes, bytes.size - 8 * (index + 2)).records_start()
     } else {
@@ -80,16 +80,17 @@ pub proof fn reads_block(bytes: [u8], text: [u8], index: Int) {
 
 // `own` is where an entry says that the lowercase runs of a block are, which is usual somewhere.
 pub proof fn reads_lowercase(own: Runs, at: Int, text: [u8]) {
-  require has_records(own.bytes, at, text, -1), suits_runs(picture(text, -1), text.size)
+  require has_records(own.bytes, at, text, lowercase_key),
+    suits_runs(picture(text, lowercase_key), text.size)
   require own.edge_count == 2 * lowercase_runs(text), own.offset == at + min(2 * own.edge_count, 4)
 
   claim own.is_valid()
   claim every i in 0..text.size { covers(own.edges(), i) == is_lowercase(text[i]) }
 
-  record_is(text, -1)
-  marks.edges_are_right(picture(text, -1), text.size)
+  record_is(text, lowercase_key)
+  marks.edges_are_right(picture(text, lowercase_key), text.size)
 
-  runs_read_back(own, text, -1)
+  runs_read_back(own, text, lowercase_key)
 }
 
 // Only uppercase bases need no records.
@@ -98,14 +99,15 @@ pub proof fn needs_records(bytes: [u8], text: [u8]) {
 
   claim (bytes.size > bases.room_for(text.size) + 32) == not is_uppercase_bases(text)
 
-  records_start_well(text, -1)
+  records_start_well(text, lowercase_key)
 }
 
 pub proof fn lays_out_one_block(bytes: [u8], text: [u8], first: Int, entry: Entry) {
-  spec end = first + records_from(text, -1).size
+  spec end = first + records_from(text, lowercase_key).size
 
   require 0 < text.size <= block_size, bases.room_for(text.size) <= first, bytes.size == end + 32
-  require appears_at(bytes, codes_of(text), 0), appears_at(bytes, records_from(text, -1), first)
+  require appears_at(bytes, codes_of(text), 0),
+    appears_at(bytes, records_from(text, lowercase_key), first)
   require every i in end..end + 24 { bytes[i] == 0x80 }
   require bytes.load_le64(end + 24) == entry.word,
     entry.records_start() == first,
@@ -118,9 +120,10 @@ pub proof fn lays_out_one_block(bytes: [u8], text: [u8], first: Int, entry: Entr
 pub proof fn only_bases(entry: Entry, text: [u8]) {
   require text.size <= block_size, every i in 0..text.size { is_base(text[i]) }
   require not entry.is_gap(), every eighth in 0..8 { not entry.is_unusual(eighth) }
-  require suits_runs(picture(text, -1), text.size), entry.lowercase_runs() == lowercase_runs(text)
+  require suits_runs(picture(text, lowercase_key), text.size),
+    entry.lowercase_runs() == lowercase_runs(text)
 
-  claim records_from(text, -1) == record(text, -1) and describes(entry, text)
+  claim records_from(text, lowercase_key) == record(text, lowercase_key) and describes(entry, text)
 
   has_two_records(text, 0)
   skips_spoilers(text, 0, 1)
@@ -142,9 +145,10 @@ pub proof fn has_two_records(text: [u8], key: Int) {
     has_none(text, 0, key),
     has_none(text, key + 1, key_limit)
 
-  claim records_from(text, -1) == record(text, -1) + record(text, key)
+  claim records_from(text, lowercase_key) == record(text, lowercase_key) + record(text, key)
   claim every eighth in 0..8 {
-    is_spoiled(text, key_limit, eighth) == (spoils(text, -1, eighth) or spoils(text, key, eighth))
+    is_spoiled(text, key_limit, eighth)
+      == (spoils(text, lowercase_key, eighth) or spoils(text, key, eighth))
   }
 
   unfold records_from(text, key)
@@ -208,12 +212,12 @@ pub proof fn records_are_limited(text: [u8], count: Int) {
 
   if count > 0 {
     records_are_limited(text, count - 1)
-    block_is_limited(block(text, count - 1), -1)
+    block_is_limited(block(text, count - 1), lowercase_key)
   }
 }
 
 pub proof fn block_is_limited(text: [u8], key: Int) {
-  require text.size <= block_size, -1 <= key <= key_limit
+  require text.size <= block_size, lowercase_key <= key <= key_limit
   decreases key_limit - key
 
   claim records_from(text, key).size <= 4100 * (key_limit - key)
@@ -237,13 +241,13 @@ pub proof fn has_one_text(bytes: [u8], a: [u8], b: [u8]) {
     reads_codes(bytes, b)
     reads_block(bytes, a, index)
     reads_block(bytes, b, index)
-    have_same_marks(bytes, start, block(a, index), block(b, index), -1, offset)
+    have_same_marks(bytes, start, block(a, index), block(b, index), lowercase_key, offset)
     letters_are_equal(a[at], b[at])
   }
 }
 
 proof fn letters_are_equal(a: u8, b: u8) {
-  require every key in -1..key_limit { is_marked(a, key) == is_marked(b, key) }
+  require every key in lowercase_key..key_limit { is_marked(a, key) == is_marked(b, key) }
   require not is_base(a) or not is_base(b) or code_of(a) == code_of(b)
 
   claim a == b
@@ -283,7 +287,7 @@ proof fn have_same_marks(bytes: [u8], start: Int, a: [u8], b: [u8], from: Int, a
 
 // The bytes are `front`, which is all of a block up to its entry, and then that.
 pub proof fn ends_one_block(bytes: [u8], front: [u8], text: [u8], entry: Entry) {
-  spec (first, own) = (bases.room_for(text.size), records_from(text, -1))
+  spec (first, own) = (bases.room_for(text.size), records_from(text, lowercase_key))
 
   require 0 < text.size <= block_size, front == codes_of(text) + own + [runs.past_the_end; 24]
   require bytes.size == front.size + 8,

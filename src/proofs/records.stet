@@ -20,7 +20,7 @@ pub spec fn applied(got: u8, strand: Strand, key: Int) -> u8 {
 }
 
 pub proof fn applies_a_record(got: u8, letter: u8, strand: Strand, from: Int, key: Int) {
-  require is_applied(got, letter, strand, from), -1 <= from <= key < key_limit
+  require is_applied(got, letter, strand, from), lowercase_key <= from <= key < key_limit
   require not (from <= key_of(letter) < key), not (from < 0 <= key and plain.is_lowercase(letter))
 
   claim is_applied(
@@ -37,9 +37,9 @@ pub proof fn applies_a_record(got: u8, letter: u8, strand: Strand, from: Int, ke
 pub proof fn unpacks_to(letter: u8, strand: Strand) {
   spec base = bases.base_for(if plain.is_base(letter) { bases.code_of(letter) } else { 0 }, strand)
   spec cased = if plain.is_lowercase(letter) { base | 0x20 } else { base }
-  claim is_applied(base, letter, strand, -1)
+  claim is_applied(base, letter, strand, lowercase_key)
   claim if plain.is_base(letter) {
-    cased == plain.read_as(letter, strand) and is_applied(cased, letter, strand, -1)
+    cased == plain.read_as(letter, strand) and is_applied(cased, letter, strand, lowercase_key)
   }
 }
 
@@ -128,9 +128,10 @@ spec fn read_key(key: Int, strand: Strand) -> Int {
 }
 
 proof fn reads_keys(key: Int, strand: Strand) {
-  require -1 <= key < key_limit
+  require lowercase_key <= key < key_limit
 
-  claim read_key(read_key(key, strand), strand) == key and -1 <= read_key(key, strand) < key_limit
+  claim read_key(read_key(key, strand), strand) == key
+    and lowercase_key <= read_key(key, strand) < key_limit
   claim every letter: u8 {
     is_marked(plain.read_as(letter, strand), key) == is_marked(letter, read_key(key, strand))
   } by {
@@ -146,7 +147,7 @@ spec fn Draft.places(self, key: Int) -> marks.Draft {
 
 // Says that the source's records before `limit` have been added, and no others.
 spec fn Draft.is_partly_added(self, more: [u8], strand: Strand, limit: Int) -> Bool {
-  is_sorted(@others) and every key in -1..key_limit {
+  is_sorted(@others) and every key in lowercase_key..key_limit {
     holds(@places(key), if read_key(key, strand) < limit { @text + more } else { @text }, key)
   }
 }
@@ -168,7 +169,7 @@ proof fn passes_over(
 
   claim draft.is_partly_added(more, strand, to)
 
-  prove every key in -1..key_limit {
+  prove every key in lowercase_key..key_limit {
     if from <= read_key(key, strand) < to { holds(draft.places(key), draft.text + more, key) }
   }
 }
@@ -204,6 +205,6 @@ proof fn finds_a_gap(before: [OtherDraft], others: [OtherDraft], text: [u8]) {
   require every i in 0..others.size { others[i].letter == before[i].letter }
 
   spec is_all_n = every i in 0..block_size { bits.bit(format.picture(text, 'N'), i) }
-  claim format.is_gap(text) == (has_none(text, -1, 0) and is_all_n)
+  claim format.is_gap(text) == (has_none(text, lowercase_key, 0) and is_all_n)
   claim if is_all_n { index_of(before, 'N') < others.size }
 }

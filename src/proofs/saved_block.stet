@@ -36,9 +36,11 @@ proof fn starts_reading(saved: [u8], bytes: [u8], block: [u8], text: [u8], start
   require is_saved(saved, block), bytes == saved + [runs.past_the_end; runs.padding]
   require 0 <= start <= block.size - text.size, bases.is_unpacked(text, bytes, start, :forward)
 
-  claim is_read_up_to(bytes, bases.room_for(block.size), block, -1, text, start)
+  claim is_read_up_to(bytes, bases.room_for(block.size), block, lowercase_key, text, start)
 
-  prove every k in 0..text.size { records.is_applied(text[k], block[start + k], :forward, -1) }
+  prove every k in 0..text.size {
+    records.is_applied(text[k], block[start + k], :forward, lowercase_key)
+  }
 }
 
 proof fn finds_record(bytes: [u8], at: Size, block: [u8], from: Int, text: [u8], start: Int) {

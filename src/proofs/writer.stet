@@ -59,7 +59,11 @@ proof fn closes_a_block(blocks: [Block], stored: [u8], closed: [u8], block: Bloc
     block.entry.records_start() == 0,
     format.describes(block.entry, last)
 
-  claim has_blocks(blocks + [block], stored + format.records_from(last, -1), closed + last)
+  claim has_blocks(
+    blocks + [block],
+    stored + format.records_from(last, plain.lowercase_key),
+    closed + last,
+  )
 
   spec (text, count) = (closed + last, blocks.size)
   prove every index in 0..count { plain.block(closed, index) == plain.block(text, 0 + index) }
