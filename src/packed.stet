@@ -18,6 +18,7 @@ import ./format
 import ./letters { Strand }
 import ./marks { Marks }
 import ./plain { lowercase_key }
+import ./record_header { header_size }
 import ./records { Records, Storage }
 import ./region { Region, Span }
 import ./runs { Runs, Shade, block_size, shade_size }
@@ -120,7 +121,7 @@ pub inline fn Packed.lowercase(self, entry: Entry) -> Runs {
   edge_count = 2 * entry.lowercase_runs()
 
   // With no runs there's no header either, and nothing but the padding is sure to follow.
-  offset = entry.records_start() + min(2 * edge_count, records.header_size)
+  offset = entry.records_start() + min(2 * edge_count, header_size)
   Runs { bytes: @bytes, offset, edge_count }
 }
 

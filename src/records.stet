@@ -1,9 +1,7 @@
 // What a block's two-bit codes leave out: where its lowercase is, and where each other letter is.
 //
 // A block has a record for each of those that it holds, one after another. Lowercase comes first,
-// and then the other letters in order, so equal letters make equal records. A record's header is
-// its letter, a byte that's 1 for a bitmap and 0 for runs, and two bytes for the size of its marks.
-// Each half of it also has the bit that `Runs` needs in whatever follows them.
+// and then the other letters in order, so equal letters make equal records.
 
 must only panic explicitly
 
@@ -15,20 +13,37 @@ import ./bits
 import ./directory { Entry }
 import ./format { has_none, letter_for, records_from }
 import ./letters { Strand }
-import ./marks { Marks }
+import ./marks { Change, Marks }
 import ./plain { is_marked, key_limit, key_of }
+import ./record_header { Header, RecordKey, header_size, lowercase_key }
 import ./runs { Offset, Runs, block_size }
 
-pub const header_size = 4
+// `end` is where the record ends, in the bytes that it was read from.
+pub data Record { key: RecordKey, marks: Marks, end: Size }
 
-// Records are in the order of their keys. Lowercase has this one, and any other record's is its
-// letter. The claims have their own copy, in src/plain.stet.
-pub const lowercase_key = -1
+// Reads the record at `at`, and checks nothing. src/saved_block.stet checks one from a file.
+pub inline fn Record.read(bytes: [u8], at: Size) -> Record {
+  proved require at + header_size <= bytes.size
+  proved require at + header_size + Header.read(bytes, at).marks_size <= bytes.size
 
-// The letter of the record of lowercase. Other letters are recorded in uppercase.
-pub const lowercase_letter: u8 = 'a'
+  Header { key, is_bitmap, marks_size } = Header.read(bytes, at)
+  start = at + header_size
+  end = start + marks_size
+  if is_bitmap {
+    return Record { key, marks: :bitmap(bytes[start..end]), end }
+  }
 
-data Record { letter: u8, marks: Marks }
+  Record { key, marks: :runs(Runs { bytes, offset: start, edge_count: marks_size / 2 }), end }
+}
+
+// Returns what the record does to each letter that it marks, as one strand reads it.
+pub inline fn Record.change(self, strand: Strand) -> Change {
+  if @key == lowercase_key {
+    Change { kept: 0xff, gained: letters.lowercase_bit }
+  } else {
+    Change { kept: letters.lowercase_bit, gained: strand.reading(u8(@key)) }
+  }
+}
 
 // The records in the first `size` of `bytes`, which go on for at least `runs.padding` more.
 // They're those of a block's `text`, from `key` on.
@@ -52,8 +67,8 @@ inline fn Records.next(edit self) -> Record? {
     key = @key - 1
     old @key <= key < key_limit
       and has_none(@text, old @key, key)
-      and record.letter == letter_for(key)
-      and not (key >= 0 and plain.is_lowercase(record.letter))
+      and record.key == key
+      and not (key >= 0 and plain.is_lowercase(letter_for(key)))
       and record.marks.reaches(@text.size)
   }
 
@@ -78,18 +93,15 @@ inline fn Records.next(edit self) -> Record? {
   proof format.skips_records(@text, @key, key)
   proof format.first_record(@bytes, 0, @text, key)
   proof format.record_takes(@text, key)
-  (letter, is_bitmap, size) = (@bytes[0], (@bytes[1] & 1) == 1, Int(@bytes.load_le16(2) & 0x7fff))
-  prove size == marks.stored(picture, @text.size).size
-    and is_bitmap != marks.suits_runs(picture, @text.size)
-  body = @bytes[header_size..]
-  @bytes = body[size..]
-  @size -= header_size + size
+  spec header = Header.read(@bytes, 0)
+  prove header.marks_size == marks.stored(picture, @text.size).size
+    and header.is_bitmap != marks.suits_runs(picture, @text.size)
+  record = Record.read(@bytes, 0)
+  proof if record.marks is :runs(own) { format.runs_read_back(own, @text, key) }
+  @bytes = @bytes[record.end..]
+  @size -= record.end
   @key = proof_only(key + 1)
-  if is_bitmap { return Record { letter, marks: :bitmap(body[..size]) } }
-
-  own = Runs { bytes: body, offset: 0, edge_count: size / 2 }
-  proof format.runs_read_back(own, @text, key)
-  Record { letter, marks: :runs(own) }
+  record
 }
 
 // Finding each record means waiting for the header before it. But a full block's bitmaps all have
@@ -122,10 +134,10 @@ pub simd fn Records.letter(self, at: Offset, base: u8) -> u8 {
 
     proof applies_a_record(letter, @text[at], :forward, from, rest.key - 1)
     is_set = record.marks.has(at)
-    if record.letter == lowercase_letter {
+    if record.key == lowercase_key {
       letter |= letters.lowercase_bit * u8(Int(is_set))
     } else if is_set {
-      return with_case_of(letter, record.letter)
+      return with_case_of(letter, u8(record.key))
     }
   }
 }
@@ -159,13 +171,7 @@ pub fn Records.apply(self, start: Offset, strand: Strand, edit text: [u8]) {
       return
     }
 
-    change = if record.letter == lowercase_letter {
-      marks.Change { kept: 0xff, gained: letters.lowercase_bit }
-    } else {
-      marks.Change { kept: letters.lowercase_bit, gained: strand.reading(record.letter) }
-    }
-
-    record.marks.apply(start, strand, edit text, change)
+    record.marks.apply(start, strand, edit text, record.change(strand))
 
     prove every k in 0..text.size {
       is_applied(text[k], @text[plain.place(start, text.size, strand, k)], strand, rest.key)
@@ -277,10 +283,10 @@ pub simd fn Draft.add(edit self, source: Records, start: Offset, count: Offset, 
     }
 
     prove holds(@places(key), @text, key)
-    index = if record.letter == lowercase_letter {
+    index = if record.key == lowercase_key {
       -1
     } else {
-      @find_or_add(strand.reading(record.letter))
+      @find_or_add(strand.reading(u8(record.key)))
     }
 
     spec found = @others
@@ -480,14 +486,7 @@ pub fn Draft.close(edit self, edit codes: [u8], edit bytes: List<u8>) -> Entry {
   claim result.records_start() == 0 and format.describes(result, text)
   claim are_cleared(old codes, codes, text, key_limit)
 
-  write_record(
-    lowercase_letter,
-    edit @lowercase,
-    @size,
-    edit bytes,
-    @text,
-    proof_only(lowercase_key),
-  )
+  write_record(lowercase_key, edit @lowercase, @size, edit bytes, @text)
 
   var unusual = if @lowercase.is_bitmap() { directory.every_eighth } else { 0 }
   prove every eighth in 0..8 {
@@ -562,7 +561,7 @@ inline fn close_other(
       == if i < size and done <= key_of(text[i]) <= key { 0 } else { code_at(old codes, i) }
   }
 
-  write_record(other.letter, edit other.places, size, edit bytes, text, proof_only(key))
+  write_record(other.letter, edit other.places, size, edit bytes, text)
   proof format.skips_records(text, done, key)
   proof format.skips_spoilers(text, done, key)
 
@@ -619,17 +618,13 @@ inline fn Draft.is_all_n(self) -> Bool {
 }
 
 simd fn write_record(
-  letter: u8,
+  key: RecordKey,
   edit places: marks.Draft,
   size: Offset,
   edit bytes: List<u8>,
   text: ProofOnly<List<u8>>,
-  key: ProofOnly<Int>,
 ) {
-  proved require holds(places, text, key),
-    text.size == size,
-    lowercase_key <= key < key_limit,
-    letter == letter_for(key)
+  proved require holds(places, text, key), text.size == size
 
   claim is_written(places, text, key) and bytes == old bytes + format.record(text, key)
 
@@ -639,23 +634,6 @@ simd fn write_record(
   proof format.record_is(text, key)
   if places.byte_size() == 0 { return }
 
-  put_header(letter, places.is_bitmap(), places.byte_size(), edit bytes)
+  Header { key, is_bitmap: places.is_bitmap(), marks_size: places.byte_size() }.write_to(edit bytes)
   places.write_to(edit bytes)
-}
-
-pub inline fn put_header(letter: u8, is_bitmap: Bool, size: Size, edit bytes: List<u8>) {
-  proved require size <= 4096
-
-  claim bytes == old bytes + format.header(letter, is_bitmap, size)
-
-  bytes.put_le32(header(letter, is_bitmap, size))
-}
-
-pub inline fn header(letter: u8, is_bitmap: Bool, size: Size) -> u32 {
-  require size <= 4096
-
-  u32(letter)
-    | (u32(Int(is_bitmap)) << 8)
-    | (u32(u16(size)) << 16)
-    | (u32(runs.past_the_end) * 0x0100_0100)
 }

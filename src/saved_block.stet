@@ -13,10 +13,11 @@ import ./bases
 import ./bits
 import ./format { codes_of, has_none, records_from }
 import ./letters
-import ./marks { Change, Marks }
+import ./marks
 import ./packed { Packed, codes_size }
 import ./plain { is_marked, key_limit }
-import ./records { header_size, lowercase_key, lowercase_letter }
+import ./record_header { Header, header_size, lowercase_key }
+import ./records { Record }
 import ./runs { Offset, Runs, block_size }
 
 // The codes, and a bitmap for lowercase and for each byte.
@@ -78,17 +79,17 @@ pub fn unpack(saved: [u8], size: Offset, start: Offset, edit text: [u8]) -> Bool
 
     prove every block: List<u8> {
       if block.size == size and is_saved(saved, block) {
-        record_at(bytes, at, size) is some(found) and is_next(found, bytes, block, least_key)
+        checked_record(bytes, at, size) is some(found) and is_next(found, bytes, block, least_key)
       }
     } by {
       finds_record(bytes, at, block, least_key, text, start)
     }
 
-    record = record_at(bytes, at, size) else return false
+    record = checked_record(bytes, at, size) else return false
     if record.key < least_key { return false }
 
     spec before = text
-    record.marks.apply(start, :forward, edit text, change_for(record.key))
+    record.marks.apply(start, :forward, edit text, record.change(:forward))
     prove every block: List<u8> {
       if block.size == size and is_saved(saved, block) {
         is_read_up_to(bytes, record.end, block, record.key + 1, text, start)
@@ -109,37 +110,22 @@ pub fn unpack(saved: [u8], size: Offset, start: Offset, edit text: [u8]) -> Bool
   true
 }
 
-data Record { key: Int where lowercase_key <= it < 256, marks: Marks, end: Size }
-
 // Returns the record at `at` in a block of `size` letters, if its marks are safe to read.
-fn record_at(bytes: [u8], at: Size, size: Offset) -> Record? {
+fn checked_record(bytes: [u8], at: Size, size: Offset) -> Record? {
   require at + runs.padding <= bytes.size
 
   claim if result is some(record) {
     record.marks.reaches(size) and at < record.end <= bytes.size - runs.padding
   }
 
-  key = if bytes[at] == lowercase_letter { lowercase_key } else { Int(bytes[at]) }
-  (is_bitmap, marks_size) = ((bytes[at + 1] & 1) == 1, Int(bytes.load_le16(at + 2) & 0x7fff))
-  end = at + header_size + marks_size
-  if end > bytes.size - runs.padding { return none }
+  marks_size = Header.read(bytes, at).marks_size
+  if at + header_size + marks_size > bytes.size - runs.padding { return none }
 
-  if is_bitmap {
-    if marks_size != bits.byte_size(size) { return none }
-    return Record { key, marks: :bitmap(bytes[at + header_size..end]), end }
+  record = Record.read(bytes, at)
+  is_safe = match record.marks {
+    :runs(own) => marks_size % marks.bytes_per_run == 0 and own.is_safe_to_read()
+    :bitmap(_) => marks_size == bits.byte_size(size)
   }
 
-  own = Runs { bytes, offset: at + header_size, edge_count: marks_size / 2 }
-  if marks_size % marks.bytes_per_run != 0 or not own.is_safe_to_read() { return none }
-  Record { key, marks: :runs(own), end }
-}
-
-fn change_for(key: Int) -> Change {
-  require lowercase_key <= key < 256
-
-  if key == lowercase_key {
-    Change { kept: 0xff, gained: letters.lowercase_bit }
-  } else {
-    Change { kept: letters.lowercase_bit, gained: u8(key) }
-  }
+  if is_safe { record } else { none }
 }

@@ -14,7 +14,7 @@ import ./letters
 import ./marks { edges_before }
 import ./packed { codes_size, padding }
 import ./plain { is_marked }
-import ./records { lowercase_key }
+import ./record_header { Header, RecordKey, header_size, lowercase_key }
 import ./runs
 
 const most_rows = 5
@@ -22,7 +22,7 @@ const most_rows = 5
 pub const most_letters = most_rows * row_size
 
 // Room for a record of four runs.
-const usual_records_size = records.header_size + 4 * marks.bytes_per_run
+const usual_records_size = header_size + 4 * marks.bytes_per_run
 
 // A bit for each letter, and a word of zeros after them, where the last run is sure to have ended.
 type Found = [u64; most_rows + 1]
@@ -72,9 +72,8 @@ pub simd fn pack(text: [u8]) -> List<u8>? {
   proof format.are_codes_of(bytes, text)
   proof format.has_two_records(text, greatest)
   bytes.truncate(codes_size(text.size))
-  lowercase_runs =
-    add_record(records.lowercase_letter, lowercase, text, edit bytes, proof_only(lowercase_key))
-  other_runs = add_record(greatest, others, text, edit bytes, proof_only(greatest))
+  lowercase_runs = add_record(lowercase_key, lowercase, text, edit bytes)
+  other_runs = add_record(greatest, others, text, edit bytes)
   entry = entry_for(text, lowercase_runs, other_runs, proof_only(greatest))
   bytes.extend([runs.past_the_end; padding])
   spec front = bytes
@@ -146,16 +145,8 @@ inline fn entry_for(
 }
 
 // Adds a record if anything was found. Returns its number of runs, or none if it's a bitmap.
-inline fn add_record(
-  letter: u8,
-  found: Found,
-  text: [u8],
-  edit bytes: List<u8>,
-  key: ProofOnly<Int>,
-) -> Size? {
-  proved require text.size <= most_letters,
-    lowercase_key <= key < plain.key_limit,
-    letter == format.letter_for(key)
+inline fn add_record(key: RecordKey, found: Found, text: [u8], edit bytes: List<u8>) -> Size? {
+  proved require text.size <= most_letters
   proved require every at in 0..64 * found.size {
     is_found(found, at) == (at < text.size and is_marked(text[at], key))
   }
@@ -189,7 +180,7 @@ inline fn add_record(
 
   if edge_count == 0 { return 0 }
   if not marks.prefers_runs(edge_count / 2, size) {
-    records.put_header(letter, true, bits.byte_size(size), edit bytes)
+    Header { key, is_bitmap: true, marks_size: bits.byte_size(size) }.write_to(edit bytes)
     spec start = bytes.size
     bytes.put_le64s(found[..bits.byte_size(size) / 8], word => word)
     prove every at in 0..8 * marked.size {
@@ -202,7 +193,7 @@ inline fn add_record(
     return none
   }
 
-  records.put_header(letter, false, 2 * edge_count, edit bytes)
+  Header { key, is_bitmap: false, marks_size: 2 * edge_count }.write_to(edit bytes)
   spec front = bytes
   for i in 0..size / row_size + 1 {
     invariant bytes == front + marks.bytes_of(edges_before(marked, false, 0, 64 * i))

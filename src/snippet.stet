@@ -10,7 +10,7 @@ import ./letters { Strand }
 import ./marks
 import ./packed { Packed, codes_size, padding }
 import ./plain
-import ./records { header_size, lowercase_key }
+import ./record_header { Header, header_size, lowercase_key }
 import ./region { Region }
 import ./runs { FewRuns, block_size, few_edges }
 
@@ -105,7 +105,8 @@ inline fn write_record(lowercase: FewRuns, edit tail: [u8]) -> Size {
   claim result == if body.size == 0 { 0 } else { header_size + body.size }
   claim tail[..header_size + body.size] == format.header('a', false, body.size) + body
 
-  tail.store_le32(0, records.header(records.lowercase_letter, false, 2 * lowercase.edge_count))
+  header = Header { key: lowercase_key, is_bitmap: false, marks_size: 2 * lowercase.edge_count }
+  tail.store_le32(0, header.word())
   for k, edge in lowercase.edges { tail.store_le16(header_size + 2 * k, edge) }
 
   header_size * min(lowercase.edge_count / 2, 1) + 2 * lowercase.edge_count

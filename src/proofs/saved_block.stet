@@ -48,7 +48,8 @@ proof fn finds_record(bytes: [u8], at: Size, block: [u8], from: Int, text: [u8],
   require bytes.size <= Size.max_items()
 
   claim block.size <= block_size
-  claim record_at(bytes, at, block.size) is some(record) and is_next(record, bytes, block, from)
+  claim checked_record(bytes, at, block.size) is some(record)
+    and is_next(record, bytes, block, from)
 
   spec key = format.next_key(block, from)
   spec picture = format.picture(block, key)
@@ -78,7 +79,7 @@ proof fn applies_record(
     every k in 0..text.size {
       text[k]
         == if record.marks.is_marked(start + k) {
-          change_for(record.key).made_to(before[k])
+          record.change(:forward).made_to(before[k])
         } else {
           before[k]
         }
