@@ -15,13 +15,13 @@ import ./src/format
 import ./src/letters
 import ./src/packed { Packed, codes_size }
 import ./src/plain
-import ./src/records
 import ./src/region { Region }
 import ./src/runs
 import ./src/saved_block
 import ./src/short
 import ./src/small
 import ./src/snippet
+import ./src/storage
 import ./src/waiting { Waiting }
 import ./src/writer { RegionSource, Source, TextSource, Writer, assemble, batch_size }
 
@@ -77,7 +77,7 @@ pub BadRegion is Shown {
 
 // How many bytes a sequence uses for its `bases`, its `runs` and its `bitmaps`, and their
 // `total()`.
-pub type Storage = records.Storage
+pub type Storage = storage.Storage
 
 // Packs a text. Every byte counts as a letter and is kept exactly, so leave out a FASTA file's
 // headers and line breaks.

@@ -19,10 +19,11 @@ import ./letters { Strand }
 import ./marks { Marks }
 import ./plain { lowercase_key }
 import ./record_header { header_size }
-import ./records { Records, Storage }
+import ./records { Records }
 import ./region { Region, Span }
 import ./runs { Runs, Shade, block_size, shade_size }
 import ./sections
+import ./storage { Storage, add_marks }
 
 // The directory has at least one entry, which makes up the rest of what runs need.
 pub const padding = runs.padding - entry_size
@@ -172,7 +173,7 @@ pub fn Packed.storage(self) -> Storage {
       prove format.records_before(@text, count).size <= @bytes.size
     }
 
-    @records(block).add_storage_to(edit storage)
+    add_marks(edit storage, @records(block))
   }
 
   storage

@@ -10,7 +10,6 @@ import ./format { stored_code }
 import ./letters
 import ./packed
 import ./plain
-import ./records
 import ./runs
 
 // This many fit beside the tag of a form.

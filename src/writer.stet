@@ -14,7 +14,7 @@ import ./directory { Entry, entry_size }
 import ./format { codes_of, records_before, stored_code }
 import ./packed { Packed, codes_size, padding }
 import ./plain { block_count }
-import ./records
+import ./records_draft { RecordsDraft }
 import ./region { Region, Span }
 import ./runs { block_size }
 import ./sections
@@ -33,7 +33,7 @@ spec fn Block.is_of(self, text: [u8], index: Int, first: Int) -> Bool {
 // keeps the directory and the records until `finish`, since they come after the last code.
 pub type Writer {
   pub readonly size: Size = 0,
-  draft: records.Draft = records.Draft(),
+  draft: RecordsDraft = RecordsDraft(),
   blocks: List<Block> = [],
   records: List<u8> = [],
   closed: ProofOnly<List<u8>> = proof_only([]),  // The text of the blocks before the draft's.

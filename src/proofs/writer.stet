@@ -40,7 +40,7 @@ proof fn clears_a_block(before: [u8], codes: [u8], own: [u8], closed: [u8], last
     has_codes(before, text, closed.size),
     codes.size == before.size
   require own.size == room_for(last.size),
-    records.are_cleared(before[first..first + own.size], own, last, plain.key_limit)
+    records_draft.are_cleared(before[first..first + own.size], own, last, plain.key_limit)
   require every k in 0..codes.size {
     codes[k] == if 0 <= k - first < own.size { own[k - first] } else { before[k] }
   }
