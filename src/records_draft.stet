@@ -12,18 +12,19 @@ import ./directory { Entry }
 import ./format { has_none, letter_for, records_from }
 import ./letters { Strand }
 import ./marks
+import ./marks_draft { MarksDraft }
 import ./plain { is_marked, key_limit, key_of }
 import ./record_header { Header, RecordKey, lowercase_key }
 import ./records { Records }
 import ./runs { Offset, Runs, block_size }
 
-type OtherDraft { letter: u8, places: marks.Draft = marks.Draft() }
+type OtherDraft { letter: u8, places: MarksDraft = MarksDraft() }
 
 // The records of a block that's being put together. Each of its parts may be shorter than `size`,
 // and is unmarked from there on.
 pub type RecordsDraft {
   pub readonly size: Offset = 0,
-  lowercase: marks.Draft = marks.Draft(),
+  lowercase: MarksDraft = MarksDraft(),
   others: List<OtherDraft> = [],  // Sorted by letter.
   pub readonly text: ProofOnly<List<u8>> = proof_only([]),
 }
@@ -179,7 +180,7 @@ inline fn RecordsDraft.add_lowercase(edit self, text: [u8], lowercase: [u8]) {
 
 // Adds the marks that were `found` in a text that comes after the `size` letters of `earlier`.
 inline fn add_found(
-  edit places: marks.Draft,
+  edit places: MarksDraft,
   size: Offset,
   text: [u8],
   found: [u8],
@@ -418,7 +419,7 @@ inline fn RecordsDraft.is_all_n(self) -> Bool {
 
 simd fn write_record(
   key: RecordKey,
-  edit places: marks.Draft,
+  edit places: MarksDraft,
   size: Offset,
   edit bytes: List<u8>,
   text: ProofOnly<List<u8>>,

@@ -1,7 +1,7 @@
 part of records_draft
 
 // Says that `places` has the text's marks for one key, though it may stop short of the text's end.
-spec fn holds(places: marks.Draft, text: [u8], key: Int) -> Bool {
+spec fn holds(places: MarksDraft, text: [u8], key: Int) -> Bool {
   opaque
 
   places.is_open()
@@ -9,7 +9,7 @@ spec fn holds(places: marks.Draft, text: [u8], key: Int) -> Bool {
     and every i in 0..text.size { places.has(i) == is_marked(text[i], key) }
 }
 
-proof fn holds_added(before: marks.Draft, places: marks.Draft, text: [u8], more: [u8], key: Int) {
+proof fn holds_added(before: MarksDraft, places: MarksDraft, text: [u8], more: [u8], key: Int) {
   require holds(before, text, key), places.is_open(), places.extent() == text.size + more.size
   require every i in 0..text.size { places.has(i) == before.has(i) }
   require every i in text.size..text.size + more.size {
@@ -19,7 +19,7 @@ proof fn holds_added(before: marks.Draft, places: marks.Draft, text: [u8], more:
   claim holds(places, text + more, key)
 }
 
-proof fn can_grow(places: marks.Draft, text: [u8], key: Int) {
+proof fn can_grow(places: MarksDraft, text: [u8], key: Int) {
   require holds(places, text, key)
 
   claim places.is_open() and places.extent() <= text.size
@@ -42,7 +42,7 @@ spec fn index_of(others: [OtherDraft], key: Int) -> Int {
   others.find_where(other => other.letter == key) else others.size
 }
 
-spec fn places_of(others: [OtherDraft], key: Int) -> marks.Draft {
+spec fn places_of(others: [OtherDraft], key: Int) -> MarksDraft {
   opaque
 
   claim identical(
@@ -50,14 +50,14 @@ spec fn places_of(others: [OtherDraft], key: Int) -> marks.Draft {
     if index_of(others, key) < others.size {
       others[index_of(others, key)].places
     } else {
-      marks.Draft()
+      MarksDraft()
     },
   )
 
   if index_of(others, key) < others.size {
     others[index_of(others, key)].places
   } else {
-    marks.Draft()
+    MarksDraft()
   }
 }
 
@@ -98,7 +98,7 @@ proof fn reads_keys(key: Int, strand: Strand) {
   plain.keeps_kinds(letter_for(key))
 }
 
-spec fn RecordsDraft.places(self, key: Int) -> marks.Draft {
+spec fn RecordsDraft.places(self, key: Int) -> MarksDraft {
   if key < 0 { @lowercase } else { places_of(@others, key) }
 }
 
@@ -151,7 +151,7 @@ spec fn key_after(others: [OtherDraft], count: Int) -> Int {
   if 0 < count <= others.size { others[count - 1].letter + 1 } else { 0 }
 }
 
-spec fn is_written(places: marks.Draft, text: [u8], key: Int) -> Bool {
+spec fn is_written(places: MarksDraft, text: [u8], key: Int) -> Bool {
   places.is_settled()
     and places.extent() == text.size
     and places.picture() == format.picture(text, key)

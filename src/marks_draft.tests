@@ -1,6 +1,8 @@
+import ./runs { Runs }
+
 // Each x in the picture is a marked position.
-fn marks_of(picture: [u8]) -> Draft {
-  var draft = Draft {}
+fn marks_of(picture: [u8]) -> MarksDraft {
+  var draft = MarksDraft {}
   if not picture.is_empty() {
     draft.add_found(bits.matching(picture, byte => byte == 'x'), picture.size)
   }
@@ -8,13 +10,13 @@ fn marks_of(picture: [u8]) -> Draft {
   draft.finish()
 }
 
-fn Draft.finish(take self) -> Draft {
+fn MarksDraft.finish(take self) -> MarksDraft {
   @settle()
   self
 }
 
 // Shows `look` the marks as they would be stored.
-fn Draft.stored(self, look: fn(Marks)) {
+fn MarksDraft.stored(self, look: fn(Marks)) {
   var bytes = List<u8>()
   @write_to(edit bytes)
   bytes.grow_by(runs.padding, runs.past_the_end)
@@ -27,7 +29,7 @@ fn Draft.stored(self, look: fn(Marks)) {
   )
 }
 
-fn Draft.add_picture(edit self, picture: [u8], start: Offset, count: Offset, strand: Strand) {
+fn MarksDraft.add_picture(edit self, picture: [u8], start: Offset, count: Offset, strand: Strand) {
   marks_of(picture).stored(marks => @add(marks, start, count, strand))
 }
 
@@ -68,18 +70,18 @@ test "marks have the positions that they were given" (sizes: Stretches) {
 }
 
 test "runs that meet at a seam become one" {
-  var draft = Draft {}
+  var draft = MarksDraft {}
   draft.add_picture("..xx", 0, 4, :forward)
   draft.add_picture("..xx", 0, 4, :opposite)
   expect draft.finish().form == :runs([2, 6])
 }
 
 test "a draft ends in the form that suits the whole, and not its parts" {
-  var crowded = Draft {}
+  var crowded = MarksDraft {}
   for _ in 0..3 { crowded.add_picture("x.", 0, 2, :forward) }
   expect crowded.finish().form is :bitmap(_)
 
-  var sparse = Draft {}
+  var sparse = MarksDraft {}
   sparse.add_picture("x.x.x", 0, 5, :forward)
   sparse.grow_to(1000)
   expect sparse.finish().form == :runs([0, 1, 2, 3, 4, 5])
@@ -89,7 +91,7 @@ data Part { sizes: Stretches, start: u16, count: u16, strand: Strand }
 type Parts = List<Part> where it.size <= 6
 
 test "a draft gives the marks of its parts' pictures, joined" (parts: Parts) {
-  var draft = Draft {}, joined = List<u8>()
+  var draft = MarksDraft {}, joined = List<u8>()
   for part in parts {
     picture = picture_of(part.sizes) + "."
     start = Int(part.start) % picture.size
@@ -107,7 +109,7 @@ test "a draft gives the marks of its parts' pictures, joined" (parts: Parts) {
 
 test "a text's marks are the same however it's cut into batches" (sizes: Stretches, batch: u8) {
   picture = picture_of(sizes)
-  var draft = Draft {}
+  var draft = MarksDraft {}
   for part in picture.bytes.chunks(1 + Int(batch)) {
     draft.add_found(bits.matching(part, byte => byte == 'x'), part.size)
   }
