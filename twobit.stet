@@ -10,17 +10,17 @@ part src/proofs/twobit
 
 import cpu/simd512
 import ./src/bases
+import ./src/copy_shortcut
 import ./src/form { Form }
 import ./src/format
 import ./src/letters
+import ./src/pack_shortcut
 import ./src/packed { Packed, codes_size }
 import ./src/plain
 import ./src/region { Region }
 import ./src/runs
 import ./src/saved_block
-import ./src/short
-import ./src/small
-import ./src/snippet
+import ./src/short_form
 import ./src/storage
 import ./src/waiting { Waiting }
 import ./src/writer { RegionSource, Source, TextSource, Writer, assemble, batch_size }
@@ -93,12 +93,12 @@ pub inline fn pack(text: [u8]) -> Sequence {
 inline fn pack_few(text: [u8]) -> Sequence? {
   claim if result is some(packed) { packed.contents == text }
 
-  if text.size <= short.most_letters and short.pack(text) is some(codes) {
+  if text.size <= short_form.capacity and short_form.pack(text) is some(codes) {
     return short_sequence(text.size, codes, proof_only(text))
   }
 
-  if not (0 < text.size <= small.most_letters) { return none }
-  sequence_of(text.size, try small.pack(text), proof_only(text))
+  if not (0 < text.size <= pack_shortcut.longest_text) { return none }
+  sequence_of(text.size, try pack_shortcut.pack(text), proof_only(text))
 }
 
 fn pack_any(text: [u8]) -> Sequence {
@@ -115,7 +115,7 @@ pub fn Sequence.letter(self, at: Int) -> u8? {
 
   if not (0 <= at < @size) { return none }
   match @form.view(@size, @contents) {
-    :short(codes) => short.letter(codes, at, @contents)
+    :short(codes) => short_form.letter(codes, at, @contents)
     :packed(source) => source.letter(at)
   }
 }
@@ -127,7 +127,7 @@ pub inline fn Sequence.unpack(self) -> List<u8> {
   claim result == @contents
 
   match @form.view(@size, @contents) {
-    :short(codes) => short.unpack(codes, @size, @contents)
+    :short(codes) => short_form.unpack(codes, @size, @contents)
     :packed(source) => source.unpack(@whole(:forward))
   }
 }
@@ -168,7 +168,7 @@ pub inline fn Sequence.opposite(self) -> Sequence {
   spec wanted = plain.region(@contents, 0, @size, :opposite)
   match @form.view(@size, @contents) {
     :short(codes) =>
-      short_sequence(@size, short.opposite(codes, @size, @contents), proof_only(wanted))
+      short_sequence(@size, short_form.opposite(codes, @size, @contents), proof_only(wanted))
     :packed(_) => @copy_of(@whole(:opposite))
   }
 }
@@ -405,7 +405,7 @@ simd fn Sequence.extract_region(self, region: Region) -> Sequence {
 
   simd512.enable()
   if @form.view(@size, @contents) is :packed(source)
-      and snippet.copy_of(source, region) is some(copied) {
+      and copy_shortcut.copy_of(source, region) is some(copied) {
     return sequence_of(region.size(), copied, proof_only(@text_of(region)))
   }
 
@@ -417,9 +417,9 @@ fn Sequence.copy_of(self, region: Region) -> Sequence {
 
   claim result.contents == @text_of(region)
 
-  if region.size() <= small.most_letters {
+  if region.size() <= pack_shortcut.longest_text {
     // So few letters are quicker to unpack and pack again than to set a writer up for.
-    var text = [u8(0); small.most_letters]
+    var text = [u8(0); pack_shortcut.longest_text]
     @with_packed(source => source.fill(region, edit text[..region.size()]))
     if pack_few(text[..region.size()]) is some(copied) { return copied }
   }
@@ -438,10 +438,10 @@ inline fn sequence_of(size: Size, take bytes: List<u8>, contents: ProofOnly<List
 
 inline fn short_sequence(
   size: Size,
-  codes: short.Codes,
+  codes: short_form.Codes,
   contents: ProofOnly<List<u8>>,
 ) -> Sequence {
-  proved require size == contents.size, short.holds(codes, contents)
+  proved require size == contents.size, short_form.holds(codes, contents)
 
   claim result.contents == contents
 
@@ -458,7 +458,7 @@ spec fn Sequence.text_of(self, region: Region) -> [u8] {
 inline fn Sequence.with_packed<T: Owned>(self, use: fn(Packed) -> T) -> T {
   match @form.view(@size, @contents) {
     :short(codes) =>
-      use(Packed { size: @size, bytes: short.widened(codes, @contents), text: @contents })
+      use(Packed { size: @size, bytes: short_form.widened(codes, @contents), text: @contents })
     :packed(source) => use(source)
   }
 }

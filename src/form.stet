@@ -5,7 +5,7 @@ must only panic explicitly
 import ./bases
 import ./format
 import ./packed { Packed }
-import ./short
+import ./short_form
 
 // A sequence is short whenever it can be, so that equal texts have equal forms.
 //
@@ -15,9 +15,9 @@ import ./short
 pub type Form = short(u16, u32, u64, u64, u64, u64) | packed(List<u8>)
 
 // A form as it's read.
-pub type View = short(short.Codes) | packed(Packed)
+pub type View = short(short_form.Codes) | packed(Packed)
 
-spec fn codes_in(high: u16, low: u32, a: u64, b: u64, c: u64, d: u64) -> short.Codes {
+spec fn codes_in(high: u16, low: u32, a: u64, b: u64, c: u64, d: u64) -> short_form.Codes {
   [a, b, c, d, (u64(high) << 32) | u64(low)]
 }
 
@@ -26,8 +26,8 @@ pub spec fn Form.holds(self, text: [u8]) -> Bool {
   opaque
 
   match self {
-    :short(high, low, a, b, c, d) => short.holds(codes_in(high, low, a, b, c, d), text)
-    :packed(bytes) => not short.fits(text) and format.is_stored(bytes, text)
+    :short(high, low, a, b, c, d) => short_form.holds(codes_in(high, low, a, b, c, d), text)
+    :packed(bytes) => not short_form.fits(text) and format.is_stored(bytes, text)
   }
 }
 
@@ -38,7 +38,11 @@ pub proof fn has_one_form(a: Form, b: Form, text: [u8]) {
 
   if a is :packed(first) and b is :packed(second) { format.has_one_layout(first, second, text) }
   if a is :short(high, low, w, x, y, z) and b is :short(high2, low2, w2, x2, y2, z2) {
-    short.has_one_form(codes_in(high, low, w, x, y, z), codes_in(high2, low2, w2, x2, y2, z2), text)
+    short_form.has_one_form(
+      codes_in(high, low, w, x, y, z),
+      codes_in(high2, low2, w2, x2, y2, z2),
+      text,
+    )
   }
 }
 
@@ -51,12 +55,12 @@ pub proof fn has_one_text(form: Form, a: [u8], b: [u8]) {
   if form is :packed(bytes) { format.has_one_text(bytes, a, b) }
 }
 
-pub inline fn Form.of_short(codes: short.Codes, text: ProofOnly<List<u8>>) -> Form {
-  proved require short.holds(codes, text)
+pub inline fn Form.of_short(codes: short_form.Codes, text: ProofOnly<List<u8>>) -> Form {
+  proved require short_form.holds(codes, text)
 
   claim result.holds(text)
 
-  proof short.has_one_form(codes, codes, text)
+  proof short_form.has_one_form(codes, codes, text)
   [a, b, c, d, last] = codes
   :short(u16(last >> 32), u32.wrap(last), a, b, c, d)
 }
@@ -67,7 +71,7 @@ pub inline fn Form.of_packed(size: Size, take bytes: List<u8>, text: ProofOnly<L
 
   claim result.holds(text)
 
-  if short.narrowed(Packed { size, bytes, text }) is some(codes) {
+  if short_form.narrowed(Packed { size, bytes, text }) is some(codes) {
     return Form.of_short(codes, text)
   }
 
@@ -78,7 +82,7 @@ pub inline fn Form.view(self, size: Size, text: ProofOnly<List<u8>>) -> View {
   proved require size == text.size, @holds(text)
 
   claim match result {
-    :short(codes) => short.holds(codes, text)
+    :short(codes) => short_form.holds(codes, text)
     :packed(source) => source.is_valid() and source.text == text
   }
 

@@ -13,18 +13,16 @@ import ./plain
 import ./runs
 
 // This many fit beside the tag of a form.
-pub const most_letters = 152
+pub const capacity = 152
 
-pub type ShortSize = Int where 0 <= it <= most_letters
+pub type ShortSize = Int where 0 <= it <= capacity
 
 const word_count = 5
 
 // The codes past the last letter are 0.
 pub type Codes = [u64; word_count]
 
-pub spec fn fits(text: [u8]) -> Bool {
-  text.size <= most_letters and format.is_uppercase_bases(text)
-}
+pub spec fn fits(text: [u8]) -> Bool { text.size <= capacity and format.is_uppercase_bases(text) }
 
 pub spec fn holds(codes: Codes, text: [u8]) -> Bool {
   opaque
@@ -53,7 +51,7 @@ pub proof fn has_one_form(a: Codes, b: Codes, text: [u8]) {
 
 // Returns none if the text has anything but uppercase bases.
 pub inline fn pack(text: [u8]) -> Codes? {
-  require text.size <= most_letters
+  require text.size <= capacity
 
   claim if result is some(codes) { holds(codes, text) } else { not fits(text) }
 
@@ -82,7 +80,7 @@ inline fn words_of(codes: [u8], size: Size, text: ProofOnly<List<u8>>) -> Codes 
 }
 
 simd fn pack_rows(text: [u8], edit codes: [u8; 48]) -> Bool {
-  require text.size <= most_letters
+  require text.size <= capacity
   proved require every i in 0..192 { code_at(codes, i) == 0 }
 
   claim result == fits(text)
@@ -211,8 +209,8 @@ pub inline fn narrowed(source: packed.Packed) -> Codes? {
 
   claim if result is some(codes) { holds(codes, source.text) } else { not fits(source.text) }
 
-  proof if 0 < source.size <= most_letters { format.needs_records(source.bytes, source.text) }
+  proof if 0 < source.size <= capacity { format.needs_records(source.bytes, source.text) }
 
-  if source.size > most_letters or source.has_records() { return none }
+  if source.size > capacity or source.has_records() { return none }
   words_of(source.bytes, source.size, source.text)
 }

@@ -14,7 +14,7 @@ import ./record_header { Header, header_size, lowercase_key }
 import ./region { Region }
 import ./runs { FewRuns, block_size, few_edges }
 
-const most_letters = 1024
+const longest_region = 1024
 
 // Codes are copied in a wide group first, which is enough for most regions, and then narrower ones.
 const wide_group = 2 * bases.group_size
@@ -34,7 +34,7 @@ pub inline fn copy_of(source: Packed, region: Region) -> List<u8>? {
   spec text = source.text_of(region)
   (start, size, strand) = (region.start, region.size(), region.strand)
 
-  if size > most_letters or start < margin or start > source.size - margin { return none }
+  if size > longest_region or start < margin or start > source.size - margin { return none }
   entry = try source.usual_entry(start, size)
 
   var bytes = List<u8>()
@@ -73,7 +73,7 @@ inline fn add_tail(
 ) {
   spec edges = lowercase.edges[..lowercase.edge_count]
   spec marked = format.picture(text, lowercase_key)
-  proved require 0 < size <= most_letters, size == text.size, bytes == format.codes_of(text)
+  proved require 0 < size <= longest_region, size == text.size, bytes == format.codes_of(text)
   proved require every i in 0..size { plain.is_base(text[i]) }
   proved require edges == marks.edges_of(marked, size), marks.suits_runs(marked, size)
 

@@ -19,7 +19,7 @@ import ./runs
 
 const most_rows = 5
 
-pub const most_letters = most_rows * row_size
+pub const longest_text = most_rows * row_size
 
 // Room for a record of four runs.
 const usual_records_size = header_size + 4 * marks.bytes_per_run
@@ -33,7 +33,7 @@ spec fn is_found(found: Found, at: Int) -> Bool {
 
 // Returns none if the text needs a writer.
 pub simd fn pack(text: [u8]) -> List<u8>? {
-  require 0 < text.size <= most_letters
+  require 0 < text.size <= longest_text
 
   claim if result is some(bytes) { format.is_stored(bytes, text) }
 
@@ -121,7 +121,7 @@ inline fn entry_for(
   other_runs: Size?,
   key: ProofOnly<Int>,
 ) -> Entry {
-  proved require 0 < text.size <= most_letters, 0 <= key < plain.key_limit
+  proved require 0 < text.size <= longest_text, 0 <= key < plain.key_limit
   proved require has_runs(lowercase_runs, text, lowercase_key), has_runs(other_runs, text, key)
   proved require every eighth in 0..8 {
     format.is_spoiled(text, plain.key_limit, eighth)
@@ -146,7 +146,7 @@ inline fn entry_for(
 
 // Adds a record if anything was found. Returns its number of runs, or none if it's a bitmap.
 inline fn add_record(key: RecordKey, found: Found, text: [u8], edit bytes: List<u8>) -> Size? {
-  proved require text.size <= most_letters
+  proved require text.size <= longest_text
   proved require every at in 0..64 * found.size {
     is_found(found, at) == (at < text.size and is_marked(text[at], key))
   }
