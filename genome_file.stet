@@ -8,7 +8,7 @@ import grants
 import io
 import parallel
 import ./genomes { Genome, Listing }
-import ./src/file_index { Block, Entry, Index }
+import ./src/file_index { Block, SequenceEntry, Index }
 import ./src/runs { Offset, block_size }
 import ./src/saved_block
 import ./twobit { BadRegion, Sequence, Strand }
@@ -111,12 +111,12 @@ pub fn GenomeFile.load(self) -> Genome fails Damaged | io.Error uses files.read 
   Genome.of(@index.labels, sequences)
 }
 
-fn GenomeFile.entry(self, name: [u8]) -> Entry fails UnknownName {
+fn GenomeFile.entry(self, name: [u8]) -> SequenceEntry fails UnknownName {
   position = @index.labels.position(name) else fail UnknownName { name }
   @index.entries[position]
 }
 
-fn GenomeFile.read_region(self, entry: Entry, start: Size, end: Size) -> Sequence
+fn GenomeFile.read_region(self, entry: SequenceEntry, start: Size, end: Size) -> Sequence
     fails Damaged | io.Error {
   require start <= end <= entry.size
   proved require entry.has_blocks(@index.blocks)

@@ -11,7 +11,6 @@ part src/proofs/twobit
 import cpu/simd512
 import ./src/bases
 import ./src/copy_shortcut
-import ./src/form { Form }
 import ./src/format
 import ./src/letters
 import ./src/pack_shortcut
@@ -20,6 +19,7 @@ import ./src/plain
 import ./src/region { Region }
 import ./src/runs
 import ./src/saved_block
+import ./src/sequence_form { SequenceForm }
 import ./src/short_form
 import ./src/storage
 import ./src/waiting { Waiting }
@@ -33,7 +33,7 @@ pub type Strand = letters.Strand
 // `contents` is the text, which only claims can read, and which takes no memory.
 pub type Sequence {
   pub readonly size: Size,
-  form: Form,
+  form: SequenceForm,
   pub readonly contents: ProofOnly<List<u8>>,
 }
   // It's kept in the one form that its text has, down to each record's choice of runs or a bitmap.
@@ -45,9 +45,12 @@ pub Sequence is Equal {
     claim terminates
     claim result == (@contents == other.contents)
 
-    proof if @contents == other.contents { form.has_one_form(@form, other.form, @contents) }
+    proof if @contents == other.contents {
+      sequence_form.has_one_form(@form, other.form, @contents)
+    }
+
     proof if @size == other.size and @form == other.form {
-      form.has_one_text(@form, @contents, other.contents)
+      sequence_form.has_one_text(@form, @contents, other.contents)
     }
 
     @size == other.size and @form == other.form
@@ -433,7 +436,7 @@ inline fn sequence_of(size: Size, take bytes: List<u8>, contents: ProofOnly<List
 
   claim result.contents == contents
 
-  Sequence { size, form: Form.of_packed(size, bytes, contents), contents }
+  Sequence { size, form: SequenceForm.of_packed(size, bytes, contents), contents }
 }
 
 inline fn short_sequence(
@@ -445,7 +448,7 @@ inline fn short_sequence(
 
   claim result.contents == contents
 
-  Sequence { size, form: Form.of_short(codes, contents), contents }
+  Sequence { size, form: SequenceForm.of_short(codes, contents), contents }
 }
 
 spec fn Sequence.text_of(self, region: Region) -> [u8] {

@@ -4,7 +4,7 @@
 must only panic explicitly
 
 import ./bases { code_at }
-import ./directory { Entry, entry_size }
+import ./directory { BlockEntry, entry_size }
 import ./format
 import ./letters { Strand }
 import ./marks
@@ -80,7 +80,7 @@ inline fn add_tail(
   claim format.is_stored(bytes, text)
 
   proof marks.edges_are_right(marked, size)
-  entry = Entry(codes_size(size), lowercase.edge_count / 2, 0)
+  entry = BlockEntry(codes_size(size), lowercase.edge_count / 2, 0)
   proof format.only_bases(entry, text)
   proof format.record_is(text, lowercase_key)
   bytes.extend([runs.past_the_end; tail_size])

@@ -12,25 +12,25 @@ pub const entry_size = 8
 // - 10 bits for the number of those runs. If every eighth is set, it's 1 for a gap, and
 //   otherwise 0.
 // - Where the block's records start, in units of 4 bytes. That reaches as far as any list can.
-pub data Entry { word: u64 }
+pub data BlockEntry { word: u64 }
 
 // An entry can say that records start anywhere before this.
 const start_limit = 1 << 48
 
-pub spec fn Entry.is_unusual(self, eighth: Int) -> Bool { has_bit(@word, eighth) }
+pub spec fn BlockEntry.is_unusual(self, eighth: Int) -> Bool { has_bit(@word, eighth) }
 
-pub spec fn Entry.is_all_unusual(self) -> Bool {
+pub spec fn BlockEntry.is_all_unusual(self) -> Bool {
   every eighth in 0..8 { @is_unusual(eighth) }
 }
 
 // Says that two entries differ only in where their records start.
-pub spec fn Entry.is_like(self, other: Entry) -> Bool {
+pub spec fn BlockEntry.is_like(self, other: BlockEntry) -> Bool {
   @lowercase_runs() == other.lowercase_runs()
     and @is_gap() == other.is_gap()
     and every eighth in 0..8 { @is_unusual(eighth) == other.is_unusual(eighth) }
 }
 
-pub proof fn entries_are_equal(a: Entry, b: Entry) {
+pub proof fn entries_are_equal(a: BlockEntry, b: BlockEntry) {
   require a.is_like(b), a.records_start() == b.records_start()
 
   claim a == b
@@ -54,7 +54,11 @@ pub inline fn eighths_of(start: Offset, count: Offset) -> u8 {
   u8((2 << ((start + count - 1) >> eighth_shift)) - (1 << (start >> eighth_shift)))
 }
 
-pub inline fn Entry.new(records_start: Size, lowercase_runs: Size, unusual_eighths: u8) -> Entry {
+pub inline fn BlockEntry.new(
+  records_start: Size,
+  lowercase_runs: Size,
+  unusual_eighths: u8,
+) -> BlockEntry {
   require records_start % 4 == 0, records_start < start_limit
 
   claim result.records_start() == records_start and not result.is_gap()
@@ -71,7 +75,7 @@ pub inline fn Entry.new(records_start: Size, lowercase_runs: Size, unusual_eight
     (u64(lowercase_runs) << 8) | u64(unusual_eighths)
   }
 
-  Entry { word: summary }.moved_by(records_start)
+  BlockEntry { word: summary }.moved_by(records_start)
 }
 
 // A gap is a full block of this letter, as most of a genome's unusual blocks are.
@@ -79,31 +83,31 @@ pub const gap_letter: u8 = 'N'
 
 const gap_summary: u64 = 0x1ff
 
-pub fn Entry.of_gap() -> Entry {
+pub fn BlockEntry.of_gap() -> BlockEntry {
   claim result.records_start() == 0 and result.is_gap()
   claim result.is_all_unusual() and result.lowercase_runs() == 1
 
-  Entry { word: gap_summary }
+  BlockEntry { word: gap_summary }
 }
 
-pub inline fn Entry.is_gap(self) -> Bool { (@word & ((4 << start_shift) - 1)) == gap_summary }
+pub inline fn BlockEntry.is_gap(self) -> Bool { (@word & ((4 << start_shift) - 1)) == gap_summary }
 
 // Returns the entry for when `size` more bytes of records come before the block's.
-pub inline fn Entry.moved_by(self, size: Size) -> Entry {
+pub inline fn BlockEntry.moved_by(self, size: Size) -> BlockEntry {
   require size % 4 == 0
   proved require @records_start() + size < start_limit
 
   claim result.records_start() == @records_start() + size and result.is_like(self)
 
-  Entry { word: @word + (u64(size) << start_shift) }
+  BlockEntry { word: @word + (u64(size) << start_shift) }
 }
 
-pub inline fn Entry.records_start(self) -> Size { Int(@word >> start_shift) & ~3 }
+pub inline fn BlockEntry.records_start(self) -> Size { Int(@word >> start_shift) & ~3 }
 
-pub inline fn Entry.lowercase_runs(self) -> Offset { Int(@word >> 8) & most_runs }
+pub inline fn BlockEntry.lowercase_runs(self) -> Offset { Int(@word >> 8) & most_runs }
 
 // Says whether those positions are sure to hold only bases, with their lowercase kept as runs.
-pub inline fn Entry.is_usual(self, start: Offset, count: Offset) -> Bool {
+pub inline fn BlockEntry.is_usual(self, start: Offset, count: Offset) -> Bool {
   require count > 0, start + count <= block_size
 
   claim result
@@ -112,7 +116,7 @@ pub inline fn Entry.is_usual(self, start: Offset, count: Offset) -> Bool {
   (u8.wrap(@word) & eighths_of(start, count)) == 0
 }
 
-pub inline fn Entry.is_usual_at(self, at: Offset) -> Bool {
+pub inline fn BlockEntry.is_usual_at(self, at: Offset) -> Bool {
   require at < block_size
   claim result == not @is_unusual(at / 4096)
 

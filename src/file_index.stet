@@ -80,13 +80,13 @@ pub Damaged is Shown {
 pub data Block { start: Size, size: u32, checksum: u32, letter_count: Offset }
 
 // A sequence's blocks are the index's from `first_block` on.
-pub data Entry { size: Size, first_block: Size }
+pub data SequenceEntry { size: Size, first_block: Size }
 
-pub fn Entry.block_count(self) -> Size { @size.ceil_div(block_size) }
+pub fn SequenceEntry.block_count(self) -> Size { @size.ceil_div(block_size) }
 
 pub type Index {
   pub readonly labels: Labels,
-  pub readonly entries: List<Entry>,  // Each is at its label's position.
+  pub readonly entries: List<SequenceEntry>,  // Each is at its label's position.
   pub readonly blocks: List<Block>,
 }
   claim are_all_allowed(@labels) and @entries.size == @labels.size
@@ -102,20 +102,20 @@ pub spec fn are_in_order(blocks: [Block]) -> Bool {
 }
 
 // Says that each entry has the blocks after those of the one before.
-pub spec fn have_blocks(entries: [Entry], blocks: [Block]) -> Bool {
+pub spec fn have_blocks(entries: [SequenceEntry], blocks: [Block]) -> Bool {
   blocks_before(entries, entries.size) == blocks.size and every i, entry in entries {
     entry.first_block == blocks_before(entries, i) and entry.has_blocks(blocks)
   }
 }
 
-pub spec fn Entry.has_blocks(self, blocks: [Block]) -> Bool {
+pub spec fn SequenceEntry.has_blocks(self, blocks: [Block]) -> Bool {
   @first_block + @block_count() <= blocks.size
     and every k in @first_block..@first_block + @block_count() {
       blocks[k].letter_count == min(@size - (k - @first_block) * block_size, block_size)
     }
 }
 
-pub spec fn blocks_before(entries: [Entry], position: Int) -> Int {
+pub spec fn blocks_before(entries: [SequenceEntry], position: Int) -> Int {
   if not (0 < position <= entries.size) { return 0 }
   entries[position - 1].first_block + entries[position - 1].block_count()
 }
@@ -169,7 +169,7 @@ fn read_checked(file: io.File, start: Int, size: Size, edit checksum: u32) -> Li
 fn parse(bytes: [u8], start: Int, end: Size) -> Index fails Damaged | cursor.Error {
   require start >= 0
 
-  var labels: Labels = Map(), entries = List<Entry>(), blocks = List<Block>()
+  var labels: Labels = Map(), entries = List<SequenceEntry>(), blocks = List<Block>()
   var rest = cursor.new(bytes), at = start
   while not rest.is_at_end() {
     invariant are_in_order(blocks) and have_blocks(entries, blocks)
@@ -180,7 +180,7 @@ fn parse(bytes: [u8], start: Int, end: Size) -> Index fails Damaged | cursor.Err
     description = rest.bytes(next_size(edit rest))
     if refusal(name, description, is_used: labels.has(name)) is not none { fail Damaged.bad_index }
 
-    entry = Entry { size: next_size(edit rest), first_block: blocks.size }
+    entry = SequenceEntry { size: next_size(edit rest), first_block: blocks.size }
     spec earlier = blocks
     for k in 0..entry.block_count() {
       invariant blocks.size == earlier.size + k

@@ -5,7 +5,7 @@ part proofs/format, proofs/layout
 
 import ./bases { code_at, code_of }
 import ./bits { bit, is_padded, runs_before }
-import ./directory { Entry }
+import ./directory { BlockEntry }
 import ./marks { suits_runs }
 import ./plain {
   block, block_count, is_base, is_lowercase, is_marked, key_limit, key_of, lowercase_key,
@@ -80,7 +80,7 @@ pub spec fn is_spoiled(text: [u8], limit: Int, eighth: Int) -> Bool {
 }
 
 // Says that this is the directory's entry for a block, wherever its records start.
-pub spec fn describes(entry: Entry, text: [u8]) -> Bool {
+pub spec fn describes(entry: BlockEntry, text: [u8]) -> Bool {
   opaque
 
   run_count = lowercase_runs(text)
@@ -133,14 +133,14 @@ pub spec fn records_before(text: [u8], count: Int) -> [u8] {
   }
 }
 
-pub spec fn entry_at(bytes: [u8], at: Int) -> Entry {
+pub spec fn entry_at(bytes: [u8], at: Int) -> BlockEntry {
   opaque
 
-  Entry { word: bytes.le64(at) else 0 }
+  BlockEntry { word: bytes.le64(at) else 0 }
 }
 
 // Says that an entry is the one for a block, in a sequence whose records start at `first`.
-pub spec fn is_entry(entry: Entry, text: [u8], index: Int, first: Int) -> Bool {
+pub spec fn is_entry(entry: BlockEntry, text: [u8], index: Int, first: Int) -> Bool {
   describes(entry, block(text, index))
     and entry.records_start() == first + records_before(text, index).size
 }

@@ -16,11 +16,11 @@ import ./runs { Offset, are_whole, block_size, covers, goes_on_from, rank, rises
 
 // While marks are being added, runs may have an odd number of edges, and then the last run goes on
 // to the draft's end.
-type Form = runs(List<u16>) | bitmap(List<u8>)
+type DraftForm = runs(List<u16>) | bitmap(List<u8>)
 
 // Marks that are being put together. Which form is smaller depends on the whole block, so a draft
 // stays as runs until it's given a crowded bitmap, and `settle` makes the choice.
-pub type MarksDraft { size: Offset = 0, form: Form = :runs([]) }
+pub type MarksDraft { size: Offset = 0, form: DraftForm = :runs([]) }
 
 pub fn MarksDraft.new() -> MarksDraft { MarksDraft {} }
 pub spec fn MarksDraft.extent(self) -> Int { @size }
@@ -166,7 +166,7 @@ inline fn end_last_run(edit edges: List<u16>, size: Offset) {
 }
 
 // Says that the form is the smaller one for the picture's marks, and holds just those.
-spec fn is_smaller(form: Form, picture: [u8], size: Int) -> Bool {
+spec fn is_smaller(form: DraftForm, picture: [u8], size: Int) -> Bool {
   match form {
     :runs(edges) => suits_runs(picture, size) and edges == edges_of(picture, size)
     :bitmap(bitmap) => not suits_runs(picture, size) and bitmap == picture
@@ -197,7 +197,7 @@ pub fn MarksDraft.settle(edit self) {
   proof bits.strings_are_equal(@picture(), picture)
 }
 
-fn smaller_form(take bitmap: List<u8>, size: Offset) -> Form {
+fn smaller_form(take bitmap: List<u8>, size: Offset) -> DraftForm {
   proved require is_padded(bitmap, size)
 
   claim is_smaller(result, old bitmap, size)

@@ -8,7 +8,7 @@ import masks
 import cpu/simd512
 import ./bases { code_at, row_size }
 import ./bits
-import ./directory { Entry, entry_size }
+import ./directory { BlockEntry, entry_size }
 import ./format { picture }
 import ./letters
 import ./marks { edges_before }
@@ -120,7 +120,7 @@ inline fn entry_for(
   lowercase_runs: Size?,
   other_runs: Size?,
   key: ProofOnly<Int>,
-) -> Entry {
+) -> BlockEntry {
   proved require 0 < text.size <= longest_text, 0 <= key < plain.key_limit
   proved require has_runs(lowercase_runs, text, lowercase_key), has_runs(other_runs, text, key)
   proved require every eighth in 0..8 {
@@ -135,13 +135,13 @@ inline fn entry_for(
   if lowercase_runs is some(run_count) and other_runs is some(other_count) {
     unusual = if other_count > 0 { directory.eighths_of(0, text.size) } else { 0 }
 
-    entry = Entry(codes_size(text.size), run_count, unusual)
+    entry = BlockEntry(codes_size(text.size), run_count, unusual)
     return entry
   }
 
   prove every eighth in 0..8 { format.is_spoiled(text, plain.key_limit, eighth) }
 
-  Entry(codes_size(text.size), 0, directory.every_eighth)
+  BlockEntry(codes_size(text.size), 0, directory.every_eighth)
 }
 
 // Adds a record if anything was found. Returns its number of runs, or none if it's a bitmap.

@@ -13,7 +13,7 @@ must only panic explicitly
 
 import cpu/simd512
 import ./bases { row_size }
-import ./directory { Entry, entry_size, gap_letter }
+import ./directory { BlockEntry, entry_size, gap_letter }
 import ./format
 import ./letters { Strand }
 import ./marks { Marks }
@@ -84,12 +84,12 @@ pub inline fn codes_size(size: Size) -> Size { (size + 31) / 32 * 8 }
 
 inline fn block_count(size: Size) -> Size { (size + block_size - 1) / block_size }
 
-pub inline fn Packed.entry(self, block: Size) -> Entry {
+pub inline fn Packed.entry(self, block: Size) -> BlockEntry {
   proved require @is_valid(), block * block_size < @size
 
   claim result == format.entry_at(@bytes, @bytes.size - 8 * (block + 1))
 
-  Entry { word: @bytes.load_le64(@bytes.size - entry_size * (block + 1)) }
+  BlockEntry { word: @bytes.load_le64(@bytes.size - entry_size * (block + 1)) }
 }
 
 pub inline fn Packed.records(self, block: Size) -> Records {
@@ -118,7 +118,7 @@ pub inline fn Packed.has_records(self) -> Bool {
 }
 
 // Returns the lowercase of a block whose entry says that some of it is usual.
-pub inline fn Packed.lowercase(self, entry: Entry) -> Runs {
+pub inline fn Packed.lowercase(self, entry: BlockEntry) -> Runs {
   edge_count = 2 * entry.lowercase_runs()
 
   // With no runs there's no header either, and nothing but the padding is sure to follow.
@@ -181,7 +181,7 @@ pub fn Packed.storage(self) -> Storage {
 
 // Starts to load what a region begins with, and returns its block's entry if the region lies in one
 // block and is usual there.
-pub inline fn Packed.usual_entry(self, start: Size, size: Size) -> Entry? {
+pub inline fn Packed.usual_entry(self, start: Size, size: Size) -> BlockEntry? {
   proved require @is_valid(), start + size <= @size
 
   claim if result is some(entry) {
@@ -227,7 +227,7 @@ pub simd fn Packed.unpack(self, region: Region) -> List<u8> {
 
 inline fn Packed.add_usual(
   self,
-  entry: Entry,
+  entry: BlockEntry,
   start: Size,
   size: Size,
   strand: Strand,

@@ -90,7 +90,7 @@ pub spec fn is_marked(letter: u8, key: Int) -> Bool {
 }
 
 // The two forms that a record's marks can take.
-pub spec type Form = runs | bitmap
+pub spec type MarksForm = runs | bitmap
 
 pub spec fn starts_run(block: [u8], key: Int, at: Int) -> Bool {
   0 <= at < block.size
@@ -100,7 +100,7 @@ pub spec fn starts_run(block: [u8], key: Int, at: Int) -> Bool {
 
 // The bytes that one record of a block takes in a form. It's 0 unless that's the smaller form, and
 // runs win a tie.
-pub spec fn record_size(block: [u8], key: Int, form: Form) -> Int {
+pub spec fn record_size(block: [u8], key: Int, form: MarksForm) -> Int {
   opaque
 
   as_runs = 4 * range_list(0, block.size).count(at => starts_run(block, key, at))
@@ -111,7 +111,7 @@ pub spec fn record_size(block: [u8], key: Int, form: Form) -> Int {
   }
 }
 
-pub spec fn records_size(block: [u8], limit: Int, form: Form) -> Int {
+pub spec fn records_size(block: [u8], limit: Int, form: MarksForm) -> Int {
   range_list(lowercase_key, limit).sum(key => record_size(block, key, form))
 }
 
@@ -128,6 +128,6 @@ pub spec fn block(text: [u8], index: Int) -> [u8] {
 }
 
 // The bytes that the records of the first `count` blocks take in a form.
-pub spec fn marks_size(text: [u8], count: Int, form: Form) -> Int {
+pub spec fn marks_size(text: [u8], count: Int, form: MarksForm) -> Int {
   range_list(0, count).sum(index => records_size(block(text, index), key_limit, form))
 }

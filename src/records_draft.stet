@@ -8,7 +8,7 @@ part proofs/records_draft
 import cpu/simd512
 import ./bases { code_at }
 import ./bits
-import ./directory { Entry }
+import ./directory { BlockEntry }
 import ./format { has_none, letter_for, records_from }
 import ./letters { Strand }
 import ./marks
@@ -277,7 +277,7 @@ fn RecordsDraft.find_or_add(edit self, letter: u8) -> Size {
 // Appends the block's records to `bytes`, and leaves the draft empty. The code under each other
 // letter becomes 0, so that equal letters have equal `codes`. Returns the block's entry for the
 // directory, which has yet to be moved to where the records start.
-pub fn RecordsDraft.close(edit self, edit codes: [u8], edit bytes: List<u8>) -> Entry {
+pub fn RecordsDraft.close(edit self, edit codes: [u8], edit bytes: List<u8>) -> BlockEntry {
   spec text = old @text
   proved require @is_valid(), codes.size == bases.room_for(@size)
 
@@ -370,7 +370,11 @@ inline fn close_other(
 }
 
 // Returns the entry of a block whose records have been written.
-inline fn RecordsDraft.entry(self, unusual: u8, unwritten: ProofOnly<List<OtherDraft>>) -> Entry {
+inline fn RecordsDraft.entry(
+  self,
+  unusual: u8,
+  unwritten: ProofOnly<List<OtherDraft>>,
+) -> BlockEntry {
   proved require @text.size == @size
   proved require is_written(@lowercase, @text, lowercase_key),
     others_hold(unwritten, @text),
@@ -392,13 +396,13 @@ inline fn RecordsDraft.entry(self, unusual: u8, unwritten: ProofOnly<List<OtherD
   prove is_gap == format.is_gap(@text)
   if is_gap {
     proof format.gap_is_unusual(@text)
-    return Entry.of_gap()
+    return BlockEntry.of_gap()
   }
 
   proof marks.edges_are_right(format.picture(@text, lowercase_key), @size)
   prove marks.suits_runs(format.picture(@text, lowercase_key), @size)
     or every eighth in 0..8 { format.spoils(@text, lowercase_key, eighth) }
-  Entry(0, @lowercase.byte_size() / marks.bytes_per_run, unusual)
+  BlockEntry(0, @lowercase.byte_size() / marks.bytes_per_run, unusual)
 }
 
 inline fn RecordsDraft.is_all_n(self) -> Bool {

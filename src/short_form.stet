@@ -5,7 +5,7 @@ must only panic explicitly
 
 import cpu/simd512
 import ./bases { code_among, code_at, code_in, row_size }
-import ./directory { Entry, entry_size }
+import ./directory { BlockEntry, entry_size }
 import ./format { stored_code }
 import ./letters
 import ./packed
@@ -191,7 +191,7 @@ pub inline fn widened(codes: Codes, text: ProofOnly<List<u8>>) -> [u8; widened_s
   var bytes = [runs.past_the_end; widened_size]
   bases.store_words<word_count>(edit bytes, 0, codes)
   proof format.are_codes_of(bytes, text)
-  entry = Entry(records_start, 0, 0)
+  entry = BlockEntry(records_start, 0, 0)
   bytes.store_le64(widened_size - entry_size, entry.word)
   proof if text.size > 0 {
     format.has_no_lowercase(text)

@@ -10,7 +10,7 @@ import cpu/simd512
 import ./bases { code_at, room_for, row_size }
 import ./bits
 import ./letters { Strand, lowercase_bit }
-import ./directory { Entry, entry_size }
+import ./directory { BlockEntry, entry_size }
 import ./format { codes_of, records_before, stored_code }
 import ./packed { Packed, codes_size, padding }
 import ./plain { block_count }
@@ -20,7 +20,7 @@ import ./runs { block_size }
 import ./sections
 
 // A closed block, and where its records start among its writer's.
-data Block { entry: Entry, start: Size }
+data Block { entry: BlockEntry, start: Size }
 
 // Says that this is a text's block `index`, in a writer whose records begin at the text's `first`.
 spec fn Block.is_of(self, text: [u8], index: Int, first: Int) -> Bool {

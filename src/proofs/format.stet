@@ -148,7 +148,7 @@ pub proof fn gap_is_unusual(text: [u8]) {
   }
 }
 
-pub proof fn usual_eighth(entry: Entry, text: [u8], eighth: Int) {
+pub proof fn usual_eighth(entry: BlockEntry, text: [u8], eighth: Int) {
   require text.size <= block_size,
     describes(entry, text),
     0 <= eighth < 8,

@@ -102,7 +102,7 @@ pub proof fn needs_records(bytes: [u8], text: [u8]) {
   records_start_well(text, lowercase_key)
 }
 
-pub proof fn lays_out_one_block(bytes: [u8], text: [u8], first: Int, entry: Entry) {
+pub proof fn lays_out_one_block(bytes: [u8], text: [u8], first: Int, entry: BlockEntry) {
   spec end = first + records_from(text, lowercase_key).size
 
   require 0 < text.size <= block_size, bases.room_for(text.size) <= first, bytes.size == end + 32
@@ -117,7 +117,7 @@ pub proof fn lays_out_one_block(bytes: [u8], text: [u8], first: Int, entry: Entr
 }
 
 // A block of nothing but bases, with its lowercase as a few runs, is usual all over.
-pub proof fn only_bases(entry: Entry, text: [u8]) {
+pub proof fn only_bases(entry: BlockEntry, text: [u8]) {
   require text.size <= block_size, every i in 0..text.size { is_base(text[i]) }
   require not entry.is_gap(), every eighth in 0..8 { not entry.is_unusual(eighth) }
   require suits_runs(picture(text, lowercase_key), text.size),
@@ -176,7 +176,7 @@ pub proof fn has_one_layout(a: [u8], b: [u8], text: [u8]) {
   }
 }
 
-proof fn has_one_entry(a: Entry, b: Entry, text: [u8]) {
+proof fn has_one_entry(a: BlockEntry, b: BlockEntry, text: [u8]) {
   require describes(a, text), describes(b, text), a.records_start() == b.records_start()
 
   claim a == b
@@ -186,7 +186,7 @@ proof fn has_one_entry(a: Entry, b: Entry, text: [u8]) {
   directory.entries_are_equal(a, b)
 }
 
-pub proof fn describes_alike(entry: Entry, other: Entry, text: [u8]) {
+pub proof fn describes_alike(entry: BlockEntry, other: BlockEntry, text: [u8]) {
   require describes(entry, text), other.is_like(entry)
 
   claim describes(other, text)
@@ -286,7 +286,7 @@ proof fn have_same_marks(bytes: [u8], start: Int, a: [u8], b: [u8], from: Int, a
 }
 
 // The bytes are `front`, which is all of a block up to its entry, and then that.
-pub proof fn ends_one_block(bytes: [u8], front: [u8], text: [u8], entry: Entry) {
+pub proof fn ends_one_block(bytes: [u8], front: [u8], text: [u8], entry: BlockEntry) {
   spec (first, own) = (bases.room_for(text.size), records_from(text, lowercase_key))
 
   require 0 < text.size <= block_size, front == codes_of(text) + own + [runs.past_the_end; 24]

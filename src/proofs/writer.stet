@@ -161,7 +161,7 @@ proof fn adds_an_entry(
   front: [u8],
   text: [u8],
   index: Int,
-  entry: Entry,
+  entry: BlockEntry,
 ) {
   require has_entries(before, front, text, index + 1),
     format.is_entry(entry, text, index, room_for(text.size))

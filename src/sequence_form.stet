@@ -12,7 +12,7 @@ import ./short_form
 // A short one's last word is split to fit beside the tag, so a sequence takes 48 bytes. Its codes
 // aren't an array of bytes, since that's copied in parts that overlap, and the processor stalls on
 // reading those back.
-pub type Form = short(u16, u32, u64, u64, u64, u64) | packed(List<u8>)
+pub type SequenceForm = short(u16, u32, u64, u64, u64, u64) | packed(List<u8>)
 
 // A form as it's read.
 pub type View = short(short_form.Codes) | packed(Packed)
@@ -22,7 +22,7 @@ spec fn codes_in(high: u16, low: u32, a: u64, b: u64, c: u64, d: u64) -> short_f
 }
 
 // Says that this is the form that a text is kept in.
-pub spec fn Form.holds(self, text: [u8]) -> Bool {
+pub spec fn SequenceForm.holds(self, text: [u8]) -> Bool {
   opaque
 
   match self {
@@ -31,7 +31,7 @@ pub spec fn Form.holds(self, text: [u8]) -> Bool {
   }
 }
 
-pub proof fn has_one_form(a: Form, b: Form, text: [u8]) {
+pub proof fn has_one_form(a: SequenceForm, b: SequenceForm, text: [u8]) {
   require a.holds(text), b.holds(text)
 
   claim a == b
@@ -47,7 +47,7 @@ pub proof fn has_one_form(a: Form, b: Form, text: [u8]) {
 }
 
 // A form can't hold two texts of one size.
-pub proof fn has_one_text(form: Form, a: [u8], b: [u8]) {
+pub proof fn has_one_text(form: SequenceForm, a: [u8], b: [u8]) {
   require form.holds(a), form.holds(b), a.size == b.size
 
   claim a == b
@@ -55,7 +55,10 @@ pub proof fn has_one_text(form: Form, a: [u8], b: [u8]) {
   if form is :packed(bytes) { format.has_one_text(bytes, a, b) }
 }
 
-pub inline fn Form.of_short(codes: short_form.Codes, text: ProofOnly<List<u8>>) -> Form {
+pub inline fn SequenceForm.of_short(
+  codes: short_form.Codes,
+  text: ProofOnly<List<u8>>,
+) -> SequenceForm {
   proved require short_form.holds(codes, text)
 
   claim result.holds(text)
@@ -66,19 +69,23 @@ pub inline fn Form.of_short(codes: short_form.Codes, text: ProofOnly<List<u8>>) 
 }
 
 // Takes the bytes of a packed sequence of `size` letters.
-pub inline fn Form.of_packed(size: Size, take bytes: List<u8>, text: ProofOnly<List<u8>>) -> Form {
+pub inline fn SequenceForm.of_packed(
+  size: Size,
+  take bytes: List<u8>,
+  text: ProofOnly<List<u8>>,
+) -> SequenceForm {
   proved require size == text.size, format.is_stored(bytes, text)
 
   claim result.holds(text)
 
   if short_form.narrowed(Packed { size, bytes, text }) is some(codes) {
-    return Form.of_short(codes, text)
+    return SequenceForm.of_short(codes, text)
   }
 
   :packed(bytes)
 }
 
-pub inline fn Form.view(self, size: Size, text: ProofOnly<List<u8>>) -> View {
+pub inline fn SequenceForm.view(self, size: Size, text: ProofOnly<List<u8>>) -> View {
   proved require size == text.size, @holds(text)
 
   claim match result {
