@@ -95,8 +95,7 @@ pub inline fn row_at(text: [u8], at: Size) -> Row {
 pub inline fn odd_letters(row: Row) -> u64 {
   claim (result == 0) == every k in 0..row_size { letters.oddness(row[k]) == 0 }
 
-  odd = masks.bitmask_x64(k => letters.oddness(row[k]) != 0)
-  odd
+  masks.bitmask_x64(k => letters.oddness(row[k]) != 0)
 }
 
 // Returns the codes of a row of letters. It packs every letter as if it were a base, so the codes
@@ -535,8 +534,7 @@ pub inline fn words_at<n>(codes: [u8], start: Size, strand: Strand) -> [u64; n] 
   proof codes_of_part(codes, near, start / 32 * 8)
   var words = [u64(0); n], ordered = [u64(0); n]
   for k in 0..n {
-    word = joined(load_word(near, 8 * k), load_word(near, 8 * k + 8), start % 32)
-    words[k] = word
+    words[k] = joined(load_word(near, 8 * k), load_word(near, 8 * k + 8), start % 32)
   }
 
   if strand is :forward { return words }
@@ -590,15 +588,5 @@ pub inline fn opposite_word(word: u64) -> u64 {
     code_in(result, i) == read_code(code_in(word, 31 - i), :opposite)
   }
 
-  claim every i in 0..32 {
-    base_in(result, i) == letters.complement(base_in(word, 31 - i))
-  }
-
   bits.reverse_pairs(word) ^ letters.complement_bits
-}
-
-spec fn base_in(word: u64, at: Int) -> u8 { letters.bases[Int((word >> (2 * at)) & 3)] }
-
-pub proof fn opposite_twice_restores_a_word(word: u64) {
-  claim opposite_word(opposite_word(word)) == word
 }

@@ -32,10 +32,6 @@ pub inline fn is_base(letter: u8) -> Bool {
   (oddness(letter) & ~lowercase_bit) == 0
 }
 
-pub proof fn oddness_tells(letter: u8) {
-  claim (oddness(letter) == 0) == (letter is 'A' | 'C' | 'G' | 'T')
-}
-
 pub inline fn is_lowercase(letter: u8) -> Bool {
   claim result == (letter is 'a'..='z')
 

@@ -260,9 +260,7 @@ pub fn MarksDraft.eighths(self) -> u8 {
     invariant every eighth in 0..8 { has_bit(touched, eighth) == is_met(edges, run, eighth) }
 
     start = Int(edges[2 * run])
-    more = directory.eighths_of(start, Int(edges[2 * run + 1]) - start)
-
-    touched |= more
+    touched |= directory.eighths_of(start, Int(edges[2 * run + 1]) - start)
   }
 
   prove every eighth in 0..8 {

@@ -134,9 +134,7 @@ inline fn entry_for(
   proof marks.edges_are_right(picture(text, key), text.size)
   if lowercase_runs is some(run_count) and other_runs is some(other_count) {
     unusual = if other_count > 0 { directory.eighths_of(0, text.size) } else { 0 }
-
-    entry = BlockEntry(codes_size(text.size), run_count, unusual)
-    return entry
+    return BlockEntry(codes_size(text.size), run_count, unusual)
   }
 
   prove every eighth in 0..8 { format.is_spoiled(text, plain.key_limit, eighth) }

@@ -272,7 +272,7 @@ inline fn Packed.add_usual(
 
 // Turns the bases of a span into its letters.
 inline fn Packed.apply_records(self, span: Span, strand: Strand, edit text: [u8]) {
-  spec start = span.block * block_size + span.start
+  spec start = span.first()
   proved require @is_valid(),
     text.size == span.size,
     0 < span.size <= block_size - span.start,
@@ -374,7 +374,7 @@ pub fn Packed.fill(self, region: Region, edit text: [u8]) {
 }
 
 inline fn Packed.fill_span(self, span: Span, strand: Strand, edit text: [u8]) {
-  spec first = span.block * block_size + span.start
+  spec first = span.first()
   proved require @is_valid(),
     text.size == span.size,
     0 < span.size <= block_size - span.start,
@@ -385,7 +385,7 @@ inline fn Packed.fill_span(self, span: Span, strand: Strand, edit text: [u8]) {
   entry = @entry(span.block)
   if entry.is_gap() { return text.fill(strand.reading(gap_letter)) }
 
-  bases.unpack(@bytes, span.block * block_size + span.start, strand, edit text)
+  bases.unpack(@bytes, span.first(), strand, edit text)
   prove every k in 0..text.size {
     records.is_applied(
       text[k],

@@ -9,8 +9,14 @@ import ./runs { Offset, block_size }
 // `start` and `end` are positions on the forward strand, whichever strand is read.
 pub data Region { start: Size, end: Size, strand: Strand } where start <= end
 
+// A sequence has at most 2^56 letters. The limit shows that `Span.first` can't overflow.
+type BlockIndex = Int where 0 <= it <= (1 << 56) / block_size
+
 // The `size` letters from `start` on, in the block with the index `block`.
-pub data Span { block: Size, start: Offset, size: Offset }
+pub data Span { block: BlockIndex, start: Offset, size: Offset }
+
+// The position of the span's first letter in its whole sequence.
+pub inline fn Span.first(self) -> Int { @block * block_size + @start }
 
 pub fn Region.size(self) -> Size { @end - @start }
 

@@ -224,7 +224,7 @@ pub simd fn Writer.add_region(edit self, edit codes: [u8], source: Packed, regio
 }
 
 inline fn Writer.add_span(edit self, edit codes: [u8], source: Packed, span: Span, strand: Strand) {
-  spec first = span.block * block_size + span.start
+  spec first = span.first()
   proved require @is_open(codes),
     room_for(@size + span.size) <= codes.size,
     0 < span.size <= @draft.room()
@@ -237,10 +237,9 @@ inline fn Writer.add_span(edit self, edit codes: [u8], source: Packed, span: Spa
 
   spec more = plain.region(source.text, first, first + span.size, strand)
   proof format.reads_codes(source.bytes, source.text)
-  start = span.block * block_size + span.start
   entry = source.entry(span.block)
   source.lowercase(entry).prefetch(span.start)
-  bases.transfer(source.bytes, start, span.size, strand, edit codes, @size)
+  bases.transfer(source.bytes, span.first(), span.size, strand, edit codes, @size)
   prove every i in 0..span.size {
     letter = source.text[plain.place(first, span.size, strand, i)]
     plain.is_base(more[i]) == plain.is_base(letter)
