@@ -137,7 +137,7 @@ Short reads also load more quickly than their FASTA is read. On four cores, open
 
 Switching names copies no letters. It takes under a millisecond for a human genome, and about 2 ms for 200,000 contigs. A genome that has all 1.7 million long names takes about a second, and 115 MB more while it's switched.
 
-To time your own machine, run `stet build bench/day.stet -o tmp/day && tmp/day 100`. bench/main.stet times one long sequence, which can also be plain or noisy, and slow/human_file.sh and slow/loading.sh time the files.
+To time your own machine, run `stet build bench/day.stet -o tmp/day && tmp/day 100`. bench/long_sequence.stet times one long sequence, which can also be plain or noisy, and slow/human_file.sh and slow/loading.sh time the files.
 
 ## What's proved, and what's tested
 **Proved of sequences in memory,** for every text and every way of making one, including the shortcuts for short ones and the work that's shared among cores. The claims are on the calls in twobit.stet and in proved.stet, and src/plain.stet has the definitions that they use.

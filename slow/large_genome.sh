@@ -6,5 +6,5 @@ set -e
 work=$(mktemp -d)
 trap 'rm -rf "$work"' EXIT
 
-stet build bench/main.stet -o "$work/bench"
+stet build bench/long_sequence.stet -o "$work/bench"
 "$work/bench" 4400 masked

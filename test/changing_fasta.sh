@@ -10,7 +10,7 @@ fi
 work=$(mktemp -d)
 trap 'rm -rf "$work"' EXIT
 
-stet build bench/read_fasta.stet -o "$work/read_fasta"
+stet build test/programs/changing_fasta.stet -o "$work/changing_fasta"
 cd "$work"
 
 # Its time is long ago, so that a write changes that however coarse the disk's clock is.
@@ -21,7 +21,7 @@ make_large_file() {
 
 # Takes what a read has to print, and then any change to make during it.
 expect() {
-  found=$(echo $(./read_fasta $2))
+  found=$(echo $(./changing_fasta $2))
   echo "${2:-no change}: $found"
   [ "$found" = "$1" ]
 }

@@ -6,8 +6,8 @@ set -e
 work=$(mktemp -d)
 trap 'rm -rf "$work"' EXIT
 
-stet build bench/main.stet -o "$work/widest"
-stet build bench/main.stet --no-avx512 -o "$work/narrow"
+stet build bench/long_sequence.stet -o "$work/widest"
+stet build bench/long_sequence.stet --no-avx512 -o "$work/narrow"
 for kind in plain masked noisy; do
   "$work/widest" 250 "$kind"
   "$work/narrow" 20 "$kind"

@@ -1,5 +1,5 @@
-// Times the package on a made-up genome, and checks its answers at that size. Its arguments are the
-// number of letters, in millions, and the kind of text.
+// Times each call on one long made-up sequence, and checks its answers at that size. Its arguments
+// are the number of letters, in millions, and the kind of text.
 
 import random
 import twobit { Builder, Sequence, Strand }
@@ -140,6 +140,6 @@ fn main() -> u8 {
 }
 
 fn usage() -> u8 {
-  Log.line("usage: bench MILLIONS plain|masked|noisy")
+  Log.line("usage: long_sequence MILLIONS plain|masked|noisy")
   2
 }
