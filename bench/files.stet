@@ -9,43 +9,24 @@ import grants
 import io
 import random { Rng }
 import twobit { Builder, Sequence }
+import ./made_up { Kind }
 
-// `masked` is like a human's letters, `plain` is only uppercase bases, and `noisy` needs bitmaps.
-// `reads` are plain, and are named as a sequencer's are, with no description.
-type Kind = masked | plain | noisy | reads
-
-fn made_up_text(size: Size, kind: Kind, edit rng: Rng) -> List<u8> {
-  alphabet = if kind is :noisy { "ACGTacgtACGTacNn" } else { "ACGTACGTACGTACGT" }
-  var text = rng.bytes(size)
-  for edit letter in text { letter = alphabet[Int(letter % 16)] }
-  if kind is not :masked { return text }
-
-  var at = 0
-  while at < size {
-    edit repeat = text[at..].first_items(rng.between(1, 600))
-    for edit letter in repeat { letter = letter.lower_ascii() }
-    at += repeat.size + rng.between(1, 600)
-  }
-
-  text[rng.below(size)..].first_items(size / 20).fill('N')
-  text
-}
-
-fn made_up(size: Size, kind: Kind, edit rng: Rng) -> Sequence {
+fn made_up_sequence(size: Size, kind: Kind, edit rng: Rng) -> Sequence {
   var builder = Builder()
   for done in 0..size by 1_000_000 {
-    builder.add_text(made_up_text(min(size - done, 1_000_000), kind, edit rng))
+    builder.add_text(made_up.text(min(size - done, 1_000_000), kind, edit rng))
   }
 
   builder.finish()
 }
 
-// Writes the FASTA of `count` sequences of `size` letters.
-fn make(kind: Kind, count: Size, size: Size, width: Size) {
+// Writes the FASTA of `count` sequences of `size` letters. Reads are named as a sequencer's are,
+// with no description.
+fn make(kind: Kind, count: Size, size: Size, width: Size, are_reads: Bool) {
   var genome = Genome(), rng = random.new(1)
   for index in 0..count {
-    (prefix, description) = if kind is :reads { ("read_", "") } else { ("seq", "made up") }
-    genome.add("{prefix}{index}", made_up(size, kind, edit rng), description)
+    (prefix, description) = if are_reads { ("read_", "") } else { ("seq", "made up") }
+    genome.add("{prefix}{index}", made_up_sequence(size, kind, edit rng), description)
   }
 
   timed(() => fasta.write(genome, grants.writable("."), "genome.fa", width))
@@ -87,12 +68,17 @@ fn timed<T: Owned, E>(work: fn() -> T fails E) fails E | io.Error {
 
 fn main() -> u8 {
   match Env.args() {
-    ["make", kind_name, count, size, width] => make(
-      Kind.all.first_where(kind => kind_name == kind.name) else return usage(),
-      Size.of(count.to_int() else -1) else return usage(),
-      Size.of(size.to_int() else -1) else return usage(),
-      Size.of(width.to_int() else -1) else return usage(),
-    )
+    ["make", kind_name, count, size, width] => {
+      are_reads = kind_name == "reads"
+      kind = Kind.all.first_where(kind => kind_name == kind.name)
+      make(
+        if are_reads { :plain } else { kind else return usage() },
+        Size.of(count.to_int() else -1) else return usage(),
+        Size.of(size.to_int() else -1) else return usage(),
+        Size.of(width.to_int() else -1) else return usage(),
+        are_reads,
+      )
+    }
     ["convert"] => convert()
     ["read"] => timed(() => read_fasta())
     ["load"] => timed(() => open_saved().load())
@@ -105,7 +91,7 @@ fn main() -> u8 {
 
 fn usage() -> u8 {
   Log.line(
-    "usage: files make masked|plain|noisy|reads COUNT LETTERS WIDTH, or convert|read|load|fetch"
+    "usage: files make {made_up.kind_names}|reads COUNT LETTERS WIDTH, or convert|read|load|fetch"
   )
   2
 }

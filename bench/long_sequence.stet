@@ -3,36 +3,10 @@
 
 import random
 import twobit { Builder, Sequence, Strand }
-
-// `masked` is like a human genome: half is lowercase, in stretches of about 300 letters, with a few
-// long gaps and rare ambiguity codes. `noisy` changes case at random and has an N in every 16
-// letters, so that all of its marks are bitmaps.
-type Kind = plain | masked | noisy
+import ./made_up { Kind }
 
 const region_count = 1_000_000
 const region_size = 150
-
-fn genome(size: Size, kind: Kind) -> List<u8> {
-  alphabet = if kind is :noisy { "ACGTacgtACGTacgtACGTacgtACGTacNn" } else { "ACGT".repeat(8) }
-  var rng = random.new(1)
-  var text = rng.bytes(size)
-  for edit letter in text { letter = alphabet[Int(letter % 32)] }
-  if kind is not :masked { return text }
-
-  var at = 0
-  while at < size {
-    edit repeat = text[at..].first_items(rng.between(1, 600))
-    for edit letter in repeat { letter = letter.lower_ascii() }
-    at += repeat.size + rng.between(1, 600)
-  }
-
-  for _ in 0..size / 1_000_000 {
-    text[rng.below(size)..].first_items(50_000).fill('N')
-    text[rng.below(size)] = "RYKMSW"[rng.below(6)]
-  }
-
-  text
-}
 
 // Prints how long `work` takes for each of `count` things.
 fn timed<T: Owned, E>(name: Str, count: Int, unit: Str, work: fn() -> T fails E) -> T fails E {
@@ -130,7 +104,8 @@ fn main() -> u8 {
   kind = Kind.all.first_where(kind => kind_name == kind.name) else return usage()
   if not (1 <= millions <= Size.max_items() / 1_000_000) { return usage() }
 
-  text = genome(millions * 1_000_000, kind)
+  var rng = random.new(1)
+  text = made_up.text(millions * 1_000_000, kind, edit rng)
   sequence = timed("pack", text.size, "letter", () => twobit.pack(text))
   time_whole(text, sequence)
   for strand in Strand.all { time_regions(sequence, strand) }
@@ -140,6 +115,6 @@ fn main() -> u8 {
 }
 
 fn usage() -> u8 {
-  Log.line("usage: long_sequence MILLIONS plain|masked|noisy")
+  Log.line("usage: long_sequence MILLIONS {made_up.kind_names}")
   2
 }

@@ -7,4 +7,4 @@ work=$(mktemp -d)
 trap 'rm -rf "$work"' EXIT
 
 stet build bench/long_sequence.stet -o "$work/bench"
-"$work/bench" 4400 masked
+"$work/bench" 4400 ambiguous

@@ -37,7 +37,7 @@ compare reads 5000000 150 0
 
 # Work that's done for each sequence shows at one end of these, and for each letter at the other.
 compare plain 1000000 0 60
-for kind in plain masked noisy; do
+for kind in plain masked noisier; do
   for shape in '1000000 22' '1000000 150' '1000000 300' '200000 1000' '5000 40000' '4 50000000'; do
     compare $kind $shape 60
   done

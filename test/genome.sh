@@ -8,7 +8,7 @@ trap 'rm -rf "$work"' EXIT
 
 stet build bench/long_sequence.stet -o "$work/widest"
 stet build bench/long_sequence.stet --no-avx512 -o "$work/narrow"
-for kind in plain masked noisy; do
+for kind in plain ambiguous noisy; do
   "$work/widest" 250 "$kind"
   "$work/narrow" 20 "$kind"
 done
