@@ -1,6 +1,6 @@
-// Does one job with genome.fa and genome.saved in the current folder, and prints its milliseconds
-// and the process's peak kilobytes. Each job has a process of its own, so that the peak is its own.
-// It needs Linux's /proc. `convert` also prints the genome's packed size.
+// Does one job with genome.fa and genome.saved in the current folder, and prints its `milliseconds`
+// and the process's `peak` bytes. Each job has a process of its own, so that the peak is its own.
+// It needs Linux's /proc. `convert` also prints the genome's `packed` size.
 
 import fasta
 import genome_file
@@ -10,6 +10,7 @@ import io
 import random { Rng }
 import twobit { Builder, Sequence }
 import ./made_up { Kind }
+import ./process_memory
 
 fn made_up_sequence(size: Size, kind: Kind, edit rng: Rng) -> Sequence {
   var builder = Builder()
@@ -54,16 +55,14 @@ fn convert() {
   genome = read_fasta()
   if open_saved().load() != genome { panic("wrong answer: the genome") }
   packed_size = genome.list().sum(one => genome.get(one.name)?.storage().total() else 0)
-  Console.print("{packed_size}")
+  Console.print("packed={packed_size}")
 }
 
 fn timed<T: Owned, E>(work: fn() -> T fails E) fails E | io.Error {
   start = Clock.monotonic()
   _answer = work()
   spent = Clock.monotonic() - start
-  status = io.read_text("/proc/self/status")
-  line = status.lines().first_where(line => line.starts_with("VmHWM:")) else panic("no VmHWM")
-  Console.print("{spent.ms()} {line.words().get(1) else panic("VmHWM has no number")}")
+  Console.print("milliseconds={spent.ms()}\npeak={process_memory.peak()}")
 }
 
 fn main() -> u8 {

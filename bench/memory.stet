@@ -1,8 +1,8 @@
 // Makes many sequences in one way and keeps them, and prints how much memory the process gained
 // for each hundred bytes that `storage()` reports. It needs Linux's /proc.
 
-import io
 import twobit { Builder, Sequence }
+import ./process_memory
 
 // `reused` is like `lines`, but the caller frees scratch space of its own before each sequence.
 type Way = pack | lines | reused | extract | join
@@ -10,12 +10,6 @@ type Way = pack | lines | reused | extract | join
 // Each run keeps about this many letters, and at least this many sequences.
 const kept_size = 600_000_000
 const fewest_kept = 24
-
-fn resident_bytes() -> Int {
-  status = io.read_text("/proc/self/status")
-  line = status.lines().first_where(line => line.starts_with("VmRSS:")) else panic("no VmRSS")
-  1024 * (line.words().get(1)?.to_int() else panic("VmRSS isn't a number"))
-}
 
 fn make(way: Way, text: [u8], source: Sequence) -> Sequence {
   match way {
@@ -45,7 +39,7 @@ fn main() -> u8 {
   masked = ("ACGT".repeat(150) + "acgt".repeat(100)).repeat(size.ceil_div(1000))
   text = masked.bytes[..size]
   source = twobit.pack(text)
-  before = resident_bytes()
+  before = process_memory.held()
   var kept = List<Sequence>(), windows = List<List<u8>>()
   count = max(kept_size / size, fewest_kept)
   kept.reserve_exact(count)
@@ -54,7 +48,7 @@ fn main() -> u8 {
     kept.push(make(way, text, source))
   }
 
-  gained = resident_bytes() - before
+  gained = process_memory.held() - before
   Console.print("{100 * gained / kept.sum(sequence => sequence.storage().total())}")
 
   // These are named here so that they aren't freed before the second reading.

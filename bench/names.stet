@@ -1,9 +1,9 @@
-// Switches a large genome to the short style, and checks the answer. It prints the milliseconds,
-// the kilobytes that the process held before, and its peak after. It needs Linux's /proc.
+// Switches a large genome to the short style, and checks the answer. It prints the `milliseconds`,
+// the bytes that the process `held` before, and its `peak` after. It needs Linux's /proc.
 
 import genomes { Genome }
-import io
 import twobit
+import ./process_memory
 
 // The chromosomes have 3.1 billion letters, and there are as many scaffolds as in a full release.
 fn human() -> Genome {
@@ -36,20 +36,14 @@ fn every_name() -> Genome {
   genome
 }
 
-fn kilobytes(field: Str) -> Text {
-  status = io.read_text("/proc/self/status")
-  line = status.lines().first_where(line => line.starts_with(field)) else panic("no {field}")
-  line.words().get(1) else panic("{field} has no number")
-}
-
 // Only the `count` names from `start` on are meant to change.
 fn measure(take genome: Genome, start: Size, count: Size) {
   listed = genome.list()
-  held = kilobytes("VmRSS:")
+  held = process_memory.held()
   began = Clock.monotonic()
   genome.switch_names(:short)
   spent = Clock.monotonic() - began
-  Console.print("{spent.ms()} {held} {kilobytes("VmHWM:")}")
+  Console.print("milliseconds={spent.ms()}\nheld={held}\npeak={process_memory.peak()}")
 
   var expected = listed
   for edit one in expected[start..].first_items(count) {

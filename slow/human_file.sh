@@ -4,29 +4,20 @@
 # from the top of the package.
 set -e
 
-work=$(mktemp -d)
-trap 'rm -rf "$work"' EXIT
+. test/common.sh
 
 stet build bench/files.stet -o "$work/files"
 cd "$work"
 
-# Runs a job, and sets `milliseconds`, `peak` and, for convert, `packed`.
-run() {
-  ./files "$@" > report
-  echo "$*:" $(cat report)
-  set -- $(cat report)
-  milliseconds=$1 peak=$(($2 * 1024)) packed=$3
-}
-
-run make masked 24 130000000 60
-run convert
+run ./files make masked 24 130000000 60
+run ./files convert
 [ "$(wc -c < genome.saved)" -le $((packed + packed / 100)) ]
 
-run fetch
+run ./files fetch
 [ "$milliseconds" -lt 20 ]
 [ "$peak" -lt 8000000 ]
 
-run read
+run ./files read
 reading=$milliseconds
-run load
+run ./files load
 [ "$milliseconds" -le "$reading" ]

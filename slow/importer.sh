@@ -5,8 +5,7 @@
 set -e
 
 package=$(pwd)
-work=$(mktemp -d)
-trap 'rm -rf "$work"' EXIT
+. test/common.sh
 
 cd "$work"
 stet new . tool empty

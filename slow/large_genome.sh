@@ -3,8 +3,7 @@
 # 14 GB of memory. Run it from the top of the package.
 set -e
 
-work=$(mktemp -d)
-trap 'rm -rf "$work"' EXIT
+. test/common.sh
 
 stet build bench/long_sequence.stet -o "$work/bench"
 "$work/bench" 4400 ambiguous

@@ -4,15 +4,14 @@
 # the gate's scripts. Run it from the top of the package.
 set -e
 
-work=$(mktemp -d)
-trap 'rm -rf "$work"' EXIT
+. test/common.sh
 
 stet build bench/files.stet -o "$work/files"
 cd "$work"
 export STET_CORES=4
 
-# Prints the median of a column of a file's nine lines.
-median() { cut -d ' ' -f "$1" "$2" | sort -n | sed -n 5p; }
+# Prints the median of one figure in a file of nine reports.
+median() { sed -n "s/^$1=//p" "$2" | sort -n | sed -n 5p; }
 
 slower=0
 
@@ -26,7 +25,8 @@ compare() {
     ./files load >> loads
   done
 
-  reading=$(median 1 reads) loading=$(median 1 loads) peak=$(($(median 2 loads) * 1024))
+  reading=$(median milliseconds reads) loading=$(median milliseconds loads)
+  peak=$(median peak loads)
   echo "$*: read in $reading ms, and loaded in $loading ms and $peak bytes"
   [ "$loading" -le "$reading" ] || slower=$((slower + 1))
 }

@@ -2,13 +2,8 @@
 # Changes a large FASTA file while the built package reads it from a real disk, and reads a real pipe.
 set -e
 
-if [ ! -r /proc/self/io ]; then
-  echo "it needs Linux's /proc" > "$SKIP_FILE"
-  exit 0
-fi
-
-work=$(mktemp -d)
-trap 'rm -rf "$work"' EXIT
+. test/common.sh
+skip_without_proc io
 
 stet build test/programs/changing_fasta.stet -o "$work/changing_fasta"
 cd "$work"

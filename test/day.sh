@@ -3,8 +3,7 @@
 # are those that the package gave before it was tuned.
 set -e
 
-work=$(mktemp -d)
-trap 'rm -rf "$work"' EXIT
+. test/common.sh
 
 stet build bench/day.stet -o "$work/widest"
 stet build bench/day.stet --no-avx512 -o "$work/narrow"

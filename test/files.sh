@@ -3,41 +3,28 @@
 # memory and size. The benchmark checks each of its answers. slow/human_file.sh has a whole genome.
 set -e
 
-if [ ! -r /proc/self/status ]; then
-  echo "it needs Linux's /proc" > "$SKIP_FILE"
-  exit 0
-fi
-
-work=$(mktemp -d)
-trap 'rm -rf "$work"' EXIT
+. test/common.sh
+skip_without_proc status
 
 stet build bench/files.stet -o "$work/files"
 cd "$work"
 
-# Runs a job, and sets `milliseconds`, `peak` and, for convert, `packed`.
-run() {
-  ./files "$@" > report
-  echo "$*:" $(cat report)
-  set -- $(cat report)
-  milliseconds=$1 peak=$(($2 * 1024)) packed=$3
-}
-
 # A draft assembly goes from FASTA to a region of every contig in under 10 seconds.
-run make masked 200000 1000 60
-run convert
+run ./files make masked 200000 1000 60
+run ./files convert
 [ "$milliseconds" -lt 10000 ]
 
 # Millions of short reads load as they were read. slow/loading.sh times that.
-run make reads 2000000 22 0
-run convert
+run ./files make reads 2000000 22 0
+run ./files convert
 
 # A chromosome on one line is never held as text.
-run make masked 1 300000000 0
+run ./files make masked 1 300000000 0
 [ "$peak" -lt 150000000 ]
-run read
+run ./files read
 [ "$peak" -lt 150000000 ]
 
-run convert
+run ./files convert
 [ "$(wc -c < genome.saved)" -le $((packed + packed / 100)) ]
-run fetch
+run ./files fetch
 [ "$peak" -lt 8000000 ]

@@ -3,8 +3,7 @@
 # chromosome. The benchmark checks each of its answers.
 set -e
 
-work=$(mktemp -d)
-trap 'rm -rf "$work"' EXIT
+. test/common.sh
 
 stet build bench/long_sequence.stet -o "$work/widest"
 stet build bench/long_sequence.stet --no-avx512 -o "$work/narrow"

@@ -3,13 +3,8 @@
 # allocator rounds small lists up the most.
 set -e
 
-if [ ! -r /proc/self/status ]; then
-  echo "it needs Linux's /proc" > "$SKIP_FILE"
-  exit 0
-fi
-
-work=$(mktemp -d)
-trap 'rm -rf "$work"' EXIT
+. test/common.sh
+skip_without_proc status
 
 stet build bench/memory.stet -o "$work/memory"
 check_way() {

@@ -3,32 +3,20 @@
 # benchmark checks each of its answers.
 set -e
 
-if [ ! -r /proc/self/status ]; then
-  echo "it needs Linux's /proc" > "$SKIP_FILE"
-  exit 0
-fi
-
-work=$(mktemp -d)
-trap 'rm -rf "$work"' EXIT
+. test/common.sh
+skip_without_proc status
 
 stet build bench/names.stet -o "$work/names"
-
-# Runs a job, and sets `milliseconds`, `held` and `peak`.
-run() {
-  "$work/names" "$1" > "$work/report"
-  echo "$1:" $(cat "$work/report")
-  set -- $(cat "$work/report")
-  milliseconds=$1 held=$2 peak=$3
-}
+cd "$work"
 
 # A copy of even one chromosome would add 4%.
-run human
+run ./names human
 [ "$milliseconds" -lt 50 ]
 [ "$peak" -le $((held + held / 50)) ]
 
-run draft
+run ./names draft
 [ "$milliseconds" -lt 1000 ]
 
 # No switch can replace more names than this one does.
-run every
+run ./names every
 [ "$milliseconds" -lt 20000 ]
