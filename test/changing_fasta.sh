@@ -5,7 +5,7 @@ set -e
 . test/common.sh
 skip_without_proc io
 
-stet build test/programs/changing_fasta.stet -o "$work/changing_fasta"
+stet build tests/programs/changing_fasta.stet -o "$work/changing_fasta"
 cd "$work"
 
 # Its time is long ago, so that a write changes that however coarse the disk's clock is.
