@@ -33,7 +33,7 @@ const three_as_hex = """
 
 const three_as_file: List<u8> = codec.from_hex(three_as_hex.replace("\n", "")) else panic("not hex")
 
-test "a genome is saved in the layout that the README gives" {
+test "a genome is saved in the layout that docs/layout.md gives" {
   expect saved(three()) == three_as_file
 }
 

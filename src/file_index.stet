@@ -1,5 +1,5 @@
 // The front of a saved genome: a header, and an index that lists the sequences and their blocks.
-// README.md gives the layout.
+// docs/layout.md gives the layout.
 //
 // Each block's checksum is in the index and not beside the block. So once the index has been read,
 // no block passes for one from another place or another file.

@@ -1,4 +1,4 @@
-// FASTA as README.md and NOTES.md describe it, worked out on whole lines of plain text. Nothing
+// FASTA as docs/calls.md and NOTES.md describe it, worked out on whole lines of plain text. Nothing
 // here calls the package.
 
 pub data Record { name: List<u8>, description: List<u8>, letters: List<u8> = [] }

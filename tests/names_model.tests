@@ -1,4 +1,4 @@
-// Switching a name as README.md describes it. Nothing here calls the package.
+// Switching a name as docs/calls.md describes it. Nothing here calls the package.
 
 fn is_short_name(name: Str) -> Bool {
   name.size is 1..=4 and name.chars.all(c => "0123456789ABCDEFGHIJKLMNOPQRSTUVWXYZ".contains("{c}"))
