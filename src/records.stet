@@ -161,13 +161,7 @@ pub fn Records.apply(self, start: Offset, strand: Strand, edit text: [u8]) {
     decreases rest.size
 
     spec (from, before) = (rest.key, text)
-    record = rest.next() else {
-      prove every k in 0..text.size {
-        text[k] == plain.read_as(@text[plain.place(start, text.size, strand, k)], strand)
-      }
-
-      return
-    }
+    record = rest.next() else return
 
     record.marks.apply(start, strand, edit text, record.change(strand))
 
@@ -175,12 +169,6 @@ pub fn Records.apply(self, start: Offset, strand: Strand, edit text: [u8]) {
       is_applied(text[k], @text[plain.place(start, text.size, strand, k)], strand, rest.key)
     } by {
       spec own = @text[plain.place(start, text.size, strand, k)]
-      prove text[k]
-        == if is_marked(own, rest.key - 1) {
-          applied(before[k], strand, rest.key - 1)
-        } else {
-          before[k]
-        }
 
       applies_a_record(before[k], own, strand, from, rest.key - 1)
     }

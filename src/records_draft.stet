@@ -89,14 +89,12 @@ pub simd fn RecordsDraft.add(
       @find_or_add(strand.reading(u8(record.key)))
     }
 
-    spec found = @others
     edit places = if index < 0 { @lowercase } else { @others[index].places }
     spec was = places
     proof can_grow(was, @text, key)
     places.grow_to(@size)
     places.add(record.marks, start, count, strand)
     proof holds_added(was, places, @text, more, key)
-    proof if index >= 0 { changes_one_other(found, @others, index) }
     prove every other in lowercase_key..key_limit {
       other == key
         or (identical(@places(other), before.places(other))

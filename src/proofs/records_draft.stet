@@ -65,20 +65,6 @@ spec fn others_hold(others: [OtherDraft], text: [u8]) -> Bool {
   is_sorted(others) and every key in 0..key_limit { holds(places_of(others, key), text, key) }
 }
 
-proof fn changes_one_other(before: [OtherDraft], others: [OtherDraft], index: Int) {
-  require is_sorted(before), others.size == before.size, 0 <= index < others.size
-  require others[index].letter == before[index].letter
-  require every i in 0..others.size { i == index or identical(others[i], before[i]) }
-
-  claim is_sorted(others)
-  claim every key in 0..key_limit {
-    identical(
-      places_of(others, key),
-      if key == others[index].letter { others[index].places } else { places_of(before, key) },
-    )
-  }
-}
-
 // The key that a strand's records give to the letters that have this one.
 spec fn read_key(key: Int, strand: Strand) -> Int {
   if 0 <= key < key_limit { plain.read_as(u8(key), strand) } else { key }

@@ -58,7 +58,6 @@ proof fn finds_record(bytes: [u8], at: Size, block: [u8], from: Int, text: [u8],
   format.first_record(bytes, at, block, key)
   format.record_is(block, key)
   prove Int(bytes.load_le16(at + 2) & 0x7fff) == size
-  prove not (key >= 0 and plain.is_lowercase(format.letter_for(key)))
   if marks.suits_runs(picture, block.size) {
     format.runs_read_back(Runs { bytes, offset: at + 4, edge_count: size / 2 }, block, key)
   }
